@@ -1,0 +1,2 @@
+# The Cow Who Acts Differently
+Collects a dairy herd's collar readings, and chooses who needs a look at milking. SPEC.md has the brief.

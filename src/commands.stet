@@ -1,0 +1,31 @@
+// Parses a line from the farmer. README.md lists the commands.
+import ./cows { Group, Tag }
+import ./hours
+import ./refusal { Refusal }
+
+pub type Command = change(Change, Moment)
+
+pub type Change = place(Tag, Group)
+
+pub fn parse(line: [u8], now: Moment) -> Command {
+  text = line.utf8() else fail Refusal.not_a_command
+  words = text.words().list()
+  match words[..] {
+    ["place", tag, group, ..] =>
+      :change(:place(parse_tag(tag), parse_group(group)), parse_when(words[3..], now))
+    else => fail Refusal.not_a_command
+  }
+}
+
+// A change may end with the time at which it really happened.
+fn parse_when(words: [Str], now: Moment) -> Moment {
+  if words.is_empty() { return now }
+  [word] = words else fail Refusal.bad_time
+  moment = hours.parse_local(word) else fail Refusal.bad_time
+  if moment > now { fail Refusal.future_time }
+  moment
+}
+
+fn parse_tag(word: Str) -> Tag { Tag.of(word.lower_ascii()) else fail Refusal.bad_name }
+
+fn parse_group(word: Str) -> Group { Group.of(word.lower_ascii()) else fail Refusal.bad_name }

@@ -1,0 +1,41 @@
+// What a cow had in each hour: the group that she was in, or the collar that she wore.
+import server/store
+import ./hours { Hour }
+
+// A stay covers the hours from `from` up to, but not including, `until`.
+pub data Stay<T> { value: T, from: Hour, until: Hour? = none }
+
+pub fn Stay.covers<T>(self, hour: Hour) -> Bool {
+  @from <= hour and (if @until is some(end) { hour < end } else { true })
+}
+
+pub type History<T> { pub readonly stays: List<Stay<T>> = [] }
+
+pub History<T: store.Row> is store.Row
+
+pub fn History.new<T>() -> History<T> { History {} }
+
+pub fn History.at<T: Copy>(self, hour: Hour) -> T? {
+  @stays.first_where(stay => stay.covers(hour))?.value
+}
+
+// Returns the value whose stay hasn't ended.
+pub fn History.current<T: Copy>(self) -> T? {
+  @stays.first_where(stay => stay.until is none)?.value
+}
+
+// Records a change, in place of whatever was recorded for the time after it. If it came partway
+// through an hour, that hour belongs to neither the old value nor the new one.
+pub fn History.change<T: Copy>(edit self, take value: T, moment: Moment) {
+  @end(moment)
+  @stays.push(Stay { value, from: hours.first_after(moment) })
+}
+
+pub fn History.end<T: Copy>(edit self, moment: Moment) {
+  @stays = @stays.filter_map(stay => stay.part_before(hours.containing(moment)))
+}
+
+fn Stay.part_before<T: Copy>(self, end: Hour) -> Stay<T>? {
+  if @from >= end { return none }
+  Stay { ..self, until: min(@until else end, end) }
+}

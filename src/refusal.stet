@@ -1,0 +1,8 @@
+// Why one of the farmer's commands was refused. A refused command changes nothing.
+pub table Refusal | message: Str {
+  not_a_command   | "that isn't a command"
+  bad_name        | "a tag or a group is 1 to 32 letters, digits or dashes"
+  bad_time        | "write a time as 2027-03-01T05:30, and not in the hour when the clocks change"
+  future_time     | "that time hasn't come yet"
+  herd_full       | "there's no room for another cow"
+}

@@ -1,0 +1,82 @@
+// Handles one connection from the farmer. A change is answered only once it's on disk.
+import error
+import net
+import server/auth_throttle
+import server/config
+import server/listener
+import server/rules
+import ./commands { Change }
+import ./hours
+import ./refusal { Refusal }
+import ./state { database, State }
+
+const max_line_size = 512
+
+pub const options: listener.Options = listener.Options { idle_timeout: 10m, shutdown_timeout: 4s }
+
+pub fn handle_connection(edit connection: listener.Connection, tokens: config.Tokens) {
+  if not sign_in(edit connection, tokens) { return }
+  loop {
+    connection.mark_idle()  // A shutdown doesn't wait for a connection that is between requests.
+    line = connection.read_line(max_line_size)
+    reply = respond(line) catch e {
+      match e {
+        // The client may be speaking another protocol, so its later lines mustn't run as commands.
+        Refusal(:not_a_command) => return connection.send(refusal_line(:not_a_command))
+        Refusal(reason) => refusal_line(reason)
+        error.Error(failure) => {
+          Log.line("a command failed: {failure}")
+          "error the server's storage failed, so try again\n"
+        }
+      }
+    }
+
+    connection.send(reply)
+  }
+}
+
+fn sign_in(edit connection: listener.Connection, tokens: config.Tokens) -> Bool {
+  connection.mark_idle()
+  line = connection.read_line(max_line_size).utf8_lossy()
+  ["token", token] = line.words().list()[..] else {
+    connection.send("error begin with `token` and your token\n")
+    return false
+  }
+
+  outcome = auth_throttle.verify_token_text(connection.socket, token, tokens)
+  connection.send(match outcome {
+    :valid(name) => "ok hello {name}\n"
+    :invalid => "error wrong token\n"
+    :try_later => "error too many wrong tokens, so try later\n"
+  })
+
+  outcome is :valid(_)
+}
+
+fn refusal_line(reason: Refusal) -> Text { "error {reason.message}\n" }
+
+fn respond(line: [u8]) -> Text {
+  match commands.parse(line, Clock.now()) {
+    :change(change, moment) =>
+      database.change(rules.no_caller(), (state, _) => apply(edit state, change, moment))
+  }
+}
+
+// Returns the reply.
+fn apply(edit state: State, change: Change, moment: Moment) -> Text {
+  since = hours.describe_moment(moment)
+  match change {
+    :place(tag, group) => {
+      state.place(tag, group, moment)
+      "ok {tag} is in {group} from {since}\n"
+    }
+  }
+}
+
+pub fn send_goodbye(socket: net.Conn, reason: listener.EndReason) {
+  match reason {
+    :full => _ = Net.write(socket, "error the server is busy\n")
+    :too_long => _ = Net.write(socket, "error that line is too long\n")
+    :draining | :idle | :stopped(_) | :closed | :aborted => {}
+  }
+}
