@@ -1,11 +1,11 @@
 // Parses a line from the farmer. README.md lists the commands.
-import ./cows { Group, Tag }
+import ./cows { Collar, Group, Tag }
 import ./hours
 import ./refusal { Refusal }
 
 pub type Command = change(Change, Moment)
 
-pub type Change = place(Tag, Group)
+pub type Change = place(Tag, Group) | remove(Tag) | fit(Collar, Tag) | unfit(Collar)
 
 pub fn parse(line: [u8], now: Moment) -> Command {
   text = line.utf8() else fail Refusal.not_a_command
@@ -13,6 +13,10 @@ pub fn parse(line: [u8], now: Moment) -> Command {
   match words[..] {
     ["place", tag, group, ..] =>
       :change(:place(parse_tag(tag), parse_group(group)), parse_when(words[3..], now))
+    ["remove", tag, ..] => :change(:remove(parse_tag(tag)), parse_when(words[2..], now))
+    ["fit", collar, tag, ..] =>
+      :change(:fit(parse_collar(collar), parse_tag(tag)), parse_when(words[3..], now))
+    ["unfit", collar, ..] => :change(:unfit(parse_collar(collar)), parse_when(words[2..], now))
     else => fail Refusal.not_a_command
   }
 }
@@ -29,3 +33,8 @@ fn parse_when(words: [Str], now: Moment) -> Moment {
 fn parse_tag(word: Str) -> Tag { Tag.of(word.lower_ascii()) else fail Refusal.bad_name }
 
 fn parse_group(word: Str) -> Group { Group.of(word.lower_ascii()) else fail Refusal.bad_name }
+
+fn parse_collar(word: Str) -> Collar {
+  number = word.parse_digits(10) else fail Refusal.bad_collar
+  u32.of(number) else fail Refusal.bad_collar
+}

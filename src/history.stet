@@ -26,13 +26,25 @@ pub fn History.current<T: Copy>(self) -> T? {
 
 // Records a change, in place of whatever was recorded for the time after it. If it came partway
 // through an hour, that hour belongs to neither the old value nor the new one.
-pub fn History.change<T: Copy>(edit self, take value: T, moment: Moment) {
+pub fn History.change<T: Copy + Equal>(edit self, take value: T, moment: Moment) {
   @end(moment)
   @stays.push(Stay { value, from: hours.first_after(moment) })
 }
 
-pub fn History.end<T: Copy>(edit self, moment: Moment) {
+// Forgets everything from the hour that this moment is in.
+pub fn History.end<T: Copy + Equal>(edit self, moment: Moment) {
   @stays = @stays.filter_map(stay => stay.part_before(hours.containing(moment)))
+}
+
+// The same, for just one value.
+pub fn History.end_value<T: Copy + Equal>(edit self, value: T, moment: Moment) {
+  @stays = @stays.filter_map(stay => {
+    if stay.value == value { stay.part_before(hours.containing(moment)) } else { stay }
+  })
+}
+
+pub fn History.ever_had<T: Equal>(self, value: T) -> Bool {
+  @stays.any(stay => stay.value == value)
 }
 
 fn Stay.part_before<T: Copy>(self, end: Hour) -> Stay<T>? {

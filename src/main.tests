@@ -31,6 +31,19 @@ test "a cow is placed in a group now, or at an earlier time" {
   })
 }
 
+test "collars go on and come off, and cows leave" {
+  with_server(() => {
+    expect send("farmer", "fit 7 12") == "error there's no such cow, so place her in a group first"
+    expect send("farmer", "unfit 7") == "error no cow has worn that collar"
+    expect send("farmer", "place 12 dry").starts_with("ok")
+    expect send("farmer", "fit 4294967296 12").starts_with("error a collar is a number")
+    expect send("farmer", "fit 7 12 2027-02-27T06:30")
+      == "ok collar 7 is on 12 from Sat 27 Feb 06:30"
+    expect send("farmer", "unfit 7") == "ok collar 7 is off from Mon 01 Mar 22:00"
+    expect send("farmer", "remove 12") == "ok 12 is off the farm from Mon 01 Mar 22:00"
+  })
+}
+
 test "nothing is run for a client without a right token" {
   with_server(() => {
     for (first_line, expected) in [

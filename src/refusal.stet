@@ -4,5 +4,8 @@ pub table Refusal | message: Str {
   bad_name        | "a tag or a group is 1 to 32 letters, digits or dashes"
   bad_time        | "write a time as 2027-03-01T05:30, and not in the hour when the clocks change"
   future_time     | "that time hasn't come yet"
+  bad_collar      | "a collar is a number from 0 to 4294967295"
+  unknown_cow     | "there's no such cow, so place her in a group first"
+  unknown_collar  | "no cow has worn that collar"
   herd_full       | "there's no room for another cow"
 }

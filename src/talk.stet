@@ -70,6 +70,18 @@ fn apply(edit state: State, change: Change, moment: Moment) -> Text {
       state.place(tag, group, moment)
       "ok {tag} is in {group} from {since}\n"
     }
+    :remove(tag) => {
+      state.remove(tag, moment)
+      "ok {tag} is off the farm from {since}\n"
+    }
+    :fit(collar, tag) => {
+      state.fit(collar, tag, moment)
+      "ok collar {collar} is on {tag} from {since}\n"
+    }
+    :unfit(collar) => {
+      state.unfit(collar, moment)
+      "ok collar {collar} is off from {since}\n"
+    }
   }
 }
 
