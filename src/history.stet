@@ -9,6 +9,9 @@ pub fn Stay.covers<T>(self, hour: Hour) -> Bool {
   @from <= hour and (if @until is some(end) { hour < end } else { true })
 }
 
+pub spec fn ended_by(hour: Int, moment: Moment) -> Bool { (hour + 1) * 3_600_000 <= moment.ms() }
+pub spec fn began_by(hour: Int, moment: Moment) -> Bool { hour * 3_600_000 < moment.ms() }
+
 pub type History<T> { pub readonly stays: List<Stay<T>> = [] }
 
 pub History<T: store.Row> is store.Row
@@ -27,17 +30,37 @@ pub fn History.current<T: Copy>(self) -> T? {
 // Records a change, in place of whatever was recorded for the time after it. If it came partway
 // through an hour, that hour belongs to neither the old value nor the new one.
 pub fn History.change<T: Copy + Equal>(edit self, take value: T, moment: Moment) {
+  claim every hour: Hour {
+    if ended_by(hour, moment) { @at(hour) == (old self).at(hour) }
+  }
+
+  claim every hour: Hour {
+    if began_by(hour, moment) and not ended_by(hour, moment) { @at(hour) is none }
+  }
+
+  claim every hour: Hour {
+    if not began_by(hour, moment) { @at(hour) == value }
+  }
+
   @end(moment)
   @stays.push(Stay { value, from: hours.first_after(moment) })
 }
 
 // Forgets everything from the hour that this moment is in.
 pub fn History.end<T: Copy + Equal>(edit self, moment: Moment) {
+  claim every hour: Hour {
+    @at(hour) == if ended_by(hour, moment) { (old self).at(hour) } else { none }
+  }
+
   @stays = @stays.filter_map(stay => stay.part_before(hours.containing(moment)))
 }
 
 // The same, for just one value.
 pub fn History.end_value<T: Copy + Equal>(edit self, value: T, moment: Moment) {
+  claim every hour: Hour {
+    if ended_by(hour, moment) { @at(hour) == (old self).at(hour) } else { @at(hour) != value }
+  }
+
   @stays = @stays.filter_map(stay => {
     if stay.value == value { stay.part_before(hours.containing(moment)) } else { stay }
   })

@@ -2,6 +2,8 @@
 import server/saved_state
 import server/store
 import ./cows { Collar, Cow, Group, Tag }
+import ./history
+import ./hours { Hour }
 import ./refusal { Refusal }
 
 // This counts the cows that have left too.
@@ -35,8 +37,29 @@ pub fn State.remove(edit self, tag: Tag, moment: Moment) {
   @cows.put(tag, cow)
 }
 
+spec fn State.collar_on(self, tag: Tag, hour: Hour) -> Collar? {
+  (try @cows.row(tag)).collars.at(hour)
+}
+
 // Puts a collar on a cow, in place of any that she had, and takes it off whoever had it.
 pub fn State.fit(edit self, collar: Collar, tag: Tag, moment: Moment) {
+  claim succeeds == (old @cows.row(tag) is not none)
+
+  // Every hour before the move stays with the cow who had it.
+  claim every anyone: Tag, hour: Hour {
+    if history.ended_by(hour, moment) {
+      @collar_on(anyone, hour) == (old self).collar_on(anyone, hour)
+    }
+  }
+
+  // After that, the collar counts for this cow alone, and only in hours that she wore it
+  // throughout.
+  claim every anyone: Tag, hour: Hour {
+    if succeeds and not history.ended_by(hour, moment) {
+      (@collar_on(anyone, hour) == collar) == (anyone == tag and not history.began_by(hour, moment))
+    }
+  }
+
   if not @cows.has(tag) { fail Refusal.unknown_cow }
   @take_off(collar, moment)
   var cow = @cow(tag)
@@ -50,17 +73,38 @@ pub fn State.unfit(edit self, collar: Collar, moment: Moment) {
 }
 
 fn State.take_off(edit self, collar: Collar, moment: Moment) {
-  for tag in @wearers(collar) {
+  claim every tag: Tag { (@cows.row(tag) is none) == (old @cows.row(tag) is none) }
+  claim every tag: Tag, hour: Hour {
+    if history.ended_by(hour, moment) {
+      @collar_on(tag, hour) == (old self).collar_on(tag, hour)
+    } else {
+      @collar_on(tag, hour) != collar
+    }
+  }
+
+  tags = @wearers(collar)
+  for done, tag in tags {
+    invariant every anyone: Tag, hour: Hour {
+      if history.ended_by(hour, moment) {
+        @collar_on(anyone, hour) == (old self).collar_on(anyone, hour)
+      }
+    }
+
+    invariant every anyone: Tag, hour: Hour {
+      if @collar_on(anyone, hour) == collar and not history.ended_by(hour, moment) {
+        tags[done..].has(anyone)
+      }
+    }
+
     _ = @cows.update(tag, cow => cow.collars.end_value(collar, moment))
   }
 }
 
 // Returns every cow who has ever worn this collar.
 fn State.wearers(self, collar: Collar) -> List<Tag> {
-  var tags = List<Tag>()
-  for row in @cows.all() {
-    if row.value().collars.ever_had(collar) { tags.push(row.key()) }
+  claim every tag: Tag, hour: Hour {
+    if @collar_on(tag, hour) == collar { result.has(tag) }
   }
 
-  tags
+  @cows.all().keys().filter(tag => @cows.get(tag) is some(cow) and cow.collars.ever_had(collar))
 }
