@@ -1,13 +1,25 @@
 // These tests run the real main on a simulated network, disk and clock. Each begins just after
 // 22:00 on Monday 1 March 2027, by the farm's clock.
-import server/scenarios { checkpoint, send_sigterm, set_disk_fault, write_bytes }
+import sha256
+import tasks
+import server/scenarios {
+  checkpoint, power_loss, send_sigterm, set_disk_fault, start, udp_connect_to, write_bytes,
+}
 
 with scenarios
 
 const token = "aroha-has-a-long-token"
+const farm_key = "the-key-in-every-collar"
+const this_hour = 501_081  // The hour in which each test begins.
 
 fn with_server(scenario: fn()) {
-  scenarios.run(main, settings: ["--listen", "127.0.0.1:8090", "TOKENS=aroha:{token}"], () => {
+  settings: List<Str> = [
+    "--listen=127.0.0.1:8090",
+    "--collars=127.0.0.1:8091",
+    "TOKENS=aroha:aroha-has-a-long-token",
+    "COLLAR_KEY=the-key-in-every-collar",
+  ]
+  scenarios.run(main, settings: settings, () => {
     sign_in("farmer")
     scenario()
   })
@@ -19,6 +31,106 @@ fn send(connection: Str, line: Str) -> Text {
 }
 
 fn sign_in(connection: Str) { expect send(connection, "token {token}") == "ok hello aroha" }
+
+// One hour as a collar sends it.
+data Sent { hours_ago: Int, steps: u16 = 300, grazing: u8 = 20, chewing: u8 = 20 }
+
+fn upload_bytes(collar: u32, sent: [Sent], key: Str = farm_key) -> List<u8> {
+  var bytes: List<u8> = ['U']
+  bytes.put_be32(collar)
+  for item in sent {
+    bytes.put_be32(u32(this_hour - item.hours_ago))
+    bytes.put_be16(item.steps)
+    bytes.extend([item.grazing, item.chewing])
+  }
+
+  concat([bytes, sha256.hmac_bytes(key, bytes)])
+}
+
+fn send_datagram(receiver: Str, bytes: [u8]) -> List<u8> {
+  udp_connect_to(receiver, 8091)
+  write_bytes(receiver, bytes, 10s).bytes()
+}
+
+// Returns the receipt's code for each hour, or nothing if no receipt came.
+fn upload(collar: u32, sent: [Sent], receiver: Str = "receiver") -> List<u8> {
+  bytes = upload_bytes(collar, sent)
+  receipt = send_datagram(receiver, bytes)
+  if receipt.is_empty() { return [] }
+
+  body = receipt[..receipt.size - 32]
+  expect sha256.verify(farm_key, body, receipt.last_items(32))
+  expect body[0] == 'R' and body[1..9] == bytes.last_items(32)[..8]
+  expect receipt.size < bytes.size
+  copy body[9..]
+}
+
+test "each uploaded hour gets its own answer" {
+  with_server(() => {
+    expect upload(7, [Sent { hours_ago: 1 }]) == [0]
+    expect upload(7, [
+      Sent { hours_ago: 1 },
+      Sent { hours_ago: 1, steps: 301 },
+      Sent { hours_ago: 2, grazing: 200, chewing: 100 },
+      Sent { hours_ago: 2, grazing: 31, chewing: 30 },
+      Sent { hours_ago: 2, grazing: 30, chewing: 30 },
+      Sent { hours_ago: 0 },
+      Sent { hours_ago: 365 * 24 + 1 },
+      Sent { hours_ago: 365 * 24 },
+    ]) == [0, 1, 2, 2, 0, 3, 4, 0]
+  })
+}
+
+test "a datagram that's forged, damaged, empty or too long gets no answer, and saves nothing" {
+  with_server(() => {
+    hour = Sent { hours_ago: 1 }
+    var damaged = upload_bytes(7, [hour])
+    damaged[10] ^= 1
+    for bytes in [
+      upload_bytes(7, [hour], key: "another-farm's-collar-key"),
+      damaged,
+      copy damaged[..20],
+      upload_bytes(7, []),
+      upload_bytes(7, List.filled(145, hour)),
+    ] {
+      expect send_datagram("stranger", bytes).is_empty()
+    }
+
+    expect upload(7, List.filled(144, Sent { ..hour, steps: 5 })) == List.filled(144, u8(0))
+  })
+}
+
+test "a receipt that's sent back to the server isn't answered" {
+  with_server(() => {
+    receipt = send_datagram("receiver", upload_bytes(7, List.filled(4, Sent { hours_ago: 1 })))
+    expect send_datagram("receiver", receipt).is_empty()
+  })
+}
+
+test "when receivers pass on different readings for an hour at once, just one is saved" {
+  with_server(() => {
+    answers = simulate(
+      only: [],
+      () => tasks.map_index(
+        3,
+        i => upload(7, [Sent { hours_ago: 1, steps: u16(i) }], "receiver-{i}"),
+      ),
+    )
+    expect answers.sorted() == [[0], [1], [1]]
+  })
+}
+
+test "whatever fails, an hour that a receipt calls saved is kept" {
+  with_server(() => {
+    first = simulate(() => upload(7, [Sent { hours_ago: 1 }]))
+
+    // If that got no receipt, the collar tries again, and then the power fails.
+    if first != [0] { expect upload(7, [Sent { hours_ago: 1 }], "gate") == [0] }
+    power_loss()
+    start([])
+    expect upload(7, [Sent { hours_ago: 1, steps: 5 }], "shed") == [1]
+  })
+}
 
 test "a cow is placed in a group now, or at an earlier time" {
   with_server(() => {

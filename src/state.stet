@@ -2,22 +2,46 @@
 import server/saved_state
 import server/store
 import ./cows { Collar, Cow, Group, Tag }
+import ./datagrams { Upload }
 import ./history
 import ./hours { Hour }
+import ./readings { CollarDay, Day, Outcome, Reading }
 import ./refusal { Refusal }
 
 // This counts the cows that have left too.
 const max_cows = 10_000
 
-pub type State { pub readonly cows: store.Table<Tag, Cow> = store.Table(max_rows: max_cows) }
+pub type State {
+  pub readonly cows: store.Table<Tag, Cow> = store.Table(max_rows: max_cows),
+
+  // Readings are filed by collar and not by cow. Whose they are is worked out when they're read,
+  // so it doesn't matter whether an upload or the news of a move comes first.
+  collar_days: store.Table<(Collar, Day), CollarDay, store.OnDisk> = store.Table(),
+}
 
 pub State is store.Tables
 
 pub const database = saved_state.Database<State>.new()
 
 pub State is saved_state.Stored {
-  fn rules(_before: State, _after: State, edit _tx: saved_state.Tx) {}
+  fn rules(before: State, after: State, edit tx: saved_state.Tx) {
+    hours_are_fixed = after.collar_days.all_changes(
+      before.collar_days,
+      (_, earlier, later) => keeps_hours(earlier, later),
+    )
+    tx.guard_rule("a saved hour is never changed or removed", hours_are_fixed)
+  }
 }
+
+fn keeps_hours(before: CollarDay?, after: CollarDay?) -> Bool {
+  earlier = before else return true
+  later = after else return false
+  every i in 0..24 {
+    earlier.hours[i] is none or earlier.hours[i] == later.hours[i]
+  }
+}
+
+// ## The herd
 
 // Puts a cow in a group, and adds her to the herd if she's new.
 pub fn State.place(edit self, tag: Tag, group: Group, moment: Moment) {
@@ -107,4 +131,42 @@ fn State.wearers(self, collar: Collar) -> List<Tag> {
   }
 
   @cows.all().keys().filter(tag => @cows.get(tag) is some(cow) and cow.collars.ever_had(collar))
+}
+
+// ## Readings
+
+spec fn State.saved(self, collar: Collar, hour: Hour) -> Reading? {
+  (try @collar_days.row((collar, hour.floor_div(24)))).hours[hour.floor_mod(24)]
+}
+
+// Saves each hour that it can, and says what became of each. A collar that's on no cow is heard
+// too, since the farmer may not have recorded its fitting yet.
+pub fn State.take_upload(edit self, upload: Upload, now: Moment) -> List<Outcome> {
+  var outcomes = List<Outcome>()
+  for item in upload.hours {
+    outcomes.push(readings.timing_fault(item.hour, now) else match item.reading {
+      some(reading) => @record(upload.collar, item.hour, reading)
+      none => :impossible
+    })
+  }
+
+  outcomes
+}
+
+fn State.record(edit self, collar: Collar, hour: Hour, reading: Reading) -> Outcome {
+  claim @saved(collar, hour) == ((old self).saved(collar, hour) else reading)
+  claim (result is :saved) == (@saved(collar, hour) == reading)
+  claim every other: Collar, time: Hour {
+    if (other, time) != (collar, hour) { @saved(other, time) == (old self).saved(other, time) }
+  }
+
+  key = (collar, readings.day_of(hour))
+  var day = @collar_days.get(key) else CollarDay {}
+  if day.hours[readings.hour_of_day(hour)] is some(first) {
+    return if first == reading { :saved } else { :conflict }
+  }
+
+  day.hours[readings.hour_of_day(hour)] = reading
+  @collar_days.put(key, day)
+  :saved
 }
