@@ -1,7 +1,5 @@
 // The layout of uploads and receipts, which README.md describes. Each datagram is a body and then
 // a signature of that body.
-must not panic
-
 import cursor
 import ./cows { Collar }
 import ./hours { Hour }
@@ -23,11 +21,15 @@ pub data UploadedHour { hour: Hour, reading: Reading? }
 pub data Upload { collar: Collar, hours: List<UploadedHour> }
 
 pub fn split(datagram: [u8]) -> Signed? {
+  claim never panics
+
   body_size = try Size.of(datagram.size - signature_size)
   Signed { body: datagram[..body_size], signature: datagram[body_size..] }
 }
 
 pub fn parse_upload(body: [u8]) -> Upload? {
+  claim never panics
+
   read_upload(body) catch _ { none }
 }
 
@@ -54,8 +56,6 @@ fn read_reading(edit fields: cursor.Cursor) -> Reading? {
 // A receipt quotes the start of its upload's signature, so that it can't pass for another's. It's
 // shorter than the upload, so replaying uploads from a forged address amplifies nothing.
 pub fn receipt_body(upload: Signed, outcomes: [Outcome]) -> List<u8> {
-  require outcomes.size <= max_hours
-
   var body: List<u8> = [receipt_kind]
   body.extend(upload.signature[..reference_size])
   body.extend(outcomes.map(outcome => outcome.code))

@@ -20,6 +20,14 @@ pub fn start_of(hour: Hour) -> Moment { Moment.epoch() + 1h * hour }
 
 pub fn describe(hour: Hour) -> Text { describe_moment(start_of(hour)) }
 
+pub fn describe_day(hour: Hour) -> Text { farm_zone.format("%a %d %b", start_of(hour)) }
+
+// Returns the first hour of the farm's day, this many days before the moment.
+pub fn midnight_before(moment: Moment, days: Size) -> Hour {
+  date = farm_zone.to_local(moment).date.plus_days(-days) else panic("the clock shows a real date")
+  containing(farm_zone.start_of_day(date))
+}
+
 pub fn describe_moment(moment: Moment) -> Text { farm_zone.format("%a %d %b %H:%M", moment) }
 
 // Reads a time on the farm's clock, such as 2027-03-01T05:30. Returns none for one that the clock

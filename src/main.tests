@@ -3,7 +3,7 @@
 import sha256
 import tasks
 import server/scenarios {
-  checkpoint, power_loss, send_sigterm, set_disk_fault, start, udp_connect_to, write_bytes,
+  checkpoint, power_loss, send_sigterm, set_disk_fault, start, udp_connect_to, wait, write_bytes,
 }
 
 with scenarios
@@ -153,6 +153,64 @@ test "collars go on and come off, and cows leave" {
       == "ok collar 7 is on 12 from Sat 27 Feb 06:30"
     expect send("farmer", "unfit 7") == "ok collar 7 is off from Mon 01 Mar 22:00"
     expect send("farmer", "remove 12") == "ok 12 is off the farm from Mon 01 Mar 22:00"
+  })
+}
+
+fn change(lines: [Str]) {
+  for line in lines { expect send("farmer", line).starts_with("ok ") }
+}
+
+fn shown_today(tag: Str) -> Text { send("farmer", "show {tag}").lines()[7] }
+
+test "a cow's days are shown with the hours that were heard, each counted once" {
+  with_server(() => {
+    change(["place 12 milkers 2027-02-01T00:00", "fit 7 12 2027-02-01T00:00"])
+    for _ in 0..2 {
+      expect upload(7, [1, 22, 23].map(hours_ago => Sent { hours_ago })) == [0, 0, 0]
+    }
+
+    expect send("farmer", "show 12") == """
+      cow 12 is in milkers, with collar 7
+      Tue 23 Feb: nothing heard
+      Wed 24 Feb: nothing heard
+      Thu 25 Feb: nothing heard
+      Fri 26 Feb: nothing heard
+      Sat 27 Feb: nothing heard
+      Sun 28 Feb: 300 steps, 20 min grazing and 20 min chewing in 1 h heard
+      Mon 01 Mar: 600 steps, 40 min grazing and 40 min chewing in 2 h heard
+      end
+      """
+    expect send("farmer", "show 13").starts_with("error there's no such cow")
+    change(["remove 12"])
+    expect send("farmer", "show 12").starts_with("cow 12 has left, with no collar\n")
+  })
+}
+
+test "readings from before a move stay with the first cow, whichever is heard of first" {
+  with_server(() => {
+    change(["place daisy milkers", "place bella milkers", "fit 7 daisy 2027-02-01T00:00"])
+    sent = [
+      Sent { hours_ago: 3, steps: 1 },    // 19:00, on Daisy
+      Sent { hours_ago: 2, steps: 10 },   // 20:00, on both
+      Sent { hours_ago: 1, steps: 100 },  // 21:00, on Bella
+    ]
+
+    (move_delay, upload_delay) = each((0s, 0s), (0s, 1s), (1s, 0s))
+    _ = tasks.all(
+      () => {
+        wait(move_delay)
+        change(["fit 7 bella 2027-03-01T20:20"])
+      },
+      () => {
+        wait(upload_delay)
+        expect upload(7, sent) == [0, 0, 0]
+      },
+    )
+
+    expect shown_today("daisy")
+      == "Mon 01 Mar: 1 steps, 20 min grazing and 20 min chewing in 1 h heard"
+    expect shown_today("bella")
+      == "Mon 01 Mar: 100 steps, 20 min grazing and 20 min chewing in 1 h heard"
   })
 }
 

@@ -3,6 +3,7 @@ import server/saved_state
 import server/store
 import ./cows { Collar, Cow, Group, Tag }
 import ./datagrams { Upload }
+import ./diaries { Diary }
 import ./history
 import ./hours { Hour }
 import ./readings { CollarDay, Day, Outcome, Reading }
@@ -169,4 +170,45 @@ fn State.record(edit self, collar: Collar, hour: Hour, reading: Reading) -> Outc
   day.hours[readings.hour_of_day(hour)] = reading
   @collar_days.put(key, day)
   :saved
+}
+
+// Returns a cow's hours from `first_hour` up to, but not including, `end`.
+pub fn State.diary(self, tag: Tag, first_hour: Hour, end: Hour) -> Diary {
+  require first_hour <= end
+
+  // Each hour has what the collar that she wore then uploaded for it, and is otherwise missing.
+  claim if succeeds {
+    result.first_hour == first_hour and result.readings.size == end - first_hour
+  }
+
+  claim if succeeds {
+    every i, reading in result.readings { reading == @reading_for(tag, first_hour + i) }
+  }
+
+  cow = @cow(tag)
+  var found = List<Reading?>(), loaded: (Collar, Day)? = none, day: CollarDay? = none
+  for hour in first_hour..end {
+    invariant found.size == hour - first_hour
+    invariant every i, reading in found { reading == @reading_for(tag, first_hour + i) }
+    invariant if loaded is some(key) { day == @collar_days.row(key) }
+
+    collar = cow.collars.at(hour) else {
+      found.push(none)
+      continue
+    }
+
+    key = (collar, readings.day_of(hour))
+    if loaded != key {
+      loaded = key
+      day = @collar_days.get(key)
+    }
+
+    found.push(if day is some(row) { row.hours[readings.hour_of_day(hour)] } else { none })
+  }
+
+  Diary { tag, groups: cow.groups, first_hour, readings: found }
+}
+
+spec fn State.reading_for(self, tag: Tag, hour: Hour) -> Reading? {
+  @saved(try @collar_on(tag, hour), hour)
 }

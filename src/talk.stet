@@ -5,12 +5,16 @@ import server/auth_throttle
 import server/config
 import server/listener
 import server/rules
+import server/store
 import ./commands { Change }
+import ./cows { Tag }
 import ./hours
 import ./refusal { Refusal }
+import ./reports
 import ./state { database, State }
 
 const max_line_size = 512
+const days_shown = 7
 
 pub const options: listener.Options = listener.Options { idle_timeout: 10m, shutdown_timeout: 4s }
 
@@ -56,10 +60,17 @@ fn sign_in(edit connection: listener.Connection, tokens: config.Tokens) -> Bool 
 fn refusal_line(reason: Refusal) -> Text { "error {reason.message}\n" }
 
 fn respond(line: [u8]) -> Text {
-  match commands.parse(line, Clock.now()) {
+  now = Clock.now()
+  match commands.parse(line, now) {
     :change(change, moment) =>
       database.change(rules.no_caller(), (state, _) => apply(edit state, change, moment))
+    :show(tag) => store.read_state(database.state(), state => show(state, tag, now))
   }
+}
+
+fn show(state: State, tag: Tag, now: Moment) -> Text {
+  diary = state.diary(tag, hours.midnight_before(now, days_shown - 1), hours.containing(now))
+  reports.describe_cow(state.cow(tag), diary)
 }
 
 // Returns the reply.
