@@ -10,3 +10,5 @@ pub data Diary {
   first_hour: Hour,
   readings: List<Reading?>,  // One for each hour from the first, which is none if it wasn't heard.
 }
+
+pub fn Diary.group_at(self, index: Size) -> Group? { @groups.at(@first_hour + index) }

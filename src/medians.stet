@@ -1,0 +1,50 @@
+// Returns the middle value, or the higher of the middle two. Unlike a mean, it isn't pulled along
+// by the few cows, or the few days, that are out of the ordinary.
+pub fn median(values: [Int]) -> Int {
+  require not values.is_empty()
+
+  claim values.has(result)
+  claim 2 * values.count(value => value < result) <= values.size
+  claim 2 * values.count(value => value <= result) > values.size
+
+  values.sorted()[values.size / 2]
+}
+
+// The median reaches a limit exactly when at least half of the values do.
+pub proof fn reaches(values: [Int], limit: Int) {
+  require not values.is_empty()
+
+  claim (median(values) >= limit) == (2 * values.count(value => value >= limit) >= values.size)
+
+  counts_around(values, median(values), limit)
+}
+
+// Adding the same amount to every value moves the median by just that much.
+pub proof fn moves_with(values: [Int], moved: [Int], amount: Int) {
+  require not values.is_empty() and moved.size == values.size
+  require every i, value in values { moved[i] == value + amount }
+
+  claim median(moved) == median(values) + amount
+
+  reaches(values, median(values))
+  reaches(values, median(moved) - amount)
+  reaches(moved, median(moved))
+  reaches(moved, median(values) + amount)
+  counts_move(values, moved, amount, median(values))
+  counts_move(values, moved, amount, median(moved) - amount)
+}
+
+proof fn counts_around(values: [Int], middle: Int, limit: Int) {
+  claim if middle >= limit { values.count(value => value >= limit) + values.count(value => value < middle) >= values.size }
+  claim if middle < limit { values.count(value => value >= limit) + values.count(value => value <= middle) <= values.size }
+}
+
+proof fn counts_move(values: [Int], moved: [Int], amount: Int, limit: Int) {
+  require moved.size == values.size and every i, value in values { moved[i] == value + amount }
+
+  claim moved.count(value => value >= limit + amount) == values.count(value => value >= limit)
+}
+
+expect median([4]) == 4
+expect median([9, 1, 500]) == 9
+expect median([3, 1, 4, 2]) == 3
