@@ -1,0 +1,41 @@
+fn hour(steps: u16, group_steps: Int) -> Paired {
+  Paired {
+    own: Reading { steps, grazing: 20, chewing: 20 },
+    group: Counts { steps: group_steps, grazing: 20, chewing: 20 },
+  }
+}
+
+// She takes 100 more steps than her group in the first hour of each day, and 50 fewer otherwise.
+fn usual_days(days: Size) -> List<Paired?> {
+  List.filled_by(24 * days, i => some(hour(if i % 24 == 0 { 400 } else { 250 }, 300)))
+}
+
+fn expected_steps(past: [Paired?], group_steps: Int) -> List<Int?> {
+  learn(past).compare([hour(0, group_steps), hour(0, group_steps)]).map(it => it?.expected.steps)
+}
+
+test "she's expected to keep her own pattern, plus whatever her group does differently" {
+  expect expected_steps(usual_days(5), 300) == [400, 250]
+  expect expected_steps(usual_days(5), 800) == [900, 750]
+  expect expected_steps(usual_days(5), 10) == [110, 0]
+}
+
+test "an hour of the day is learned from five days, and missing ones don't count" {
+  var past = usual_days(5)
+  past[48] = none
+  expect expected_steps(past, 300) == [none, 250]
+  expect expected_steps(usual_days(5) + List<Paired?>.filled(24 * 20, none), 300) == [400, 250]
+  expect expected_steps([], 300) == [none, none]
+}
+
+test "a restless day doesn't become a habit" {
+  var past = usual_days(5)
+  past[24] = hour(2000, 300)
+  expect expected_steps(past, 300) == [400, 250]
+}
+
+test "nobody is expected to chew for more than the whole hour" {
+  paired = Paired { ..hour(0, 0), group: Counts { steps: 0, grazing: 0, chewing: 50 } }
+  expect compare_hour(paired, Counts { steps: 0, grazing: -5, chewing: 40 }).expected
+    == Counts { steps: 0, grazing: 0, chewing: 60 }
+}
