@@ -8,6 +8,10 @@ import ./readings { Reading }
 
 const min_days = 5
 
+// The latest days are left out where there are enough others, or a lingering illness would soon
+// pass for a habit.
+const days_held_back = 7
+
 // An hour of the day is none until it has been seen on enough days. Both methods take a list of
 // hours, and the lists have to begin at the same time of day.
 pub type Habits { leads: List<Counts?> } where leads.size == 24
@@ -24,7 +28,8 @@ fn usual_lead(past: [Paired?], hour_of_day: Int) -> Counts? {
     if past[index] is some(paired) { leads.push(lead(paired)) }
   }
 
-  if leads.size < min_days { none } else { groups.middle_of(leads) }
+  if leads.size < min_days { return none }
+  groups.middle_of(leads[..max(leads.size - days_held_back, min_days)])
 }
 
 fn lead(paired: Paired) -> Counts {

@@ -1,0 +1,65 @@
+// Decides who needs a look.
+import ./cows { Group, Tag }
+import ./diaries { Diary }
+import ./groups { HerdHour, Paired }
+import ./habits
+import ./hours { Hour }
+import ./illness { LowChewing }
+
+pub const diary_hours = 30 * 24
+
+// A cow who's milked once a day may only pass a receiver that often.
+const max_silent_hours = 30
+
+// Why a cow's latest day couldn't be checked in full.
+pub type BlindSpot = unheard | no_group_to_compare | still_learning
+
+pub data Findings {
+  tag: Tag,
+  group: Group,
+  day_end: Hour,  // Her latest day is the 24 hours before this.
+  low_chewing: LowChewing? = none,
+  blind_spot: BlindSpot? = none,
+}
+
+pub fn Findings.needs_sorting(self) -> Bool { @low_chewing is not none }
+
+// The diaries have to cover the same `diary_hours`, which end now. Cows that have left the farm
+// still count toward their old groups, but get no findings.
+pub fn assess_herd(diaries: [Diary]) -> List<Findings> {
+  herd_hours = List.filled_by(diary_hours, index => groups.herd_hour(diaries, index))
+  diaries.filter_map(diary => assess(diary, try diary.groups.current(), herd_hours))
+}
+
+fn assess(diary: Diary, group: Group, herd_hours: [HerdHour]) -> Findings {
+  paired = groups.pair(diary, herd_hours)
+  end = latest_day_end(paired)
+  start = end - 24
+  compared = habits.learn(paired[..start]).compare(paired)
+  day = compared[start..end].filter_map(hour => hour)
+  Findings {
+    tag: diary.tag,
+    group,
+    day_end: diary.first_hour + end,
+    low_chewing: illness.low_chewing(day),
+    blind_spot: blind_spot(
+      heard: diary.readings[start..end].count(hour => hour is not none),
+      paired: paired[start..end].count(hour => hour is not none),
+      compared: day.size,
+    ),
+  }
+}
+
+// The latest hours are usually still on the collars, since the list is due before the cows come in.
+// So her day ends where her hours do, unless that's too long ago to say anything about today.
+fn latest_day_end(paired: [Paired?]) -> Int {
+  last = paired.find_last_where(hour => hour is not none) else return paired.size
+  if paired.size - (last + 1) > max_silent_hours { paired.size } else { last + 1 }
+}
+
+// Takes how many hours of her latest day got through each stage.
+fn blind_spot(heard: Int, paired: Int, compared: Int) -> BlindSpot? {
+  if compared >= illness.min_hours { return none }
+  if paired >= illness.min_hours { return :still_learning }
+  if heard >= illness.min_hours { :no_group_to_compare } else { :unheard }
+}
