@@ -5,8 +5,13 @@ import /src/hours { Hour }
 import /src/readings { Reading }
 
 // By the hour of a summer's day, from midnight. The herd walks to the shed at 05:00 and 15:00.
-const grazing_minutes = [15, 10, 5, 5, 10, 0, 10, 45, 45, 35, 20, 20, 30, 25, 15, 0, 15, 45, 45, 45, 30, 10, 10, 15]
-const chewing_minutes = [30, 35, 38, 38, 30, 8, 10, 5, 5, 12, 25, 25, 18, 20, 25, 8, 10, 5, 5, 5, 18, 35, 35, 30]
+const grazing_minutes = [
+  15, 10, 5, 5, 10, 0, 10, 45, 45, 35, 20, 20, 30, 25, 15, 0, 15, 45, 45, 45, 30, 10, 10, 15,
+]
+
+const chewing_minutes = [
+  30, 35, 38, 38, 30, 8, 10, 5, 5, 12, 25, 25, 18, 20, 25, 8, 10, 5, 5, 5, 18, 35, 35, 30,
+]
 
 fn reading(steps: Int, grazing: Int, chewing: Int) -> Reading {
   chewed = chewing.clamp(0, 60)

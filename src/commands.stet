@@ -3,7 +3,7 @@ import ./cows { Collar, Group, Tag }
 import ./hours
 import ./refusal { Refusal }
 
-pub type Command = change(Change, Moment) | show(Tag)
+pub type Command = change(Change, Moment) | show(Tag) | list
 
 pub type Change = place(Tag, Group) | remove(Tag) | fit(Collar, Tag) | unfit(Collar)
 
@@ -18,6 +18,7 @@ pub fn parse(line: [u8], now: Moment) -> Command {
       :change(:fit(parse_collar(collar), parse_tag(tag)), parse_when(words[3..], now))
     ["unfit", collar, ..] => :change(:unfit(parse_collar(collar)), parse_when(words[2..], now))
     ["show", tag] => :show(parse_tag(tag))
+    ["list"] => :list
     else => fail Refusal.not_a_command
   }
 }

@@ -8,7 +8,13 @@ pub const min_hours = 12
 const min_shortfall_minutes = 120
 
 // Totals, in minutes, over the hours that could be compared. Grazing is there to help the farmer.
-pub data LowChewing { hours: Int, chewed: Int, expected_chewing: Int, grazed: Int, expected_grazing: Int }
+pub data LowChewing {
+  hours: Int,
+  chewed: Int,
+  expected_chewing: Int,
+  grazed: Int,
+  expected_grazing: Int,
+}
 
 // Takes the hours of her latest day that could be compared, and so no missing ones.
 pub fn low_chewing(day: [Comparison]) -> LowChewing? {

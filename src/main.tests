@@ -214,6 +214,45 @@ test "readings from before a move stay with the first cow, whichever is heard of
   })
 }
 
+// Sets up cows 1 to 6, each with the collar of the same number.
+fn place_six_cows() {
+  for cow in 1..=6 {
+    change(["place {cow} milkers 2027-01-01T00:00", "fit {cow} {cow} 2027-01-01T00:00"])
+  }
+}
+
+// Uploads this many days for a collar, in which every hour is the same unless `adjust` changes it.
+fn upload_days(collar: u32, days: Size, adjust: fn(Sent) -> Sent) {
+  for part in List.filled_by(24 * days, i => adjust(Sent { hours_ago: i + 1 })).chunks(144) {
+    expect upload(collar, part) == List.filled(part.size, u8(0))
+  }
+}
+
+test "the list gives the reason for each cow, and names those who weren't checked" {
+  with_server(() => {
+    expect send("farmer", "list") == "list at Mon 01 Mar 22:00: 0 of 0 cows to sort\nend"
+    place_six_cows()
+    for collar in 2..=5 { upload_days(u32(collar), 6, hour => hour) }
+    upload_days(1, 6, hour => if hour.hours_ago <= 24 {
+      Sent { ..hour, grazing: 15, chewing: 10 }
+    } else {
+      hour
+    })
+
+    expect send("farmer", "list").lines() == [
+      "list at Mon 01 Mar 22:00: 1 of 6 cows to sort",
+      "sort 1 (milkers): May be ill. Chewed 240 min (expected 480) and grazed 360 min (expected 480) in 24 h of the day to Mon 01 Mar 22:00.",
+      "unchecked, too few hours from her collar: 6",
+      "end",
+    ]
+
+    // Her collar's next wearer doesn't inherit her illness.
+    change(["fit 1 6"])
+    expect send("farmer", "list").lines()[1..3].map(line => line.first_bytes(9))
+      == ["sort 1 (m", "unchecked"]
+  })
+}
+
 test "nothing is run for a client without a right token" {
   with_server(() => {
     for (first_line, expected) in [

@@ -35,8 +35,13 @@ pub proof fn moves_with(values: [Int], moved: [Int], amount: Int) {
 }
 
 proof fn counts_around(values: [Int], middle: Int, limit: Int) {
-  claim if middle >= limit { values.count(value => value >= limit) + values.count(value => value < middle) >= values.size }
-  claim if middle < limit { values.count(value => value >= limit) + values.count(value => value <= middle) <= values.size }
+  claim if middle >= limit {
+    values.count(value => value >= limit) + values.count(value => value < middle) >= values.size
+  }
+
+  claim if middle < limit {
+    values.count(value => value >= limit) + values.count(value => value <= middle) <= values.size
+  }
 }
 
 proof fn counts_move(values: [Int], moved: [Int], amount: Int, limit: Int) {

@@ -1,8 +1,47 @@
 // Words the replies that run to several lines. Each ends with a line that says `end`.
 import ./cows { Cow }
 import ./diaries { Diary }
-import ./hours
+import ./hours { Hour }
+import ./illness { LowChewing }
 import ./readings { Reading }
+import ./sorting { BlindSpot, Findings }
+
+// ## The sorting list
+
+pub fn sorting_list(herd: [Findings], now: Moment) -> Text {
+  to_sort = herd.filter(cow => cow.needs_sorting())
+  var report = "list at {hours.describe_moment(now)}: {to_sort.size} of {herd.size} cows to sort\n"
+  for cow in to_sort { report.add("sort {cow.tag} ({cow.group}): {reasons(cow)}\n") }
+
+  for spot in BlindSpot.all {
+    tags = herd.filter(cow => cow.blind_spot == spot).map(cow => "{cow.tag}")
+    if not tags.is_empty() {
+      report.add("unchecked, {explanation(spot)}: {tags.join(" ")}\n")
+    }
+  }
+
+  report + "end\n"
+}
+
+fn reasons(cow: Findings) -> Text {
+  var sentences = List<Text>()
+  if cow.low_chewing is some(totals) { sentences.push(describe_chewing(totals, cow.day_end)) }
+  sentences.join(" ")
+}
+
+fn describe_chewing(totals: LowChewing, day_end: Hour) -> Text {
+  "May be ill. Chewed {totals.chewed} min (expected {totals.expected_chewing})"
+    + " and grazed {totals.grazed} min (expected {totals.expected_grazing})"
+    + " in {totals.hours} h of the day to {hours.describe(day_end)}."
+}
+
+table explanation(spot: BlindSpot) -> Str {
+  :unheard             => "too few hours from her collar"
+  :no_group_to_compare => "too few hours from her group to compare with"
+  :still_learning      => "still learning her habits"
+}
+
+// ## One cow
 
 // Says where a cow is, and what she did on each of the farm's days that the diary reaches.
 pub fn describe_cow(cow: Cow, diary: Diary) -> Text {

@@ -11,6 +11,7 @@ import ./cows { Tag }
 import ./hours
 import ./refusal { Refusal }
 import ./reports
+import ./sorting
 import ./state { database, State }
 
 const max_line_size = 512
@@ -65,7 +66,14 @@ fn respond(line: [u8]) -> Text {
     :change(change, moment) =>
       database.change(rules.no_caller(), (state, _) => apply(edit state, change, moment))
     :show(tag) => store.read_state(database.state(), state => show(state, tag, now))
+    :list => store.read_state(database.state(), state => sorting_list(state, now))
   }
+}
+
+fn sorting_list(state: State, now: Moment) -> Text {
+  end = hours.containing(now)
+  diaries = state.cows.all().keys().map(tag => state.diary(tag, end - sorting.diary_hours, end))
+  reports.sorting_list(sorting.assess_herd(diaries), now)
 }
 
 fn show(state: State, tag: Tag, now: Moment) -> Text {
