@@ -47,3 +47,7 @@ pub fn walking(cow: Int, usual: Reading, minutes: Int) -> Reading {
 pub fn unwell(usual: Reading) -> Reading {
   reading(Int(usual.steps) * 3 / 4, Int(usual.grazing) * 2 / 3, Int(usual.chewing) / 2)
 }
+
+pub fn restless(usual: Reading) -> Reading {
+  reading(2 * Int(usual.steps) + 450, Int(usual.grazing) * 3 / 4, Int(usual.chewing) * 3 / 4)
+}

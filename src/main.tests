@@ -253,6 +253,34 @@ test "the list gives the reason for each cow, and names those who weren't checke
   })
 }
 
+fn restless_at(hour: Sent, starts: [Int]) -> Sent {
+  is_restless = starts.any(ago => ago - 6 < hour.hours_ago <= ago)
+  if is_restless { Sent { ..hour, steps: 900 } } else { hour }
+}
+
+test "a cow in heat is sorted after the sick ones, and one out of her cycle is only mentioned" {
+  with_server(() => {
+    place_six_cows()
+    upload_days(1, 24, hour => restless_at(hour, [8, 8 + 21 * 24]))
+    upload_days(2, 24, hour => restless_at(hour, [8]))
+    upload_days(3, 24, hour => if hour.hours_ago <= 24 {
+      Sent { ..hour, chewing: 10 }
+    } else {
+      hour
+    })
+
+    for collar in 4..=6 { upload_days(u32(collar), 24, hour => hour) }
+
+    lines = send("farmer", "list").lines().map(line => "{line}")
+    expect lines[0].ends_with("2 of 6 cows to sort") and lines[1].starts_with("sort 3 ")
+    expect lines[2..] == [
+      "sort 1 (milkers): May be ready to breed. Restless from Mon 01 Mar 14:00, 21 days after the last time: 5400 steps in 6 h (expected 1800).",
+      "watch 2 (milkers): Restless from Mon 01 Mar 14:00, with no earlier episode seen: 5400 steps in 6 h (expected 1800).",
+      "end",
+    ]
+  })
+}
+
 test "nothing is run for a client without a right token" {
   with_server(() => {
     for (first_line, expected) in [

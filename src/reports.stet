@@ -1,6 +1,7 @@
 // Words the replies that run to several lines. Each ends with a line that says `end`.
 import ./cows { Cow }
 import ./diaries { Diary }
+import ./heat { Restlessness }
 import ./hours { Hour }
 import ./illness { LowChewing }
 import ./readings { Reading }
@@ -8,10 +9,17 @@ import ./sorting { BlindSpot, Findings }
 
 // ## The sorting list
 
+// Cows who may be ill come first. One who is restless out of her cycle is mentioned, but not
+// sorted.
 pub fn sorting_list(herd: [Findings], now: Moment) -> Text {
-  to_sort = herd.filter(cow => cow.needs_sorting())
+  to_sort = herd.filter(cow => cow.needs_sorting()).sorted_by(cow => cow.low_chewing is none)
   var report = "list at {hours.describe_moment(now)}: {to_sort.size} of {herd.size} cows to sort\n"
   for cow in to_sort { report.add("sort {cow.tag} ({cow.group}): {reasons(cow)}\n") }
+  for cow in herd {
+    if cow.restlessness is not none and not cow.needs_sorting() {
+      report.add("watch {cow.tag} ({cow.group}): {reasons(cow)}\n")
+    }
+  }
 
   for spot in BlindSpot.all {
     tags = herd.filter(cow => cow.blind_spot == spot).map(cow => "{cow.tag}")
@@ -26,6 +34,7 @@ pub fn sorting_list(herd: [Findings], now: Moment) -> Text {
 fn reasons(cow: Findings) -> Text {
   var sentences = List<Text>()
   if cow.low_chewing is some(totals) { sentences.push(describe_chewing(totals, cow.day_end)) }
+  if cow.restlessness is some(episode) { sentences.push(describe_restlessness(episode)) }
   sentences.join(" ")
 }
 
@@ -33,6 +42,17 @@ fn describe_chewing(totals: LowChewing, day_end: Hour) -> Text {
   "May be ill. Chewed {totals.chewed} min (expected {totals.expected_chewing})"
     + " and grazed {totals.grazed} min (expected {totals.expected_grazing})"
     + " in {totals.hours} h of the day to {hours.describe(day_end)}."
+}
+
+fn describe_restlessness(episode: Restlessness) -> Text {
+  verdict = if episode.is_on_cycle() { "May be ready to breed. " } else { "" }
+  timing: Text = match episode.days_since_last {
+    some(days) => "{days} days after the last time"
+    none => "with no earlier episode seen"
+  }
+
+  "{verdict}Restless from {hours.describe(episode.since)}, {timing}:"
+    + " {episode.steps} steps in {episode.hours} h (expected {episode.expected_steps})."
 }
 
 table explanation(spot: BlindSpot) -> Str {

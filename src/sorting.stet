@@ -3,9 +3,11 @@ import ./cows { Group, Tag }
 import ./diaries { Diary }
 import ./groups { HerdHour, Paired }
 import ./habits
+import ./heat { Restlessness }
 import ./hours { Hour }
 import ./illness { LowChewing }
 
+// This reaches back past the longest cycle, from the oldest episode that can still be recent.
 pub const diary_hours = 30 * 24
 
 // A cow who's milked once a day may only pass a receiver that often.
@@ -18,11 +20,14 @@ pub data Findings {
   tag: Tag,
   group: Group,
   day_end: Hour,  // Her latest day is the 24 hours before this.
-  low_chewing: LowChewing? = none,
-  blind_spot: BlindSpot? = none,
+  low_chewing: LowChewing?,
+  restlessness: Restlessness?,
+  blind_spot: BlindSpot?,
 }
 
-pub fn Findings.needs_sorting(self) -> Bool { @low_chewing is not none }
+pub fn Findings.needs_sorting(self) -> Bool {
+  @low_chewing is not none or (@restlessness is some(episode) and episode.is_on_cycle())
+}
 
 // The diaries have to cover the same `diary_hours`, which end now. Cows that have left the farm
 // still count toward their old groups, but get no findings.
@@ -42,6 +47,7 @@ fn assess(diary: Diary, group: Group, herd_hours: [HerdHour]) -> Findings {
     group,
     day_end: diary.first_hour + end,
     low_chewing: illness.low_chewing(day),
+    restlessness: heat.restlessness(compared, diary.first_hour, recent: diary.first_hour + start),
     blind_spot: blind_spot(
       heard: diary.readings[start..end].count(hour => hour is not none),
       paired: paired[start..end].count(hour => hour is not none),

@@ -37,6 +37,10 @@ fn Herd.make_unwell(edit self, cow: Int, ago: Int) {
   @change(cow, ago, ago, reading => pretend_cows.unwell(reading))
 }
 
+fn Herd.make_restless(edit self, cow: Int, ago: Int) {
+  @change(cow, ago, 10, reading => pretend_cows.restless(reading))
+}
+
 fn Herd.picked(self) -> List<Text> {
   assess_herd(@diaries).filter(cow => cow.needs_sorting()).map(cow => "{cow.tag}")
 }
@@ -106,4 +110,67 @@ test "a cow who has left isn't assessed, and nor is an empty farm" {
   herd.diaries[3].groups.end(hours.start_of(now))
   expect herd.picked() == []
   expect Herd(0).picked() == []
+}
+
+test "a restless cow is picked only if she was restless about three weeks before" {
+  var herd = Herd()
+  for cow in 0..3 { herd.make_restless(cow, ago: 12) }
+  herd.make_restless(0, ago: 12 + 21 * 24)
+  herd.make_restless(1, ago: 12 + 10 * 24)
+  herd.make_restless(3, ago: 12 + 21 * 24)  // She's in calf now.
+  expect herd.picked() == ["0"]
+  expect assess_herd(herd.diaries)[..4].map(cow => cow.restlessness is not none)
+    == [true, true, true, false]
+}
+
+test "a gap in the middle of an episode doesn't make it two" {
+  var herd = Herd()
+  herd.make_restless(0, ago: 34 + 21 * 24)
+  for ago in [34, 22, 10] { herd.make_restless(0, ago) }
+  herd.change(0, 24, 14, _ => none)
+  expect herd.picked() == ["0"]
+}
+
+type Ago = Int where 8 <= it <= 30
+type WalkMinutes = Int where 10 <= it <= 60
+type WalkHours = Int where 1 <= it <= 6
+
+// Each cow takes her own number of steps, and stops chewing. Some set off an hour after the rest.
+fn Herd.walk(edit self, ago: Int, length: Int, minutes: Int) {
+  for cow in 0..@diaries.size {
+    delay = Int(cow % 4 == 0)
+    @change(cow, ago - delay, length, reading => pretend_cows.walking(cow, reading, minutes))
+  }
+}
+
+test "a shared walk picks nobody, even three weeks after another or after a heat" (
+  ago: Ago,
+  length: WalkHours,
+  minutes: WalkMinutes,
+) {
+  var herd = Herd(8)
+  herd.walk(ago, length, minutes)
+  herd.walk(ago + 21 * 24, length, minutes)
+  herd.make_restless(1, ago + 20 * 24)
+  expect assess_herd(herd.diaries).all(cow => cow.restlessness is none and not cow.needs_sorting())
+}
+
+test "a shared walk doesn't hide a sick cow, or one who's ready to breed" {
+  var herd = Herd()
+  herd.walk(ago: 20, length: 3, minutes: 60)
+  herd.make_unwell(1, ago: 24)
+  for ago in [10, 10 + 21 * 24] { herd.make_restless(2, ago) }
+  expect herd.picked() == ["1", "2"]
+}
+
+test "a cow who joins a group that always walks further isn't restless" {
+  var herd = Herd()
+  for cow in 0..10 {
+    herd.diaries[cow].groups.change("hill", hours.start_of(now - diary_hours))
+    herd.change(cow, diary_hours, diary_hours, reading => pretend_cows.walking(cow, reading, 10))
+  }
+
+  herd.diaries[15].groups.change("hill", hours.start_of(now - 24))
+  herd.change(15, 24, 24, reading => pretend_cows.walking(15, reading, 10))
+  expect assess_herd(herd.diaries).all(cow => cow.restlessness is none and not cow.needs_sorting())
 }
