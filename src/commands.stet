@@ -3,7 +3,7 @@ import ./cows { Collar, Group, Tag }
 import ./hours
 import ./refusal { Refusal }
 
-pub type Command = change(Change, Moment) | show(Tag) | list
+pub type Command = change(Change, Moment) | show(Tag) | list | follow
 
 pub type Change = place(Tag, Group) | remove(Tag) | fit(Collar, Tag) | unfit(Collar)
 
@@ -19,6 +19,7 @@ pub fn parse(line: [u8], now: Moment) -> Command {
     ["unfit", collar, ..] => :change(:unfit(parse_collar(collar)), parse_when(words[2..], now))
     ["show", tag] => :show(parse_tag(tag))
     ["list"] => :list
+    ["follow"] => :follow
     else => fail Refusal.not_a_command
   }
 }

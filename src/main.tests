@@ -3,7 +3,8 @@
 import sha256
 import tasks
 import server/scenarios {
-  checkpoint, power_loss, send_sigterm, set_disk_fault, start, udp_connect_to, wait, write_bytes,
+  checkpoint, move_clock, power_loss, send_sigterm, set_disk_fault, start, udp_connect_to, wait,
+  write_bytes,
 }
 
 with scenarios
@@ -12,14 +13,14 @@ const token = "aroha-has-a-long-token"
 const farm_key = "the-key-in-every-collar"
 const this_hour = 501_081  // The hour in which each test begins.
 
-fn with_server(scenario: fn()) {
+fn with_server(flags: [Str] = [], scenario: fn()) {
   settings: List<Str> = [
     "--listen=127.0.0.1:8090",
     "--collars=127.0.0.1:8091",
     "TOKENS=aroha:aroha-has-a-long-token",
     "COLLAR_KEY=the-key-in-every-collar",
   ]
-  scenarios.run(main, settings: settings, () => {
+  scenarios.run(main, settings: settings + flags, () => {
     sign_in("farmer")
     scenario()
   })
@@ -281,6 +282,42 @@ test "a cow in heat is sorted after the sick ones, and one out of her cycle is o
   })
 }
 
+fn receive(connection: Str) -> Text { write_bytes(connection, "", 1s).bytes().utf8_lossy() }
+
+test "a follower gets one list half an hour before each milking, and can still give commands" {
+  with_server(() => {
+    expect send("farmer", "follow") == "ok the next milking is Tue 02 Mar 05:00"
+    wait(6h + 29m)
+    expect receive("farmer") == ""
+    wait(1m)
+    expect receive("farmer")
+      == "milking at Tue 02 Mar 05:00\nlist at Tue 02 Mar 04:30: 0 of 0 cows to sort\nend\n"
+
+    expect send("farmer", "place 12 dry") == "ok 12 is in dry from Tue 02 Mar 04:30"
+    wait(9h + 58m)
+    expect receive("farmer") == ""
+    wait(2m)
+    expect receive("farmer")
+      .starts_with("milking at Tue 02 Mar 15:00\nlist at Tue 02 Mar 14:30: 0 of 1")
+  })
+}
+
+test "someone who follows just before a milking gets its list at once" {
+  with_server(["--milking=06:00", "--milking=22:15"], () => {
+    expect send("farmer", "follow").lines()[..2]
+      == ["ok the next milking is Mon 01 Mar 22:15", "milking at Mon 01 Mar 22:15"]
+  })
+}
+
+test "a follower's list comes by the new time when the clock is set" {
+  with_server(() => {
+    expect send("farmer", "follow").starts_with("ok")
+    move_clock(-7h - 20m)
+    wait(1m)
+    expect receive("farmer").starts_with("milking at Mon 01 Mar 15:00\n")
+  })
+}
+
 test "nothing is run for a client without a right token" {
   with_server(() => {
     for (first_line, expected) in [
@@ -307,8 +344,10 @@ test "a change that can't be saved isn't confirmed" {
   })
 }
 
-test "a shutdown doesn't wait for an idle client" {
+test "a shutdown doesn't wait for an idle client, or for a follower" {
   with_server(() => {
+    sign_in("follower")
+    expect send("follower", "follow").starts_with("ok")
     since = checkpoint()
     send_sigterm()
     expect since.exit_codes() == [0] and checkpoint().at - since.at < 1000

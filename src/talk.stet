@@ -1,6 +1,7 @@
 // Handles one connection from the farmer. A change is answered only once it's on disk.
 import error
 import net
+import tasks
 import server/auth_throttle
 import server/config
 import server/listener
@@ -9,6 +10,7 @@ import server/store
 import ./commands { Change }
 import ./cows { Tag }
 import ./hours
+import ./milkings { Schedule }
 import ./refusal { Refusal }
 import ./reports
 import ./sorting
@@ -16,22 +18,39 @@ import ./state { database, State }
 
 const max_line_size = 512
 const days_shown = 7
+const storage_failed = "error the server's storage failed, so try again\n"
+
+// A follower reads the wall clock this often, since it may be set at any time. Nothing wakes one.
+const clock_check_interval = 1m
+const never_woken = tasks.Notify.new()
+
+type Session {
+  schedule: Schedule,
+  is_following: Bool = false,
+  last_milking: Moment? = none,  // The last milking that this connection was sent a list for.
+}
 
 pub const options: listener.Options = listener.Options { idle_timeout: 10m, shutdown_timeout: 4s }
 
-pub fn handle_connection(edit connection: listener.Connection, tokens: config.Tokens) {
+pub fn handle_connection(
+  edit connection: listener.Connection,
+  tokens: config.Tokens,
+  schedule: Schedule,
+) {
   if not sign_in(edit connection, tokens) { return }
+  var session = Session { schedule }
   loop {
+    if session.is_following { session.send_lists_until_input(edit connection) }
     connection.mark_idle()  // A shutdown doesn't wait for a connection that is between requests.
     line = connection.read_line(max_line_size)
-    reply = respond(line) catch e {
+    reply = session.respond(line) catch e {
       match e {
         // The client may be speaking another protocol, so its later lines mustn't run as commands.
         Refusal(:not_a_command) => return connection.send(refusal_line(:not_a_command))
         Refusal(reason) => refusal_line(reason)
         error.Error(failure) => {
           Log.line("a command failed: {failure}")
-          "error the server's storage failed, so try again\n"
+          storage_failed
         }
       }
     }
@@ -60,14 +79,42 @@ fn sign_in(edit connection: listener.Connection, tokens: config.Tokens) -> Bool 
 
 fn refusal_line(reason: Refusal) -> Text { "error {reason.message}\n" }
 
-fn respond(line: [u8]) -> Text {
+fn Session.respond(edit self, line: [u8]) -> Text {
   now = Clock.now()
   match commands.parse(line, now) {
     :change(change, moment) =>
       database.change(rules.no_caller(), (state, _) => apply(edit state, change, moment))
     :show(tag) => store.read_state(database.state(), state => show(state, tag, now))
     :list => store.read_state(database.state(), state => sorting_list(state, now))
+    :follow => {
+      @is_following = true
+      "ok the next milking is {hours.describe_moment(milkings.next_after(@schedule, now))}\n"
+    }
   }
+}
+
+fn Session.send_lists_until_input(edit self, edit connection: listener.Connection) {
+  loop {
+    now = Clock.now()
+    milking = milkings.next_after(@schedule, now)
+    time_left = milking - milkings.notice - now
+    if time_left <= 0s and @last_milking != milking { connection.send(@list_for(milking, now)) }
+
+    connection.mark_idle()
+    pause = if time_left > 0s { min(time_left, clock_check_interval) } else { clock_check_interval }
+    if connection.wait_for_input_or(never_woken, pause, () => false) is :input { return }
+  }
+}
+
+// If the list can't be made, the milking isn't marked as done, so it's tried again.
+fn Session.list_for(edit self, milking: Moment, now: Moment) -> Text {
+  list = store.read_state(database.state(), state => sorting_list(state, now)) catch failure {
+    Log.line("couldn't make a milking's list: {failure}")
+    return storage_failed
+  }
+
+  @last_milking = milking
+  "milking at {hours.describe_moment(milking)}\n{list}"
 }
 
 fn sorting_list(state: State, now: Moment) -> Text {
