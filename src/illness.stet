@@ -16,6 +16,8 @@ pub data LowChewing {
   expected_grazing: Int,
 }
 
+pub fn LowChewing.shortfall(self) -> Int { @expected_chewing - @chewed }
+
 // Takes the hours of her latest day that could be compared, and so no missing ones.
 pub fn low_chewing(day: [Comparison]) -> LowChewing? {
   spec shortfall = day.sum(hour => hour.expected.chewing) - day.sum(hour => Int(hour.own.chewing))
@@ -33,6 +35,6 @@ pub fn low_chewing(day: [Comparison]) -> LowChewing? {
     expected_grazing: day.sum(hour => hour.expected.grazing),
   }
 
-  is_low = totals.expected_chewing - totals.chewed >= min_shortfall_minutes
+  is_low = totals.shortfall() >= min_shortfall_minutes
   if totals.hours >= min_hours and is_low { totals } else { none }
 }

@@ -9,10 +9,11 @@ import ./sorting { BlindSpot, Findings }
 
 // ## The sorting list
 
-// Cows who may be ill come first. One who is restless out of her cycle is mentioned, but not
-// sorted.
-pub fn sorting_list(herd: [Findings], now: Moment) -> Text {
-  to_sort = herd.filter(cow => cow.needs_sorting()).sorted_by(cow => cow.low_chewing is none)
+// The cows who chewed least come first, and the rest are in the order of their tags. One who is
+// restless out of her cycle is mentioned, but not sorted.
+pub fn sorting_list(findings: [Findings], now: Moment) -> Text {
+  herd = findings.sorted_by(cow => (cow.tag.size, cow.tag[..]))  // This puts 9 before 10.
+  to_sort = herd.filter(cow => cow.needs_sorting()).sorted_by(cow => -chewing_shortfall(cow))
   var report = "list at {hours.describe_moment(now)}: {to_sort.size} of {herd.size} cows to sort\n"
   for cow in to_sort { report.add("sort {cow.tag} ({cow.group}): {reasons(cow)}\n") }
   for cow in herd {
@@ -29,6 +30,10 @@ pub fn sorting_list(herd: [Findings], now: Moment) -> Text {
   }
 
   report + "end\n"
+}
+
+fn chewing_shortfall(cow: Findings) -> Int {
+  if cow.low_chewing is some(totals) { totals.shortfall() } else { 0 }
 }
 
 fn reasons(cow: Findings) -> Text {
