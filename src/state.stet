@@ -143,8 +143,32 @@ spec fn State.saved(self, collar: Collar, hour: Hour) -> Reading? {
 // Saves each hour that it can, and says what became of each. A collar that's on no cow is heard
 // too, since the farmer may not have recorded its fitting yet.
 pub fn State.take_upload(edit self, upload: Upload, now: Moment) -> List<Outcome> {
+  // An hour is only called saved if just that reading is now stored for it.
+  claim result.size == upload.hours.size
+  claim every i, item in upload.hours {
+    if result[i] is :saved {
+      item.reading is not none and @saved(upload.collar, item.hour) == item.reading
+    }
+  }
+
+  claim every collar: Collar, hour: Hour {
+    if (old self).saved(collar, hour) is some(reading) { @saved(collar, hour) == reading }
+  }
+
   var outcomes = List<Outcome>()
-  for item in upload.hours {
+  for done, item in upload.hours {
+    invariant outcomes.size == done
+    invariant every i in 0..done {
+      if outcomes[i] is :saved {
+        upload.hours[i].reading is not none
+          and @saved(upload.collar, upload.hours[i].hour) == upload.hours[i].reading
+      }
+    }
+
+    invariant every collar: Collar, hour: Hour {
+      if (old self).saved(collar, hour) is some(reading) { @saved(collar, hour) == reading }
+    }
+
     outcomes.push(readings.timing_fault(item.hour, now) else match item.reading {
       some(reading) => @record(upload.collar, item.hour, reading)
       none => :impossible

@@ -52,3 +52,21 @@ test "a full herd takes no new cow, but its own can still move" {
   state.place("7", "dry", at(1))
   expect state.cow("7").groups.current() == "dry"
 }
+
+// Returns whether the store's rules allow this edit, once hour 0 has been saved for collar 7.
+fn is_allowed(make_edit: fn(edit State)) -> Bool {
+  var before = State {}
+  _ = before.record(7, 0, Reading { steps: 1, grazing: 1, chewing: 1 })
+  var after = copy before, tx = saved_state.fake_tx("", Moment.epoch())
+  make_edit(edit after)
+  saved_state.run_rules(before, after, edit tx)
+  tx.broken_rule is none
+}
+
+test "the store refuses a change that would alter or remove a saved hour" {
+  other = Reading { steps: 2, grazing: 2, chewing: 2 }
+  expect is_allowed(state => { _ = state.record(7, 1, other) })
+  expect not is_allowed(state => state.collar_days.put((7, 0), CollarDay { hours: [other; 24] }))
+  expect not is_allowed(state => state.collar_days.put((7, 0), CollarDay {}))
+  expect not is_allowed(state => state.collar_days.remove((7, 0)))
+}
