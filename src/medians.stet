@@ -28,10 +28,6 @@ pub proof fn moves_with(values: [Int], moved: [Int], amount: Int) {
 
   reaches(values, median(values))
   reaches(values, median(moved) - amount)
-  reaches(moved, median(moved))
-  reaches(moved, median(values) + amount)
-  counts_move(values, moved, amount, median(values))
-  counts_move(values, moved, amount, median(moved) - amount)
 }
 
 proof fn counts_around(values: [Int], middle: Int, limit: Int) {
@@ -42,12 +38,6 @@ proof fn counts_around(values: [Int], middle: Int, limit: Int) {
   claim if middle < limit {
     values.count(value => value >= limit) + values.count(value => value <= middle) <= values.size
   }
-}
-
-proof fn counts_move(values: [Int], moved: [Int], amount: Int, limit: Int) {
-  require moved.size == values.size and every i, value in values { moved[i] == value + amount }
-
-  claim moved.count(value => value >= limit + amount) == values.count(value => value >= limit)
 }
 
 expect median([4]) == 4

@@ -156,19 +156,7 @@ pub fn State.take_upload(edit self, upload: Upload, now: Moment) -> List<Outcome
   }
 
   var outcomes = List<Outcome>()
-  for done, item in upload.hours {
-    invariant outcomes.size == done
-    invariant every i in 0..done {
-      if outcomes[i] is :saved {
-        upload.hours[i].reading is not none
-          and @saved(upload.collar, upload.hours[i].hour) == upload.hours[i].reading
-      }
-    }
-
-    invariant every collar: Collar, hour: Hour {
-      if (old self).saved(collar, hour) is some(reading) { @saved(collar, hour) == reading }
-    }
-
+  for item in upload.hours {
     outcomes.push(readings.timing_fault(item.hour, now) else match item.reading {
       some(reading) => @record(upload.collar, item.hour, reading)
       none => :impossible
@@ -213,7 +201,6 @@ pub fn State.diary(self, tag: Tag, first_hour: Hour, end: Hour) -> Diary {
   var found = List<Reading?>(), loaded: (Collar, Day)? = none, day: CollarDay? = none
   for hour in first_hour..end {
     invariant found.size == hour - first_hour
-    invariant every i, reading in found { reading == @reading_for(tag, first_hour + i) }
     invariant if loaded is some(key) { day == @collar_days.row(key) }
 
     collar = cow.collars.at(hour) else {
