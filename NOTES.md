@@ -23,5 +23,5 @@
 - Tags and groups ignore case. A tag that's used again is the same cow, so leave a month between its wearers.
 - The herd has room for 10,000 tags, counting cows that have left.
 - A cow is named as unchecked if fewer than 12 hours of her latest day could be compared. She can still be sorted for restlessness in the hours that were.
-- A cow stays on the list for as long as her sign is in her latest day, so one heat is usually on two or three lists. A sign that lasts more than about two weeks starts to become her habit.
+- A cow stays on the list for as long as her sign is in her latest day, so one heat is usually on two or three lists. A sign that lasts for weeks becomes her habit, and she drops off.
 - Lists aren't saved. Someone who wasn't following before a milking asks for a fresh one.

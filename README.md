@@ -70,11 +70,11 @@ A collar sends its hours again until it gets a receipt. A datagram that's malfor
 
 ## What's proved, and what's only tested
 These are proved, given that the store works as documented:
-- **Walks.** A group's hour is left out exactly when step 1 says. Adding the same amount to every cow moves a median by just that much, and for a given habit, steps that a cow and her group both add never make her hour restless.
+- **Walks.** Given the cows that were heard in it, a group's hour is left out exactly when step 1 says. Adding the same amount to every cow moves a median by just that much, and for a given habit, steps that a cow and her group both add never make her hour restless.
 - **Missing hours.** A cow's hour holds what the collar that she wore then uploaded, and is otherwise missing. A missing hour is never compared. Given her compared hours, she's called ill exactly when step 4 says, and never if she chewed as expected in each. She's never called restless without four hours in which she outwalked her group.
 - **Moving a collar** changes no hour before the move, for any cow. After it, the collar counts for the new cow alone, and only in whole hours.
 - **Uploads.** An hour gets code 0 only if just that reading is stored, and an upload never changes a stored one. Nothing is stored until a signature has been checked, and no receipt is sent until the store has confirmed. Parsing a datagram can't crash.
 
 The store also checks, on every change, that no saved hour is altered or removed.
 
-The rest is only tested. That includes how those parts fit together, so that walks with uneven strides and gaps in the readings put nobody on the list. It also includes learning habits, finding episodes, the list's words and timing, sign-in, and that saved hours survive a crash or a power cut. The tests use made-up cows, of whom about 3 in 10,000 are wrongly called ill on a day. slow/ has a run of the largest herd.
+The rest is only tested. That includes gathering each group's cows, and how those parts fit together, so that walks with uneven strides and gaps in the readings put nobody on the list. It also includes learning habits, finding episodes, the list's words and timing, sign-in, and that saved hours survive a crash or a power cut. The tests use made-up cows, of whom about 3 in 10,000 are wrongly called ill on a day. slow/ has a run of the largest herd.
