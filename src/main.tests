@@ -282,6 +282,108 @@ test "a cow in heat is sorted after the sick ones, and one out of her cycle is o
   })
 }
 
+const group_line = "unchecked, too few hours from her group to compare with"
+
+// Keeps cows 1 and up in milkers for 30 days, each with the collar of the same number. Every hour
+// is the same, unless `adjust` changes it for that cow, or returns none to leave it unsent.
+fn keep_milkers(cows: Size, adjust: fn(Int, Sent) -> Sent?) {
+  for cow in 1..=cows {
+    change(["place {cow} milkers 2027-01-30T22:00", "fit {cow} {cow} 2027-01-30T22:00"])
+    month = List.filled_by(30 * 24, i => Sent { hours_ago: i + 1, steps: 150 })
+    for part in month.filter_map(hour => adjust(cow, hour)).chunks(144) {
+      expect upload(u32(cow), part) == List.filled(part.size, u8(0))
+    }
+  }
+}
+
+fn barely_chewing(hour: Sent, last_hours: Int) -> Sent {
+  if hour.hours_ago <= last_hours { Sent { ..hour, chewing: 2 } } else { hour }
+}
+
+// Checks the whole list, both when it's asked for and when it's sent before a milking.
+fn expect_list(count: Str, lines: [Str]) {
+  expected = "list at Mon 01 Mar 22:00: {count} cows to sort\n" + (lines + ["end"]).join("\n")
+  expect send("farmer", "list") == expected
+  expect send("farmer", "follow")
+    == "ok the next milking is Mon 01 Mar 22:15\nmilking at Mon 01 Mar 22:15\n{expected}"
+}
+
+const milking_soon: List<Str> = ["--milking=22:15"]
+
+test "a sick cow who was put in a group of her own 20 hours ago is named as unchecked" {
+  with_server(milking_soon, () => {
+    keep_milkers(10, (cow, hour) => if cow == 1 { barely_chewing(hour, 26) } else { hour })
+    change(["place 1 lame 2027-03-01T02:00"])
+    expect_list("0 of 10", ["{group_line}: 1"])
+  })
+}
+
+test "a cow is named as unchecked after 13 hours on her own" {
+  with_server(milking_soon, () => {
+    keep_milkers(10, (_, hour) => hour)
+    change(["place 1 lame 2027-03-01T09:00"])
+    expect_list("0 of 10", ["{group_line}: 1"])
+  })
+}
+
+test "a cow isn't named after 12 hours on her own" {
+  with_server(milking_soon, () => {
+    keep_milkers(10, (_, hour) => hour)
+    change(["place 1 lame 2027-03-01T10:00"])
+    expect_list("0 of 10", [])
+  })
+}
+
+test "a cow is sorted for a sign from before her move, and is named as unchecked too" {
+  with_server(milking_soon, () => {
+    keep_milkers(10, (cow, hour) => if cow == 1 { barely_chewing(hour, 46) } else { hour })
+    change(["place 1 lame 2027-03-01T02:00"])
+    expect_list("1 of 10", [
+      "sort 1 (lame): May be ill. Chewed 48 min (expected 480) and grazed 480 min (expected 480) in 24 h of the day to Mon 01 Mar 02:00.",
+      "{group_line}: 1",
+    ])
+  })
+}
+
+test "when one collar in a group of five goes silent, the other four cows are named" {
+  with_server(milking_soon, () => {
+    keep_milkers(5, (cow, hour) => match cow {
+      1 => barely_chewing(hour, 20)
+      5 if hour.hours_ago <= 20 => none
+      else => hour
+    })
+
+    expect_list("0 of 5", ["{group_line}: 1 2 3 4"])
+  })
+}
+
+test "nobody is named when the last 20 hours are still on every collar" {
+  with_server(milking_soon, () => {
+    keep_milkers(10, (_, hour) => if hour.hours_ago <= 20 { none } else { hour })
+    expect_list("0 of 10", [])
+  })
+}
+
+test "a cow on her own whose collar has gone silent is named once, for her collar" {
+  with_server(milking_soon, () => {
+    keep_milkers(10, (cow, hour) => if cow == 1 and hour.hours_ago <= 31 { none } else { hour })
+    change(["place 1 lame 2027-02-27T10:00"])
+    expect_list("0 of 10", ["unchecked, too few hours from her collar: 1"])
+  })
+}
+
+test "nobody is sorted or named when the whole group has just walked for six hours" {
+  with_server(milking_soon, () => {
+    keep_milkers(10, (_, hour) => if hour.hours_ago <= 6 {
+      Sent { ..hour, steps: 2000, grazing: 0, chewing: 0 }
+    } else {
+      hour
+    })
+
+    expect_list("0 of 10", [])
+  })
+}
+
 fn receive(connection: Str) -> Text { write_bytes(connection, "", 1s).bytes().utf8_lossy() }
 
 test "a follower gets one list half an hour before each milking, and can still give commands" {
