@@ -72,6 +72,14 @@ pub fn pair(diary: Diary, herd_hours: [HerdHour]) -> List<Paired?> {
     if hour is some(paired) { diary.readings[i] == paired.own }
   }
 
+  // An hour is paired just when she was heard in it, and her group has it too.
+  claim every i, hour in result {
+    (hour is not none)
+      == (diary.readings[i] is not none
+        and diary.group_at(i) is some(group)
+        and herd_hours[i].has(group))
+  }
+
   List.filled_by(herd_hours.size, index => pair_hour(diary, index, herd_hours[index]))
 }
 

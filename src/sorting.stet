@@ -37,6 +37,17 @@ pub fn assess_herd(diaries: [Diary]) -> List<Findings> {
 }
 
 fn assess(diary: Diary, group: Group, herd_hours: [HerdHour]) -> Findings {
+  // A cow is never passed over in silence if her collar was heard for half of her newest day, but
+  // less than half of that day can be compared with her group.
+  spec with_group = groups.pair(diary, herd_hours)
+  claim every last in 23..diary.readings.size {
+    if is_last_heard(diary, last)
+        and diary.readings[last - 23..last + 1].count(hour => hour is not none) >= 12
+        and with_group[last - 23..last + 1].count(hour => hour is not none) < 12 {
+      result.blind_spot is not none
+    }
+  }
+
   paired = groups.pair(diary, herd_hours)
   end = latest_day_end(paired)
   start = end - 24
@@ -54,6 +65,10 @@ fn assess(diary: Diary, group: Group, herd_hours: [HerdHour]) -> Findings {
       compared: day.size,
     ),
   }
+}
+
+spec fn is_last_heard(diary: Diary, index: Size) -> Bool {
+  diary.readings.find_last_where(hour => hour is not none) == index
 }
 
 // The latest hours are usually still on the collars, since the list is due before the cows come in.

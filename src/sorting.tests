@@ -2,6 +2,7 @@
 import /demo/pretend_cows
 import ./history { History }
 import ./readings { Reading }
+import ./reports
 
 const now: Hour = 501_087  // 04:00 on the farm, just before the morning milking.
 
@@ -173,4 +174,122 @@ test "a cow who joins a group that always walks further isn't restless" {
   herd.diaries[15].groups.change("hill", hours.start_of(now - 24))
   herd.change(15, 24, 24, reading => pretend_cows.walking(15, reading, 10))
   expect assess_herd(herd.diaries).all(cow => cow.restlessness is none and not cow.needs_sorting())
+}
+
+// ## Who is named as unchecked
+// These draw a few events for a herd of six, in which any two missing cows leave too few to
+// compare.
+
+type CowNumber = Int where 0 <= it < 6
+type HoursAgo = Int where 1 <= it <= 50
+
+type Event =
+  | moved_out(CowNumber, HoursAgo)
+  | moved_back(CowNumber, HoursAgo)
+  | fell_silent(CowNumber, HoursAgo)
+  | missed_half_a_day(CowNumber, HoursAgo)
+  | newly_collared(CowNumber)
+  | fell_ill(CowNumber, HoursAgo)
+  | grew_restless(CowNumber, HoursAgo)
+  | all_fell_silent(HoursAgo)
+  | all_walked(HoursAgo)
+
+type Events = List<Event> where it.size <= 6
+
+fn Herd.after(events: [Event]) -> Herd {
+  var herd = Herd(6)
+  for event in events {
+    match event {
+      :moved_out(cow, ago) => herd.diaries[cow].groups.change("lame", hours.start_of(now - ago))
+      :moved_back(cow, ago) => herd.diaries[cow].groups.change("milkers", hours.start_of(now - ago))
+      :fell_silent(cow, ago) => herd.change(cow, ago, ago, _ => none)
+      :missed_half_a_day(cow, ago) => herd.change(cow, ago, min(ago, 12), _ => none)
+      :newly_collared(cow) => herd.change(cow, diary_hours, diary_hours - 4 * 24, _ => none)
+      :fell_ill(cow, ago) => herd.make_unwell(cow, ago)
+      :grew_restless(cow, ago) => herd.make_restless(cow, ago + 10)
+      :all_fell_silent(ago) => herd.change_all(ago, ago, (_, _) => none)
+      :all_walked(ago) =>
+        herd.change_all(ago, min(ago, 10), (cow, reading) => pretend_cows.walking(cow, reading, 60))
+    }
+  }
+
+  herd
+}
+
+// A plain model of README.md: for each hour, whether she was heard and her group has it too.
+fn Herd.shared_hours(self, cow: Int) -> List<Bool> {
+  List.filled_by(diary_hours, i => {
+    group = @diaries[cow].group_at(i) else return false
+    heard =
+      @diaries.filter_map(mate => if mate.group_at(i) == group { mate.readings[i] } else { none })
+    @diaries[cow].readings[i] is not none
+      and heard.size >= 5
+      and 2 * heard.count(reading => reading.steps >= 1000) < heard.size
+  })
+}
+
+fn Herd.model_reason(self, cow: Int) -> Text? {
+  heard = @diaries[cow].readings.map(reading => reading is not none)
+  shared = @shared_hours(cow)
+  group_reason = "too few hours from her group to compare with"
+
+  // Her latest day
+  end = shared.find_last(true).map(last => last + 1) else 0
+  start = if diary_hours - end <= 30 { end - 24 } else { diary_hours - 24 }
+  if in_day(heard, start) < 12 { return "too few hours from her collar" }
+  if in_day(shared, start) < 12 { return group_reason }
+  var compared = 0
+  for i in start..start + 24 {
+    var days_seen = 0
+    for earlier in i % 24..start by 24 { days_seen += Int(shared[earlier]) }
+    compared += Int(shared[i] and days_seen >= 5)
+  }
+
+  if compared < 12 { return "still learning her habits" }
+
+  // Her newest day
+  newest = (try heard.find_last(true)) - 23
+  if in_day(heard, newest) >= 12 and in_day(shared, newest) < 12 { group_reason } else { none }
+}
+
+fn in_day(marks: [Bool], start: Int) -> Int { marks[start..start + 24].count(mark => mark) }
+
+fn list_lines(findings: [Findings], unchecked: Bool) -> List<Text> {
+  reports.sorting_list(findings, hours.start_of(now))
+    .lines()
+    .filter(line => line.starts_with("unchecked") == unchecked)
+    .map(line => "{line}")
+}
+
+test "whatever happens, the list names just the cows who couldn't be checked, and each once" (
+  events: Events,
+) {
+  herd = Herd.after(events)
+  var named = List<Text>(), expected = List<Text>()
+  for line in list_lines(assess_herd(herd.diaries), unchecked: true) {
+    (reason, tags) = line.cut(':')
+    for tag in (tags else "").words() { named.push("{tag} {reason}") }
+  }
+
+  for cow in 0..6 {
+    if herd.model_reason(cow) is some(reason) { expected.push("{cow} unchecked, {reason}") }
+  }
+
+  expect named.sorted() == expected
+}
+
+test "being unchecked neither sorts a cow nor hides a sign" (events: Events) {
+  herd = Herd.after(events)
+
+  // The other lines have to be what the shared hours alone give, with nobody named as unchecked.
+  var shared_only = copy herd
+  for cow in 0..6 {
+    for i, is_shared in herd.shared_hours(cow) {
+      if not is_shared { shared_only.diaries[cow].readings[i] = none }
+    }
+  }
+
+  signs = assess_herd(shared_only.diaries).map(cow => Findings { ..cow, blind_spot: none })
+  expect list_lines(assess_herd(herd.diaries), unchecked: false)
+    == list_lines(signs, unchecked: false)
 }
