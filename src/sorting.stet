@@ -6,6 +6,7 @@ import ./habits
 import ./heat { Restlessness }
 import ./hours { Hour }
 import ./illness { LowChewing }
+import ./readings { Reading }
 
 // This reaches back past the longest cycle, from the oldest episode that can still be recent.
 pub const diary_hours = 30 * 24
@@ -13,7 +14,7 @@ pub const diary_hours = 30 * 24
 // A cow who's milked once a day may only pass a receiver that often.
 const max_silent_hours = 30
 
-// Why a cow's latest day couldn't be checked in full.
+// Why a cow couldn't be checked in full.
 pub type BlindSpot = unheard | no_group_to_compare | still_learning
 
 pub data Findings {
@@ -63,7 +64,7 @@ fn assess(diary: Diary, group: Group, herd_hours: [HerdHour]) -> Findings {
       heard: diary.readings[start..end].count(hour => hour is not none),
       paired: paired[start..end].count(hour => hour is not none),
       compared: day.size,
-    ),
+    ) else newest_day_blind_spot(diary.readings, paired),
   }
 }
 
@@ -73,9 +74,9 @@ spec fn is_last_heard(diary: Diary, index: Size) -> Bool {
 
 // The latest hours are usually still on the collars, since the list is due before the cows come in.
 // So her day ends where her hours do, unless that's too long ago to say anything about today.
-fn latest_day_end(paired: [Paired?]) -> Int {
-  last = paired.find_last_where(hour => hour is not none) else return paired.size
-  if paired.size - (last + 1) > max_silent_hours { paired.size } else { last + 1 }
+fn latest_day_end<T>(month: [T?]) -> Int {
+  last = month.find_last_where(hour => hour is not none) else return month.size
+  if month.size - (last + 1) > max_silent_hours { month.size } else { last + 1 }
 }
 
 // Takes how many hours of her latest day got through each stage.
@@ -83,4 +84,13 @@ fn blind_spot(heard: Int, paired: Int, compared: Int) -> BlindSpot? {
   if compared >= illness.min_hours { return none }
   if paired >= illness.min_hours { return :still_learning }
   if heard >= illness.min_hours { :no_group_to_compare } else { :unheard }
+}
+
+// Her latest day stops with the last hour that she shares with her group, so it can look complete
+// while her collar goes on sending hours that nothing checks. Her newest day ends with those.
+fn newest_day_blind_spot(readings: [Reading?], paired: [Paired?]) -> BlindSpot? {
+  end = latest_day_end(readings)
+  is_heard = readings[end - 24..end].count(hour => hour is not none) >= illness.min_hours
+  is_paired = paired[end - 24..end].count(hour => hour is not none) >= illness.min_hours
+  if is_heard and not is_paired { :no_group_to_compare } else { none }
 }

@@ -105,6 +105,27 @@ test "a cow who can't be checked has the reason" {
     == [:unheard, :still_learning, :no_group_to_compare, none]
 }
 
+test "the rest of a group of six are named when two of its collars go silent" {
+  var herd = Herd(6)
+  for cow in 0..2 { herd.change(cow, 9, 9, _ => none) }  // Four more hours of the day were walks.
+  expect assess_herd(herd.diaries).map(cow => cow.blind_spot == :no_group_to_compare)
+    == [false, false, true, true, true, true]
+}
+
+test "a group that has walked for 13 hours is named as unchecked, and nobody is picked" {
+  var herd = Herd()
+  herd.change_all(13, 13, (cow, reading) => pretend_cows.walking(cow, reading, 60))
+  expect assess_herd(herd.diaries).all(cow => cow.blind_spot == :no_group_to_compare)
+  expect herd.picked() == []
+}
+
+test "a collar that was last heard as the month began is just unheard" {
+  var herd = Herd()
+  silence = diary_hours - each(0, 1, 12, 23, 24)
+  herd.change(3, silence, silence, _ => none)
+  expect herd.findings(3).blind_spot == :unheard
+}
+
 test "a cow who has left isn't assessed, and nor is an empty farm" {
   var herd = Herd()
   herd.make_unwell(3, ago: 24)
@@ -206,7 +227,8 @@ fn Herd.after(events: [Event]) -> Herd {
       :missed_half_a_day(cow, ago) => herd.change(cow, ago, min(ago, 12), _ => none)
       :newly_collared(cow) => herd.change(cow, diary_hours, diary_hours - 4 * 24, _ => none)
       :fell_ill(cow, ago) => herd.make_unwell(cow, ago)
-      :grew_restless(cow, ago) => herd.make_restless(cow, ago + 10)
+      :grew_restless(cow, ago) =>
+        herd.change(cow, ago + 10, 10, reading => Reading { ..reading, steps: 3000 })
       :all_fell_silent(ago) => herd.change_all(ago, ago, (_, _) => none)
       :all_walked(ago) =>
         herd.change_all(ago, min(ago, 10), (cow, reading) => pretend_cows.walking(cow, reading, 60))
