@@ -66,15 +66,21 @@ A collar sends its hours again until it gets a receipt. A datagram that's malfor
 3. **What's expected of her** is her group's hour plus her habit. Her latest day is the 24 hours up to the last that she shares with her group, if that was within 30 hours.
 4. **She may be ill** if at least 12 hours of that day can be compared, and in those she chewed 120 minutes less than expected.
 5. **An hour is restless** if she took twice the expected steps, and 150 more than both those and her group's. Four within eight hours make an episode, which goes on until there's a lull of two days.
-6. **She may be ready to breed** if an episode reaches her latest day, and began 18 to 24 days after her last one began.
+6. **She may be ready to breed** if an episode reaches her latest day, and began 18 to 24 days after her last one began. Any other episode that reaches that day gets a `watch` line.
+7. **She's named as unchecked,** with the reason, if fewer than 12 hours of her latest day can be compared. Failing that, take her newest day, which is the 24 hours up to the last that was heard from her. If at least 12 of those were heard, but fewer than 12 in an hour that her group has too, she's named under `too few hours from her group to compare with`. She's on one such line at most, and can still be sorted or watched for a sign that was found.
+
+The list has no cap.
+
+**A sickness that most of a group has can be hidden,** because whatever most of them share is subtracted. So a quiet list doesn't clear a hospital mob, or a mob that all ate the same bad feed.
 
 ## What's proved, and what's only tested
 These are proved, given that the store works as documented:
 - **Walks.** Given the cows that were heard in it, a group's hour is left out exactly when step 1 says. Adding the same amount to every cow moves a median by just that much, and for a given habit, steps that a cow and her group both add never make her hour restless.
 - **Missing hours.** A cow's hour holds what the collar that she wore then uploaded, and is otherwise missing. A missing hour is never compared. Given her compared hours, she's called ill exactly when step 4 says, and never if she chewed as expected in each. She's never called restless without four hours in which she outwalked her group.
+- **Unchecked cows.** Given her group's hours, a cow is always found to be unchecked if at least 12 hours of her newest day were heard, but fewer than 12 in an hour that her group has too.
 - **Moving a collar** changes no hour before the move, for any cow. After it, the collar counts for the new cow alone, and only in whole hours.
 - **Uploads.** An hour gets code 0 only if just that reading is stored, and an upload never changes a stored one. Nothing is stored until a signature has been checked, and no receipt is sent until the store has confirmed. Parsing a datagram can't crash.
 
 The store also checks, on every change, that no saved hour is altered or removed.
 
-The rest is only tested. That includes gathering each group's cows, and how those parts fit together, so that walks with uneven strides and gaps in the readings put nobody on the list. It also includes learning habits, finding episodes, the list's words and timing, sign-in, and that saved hours survive a crash or a power cut. The tests use made-up cows, of whom about 3 in 10,000 are wrongly called ill on a day. slow/ has a run of the largest herd.
+The rest is only tested. That includes gathering each group's cows, and how those parts fit together, so that walks with uneven strides and gaps in the readings put nobody on the list. It includes the rest of step 7: which reason a cow gets, that nobody is named without cause, and that being unchecked changes no other line. It also includes learning habits, finding episodes, the list's words and timing, sign-in, and that saved hours survive a crash or a power cut. The tests use made-up cows, of whom about 3 in 10,000 are wrongly called ill on a day. slow/ has a run of the largest herd.
