@@ -12,24 +12,34 @@ const min_days = 5
 // pass for a habit.
 const days_held_back = 7
 
+// A group that takes this many more steps than it usually does at that hour is on a slow walk.
+const slow_walk_extra_steps = 150
+
+// What her group usually does at one hour of the day, and her usual lead over it.
+pub data Usual { group: Counts, lead: Counts }
+
 // An hour of the day is none until it has been seen on enough days. Both methods take a list of
 // hours, and the lists have to begin at the same time of day.
-pub type Habits { leads: List<Counts?> } where leads.size == 24
+pub type Habits { day: List<Usual?> } where day.size == 24
 
 pub data Comparison { own: Reading, group: Counts, expected: Counts }
 
 pub fn learn(past: [Paired?]) -> Habits {
-  Habits { leads: List.filled_by(24, hour_of_day => usual_lead(past, hour_of_day)) }
+  Habits { day: List.filled_by(24, hour_of_day => usual_at(past, hour_of_day)) }
 }
 
-fn usual_lead(past: [Paired?], hour_of_day: Int) -> Counts? {
-  var leads = List<Counts>()
+fn usual_at(past: [Paired?], hour_of_day: Int) -> Usual? {
+  var seen = List<Paired>()
   for index in hour_of_day..past.size by 24 {
-    if past[index] is some(paired) { leads.push(lead(paired)) }
+    if past[index] is some(paired) { seen.push(paired) }
   }
 
-  if leads.size < min_days { return none }
-  groups.middle_of(leads[..max(leads.size - days_held_back, min_days)])
+  if seen.size < min_days { return none }
+  days = seen[..max(seen.size - days_held_back, min_days)]
+  Usual {
+    group: groups.middle_of(days.map(paired => paired.group)),
+    lead: groups.middle_of(days.map(lead)),
+  }
 }
 
 fn lead(paired: Paired) -> Counts {
@@ -47,17 +57,30 @@ pub fn Habits.compare(self, hours: [Paired?]) -> List<Comparison?> {
     if hour is some(compared) { hours[i]?.own == compared.own }
   }
 
-  List.filled_by(hours.size, index => compare_hour(try hours[index], try @leads[index % 24]))
+  List.filled_by(hours.size, index => compare_hour(try hours[index], try @day[index % 24]))
 }
 
 // Her lead can't take her past what fits in an hour, or below nothing.
-pub fn compare_hour(paired: Paired, usual: Counts) -> Comparison {
+pub fn compare_hour(paired: Paired, usual: Usual) -> Comparison {
   Paired { own, group } = paired
   expected = Counts {
-    steps: max(group.steps + usual.steps, 0),
-    grazing: (group.grazing + usual.grazing).clamp(0, 60),
-    chewing: (group.chewing + usual.chewing).clamp(0, 60),
+    steps: max(group.steps + usual.lead.steps, 0),
+    grazing: (group.grazing + usual.lead.grazing).clamp(0, 60),
+    chewing: (group.chewing + chewing_lead(group, usual)).clamp(0, 60),
   }
 
   Comparison { own, group, expected }
+}
+
+// A cow who likes to chew at this hour can't while her group is being walked or kept from its cud,
+// so then she only has to keep up with the rest. The hour is still compared, unlike one of a brisk
+// walk, or a few days in a steep paddock would leave every cow unchecked.
+fn chewing_lead(group: Counts, usual: Usual) -> Int {
+  is_on_slow_walk = group.steps >= usual.group.steps + slow_walk_extra_steps
+  is_kept_from_chewing = 2 * group.chewing < usual.group.chewing
+  if is_on_slow_walk or is_kept_from_chewing {
+    min(usual.lead.chewing, 0)
+  } else {
+    usual.lead.chewing
+  }
 }

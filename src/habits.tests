@@ -36,6 +36,22 @@ test "a restless day doesn't become a habit" {
 
 test "nobody is expected to chew for more than the whole hour" {
   paired = Paired { ..hour(0, 0), group: Counts { steps: 0, grazing: 0, chewing: 50 } }
-  expect compare_hour(paired, Counts { steps: 0, grazing: -5, chewing: 40 }).expected
-    == Counts { steps: 0, grazing: 0, chewing: 60 }
+  usual = Usual { group: paired.group, lead: Counts { steps: 0, grazing: -5, chewing: 40 } }
+  expect compare_hour(paired, usual).expected == Counts { steps: 0, grazing: 0, chewing: 60 }
+}
+
+// Her group usually takes 150 steps at this hour, and chews for 20 minutes.
+fn expected_chewing(lead: Int, group_steps: Int, group_chewing: Int) -> Int {
+  usual = Usual { group: hour(0, 150).group, lead: Counts { steps: 0, grazing: 0, chewing: lead } }
+  group = Counts { steps: group_steps, grazing: 20, chewing: group_chewing }
+  compare_hour(Paired { ..hour(0, 0), group }, usual).expected.chewing
+}
+
+test "she needn't outchew a group that takes 150 more steps than usual, or chews under half" {
+  expect expected_chewing(15, 299, 20) == 35 and expected_chewing(15, 300, 20) == 20
+  expect expected_chewing(15, 150, 10) == 25 and expected_chewing(15, 150, 9) == 9
+}
+
+test "a cow who usually chews less than her group may do so on a slow walk too" {
+  expect expected_chewing(-5, 900, 8) == 3
 }

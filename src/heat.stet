@@ -1,6 +1,6 @@
 // The sign that a cow is ready to breed: she's restless, about three weeks after she last was.
-import ./groups { Counts, Paired }
-import ./habits { Comparison }
+import ./groups { Paired }
+import ./habits { Comparison, Usual }
 import ./hours { Hour }
 
 const min_extra_steps = 150
@@ -44,7 +44,7 @@ pub fn is_restless(hour: Comparison) -> Bool {
 }
 
 // Steps that she and her group both add to an hour never make it a restless one.
-pub proof fn shared_steps_change_nothing(calm: Paired, walked: Paired, usual: Counts, steps: Size) {
+pub proof fn shared_steps_change_nothing(calm: Paired, walked: Paired, usual: Usual, steps: Size) {
   require calm.group.steps >= 0
   require walked.own.steps == calm.own.steps + steps
     and walked.group.steps == calm.group.steps + steps

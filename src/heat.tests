@@ -1,3 +1,4 @@
+import ./groups { Counts }
 import ./readings { Reading }
 
 fn hour_of(steps: u16, expected: Int, group: Int) -> Comparison {

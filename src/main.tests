@@ -384,6 +384,21 @@ test "nobody is sorted or named when the whole group has just walked for six hou
   })
 }
 
+test "a slow walk through the hours in which a cow chews most doesn't make her ill" {
+  steps: u16 = each(300, 900, 1000)
+  with_server(milking_soon, () => {
+    keep_milkers(10, (cow, hour) => if hour.hours_ago <= 8 {
+      Sent { ..hour, steps, grazing: 10, chewing: 0 }
+    } else if cow == 1 and (hour.hours_ago - 1) % 24 < 8 {
+      Sent { ..hour, chewing: 35 }
+    } else {
+      hour
+    })
+
+    expect_list("0 of 10", [])
+  })
+}
+
 fn receive(connection: Str) -> Text { write_bytes(connection, "", 1s).bytes().utf8_lossy() }
 
 test "a follower gets one list half an hour before each milking, and can still give commands" {
