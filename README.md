@@ -65,6 +65,7 @@ A collar sends its hours again until it gets a receipt. A datagram that's malfor
 2. **Her habit** is her median lead over her group at each hour of the day, in the last 30 days. It takes five days to learn, and leaves out the latest week once it can.
 3. **What's expected of her** is her group's hour plus her habit. Her latest day is the 24 hours up to the last that she shares with her group, if that was within 30 hours.
    - If her group took 150 more steps than it usually does at that hour, as on a slow walk, or chewed less than half as much, she isn't expected to chew more than it did.
+   - If she takes more steps than her group over a usual day, say twice as many, then so many are expected for each step that it takes beyond its usual.
 4. **She may be ill** if at least 12 hours of that day can be compared, and in those she chewed 120 minutes less than expected.
 5. **An hour is restless** if she took twice the expected steps, and 150 more than both those and her group's. Four within eight hours make an episode, which goes on until there's a lull of two days.
 6. **She may be ready to breed** if an episode reaches her latest day, and began 18 to 24 days after her last one began. Any other episode that reaches that day gets a `watch` line.

@@ -18,14 +18,27 @@ const slow_walk_extra_steps = 150
 // What her group usually does at one hour of the day, and her usual lead over it.
 pub data Usual { group: Counts, lead: Counts }
 
+// How many steps she takes for each 100 of her group's. A cow who takes fewer counts as 100, since
+// she's never restless without outwalking her group anyway.
+pub type Gait = Int where it >= 100
+
 // An hour of the day is none until it has been seen on enough days. Both methods take a list of
 // hours, and the lists have to begin at the same time of day.
-pub type Habits { day: List<Usual?> } where day.size == 24
+pub type Habits { day: List<Usual?>, gait: Gait } where day.size == 24
 
 pub data Comparison { own: Reading, group: Counts, expected: Counts }
 
 pub fn learn(past: [Paired?]) -> Habits {
-  Habits { day: List.filled_by(24, hour_of_day => usual_at(past, hour_of_day)) }
+  day = List.filled_by(24, hour_of_day => usual_at(past, hour_of_day))
+  Habits { day, gait: gait_over(day.filter_map(usual => usual)) }
+}
+
+// It's taken over her whole day, since an hour of lying down has too few steps to tell.
+fn gait_over(day: [Usual]) -> Gait {
+  group_steps = day.sum(usual => usual.group.steps)
+  lead_steps = day.sum(usual => usual.lead.steps)
+  if group_steps <= 0 or lead_steps <= 0 { return 100 }
+  100 + 100 * lead_steps / group_steps
 }
 
 fn usual_at(past: [Paired?], hour_of_day: Int) -> Usual? {
@@ -57,19 +70,25 @@ pub fn Habits.compare(self, hours: [Paired?]) -> List<Comparison?> {
     if hour is some(compared) { hours[i]?.own == compared.own }
   }
 
-  List.filled_by(hours.size, index => compare_hour(try hours[index], try @day[index % 24]))
+  List.filled_by(hours.size, index => compare_hour(try hours[index], try @day[index % 24], @gait))
 }
 
 // Her lead can't take her past what fits in an hour, or below nothing.
-pub fn compare_hour(paired: Paired, usual: Usual) -> Comparison {
+pub fn compare_hour(paired: Paired, usual: Usual, gait: Gait) -> Comparison {
   Paired { own, group } = paired
   expected = Counts {
-    steps: max(group.steps + usual.lead.steps, 0),
+    steps: max(group.steps + steps_lead(group, usual, gait), 0),
     grazing: (group.grazing + usual.lead.grazing).clamp(0, 60),
     chewing: (group.chewing + chewing_lead(group, usual)).clamp(0, 60),
   }
 
   Comparison { own, group, expected }
+}
+
+// When her group goes further than usual, a cow with short legs takes more steps to keep up.
+fn steps_lead(group: Counts, usual: Usual, gait: Gait) -> Int {
+  extra_steps = max(group.steps - usual.group.steps, 0)
+  usual.lead.steps + extra_steps * (gait - 100) / 100
 }
 
 // A cow who likes to chew at this hour can't while her group is being walked or kept from its cud,

@@ -20,6 +20,18 @@ test "she's expected to keep her own pattern, plus whatever her group does diffe
   expect expected_steps(usual_days(5), 10) == [110, 0]
 }
 
+test "the steps that her group adds count for more if she takes more over a whole day" {
+  // She lies as still as the rest in the first hour, and otherwise takes 2.2 times their steps.
+  past = List.filled_by(24 * 5, i => some(if i % 24 == 0 { hour(0, 0) } else { hour(110, 50) }))
+  expect expected_steps(past, 900) == [1980, 1980]
+  expect expected_steps(past, 50) == [110, 110]
+  expect expected_steps(past, 0) == [0, 60]
+}
+
+test "a group that never moves says nothing about her gait" {
+  expect expected_steps(List.filled(24 * 5, some(hour(10, 0))), 900) == [910, 910]
+}
+
 test "an hour of the day is learned from five days, and missing ones don't count" {
   var past = usual_days(5)
   past[48] = none
@@ -37,14 +49,14 @@ test "a restless day doesn't become a habit" {
 test "nobody is expected to chew for more than the whole hour" {
   paired = Paired { ..hour(0, 0), group: Counts { steps: 0, grazing: 0, chewing: 50 } }
   usual = Usual { group: paired.group, lead: Counts { steps: 0, grazing: -5, chewing: 40 } }
-  expect compare_hour(paired, usual).expected == Counts { steps: 0, grazing: 0, chewing: 60 }
+  expect compare_hour(paired, usual, 100).expected == Counts { steps: 0, grazing: 0, chewing: 60 }
 }
 
 // Her group usually takes 150 steps at this hour, and chews for 20 minutes.
 fn expected_chewing(lead: Int, group_steps: Int, group_chewing: Int) -> Int {
   usual = Usual { group: hour(0, 150).group, lead: Counts { steps: 0, grazing: 0, chewing: lead } }
   group = Counts { steps: group_steps, grazing: 20, chewing: group_chewing }
-  compare_hour(Paired { ..hour(0, 0), group }, usual).expected.chewing
+  compare_hour(Paired { ..hour(0, 0), group }, usual, 100).expected.chewing
 }
 
 test "she needn't outchew a group that takes 150 more steps than usual, or chews under half" {

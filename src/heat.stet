@@ -1,6 +1,6 @@
 // The sign that a cow is ready to breed: she's restless, about three weeks after she last was.
 import ./groups { Paired }
-import ./habits { Comparison, Usual }
+import ./habits { Comparison, Gait, Usual }
 import ./hours { Hour }
 
 const min_extra_steps = 150
@@ -44,13 +44,19 @@ pub fn is_restless(hour: Comparison) -> Bool {
 }
 
 // Steps that she and her group both add to an hour never make it a restless one.
-pub proof fn shared_steps_change_nothing(calm: Paired, walked: Paired, usual: Usual, steps: Size) {
+pub proof fn shared_steps_change_nothing(
+  calm: Paired,
+  walked: Paired,
+  usual: Usual,
+  gait: Gait,
+  steps: Size,
+) {
   require calm.group.steps >= 0
   require walked.own.steps == calm.own.steps + steps
     and walked.group.steps == calm.group.steps + steps
 
-  claim if is_restless(habits.compare_hour(walked, usual)) {
-    is_restless(habits.compare_hour(calm, usual))
+  claim if is_restless(habits.compare_hour(walked, usual, gait)) {
+    is_restless(habits.compare_hour(calm, usual, gait))
   }
 }
 

@@ -399,6 +399,17 @@ test "a slow walk through the hours in which a cow chews most doesn't make her i
   })
 }
 
+test "two slow walks three weeks apart don't make a short-legged cow ready to breed" {
+  with_server(milking_soon, () => {
+    keep_milkers(10, (cow, hour) => {
+      steps: u16 = if hour.hours_ago is 1..=4 | 505..=508 { 900 } else { 50 }
+      Sent { ..hour, steps: if cow == 1 { steps * 22 / 10 } else { steps } }
+    })
+
+    expect_list("0 of 10", [])
+  })
+}
+
 fn receive(connection: Str) -> Text { write_bytes(connection, "", 1s).bytes().utf8_lossy() }
 
 test "a follower gets one list half an hour before each milking, and can still give commands" {
