@@ -1,7 +1,7 @@
 // These tests change a few hours of a pretend herd's month, and see who is picked.
 import /demo/pretend_cows
 import ./history { History }
-import ./readings { Reading }
+import ./readings { Minutes, Reading }
 import ./reports
 
 const now: Hour = 501_087  // 04:00 on the farm, just before the morning milking.
@@ -154,14 +154,15 @@ test "a gap in the middle of an episode doesn't make it two" {
 }
 
 type Ago = Int where 8 <= it <= 30
-type WalkMinutes = Int where 10 <= it <= 60
-type WalkHours = Int where 1 <= it <= 6
+type WalkMinutes = Int where 1 <= it <= 60
+type WalkHours = Int where 1 <= it <= 30
 
 // Each cow takes her own number of steps, and stops chewing. Some set off an hour after the rest.
 fn Herd.walk(edit self, ago: Int, length: Int, minutes: Int) {
   for cow in 0..@diaries.size {
     delay = Int(cow % 4 == 0)
-    @change(cow, ago - delay, length, reading => pretend_cows.walking(cow, reading, minutes))
+    start = ago - delay
+    @change(cow, start, min(length, start), reading => pretend_cows.walking(cow, reading, minutes))
   }
 }
 
@@ -179,10 +180,19 @@ test "a shared walk picks nobody, even three weeks after another or after a heat
 
 test "a shared walk doesn't hide a sick cow, or one who's ready to breed" {
   var herd = Herd()
-  herd.walk(ago: 20, length: 3, minutes: 60)
+  herd.walk(ago: 20, length: 3, minutes: each(10, 60))
   herd.make_unwell(1, ago: 24)
   for ago in [10, 10 + 21 * 24] { herd.make_restless(2, ago) }
   expect herd.picked() == ["1", "2"]
+}
+
+test "signs are still found in a group that has been on the move for three days" {
+  var herd = Herd()
+  herd.change_all(72, 72, (_, reading) => Reading { ..reading, steps: reading.steps + 300 })
+  herd.make_unwell(1, ago: 24)
+  for ago in [10, 10 + 21 * 24] { herd.make_restless(2, ago) }
+  expect herd.picked() == ["1", "2"]
+  expect assess_herd(herd.diaries).all(cow => cow.blind_spot is none)
 }
 
 test "a cow who joins a group that always walks further isn't restless" {
@@ -195,6 +205,71 @@ test "a cow who joins a group that always walks further isn't restless" {
   herd.diaries[15].groups.change("hill", hours.start_of(now - 24))
   herd.change(15, 24, 24, reading => pretend_cows.walking(15, reading, 10))
   expect assess_herd(herd.diaries).all(cow => cow.restlessness is none and not cow.needs_sorting())
+}
+
+// ## Cows with strong habits
+// These differ far more than pretend cows do, but each does just the same every day.
+
+type Percent = Int where 100 <= it <= 400
+type HourOfDay = Int where 0 <= it < 24
+type UsualSteps = Int where 10 <= it <= 500
+
+// She has a gait of her own, and a time of day at which she chews more or less than the rest.
+data Character {
+  gait: Percent,
+  bout_start: HourOfDay,
+  bout_hours: HourOfDay,
+  bout_chewing: Minutes,
+}
+
+const plain_cow = Character { gait: 100, bout_start: 0, bout_hours: 0, bout_chewing: 0 }
+
+fn Character.reading(self, steps: Int, chewing: Minutes) -> Reading {
+  Reading { steps: u16(steps * @gait / 100), grazing: min(60 - chewing, 20), chewing }
+}
+
+// They all lie still for six hours of each day.
+fn Character.usual(self, index: Int, steps: UsualSteps) -> Reading {
+  is_in_bout = (index - @bout_start).floor_mod(24) < @bout_hours
+  @reading(if index % 24 >= 18 { 0 } else { steps }, if is_in_bout { @bout_chewing } else { 20 })
+}
+
+fn Herd.of(cows: [Character], steps: UsualSteps) -> Herd {
+  var herd = Herd(cows.size)
+  for number, cow in cows {
+    herd.diaries[number].readings = List.filled_by(diary_hours, i => some(cow.usual(i, steps)))
+  }
+
+  herd
+}
+
+fn Herd.sign_lines(self) -> List<Text> {
+  lines = list_lines(assess_herd(@diaries), unchecked: false)
+  copy lines[1..lines.size - 1]
+}
+
+type ExtraSteps = Int where 150 <= it <= 1200
+type WalkChewing = u8 where it <= 20
+
+test "a shared walk of any pace and length lists nobody, however the cows differ" (
+  odd_cows: [Character; 4],
+  steps: UsualSteps,
+  ago: Ago,
+  length: WalkHours,
+  extra_steps: ExtraSteps,
+  chewing: WalkChewing,
+) {
+  cows = odd_cows[..] + List.filled(each(1, 5), plain_cow)
+  var herd = Herd.of(cows, steps)
+  for start in [ago, ago + 21 * 24] {
+    herd.change_all(
+      start,
+      min(length, ago),
+      (cow, _) => cows[cow].reading(steps + extra_steps, chewing),
+    )
+  }
+
+  expect herd.sign_lines() == []
 }
 
 // ## Who is named as unchecked
