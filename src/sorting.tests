@@ -1,4 +1,5 @@
 // These tests change a few hours of a pretend herd's month, and see who is picked.
+import random
 import /demo/pretend_cows
 import ./history { History }
 import ./readings { Minutes, Reading }
@@ -38,8 +39,8 @@ fn Herd.make_unwell(edit self, cow: Int, ago: Int) {
   @change(cow, ago, ago, reading => pretend_cows.unwell(reading))
 }
 
-fn Herd.make_restless(edit self, cow: Int, ago: Int) {
-  @change(cow, ago, 10, reading => pretend_cows.restless(reading))
+fn Herd.make_restless(edit self, cow: Int, ago: Int, length: Int = 10) {
+  @change(cow, ago, length, reading => pretend_cows.restless(reading))
 }
 
 fn Herd.picked(self) -> List<Text> {
@@ -270,6 +271,114 @@ test "a shared walk of any pace and length lists nobody, however the cows differ
   }
 
   expect herd.sign_lines() == []
+}
+
+// ## Missing hours
+// These herds have eight cows, so a group's hour is left out when any four are missing.
+
+type OneOfEight = Int where 0 <= it < 8
+type MonthAgo = Int where 1 <= it <= diary_hours
+
+type Missed =
+  | lately(HoursAgo, WalkHours)
+  | earlier(MonthAgo, MonthAgo)
+  | each_day(HourOfDay, HourOfDay)
+  | at_random(u8)
+
+// It's in the hours of this many cows, counting on from the first.
+data Gap { first_cow: OneOfEight, other_cows: OneOfEight, missed: Missed }
+
+type Gaps = List<Gap> where it.size <= 5
+
+fn Herd.lose(edit self, gaps: [Gap]) {
+  for gap in gaps {
+    for next in 0..=gap.other_cows {
+      cow = (gap.first_cow + next) % 8
+      for index, edit reading in @diaries[cow].readings {
+        if gap.missed.covers(cow, diary_hours - index) { reading = none }
+      }
+    }
+  }
+}
+
+fn Missed.covers(self, cow: Int, ago: Int) -> Bool {
+  match self {
+    :lately(start, length) => start - length < ago <= start
+    :earlier(start, length) => start - length < ago <= start
+    :each_day(start, length) => (ago - start).floor_mod(24) < length
+    :at_random(seed) => {
+      var rng = random.stream(seed, cow * diary_hours + ago)
+      rng.below(3) == 0
+    }
+  }
+}
+
+// Any five of these cows have a plain one in the middle, so gaps leave the group's hours as they
+// were or else leave them out. The test after this one shows why that matters.
+fn mostly_plain(odd_cows: [Character; 2]) -> List<Character> {
+  odd_cows[..] + List.filled(6, plain_cow)
+}
+
+test "gaps in her own hours or her group's get nobody sorted or watched" (
+  odd_cows: [Character; 2],
+  steps: UsualSteps,
+  gaps: Gaps,
+) {
+  var herd = Herd.of(mostly_plain(odd_cows), steps)
+  herd.lose(gaps)
+  expect herd.sign_lines() == []
+}
+
+// This is an open question in NOTES.md. The gaps aren't taken for stillness, which would have
+// lowered the median and picked cows 0 and 1.
+test "silent collars can tip the median of a group that has two kinds of cow" {
+  keen_chewer = Character { ..plain_cow, bout_hours: 23, bout_chewing: 26 }
+  var herd = Herd.of(List.filled(5, plain_cow) + List.filled(3, keen_chewer), 150)
+  for cow in 0..2 { herd.change(cow, 24, 24, _ => none) }
+  expect herd.picked() == ["2", "3", "4", "5", "6", "7"]
+}
+
+test "whatever the gaps, a sick cow is sorted as ill or named as unchecked, and nobody else is" (
+  odd_cow: Character,
+  steps: UsualSteps,
+  gaps: Gaps,
+) {
+  var herd = Herd.of(mostly_plain([plain_cow, odd_cow]), steps)
+
+  // This covers any day that can be her latest, and is just enough to show in 12 hours.
+  herd.change(0, 54, 54, reading => Reading { ..reading, chewing: 10 })
+  herd.lose(gaps)
+  verdicts = herd.sign_lines().map(line => "{line.cut('.').0}")
+  if verdicts.is_empty() {
+    expect herd.findings(0).blind_spot is not none
+  } else {
+    expect verdicts == ["sort 0 (milkers): May be ill"]
+  }
+}
+
+type HeatAgo = Int where 4 <= it <= 24
+type CycleDays = Int where 18 <= it <= 24
+
+test "a cow in heat again is sorted if four hours of each day were heard, whatever else wasn't" (
+  odd_cows: [Character; 2],
+  steps: UsualSteps,
+  ago: HeatAgo,
+  cycle: CycleDays,
+  gaps: Gaps,
+) {
+  var whole = Herd.of(mostly_plain(odd_cows), steps)
+  for start in [ago, ago + 24 * cycle] { whole.make_restless(0, start, length: 4) }
+
+  var herd = copy whole
+  herd.lose(gaps)
+  for cow, edit diary in herd.diaries {
+    for index, edit reading in diary.readings {
+      if (index + ago) % 24 < 4 { reading = whole.diaries[cow].readings[index] }
+    }
+  }
+
+  expect herd.sign_lines().map(line => "{line.cut('.').0}")
+    == ["sort 0 (milkers): May be ready to breed"]
 }
 
 // ## Who is named as unchecked
