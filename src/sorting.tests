@@ -2,6 +2,7 @@
 import random
 import /demo/pretend_cows
 import ./history { History }
+import ./plain_list
 import ./readings { Minutes, Reading }
 import ./reports
 
@@ -379,6 +380,50 @@ test "a cow in heat again is sorted if four hours of each day were heard, whatev
 
   expect herd.sign_lines().map(line => "{line.cut('.').0}")
     == ["sort 0 (milkers): May be ready to breed"]
+}
+
+// ## Every line and its reason
+
+type SinceLastHeat = Int where 40 <= it <= 26 * 24
+type HeatHours = Int where 3 <= it <= 14
+
+type Happening =
+  | was_ill(OneOfEight, MonthAgo)
+  | was_restless(OneOfEight, MonthAgo, HeatHours)
+  | is_restless_again(OneOfEight, HoursAgo, SinceLastHeat, HeatHours)
+  | all_walked(HoursAgo, WalkHours, WalkMinutes)
+  | moved_out(OneOfEight, HoursAgo)
+  | left(OneOfEight, HoursAgo)
+
+type Happenings = List<Happening> where it.size <= 6
+
+fn Herd.stir(edit self, cow: Int, ago: Int, length: Int) {
+  @change(cow, ago, min(length, ago), reading => Reading { ..reading, steps: 900 })
+}
+
+fn Herd.live_through(edit self, happening: Happening) {
+  match happening {
+    :was_ill(cow, ago) => @make_unwell(cow, ago)
+    :was_restless(cow, ago, length) => @stir(cow, ago, length)
+    :is_restless_again(cow, ago, since, length) => {
+      for start in [ago, ago + since] { @stir(cow, start, length) }
+    }
+    :all_walked(ago, length, minutes) => @walk(ago, length, minutes)
+    :moved_out(cow, ago) => @diaries[cow].groups.change("lame", hours.start_of(now - ago))
+    :left(cow, ago) => @diaries[cow].groups.end(hours.start_of(now - ago))
+  }
+}
+
+test "whatever happens, the sort and watch lines are those of a plain model" (
+  cows: [Character; 8],
+  steps: UsualSteps,
+  happenings: Happenings,
+  gaps: Gaps,
+) {
+  var herd = if each(true, false) { Herd(8) } else { Herd.of(cows, steps) }
+  for happening in happenings { herd.live_through(happening) }
+  herd.lose(gaps)
+  expect herd.sign_lines() == plain_list.sign_lines(herd.diaries)
 }
 
 // ## Who is named as unchecked

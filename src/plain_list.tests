@@ -1,0 +1,153 @@
+// A slow, plain model of steps 1 to 6 in README.md, and of the lines that they put on the list. It
+// mustn't call the code that it checks, so it has its own medians, numbers and words.
+import ./diaries { Diary }
+import ./hours
+
+data Numbers { steps: Int, grazing: Int, chewing: Int }
+
+// An hour in which she was heard, and which her group has too. `at` counts from the diary's start.
+data Shared { at: Int, own: Numbers, group: Numbers }
+
+data Checked { at: Int, own: Numbers, group: Numbers, expected: Numbers }
+
+fn middle(values: [Int]) -> Int { values.sorted()[values.size / 2] }
+
+// Step 1
+fn shared_hour(herd: [Diary], cow: Diary, at: Int) -> Shared? {
+  own = try cow.readings[at]
+  group = try cow.groups.at(cow.first_hour + at)
+  heard = herd.filter_map(mate => {
+    if mate.groups.at(mate.first_hour + at) == group { mate.readings[at] } else { none }
+  })
+
+  if heard.size < 5 or 2 * heard.count(it => it.steps >= 1000) >= heard.size { return none }
+  Shared {
+    at,
+    own: Numbers { steps: own.steps, grazing: own.grazing, chewing: own.chewing },
+    group: Numbers {
+      steps: middle(heard.map(it => Int(it.steps))),
+      grazing: middle(heard.map(it => Int(it.grazing))),
+      chewing: middle(heard.map(it => Int(it.chewing))),
+    },
+  }
+}
+
+data Habit { lead: Numbers, group_steps: Int, group_chewing: Int }
+
+// Step 2
+fn habit(past: [Shared], hour_of_day: Int) -> Habit? {
+  var days = past.filter(it => it.at % 24 == hour_of_day)
+  if days.size < 5 { return none }
+  for _ in 0..7 {
+    if days.size > 5 { _ = days.pop() }
+  }
+
+  Habit {
+    lead: Numbers {
+      steps: middle(days.map(it => it.own.steps - it.group.steps)),
+      grazing: middle(days.map(it => it.own.grazing - it.group.grazing)),
+      chewing: middle(days.map(it => it.own.chewing - it.group.chewing)),
+    },
+    group_steps: middle(days.map(it => it.group.steps)),
+    group_chewing: middle(days.map(it => it.group.chewing)),
+  }
+}
+
+// Step 3
+fn check(hour: Shared, habits: [Habit?]) -> Checked? {
+  Shared { at, own, group } = hour
+  usual = try habits[at % 24]
+  extra_steps = group.steps - usual.group_steps
+
+  var steps = group.steps + usual.lead.steps
+  group_day = habits.sum(it => it?.group_steps else 0)
+  her_day = group_day + habits.sum(it => it?.lead.steps else 0)
+  if extra_steps > 0 and 0 < group_day < her_day {
+    steps += extra_steps * (100 * her_day / group_day) / 100 - extra_steps
+  }
+
+  var chewing = group.chewing + usual.lead.chewing
+  if extra_steps >= 150 or 2 * group.chewing < usual.group_chewing {
+    chewing = min(chewing, group.chewing)
+  }
+
+  expected = Numbers {
+    steps: max(steps, 0),
+    grazing: (group.grazing + usual.lead.grazing).clamp(0, 60),
+    chewing: chewing.clamp(0, 60),
+  }
+
+  Checked { at, own, group, expected }
+}
+
+// Step 5. Returns the restless hours of each episode.
+fn episodes_in(month: [Checked]) -> List<List<Checked>> {
+  restless = month.filter(it => {
+    it.own.steps >= 2 * it.expected.steps
+      and it.own.steps >= it.expected.steps + 150
+      and it.own.steps >= it.group.steps + 150
+  })
+
+  var episodes = List<List<Checked>>(), previous = -1000
+  for hour in restless {
+    is_one_of_four =
+      (any first in hour.at - 7..=hour.at { restless.count(it => first <= it.at < first + 8) >= 4 })
+
+    if not is_one_of_four { continue }
+    if hour.at - previous > 48 { episodes.push([]) }
+    episodes[episodes.size - 1].push(hour)
+    previous = hour.at
+  }
+
+  episodes
+}
+
+data Line { is_sorted: Bool = false, shortfall: Int = 0, text: Text }
+
+fn line_for(herd: [Diary], cow: Diary) -> Line? {
+  group = try cow.groups.current()
+  shared = List.filled_by(720, at => shared_hour(herd, cow, at)).filter_map(it => it)
+  end = if shared.last() is some(last) and last.at >= 720 - 31 { last.at + 1 } else { 720 }
+  past = shared.filter(it => it.at < end - 24)
+  habits = List.filled_by(24, hour_of_day => habit(past, hour_of_day))
+  month = shared.filter_map(it => check(it, habits))
+  var line = Line { text: "{cow.tag} ({group}):" }
+
+  // Step 4
+  day = month.filter(it => it.at >= end - 24)
+  (chewed, expected) = (day.sum(it => it.own.chewing), day.sum(it => it.expected.chewing))
+  if day.size >= 12 and chewed <= expected - 120 {
+    line.is_sorted = true
+    line.shortfall = expected - chewed
+    line.text += " May be ill. Chewed {chewed} min (expected {expected}) and grazed"
+      + " {day.sum(it => it.own.grazing)} min (expected {day.sum(it => it.expected.grazing)})"
+      + " in {day.size} h of the day to {hours.describe(cow.first_hour + end)}."
+  }
+
+  // Step 6
+  var episodes = episodes_in(month)
+  if episodes.pop() is some(latest) and latest.any(it => it.at >= end - 24) {
+    var timing = "with no earlier episode seen"
+    if episodes.last() is some(earlier) {
+      days = (latest[0].at - earlier[0].at + 12) / 24
+      timing = "{days} days after the last time"
+      if 18 <= days <= 24 {
+        line.is_sorted = true
+        line.text += " May be ready to breed."
+      }
+    }
+
+    line.text += " Restless from {hours.describe(cow.first_hour + latest[0].at)}, {timing}:"
+      + " {latest.sum(it => it.own.steps)} steps in {latest.size} h"
+      + " (expected {latest.sum(it => it.expected.steps)})."
+  }
+
+  if line.text.ends_with(":") { none } else { line }
+}
+
+// Returns the `sort` and `watch` lines. The diaries have to be in the order of their tags.
+pub fn sign_lines(herd: [Diary]) -> List<Text> {
+  lines = herd.filter_map(cow => line_for(herd, cow)).sorted_by(line => -line.shortfall)
+  lines.filter(line => line.is_sorted).map(line => "sort {line.text}")
+    + lines.filter(line => not line.is_sorted).map(line => "watch {line.text}")
+}
