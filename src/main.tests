@@ -6,6 +6,7 @@ import server/scenarios {
   checkpoint, move_clock, power_loss, send_sigterm, set_disk_fault, start, udp_connect_to, wait,
   write_bytes,
 }
+import ./hours
 
 with scenarios
 
@@ -407,6 +408,54 @@ test "two slow walks three weeks apart don't make a short-legged cow ready to br
     })
 
     expect_list("0 of 10", [])
+  })
+}
+
+type SignAgo = Int where 4 <= it <= 24
+type CycleDays = Int where 18 <= it <= 24
+type SickChewing = u8 where it <= 14
+type HeatSteps = u16 where it >= 300
+type HoursSince = Int where 0 <= it <= 30
+
+// Cow 1 is sick, cow 2 is in heat, and cow 6's collar drops every second hour. The hours since the
+// signs are either still on everyone's collars, or were spent on a walk.
+test "from their uploads, a sick cow and one in heat get their lines before milking" (
+  chewing: SickChewing,
+  steps: HeatSteps,
+  heat_ago: SignAgo,
+  cycle: CycleDays,
+  since: HoursSince,
+  has_walked: Bool,
+) {
+  with_server(milking_soon, () => {
+    keep_milkers(6, (cow, hour) => {
+      ago = hour.hours_ago - since
+      if ago <= 0 {
+        return if has_walked { Sent { ..hour, steps: 2000 } } else { none }
+      }
+
+      is_in_heat = [heat_ago, heat_ago + 24 * cycle].any(start => start - 4 < ago <= start)
+      match cow {
+        1 if ago <= 24 => Sent { ..hour, chewing }
+        2 if is_in_heat => Sent { ..hour, steps }
+        6 if ago % 2 == 0 => none
+        else => hour
+      }
+    })
+
+    day_end = hours.describe(this_hour - since)
+    heat_start = hours.describe(this_hour - since - heat_ago)
+    var lines: List<Text> = [
+      "sort 1 (milkers): May be ill. Chewed {24 * Int(chewing)} min (expected 480) and grazed 480 min (expected 480) in 24 h of the day to {day_end}.",
+      "sort 2 (milkers): May be ready to breed. Restless from {heat_start}, {cycle} days after the last time: {4 * Int(steps)} steps in 4 h (expected 600).",
+    ]
+
+    // A walk's hours can't be compared, and cow 6 has few to spare.
+    if has_walked and since >= 2 {
+      lines.push("{group_line}: {if since > 12 { "1 2 3 4 5 6" } else { "6" }}")
+    }
+
+    expect_list("2 of 6", lines.map(line => line[..]))
   })
 }
 
