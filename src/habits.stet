@@ -63,11 +63,40 @@ fn lead(paired: Paired) -> Counts {
   }
 }
 
+// In this hour she chewed as much as her habit says, or else kept up with her group on a slow walk.
+pub spec fn Habits.chewed_as_she_could(self, index: Int, hour: Paired) -> Bool {
+  usual = @day[index % 24] else return true
+  hour.own.chewing >= hour.group.chewing + usual.lead.chewing
+    or (hour.group.steps >= usual.group.steps + 150 and hour.own.chewing >= hour.group.chewing)
+}
+
+// In this hour she took no more than her usual lead, and what her gait needed for any extra steps
+// that her group took.
+pub spec fn Habits.only_kept_up(self, index: Int, hour: Paired) -> Bool {
+  usual = @day[index % 24] else return true
+  further = max(hour.group.steps - usual.group.steps, 0)
+  100 * (hour.own.steps - hour.group.steps - usual.lead.steps) <= further * (@gait - 100)
+}
+
 pub fn Habits.compare(self, hours: [Paired?]) -> List<Comparison?> {
   // Only an hour that was heard is compared, and with the counts that were heard.
   claim result.size == hours.size
   claim every i, hour in result {
-    if hour is some(compared) { hours[i]?.own == compared.own }
+    if hour is some(compared) {
+      hours[i] == Paired { own: compared.own, group: compared.group }
+    }
+  }
+
+  claim every i, hour in result {
+    if hour is some(compared) and hours[i] is some(paired) and @chewed_as_she_could(i, paired) {
+      compared.own.chewing >= compared.expected.chewing
+    }
+  }
+
+  claim every i, hour in result {
+    if hour is some(compared) and hours[i] is some(paired) and @only_kept_up(i, paired) {
+      compared.own.steps <= compared.expected.steps
+    }
   }
 
   List.filled_by(hours.size, index => compare_hour(try hours[index], try @day[index % 24], @gait))

@@ -60,12 +60,14 @@ pub proof fn shared_steps_change_nothing(
   }
 }
 
+pub spec fn outwalked(hour: Comparison?) -> Bool {
+  hour is some(it) and it.own.steps > it.group.steps and it.own.steps > it.expected.steps
+}
+
 // Returns her latest episode, if it reaches `recent` or later. `compared` begins at `first_hour`.
 pub fn restlessness(compared: [Comparison?], first_hour: Hour, recent: Hour) -> Restlessness? {
-  // It takes four hours that were really heard, in which she took more steps than her group.
-  claim if result is not none {
-    compared.count(hour => hour is some(it) and it.own.steps > it.group.steps) >= 4
-  }
+  // It takes four hours that were really heard, in which she outwalked her group and her habit.
+  claim if result is not none { compared.count(hour => outwalked(hour)) >= 4 }
 
   var episodes = find_episodes(restless_hours(compared, first_hour))
   latest = try episodes.pop()
@@ -81,7 +83,7 @@ pub fn restlessness(compared: [Comparison?], first_hour: Hour, recent: Hour) -> 
 }
 
 fn restless_hours(compared: [Comparison?], first_hour: Hour) -> List<RestlessHour> {
-  claim result.size <= compared.count(hour => hour is some(it) and it.own.steps > it.group.steps)
+  claim result.size <= compared.count(hour => outwalked(hour))
 
   var found = List<RestlessHour>()
   for index, hour in compared {

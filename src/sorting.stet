@@ -49,6 +49,22 @@ fn assess(diary: Diary, group: Group, herd_hours: [HerdHour]) -> Findings {
     }
   }
 
+  // Neither a shared walk nor a gap gives her a sign, if she was herself in the hours that are
+  // left.
+  spec day_start = latest_day_end(with_group) - 24
+  spec her_habits = habits.learn(with_group[..day_start])
+  claim if every i in day_start..day_start + 24 {
+    with_group[i] is not some(hour) or her_habits.chewed_as_she_could(i, hour)
+  } {
+    result.low_chewing is none
+  }
+
+  claim if every i in 0..with_group.size {
+    with_group[i] is not some(hour) or her_habits.only_kept_up(i, hour)
+  } {
+    result.restlessness is none
+  }
+
   paired = groups.pair(diary, herd_hours)
   end = latest_day_end(paired)
   start = end - 24
