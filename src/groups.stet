@@ -19,6 +19,8 @@ pub fn counts_of(reading: Reading) -> Counts {
 pub fn middle_of(all: [Counts]) -> Counts {
   require not all.is_empty()
 
+  claim all.any(counts => counts.chewing == result.chewing)
+
   Counts {
     steps: median(all.map(counts => counts.steps)),
     grazing: median(all.map(counts => counts.grazing)),

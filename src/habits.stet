@@ -28,7 +28,23 @@ pub type Habits { day: List<Usual?>, gait: Gait } where day.size == 24
 
 pub data Comparison { own: Reading, group: Counts, expected: Counts }
 
+// In every hour that was compared, she chewed at most this many minutes less than her group.
+pub spec fn trailed_by_at_most(past: [Paired?], minutes: Int) -> Bool {
+  every hour in past {
+    hour is not some(it) or it.own.chewing + minutes >= it.group.chewing
+  }
+}
+
+pub spec fn Habits.trails_by_at_most(self, minutes: Int) -> Bool {
+  every hour in @day { hour is not some(usual) or usual.lead.chewing + minutes >= 0 }
+}
+
 pub fn learn(past: [Paired?]) -> Habits {
+  // A gap never teaches it that she chews less than she really did.
+  claim every minutes: Size {
+    if trailed_by_at_most(past, minutes) { result.trails_by_at_most(minutes) }
+  }
+
   day = List.filled_by(24, hour_of_day => usual_at(past, hour_of_day))
   Habits { day, gait: gait_over(day.filter_map(usual => usual)) }
 }
@@ -42,8 +58,16 @@ fn gait_over(day: [Usual]) -> Gait {
 }
 
 fn usual_at(past: [Paired?], hour_of_day: Int) -> Usual? {
+  claim every minutes: Size {
+    if result is some(usual) and trailed_by_at_most(past, minutes) {
+      usual.lead.chewing + minutes >= 0
+    }
+  }
+
   var seen = List<Paired>()
   for index in hour_of_day..past.size by 24 {
+    invariant every paired in seen { past.has(paired) }
+
     if past[index] is some(paired) { seen.push(paired) }
   }
 
@@ -96,6 +120,14 @@ pub fn Habits.compare(self, hours: [Paired?]) -> List<Comparison?> {
   claim every i, hour in result {
     if hour is some(compared) and hours[i] is some(paired) and @only_kept_up(i, paired) {
       compared.own.steps <= compared.expected.steps
+    }
+  }
+
+  claim every minutes: Size {
+    if @trails_by_at_most(minutes) {
+      every hour in result {
+        hour is not some(it) or it.expected.chewing >= min(it.group.chewing - minutes, 60)
+      }
     }
   }
 

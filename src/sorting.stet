@@ -33,11 +33,24 @@ pub fn Findings.needs_sorting(self) -> Bool {
 // The diaries have to cover the same `diary_hours`, which end now. Cows that have left the farm
 // still count toward their old groups, but get no findings.
 pub fn assess_herd(diaries: [Diary]) -> List<Findings> {
-  herd_hours = List.filled_by(diary_hours, index => groups.herd_hour(diaries, index))
+  // Every cow who is still on the farm is assessed, beside what the whole herd did.
+  claim every diary in diaries {
+    if diary.groups.current() is some(group) {
+      result.has(assess(diary, group, herd_month(diaries)))
+    }
+  }
+
+  herd_hours = herd_month(diaries)
   diaries.filter_map(diary => assess(diary, try diary.groups.current(), herd_hours))
 }
 
+fn herd_month(diaries: [Diary]) -> List<HerdHour> {
+  List.filled_by(diary_hours, index => groups.herd_hour(diaries, index))
+}
+
 fn assess(diary: Diary, group: Group, herd_hours: [HerdHour]) -> Findings {
+  claim result.tag == diary.tag and result.group == group
+
   // A cow is never passed over in silence if her collar was heard for half of her newest day, but
   // less than half of that day can be compared with her group.
   spec with_group = groups.pair(diary, herd_hours)
@@ -49,8 +62,7 @@ fn assess(diary: Diary, group: Group, herd_hours: [HerdHour]) -> Findings {
     }
   }
 
-  // Neither a shared walk nor a gap gives her a sign, if she was herself in the hours that are
-  // left.
+  // Neither a shared walk nor a gap gives her a sign, if she's herself in her other hours.
   spec day_start = latest_day_end(with_group) - 24
   spec her_habits = habits.learn(with_group[..day_start])
   claim if every i in day_start..day_start + 24 {
@@ -63,6 +75,25 @@ fn assess(diary: Diary, group: Group, herd_hours: [HerdHour]) -> Findings {
     with_group[i] is not some(hour) or her_habits.only_kept_up(i, hour)
   } {
     result.restlessness is none
+  }
+
+  // She's called ill just when README.md says, and is unchecked if there's too little to tell.
+  spec her_day = her_habits.compare(with_group)[day_start..day_start + 24].filter_map(hour => hour)
+  spec shortfall =
+    her_day.sum(hour => hour.expected.chewing) - her_day.sum(hour => Int(hour.own.chewing))
+  claim (result.low_chewing is not none) == (her_day.size >= 12 and shortfall >= 120)
+  claim her_day.size >= 12 or result.blind_spot is not none
+
+  // Whatever was learned, the farmer hears of a cow who trailed her group in each hour of her
+  // latest day, and by ten minutes more than she ever had before.
+  claim every minutes: Size {
+    if habits.trailed_by_at_most(with_group[..day_start], minutes)
+        and every i in day_start..day_start + 24 {
+          with_group[i] is not some(hour)
+            or hour.own.chewing + minutes + 10 <= min(hour.group.chewing, 60)
+        } {
+      result.low_chewing is not none or result.blind_spot is not none
+    }
   }
 
   paired = groups.pair(diary, herd_hours)
@@ -91,6 +122,14 @@ spec fn is_last_heard(diary: Diary, index: Size) -> Bool {
 // The latest hours are usually still on the collars, since the list is due before the cows come in.
 // So her day ends where her hours do, unless that's too long ago to say anything about today.
 fn latest_day_end<T>(month: [T?]) -> Int {
+  // It's just after her last hour if that ended within 30 hours, and otherwise it's now.
+  claim month.size - 30 <= result <= month.size
+  claim every i in result..month.size { month[i] is none }
+  claim if result < month.size { result > 0 and month[result - 1] is not none }
+  claim if result == month.size and month.last() is some(none) {
+    every i in max(month.size - 31, 0)..month.size { month[i] is none }
+  }
+
   last = month.find_last_where(hour => hour is not none) else return month.size
   if month.size - (last + 1) > max_silent_hours { month.size } else { last + 1 }
 }
