@@ -45,10 +45,27 @@ pub fn typical(heard: [Counts]) -> Counts? {
 // What each group did in one hour. A group is absent if that hour is left out for it.
 pub type HerdHour = Map<Group, Counts>
 
+spec fn heard_in(group: Group, diaries: [Diary], index: Size) -> [Counts] {
+  diaries.filter_map(diary => {
+    reading = try (try diary.readings.get(index))
+    if diary.group_at(index) != group { return none }
+    Counts { steps: reading.steps, grazing: reading.grazing, chewing: reading.chewing }
+  })
+}
+
 // The diaries all have to cover the same hours.
 pub fn herd_hour(diaries: [Diary], index: Size) -> HerdHour {
+  // A group's hour comes from all of the cows in it that were heard, and from no others.
+  claim every group: Group {
+    result.get(group) == typical(heard_in(group, diaries, index))
+  }
+
   var heard = Map<Group, List<Counts>>()
-  for diary in diaries {
+  for done, diary in diaries {
+    invariant every group: Group {
+      (heard.get(group) else []) == heard_in(group, diaries[..done], index)
+    }
+
     reading = diary.readings[index] else continue
     group = diary.group_at(index) else continue
     heard.get_or_insert(group, []).push(counts_of(reading))
