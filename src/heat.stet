@@ -1,4 +1,6 @@
 // The sign that a cow is ready to breed: she's restless, about three weeks after she last was.
+part heat_lemmas
+
 import ./groups { Paired }
 import ./habits { Comparison, Gait, Usual }
 import ./hours { Hour }
@@ -64,12 +66,44 @@ pub spec fn outwalked(hour: Comparison?) -> Bool {
   hour is some(it) and it.own.steps > it.group.steps and it.own.steps > it.expected.steps
 }
 
+spec fn was_restless(hour: Comparison?) -> Bool {
+  hour is some(it)
+    and it.own.steps >= 2 * it.expected.steps
+    and it.own.steps >= it.expected.steps + 150
+    and it.own.steps >= it.group.steps + 150
+}
+
+spec fn restless_count(compared: [Comparison?]) -> Int {
+  compared.count(hour => was_restless(hour))
+}
+
+// Of the eight hours up to and including this restless one, at least four were restless.
+pub spec fn ends_burst(compared: [Comparison?], index: Int) -> Bool {
+  0 <= index < compared.size
+    and was_restless(compared[index])
+    and restless_count(compared[..index + 1]) - restless_count(compared[..max(index - 7, 0)]) >= 4
+}
+
 // Returns her latest episode, if it reaches `recent` or later. `compared` begins at `first_hour`.
 pub fn restlessness(compared: [Comparison?], first_hour: Hour, recent: Hour) -> Restlessness? {
   // It takes four hours that were really heard, in which she outwalked her group and her habit.
   claim if result is not none { compared.count(hour => outwalked(hour)) >= 4 }
 
-  var episodes = find_episodes(restless_hours(compared, first_hour))
+  // Four restless hours within eight are never missed, if the last of them is recent.
+  claim every index in 0..compared.size {
+    if ends_burst(compared, index) and first_hour + index >= recent { result is not none }
+  }
+
+  restless = restless_hours(compared, first_hour)
+  var episodes = find_episodes(restless)
+  prove every index in 0..compared.size {
+    if ends_burst(compared, index) {
+      episodes.last() is some(last) and last.last_hour() >= first_hour + index
+    }
+  } by {
+    burst_is_listed(restless, compared, first_hour, index)
+  }
+
   latest = try episodes.pop()
   if latest.last_hour() < recent { return none }
   Restlessness {
@@ -84,9 +118,18 @@ pub fn restlessness(compared: [Comparison?], first_hour: Hour, recent: Hour) -> 
 
 fn restless_hours(compared: [Comparison?], first_hour: Hour) -> List<RestlessHour> {
   claim result.size <= compared.count(hour => outwalked(hour))
+  claim lists_restless(result, compared, first_hour) and is_rising(result)
 
   var found = List<RestlessHour>()
   for index, hour in compared {
+    invariant is_rising(found)
+    invariant found.size == restless_count(compared[..index])
+    invariant every k in 0..found.size {
+      0 <= found[k].hour - first_hour < index
+        and restless_count(compared[..found[k].hour - first_hour]) == k
+        and was_restless(compared[found[k].hour - first_hour])
+    }
+
     if hour is some(it) and is_restless(it) {
       found.push(RestlessHour {
         hour: first_hour + index,
@@ -101,6 +144,13 @@ fn restless_hours(compared: [Comparison?], first_hour: Hour) -> List<RestlessHou
 
 fn find_episodes(restless: [RestlessHour]) -> List<Episode> {
   claim result.is_empty() or restless.size >= 4
+  claim if is_rising(restless) {
+    every k in 3..restless.size {
+      if restless[k].hour - restless[k - 3].hour < 8 {
+        result.last() is some(latest) and latest.last_hour() >= restless[k].hour
+      }
+    }
+  }
 
   var episodes = List<Episode>()
   for end in burst_size..=restless.size {
@@ -122,6 +172,8 @@ fn Episode.first_hour(self) -> Hour { @hours[0].hour }
 fn Episode.last_hour(self) -> Hour { @hours[@hours.size - 1].hour }
 
 fn Episode.absorb(edit self, burst: Episode) {
+  claim @last_hour() >= burst.last_hour() and @last_hour() >= (old self).last_hour()
+
   for item in burst.hours {
     if item.hour > @last_hour() { @hours.push(item) }
   }

@@ -96,6 +96,11 @@ fn assess(diary: Diary, group: Group, herd_hours: [HerdHour]) -> Findings {
     }
   }
 
+  // Four restless hours within eight are always found, if they reach her latest day.
+  claim every i in day_start..day_start + 24 {
+    if heat.ends_burst(her_habits.compare(with_group), i) { result.restlessness is not none }
+  }
+
   paired = groups.pair(diary, herd_hours)
   end = latest_day_end(paired)
   start = end - 24

@@ -1,0 +1,44 @@
+// The steps that show that no burst of restless hours is missed.
+part of heat
+
+spec fn is_rising(restless: [RestlessHour]) -> Bool {
+  every i in 0..restless.size {
+    every j in i..restless.size { restless[i].hour <= restless[j].hour }
+  }
+}
+
+// Each item is a restless hour, and as many came before it as its place in the list says.
+spec fn lists_restless(found: [RestlessHour], compared: [Comparison?], first_hour: Hour) -> Bool {
+  found.size == restless_count(compared) and every k in 0..found.size {
+    0 <= found[k].hour - first_hour < compared.size
+      and restless_count(compared[..found[k].hour - first_hour]) == k
+      and was_restless(compared[found[k].hour - first_hour])
+  }
+}
+
+// A burst in her hours is four neighbors in the list of restless ones.
+proof fn burst_is_listed(
+  found: [RestlessHour],
+  compared: [Comparison?],
+  first_hour: Hour,
+  index: Int,
+) {
+  require lists_restless(found, compared, first_hour) and ends_burst(compared, index)
+
+  spec k = restless_count(compared[..index])
+  claim 3 <= k < found.size
+  claim found[k].hour == first_hour + index and found[k - 3].hour > first_hour + index - 8
+
+  count_grows(compared, index, compared.size)
+  count_grows(compared, index, index + 1)
+  prove restless_count(compared[..index + 1]) == k + 1
+  count_grows(compared, index, found[k].hour - first_hour)
+  count_grows(compared, found[k].hour - first_hour, index)
+  count_grows(compared, found[k - 3].hour - first_hour, max(index - 7, 0))
+}
+
+proof fn count_grows(compared: [Comparison?], index: Int, end: Int) {
+  claim if 0 <= index < end <= compared.size and was_restless(compared[index]) {
+    restless_count(compared[..index]) < restless_count(compared[..end])
+  }
+}
