@@ -9,27 +9,44 @@ import ./sorting { BlindSpot, Findings }
 
 // ## The sorting list
 
+pub fn sorting_list(findings: [Findings], now: Moment) -> Text {
+  list_lines(findings, now).join("\n") + "\n"
+}
+
 // The cows who chewed least come first, and the rest are in the order of their tags. One who is
 // restless out of her cycle is mentioned, but not sorted.
-pub fn sorting_list(findings: [Findings], now: Moment) -> Text {
+fn list_lines(findings: [Findings], now: Moment) -> List<Text> {
+  // Every cow with a sign has her line, whether or not she's also unchecked.
+  claim every cow in findings {
+    if cow.low_chewing is not none
+        or (cow.restlessness?.days_since_last is some(days) and 18 <= days <= 24) {
+      result.has(line_about("sort", cow))
+    } else {
+      cow.restlessness is none or result.has(line_about("watch", cow))
+    }
+  }
+
   herd = findings.sorted_by(cow => (cow.tag.size, cow.tag[..]))  // This puts 9 before 10.
   to_sort = herd.filter(cow => cow.needs_sorting()).sorted_by(cow => -chewing_shortfall(cow))
-  var report = "list at {hours.describe_moment(now)}: {to_sort.size} of {herd.size} cows to sort\n"
-  for cow in to_sort { report.add("sort {cow.tag} ({cow.group}): {reasons(cow)}\n") }
-  for cow in herd {
-    if cow.restlessness is not none and not cow.needs_sorting() {
-      report.add("watch {cow.tag} ({cow.group}): {reasons(cow)}\n")
-    }
-  }
+  to_watch = herd.filter(cow => cow.restlessness is not none and not cow.needs_sorting())
 
-  for spot in BlindSpot.all {
-    tags = herd.filter(cow => cow.blind_spot == spot).map(cow => "{cow.tag}")
-    if not tags.is_empty() {
-      report.add("unchecked, {explanation(spot)}: {tags.join(" ")}\n")
-    }
-  }
+  var lines: List<Text> = [
+    "list at {hours.describe_moment(now)}: {to_sort.size} of {herd.size} cows to sort",
+  ]
+  lines.append(to_sort.map(cow => line_about("sort", cow)))
+  lines.append(to_watch.map(cow => line_about("watch", cow)))
+  lines.append(BlindSpot.all.filter_map(spot => unchecked_line(spot, herd)))
+  lines.push("end")
+  lines
+}
 
-  report + "end\n"
+fn line_about(action: Str, cow: Findings) -> Text {
+  "{action} {cow.tag} ({cow.group}): {reasons(cow)}"
+}
+
+fn unchecked_line(spot: BlindSpot, herd: [Findings]) -> Text? {
+  tags = herd.filter(cow => cow.blind_spot == spot).map(cow => "{cow.tag}")
+  if tags.is_empty() { none } else { "unchecked, {explanation(spot)}: {tags.join(" ")}" }
 }
 
 fn chewing_shortfall(cow: Findings) -> Int {
