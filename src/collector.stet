@@ -14,6 +14,8 @@ data Datagram { sender: net.Peer, bytes: List<u8> }
 
 // Returns when it's canceled, or if the socket fails.
 pub fn serve(socket: net.Socket, key: keys.Key) {
+  claim never uses saved_state.Store except [handle]
+
   tasks.workers<Datagram>(
     max_tasks: max_uploads_at_once,
     limits: tasks.request_limits,
@@ -34,6 +36,10 @@ fn next_datagram(socket: net.Socket) -> tasks.Next<Datagram> {
 fn handle(socket: net.Socket, key: keys.Key, datagram: Datagram) {
   claim before saved_state.Database.change(_, _, _) { keys.verify returned some(_) }
   claim before Udp.reply(_, _, _) { saved_state.Database.change returned _ }
+
+  // What's saved is read from the very bytes that the farm's key signed.
+  claim before datagrams.parse_upload(body) { keys.verify(key, body, _) returned some(_) }
+  claim never uses saved_state.Store except [saved_state.Database.change]
 
   signed = datagrams.split(datagram.bytes) else return
   if keys.verify(key, signed.body, signed.signature) is none { return }

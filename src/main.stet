@@ -24,6 +24,9 @@ data Options is cli.Cli {
 }
 
 fn serve_farmers(address: net.Address, tokens: config.Tokens, schedule: Schedule) {
+  // Nothing gets around the sign-in, which `handle_connection` does.
+  claim never uses saved_state.Store except [talk.handle_connection]
+
   has_listened = listener.serve(
     address.host,
     address.port,

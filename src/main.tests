@@ -507,6 +507,36 @@ test "nothing is run for a client without a right token" {
   })
 }
 
+fn told_to_stranger(connection: Str, first_line: Str) -> Text {
+  reply = write_bytes(connection, "{first_line}\nshow 1\nremove 1\n", 1s)
+  expect reply.is_closed()
+  reply.bytes().utf8_lossy()
+}
+
+test "a stranger is told the same whatever the herd, and changes nothing" {
+  with_server(() => {
+    guesses = ["token {token[1..]}", "token {token}x", "token {farm_key}", "token aroha", "token"]
+    lines = ["list", "follow", "show 1", "remove 1", "fit 1 2"].map(line => "{line}") + guesses
+    before = lines.map(line => told_to_stranger("early {line}", line))
+    place_six_cows()
+    upload_days(1, 2, hour => hour)
+    shown = send("farmer", "show 1")
+
+    expect lines.map(line => told_to_stranger("late {line}", line)) == before
+    expect before.all(reply => reply.starts_with("error ") and reply.lines().size == 1)
+    expect send("farmer", "show 1") == shown
+  })
+}
+
+test "it doesn't start without a collar key, or without tokens" {
+  secret: Str = each("TOKENS=aroha:aroha-has-a-long-token", "COLLAR_KEY=the-key-in-every-collar")
+  scenarios.run(main, autostart: false, settings: [secret], () => {
+    since = checkpoint()
+    start(["--listen=127.0.0.1:8090", "--collars=127.0.0.1:8091"])
+    expect since.exit_codes() == [2]
+  })
+}
+
 test "a line that isn't a command closes the connection" {
   with_server(() => {
     reply = write_bytes("farmer", "moo\nplace 12 dry\n", 1s)

@@ -6,6 +6,7 @@ import server/auth_throttle
 import server/config
 import server/listener
 import server/rules
+import server/saved_state
 import server/store
 import ./commands { Change }
 import ./cows { Tag }
@@ -37,6 +38,21 @@ pub fn handle_connection(
   tokens: config.Tokens,
   schedule: Schedule,
 ) {
+  // The store isn't even read until this connection has given a right token, so no reply before
+  // that can depend on the herd.
+  claim before saved_state.Database.state(_) {
+    auth_throttle.verify_token_text(tokens: tokens) returned :valid(_)
+  }
+
+  claim before saved_state.Database.change(_, _, _) {
+    auth_throttle.verify_token_text(tokens: tokens) returned :valid(_)
+  }
+
+  claim never uses saved_state.Store except [
+    saved_state.Database.state,
+    saved_state.Database.change,
+  ]
+
   if not sign_in(edit connection, tokens) { return }
   var session = Session { schedule }
   loop {
