@@ -33,3 +33,7 @@ pub fn timing_fault(hour: Hour, now: Moment) -> Outcome? {
   if hour < hours.containing(now - max_age) { return :too_old }
   none
 }
+
+// A collar's clock may be five minutes fast, but no more.
+expect timing_fault(9, hours.start_of(10) - 5m) is none
+expect timing_fault(9, hours.start_of(10) - 5m - 1ms) == :early

@@ -30,7 +30,8 @@ pub State is saved_state.Stored {
       before.collar_days,
       (_, earlier, later) => keeps_hours(earlier, later),
     )
-    tx.guard_rule("a saved hour is never changed or removed", hours_are_fixed)
+    kept_hours = tx.keeps_rule("a saved hour is never changed or removed", hours_are_fixed)
+    proved require kept_hours
   }
 }
 
@@ -155,6 +156,20 @@ pub fn State.take_upload(edit self, upload: Upload, now: Moment) -> List<Outcome
     if (old self).saved(collar, hour) is some(reading) { @saved(collar, hour) == reading }
   }
 
+  // A possible reading that's on time is saved, unless that hour has another already.
+  claim every i, item in upload.hours {
+    if item.reading is not none and readings.timing_fault(item.hour, now) is none {
+      @saved(upload.collar, item.hour) is not none and result[i] is :saved | :conflict
+    }
+  }
+
+  // An hour that it doesn't mention stays missing, and so do other collars' hours.
+  claim every collar: Collar, hour: Hour {
+    if collar != upload.collar or upload.hours.all(item => item.hour != hour) {
+      @saved(collar, hour) == (old self).saved(collar, hour)
+    }
+  }
+
   var outcomes = List<Outcome>()
   for item in upload.hours {
     outcomes.push(readings.timing_fault(item.hour, now) else match item.reading {
@@ -168,6 +183,7 @@ pub fn State.take_upload(edit self, upload: Upload, now: Moment) -> List<Outcome
 
 fn State.record(edit self, collar: Collar, hour: Hour, reading: Reading) -> Outcome {
   claim @saved(collar, hour) == ((old self).saved(collar, hour) else reading)
+  claim result is :saved | :conflict
   claim (result is :saved) == (@saved(collar, hour) == reading)
   claim every other: Collar, time: Hour {
     if (other, time) != (collar, hour) { @saved(other, time) == (old self).saved(other, time) }
