@@ -5,3 +5,4 @@ limits src/main.stet
   may listen on $--listen, $--collars
   may read $BACKUP_SENT
   may edit $DATA, data
+  nobody may use saved_state.Tx.skip_proof

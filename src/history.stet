@@ -22,6 +22,11 @@ pub fn History.at<T: Copy>(self, hour: Hour) -> T? {
   @stays.first_where(stay => stay.covers(hour))?.value
 }
 
+// Unlike `at`, this doesn't rely on the stays not overlapping.
+pub spec fn History.had<T: Copy + Equal>(self, value: T, hour: Hour) -> Bool {
+  @stays.any(stay => stay.value == value and stay.covers(hour))
+}
+
 // Returns the value whose stay hasn't ended.
 pub fn History.current<T: Copy>(self) -> T? {
   @stays.first_where(stay => stay.until is none)?.value
@@ -42,6 +47,12 @@ pub fn History.change<T: Copy + Equal>(edit self, take value: T, moment: Moment)
     if not began_by(hour, moment) { @at(hour) == value }
   }
 
+  claim every other: T, hour: Hour {
+    if @had(other, hour) {
+      (old self).had(other, hour) or (other == value and not ended_by(hour, moment))
+    }
+  }
+
   @end(moment)
   @stays.push(Stay { value, from: hours.first_after(moment) })
 }
@@ -52,6 +63,10 @@ pub fn History.end<T: Copy + Equal>(edit self, moment: Moment) {
     @at(hour) == if ended_by(hour, moment) { (old self).at(hour) } else { none }
   }
 
+  claim every value: T, hour: Hour {
+    if @had(value, hour) { (old self).had(value, hour) }
+  }
+
   @stays = @stays.filter_map(stay => stay.part_before(hours.containing(moment)))
 }
 
@@ -59,6 +74,12 @@ pub fn History.end<T: Copy + Equal>(edit self, moment: Moment) {
 pub fn History.end_value<T: Copy + Equal>(edit self, value: T, moment: Moment) {
   claim every hour: Hour {
     if ended_by(hour, moment) { @at(hour) == (old self).at(hour) } else { @at(hour) != value }
+  }
+
+  claim every other: T, hour: Hour {
+    if @had(other, hour) {
+      (old self).had(other, hour) and (other != value or ended_by(hour, moment))
+    }
   }
 
   @stays = @stays.filter_map(stay => {

@@ -3,8 +3,8 @@
 import sha256
 import tasks
 import server/scenarios {
-  checkpoint, move_clock, power_loss, send_sigterm, set_disk_fault, start, udp_connect_to, wait,
-  write_bytes,
+  checkpoint, close, move_clock, power_loss, send_sigterm, set_disk_fault, start, udp_connect_to,
+  wait, write_bytes,
 }
 import ./hours
 
@@ -213,6 +213,36 @@ test "readings from before a move stay with the first cow, whichever is heard of
       == "Mon 01 Mar: 1 steps, 20 min grazing and 20 min chewing in 1 h heard"
     expect shown_today("bella")
       == "Mon 01 Mar: 100 steps, 20 min grazing and 20 min chewing in 1 h heard"
+  })
+}
+
+test "a cow keeps her hours up to the one in which her collar came off, even after a power cut" {
+  ending: Str = each("unfit 7", "remove daisy", "fit 7 bella", "fit 8 daisy")
+  with_server(() => {
+    change(["place daisy milkers", "place bella milkers", "fit 7 daisy 2027-02-01T00:00"])
+    change(["{ending} 2027-03-01T21:00"])
+    power_loss()
+    start([])
+    close("farmer")
+    sign_in("farmer")
+    expect upload(7, [Sent { hours_ago: 2, steps: 1 }, Sent { hours_ago: 1, steps: 10 }]) == [0, 0]
+    expect shown_today("daisy").starts_with("Mon 01 Mar: 1 steps")
+  })
+}
+
+test "when three people fit one collar at once, its hours count for just one cow" {
+  with_server(() => {
+    cows: List<Str> = ["daisy", "bella", "clover"]
+    for cow in cows {
+      change(["place {cow} milkers"])
+      sign_in(cow)
+    }
+
+    expect upload(7, [Sent { hours_ago: 1 }]) == [0]
+    replies =
+      simulate(only: [], () => tasks.map(cows, cow => send(cow, "fit 7 {cow} 2027-03-01T20:00")))
+    expect replies.all(reply => reply.starts_with("ok "))
+    expect cows.count(cow => shown_today(cow).ends_with("in 1 h heard")) == 1
   })
 }
 

@@ -32,6 +32,10 @@ pub State is saved_state.Stored {
     )
     kept_hours = tx.keeps_rule("a saved hour is never changed or removed", hours_are_fixed)
     proved require kept_hours
+
+    if not tx.skips_proof {
+      proved require if before.shares_no_collar() { after.shares_no_collar() }
+    }
   }
 }
 
@@ -63,8 +67,28 @@ pub fn State.remove(edit self, tag: Tag, moment: Moment) {
   @cows.put(tag, cow)
 }
 
-spec fn State.collar_on(self, tag: Tag, hour: Hour) -> Collar? {
+pub spec fn State.collar_on(self, tag: Tag, hour: Hour) -> Collar? {
   (try @cows.row(tag)).collars.at(hour)
+}
+
+spec fn State.wore(self, tag: Tag, collar: Collar, hour: Hour) -> Bool {
+  @cows.row(tag) is some(cow) and cow.collars.had(collar, hour)
+}
+
+// A new server starts out like this, and `rules` has every change keep it so.
+pub spec fn State.shares_no_collar(self) -> Bool {
+  every one: Tag, other: Tag, collar: Collar, hour: Hour {
+    if @wore(one, collar, hour) and @wore(other, collar, hour) { one == other }
+  }
+}
+
+pub proof fn no_hour_counts_for_two_cows(state: State, one: Tag, other: Tag, hour: Hour) {
+  claim State {}.shares_no_collar()
+  claim if state.shares_no_collar()
+      and one != other
+      and state.collar_on(one, hour) is some(collar) {
+    state.collar_on(other, hour) != collar
+  }
 }
 
 // Puts a collar on a cow, in place of any that she had, and takes it off whoever had it.
@@ -85,6 +109,8 @@ pub fn State.fit(edit self, collar: Collar, tag: Tag, moment: Moment) {
       (@collar_on(anyone, hour) == collar) == (anyone == tag and not history.began_by(hour, moment))
     }
   }
+
+  claim if (old self).shares_no_collar() { @shares_no_collar() }
 
   if not @cows.has(tag) { fail Refusal.unknown_cow }
   @take_off(collar, moment)
@@ -108,8 +134,18 @@ fn State.take_off(edit self, collar: Collar, moment: Moment) {
     }
   }
 
+  claim every tag: Tag, worn: Collar, hour: Hour {
+    if @wore(tag, worn, hour) {
+      (old self).wore(tag, worn, hour) and (worn != collar or history.ended_by(hour, moment))
+    }
+  }
+
   tags = @wearers(collar)
   for done, tag in tags {
+    invariant every anyone: Tag, worn: Collar, hour: Hour {
+      if @wore(anyone, worn, hour) { (old self).wore(anyone, worn, hour) }
+    }
+
     invariant every anyone: Tag, hour: Hour {
       if history.ended_by(hour, moment) {
         @collar_on(anyone, hour) == (old self).collar_on(anyone, hour)
@@ -117,7 +153,7 @@ fn State.take_off(edit self, collar: Collar, moment: Moment) {
     }
 
     invariant every anyone: Tag, hour: Hour {
-      if @collar_on(anyone, hour) == collar and not history.ended_by(hour, moment) {
+      if @wore(anyone, collar, hour) and not history.ended_by(hour, moment) {
         tags[done..].has(anyone)
       }
     }
@@ -129,7 +165,7 @@ fn State.take_off(edit self, collar: Collar, moment: Moment) {
 // Returns every cow who has ever worn this collar.
 fn State.wearers(self, collar: Collar) -> List<Tag> {
   claim every tag: Tag, hour: Hour {
-    if @collar_on(tag, hour) == collar { result.has(tag) }
+    if @wore(tag, collar, hour) { result.has(tag) }
   }
 
   @cows.all().keys().filter(tag => @cows.get(tag) is some(cow) and cow.collars.ever_had(collar))

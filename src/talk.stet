@@ -10,7 +10,8 @@ import server/saved_state
 import server/store
 import ./commands { Change }
 import ./cows { Tag }
-import ./hours
+import ./history
+import ./hours { Hour }
 import ./milkings { Schedule }
 import ./refusal { Refusal }
 import ./reports
@@ -146,6 +147,13 @@ fn show(state: State, tag: Tag, now: Moment) -> Text {
 
 // Returns the reply.
 fn apply(edit state: State, change: Change, moment: Moment) -> Text {
+  // No command takes an earlier hour from the cow who had it, or gives one to another.
+  claim every tag: Tag, hour: Hour {
+    if history.ended_by(hour, moment) {
+      state.collar_on(tag, hour) == (old state).collar_on(tag, hour)
+    }
+  }
+
   since = hours.describe_moment(moment)
   match change {
     :place(tag, group) => {
