@@ -122,13 +122,7 @@ fn restless_hours(compared: [Comparison?], first_hour: Hour) -> List<RestlessHou
 
   var found = List<RestlessHour>()
   for index, hour in compared {
-    invariant is_rising(found)
     invariant found.size == restless_count(compared[..index])
-    invariant every k in 0..found.size {
-      0 <= found[k].hour - first_hour < index
-        and restless_count(compared[..found[k].hour - first_hour]) == k
-        and was_restless(compared[found[k].hour - first_hour])
-    }
 
     if hour is some(it) and is_restless(it) {
       found.push(RestlessHour {

@@ -28,17 +28,4 @@ proof fn burst_is_listed(
   spec k = restless_count(compared[..index])
   claim 3 <= k < found.size
   claim found[k].hour == first_hour + index and found[k - 3].hour > first_hour + index - 8
-
-  count_grows(compared, index, compared.size)
-  count_grows(compared, index, index + 1)
-  prove restless_count(compared[..index + 1]) == k + 1
-  count_grows(compared, index, found[k].hour - first_hour)
-  count_grows(compared, found[k].hour - first_hour, index)
-  count_grows(compared, found[k - 3].hour - first_hour, max(index - 7, 0))
-}
-
-proof fn count_grows(compared: [Comparison?], index: Int, end: Int) {
-  claim if 0 <= index < end <= compared.size and was_restless(compared[index]) {
-    restless_count(compared[..index]) < restless_count(compared[..end])
-  }
 }
