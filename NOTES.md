@@ -1,6 +1,10 @@
 # Notes
 
 ## Open questions
+- **Should a cow ever be sorted for doing just what she always does?** Today she can be, since whatever most of her group does is subtracted. src/sorting.tests shows two ways in which that lists a healthy cow. Refusing to would stop both, but would miss one who fails to keep up when her whole group chews more, so they're left as false alarms.
+  - In a group that's almost evenly split between keen chewers and others, a few silent collars move the median to the keen ones, and everyone seems to chew too little.
+  - A slow walk at the same hours on half or more of the days that she's learned from, such as three of a collar's first five, is taken for the routine. When it stops, a cow who chews less than her group at those hours seems ill. This falls short of rule 1.
+- **Is 150 extra steps an hour the right mark of a slow walk?** In such an hour a keen chewer only has to keep up with her group, so she has to be sicker to be sorted. After a move to a steeper paddock, that can last for two or three weeks. A higher mark would let slower walks list her.
 - **Should a cow be named if only a few of her newest hours were heard, and those can't be compared?** With fewer than 12 heard, she's treated like a cow whose hours are still on her collar. So one who is on her own with a patchy collar can go unnamed until her last compared hour is over 30 hours old.
 
 ## Rules that must always hold
@@ -20,6 +24,6 @@
 - A time in the future is refused, and so is one in the hour that the clocks skip or repeat. A milking in that hour takes the earlier time.
 - Tags and groups ignore case. A tag that's used again is the same cow, so leave a month between its wearers.
 - The herd has room for 10,000 tags, counting cows that have left.
-- A walk's hours can't be compared, so a group that walked for over 12 hours of a day is named as unchecked.
+- A brisk walk's hours can't be compared, so a group that walked briskly for over 12 hours of a day is named as unchecked. A slow walk's are compared, so a cow can still be sorted for a sign of her own during one.
 - A cow stays on the list for as long as her sign is in her latest day, so one heat is usually on two or three lists. A sign that lasts for weeks becomes her habit, and she drops off.
 - Lists aren't saved. Someone who wasn't following before a milking asks for a fresh one.

@@ -4,7 +4,7 @@ A server for a New Zealand dairy farm. Collars upload hourly counts of walking, 
     list at Fri 08 Jan 20:36: 2 of 400 cows to sort
     sort 3 (milkers): May be ill. Chewed 203 min (expected 390) and grazed 264 min (expected 389) in 18 h of the day to Fri 08 Jan 20:00.
     sort 7 (milkers): May be ready to breed. Restless from Fri 08 Jan 09:00, 21 days after the last time: 8252 steps in 11 h (expected 1800).
-    watch 11 (milkers): Restless from Fri 08 Jan 09:00, with no earlier episode seen: 10390 steps in 11 h (expected 2641).
+    watch 11 (milkers): Restless from Fri 08 Jan 09:00, with no earlier episode seen: 10390 steps in 11 h (expected 2646).
     unchecked, too few hours from her collar: 15
     end
 
@@ -61,11 +61,11 @@ Numbers are big-endian. Each datagram ends with a signature, which is the 32-byt
 A collar sends its hours again until it gets a receipt. A datagram that's malformed or wrongly signed gets none.
 
 ## How cows are chosen
-1. **Her group's hour** is the median of the cows in it that were heard. It's left out if they're fewer than five, or if the group was on a walk, meaning that at least half took 1,000 steps.
-2. **Her habit** is her median lead over her group at each hour of the day, in the last 30 days. It takes five days to learn, and leaves out the latest week once it can.
+1. **Her group's hour** is the median of the cows in it that were heard. It's left out if they're fewer than five, or if the group was on a brisk walk, meaning that at least half took 1,000 steps.
+2. **Her habit** is her median lead over her group at each hour of the day, in the last 30 days. It takes five days to learn, and leaves out the latest week once it can. What her group usually does is its median on the same days.
 3. **What's expected of her** is her group's hour plus her habit. Her latest day is the 24 hours up to the last that she shares with her group, if that was within 30 hours.
    - If her group took 150 more steps than it usually does at that hour, as on a slow walk, or chewed less than half as much, she isn't expected to chew more than it did.
-   - If she takes more steps than her group over a usual day, say twice as many, then so many are expected for each step that it takes beyond its usual.
+   - Her gait is how many times her group's steps she takes over a usual day. If that's over one, any steps that her group takes beyond its usual are multiplied by it.
 4. **She may be ill** if at least 12 hours of that day can be compared, and in those she chewed 120 minutes less than expected.
 5. **An hour is restless** if she took twice the expected steps, and 150 more than both those and her group's. Four within eight hours make an episode, which goes on until there's a lull of two days.
 6. **She may be ready to breed** if an episode reaches her latest day, and began 18 to 24 days after her last one began. Any other episode that reaches that day gets a `watch` line.
@@ -76,13 +76,37 @@ The list has no cap.
 **A sickness that most of a group has can be hidden,** because whatever most of them share is subtracted. So a quiet list doesn't clear a hospital mob, or a mob that all ate the same bad feed.
 
 ## What's proved, and what's only tested
-These are proved, given that the store works as documented:
-- **Walks.** Given the cows that were heard in it, a group's hour is left out exactly when step 1 says. Adding the same amount to every cow moves a median by just that much, and for a given habit, steps that a cow and her group both add never make her hour restless.
-- **Missing hours.** A cow's hour holds what the collar that she wore then uploaded, and is otherwise missing. A missing hour is never compared. Given her compared hours, she's called ill exactly when step 4 says, and never if she chewed as expected in each. She's never called restless without four hours in which she outwalked her group.
-- **Unchecked cows.** Given her group's hours, a cow is always found to be unchecked if at least 12 hours of her newest day were heard, but fewer than 12 in an hour that her group has too.
-- **Moving a collar** changes no hour before the move, for any cow. After it, the collar counts for the new cow alone, and only in whole hours.
-- **Uploads.** An hour gets code 0 only if just that reading is stored, and an upload never changes a stored one. Nothing is stored until a signature has been checked, and no receipt is sent until the store has confirmed. Parsing a datagram can't crash.
+The proofs take it that the store and the checks of tokens and signatures work as documented. They say nothing of a request that panics.
 
-The store also checks, on every change, that no saved hour is altered or removed.
+**Her hours and her group's**
+- *Proved:* A cow's hour holds what the collar that she wore then uploaded, and is otherwise missing. A group's hour comes from just the cows in it that were heard, and is left out exactly when step 1 says. A missing hour is never compared.
+- *Only tested:* Working out the group's counts, her habits and her gait, all of which use a proved median.
 
-The rest is only tested. That includes gathering each group's cows, and how those parts fit together, so that walks with uneven strides and gaps in the readings put nobody on the list. It includes the rest of step 7: which reason a cow gets, that nobody is named without cause, and that being unchecked changes no other line. It also includes learning habits, finding episodes, the list's words and timing, sign-in, and that saved hours survive a crash or a power cut. The tests use made-up cows, of whom about 3 in 10,000 are wrongly called ill on a day. slow/ has a run of the largest herd.
+**Walks and gaps**
+- *Proved, given her habits and her gait:* She isn't called ill if, in each compared hour of her latest day, she kept her usual lead in chewing, or chewed as much as her group on a slow walk. She isn't called restless if, in every compared hour, she took no more than her usual lead in steps and what her gait adds. Steps that she and her group both add never make an hour restless.
+- *Only tested:* That shared walks and gaps then list nobody, on drawn herds. The walks last up to 30 hours, at 150 or more extra steps an hour. The gaps are in herds where most cows are alike.
+- *Not true of every herd:* Silent collars can tip the median of a group that has two kinds of cow, and a slow walk on half or more of her days becomes her habit. Either can get a healthy cow sorted. See NOTES.md.
+
+**Signs**
+- *Proved, given her habits and her gait:* She's called ill exactly when step 4 says. She's called restless if four restless hours within eight reach her latest day, and never without four hours in which she outwalked both her group and what was expected.
+- *Proved, whatever her habits:* She's called ill or found to be unchecked if, in each hour of her latest day that her group has too, she chewed at least ten minutes less than it did, and trailed it by ten more than in any earlier hour.
+- *Proved of the list:* Given their hours, every cow on the farm is assessed. One who's called ill, or restless 18 to 24 days after her last episode, has a `sort` line. Any other restless cow has a `watch` line.
+- *Only tested:* Where episodes begin and so the days between them, fetching every cow's hours for the list, the lines' words and order, and sending it before a milking. The lines are compared with a plain model on drawn herds, and drawn signs are followed from upload to list.
+
+**Unchecked cows**
+- *Proved:* She's found to be unchecked if fewer than 12 hours of her latest day were compared. So she is if at least 12 hours of her newest day were heard, but fewer than 12 in an hour that her group has too.
+- *Only tested:* Her name on the list, which reason she gets, that nobody is named without cause, and that being unchecked changes no other line.
+
+**Collars**
+- *Proved:* No command changes who wore what in an hour that ended before the command's time. After a move, the collar counts for the new cow alone, and only in whole hours. Starting from an empty data folder, no hour ever counts for two cows.
+- *Only tested:* Reading the command and its time, and that `unfit` and `remove` stop the later hours from counting.
+
+**Uploads**
+- *Proved:* No change to the store alters or removes a saved hour, which is also checked as the server runs. An hour gets code 0 only if just that reading is stored. A possible reading that isn't early or too old is stored unless that hour has one already, and no other hour is touched. No receipt is sent until the store has confirmed. Parsing a datagram can't crash.
+- *Only tested:* The layout of uploads and receipts, which hours are early or too old, and that what's saved survives a crash or a power cut.
+
+**Who gets in**
+- *Proved:* A connection neither reads nor changes the store until it has given a right token. A datagram changes nothing until the bytes that are parsed from it have been checked against the farm's key.
+- *Only tested:* Reading the tokens and the key at startup, and that the right ones are let in.
+
+The tests use made-up cows, of whom about 3 in 10,000 are wrongly called ill on a day. slow/ has a run of the largest herd.
