@@ -4,6 +4,7 @@
 // whole group does differently is subtracted, both from today and from the days that she's learned
 // from, and the pattern still fits after she joins a group that walks further.
 import ./groups { Counts, Paired }
+import ./medians { median }
 import ./readings { Reading }
 
 const min_days = 5
@@ -16,7 +17,7 @@ const days_held_back = 7
 const slow_walk_extra_steps = 150
 
 // What her group usually does at one hour of the day, and her usual lead over it.
-pub data Usual { group: Counts, lead: Counts }
+pub data Usual { group_steps: Int, group_chewing: Int, lead: Counts }
 
 // How many steps she takes for each 100 of her group's. A cow who takes fewer counts as 100, since
 // she's never restless without outwalking her group anyway.
@@ -51,7 +52,7 @@ pub fn learn(past: [Paired?]) -> Habits {
 
 // It's taken over her whole day, since an hour of lying down has too few steps to tell.
 fn gait_over(day: [Usual]) -> Gait {
-  group_steps = day.sum(usual => usual.group.steps)
+  group_steps = day.sum(usual => usual.group_steps)
   lead_steps = day.sum(usual => usual.lead.steps)
   if group_steps <= 0 or lead_steps <= 0 { return 100 }
   100 + 100 * lead_steps / group_steps
@@ -65,6 +66,7 @@ fn usual_at(past: [Paired?], hour_of_day: Int) -> Usual? {
   }
 
   var seen = List<Paired>()
+  seen.reserve(past.size.ceil_div(24))
   for index in hour_of_day..past.size by 24 {
     invariant every paired in seen { past.has(paired) }
 
@@ -74,7 +76,8 @@ fn usual_at(past: [Paired?], hour_of_day: Int) -> Usual? {
   if seen.size < min_days { return none }
   days = seen[..max(seen.size - days_held_back, min_days)]
   Usual {
-    group: groups.middle_of(days.map(paired => paired.group)),
+    group_steps: median(days.map(paired => paired.group.steps)),
+    group_chewing: median(days.map(paired => paired.group.chewing)),
     lead: groups.middle_of(days.map(lead)),
   }
 }
@@ -91,14 +94,14 @@ fn lead(paired: Paired) -> Counts {
 pub spec fn Habits.chewed_as_she_could(self, index: Int, hour: Paired) -> Bool {
   usual = @day[index % 24] else return true
   hour.own.chewing >= hour.group.chewing + usual.lead.chewing
-    or (hour.group.steps >= usual.group.steps + 150 and hour.own.chewing >= hour.group.chewing)
+    or (hour.group.steps >= usual.group_steps + 150 and hour.own.chewing >= hour.group.chewing)
 }
 
 // In this hour she took no more than her usual lead, and what her gait needed for any extra steps
 // that her group took.
 pub spec fn Habits.only_kept_up(self, index: Int, hour: Paired) -> Bool {
   usual = @day[index % 24] else return true
-  further = max(hour.group.steps - usual.group.steps, 0)
+  further = max(hour.group.steps - usual.group_steps, 0)
   100 * (hour.own.steps - hour.group.steps - usual.lead.steps) <= further * (@gait - 100)
 }
 
@@ -148,7 +151,7 @@ pub fn compare_hour(paired: Paired, usual: Usual, gait: Gait) -> Comparison {
 
 // When her group goes further than usual, a cow with short legs takes more steps to keep up.
 fn steps_lead(group: Counts, usual: Usual, gait: Gait) -> Int {
-  extra_steps = max(group.steps - usual.group.steps, 0)
+  extra_steps = max(group.steps - usual.group_steps, 0)
   usual.lead.steps + extra_steps * (gait - 100) / 100
 }
 
@@ -156,8 +159,8 @@ fn steps_lead(group: Counts, usual: Usual, gait: Gait) -> Int {
 // so then she only has to keep up with the rest. The hour is still compared, unlike one of a brisk
 // walk, or a few days in a steep paddock would leave every cow unchecked.
 fn chewing_lead(group: Counts, usual: Usual) -> Int {
-  is_on_slow_walk = group.steps >= usual.group.steps + slow_walk_extra_steps
-  is_kept_from_chewing = 2 * group.chewing < usual.group.chewing
+  is_on_slow_walk = group.steps >= usual.group_steps + slow_walk_extra_steps
+  is_kept_from_chewing = 2 * group.chewing < usual.group_chewing
   if is_on_slow_walk or is_kept_from_chewing {
     min(usual.lead.chewing, 0)
   } else {

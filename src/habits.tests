@@ -48,13 +48,23 @@ test "a restless day doesn't become a habit" {
 
 test "nobody is expected to chew for more than the whole hour" {
   paired = Paired { ..hour(0, 0), group: Counts { steps: 0, grazing: 0, chewing: 50 } }
-  usual = Usual { group: paired.group, lead: Counts { steps: 0, grazing: -5, chewing: 40 } }
+  usual = Usual {
+    group_steps: 0,
+    group_chewing: 50,
+    lead: Counts { steps: 0, grazing: -5, chewing: 40 },
+  }
+
   expect compare_hour(paired, usual, 100).expected == Counts { steps: 0, grazing: 0, chewing: 60 }
 }
 
 // Her group usually takes 150 steps at this hour, and chews for 20 minutes.
 fn expected_chewing(lead: Int, group_steps: Int, group_chewing: Int) -> Int {
-  usual = Usual { group: hour(0, 150).group, lead: Counts { steps: 0, grazing: 0, chewing: lead } }
+  usual = Usual {
+    group_steps: 150,
+    group_chewing: 20,
+    lead: Counts { steps: 0, grazing: 0, chewing: lead },
+  }
+
   group = Counts { steps: group_steps, grazing: 20, chewing: group_chewing }
   compare_hour(Paired { ..hour(0, 0), group }, usual, 100).expected.chewing
 }
