@@ -441,6 +441,19 @@ test "two slow walks three weeks apart don't make a short-legged cow ready to br
   })
 }
 
+test "two slow walks through the hours in which a cow lies down don't make her ready to breed" {
+  with_server(milking_soon, () => {
+    keep_milkers(10, (cow, hour) => {
+      steps: u16 = if hour.hours_ago is 1..=4 | 505..=508 { 700 } else { 400 }
+      if cow != 1 { return Sent { ..hour, steps } }
+      is_lying = steps == 400 and (hour.hours_ago - 1) % 24 < 4
+      Sent { ..hour, steps: if is_lying { 30 } else { steps * 13 / 10 } }
+    })
+
+    expect_list("0 of 10", [])
+  })
+}
+
 type SignAgo = Int where 4 <= it <= 24
 type CycleDays = Int where 18 <= it <= 24
 type SickChewing = u8 where it <= 14
