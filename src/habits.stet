@@ -98,11 +98,12 @@ pub spec fn Habits.chewed_as_she_could(self, index: Int, hour: Paired) -> Bool {
 }
 
 // In this hour she took no more than her usual lead, and what her gait needed for any extra steps
-// that her group took.
+// that her group took. Or it was a slow walk, and she took no more than her gait needed for it.
 pub spec fn Habits.only_kept_up(self, index: Int, hour: Paired) -> Bool {
   usual = @day[index % 24] else return true
   further = max(hour.group.steps - usual.group_steps, 0)
   100 * (hour.own.steps - hour.group.steps - usual.lead.steps) <= further * (@gait - 100)
+    or (further >= 150 and 100 * hour.own.steps <= hour.group.steps * @gait)
 }
 
 pub fn Habits.compare(self, hours: [Paired?]) -> List<Comparison?> {

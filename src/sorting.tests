@@ -215,13 +215,17 @@ test "a cow who joins a group that always walks further isn't restless" {
 type Percent = Int where 100 <= it <= 400
 type HourOfDay = Int where 0 <= it < 24
 type UsualSteps = Int where 10 <= it <= 500
+type NapHours = Int where 0 <= it <= 6
 
-// She has a gait of her own, and a time of day at which she chews more or less than the rest.
+// She has a gait of her own, a time of day at which she chews more or less than the rest, and
+// another at which she lies down.
 data Character {
   gait: Percent,
   bout_start: HourOfDay,
   bout_hours: HourOfDay,
   bout_chewing: Minutes,
+  nap_start: HourOfDay = 0,
+  nap_hours: NapHours = 0,
 }
 
 const plain_cow = Character { gait: 100, bout_start: 0, bout_hours: 0, bout_chewing: 0 }
@@ -233,7 +237,8 @@ fn Character.reading(self, steps: Int, chewing: Minutes) -> Reading {
 // They all lie still for six hours of each day.
 fn Character.usual(self, index: Int, steps: UsualSteps) -> Reading {
   is_in_bout = (index - @bout_start).floor_mod(24) < @bout_hours
-  @reading(if index % 24 >= 18 { 0 } else { steps }, if is_in_bout { @bout_chewing } else { 20 })
+  is_lying = index % 24 >= 18 or (index - @nap_start).floor_mod(24) < @nap_hours
+  @reading(if is_lying { 0 } else { steps }, if is_in_bout { @bout_chewing } else { 20 })
 }
 
 fn Herd.of(cows: [Character], steps: UsualSteps) -> Herd {
@@ -381,7 +386,14 @@ test "a cow in heat again is sorted if four hours of each day were heard, whatev
   gaps: Gaps,
 ) {
   var whole = Herd.of(mostly_plain(odd_cows), steps)
-  for start in [ago, ago + 24 * cycle] { whole.make_restless(0, start, length: 4) }
+
+  // She skips her nap while she's in heat, as she has to outwalk her group for it to show.
+  awake = Character { ..odd_cows[0], nap_hours: 0 }
+  for start in [ago, ago + 24 * cycle] {
+    for i in diary_hours - start..diary_hours - start + 4 {
+      whole.diaries[0].readings[i] = pretend_cows.restless(awake.usual(i, steps))
+    }
+  }
 
   var herd = copy whole
   herd.lose(gaps)
