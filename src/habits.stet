@@ -150,19 +150,28 @@ pub fn compare_hour(paired: Paired, usual: Usual, gait: Gait) -> Comparison {
   Comparison { own, group, expected }
 }
 
-// When her group goes further than usual, a cow with short legs takes more steps to keep up.
+fn is_on_slow_walk(group: Counts, usual: Usual) -> Bool {
+  group.steps >= usual.group_steps + slow_walk_extra_steps
+}
+
+// When her group goes further than usual, a cow with short legs takes more steps to keep up. On a
+// walk she has to go the whole way, even if she likes to lie down at this hour.
 fn steps_lead(group: Counts, usual: Usual, gait: Gait) -> Int {
   extra_steps = max(group.steps - usual.group_steps, 0)
-  usual.lead.steps + extra_steps * (gait - 100) / 100
+  by_habit = usual.lead.steps + extra_steps * (gait - 100) / 100
+  if is_on_slow_walk(group, usual) {
+    max(by_habit, group.steps * (gait - 100) / 100)
+  } else {
+    by_habit
+  }
 }
 
 // A cow who likes to chew at this hour can't while her group is being walked or kept from its cud,
 // so then she only has to keep up with the rest. The hour is still compared, unlike one of a brisk
 // walk, or a few days in a steep paddock would leave every cow unchecked.
 fn chewing_lead(group: Counts, usual: Usual) -> Int {
-  is_on_slow_walk = group.steps >= usual.group_steps + slow_walk_extra_steps
   is_kept_from_chewing = 2 * group.chewing < usual.group_chewing
-  if is_on_slow_walk or is_kept_from_chewing {
+  if is_on_slow_walk(group, usual) or is_kept_from_chewing {
     min(usual.lead.chewing, 0)
   } else {
     usual.lead.chewing

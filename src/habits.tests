@@ -16,8 +16,13 @@ fn expected_steps(past: [Paired?], group_steps: Int) -> List<Int?> {
 
 test "she's expected to keep her own pattern, plus whatever her group does differently" {
   expect expected_steps(usual_days(5), 300) == [400, 250]
-  expect expected_steps(usual_days(5), 800) == [900, 750]
+  expect expected_steps(usual_days(5), 449) == [549, 399]
   expect expected_steps(usual_days(5), 10) == [110, 0]
+}
+
+test "on a slow walk she's expected to keep up, even at an hour when she usually trails" {
+  expect expected_steps(usual_days(5), 450) == [550, 450]
+  expect expected_steps(usual_days(5), 800) == [900, 800]
 }
 
 test "the steps that her group adds count for more if she takes more over a whole day" {

@@ -62,9 +62,9 @@ fn check(hour: Shared, habits: [Habit?]) -> Checked? {
   var steps = group.steps + usual.lead.steps
   group_day = habits.sum(it => it?.group_steps else 0)
   her_day = group_day + habits.sum(it => it?.lead.steps else 0)
-  if extra_steps > 0 and 0 < group_day < her_day {
-    steps += extra_steps * (100 * her_day / group_day) / 100 - extra_steps
-  }
+  gait = if 0 < group_day < her_day { 100 * her_day / group_day } else { 100 }
+  if extra_steps > 0 { steps += extra_steps * gait / 100 - extra_steps }
+  if extra_steps >= 150 { steps = max(steps, group.steps * gait / 100) }
 
   var chewing = group.chewing + usual.lead.chewing
   if extra_steps >= 150 or 2 * group.chewing < usual.group_chewing {
