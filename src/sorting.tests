@@ -279,17 +279,15 @@ test "a shared walk of any pace and length lists nobody, however the cows differ
   expect herd.sign_lines() == []
 }
 
-// This is an open question in NOTES.md.
-test "a slow walk on three of the five days that she's learned from passes for her habit" {
-  (days_walked, expected) = each((2, 0), (3, 1))
+test "a slow walk on three of the five days that she's learned from doesn't get her sorted" {
   slow_chewer = Character { ..plain_cow, bout_hours: 8, bout_chewing: 5 }
   var herd = Herd.of([slow_chewer] + List.filled(5, plain_cow), 150)
   herd.change_all(diary_hours, diary_hours - 6 * 24, (_, _) => none)
-  for day in 0..days_walked {
+  for day in 0..each(2, 3) {
     herd.change_all(24 * (6 - day), 8, (_, _) => plain_cow.reading(900, 0))
   }
 
-  expect herd.picked().size == expected
+  expect herd.sign_lines() == []
 }
 
 // ## Missing hours
