@@ -279,6 +279,41 @@ test "a shared walk of any pace and length lists nobody, however the cows differ
   expect herd.sign_lines() == []
 }
 
+type DaysHeard = Int where 6 <= it <= 30
+type DayOfMonth = Int where 0 <= it < 30
+
+data Walk { extra_steps: ExtraSteps, chewing: WalkChewing }
+
+// Each day has one of two walks, or none. The first five days are always learned from, and at least
+// two of those have none. That's so that her habit can be seen at all.
+test "walks at the same hours, on any number of days, list nobody" (
+  odd_cows: [Character; 4],
+  steps: UsualSteps,
+  days_heard: DaysHeard,
+  start: HourOfDay,
+  length: WalkHours,
+  walks: [Walk; 2],
+  days_walked: DayOfMonth,
+  has_walk_today: Bool,
+  calm_day: DayOfMonth,
+) {
+  cows = odd_cows[..] + List.filled(each(1, 5), plain_cow)
+  var herd = Herd.of(cows, steps)
+  herd.change_all(diary_hours, diary_hours - 24 * days_heard, (_, _) => none)
+  for day in 0..days_heard {
+    is_walked = if day == days_heard - 1 { has_walk_today } else { day <= days_walked }
+    if not is_walked or day == calm_day % 5 or day == (calm_day + 1) % 5 { continue }
+    walk = walks[day % 2]
+    herd.change_all(
+      24 * (days_heard - day) - start,
+      min(length, 24 - start),
+      (cow, _) => cows[cow].reading(steps + walk.extra_steps, walk.chewing),
+    )
+  }
+
+  expect herd.sign_lines() == []
+}
+
 test "a slow walk on three of the five days that she's learned from doesn't get her sorted" {
   slow_chewer = Character { ..plain_cow, bout_hours: 8, bout_chewing: 5 }
   var herd = Herd.of([slow_chewer] + List.filled(5, plain_cow), 150)
