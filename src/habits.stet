@@ -17,7 +17,10 @@ const days_held_back = 7
 const slow_walk_extra_steps = 150
 
 // What her group usually does at one hour of the day, and her usual lead over it.
-pub data Usual { group_steps: Int, group_chewing: Int, lead: Counts }
+pub data Usual { group_steps: Int, group_chewing: Int, lead: Counts, calm_lead: CalmLead? = none }
+
+// Her lead on the days without a walk, at an hour when her group usually has one.
+pub data CalmLead { steps: Int, chewing: Int }
 
 // How many steps she takes for each 100 of her group's. A cow who takes fewer counts as 100, since
 // she's never restless without outwalking her group anyway.
@@ -37,7 +40,11 @@ pub spec fn trailed_by_at_most(past: [Paired?], minutes: Int) -> Bool {
 }
 
 pub spec fn Habits.trails_by_at_most(self, minutes: Int) -> Bool {
-  every hour in @day { hour is not some(usual) or usual.lead.chewing + minutes >= 0 }
+  every hour in @day { hour is not some(usual) or usual.trails_by_at_most(minutes) }
+}
+
+spec fn Usual.trails_by_at_most(self, minutes: Int) -> Bool {
+  @lead.chewing + minutes >= 0 and (@calm_lead is not some(calm) or calm.chewing + minutes >= 0)
 }
 
 pub fn learn(past: [Paired?]) -> Habits {
@@ -61,7 +68,7 @@ fn gait_over(day: [Usual]) -> Gait {
 fn usual_at(past: [Paired?], hour_of_day: Int) -> Usual? {
   claim every minutes: Size {
     if result is some(usual) and trailed_by_at_most(past, minutes) {
-      usual.lead.chewing + minutes >= 0
+      usual.trails_by_at_most(minutes)
     }
   }
 
@@ -74,12 +81,36 @@ fn usual_at(past: [Paired?], hour_of_day: Int) -> Usual? {
   }
 
   if seen.size < min_days { return none }
-  days = seen[..max(seen.size - days_held_back, min_days)]
+
+  // With an even number, half could be walks, and the medians could come from different halves.
+  usable = max(seen.size - days_held_back, min_days)
+  days = seen[..if usable % 2 == 0 { usable - 1 } else { usable }]
+  group_steps = median(days.map(paired => paired.group.steps))
   Usual {
-    group_steps: median(days.map(paired => paired.group.steps)),
+    group_steps,
     group_chewing: median(days.map(paired => paired.group.chewing)),
     lead: groups.middle_of(days.map(lead)),
+    calm_lead: calm_lead(days, group_steps),
   }
+}
+
+// A walk hides her habits, so if most days had one, only the others show them. This takes what the
+// two calmest days agree on, since she may have been ill or in heat on one.
+fn calm_lead(days: [Paired], usual_steps: Int) -> CalmLead? {
+  claim if result is some(calm) {
+    days.any(paired => paired.own.chewing - paired.group.chewing == calm.chewing)
+  }
+
+  calm_days = days.filter(paired => is_calm(paired.group, usual_steps))
+  if calm_days.size < 2 { return none }
+  calmest = calm_days.sorted_by(paired => paired.group.steps)
+  (one, other) = (lead(calmest[0]), lead(calmest[1]))
+  CalmLead { steps: min(one.steps, other.steps), chewing: max(one.chewing, other.chewing) }
+}
+
+// Beside this hour, her group's usual one is a slow walk.
+fn is_calm(group: Counts, usual_steps: Int) -> Bool {
+  group.steps + slow_walk_extra_steps <= usual_steps
 }
 
 fn lead(paired: Paired) -> Counts {
@@ -158,7 +189,8 @@ fn is_on_slow_walk(group: Counts, usual: Usual) -> Bool {
 // walk she has to go the whole way, even if she likes to lie down at this hour.
 fn steps_lead(group: Counts, usual: Usual, gait: Gait) -> Int {
   extra_steps = max(group.steps - usual.group_steps, 0)
-  by_habit = usual.lead.steps + extra_steps * (gait - 100) / 100
+  her_lead = max(usual.lead.steps, usual.calm_lead?.steps else usual.lead.steps)
+  by_habit = her_lead + extra_steps * (gait - 100) / 100
   if is_on_slow_walk(group, usual) {
     max(by_habit, group.steps * (gait - 100) / 100)
   } else {
@@ -170,10 +202,12 @@ fn steps_lead(group: Counts, usual: Usual, gait: Gait) -> Int {
 // so then she only has to keep up with the rest. The hour is still compared, unlike one of a brisk
 // walk, or a few days in a steep paddock would leave every cow unchecked.
 fn chewing_lead(group: Counts, usual: Usual) -> Int {
-  is_kept_from_chewing = 2 * group.chewing < usual.group_chewing
-  if is_on_slow_walk(group, usual) or is_kept_from_chewing {
-    min(usual.lead.chewing, 0)
+  by_habit = if usual.calm_lead is some(calm) and is_calm(group, usual.group_steps) {
+    min(usual.lead.chewing, calm.chewing)
   } else {
     usual.lead.chewing
   }
+
+  is_kept_from_chewing = 2 * group.chewing < usual.group_chewing
+  if is_on_slow_walk(group, usual) or is_kept_from_chewing { min(by_habit, 0) } else { by_habit }
 }

@@ -32,7 +32,7 @@ fn shared_hour(herd: [Diary], cow: Diary, at: Int) -> Shared? {
   }
 }
 
-data Habit { lead: Numbers, group_steps: Int, group_chewing: Int }
+data Habit { lead: Numbers, group_steps: Int, group_chewing: Int, calmest: List<Shared> }
 
 // Step 2
 fn habit(past: [Shared], hour_of_day: Int) -> Habit? {
@@ -42,6 +42,8 @@ fn habit(past: [Shared], hour_of_day: Int) -> Habit? {
     if days.size > 5 { _ = days.pop() }
   }
 
+  if days.size % 2 == 0 { _ = days.pop() }
+
   Habit {
     lead: Numbers {
       steps: middle(days.map(it => it.own.steps - it.group.steps)),
@@ -50,6 +52,7 @@ fn habit(past: [Shared], hour_of_day: Int) -> Habit? {
     },
     group_steps: middle(days.map(it => it.group.steps)),
     group_chewing: middle(days.map(it => it.group.chewing)),
+    calmest: days.sorted_by(it => it.group.steps)[..2],
   }
 }
 
@@ -58,8 +61,14 @@ fn check(hour: Shared, habits: [Habit?]) -> Checked? {
   Shared { at, own, group } = hour
   usual = try habits[at % 24]
   extra_steps = group.steps - usual.group_steps
+  had_days_off = usual.calmest.all(it => usual.group_steps - it.group.steps >= 150)
 
   var steps = group.steps + usual.lead.steps
+  if had_days_off {
+    least = usual.calmest.map(it => it.own.steps - it.group.steps).sorted()[0]
+    steps = max(steps, group.steps + least)
+  }
+
   group_day = habits.sum(it => it?.group_steps else 0)
   her_day = group_day + habits.sum(it => it?.lead.steps else 0)
   gait = if 0 < group_day < her_day { 100 * her_day / group_day } else { 100 }
@@ -67,6 +76,11 @@ fn check(hour: Shared, habits: [Habit?]) -> Checked? {
   if extra_steps >= 150 { steps = max(steps, group.steps * gait / 100) }
 
   var chewing = group.chewing + usual.lead.chewing
+  if had_days_off and extra_steps <= -150 {
+    most = usual.calmest.map(it => it.own.chewing - it.group.chewing).sorted()[1]
+    chewing = min(chewing, group.chewing + most)
+  }
+
   if extra_steps >= 150 or 2 * group.chewing < usual.group_chewing {
     chewing = min(chewing, group.chewing)
   }

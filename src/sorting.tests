@@ -314,15 +314,43 @@ test "walks at the same hours, on any number of days, list nobody" (
   expect herd.sign_lines() == []
 }
 
-test "a slow walk on three of the five days that she's learned from doesn't get her sorted" {
+// Cow 0 chews little for eight hours a day. The collars are six days old, and the herd spent those
+// hours on a slow walk on each of the first few.
+fn Herd.walked_at_first(days: Int) -> Herd {
   slow_chewer = Character { ..plain_cow, bout_hours: 8, bout_chewing: 5 }
   var herd = Herd.of([slow_chewer] + List.filled(5, plain_cow), 150)
   herd.change_all(diary_hours, diary_hours - 6 * 24, (_, _) => none)
-  for day in 0..each(2, 3) {
+  for day in 0..days {
     herd.change_all(24 * (6 - day), 8, (_, _) => plain_cow.reading(900, 0))
   }
 
-  expect herd.sign_lines() == []
+  herd
+}
+
+test "a slow walk on three of the five days that she's learned from doesn't get her sorted" {
+  expect Herd.walked_at_first(each(2, 3)).sign_lines() == []
+}
+
+test "a cow who chews little in the hours of a walk that has stopped is still sorted" {
+  var herd = Herd.walked_at_first(each(2, 3, 4, 5))
+  herd.change(1, 24, 8, reading => Reading { ..reading, chewing: 5 })
+  expect herd.picked().has("1")
+}
+
+// This is an open question in NOTES.md. After five walks, her hours are just those of the sick cow
+// in the test above.
+test "with under two days free of a walk, her habit in its hours is taken for illness" {
+  expect Herd.walked_at_first(each(4, 5)).picked() == ["0"]
+}
+
+test "a heat on her group's one calm day isn't taken for her habit" {
+  var herd = Herd.of(List.filled(6, plain_cow), 400)
+  for ago in [20, 20 + 21 * 24] {
+    herd.change_all(ago, 6, (_, _) => plain_cow.reading(100, 20))
+    herd.make_restless(0, ago, length: 6)
+  }
+
+  expect herd.picked() == ["0"]
 }
 
 // ## Missing hours
@@ -450,6 +478,7 @@ type Happening =
   | was_restless(OneOfEight, MonthAgo, HeatHours)
   | is_restless_again(OneOfEight, HoursAgo, SinceLastHeat, HeatHours)
   | all_walked(HoursAgo, WalkHours, WalkMinutes)
+  | walked_daily(DayOfMonth, DayOfMonth, HourOfDay, WalkMinutes)
   | moved_out(OneOfEight, HoursAgo)
   | left(OneOfEight, HoursAgo)
 
@@ -467,6 +496,9 @@ fn Herd.live_through(edit self, happening: Happening) {
       for start in [ago, ago + since] { @stir(cow, start, length) }
     }
     :all_walked(ago, length, minutes) => @walk(ago, length, minutes)
+    :walked_daily(days_before, days_since, length, minutes) => {
+      for day in days_since + 1..=30 - days_before { @walk(24 * day, length, minutes) }
+    }
     :moved_out(cow, ago) => @diaries[cow].groups.change("lame", hours.start_of(now - ago))
     :left(cow, ago) => @diaries[cow].groups.end(hours.start_of(now - ago))
   }
