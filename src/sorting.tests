@@ -394,7 +394,7 @@ fn Missed.covers(self, cow: Int, ago: Int) -> Bool {
 }
 
 // Any five of these cows have a plain one in the middle, so gaps leave the group's hours as they
-// were or else leave them out. The test after this one shows why that matters.
+// were or else leave them out.
 fn mostly_plain(odd_cows: [Character; 2]) -> List<Character> {
   odd_cows[..] + List.filled(6, plain_cow)
 }
@@ -407,15 +407,6 @@ test "gaps in her own hours or her group's get nobody sorted or watched" (
   var herd = Herd.of(mostly_plain(odd_cows), steps)
   herd.lose(gaps)
   expect herd.sign_lines() == []
-}
-
-// This is an open question in NOTES.md. The gaps aren't taken for stillness, which would have
-// lowered the median and picked cows 0 and 1.
-test "silent collars can tip the median of a group that has two kinds of cow" {
-  keen_chewer = Character { ..plain_cow, bout_hours: 23, bout_chewing: 26 }
-  var herd = Herd.of(List.filled(5, plain_cow) + List.filled(3, keen_chewer), 150)
-  for cow in 0..2 { herd.change(cow, 24, 24, _ => none) }
-  expect herd.picked() == ["2", "3", "4", "5", "6", "7"]
 }
 
 test "whatever the gaps, a sick cow is sorted as ill or named as unchecked, and nobody else is" (
@@ -466,6 +457,32 @@ test "a cow in heat again is sorted if four hours of each day were heard, whatev
 
   expect herd.sign_lines().map(line => "{line.cut('.').0}")
     == ["sort 0 (milkers): May be ready to breed"]
+}
+
+// ## Who is in the middle of her group
+
+// Each cow chews for this many minutes in every hour.
+fn Herd.chewing(minutes: [Minutes]) -> Herd {
+  var herd = Herd(minutes.size)
+  herd.change_all(diary_hours, diary_hours, (cow, _) => plain_cow.reading(150, minutes[cow]))
+  herd
+}
+
+test "a sick cow isn't hidden by pulling her own group's middle down" {
+  var herd = Herd.chewing([20, 14, 16, 24, 26])
+  herd.change(0, 24, 24, reading => Reading { ..reading, chewing: 12 })
+  expect herd.picked() == ["0"]
+}
+
+test "nobody is sorted when two of a group's lighter chewers go silent, or are sold" {
+  var herd = Herd.chewing([20, 20, 20, 20, 20, 26, 26, 26])
+  are_sold = each(false, true)
+  for cow in 0..2 {
+    herd.change(cow, 24, 24, _ => none)
+    if are_sold { herd.diaries[cow].groups.end(hours.start_of(now - 24)) }
+  }
+
+  expect herd.sign_lines() == []
 }
 
 // ## Every line and its reason
