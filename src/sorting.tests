@@ -485,6 +485,50 @@ test "nobody is sorted when two of a group's lighter chewers go silent, or are s
   expect herd.sign_lines() == []
 }
 
+type GroupSize = Int where 5 <= it <= 8
+type MinutesLost = u8 where 1 <= it <= 30
+
+test "whoever her herdmates are, she's sorted just if she chewed two hours less than usual" (
+  cows: [Character; 8],
+  size: GroupSize,
+  steps: UsualSteps,
+  lost: MinutesLost,
+) {
+  var herd = Herd.of(cows[..size], steps)
+  herd.change(0, 24, 24, reading => Reading {
+    ..reading,
+    chewing: reading.chewing.saturating_sub(lost),
+  })
+
+  shortfall = List.filled_by(24, i => Int(min(cows[0].usual(i, steps).chewing, lost))).sum()
+  expect herd.sign_lines().map(line => "{line.cut('.').0}")
+    == if shortfall >= 120 { ["sort 0 (milkers): May be ill"] } else { [] }
+}
+
+type WeekAgo = Int where 1 <= it <= 7 * 24
+type Parting = fell_silent | were_sold | the_rest_were_moved
+
+test "whoever goes silent, is sold or is left behind, cows who do their usual aren't listed" (
+  cows: [Character; 8],
+  steps: UsualSteps,
+  parting: Parting,
+  ago: WeekAgo,
+) {
+  var herd = Herd.of(cows, steps)
+  parted = each(1, 2, 3)
+  moment = hours.start_of(now - ago)
+  for cow in 0..8 {
+    match parting {
+      :fell_silent if cow < parted => herd.change(cow, ago, ago, _ => none)
+      :were_sold if cow < parted => herd.diaries[cow].groups.end(moment)
+      :the_rest_were_moved if cow >= parted => herd.diaries[cow].groups.change("heifers", moment)
+      else => {}
+    }
+  }
+
+  expect herd.sign_lines() == []
+}
+
 // ## Every line and its reason
 
 type SinceLastHeat = Int where 40 <= it <= 26 * 24
