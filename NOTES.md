@@ -1,8 +1,7 @@
 # Notes
 
 ## Open questions
-- **Should a cow ever be sorted for doing just what she always does?** Today she can be, since whatever most of her group does is subtracted. src/sorting.tests shows two ways in which that lists a healthy cow. Refusing to would stop both, but would miss one who fails to keep up when her whole group chews more, so they're left as false alarms.
-  - In a group that's almost evenly split between keen chewers and others, a few silent collars move the median to the keen ones, and everyone seems to chew too little.
+- **Should a cow ever be sorted for doing just what she always does?** Today she can be, since whatever most of her group does is subtracted. src/sorting.tests shows how that lists a healthy cow. Refusing to would stop it, but would miss one who fails to keep up when her whole group chews more, so it's left as a false alarm.
   - A slow walk at the same hours on all of the days that she's learned from, or all but one, is taken for the routine. When it stops, a cow who chews less than her group at those hours seems ill. This falls short of rule 1.
 - **Is 150 extra steps an hour the right mark of a slow walk?** In such an hour a keen chewer only has to keep up with her group, so she has to be sicker to be sorted. After a move to a steeper paddock, that can last for two or three weeks. A higher mark would let slower walks list her.
 - **Should a cow be named if only a few of her newest hours were heard, and those can't be compared?** With fewer than 12 heard, she's treated like a cow whose hours are still on her collar. So one who is on her own with a patchy collar can go unnamed until her last compared hour is over 30 hours old.

@@ -62,6 +62,8 @@ A collar sends its hours again until it gets a receipt. A datagram that's malfor
 
 ## How cows are chosen
 1. **Her group's hour** is the median of the cows in it that were heard. It's left out if they're fewer than five, or if the group was on a brisk walk, meaning that at least half took 1,000 steps.
+   - Each cow's usual lead is taken off first, so that it doesn't matter which cow is in the middle. Those leads are learned as in step 2, from plain medians.
+   - The plain median is used if the group is off its routine. That's when at least half took 150 more steps than they usually do, or 150 fewer, or chewed under half as much, or over twice as much.
 2. **Her habit** is her median lead over her group at each hour of the day, in the last 30 days. It takes five days to learn, and leaves out the latest week once it can, and a day more if that leaves an even number. What her group usually does is its median on the same days.
 3. **What's expected of her** is her group's hour plus her habit. Her latest day is the 24 hours up to the last that she shares with her group, if that was within 30 hours.
    - If her group took 150 more steps than it usually does at that hour, as on a slow walk, or chewed less than half as much, she isn't expected to chew more than it did.
@@ -86,7 +88,7 @@ The proofs take it that the store and the checks of tokens and signatures work a
 **Walks and gaps**
 - *Proved, given her habits and her gait:* She isn't called ill if, in each compared hour of her latest day, she kept her usual lead in chewing, or chewed as much as her group on a slow walk. She isn't called restless if, in every compared hour, she took no more than her usual lead in steps and what her gait adds, or no more than her gait needed for a slow walk. Steps that she and her group both add never make an hour restless.
 - *Only tested:* That shared walks and gaps then list nobody, on drawn herds. The walks last up to 30 hours, at 150 or more extra steps an hour. The gaps are in herds where most cows are alike.
-- *Not true of every herd:* Silent collars can tip the median of a group that has two kinds of cow, and a slow walk becomes her habit if fewer than two of the days that she's learned from were free of it. Either can get a healthy cow sorted. See NOTES.md.
+- *Not true of every herd:* A slow walk becomes her habit if fewer than two of the days that she's learned from were free of it, which can get a healthy cow sorted. See NOTES.md.
 
 **Signs**
 - *Proved, given her habits and her gait:* She's called ill exactly when step 4 says. She's called restless if four restless hours within eight reach her latest day, and never without four hours in which she outwalked both her group and what was expected.

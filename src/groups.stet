@@ -1,6 +1,7 @@
 // Works out what each group did in each hour, and sets each cow's hours beside her group's.
 import ./cows { Group }
 import ./diaries { Diary }
+import ./habits { Habits }
 import ./medians { median }
 import ./readings { Reading }
 
@@ -28,51 +29,84 @@ pub fn middle_of(all: [Counts]) -> Counts {
   }
 }
 
-// Returns what a group did in an hour, given the cows in it that were heard.
-//
-// An hour in which the group was on a walk is left out, as subtracting it wouldn't be fair. A cow
-// with short legs takes more steps than the rest, and one who likes to chew at that hour can't.
-pub fn typical(heard: [Counts]) -> Counts? {
-  claim (result is none)
-    == (heard.size < 5 or 2 * heard.count(cow => cow.steps >= 1000) >= heard.size)
+// How one of a cow's counts compares with what she usually does at that hour.
+pub type Shift = much_less | about_usual | much_more
 
-  if heard.size < min_cows { return none }
-  middle = middle_of(heard)
-  proof medians.reaches(heard.map(counts => counts.steps), walking_steps)
-  if middle.steps >= walking_steps { none } else { middle }
+// One cow's part in her group's hour.
+pub data Heard {
+  own: Counts,
+  without_lead: Counts,  // It's the same for every cow who keeps her usual lead over the group.
+  walking: Shift = :about_usual,
+  chewing: Shift = :about_usual,
 }
+
+// Returns what a group did in an hour, given the cows in it that were heard. Their usual leads are
+// taken off first, or the median would move whenever a different cow was in the middle.
+//
+// An hour in which the group was on a brisk walk is left out, as subtracting it wouldn't be fair. A
+// cow with short legs takes more steps than the rest, and one who likes to chew at that hour can't.
+pub fn typical(heard: [Heard]) -> Counts? {
+  claim (result is none)
+    == (heard.size < 5 or 2 * heard.count(cow => cow.own.steps >= 1000) >= heard.size)
+
+  if heard.size < min_cows or is_half(heard, cow => cow.own.steps >= walking_steps) { return none }
+
+  // On a walk, or in the rest after one, the cows don't keep their leads.
+  if is_off_routine(heard) { return middle_of(heard.map(cow => cow.own)) }
+  middle_of(heard.map(cow => cow.without_lead))
+}
+
+fn is_off_routine(heard: [Heard]) -> Bool {
+  is_half(heard, cow => cow.walking is :much_less)
+    or is_half(heard, cow => cow.walking is :much_more)
+    or is_half(heard, cow => cow.chewing is :much_less)
+    or is_half(heard, cow => cow.chewing is :much_more)
+}
+
+fn is_half(heard: [Heard], test: fn(Heard) -> Bool) -> Bool { 2 * heard.count(test) >= heard.size }
 
 // What each group did in one hour. A group is absent if that hour is left out for it.
 pub type HerdHour = Map<Group, Counts>
 
-spec fn heard_in(group: Group, diaries: [Diary], index: Size) -> [Counts] {
-  diaries.filter_map(diary => {
-    reading = try (try diary.readings.get(index))
-    if diary.group_at(index) != group { return none }
-    Counts { steps: reading.steps, grazing: reading.grazing, chewing: reading.chewing }
-  })
+spec fn heard_in(group: Group, diaries: [Diary], known: [Habits], index: Size) -> [Heard] {
+  diary = diaries.last() else return []
+  earlier = heard_in(group, diaries[..diaries.size - 1], known, index)
+  if diary.readings.get(index) is some(some(reading))
+      and diary.group_at(index) == group
+      and known.get(diaries.size - 1) is some(her_habits) {
+    earlier + [her_habits.hear(index, reading)]
+  } else {
+    earlier
+  }
 }
 
-// The diaries all have to cover the same hours.
-pub fn herd_hour(diaries: [Diary], index: Size) -> HerdHour {
+// The diaries all have to cover the same hours. `known` has what's known of each cow's habits.
+pub fn herd_hour(diaries: [Diary], known: [Habits], index: Size) -> HerdHour {
+  require known.size == diaries.size
+
   // A group's hour comes from all of the cows in it that were heard, and from no others.
   claim every group: Group {
-    result.get(group) == typical(heard_in(group, diaries, index))
+    result.get(group) == typical(heard_in(group, diaries, known, index))
   }
 
-  var heard = Map<Group, List<Counts>>()
-  for done, diary in diaries {
+  var heard = Map<Group, List<Heard>>()
+  for cow, diary in diaries {
     invariant every group: Group {
-      (heard.get(group) else []) == heard_in(group, diaries[..done], index)
+      (heard.get(group) else []) == heard_in(group, diaries[..cow], known, index)
     }
 
     reading = diary.readings[index] else continue
     group = diary.group_at(index) else continue
-    heard.get_or_insert(group, []).push(counts_of(reading))
+    heard.get_or_insert(group, []).push(known[cow].hear(index, reading))
   }
 
   var herd = HerdHour()
   for group, cows in heard {
+    invariant every name: Group {
+      herd.get(name)
+        == if heard.get(name) is some(all) and not _rest.has(name) { typical(all) } else { none }
+    }
+
     if typical(cows) is some(counts) { herd[group] = counts }
   }
 

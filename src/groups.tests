@@ -12,7 +12,9 @@ fn diary(group: Group, steps: [u16?]) -> Diary {
 
 fn group_steps(cow: Diary, others: [Diary]) -> List<Int?> {
   herd = others + [cow]
-  pair(cow, List.filled_by(2, index => herd_hour(herd, index))).map(hour => hour?.group.steps)
+  known = List.filled(herd.size, habits.learn([]))
+  pair(cow, List.filled_by(2, index => herd_hour(herd, known, index)))
+    .map(hour => hour?.group.steps)
 }
 
 test "a cow is set beside the group that she was in at the time" {

@@ -3,7 +3,7 @@
 // The pattern is kept as her usual lead over her group at each hour of the day. So whatever the
 // whole group does differently is subtracted, both from today and from the days that she's learned
 // from, and the pattern still fits after she joins a group that walks further.
-import ./groups { Counts, Paired }
+import ./groups { Counts, Heard, Paired, Shift }
 import ./medians { median }
 import ./readings { Reading }
 
@@ -26,8 +26,8 @@ pub data CalmLead { steps: Int, chewing: Int }
 // she's never restless without outwalking her group anyway.
 pub type Gait = Int where it >= 100
 
-// An hour of the day is none until it has been seen on enough days. Both methods take a list of
-// hours, and the lists have to begin at the same time of day.
+// An hour of the day is none until it has been seen on enough days. Every list of hours, and every
+// index into one, has to begin at the same time of day.
 pub type Habits { day: List<Usual?>, gait: Gait } where day.size == 24
 
 pub data Comparison { own: Reading, group: Counts, expected: Counts }
@@ -119,6 +119,37 @@ fn lead(paired: Paired) -> Counts {
     grazing: Int(paired.own.grazing) - paired.group.grazing,
     chewing: Int(paired.own.chewing) - paired.group.chewing,
   }
+}
+
+// Returns her part in her group's hour.
+pub fn Habits.hear(self, index: Size, reading: Reading) -> Heard {
+  claim result.own
+    == Counts { steps: reading.steps, grazing: reading.grazing, chewing: reading.chewing }
+
+  own = groups.counts_of(reading)
+  usual = @day[index % 24] else return Heard { own, without_lead: own }
+  without_lead = Counts {
+    steps: max(own.steps - usual.lead.steps, 0),
+    grazing: (own.grazing - usual.lead.grazing).clamp(0, 60),
+    chewing: (own.chewing - usual.lead.chewing).clamp(0, 60),
+  }
+
+  Heard {
+    own,
+    without_lead,
+    walking: walking_shift(own.steps, usual.group_steps + usual.lead.steps),
+    chewing: chewing_shift(own.chewing, usual.group_chewing + usual.lead.chewing),
+  }
+}
+
+fn walking_shift(steps: Int, usual: Int) -> Shift {
+  if steps + slow_walk_extra_steps <= usual { return :much_less }
+  if steps >= usual + slow_walk_extra_steps { :much_more } else { :about_usual }
+}
+
+fn chewing_shift(minutes: Int, usual: Int) -> Shift {
+  if 2 * minutes < usual { return :much_less }
+  if minutes > 2 * usual { :much_more } else { :about_usual }
 }
 
 // In this hour she chewed as much as her habit says, or else kept up with her group on a slow walk.

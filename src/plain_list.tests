@@ -2,6 +2,7 @@
 // mustn't call the code that it checks, so it has its own medians, numbers and words.
 import ./diaries { Diary }
 import ./hours
+import ./readings { Reading }
 
 data Numbers { steps: Int, grazing: Int, chewing: Int }
 
@@ -12,24 +13,60 @@ data Checked { at: Int, own: Numbers, group: Numbers, expected: Numbers }
 
 fn middle(values: [Int]) -> Int { values.sorted()[values.size / 2] }
 
-// Step 1
-fn shared_hour(herd: [Diary], cow: Diary, at: Int) -> Shared? {
-  own = try cow.readings[at]
-  group = try cow.groups.at(cow.first_hour + at)
-  heard = herd.filter_map(mate => {
-    if mate.groups.at(mate.first_hour + at) == group { mate.readings[at] } else { none }
-  })
+fn numbers(reading: Reading) -> Numbers {
+  Numbers { steps: reading.steps, grazing: reading.grazing, chewing: reading.chewing }
+}
+
+// Step 1. `known` has each cow's rough habit at each hour of the day.
+fn group_hour(herd: [Diary], known: [List<Habit?>], group: Str, at: Int) -> Numbers? {
+  var heard = List<Numbers>(), without_leads = List<Numbers>(), tallies = [0; 4]
+  for number, mate in herd {
+    if mate.groups.at(mate.first_hour + at) != group { continue }
+    own = numbers(mate.readings[at] else continue)
+    heard.push(own)
+    usual = known[number][at % 24] else {
+      without_leads.push(own)
+      continue
+    }
+
+    without_leads.push(Numbers {
+      steps: max(own.steps - usual.lead.steps, 0),
+      grazing: (own.grazing - usual.lead.grazing).clamp(0, 60),
+      chewing: (own.chewing - usual.lead.chewing).clamp(0, 60),
+    })
+
+    extra_steps = own.steps - usual.lead.steps - usual.group_steps
+    her_chewing = usual.lead.chewing + usual.group_chewing
+    tallies[0] += Int(extra_steps >= 150)
+    tallies[1] += Int(extra_steps <= -150)
+    tallies[2] += Int(2 * own.chewing < her_chewing)
+    tallies[3] += Int(own.chewing > 2 * her_chewing)
+  }
 
   if heard.size < 5 or 2 * heard.count(it => it.steps >= 1000) >= heard.size { return none }
-  Shared {
-    at,
-    own: Numbers { steps: own.steps, grazing: own.grazing, chewing: own.chewing },
-    group: Numbers {
-      steps: middle(heard.map(it => Int(it.steps))),
-      grazing: middle(heard.map(it => Int(it.grazing))),
-      chewing: middle(heard.map(it => Int(it.chewing))),
-    },
+  counted = if tallies.any(cows => 2 * cows >= heard.size) { heard } else { without_leads }
+  Numbers {
+    steps: middle(counted.map(it => it.steps)),
+    grazing: middle(counted.map(it => it.grazing)),
+    chewing: middle(counted.map(it => it.chewing)),
   }
+}
+
+fn shared_hours(herd: [Diary], known: [List<Habit?>], cow: Diary) -> List<Shared> {
+  List.filled_by(720, at => at).filter_map(at => Shared {
+    at,
+    own: numbers(try cow.readings[at]),
+    group: try group_hour(herd, known, try cow.groups.at(cow.first_hour + at), at),
+  })
+}
+
+fn day_end(shared: [Shared]) -> Int {
+  if shared.last() is some(last) and last.at >= 720 - 31 { last.at + 1 } else { 720 }
+}
+
+fn habits_from(shared: [Shared]) -> List<Habit?> {
+  past = shared.filter(it => it.at < day_end(shared) - 24)
+  List.filled_by(24, hour_of_day => habit(past, hour_of_day))
 }
 
 data Habit { lead: Numbers, group_steps: Int, group_chewing: Int, calmest: List<Shared> }
@@ -118,12 +155,10 @@ fn episodes_in(month: [Checked]) -> List<List<Checked>> {
 
 data Line { is_sorted: Bool = false, shortfall: Int = 0, text: Text }
 
-fn line_for(herd: [Diary], cow: Diary) -> Line? {
+fn line_for(cow: Diary, shared: [Shared]) -> Line? {
   group = try cow.groups.current()
-  shared = List.filled_by(720, at => shared_hour(herd, cow, at)).filter_map(it => it)
-  end = if shared.last() is some(last) and last.at >= 720 - 31 { last.at + 1 } else { 720 }
-  past = shared.filter(it => it.at < end - 24)
-  habits = List.filled_by(24, hour_of_day => habit(past, hour_of_day))
+  end = day_end(shared)
+  habits = habits_from(shared)
   month = shared.filter_map(it => check(it, habits))
   var line = Line { text: "{cow.tag} ({group}):" }
 
@@ -161,7 +196,11 @@ fn line_for(herd: [Diary], cow: Diary) -> Line? {
 
 // Returns the `sort` and `watch` lines. The diaries have to be in the order of their tags.
 pub fn sign_lines(herd: [Diary]) -> List<Text> {
-  lines = herd.filter_map(cow => line_for(herd, cow)).sorted_by(line => -line.shortfall)
+  unknown = List.filled(herd.size, List<Habit?>.filled(24, none))
+  known = herd.map(cow => habits_from(shared_hours(herd, unknown, cow)))
+  lines = herd
+    .filter_map(cow => line_for(cow, shared_hours(herd, known, cow)))
+    .sorted_by(line => -line.shortfall)
   lines.filter(line => line.is_sorted).map(line => "sort {line.text}")
     + lines.filter(line => not line.is_sorted).map(line => "watch {line.text}")
 }

@@ -2,7 +2,7 @@
 import ./cows { Group, Tag }
 import ./diaries { Diary }
 import ./groups { HerdHour, Paired }
-import ./habits
+import ./habits { Habits }
 import ./heat { Restlessness }
 import ./hours { Hour }
 import ./illness { LowChewing }
@@ -44,8 +44,19 @@ pub fn assess_herd(diaries: [Diary]) -> List<Findings> {
   diaries.filter_map(diary => assess(diary, try diary.groups.current(), herd_hours))
 }
 
+// A group's hours allow for its cows' habits, and those are leads over its hours. So they're first
+// learned roughly, from the hours as they are with no habits known.
 fn herd_month(diaries: [Diary]) -> List<HerdHour> {
-  List.filled_by(diary_hours, index => groups.herd_hour(diaries, index))
+  rough = month_given(diaries, List.filled(diaries.size, habits.learn([])))
+  month_given(diaries, diaries.map(diary => habits_before_latest_day(groups.pair(diary, rough))))
+}
+
+fn habits_before_latest_day(paired: [Paired?]) -> Habits {
+  habits.learn(paired[..latest_day_end(paired) - 24])
+}
+
+fn month_given(diaries: [Diary], known: [Habits]) -> List<HerdHour> {
+  List.filled_by(diary_hours, index => groups.herd_hour(diaries, known, index))
 }
 
 fn assess(diary: Diary, group: Group, herd_hours: [HerdHour]) -> Findings {
@@ -104,7 +115,7 @@ fn assess(diary: Diary, group: Group, herd_hours: [HerdHour]) -> Findings {
   paired = groups.pair(diary, herd_hours)
   end = latest_day_end(paired)
   start = end - 24
-  compared = habits.learn(paired[..start]).compare(paired)
+  compared = habits_before_latest_day(paired).compare(paired)
   day = compared[start..end].filter_map(hour => hour)
   Findings {
     tag: diary.tag,

@@ -485,6 +485,13 @@ test "nobody is sorted when two of a group's lighter chewers go silent, or are s
   expect herd.sign_lines() == []
 }
 
+test "keen chewers who were split off aren't sorted as their habits catch up" {
+  var herd = Herd.chewing([20, 20, 20, 20, 20, 20, 26, 26, 26, 26, 26])
+  moment = hours.start_of(now - 24 * each(16..=22))
+  for cow in 6..11 { herd.diaries[cow].groups.change("older", moment) }
+  expect herd.sign_lines() == []
+}
+
 type GroupSize = Int where 5 <= it <= 8
 type MinutesLost = u8 where 1 <= it <= 30
 
@@ -500,19 +507,22 @@ test "whoever her herdmates are, she's sorted just if she chewed two hours less 
     chewing: reading.chewing.saturating_sub(lost),
   })
 
-  shortfall = List.filled_by(24, i => Int(min(cows[0].usual(i, steps).chewing, lost))).sum()
+  // A group of short-legged cows can take so many steps that its hours count as a brisk walk.
+  day = List
+    .filled_by(24, i => i)
+    .filter(i => 2 * cows[..size].count(cow => cow.usual(i, steps).steps >= 1000) < size)
+  shortfall = day.sum(i => Int(min(cows[0].usual(i, steps).chewing, lost)))
   expect herd.sign_lines().map(line => "{line.cut('.').0}")
-    == if shortfall >= 120 { ["sort 0 (milkers): May be ill"] } else { [] }
+    == if day.size >= 12 and shortfall >= 120 { ["sort 0 (milkers): May be ill"] } else { [] }
 }
 
-type WeekAgo = Int where 1 <= it <= 7 * 24
 type Parting = fell_silent | were_sold | the_rest_were_moved
 
 test "whoever goes silent, is sold or is left behind, cows who do their usual aren't listed" (
   cows: [Character; 8],
   steps: UsualSteps,
   parting: Parting,
-  ago: WeekAgo,
+  ago: MonthAgo,
 ) {
   var herd = Herd.of(cows, steps)
   parted = each(1, 2, 3)
