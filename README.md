@@ -64,7 +64,7 @@ A collar sends its hours again until it gets a receipt. A datagram that's malfor
 1. **Her group's hour** is the median of the cows in it that were heard. It's left out if they're fewer than five, or if the group was on a brisk walk, meaning that at least half took 1,000 steps.
    - Each cow's usual lead is taken off first, so that it doesn't matter which cow is in the middle. Those leads are learned as in step 2, from plain medians.
    - The plain median is used if the group is off its routine. That's when at least half took 150 more steps than they usually do, or 150 fewer, or chewed under half as much, or over twice as much.
-2. **Her habit** is her median lead over her group at each hour of the day, in the last 30 days. It takes five days to learn, and leaves out the latest week once it can, and a day more if that leaves an even number. What her group usually does is its median on the same days.
+2. **Her habit** is her median lead over her group at each hour of the day, in the last 30 days. It takes five days to learn, and leaves out the latest week once it can, and a day more if just half of the rest had a slow walk. What her group usually does is its median on the same days.
 3. **What's expected of her** is her group's hour plus her habit. Her latest day is the 24 hours up to the last that she shares with her group, if that was within 30 hours.
    - If her group took 150 more steps than it usually does at that hour, as on a slow walk, or chewed less than half as much, she isn't expected to chew more than it did.
    - If her group's two calmest days at that hour had 150 fewer steps than usual, its usual may be a walk, which hides her habits. So she may outwalk it by as much as she did on both. When it takes 150 fewer again, she may also trail it in chewing by as much as she did on both.

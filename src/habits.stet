@@ -81,10 +81,7 @@ fn usual_at(past: [Paired?], hour_of_day: Int) -> Usual? {
   }
 
   if seen.size < min_days { return none }
-
-  // With an even number, half could be walks, and the medians could come from different halves.
-  usable = max(seen.size - days_held_back, min_days)
-  days = seen[..if usable % 2 == 0 { usable - 1 } else { usable }]
+  days = break_tie(seen[..max(seen.size - days_held_back, min_days)])
   group_steps = median(days.map(paired => paired.group.steps))
   Usual {
     group_steps,
@@ -92,6 +89,14 @@ fn usual_at(past: [Paired?], hour_of_day: Int) -> Usual? {
     lead: groups.middle_of(days.map(lead)),
     calm_lead: calm_lead(days, group_steps),
   }
+}
+
+// If just half of the days had a walk, the medians could come from different halves. So the last
+// is left out.
+fn break_tie(days: [Paired]) -> [Paired] {
+  middle_steps = median(days.map(paired => paired.group.steps))
+  is_tied = 2 * days.count(paired => is_calm(paired.group, middle_steps)) == days.size
+  if is_tied { days[..days.size - 1] } else { days }
 }
 
 // A walk hides her habits, so if most days had one, only the others show them. This takes what the

@@ -79,7 +79,10 @@ fn habit(past: [Shared], hour_of_day: Int) -> Habit? {
     if days.size > 5 { _ = days.pop() }
   }
 
-  if days.size % 2 == 0 { _ = days.pop() }
+  paces = days.map(it => it.group.steps).sorted()
+  if days.size % 2 == 0 and paces[days.size / 2] - paces[days.size / 2 - 1] >= 150 {
+    _ = days.pop()
+  }
 
   Habit {
     lead: Numbers {

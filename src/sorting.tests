@@ -331,6 +331,18 @@ test "a slow walk on three of the five days that she's learned from doesn't get 
   expect Herd.walked_at_first(each(2, 3)).sign_lines() == []
 }
 
+test "a slow walk on just half of the days that she's learned from, and today, sorts nobody" {
+  keen_chewer = Character { ..plain_cow, bout_hours: 8, bout_chewing: 40 }
+  var herd = Herd.of([keen_chewer] + List.filled(5, plain_cow), 150)
+  for day in 0..30 {
+    if day < 11 or day == 29 {
+      herd.change_all(24 * (30 - day), 8, (_, _) => plain_cow.reading(900, 10))
+    }
+  }
+
+  expect herd.sign_lines() == []
+}
+
 test "a cow who chews little in the hours of a walk that has stopped is still sorted" {
   var herd = Herd.walked_at_first(each(2, 3, 4, 5))
   herd.change(1, 24, 8, reading => Reading { ..reading, chewing: 5 })
