@@ -522,6 +522,16 @@ test "a follower gets one list half an hour before each milking, and can still g
   })
 }
 
+test "a follower who has typed half a line still gets the list" {
+  with_server(() => {
+    expect send("farmer", "follow").starts_with("ok")
+    wait(6h + 25m)
+    expect write_bytes("farmer", "sho", 1s).bytes().is_empty()
+    wait(5m)
+    expect receive("farmer").starts_with("milking at Tue 02 Mar 05:00\n")
+  })
+}
+
 test "someone who follows just before a milking gets its list at once" {
   with_server(["--milking=06:00", "--milking=22:15"], () => {
     expect send("farmer", "follow").lines()[..2]
