@@ -532,6 +532,35 @@ test "a follower who has typed half a line still gets the list" {
   })
 }
 
+type Pause = Int where 0 <= it <= 30
+type PieceSize = Int where 1 <= it <= 12
+
+test "however a follower's commands are split up, each is answered and the list comes on time" (
+  pieces: [(Pause, PieceSize); 4],
+) {
+  with_server(["--milking=23:00"], () => {
+    expect send("farmer", "follow").starts_with("ok")
+    commands = "unfit 7\n".repeat(6)
+    var sent = 0, minutes = 0, replies = ""
+    for (pause, size) in pieces {
+      wait(1m * pause)
+      replies += write_bytes("farmer", commands[sent..sent + size], 1s).bytes().utf8_lossy()
+      sent += size
+      minutes += pause
+      expect replies.count("no cow has worn") == commands[..sent].count("\n")
+      expect replies.count("milking at") == Int(minutes >= 30)
+    }
+  })
+}
+
+test "a follower's line that's too long is refused before it ends" {
+  with_server(() => {
+    expect send("farmer", "follow").starts_with("ok")
+    reply = write_bytes("farmer", "x".repeat(600), 1s)
+    expect reply.bytes() == "error that line is too long\n"
+  })
+}
+
 test "someone who follows just before a milking gets its list at once" {
   with_server(["--milking=06:00", "--milking=22:15"], () => {
     expect send("farmer", "follow").lines()[..2]
