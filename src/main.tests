@@ -633,6 +633,16 @@ test "a change that can't be saved isn't confirmed" {
   })
 }
 
+test "a follower's half-typed line doesn't hold up a shutdown for long" {
+  with_server(() => {
+    expect send("farmer", "follow").starts_with("ok")
+    expect write_bytes("farmer", "sho", 1s).bytes().is_empty()
+    since = checkpoint()
+    send_sigterm()
+    expect since.exit_codes() == [0] and checkpoint().at - since.at < 4000
+  })
+}
+
 test "a shutdown doesn't wait for an idle client, or for a follower" {
   with_server(() => {
     sign_in("follower")

@@ -57,7 +57,7 @@ pub fn handle_connection(
   if not sign_in(edit connection, tokens) { return }
   var session = Session { schedule }
   loop {
-    if session.is_following { session.send_lists_until_input(edit connection) }
+    if session.is_following { session.send_lists_until_line(edit connection) }
     connection.mark_idle()  // A shutdown doesn't wait for a connection that is between requests.
     line = connection.read_line(max_line_size)
     reply = session.respond(line) catch e {
@@ -110,16 +110,21 @@ fn Session.respond(edit self, line: [u8]) -> Text {
   }
 }
 
-fn Session.send_lists_until_input(edit self, edit connection: listener.Connection) {
+// Returns once the next line can be read without waiting.
+fn Session.send_lists_until_line(edit self, edit connection: listener.Connection) {
+  connection.read_timeout = forever  // A follower may leave a line half typed.
   loop {
     now = Clock.now()
     milking = milkings.next_after(@schedule, now)
     time_left = milking - milkings.notice - now
     if time_left <= 0s and @last_milking != milking { connection.send(@list_for(milking, now)) }
 
+    // The longest line may still have its `\r` and `\n` to come.
+    if connection.buffered().has('\n') or connection.buffered_size() > max_line_size + 1 { return }
+
     connection.mark_idle()
     pause = if time_left > 0s { min(time_left, clock_check_interval) } else { clock_check_interval }
-    if connection.wait_for_input_or(never_woken, pause, () => false) is :input { return }
+    _ = connection.wait_for_more_input_or(never_woken, pause, () => false)
   }
 }
 
