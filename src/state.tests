@@ -53,6 +53,15 @@ test "a full herd takes no new cow, but its own can still move" {
   expect state.cow("7").groups.current() == "dry"
 }
 
+test "a month's diary doesn't carry years of earlier moves, which each hour would search" {
+  var state = State {}
+  for day in 0..1000 { state.place("daisy", "mob-{day % 2}", at(48 * day)) }
+  diary = state.diary("daisy", 24 * 970, 24 * 1000)
+  expect diary.groups.stays.size == 30
+  expect [0, 23, 24, 719].map(index => diary.group_at(index))
+    == ["mob-0", "mob-0", "mob-1", "mob-1"]
+}
+
 // Returns whether the store's rules allow this edit, once hour 0 has been saved for collar 7.
 fn is_allowed(make_edit: fn(edit State)) -> Bool {
   var before = State {}
