@@ -32,6 +32,17 @@ pub fn History.current<T: Copy>(self) -> T? {
   @stays.first_where(stay => stay.until is none)?.value
 }
 
+pub spec fn History.is_same_from<T: Copy + Equal>(self, other: History<T>, first: Hour) -> Bool {
+  @current() == other.current() and every hour: Hour {
+    if hour >= first { @at(hour) == other.at(hour) }
+  }
+}
+
+// No stay in it was over by this hour.
+pub spec fn History.has_nothing_before<T: Copy>(self, first: Hour) -> Bool {
+  every stay in @stays { stay.until is not some(end) or end > first }
+}
+
 // Records a change, in place of whatever was recorded for the time after it. If it came partway
 // through an hour, that hour belongs to neither the old value nor the new one.
 pub fn History.change<T: Copy + Equal>(edit self, take value: T, moment: Moment) {

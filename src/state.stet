@@ -249,6 +249,13 @@ pub fn State.diary(self, tag: Tag, first_hour: Hour, end: Hour) -> Diary {
     every i, reading in result.readings { reading == @reading_for(tag, first_hour + i) }
   }
 
+  // It has her groups from then on, and nothing earlier, so using it costs no more as she ages.
+  claim if succeeds and @cows.row(tag) is some(cow) {
+    result.tag == tag and result.groups.is_same_from(cow.groups, first_hour)
+  }
+
+  claim if succeeds { result.groups.has_nothing_before(first_hour) }
+
   cow = @cow(tag)
   var found = List<Reading?>(), loaded: (Collar, Day)? = none, day: CollarDay? = none
   for hour in first_hour..end {
