@@ -43,6 +43,13 @@ pub spec fn History.has_nothing_before<T: Copy>(self, first: Hour) -> Bool {
   every stay in @stays { stay.until is not some(end) or end > first }
 }
 
+// Leaves out the stays that were over by this hour, since `at` has to search them all.
+pub fn History.since<T: Copy + Equal>(self, first: Hour) -> History<T> {
+  claim result.is_same_from(self, first) and result.has_nothing_before(first)
+
+  History { stays: @stays.filter(stay => stay.until is not some(end) or end > first) }
+}
+
 // Records a change, in place of whatever was recorded for the time after it. If it came partway
 // through an hour, that hour belongs to neither the old value nor the new one.
 pub fn History.change<T: Copy + Equal>(edit self, take value: T, moment: Moment) {

@@ -257,12 +257,13 @@ pub fn State.diary(self, tag: Tag, first_hour: Hour, end: Hour) -> Diary {
   claim if succeeds { result.groups.has_nothing_before(first_hour) }
 
   cow = @cow(tag)
+  collars = cow.collars.since(first_hour)
   var found = List<Reading?>(), loaded: (Collar, Day)? = none, day: CollarDay? = none
   for hour in first_hour..end {
     invariant found.size == hour - first_hour
     invariant if loaded is some(key) { day == @collar_days.row(key) }
 
-    collar = cow.collars.at(hour) else {
+    collar = collars.at(hour) else {
       found.push(none)
       continue
     }
@@ -276,7 +277,7 @@ pub fn State.diary(self, tag: Tag, first_hour: Hour, end: Hour) -> Diary {
     found.push(if day is some(row) { row.hours[readings.hour_of_day(hour)] } else { none })
   }
 
-  Diary { tag, groups: cow.groups, first_hour, readings: found }
+  Diary { tag, groups: cow.groups.since(first_hour), first_hour, readings: found }
 }
 
 spec fn State.reading_for(self, tag: Tag, hour: Hour) -> Reading? {
