@@ -133,6 +133,13 @@ pub fn pair(diary: Diary, herd_hours: [HerdHour]) -> List<Paired?> {
         and herd_hours[i].has(group))
   }
 
+  // She's set beside the group that she was in at the time, and no other.
+  claim every i, hour in result {
+    if hour is some(paired) and diary.group_at(i) is some(group) {
+      herd_hours[i].get(group) == paired.group
+    }
+  }
+
   List.filled_by(herd_hours.size, index => pair_hour(diary, index, herd_hours[index]))
 }
 

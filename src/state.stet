@@ -206,6 +206,14 @@ pub fn State.take_upload(edit self, upload: Upload, now: Moment) -> List<Outcome
     }
   }
 
+  // Nothing new is stored but a possible reading that was sent for that hour, and is on time.
+  claim every hour: Hour {
+    if @saved(upload.collar, hour) != (old self).saved(upload.collar, hour) {
+      upload.hours.any(item => item.hour == hour and item.reading == @saved(upload.collar, hour))
+        and readings.timing_fault(hour, now) is none
+    }
+  }
+
   var outcomes = List<Outcome>()
   for item in upload.hours {
     outcomes.push(readings.timing_fault(item.hour, now) else match item.reading {
