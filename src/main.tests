@@ -134,6 +134,28 @@ test "whatever fails, an hour that a receipt calls saved is kept" {
   })
 }
 
+test "an hour that several receivers pass on at once is kept, whichever of them got a receipt" {
+  with_server(() => {
+    answers =
+      simulate(() => tasks.map_index(3, i => upload(7, [Sent { hours_ago: 1 }], "receiver-{i}")))
+    if not answers.has([0]) { expect upload(7, [Sent { hours_ago: 1 }], "gate") == [0] }
+    power_loss()
+    start([])
+    expect upload(7, [Sent { hours_ago: 1, steps: 5 }], "shed") == [1]
+  })
+}
+
+test "on a full disk there are lists but no receipts, and receipts start again once there's room" {
+  with_server(() => {
+    set_disk_fault(:full)
+    for _ in 0..2 { expect upload(7, [Sent { hours_ago: 1 }]) == [] }
+    expect send("farmer", "list").starts_with("list at")
+    set_disk_fault(:ok)
+    wait(1m)
+    expect upload(7, [Sent { hours_ago: 1 }]) == [0]
+  })
+}
+
 test "a cow is placed in a group now, or at an earlier time" {
   with_server(() => {
     expect send("farmer", "place 12 Milkers") == "ok 12 is in milkers from Mon 01 Mar 22:00"
