@@ -349,12 +349,6 @@ test "a cow who chews little in the hours of a walk that has stopped is still so
   expect herd.picked().has("1")
 }
 
-// This is an open question in NOTES.md. After five walks, her hours are just those of the sick cow
-// in the test above.
-test "with under two days free of a walk, her habit in its hours is taken for illness" {
-  expect Herd.walked_at_first(each(4, 5)).picked() == ["0"]
-}
-
 test "a heat on her group's one calm day isn't taken for her habit" {
   var herd = Herd.of(List.filled(6, plain_cow), 400)
   for ago in [20, 20 + 21 * 24] {
@@ -405,8 +399,8 @@ fn Missed.covers(self, cow: Int, ago: Int) -> Bool {
   }
 }
 
-// Any five of these cows have a plain one in the middle, so gaps leave the group's hours as they
-// were or else leave them out.
+// Any five of these cows have a plain one in the middle, so however long the gaps, they leave the
+// group's hours as they were or else leave them out.
 fn mostly_plain(odd_cows: [Character; 2]) -> List<Character> {
   odd_cows[..] + List.filled(6, plain_cow)
 }
@@ -716,4 +710,62 @@ test "being unchecked neither sorts a cow nor hides a sign" (events: Events) {
   signs = assess_herd(shared_only.diaries).map(cow => Findings { ..cow, blind_spot: none })
   expect list_lines(assess_herd(herd.diaries), unchecked: false)
     == list_lines(signs, unchecked: false)
+}
+
+// ## Open questions
+// These record what happens today in the cases that NOTES.md asks about.
+
+// After five walks, her hours are just those of a cow who fell ill as the walks stopped.
+test "with under two days free of a walk, her habit in its hours is taken for illness" {
+  expect Herd.walked_at_first(each(4, 5)).picked() == ["0"]
+}
+
+test "a cow who joins a group of keener chewers is sorted for doing her usual" {
+  var herd = Herd.chewing([20, 20, 20, 20, 20, 26, 26, 26, 26, 26])
+  for cow in 0..5 {
+    herd.diaries[cow].groups.change("heifers", hours.start_of(now - diary_hours))
+  }
+
+  herd.diaries[0].groups.change("milkers", hours.start_of(now - 48))
+  expect herd.picked() == ["0"]
+}
+
+test "a keen chewer is sorted if she only keeps up when her whole group rests and chews more" {
+  var herd = Herd.chewing([35, 20, 20, 20, 20, 20])
+  herd.change_all(12, 12, (_, _) => plain_cow.reading(20, 45))
+  expect herd.picked() == ["0"]
+}
+
+test "a walk of under 150 extra steps an hour can get a keen chewer sorted" {
+  (steps, expected) = each((299, 1), (300, 0))
+  var herd = Herd.chewing([35, 20, 20, 20, 20, 20])
+  herd.change_all(8, 8, (_, _) => plain_cow.reading(steps, 10))
+  expect herd.picked().size == expected
+}
+
+test "while a small group is off its routine, a sick cow can still pull its middle down" {
+  var herd = Herd.chewing([20, 14, 16, 24, 26])
+  herd.change_all(24, 24, (_, reading) => Reading { ..reading, steps: 300 })
+  herd.change(0, 24, 24, reading => Reading { ..reading, chewing: 12 })
+  expect herd.picked() == [] and herd.findings(0).blind_spot is none
+}
+
+test "a heat that's over a day old when it's uploaded gets no line" {
+  var herd = Herd()
+  for ago in [33, 33 + 21 * 24] { herd.make_restless(0, ago, length: 8) }
+  expect herd.findings(0).restlessness is none and herd.findings(0).blind_spot is none
+}
+
+test "a cow on her own isn't named if only every third hour of hers is heard" {
+  var herd = Herd.chewing([20, 20, 20, 20, 20, 20])
+  herd.diaries[0].groups.change("lame", hours.start_of(now - 30))
+  for ago in 1..=30 {
+    herd.change(0, ago, 1, reading => if ago % 3 == 0 {
+      Reading { ..reading, chewing: 2 }
+    } else {
+      none
+    })
+  }
+
+  expect herd.picked() == [] and herd.findings(0).blind_spot is none
 }
