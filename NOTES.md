@@ -1,10 +1,16 @@
 # Notes
 
 ## Open questions
-- **Should a cow ever be sorted for doing just what she always does?** Today she can be, since whatever most of her group does is subtracted. src/sorting.tests shows how that lists a healthy cow. Refusing to would stop it, but would miss one who fails to keep up when her whole group chews more, so it's left as a false alarm.
-  - A slow walk at the same hours on all of the days that she's learned from, or all but one, is taken for the routine. When it stops, a cow who chews less than her group at those hours seems ill. This falls short of rule 1.
-- **Is 150 extra steps an hour the right mark of a slow walk?** In such an hour a keen chewer only has to keep up with her group, so she has to be sicker to be sorted. After a move to a steeper paddock, that can last for two or three weeks. A higher mark would let slower walks list her.
+The end of src/sorting.tests has a case of each of the first five.
+- **Should a cow ever be sorted for chewing as much as she always does?** Today she can be, since she's expected to keep her lead over her group. Refusing to would stop the false alarms below, but would miss one who fails to keep up when her group chews more. The first two fall short of rule 1.
+  - Her group had a slow walk at the same hours on all of the days that she's learned from, or all but one. When it stops, a cow who chews little at those hours looks just like one who fell ill.
+  - Her whole group chews far more than usual, as when it rests after a walk, and a keen chewer only keeps up.
+  - She joins a group that chews more than her last, as a heifer who joins the older cows may. That can last for two or three weeks.
+- **Is 150 extra steps an hour the right mark of a slow walk?** A slower walk can still list a keen chewer, against rule 1. But in a slow walk's hours a keen chewer has to be sicker to be sorted, and a quiet cow more restless. After a move to a steeper paddock, that can last for two or three weeks.
+- **Is it enough that a small group's median is steady on ordinary days?** When the group is off its routine, or most of its collars are new or were heard at different times of the month, it still matters which cow is in the middle. Then a sick cow can be missed, against rule 5, or a healthy one sorted. The alternative is to name such a group as unchecked.
+- **Should a heat be mentioned if it's over a day old when it's uploaded?** Today it isn't, and she needn't have been silent for long enough to be named as unchecked. It's probably too late to breed her. The alternative is a `watch` line for a day or two more.
 - **Should a cow be named if only a few of her newest hours were heard, and those can't be compared?** With fewer than 12 heard, she's treated like a cow whose hours are still on her collar. So one who is on her own with a patchy collar can go unnamed until her last compared hour is over 30 hours old.
+- **Should a backdated change that undoes later ones be refused, or say what it undid?** Today it just replies `ok`. So a wrong year in a `fit`, or entering a collar's old fitting after its newer one, gives one cow's hours to another until the later moves are entered again.
 
 ## Rules that must always hold
 1. A long walk that her whole group shared never puts a cow on the list. Naming her as unchecked doesn't count as that.
@@ -25,4 +31,6 @@
 - The herd has room for 10,000 tags, counting cows that have left.
 - A brisk walk's hours can't be compared, so a group that walked briskly for over 12 hours of a day is named as unchecked. A slow walk's are compared, so a cow can still be sorted for a sign of her own during one.
 - A cow stays on the list for as long as her sign is in her latest day, so one heat is usually on two or three lists. A sign that lasts for weeks becomes her habit, and she drops off.
+- A collar can be fitted to a cow who has left, which doesn't bring her back.
+- A follower can leave a line half typed for any time, and still gets the lists. An empty line isn't a command, so it closes the connection.
 - Lists aren't saved. Someone who wasn't following before a milking asks for a fresh one.

@@ -2,9 +2,9 @@
 A server for a New Zealand dairy farm. Collars upload hourly counts of walking, grazing and chewing over UDP. It compares each cow with her own habits and her group's day, and sends the farmer a sorting list before each milking:
 
     list at Fri 08 Jan 20:36: 2 of 400 cows to sort
-    sort 3 (milkers): May be ill. Chewed 203 min (expected 390) and grazed 264 min (expected 389) in 18 h of the day to Fri 08 Jan 20:00.
-    sort 7 (milkers): May be ready to breed. Restless from Fri 08 Jan 09:00, 21 days after the last time: 8252 steps in 11 h (expected 1800).
-    watch 11 (milkers): Restless from Fri 08 Jan 09:00, with no earlier episode seen: 10390 steps in 11 h (expected 2646).
+    sort 3 (milkers): May be ill. Chewed 203 min (expected 386) and grazed 264 min (expected 385) in 18 h of the day to Fri 08 Jan 20:00.
+    sort 7 (milkers): May be ready to breed. Restless from Fri 08 Jan 09:00, 21 days after the last time: 8252 steps in 11 h (expected 1772).
+    watch 11 (milkers): Restless from Fri 08 Jan 09:00, with no earlier episode seen: 10390 steps in 11 h (expected 2617).
     unchecked, too few hours from her collar: 15
     end
 
@@ -26,7 +26,7 @@ Remove tmp/demo-data before you run it again.
 | `COLLAR_KEY` | The text, of 16 bytes or more, that all of the farm's collars sign with |
 | `DATA` | The data folder, which is ./data by default |
 
-Nothing is encrypted, so keep it on the farm's own network. A list takes under 0.1 s for 400 cows, and about 3 s and 130 MB for 10,000.
+Nothing is encrypted, so keep it on the farm's own network. A list takes under 0.1 s for 400 cows, and about 3 s and 150 MB for 10,000.
 
 ## The farmer's commands
 Send lines of text, as with `nc`. A reply is one line that begins with `ok` or `error`, or a report whose last line is `end`. A wrong token, or a line that isn't a command, closes the connection.
@@ -76,19 +76,19 @@ A collar sends its hours again until it gets a receipt. A datagram that's malfor
 
 The list has no cap.
 
-**A sickness that most of a group has can be hidden,** because whatever most of them share is subtracted. So a quiet list doesn't clear a hospital mob, or a mob that all ate the same bad feed.
+**A sickness that most of a group has can be hidden,** because whatever most of them share is subtracted. So a quiet list doesn't clear a hospital mob, or a mob that all ate the same bad feed. Likewise a heat is hidden if half of the group are restless in the same hours, as they may be after synchronizing.
 
 ## What's proved, and what's only tested
 The proofs take it that the store and the checks of tokens and signatures work as documented. They say nothing of a request that panics.
 
 **Her hours and her group's**
-- *Proved:* A cow's hour holds what the collar that she wore then uploaded, and is otherwise missing. A group's hour comes from just the cows in it that were heard, and is left out exactly when step 1 says. A missing hour is never compared.
-- *Only tested:* Working out the group's counts, her habits and her gait, all of which use a proved median.
+- *Proved:* A cow's hour holds what the collar that she wore then uploaded, and is otherwise missing. A group's hour comes from just the cows in it that were heard, and is left out exactly when step 1 says. She's set beside the group that she was in at the time. A missing hour is never compared.
+- *Only tested:* Working out the group's counts, her habits and her gait, all of which use a proved median. In drawn groups of any mix of cows, her own sickness doesn't move her group's hour, and nor do a few cows going silent or leaving.
 
 **Walks and gaps**
 - *Proved, given her habits and her gait:* She isn't called ill if, in each compared hour of her latest day, she kept her usual lead in chewing, or chewed as much as her group on a slow walk. She isn't called restless if, in every compared hour, she took no more than her usual lead in steps and what her gait adds, or no more than her gait needed for a slow walk. Steps that she and her group both add never make an hour restless.
-- *Only tested:* That shared walks and gaps then list nobody, on drawn herds. The walks last up to 30 hours, at 150 or more extra steps an hour. The gaps are in herds where most cows are alike.
-- *Not true of every herd:* A slow walk becomes her habit if fewer than two of the days that she's learned from were free of it, which can get a healthy cow sorted. See NOTES.md.
+- *Only tested:* That shared walks and gaps then list nobody, on drawn herds. The walks last up to 30 hours or come daily, at 150 or more extra steps an hour, and a cow naps for up to six hours while her group is up. Scattered gaps are drawn in herds where most cows are alike.
+- *Not true of every herd:* A very slow walk, a daily one, the rest after one or a move to another group can still get a healthy cow sorted. See NOTES.md.
 
 **Signs**
 - *Proved, given her habits and her gait:* She's called ill exactly when step 4 says. She's called restless if four restless hours within eight reach her latest day, and never without four hours in which she outwalked both her group and what was expected.
@@ -112,4 +112,4 @@ The proofs take it that the store and the checks of tokens and signatures work a
 - *Proved:* A connection neither reads nor changes the store until it has given a right token. A datagram changes nothing until the bytes that are parsed from it have been checked against the farm's key.
 - *Only tested:* Reading the tokens and the key at startup, and that the right ones are let in.
 
-The tests use made-up cows, of whom about 3 in 10,000 are wrongly called ill on a day. slow/ has a run of the largest herd.
+The tests use made-up cows. slow/ has a run of the largest herd, in which none of the 10,000 is wrongly sorted.
