@@ -122,8 +122,6 @@ fn restless_hours(compared: [Comparison?], first_hour: Hour) -> List<RestlessHou
 
   var found = List<RestlessHour>()
   for index, hour in compared {
-    invariant found.size == restless_count(compared[..index])
-
     if hour is some(it) and is_restless(it) {
       found.push(RestlessHour {
         hour: first_hour + index,

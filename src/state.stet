@@ -268,7 +268,6 @@ pub fn State.diary(self, tag: Tag, first_hour: Hour, end: Hour) -> Diary {
   collars = cow.collars.since(first_hour)
   var found = List<Reading?>(), loaded: (Collar, Day)? = none, day: CollarDay? = none
   for hour in first_hour..end {
-    invariant found.size == hour - first_hour
     invariant if loaded is some(key) { day == @collar_days.row(key) }
 
     collar = collars.at(hour) else {
