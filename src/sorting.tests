@@ -491,6 +491,18 @@ test "nobody is sorted when two of a group's lighter chewers go silent, or are s
   expect herd.sign_lines() == []
 }
 
+test "a walk or a rest sorts nobody when most of the cows that were heard are light chewers" {
+  (steps, chewing) = each((900, 0), (300, 15), (0, 15), (150, 0), (150, 45))
+  var herd = Herd.chewing([20, 20, 20, 20, 20, 5, 5, 5])
+  herd.change_all(24, 24, (cow, _) => if cow < 3 {
+    none
+  } else {
+    plain_cow.reading(steps, u8(chewing))
+  })
+
+  expect herd.sign_lines() == []
+}
+
 test "keen chewers who were split off aren't sorted as their habits catch up" {
   var herd = Herd.chewing([20, 20, 20, 20, 20, 20, 26, 26, 26, 26, 26])
   moment = hours.start_of(now - 24 * each(16..=22))
