@@ -349,6 +349,32 @@ fn keep_milkers(cows: Size, adjust: fn(Int, Sent) -> Sent?) {
   }
 }
 
+const undo_refusal =
+  "error that would undo a later place or fit, so end the line with replace if you mean it"
+
+fn whereabouts(tag: Str) -> Text { "{send("farmer", "show {tag}").lines()[0]}" }
+
+test "a late entry doesn't wipe out a later place or fit, unless it ends with replace" {
+  with_server(() => {
+    keep_milkers(10, (_, hour) => hour)
+    change(["fit 1 2 2027-02-27T22:00", "fit 1 2 2027-02-27T22:00"])
+    expect send("farmer", "fit 1 1 2027-01-30T22:00") == undo_refusal
+    for line in ["unfit 1", "fit 3 2", "remove 2"] {
+      expect send("farmer", "{line} 2027-02-27T21:00") == undo_refusal
+    }
+
+    expect whereabouts("2") == "cow 2 is in milkers, with collar 1"
+    expect whereabouts("3") == "cow 3 is in milkers, with collar 3"
+
+    change(["place 2 lame 2027-02-27T21:00"])
+    expect send("farmer", "place 2 milkers 2027-02-27T20:00") == undo_refusal
+
+    change(["fit 1 1 2027-01-30T22:00 replace"])
+    expect whereabouts("1") == "cow 1 is in milkers, with collar 1"
+    expect whereabouts("2") == "cow 2 is in lame, with no collar"
+  })
+}
+
 fn barely_chewing(hour: Sent, last_hours: Int) -> Sent {
   if hour.hours_ago <= last_hours { Sent { ..hour, chewing: 2 } } else { hour }
 }
