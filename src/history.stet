@@ -43,6 +43,11 @@ pub spec fn History.has_nothing_before<T: Copy>(self, first: Hour) -> Bool {
   every stay in @stays { stay.until is not some(end) or end > first }
 }
 
+// It still has each of the other's stays that began later than this moment, rounded up to an hour.
+pub spec fn History.keeps_later<T: Copy + Equal>(self, other: History<T>, moment: Moment) -> Bool {
+  every stay in other.stays { began_by(stay.from - 1, moment) or @stays.has(stay) }
+}
+
 // Leaves out the stays that were over by this hour, since `at` has to search them all.
 pub fn History.since<T: Copy + Equal>(self, first: Hour) -> History<T> {
   claim result.is_same_from(self, first) and result.has_nothing_before(first)

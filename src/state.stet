@@ -75,6 +75,17 @@ spec fn State.wore(self, tag: Tag, collar: Collar, hour: Hour) -> Bool {
   @cows.row(tag) is some(cow) and cow.collars.had(collar, hour)
 }
 
+// Every placing and fitting that was dated later than this moment is still there, just as it was.
+pub spec fn State.keeps_later(self, before: State, moment: Moment) -> Bool {
+  every tag: Tag {
+    if before.cows.row(tag) is some(was) {
+      @cows.row(tag) is some(cow)
+        and cow.groups.keeps_later(was.groups, moment)
+        and cow.collars.keeps_later(was.collars, moment)
+    }
+  }
+}
+
 // A new server starts out like this, and `rules` has every change keep it so.
 pub spec fn State.shares_no_collar(self) -> Bool {
   every one: Tag, other: Tag, collar: Collar, hour: Hour {

@@ -159,6 +159,9 @@ fn apply(edit state: State, change: Change, moment: Moment) -> Text {
     }
   }
 
+  // Nor does it wipe out a later placing or fitting, of any cow.
+  claim state.keeps_later(old state, moment)
+
   since = hours.describe_moment(moment)
   match change {
     :place(tag, group) => {
