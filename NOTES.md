@@ -1,7 +1,7 @@
 # Notes
 
 ## Open questions
-The end of src/sorting.tests has a case of each of the first five.
+The end of src/sorting.tests has a case of each.
 - **Should a cow ever be sorted for chewing as much as she always does?** Today she can be, since she's expected to keep her lead over her group. Refusing to would stop the false alarms below, but would miss one who fails to keep up when her group chews more. The first two fall short of rule 1.
   - Her group had a slow walk at the same hours on all of the days that she's learned from, or all but one. When it stops, a cow who chews little at those hours looks just like one who fell ill.
   - Her whole group chews far more than usual, as when it rests after a walk, and a keen chewer only keeps up.
@@ -10,7 +10,6 @@ The end of src/sorting.tests has a case of each of the first five.
 - **Is it enough that a small group's median is steady on ordinary days?** When the group is off its routine, or most of its collars are new or were heard at different times of the month, it still matters which cow is in the middle. Then a sick cow can be missed, against rule 5, or a healthy one sorted. The alternative is to name such a group as unchecked.
 - **Should a heat be mentioned if it's over a day old when it's uploaded?** Today it isn't, and she needn't have been silent for long enough to be named as unchecked. It's probably too late to breed her. The alternative is a `watch` line for a day or two more.
 - **Should a cow be named if only a few of her newest hours were heard, and those can't be compared?** With fewer than 12 heard, she's treated like a cow whose hours are still on her collar. So one who is on her own with a patchy collar can go unnamed until her last compared hour is over 30 hours old.
-- **Should a backdated change that undoes later ones be refused, or say what it undid?** Today it just replies `ok`. So a wrong year in a `fit`, or entering a collar's old fitting after its newer one, gives one cow's hours to another until the later moves are entered again.
 
 ## Rules that must always hold
 1. A long walk that her whole group shared never puts a cow on the list. Naming her as unchecked doesn't count as that.
@@ -21,11 +20,14 @@ The end of src/sorting.tests has a case of each of the first five.
 6. Only my own collars can add readings, and only my own people can see or change the herd.
 7. When my cow's collar is being heard but her newest day can't be compared with her group, the list tells me so.
 8. Being unchecked never gets a cow sorted, and never hides a sign that was found.
+9. Nothing that I enter wipes out a later placing or fitting unless I say `replace`, and a refused line changes nothing.
 
 ## Other rules
 - An hour that's uploaded as zeros is real stillness. A collar has to leave out an hour that it didn't measure.
 - Readings are kept for good. Those from a collar that's on no cow are saved too, and count once a fitting is backdated to cover them.
 - The hour of a `place` or a `fit` is left out even if the cow already had that group or collar.
+- A later `place` or `fit` is protected even from a line that names the same group, or the same collar and cow.
+- `replace` needs a TIME before it. Without one it's refused as a bad time.
 - A time in the future is refused, and so is one in the hour that the clocks skip or repeat. A milking in that hour takes the earlier time.
 - Tags and groups ignore case. A tag that's used again is the same cow, so leave a month between its wearers.
 - The herd has room for 10,000 tags, counting cows that have left.

@@ -42,7 +42,11 @@ Send lines of text, as with `nc`. A reply is one line that begins with `ok` or `
 | `list` | Reports the sorting list now, with the worst chewers first |
 | `follow` | From now on, also sends `milking at …` and the list, 30 minutes before each milking, or at once if it's later than that |
 
-A TIME, such as `2027-03-01T05:30`, is New Zealand time, and says when the change really happened. It replaces whatever was recorded after that time, which is also how to correct a mistake. An hour in which a collar moved counts for neither cow.
+A TIME, such as `2027-03-01T05:30`, is New Zealand time, and says when the change really happened. An hour in which a collar moved counts for neither cow.
+
+A change takes the place of what was recorded after its time for that cow or collar. If that would wipe out a later `place` or `fit`, nothing changes, and the reply is `error that would undo a later place or fit, so end the line with replace if you mean it`. So to correct a mistake, put `replace` after the TIME, as in `fit 1 1 2027-03-01T05:30 replace`. To tell which is later, both times are rounded up to a whole hour.
+
+**A wrong time still gets an `ok` if it wipes out no later `place` or `fit`.** So it can undo a later `unfit` or `remove`, replace an entry that rounds up to the same hour, or take a collar's hours from a cow who was fitted earlier still. A `place` or a `fit` that was ended before it had a whole hour isn't kept, so it isn't protected either.
 
 ## The collars' datagrams
 Numbers are big-endian. Each datagram ends with a signature, which is the 32-byte HMAC-SHA-256 of all that comes before it.
@@ -102,7 +106,8 @@ The proofs take it that the store and the checks of tokens and signatures work a
 
 **Collars**
 - *Proved:* No command changes who wore what in an hour that ended before the command's time. After a move, the collar counts for the new cow alone, and only in whole hours. Starting from an empty data folder, no hour ever counts for two cows.
-- *Only tested:* Reading the command and its time, and that `unfit` and `remove` stop the later hours from counting.
+- *Proved:* Without `replace`, no command removes or alters a later placing or fitting that's on record. A refused change leaves everything as it was.
+- *Only tested:* Reading the command, its time and `replace`, that no other line is refused as undoing one, and that `unfit` and `remove` stop the later hours from counting.
 
 **Uploads**
 - *Proved:* No change to the store alters or removes a saved hour, which is also checked as the server runs. An hour gets code 0 only if just that reading is stored. A possible reading that isn't early or too old is stored unless that hour has one already, and no other hour is touched. No receipt is sent until the store has confirmed. Parsing a datagram can't crash.

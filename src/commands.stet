@@ -3,9 +3,12 @@ import ./cows { Collar, Group, Tag }
 import ./hours
 import ./refusal { Refusal }
 
-pub type Command = change(Change, Moment) | show(Tag) | list | follow
+pub type Command = change(Change, When) | show(Tag) | list | follow
 
 pub type Change = place(Tag, Group) | remove(Tag) | fit(Collar, Tag) | unfit(Collar)
+
+// When a change really happened, and whether it may wipe out a later placing or fitting.
+pub data When { moment: Moment, may_replace: Bool = false }
 
 pub fn parse(line: [u8], now: Moment) -> Command {
   text = line.utf8() else fail Refusal.not_a_command
@@ -24,10 +27,17 @@ pub fn parse(line: [u8], now: Moment) -> Command {
   }
 }
 
-// A change may end with the time at which it really happened.
-fn parse_when(words: [Str], now: Moment) -> Moment {
-  if words.is_empty() { return now }
-  [word] = words else fail Refusal.bad_time
+// A change may end with the time at which it really happened, and `replace` may follow that.
+fn parse_when(words: [Str], now: Moment) -> When {
+  match words {
+    [] => When { moment: now }
+    [time] => When { moment: parse_time(time, now) }
+    [time, "replace"] => When { moment: parse_time(time, now), may_replace: true }
+    else => fail Refusal.bad_time
+  }
+}
+
+fn parse_time(word: Str, now: Moment) -> Moment {
   moment = hours.parse_local(word) else fail Refusal.bad_time
   if moment > now { fail Refusal.future_time }
   moment

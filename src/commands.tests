@@ -5,10 +5,27 @@ type Word = place | remove | fit | unfit | show | list | follow
 test "any line is a command or is refused, and no change is dated in the future" (
   first: Word,
   rest: List<Text>,
-  when: time.Date,
+  date: time.Date,
 ) {
   now = Moment.epoch()
-  line = "{first.name} {each(rest.join(" "), "7", "7 12")} {each("", "{when}T12:00")}"
+  ending: Text = each("", "{date}T12:00", "{date}T12:00 replace")
+  line = "{first.name} {each(rest.join(" "), "7", "7 12")} {ending}"
   command = parse(line, now) catch _ { return }
-  if command is :change(_, moment) { expect moment <= now }
+  if command is :change(_, when) { expect when.moment <= now }
 }
+
+test "`replace` only counts as the last word, after a time" {
+  (now, time) = (Moment.epoch(), "1970-01-01T12:00")
+  change: Str = each("place 7 dry", "fit 7 12", "unfit 7", "remove 7")
+  expect parse("{change} {time} replace", now) is :change(_, When { may_replace: true, .. })
+  for ending in ["", time] {
+    expect parse("{change} {ending}", now) is :change(_, When { may_replace: false, .. })
+  }
+
+  for ending in ["replace", "replace {time}", "{time} replace replace", "{time} please"] {
+    expect parse("{change} {ending}", now) fails :bad_time
+  }
+}
+
+expect parse("place 7 replace", Moment.epoch())
+  == :change(:place("7", "replace"), When { moment: Moment.epoch() })

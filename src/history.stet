@@ -9,6 +9,9 @@ pub fn Stay.covers<T>(self, hour: Hour) -> Bool {
   @from <= hour and (if @until is some(end) { hour < end } else { true })
 }
 
+// A stay's start was rounded up to a whole hour, so the moment is too.
+pub fn Stay.is_later_than<T>(self, moment: Moment) -> Bool { @from > hours.first_after(moment) }
+
 pub spec fn ended_by(hour: Int, moment: Moment) -> Bool { (hour + 1) * 3_600_000 <= moment.ms() }
 pub spec fn began_by(hour: Int, moment: Moment) -> Bool { hour * 3_600_000 < moment.ms() }
 
@@ -108,6 +111,16 @@ pub fn History.end_value<T: Copy + Equal>(edit self, value: T, moment: Moment) {
   @stays = @stays.filter_map(stay => {
     if stay.value == value { stay.part_before(hours.containing(moment)) } else { stay }
   })
+}
+
+// Returns whether `change` or `end` would wipe out a later stay.
+pub fn History.has_later<T>(self, moment: Moment) -> Bool {
+  @stays.any(stay => stay.is_later_than(moment))
+}
+
+// The same, for `end_value`.
+pub fn History.has_later_value<T: Equal>(self, value: T, moment: Moment) -> Bool {
+  @stays.any(stay => stay.value == value and stay.is_later_than(moment))
 }
 
 pub fn History.ever_had<T: Equal>(self, value: T) -> Bool {

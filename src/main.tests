@@ -159,7 +159,7 @@ test "on a full disk there are lists but no receipts, and receipts start again o
 test "a cow is placed in a group now, or at an earlier time" {
   with_server(() => {
     expect send("farmer", "place 12 Milkers") == "ok 12 is in milkers from Mon 01 Mar 22:00"
-    expect send("farmer", "place 12 dry 2027-02-27T06:30")
+    expect send("farmer", "place 12 dry 2027-02-27T06:30 replace")
       == "ok 12 is in dry from Sat 27 Feb 06:30"
     expect send("farmer", "place 12 dry 2027-03-01T22:30") == "error that time hasn't come yet"
     expect send("farmer", "place 12 dry yesterday").starts_with("error write a time as")
@@ -241,8 +241,8 @@ test "readings from before a move stay with the first cow, whichever is heard of
 test "a cow keeps her hours up to the one in which her collar came off, even after a power cut" {
   ending: Str = each("unfit 7", "remove daisy", "fit 7 bella", "fit 8 daisy")
   with_server(() => {
-    change(["place daisy milkers", "place bella milkers", "fit 7 daisy 2027-02-01T00:00"])
-    change(["{ending} 2027-03-01T21:00"])
+    for cow in ["daisy", "bella"] { change(["place {cow} milkers 2027-02-01T00:00"]) }
+    change(["fit 7 daisy 2027-02-01T00:00", "{ending} 2027-03-01T21:00"])
     power_loss()
     start([])
     close("farmer")
@@ -372,6 +372,19 @@ test "a late entry doesn't wipe out a later place or fit, unless it ends with re
     change(["fit 1 1 2027-01-30T22:00 replace"])
     expect whereabouts("1") == "cow 1 is in milkers, with collar 1"
     expect whereabouts("2") == "cow 2 is in lame, with no collar"
+  })
+}
+
+test "when an old fitting and a newer one are entered at once, the newer one stands" {
+  with_server(() => {
+    place_six_cows()
+    lines: List<Str> = ["fit 7 1 2027-02-01T00:00", "fit 7 2 2027-02-27T00:00"]
+    for line in lines { sign_in(line) }
+    replies = simulate(only: [], () => tasks.map(lines, line => send(line, line)))
+    expect replies[1].starts_with("ok ")
+    expect whereabouts("2") == "cow 2 is in milkers, with collar 7"
+    expect whereabouts("1")
+      == "cow 1 is in milkers, with {if replies[0] == undo_refusal { "collar 1" } else { "no collar" }}"
   })
 }
 

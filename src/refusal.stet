@@ -7,5 +7,6 @@ pub table Refusal | message: Str {
   bad_collar      | "a collar is a number from 0 to 4294967295"
   unknown_cow     | "there's no such cow, so place her in a group first"
   unknown_collar  | "no cow has worn that collar"
+  would_undo      | "that would undo a later place or fit, so end the line with replace if you mean it"
   herd_full       | "there's no room for another cow"
 }

@@ -48,11 +48,14 @@ fn keeps_hours(before: CollarDay?, after: CollarDay?) -> Bool {
 }
 
 // ## The herd
+// A change takes the place of what was recorded after its moment. It's refused if that includes a
+// later placing or fitting, unless `may_replace` is true.
 
 // Puts a cow in a group, and adds her to the herd if she's new.
-pub fn State.place(edit self, tag: Tag, group: Group, moment: Moment) {
+pub fn State.place(edit self, tag: Tag, group: Group, moment: Moment, may_replace: Bool = false) {
   if not @cows.has(tag) and @cows.size() >= max_cows { fail Refusal.herd_full }
   var cow = @cows.get(tag) else Cow {}
+  if not may_replace and cow.groups.has_later(moment) { fail Refusal.would_undo }
   cow.groups.change(group, moment)
   @cows.put(tag, cow)
 }
@@ -60,8 +63,12 @@ pub fn State.place(edit self, tag: Tag, group: Group, moment: Moment) {
 pub fn State.cow(self, tag: Tag) -> Cow { @cows.get(tag) else fail Refusal.unknown_cow }
 
 // Records that a cow has left the farm. Her collar comes off, and her past is kept.
-pub fn State.remove(edit self, tag: Tag, moment: Moment) {
+pub fn State.remove(edit self, tag: Tag, moment: Moment, may_replace: Bool = false) {
   var cow = @cow(tag)
+  if not may_replace and (cow.groups.has_later(moment) or cow.collars.has_later(moment)) {
+    fail Refusal.would_undo
+  }
+
   cow.groups.end(moment)
   cow.collars.end(moment)
   @cows.put(tag, cow)
@@ -103,8 +110,11 @@ pub proof fn no_hour_counts_for_two_cows(state: State, one: Tag, other: Tag, hou
 }
 
 // Puts a collar on a cow, in place of any that she had, and takes it off whoever had it.
-pub fn State.fit(edit self, collar: Collar, tag: Tag, moment: Moment) {
-  claim succeeds == (old @cows.row(tag) is not none)
+pub fn State.fit(edit self, collar: Collar, tag: Tag, moment: Moment, may_replace: Bool = false) {
+  claim succeeds
+    == (old @cows.row(tag) is some(cow)
+      and (may_replace
+        or not (cow.collars.has_later(moment) or (old self).is_fitted_later(collar, moment))))
 
   // Every hour before the move stays with the cow who had it.
   claim every anyone: Tag, hour: Hour {
@@ -123,35 +133,50 @@ pub fn State.fit(edit self, collar: Collar, tag: Tag, moment: Moment) {
 
   claim if (old self).shares_no_collar() { @shares_no_collar() }
 
-  if not @cows.has(tag) { fail Refusal.unknown_cow }
-  @take_off(collar, moment)
+  has_later_collar = @cow(tag).collars.has_later(moment)
+  if not may_replace and has_later_collar { fail Refusal.would_undo }
+  @take_off(collar, moment, may_replace)
   var cow = @cow(tag)
   cow.collars.change(collar, moment)
   @cows.put(tag, cow)
 }
 
-pub fn State.unfit(edit self, collar: Collar, moment: Moment) {
+pub fn State.unfit(edit self, collar: Collar, moment: Moment, may_replace: Bool = false) {
   if @wearers(collar).is_empty() { fail Refusal.unknown_collar }
-  @take_off(collar, moment)
+  @take_off(collar, moment, may_replace)
 }
 
-fn State.take_off(edit self, collar: Collar, moment: Moment) {
+spec fn State.is_fitted_later(self, collar: Collar, moment: Moment) -> Bool {
+  any tag: Tag {
+    @cows.row(tag) is some(cow) and cow.collars.has_later_value(collar, moment)
+  }
+}
+
+fn State.take_off(edit self, collar: Collar, moment: Moment, may_replace: Bool) {
+  claim succeeds == (may_replace or not (old self).is_fitted_later(collar, moment))
+  claim if fails { identical(self, old self) }
+  claim may_replace or @keeps_later(old self, moment)
+
   claim every tag: Tag { (@cows.row(tag) is none) == (old @cows.row(tag) is none) }
   claim every tag: Tag, hour: Hour {
     if history.ended_by(hour, moment) {
       @collar_on(tag, hour) == (old self).collar_on(tag, hour)
     } else {
-      @collar_on(tag, hour) != collar
+      fails or @collar_on(tag, hour) != collar
     }
   }
 
   claim every tag: Tag, worn: Collar, hour: Hour {
-    if @wore(tag, worn, hour) {
+    if succeeds and @wore(tag, worn, hour) {
       (old self).wore(tag, worn, hour) and (worn != collar or history.ended_by(hour, moment))
     }
   }
 
   tags = @wearers(collar)
+  if not may_replace and tags.any(tag => @cow(tag).collars.has_later_value(collar, moment)) {
+    fail Refusal.would_undo
+  }
+
   for done, tag in tags {
     invariant every anyone: Tag, worn: Collar, hour: Hour {
       if @wore(anyone, worn, hour) { (old self).wore(anyone, worn, hour) }

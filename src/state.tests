@@ -21,18 +21,18 @@ test "collars are on the cows that a plain grid says, and never on two at once" 
   for step in steps {
     match step {
       :fit(collar, cow, time) => {
-        state.fit(collar, tag_of(cow), at(time))
+        state.fit(collar, tag_of(cow), at(time), may_replace: true)
         for hour in time / 2..8 {
           grid[hour].retain((wearer, worn) => wearer != cow and worn != collar)
           if 2 * hour >= time { grid[hour][cow] = collar }
         }
       }
       :unfit(collar, time) => {
-        state.unfit(collar, at(time)) catch :unknown_collar {}
+        state.unfit(collar, at(time), may_replace: true) catch :unknown_collar {}
         for hour in time / 2..8 { grid[hour].retain((_, worn) => worn != collar) }
       }
       :remove(cow, time) => {
-        state.remove(tag_of(cow), at(time))
+        state.remove(tag_of(cow), at(time), may_replace: true)
         for hour in time / 2..8 { grid[hour].retain((wearer, _) => wearer != cow) }
       }
     }
@@ -43,6 +43,89 @@ test "collars are on the cows that a plain grid says, and never on two at once" 
       expect worn.all(collar => collar is none or worn.count(other => other == collar) == 1)
     }
   }
+}
+
+type Entry = step(Step) | place(TestCow, HalfHours)
+
+fn State.enter(edit self, entry: Entry, may_replace: Bool) {
+  match entry {
+    :place(cow, time) => @place(tag_of(cow), "mob-{time % 3}", at(time), may_replace)
+    :step(:fit(collar, cow, time)) => @fit(collar, tag_of(cow), at(time), may_replace)
+    :step(:unfit(collar, time)) => @unfit(collar, at(time), may_replace) catch :unknown_collar {}
+    :step(:remove(cow, time)) => @remove(tag_of(cow), at(time), may_replace)
+  }
+}
+
+fn Entry.time(self) -> Int {
+  match self {
+    :place(_, time) | :step(:fit(_, _, time) | :unfit(_, time) | :remove(_, time)) => time
+  }
+}
+
+fn State.test_cows(self) -> List<Cow> { TestCow.all.map(cow => @cow(tag_of(cow))) }
+
+// Counts the placings and fittings that are on record for after this hour began.
+fn State.entries_after(self, hour: Hour) -> Int {
+  @test_cows().sum(cow => {
+    cow.groups.stays.count(stay => stay.from > hour)
+      + cow.collars.stays.count(stay => stay.from > hour)
+  })
+}
+
+test "an entry is refused just if it would lose a later one, and otherwise `replace` is no matter" (
+  entries: List<(Entry, Bool)>,
+) {
+  var state = State {}
+  for cow in TestCow.all { state.place(tag_of(cow), "milkers", at(0)) }
+
+  for (entry, is_meant) in entries {
+    var replaced = copy state, careful = copy state
+    replaced.enter(entry, may_replace: true)
+    hour = entry.time().ceil_div(2)
+    if replaced.entries_after(hour) < state.entries_after(hour) {
+      expect careful.enter(entry, may_replace: false) fails :would_undo
+      expect careful.test_cows() == state.test_cows()
+    } else {
+      careful.enter(entry, may_replace: false)
+      expect careful.test_cows() == replaced.test_cows()
+    }
+
+    state = if is_meant { replaced } else { careful }
+  }
+}
+
+test "which entry is later goes by their times rounded up to a whole hour" {
+  var state = State {}
+  state.place("daisy", "milkers", at(each(3, 4)))
+  expect state.place("daisy", "dry", at(2)) fails :would_undo
+  state.place("daisy", "dry", at(2) + 1m)
+  expect state.cow("daisy").groups.current() == "dry"
+}
+
+test "an entry may undo a later unfit or remove" {
+  var state = State {}
+  state.place("daisy", "milkers", at(0))
+  state.fit(7, "daisy", at(0))
+  if each(true, false) { state.unfit(7, at(8)) } else { state.remove("daisy", at(8)) }
+  state.place("daisy", "dry", at(2))
+  state.fit(7, "daisy", at(2))
+  expect state.cow("daisy").groups.at(9) == "dry" and state.cow("daisy").collars.at(9) == 7
+}
+
+test "a fitting that ended before it had a whole hour isn't on record, so it doesn't need replacing" {
+  var state = State {}
+  for cow in TestCow.all { state.place(tag_of(cow), "milkers", at(0)) }
+  state.fit(7, "daisy", at(5))
+  state.unfit(7, at(7))
+  state.fit(7, "bella", at(0))
+  expect state.cow("bella").collars.at(2) == 7
+}
+
+test "an unknown cow is still refused as that" {
+  var state = State {}
+  state.place("daisy", "milkers", at(0))
+  state.fit(7, "daisy", at(8))
+  expect state.fit(7, "bella", at(0), may_replace: each(true, false)) fails :unknown_cow
 }
 
 test "a full herd takes no new cow, but its own can still move" {

@@ -8,7 +8,7 @@ import server/listener
 import server/rules
 import server/saved_state
 import server/store
-import ./commands { Change }
+import ./commands { Change, When }
 import ./cows { Tag }
 import ./history
 import ./hours { Hour }
@@ -99,8 +99,8 @@ fn refusal_line(reason: Refusal) -> Text { "error {reason.message}\n" }
 fn Session.respond(edit self, line: [u8]) -> Text {
   now = Clock.now()
   match commands.parse(line, now) {
-    :change(change, moment) =>
-      database.change(rules.no_caller(), (state, _) => apply(edit state, change, moment))
+    :change(change, when) =>
+      database.change(rules.no_caller(), (state, _) => apply(edit state, change, when))
     :show(tag) => store.read_state(database.state(), state => show(state, tag, now))
     :list => store.read_state(database.state(), state => sorting_list(state, now))
     :follow => {
@@ -151,33 +151,35 @@ fn show(state: State, tag: Tag, now: Moment) -> Text {
 }
 
 // Returns the reply.
-fn apply(edit state: State, change: Change, moment: Moment) -> Text {
+fn apply(edit state: State, change: Change, when: When) -> Text {
   // No command takes an earlier hour from the cow who had it, or gives one to another.
   claim every tag: Tag, hour: Hour {
-    if history.ended_by(hour, moment) {
+    if history.ended_by(hour, when.moment) {
       state.collar_on(tag, hour) == (old state).collar_on(tag, hour)
     }
   }
 
-  // Nor does it wipe out a later placing or fitting, of any cow.
-  claim state.keeps_later(old state, moment)
+  // Nor does it wipe out a later placing or fitting, of any cow, unless it was told to.
+  claim when.may_replace or state.keeps_later(old state, when.moment)
+  claim if fails { identical(state, old state) }
 
+  When { moment, may_replace } = when
   since = hours.describe_moment(moment)
   match change {
     :place(tag, group) => {
-      state.place(tag, group, moment)
+      state.place(tag, group, moment, may_replace)
       "ok {tag} is in {group} from {since}\n"
     }
     :remove(tag) => {
-      state.remove(tag, moment)
+      state.remove(tag, moment, may_replace)
       "ok {tag} is off the farm from {since}\n"
     }
     :fit(collar, tag) => {
-      state.fit(collar, tag, moment)
+      state.fit(collar, tag, moment, may_replace)
       "ok collar {collar} is on {tag} from {since}\n"
     }
     :unfit(collar) => {
-      state.unfit(collar, moment)
+      state.unfit(collar, moment, may_replace)
       "ok collar {collar} is off from {since}\n"
     }
   }
