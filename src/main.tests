@@ -515,6 +515,41 @@ test "two slow walks through the hours in which a cow lies down don't make her r
   })
 }
 
+const routine_line = "unchecked, chewed less while her group was off its routine"
+
+test "a cow who chewed two hours less is named if her group was on a steep paddock for 12 hours" {
+  (chewing, steep_hours) = each((16, 24), (21, 12), (21, 11))
+  with_server(milking_soon, () => {
+    keep_milkers(10, (cow, hour) => Sent {
+      ..hour,
+      steps: if hour.hours_ago <= steep_hours { 300 } else { 150 },
+      chewing: if cow != 1 { 20 } else if hour.hours_ago <= 24 { u8(chewing) } else { 26 },
+    })
+
+    expect_list("0 of 10", if steep_hours >= 12 { ["{routine_line}: 1"] } else { [] })
+  })
+}
+
+test "a sick cow is named when she pulls down the middle of a small mob that's off its routine" {
+  usual: List<u8> = [20, 14, 16, 24, 26]
+  with_server(milking_soon, () => {
+    keep_milkers(5, (cow, hour) => if hour.hours_ago <= 24 {
+      Sent { ..hour, steps: 300, chewing: if cow == 1 { 12 } else { usual[cow - 1] } }
+    } else {
+      Sent { ..hour, chewing: usual[cow - 1] }
+    })
+
+    expect_list("0 of 5", ["{routine_line}: 1"])
+  })
+}
+
+test "when most of a group barely chew, those cows are named" {
+  with_server(milking_soon, () => {
+    keep_milkers(10, (cow, hour) => if cow <= 6 { barely_chewing(hour, 24) } else { hour })
+    expect_list("0 of 10", ["{routine_line}: 1 2 3 4 5 6"])
+  })
+}
+
 type SignAgo = Int where 4 <= it <= 24
 type CycleDays = Int where 18 <= it <= 24
 type SickChewing = u8 where it <= 14

@@ -755,13 +755,6 @@ test "a walk of under 150 extra steps an hour can get a keen chewer sorted" {
   expect herd.picked().size == expected
 }
 
-test "while a small group is off its routine, a sick cow can still pull its middle down" {
-  var herd = Herd.chewing([20, 14, 16, 24, 26])
-  herd.change_all(24, 24, (_, reading) => Reading { ..reading, steps: 300 })
-  herd.change(0, 24, 24, reading => Reading { ..reading, chewing: 12 })
-  expect herd.picked() == [] and herd.findings(0).blind_spot is none
-}
-
 test "a heat that's over a day old when it's uploaded gets no line" {
   var herd = Herd()
   for ago in [33, 33 + 21 * 24] { herd.make_restless(0, ago, length: 8) }
