@@ -557,6 +557,90 @@ test "whoever goes silent, is sold or is left behind, cows who do their usual ar
   expect herd.sign_lines() == []
 }
 
+// ## A day that's out of the ordinary
+
+type UpsetHours = Int where 10 <= it <= 24
+type StepsAdded = Int where -400 <= it <= 800
+type ChewingPercent = Int where 0 <= it <= 300
+type HourlyLoss = Int where 0 <= it <= 15
+
+// In its last few hours the whole group walks and chews more or less than usual, and all day each
+// cow chews a few minutes less besides.
+data OddDay {
+  hours: UpsetHours,
+  steps_added: StepsAdded,
+  chewing_percent: ChewingPercent?,
+  losses: [HourlyLoss; 8],
+}
+
+fn Herd.spend(edit self, day: OddDay) {
+  @change_all(day.hours, day.hours, (_, reading) => Reading {
+    steps: u16(max(reading.steps + day.steps_added, 0)),
+    grazing: 0,
+    chewing: u8(min(reading.chewing * (day.chewing_percent else 100) / 100, 60)),
+  })
+
+  @change_all(24, 24, (cow, reading) => Reading {
+    ..reading,
+    chewing: u8(max(reading.chewing - day.losses[cow], 0)),
+  })
+}
+
+// One cow's hour on the last day. All of her earlier days have to be alike.
+data Today { usual: Reading, own: Reading }
+
+// Returns every cow's part in each of the last day's hours that's free of brisk walks.
+fn Herd.last_day(self) -> List<List<Today>> {
+  day = List.filled_by(24, i => @diaries.filter_map(diary => Today {
+    usual: try diary.readings[i],
+    own: try diary.readings[diary_hours - 24 + i],
+  }))
+
+  day.filter(hour => {
+    not at_least_half(hour, it => it.usual.steps >= 1000)
+      and not at_least_half(hour, it => it.own.steps >= 1000)
+  })
+}
+
+fn at_least_half(hour: [Today], test: fn(Today) -> Bool) -> Bool {
+  2 * hour.count(test) >= hour.size
+}
+
+fn was_off_routine(hour: [Today]) -> Bool {
+  at_least_half(hour, it => Int(it.own.steps) - it.usual.steps >= 150)
+    or at_least_half(hour, it => Int(it.usual.steps) - it.own.steps >= 150)
+    or at_least_half(hour, it => 2 * it.own.chewing < it.usual.chewing)
+    or at_least_half(hour, it => it.own.chewing > 2 * it.usual.chewing)
+}
+
+fn minutes_under_usual(day: [List<Today>], cow: Int) -> Int {
+  day.sum(hour => Int(hour[cow].usual.chewing) - hour[cow].own.chewing)
+}
+
+fn named_for_routine(findings: [Findings]) -> List<Text> {
+  start = "unchecked, chewed less while her group was off its routine:"
+  tags = list_lines(findings, unchecked: true).last()?.strip_prefix(start).map(it => "{it}") else ""
+  tags.words().map(tag => "{tag}")
+}
+
+test "however her group leaves its routine, a cow who chews two hours less is called ill or named" (
+  cows: [Character; 8],
+  size: GroupSize,
+  steps: UsualSteps,
+  odd_day: OddDay,
+) {
+  var herd = Herd.of(cows[..size], steps)
+  herd.spend(odd_day)
+  day = herd.last_day()
+  findings = assess_herd(herd.diaries)
+  named = named_for_routine(findings)
+  for cow in 0..size {
+    is_in_doubt =
+      day.count(hour => was_off_routine(hour)) >= 12 and minutes_under_usual(day, cow) >= 120
+    expect named.has("{cow}") == (is_in_doubt and findings[cow].low_chewing is none)
+  }
+}
+
 // ## Every line and its reason
 
 type SinceLastHeat = Int where 40 <= it <= 26 * 24
