@@ -7,7 +7,6 @@ The end of src/sorting.tests has a case of each.
   - Her whole group chews far more than usual, as when it rests after a walk, and a keen chewer only keeps up.
   - She joins a group that chews more than her last, as a heifer who joins the older cows may. That can last for two or three weeks.
 - **Is 150 extra steps an hour the right mark of a slow walk?** A slower walk can still list a keen chewer, against rule 1. But in a slow walk's hours a keen chewer has to be sicker to be sorted, and a quiet cow more restless. After a move to a steeper paddock, that can last for two or three weeks.
-- **Is it enough that a small group's median is steady on ordinary days?** When the group is off its routine, or most of its collars are new or were heard at different times of the month, it still matters which cow is in the middle. Then a sick cow can be missed, against rule 5, or a healthy one sorted. The alternative is to name such a group as unchecked.
 - **Should a heat be mentioned if it's over a day old when it's uploaded?** Today it isn't, and she needn't have been silent for long enough to be named as unchecked. It's probably too late to breed her. The alternative is a `watch` line for a day or two more.
 - **Should a cow be named if only a few of her newest hours were heard, and those can't be compared?** With fewer than 12 heard, she's treated like a cow whose hours are still on her collar. So one who is on her own with a patchy collar can go unnamed until her last compared hour is over 30 hours old.
 
@@ -21,6 +20,7 @@ The end of src/sorting.tests has a case of each.
 7. When my cow's collar is being heard but her newest day can't be compared with her group, the list tells me so.
 8. Being unchecked never gets a cow sorted, and never hides a sign that was found.
 9. Nothing that I enter wipes out a later placing or fitting unless I say `replace`, and a refused line changes nothing.
+10. If my cow chewed two hours less than usual, and her group was off its routine for half of her day, she's called ill or named as unchecked.
 
 ## Other rules
 - An hour that's uploaded as zeros is real stillness. A collar has to leave out an hour that it didn't measure.

@@ -68,7 +68,7 @@ A collar sends its hours again until it gets a receipt. A datagram that's malfor
 1. **Her group's hour** is the median of the cows in it that were heard. It's left out if they're fewer than five, or if the group was on a brisk walk, meaning that at least half took 1,000 steps.
    - Each cow's usual lead is taken off first, so that it doesn't matter which cow is in the middle. Those leads are learned as in step 2, from plain medians.
    - The plain median is used if the group is off its routine. That's when at least half took 150 more steps than they usually do, or 150 fewer, or chewed under half as much, or over twice as much.
-2. **Her habit** is her median lead over her group at each hour of the day, in the last 30 days. It takes five days to learn, and leaves out the latest week once it can, and a day more if just half of the rest had a slow walk. What her group usually does is its median on the same days.
+2. **Her habit** is her median lead over her group at each hour of the day, in the last 30 days. It takes five days to learn, and leaves out the latest week once it can, and a day more if just half of the rest had a slow walk. What her group usually does is its median on the same days, and *her own usual* is the median of her own chewing on them.
 3. **What's expected of her** is her group's hour plus her habit. Her latest day is the 24 hours up to the last that she shares with her group, if that was within 30 hours.
    - If her group took 150 more steps than it usually does at that hour, as on a slow walk, or chewed less than half as much, she isn't expected to chew more than it did.
    - If her group's two calmest days at that hour had 150 fewer steps than usual, its usual may be a walk, which hides her habits. So she may outwalk it by as much as she did on both. When it takes 150 fewer again, she may also trail it in chewing by as much as she did on both.
@@ -77,6 +77,7 @@ A collar sends its hours again until it gets a receipt. A datagram that's malfor
 5. **An hour is restless** if she took twice the expected steps, and 150 more than both those and her group's. Four within eight hours make an episode, which goes on until there's a lull of two days.
 6. **She may be ready to breed** if an episode reaches her latest day, and began 18 to 24 days after her last one began. Any other episode that reaches that day gets a `watch` line.
 7. **She's named as unchecked,** with the reason, if fewer than 12 hours of her latest day can be compared. Failing that, take her newest day, which is the 24 hours up to the last that was heard from her. If at least 12 of those were heard, but fewer than 12 in an hour that her group has too, she's named under `too few hours from her group to compare with`. She's on one such line at most, and can still be sorted or watched for a sign that was found.
+8. **She's also named as unchecked** if her group was off its routine in at least 12 of the compared hours of her latest day, and over all of the compared hours she chewed at least 120 minutes less than her own usual. That line comes last, and is `unchecked, chewed less while her group was off its routine`. It leaves out a cow who's called ill or is named in step 7, but not one who's only restless. After a long slow walk it may name the whole group.
 
 The list has no cap.
 
@@ -102,6 +103,7 @@ The proofs take it that the store and the checks of tokens and signatures work a
 
 **Unchecked cows**
 - *Proved:* She's found to be unchecked if fewer than 12 hours of her latest day were compared. So she is if at least 12 hours of her newest day were heard, but fewer than 12 in an hour that her group has too.
+- *Proved, given her own usual and how each cow's hour differs from her usual:* In step 8's case she's called ill or found to be unchecked. Step 8's reason is given in no other case, and never to a cow who's called ill.
 - *Only tested:* Her name on the list, which reason she gets, that nobody is named without cause, and that being unchecked changes no other line.
 
 **Collars**

@@ -40,23 +40,36 @@ pub data Heard {
   chewing: Shift = :about_usual,
 }
 
+// What a group did in one hour.
+pub data GroupHour { steps: Int, grazing: Int, chewing: Int, is_off_routine: Bool = false }
+
 // Returns what a group did in an hour, given the cows in it that were heard. Their usual leads are
 // taken off first, or the median would move whenever a different cow was in the middle.
 //
 // An hour in which the group was on a brisk walk is left out, as subtracting it wouldn't be fair. A
 // cow with short legs takes more steps than the rest, and one who likes to chew at that hour can't.
-pub fn typical(heard: [Heard]) -> Counts? {
+pub fn typical(heard: [Heard]) -> GroupHour? {
   claim (result is none)
     == (heard.size < 5 or 2 * heard.count(cow => cow.own.steps >= 1000) >= heard.size)
+
+  claim if result is some(hour) {
+    hour.is_off_routine
+      == (2 * heard.count(cow => cow.walking is :much_less) >= heard.size
+        or 2 * heard.count(cow => cow.walking is :much_more) >= heard.size
+        or 2 * heard.count(cow => cow.chewing is :much_less) >= heard.size
+        or 2 * heard.count(cow => cow.chewing is :much_more) >= heard.size)
+  }
 
   if heard.size < min_cows or is_half(heard, cow => cow.own.steps >= walking_steps) { return none }
 
   // On a walk, or in the rest after one, the cows don't keep their leads.
-  if is_off_routine(heard) { return middle_of(heard.map(cow => cow.own)) }
-  middle_of(heard.map(cow => cow.without_lead))
+  is_off_routine = has_left_routine(heard)
+  Counts { steps, grazing, chewing } =
+    middle_of(heard.map(cow => if is_off_routine { cow.own } else { cow.without_lead }))
+  GroupHour { steps, grazing, chewing, is_off_routine }
 }
 
-fn is_off_routine(heard: [Heard]) -> Bool {
+fn has_left_routine(heard: [Heard]) -> Bool {
   is_half(heard, cow => cow.walking is :much_less)
     or is_half(heard, cow => cow.walking is :much_more)
     or is_half(heard, cow => cow.chewing is :much_less)
@@ -66,7 +79,7 @@ fn is_off_routine(heard: [Heard]) -> Bool {
 fn is_half(heard: [Heard], test: fn(Heard) -> Bool) -> Bool { 2 * heard.count(test) >= heard.size }
 
 // What each group did in one hour. A group is absent if that hour is left out for it.
-pub type HerdHour = Map<Group, Counts>
+pub type HerdHour = Map<Group, GroupHour>
 
 spec fn heard_in(group: Group, diaries: [Diary], known: [Habits], index: Size) -> [Heard] {
   diary = diaries.last() else return []
@@ -107,14 +120,14 @@ pub fn herd_hour(diaries: [Diary], known: [Habits], index: Size) -> HerdHour {
         == if heard.get(name) is some(all) and not _rest.has(name) { typical(all) } else { none }
     }
 
-    if typical(cows) is some(counts) { herd[group] = counts }
+    if typical(cows) is some(hour) { herd[group] = hour }
   }
 
   herd
 }
 
 // One hour of a cow's, and the same hour of the group that she was in at the time.
-pub data Paired { own: Reading, group: Counts }
+pub data Paired { own: Reading, group: GroupHour }
 
 pub fn pair(diary: Diary, herd_hours: [HerdHour]) -> List<Paired?> {
   require herd_hours.size == diary.readings.size

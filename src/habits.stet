@@ -3,7 +3,7 @@
 // The pattern is kept as her usual lead over her group at each hour of the day. So whatever the
 // whole group does differently is subtracted, both from today and from the days that she's learned
 // from, and the pattern still fits after she joins a group that walks further.
-import ./groups { Counts, Heard, Paired, Shift }
+import ./groups { Counts, GroupHour, Heard, Paired, Shift }
 import ./medians { median }
 import ./readings { Reading }
 
@@ -16,8 +16,14 @@ const days_held_back = 7
 // A group that takes this many more steps than it usually does at that hour is on a slow walk.
 const slow_walk_extra_steps = 150
 
-// What her group usually does at one hour of the day, and her usual lead over it.
-pub data Usual { group_steps: Int, group_chewing: Int, lead: Counts, calm_lead: CalmLead? = none }
+// What she and her group usually do at one hour of the day, and her usual lead over it.
+pub data Usual {
+  group_steps: Int,
+  group_chewing: Int,
+  own_chewing: Int,
+  lead: Counts,
+  calm_lead: CalmLead? = none,
+}
 
 // Her lead on the days without a walk, at an hour when her group usually has one.
 pub data CalmLead { steps: Int, chewing: Int }
@@ -30,7 +36,8 @@ pub type Gait = Int where it >= 100
 // index into one, has to begin at the same time of day.
 pub type Habits { day: List<Usual?>, gait: Gait } where day.size == 24
 
-pub data Comparison { own: Reading, group: Counts, expected: Counts }
+// What's expected of her follows her group. Her usual chewing is her own, and doesn't.
+pub data Comparison { own: Reading, group: GroupHour, expected: Counts, usual_chewing: Int }
 
 // In every hour that was compared, she chewed at most this many minutes less than her group.
 pub spec fn trailed_by_at_most(past: [Paired?], minutes: Int) -> Bool {
@@ -86,6 +93,7 @@ fn usual_at(past: [Paired?], hour_of_day: Int) -> Usual? {
   Usual {
     group_steps,
     group_chewing: median(days.map(paired => paired.group.chewing)),
+    own_chewing: median(days.map(paired => Int(paired.own.chewing))),
     lead: groups.middle_of(days.map(lead)),
     calm_lead: calm_lead(days, group_steps),
   }
@@ -114,7 +122,7 @@ fn calm_lead(days: [Paired], usual_steps: Int) -> CalmLead? {
 }
 
 // Beside this hour, her group's usual one is a slow walk.
-fn is_calm(group: Counts, usual_steps: Int) -> Bool {
+fn is_calm(group: GroupHour, usual_steps: Int) -> Bool {
   group.steps + slow_walk_extra_steps <= usual_steps
 }
 
@@ -214,16 +222,16 @@ pub fn compare_hour(paired: Paired, usual: Usual, gait: Gait) -> Comparison {
     chewing: (group.chewing + chewing_lead(group, usual)).clamp(0, 60),
   }
 
-  Comparison { own, group, expected }
+  Comparison { own, group, expected, usual_chewing: usual.own_chewing }
 }
 
-fn is_on_slow_walk(group: Counts, usual: Usual) -> Bool {
+fn is_on_slow_walk(group: GroupHour, usual: Usual) -> Bool {
   group.steps >= usual.group_steps + slow_walk_extra_steps
 }
 
 // When her group goes further than usual, a cow with short legs takes more steps to keep up. On a
 // walk she has to go the whole way, even if she likes to lie down at this hour.
-fn steps_lead(group: Counts, usual: Usual, gait: Gait) -> Int {
+fn steps_lead(group: GroupHour, usual: Usual, gait: Gait) -> Int {
   extra_steps = max(group.steps - usual.group_steps, 0)
   her_lead = max(usual.lead.steps, usual.calm_lead?.steps else usual.lead.steps)
   by_habit = her_lead + extra_steps * (gait - 100) / 100
@@ -237,7 +245,7 @@ fn steps_lead(group: Counts, usual: Usual, gait: Gait) -> Int {
 // A cow who likes to chew at this hour can't while her group is being walked or kept from its cud,
 // so then she only has to keep up with the rest. The hour is still compared, unlike one of a brisk
 // walk, or a few days in a steep paddock would leave every cow unchecked.
-fn chewing_lead(group: Counts, usual: Usual) -> Int {
+fn chewing_lead(group: GroupHour, usual: Usual) -> Int {
   by_habit = if usual.calm_lead is some(calm) and is_calm(group, usual.group_steps) {
     min(usual.lead.chewing, calm.chewing)
   } else {

@@ -1,7 +1,7 @@
 fn hour(steps: u16, group_steps: Int) -> Paired {
   Paired {
     own: Reading { steps, grazing: 20, chewing: 20 },
-    group: Counts { steps: group_steps, grazing: 20, chewing: 20 },
+    group: GroupHour { steps: group_steps, grazing: 20, chewing: 20 },
   }
 }
 
@@ -51,11 +51,29 @@ test "a restless day doesn't become a habit" {
   expect expected_steps(past, 300) == [400, 250]
 }
 
+// Takes her minutes and her group's on each day, which are the same in all of its hours.
+fn own_usual(days: [(u8, Int)]) -> Int? {
+  past = days.flat_map(((own, group)) => List.filled(24, some(Paired {
+    own: Reading { steps: 0, grazing: 0, chewing: own },
+    group: GroupHour { steps: 0, grazing: 0, chewing: group },
+  })))
+
+  learn(past).compare([hour(0, 0)])[0]?.usual_chewing
+}
+
+test "her own usual is the median of her own chewing, on the days that she's learned from" {
+  days: List<(u8, Int)> = [(10, 10), (10, 10), (10, 30), (30, 30), (30, 30)]
+  expect own_usual(days) == 10  // Her group's usual and her lead add up to 30.
+  expect own_usual(days + List.filled(7, (u8(40), 40))) == 10
+  expect own_usual(days + List.filled(8, (u8(40), 40))) == 30
+}
+
 test "nobody is expected to chew for more than the whole hour" {
-  paired = Paired { ..hour(0, 0), group: Counts { steps: 0, grazing: 0, chewing: 50 } }
+  paired = Paired { ..hour(0, 0), group: GroupHour { steps: 0, grazing: 0, chewing: 50 } }
   usual = Usual {
     group_steps: 0,
     group_chewing: 50,
+    own_chewing: 60,
     lead: Counts { steps: 0, grazing: -5, chewing: 40 },
   }
 
@@ -67,10 +85,11 @@ fn expected_chewing(lead: Int, group_steps: Int, group_chewing: Int) -> Int {
   usual = Usual {
     group_steps: 150,
     group_chewing: 20,
+    own_chewing: 20 + lead,
     lead: Counts { steps: 0, grazing: 0, chewing: lead },
   }
 
-  group = Counts { steps: group_steps, grazing: 20, chewing: group_chewing }
+  group = GroupHour { steps: group_steps, grazing: 20, chewing: group_chewing }
   compare_hour(Paired { ..hour(0, 0), group }, usual, 100).expected.chewing
 }
 

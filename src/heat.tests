@@ -1,11 +1,12 @@
-import ./groups { Counts }
+import ./groups { Counts, GroupHour }
 import ./readings { Reading }
 
 fn hour_of(steps: u16, expected: Int, group: Int) -> Comparison {
   Comparison {
     own: Reading { steps, grazing: 0, chewing: 0 },
-    group: Counts { steps: group, grazing: 0, chewing: 0 },
+    group: GroupHour { steps: group, grazing: 0, chewing: 0 },
     expected: Counts { steps: expected, grazing: 0, chewing: 0 },
+    usual_chewing: 0,
   }
 }
 

@@ -38,3 +38,22 @@ pub fn low_chewing(day: [Comparison]) -> LowChewing? {
   is_low = totals.shortfall() >= min_shortfall_minutes
   if totals.hours >= min_hours and is_low { totals } else { none }
 }
+
+// While her group is off its routine, it says little about what she should have chewed. So a drop
+// from her own usual may be illness, or just a hard day. A cow who's called ill isn't in doubt.
+pub fn is_in_doubt(day: [Comparison]) -> Bool {
+  spec under_usual = day.sum(hour => hour.usual_chewing) - day.sum(hour => Int(hour.own.chewing))
+
+  claim result
+    == (day.count(hour => hour.group.is_off_routine) >= 12
+      and under_usual >= 120
+      and low_chewing(day) is none)
+
+  day.count(hour => hour.group.is_off_routine) >= min_hours
+    and minutes_under_usual(day) >= min_shortfall_minutes
+    and low_chewing(day) is none
+}
+
+fn minutes_under_usual(day: [Comparison]) -> Int {
+  day.sum(hour => hour.usual_chewing) - day.sum(hour => Int(hour.own.chewing))
+}

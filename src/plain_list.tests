@@ -1,5 +1,5 @@
-// A slow, plain model of steps 1 to 6 in README.md, and of the lines that they put on the list. It
-// mustn't call the code that it checks, so it has its own medians, numbers and words.
+// A slow, plain model of steps 1 to 6 and 8 in README.md, and of the lines that they put on the
+// list. It mustn't call the code that it checks, so it has its own medians, numbers and words.
 import ./diaries { Diary }
 import ./hours
 import ./readings { Reading }
@@ -7,9 +7,16 @@ import ./readings { Reading }
 data Numbers { steps: Int, grazing: Int, chewing: Int }
 
 // An hour in which she was heard, and which her group has too. `at` counts from the diary's start.
-data Shared { at: Int, own: Numbers, group: Numbers }
+data Shared { at: Int, own: Numbers, group: Numbers, is_off_routine: Bool }
 
-data Checked { at: Int, own: Numbers, group: Numbers, expected: Numbers }
+data Checked {
+  at: Int,
+  own: Numbers,
+  group: Numbers,
+  is_off_routine: Bool,
+  expected: Numbers,
+  own_usual: Int,
+}
 
 fn middle(values: [Int]) -> Int { values.sorted()[values.size / 2] }
 
@@ -17,8 +24,9 @@ fn numbers(reading: Reading) -> Numbers {
   Numbers { steps: reading.steps, grazing: reading.grazing, chewing: reading.chewing }
 }
 
-// Step 1. `known` has each cow's rough habit at each hour of the day.
-fn group_hour(herd: [Diary], known: [List<Habit?>], group: Str, at: Int) -> Numbers? {
+// Step 1. `known` has each cow's rough habit at each hour of the day. Also returns whether the
+// group was off its routine.
+fn group_hour(herd: [Diary], known: [List<Habit?>], group: Str, at: Int) -> (Numbers, Bool)? {
   var heard = List<Numbers>(), without_leads = List<Numbers>(), tallies = [0; 4]
   for number, mate in herd {
     if mate.groups.at(mate.first_hour + at) != group { continue }
@@ -44,19 +52,23 @@ fn group_hour(herd: [Diary], known: [List<Habit?>], group: Str, at: Int) -> Numb
   }
 
   if heard.size < 5 or 2 * heard.count(it => it.steps >= 1000) >= heard.size { return none }
-  counted = if tallies.any(cows => 2 * cows >= heard.size) { heard } else { without_leads }
-  Numbers {
+  is_off_routine = tallies.any(cows => 2 * cows >= heard.size)
+  counted = if is_off_routine { heard } else { without_leads }
+  medians = Numbers {
     steps: middle(counted.map(it => it.steps)),
     grazing: middle(counted.map(it => it.grazing)),
     chewing: middle(counted.map(it => it.chewing)),
   }
+
+  (medians, is_off_routine)
 }
 
 fn shared_hours(herd: [Diary], known: [List<Habit?>], cow: Diary) -> List<Shared> {
-  List.filled_by(720, at => at).filter_map(at => Shared {
-    at,
-    own: numbers(try cow.readings[at]),
-    group: try group_hour(herd, known, try cow.groups.at(cow.first_hour + at), at),
+  List.filled_by(720, at => at).filter_map(at => {
+    own = numbers(try cow.readings[at])
+    name = try cow.groups.at(cow.first_hour + at)
+    (group, is_off_routine) = try group_hour(herd, known, name, at)
+    Shared { at, own, group, is_off_routine }
   })
 }
 
@@ -69,7 +81,13 @@ fn habits_from(shared: [Shared]) -> List<Habit?> {
   List.filled_by(24, hour_of_day => habit(past, hour_of_day))
 }
 
-data Habit { lead: Numbers, group_steps: Int, group_chewing: Int, calmest: List<Shared> }
+data Habit {
+  lead: Numbers,
+  group_steps: Int,
+  group_chewing: Int,
+  own_usual: Int,
+  calmest: List<Shared>,
+}
 
 // Step 2
 fn habit(past: [Shared], hour_of_day: Int) -> Habit? {
@@ -92,13 +110,14 @@ fn habit(past: [Shared], hour_of_day: Int) -> Habit? {
     },
     group_steps: middle(days.map(it => it.group.steps)),
     group_chewing: middle(days.map(it => it.group.chewing)),
+    own_usual: middle(days.map(it => it.own.chewing)),
     calmest: days.sorted_by(it => it.group.steps)[..2],
   }
 }
 
 // Step 3
 fn check(hour: Shared, habits: [Habit?]) -> Checked? {
-  Shared { at, own, group } = hour
+  Shared { at, own, group, is_off_routine } = hour
   usual = try habits[at % 24]
   extra_steps = group.steps - usual.group_steps
   had_days_off = usual.calmest.all(it => usual.group_steps - it.group.steps >= 150)
@@ -131,7 +150,7 @@ fn check(hour: Shared, habits: [Habit?]) -> Checked? {
     chewing: chewing.clamp(0, 60),
   }
 
-  Checked { at, own, group, expected }
+  Checked { at, own, group, is_off_routine, expected, own_usual: usual.own_usual }
 }
 
 // Step 5. Returns the restless hours of each episode.
@@ -156,6 +175,11 @@ fn episodes_in(month: [Checked]) -> List<List<Checked>> {
   episodes
 }
 
+// Step 4
+fn is_ill(day: [Checked]) -> Bool {
+  day.size >= 12 and day.sum(it => it.expected.chewing - it.own.chewing) >= 120
+}
+
 data Line { is_sorted: Bool = false, shortfall: Int = 0, text: Text }
 
 fn line_for(cow: Diary, shared: [Shared]) -> Line? {
@@ -165,10 +189,9 @@ fn line_for(cow: Diary, shared: [Shared]) -> Line? {
   month = shared.filter_map(it => check(it, habits))
   var line = Line { text: "{cow.tag} ({group}):" }
 
-  // Step 4
   day = month.filter(it => it.at >= end - 24)
   (chewed, expected) = (day.sum(it => it.own.chewing), day.sum(it => it.expected.chewing))
-  if day.size >= 12 and chewed <= expected - 120 {
+  if is_ill(day) {
     line.is_sorted = true
     line.shortfall = expected - chewed
     line.text += " May be ill. Chewed {chewed} min (expected {expected}) and grazed"
@@ -197,10 +220,30 @@ fn line_for(cow: Diary, shared: [Shared]) -> Line? {
   if line.text.ends_with(":") { none } else { line }
 }
 
+fn rough_habits(herd: [Diary]) -> List<List<Habit?>> {
+  unknown = List.filled(herd.size, List<Habit?>.filled(24, none))
+  herd.map(cow => habits_from(shared_hours(herd, unknown, cow)))
+}
+
+// Step 8. Returns the cows who are named for it, unless step 7 has named them.
+pub fn in_doubt(herd: [Diary]) -> List<Text> {
+  known = rough_habits(herd)
+  cows = herd.filter(cow => {
+    shared = shared_hours(herd, known, cow)
+    habits = habits_from(shared)
+    day = shared.filter(it => it.at >= day_end(shared) - 24).filter_map(it => check(it, habits))
+    cow.groups.current() is not none
+      and not is_ill(day)
+      and day.count(it => it.is_off_routine) >= 12
+      and day.sum(it => it.own_usual - it.own.chewing) >= 120
+  })
+
+  cows.map(cow => "{cow.tag}")
+}
+
 // Returns the `sort` and `watch` lines. The diaries have to be in the order of their tags.
 pub fn sign_lines(herd: [Diary]) -> List<Text> {
-  unknown = List.filled(herd.size, List<Habit?>.filled(24, none))
-  known = herd.map(cow => habits_from(shared_hours(herd, unknown, cow)))
+  known = rough_habits(herd)
   lines = herd
     .filter_map(cow => line_for(cow, shared_hours(herd, known, cow)))
     .sorted_by(line => -line.shortfall)

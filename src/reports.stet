@@ -78,9 +78,10 @@ fn describe_restlessness(episode: Restlessness) -> Text {
 }
 
 table explanation(spot: BlindSpot) -> Str {
-  :unheard             => "too few hours from her collar"
-  :no_group_to_compare => "too few hours from her group to compare with"
-  :still_learning      => "still learning her habits"
+  :unheard                 => "too few hours from her collar"
+  :no_group_to_compare     => "too few hours from her group to compare with"
+  :still_learning          => "still learning her habits"
+  :chewed_less_off_routine => "chewed less while her group was off its routine"
 }
 
 // ## One cow

@@ -2,7 +2,7 @@
 import ./cows { Group, Tag }
 import ./diaries { Diary }
 import ./groups { HerdHour, Paired }
-import ./habits { Habits }
+import ./habits { Comparison, Habits }
 import ./heat { Restlessness }
 import ./hours { Hour }
 import ./illness { LowChewing }
@@ -15,7 +15,7 @@ pub const diary_hours = 30 * 24
 const max_silent_hours = 30
 
 // Why a cow couldn't be checked in full.
-pub type BlindSpot = unheard | no_group_to_compare | still_learning
+pub type BlindSpot = unheard | no_group_to_compare | still_learning | chewed_less_off_routine
 
 pub data Findings {
   tag: Tag,
@@ -95,6 +95,19 @@ fn assess(diary: Diary, group: Group, herd_hours: [HerdHour]) -> Findings {
   claim (result.low_chewing is not none) == (her_day.size >= 12 and shortfall >= 120)
   claim her_day.size >= 12 or result.blind_spot is not none
 
+  // A cow who chewed two hours less than usual is never given an all-clear if her group was off its
+  // routine for half of her day. Nobody else is named for that, and nor is one who's called ill.
+  spec under_usual =
+    her_day.sum(hour => hour.usual_chewing) - her_day.sum(hour => Int(hour.own.chewing))
+  spec is_in_doubt = her_day.count(hour => hour.group.is_off_routine) >= 12 and under_usual >= 120
+  claim if is_in_doubt {
+    result.low_chewing is not none or result.blind_spot is not none
+  }
+
+  claim if result.blind_spot is some(:chewed_less_off_routine) {
+    is_in_doubt and result.low_chewing is none
+  }
+
   // Whatever was learned, the farmer hears of a cow who trailed her group in each hour of her
   // latest day, and by ten minutes more than she ever had before.
   claim every minutes: Size {
@@ -127,7 +140,9 @@ fn assess(diary: Diary, group: Group, herd_hours: [HerdHour]) -> Findings {
       heard: diary.readings[start..end].count(hour => hour is not none),
       paired: paired[start..end].count(hour => hour is not none),
       compared: day.size,
-    ) else newest_day_blind_spot(diary.readings, paired),
+    )
+      else newest_day_blind_spot(diary.readings, paired)
+      else off_routine_blind_spot(day),
   }
 }
 
@@ -164,4 +179,8 @@ fn newest_day_blind_spot(readings: [Reading?], paired: [Paired?]) -> BlindSpot? 
   is_heard = readings[end - 24..end].count(hour => hour is not none) >= illness.min_hours
   is_paired = paired[end - 24..end].count(hour => hour is not none) >= illness.min_hours
   if is_heard and not is_paired { :no_group_to_compare } else { none }
+}
+
+fn off_routine_blind_spot(day: [Comparison]) -> BlindSpot? {
+  if illness.is_in_doubt(day) { :chewed_less_off_routine } else { none }
 }

@@ -641,6 +641,30 @@ test "however her group leaves its routine, a cow who chews two hours less is ca
   }
 }
 
+test "a cow in doubt is named last, unless she's called ill or named already, and may be restless" {
+  var herd = Herd.chewing(List.filled(10, Minutes(20)))
+  herd.change_all(48, 48, (cow, _) => plain_cow.reading(300, if cow == 0 { 2 } else { 10 }))
+  herd.diaries[1].groups.change("lame", hours.start_of(now - 20))
+  herd.change(2, diary_hours, diary_hours - 4 * 24, _ => none)
+  for ago in [10, 10 + 21 * 24] { herd.stir(3, ago, 6) }
+  herd.stir(4, 10, 6)
+
+  expect herd.sign_lines().map(line => "{line.cut('(').0}") == ["sort 0 ", "sort 3 ", "watch 4 "]
+  expect list_lines(assess_herd(herd.diaries), unchecked: true) == [
+    "unchecked, too few hours from her group to compare with: 1",
+    "unchecked, still learning her habits: 2",
+    "unchecked, chewed less while her group was off its routine: 3 4 5 6 7 8 9",
+  ]
+}
+
+test "a cow in doubt is named at 120 minutes under her own usual, and not at 119" {
+  (last_hour, is_named) = each((15, true), (16, false))
+  var herd = Herd.chewing(List.filled(6, Minutes(20)))
+  herd.change_all(24, 24, (_, _) => plain_cow.reading(300, 15))
+  herd.change(0, 1, 1, _ => plain_cow.reading(300, u8(last_hour)))
+  expect named_for_routine(assess_herd(herd.diaries)).has("0") == is_named
+}
+
 // ## Every line and its reason
 
 type SinceLastHeat = Int where 40 <= it <= 26 * 24
@@ -677,16 +701,20 @@ fn Herd.live_through(edit self, happening: Happening) {
   }
 }
 
-test "whatever happens, the sort and watch lines are those of a plain model" (
+test "whatever happens, the sort and watch lines and the cows in doubt are a plain model's" (
   cows: [Character; 8],
   steps: UsualSteps,
   happenings: Happenings,
+  odd_day: OddDay?,
   gaps: Gaps,
 ) {
   var herd = if each(true, false) { Herd(8) } else { Herd.of(cows, steps) }
   for happening in happenings { herd.live_through(happening) }
+  if odd_day is some(day) { herd.spend(day) }
   herd.lose(gaps)
   expect herd.sign_lines() == plain_list.sign_lines(herd.diaries)
+  expect named_for_routine(assess_herd(herd.diaries)) == plain_list.in_doubt(herd.diaries)
+    .filter(tag => herd.model_reason(tag.to_int() else panic("tags are numbers")) is none)
 }
 
 // ## Who is named as unchecked
@@ -785,8 +813,13 @@ test "whatever happens, the list names just the cows who couldn't be checked, an
     for tag in (tags else "").words() { named.push("{tag} {reason}") }
   }
 
+  in_doubt = plain_list.in_doubt(herd.diaries)
   for cow in 0..6 {
-    if herd.model_reason(cow) is some(reason) { expected.push("{cow} unchecked, {reason}") }
+    if herd.model_reason(cow) is some(reason) {
+      expected.push("{cow} unchecked, {reason}")
+    } else if in_doubt.has("{cow}") {
+      expected.push("{cow} unchecked, chewed less while her group was off its routine")
+    }
   }
 
   expect named.sorted() == expected
