@@ -550,6 +550,61 @@ test "when most of a group barely chew, those cows are named" {
   })
 }
 
+test "a cow who chews more than her usual isn't sorted when a daily walk stops" {
+  with_server(milking_soon, () => {
+    keep_milkers(10, (cow, hour) => match hour.hours_ago {
+      145.. => none
+      ..=8 if cow == 1 => Sent { ..hour, chewing: 5 }
+      25.. if (hour.hours_ago - 1) % 24 < 8 => Sent { ..hour, steps: 900, grazing: 10, chewing: 0 }
+      else => hour
+    })
+
+    expect_list("0 of 10", [])
+  })
+}
+
+test "a keen chewer isn't sorted for only keeping up when her whole group rests and chews more" {
+  with_server(milking_soon, () => {
+    keep_milkers(10, (cow, hour) => if hour.hours_ago <= 12 {
+      Sent { ..hour, steps: 20, grazing: 10, chewing: 45 }
+    } else {
+      Sent { ..hour, chewing: if cow == 1 { 35 } else { 20 } }
+    })
+
+    expect_list("0 of 10", [])
+  })
+}
+
+// Cows 1 to 6 are heifers who chew for 20 minutes an hour, and cows 7 to 12 are milkers who chew
+// for 26. Cow 1 joined the milkers 48 hours ago, and `her_chewing` takes how long ago an hour was.
+fn move_a_heifer(her_chewing: fn(Int) -> u8) {
+  keep_milkers(12, (cow, hour) => Sent {
+    ..hour,
+    chewing: if cow == 1 { her_chewing(hour.hours_ago) } else if cow <= 6 { 20 } else { 26 },
+  })
+
+  for cow in 1..=6 { change(["place {cow} heifers 2027-01-30T22:00"]) }
+  change(["place 1 milkers 2027-02-27T22:00"])
+}
+
+test "a cow who joins keener chewers isn't sorted for doing her usual" {
+  with_server(milking_soon, () => {
+    move_a_heifer(_ => 20)
+    expect_list("0 of 12", [])
+  })
+}
+
+test "a cow who joins keener chewers is sorted at 60 minutes under her usual, and not at 59" {
+  last_hour: u8 = each(15, 16)
+  with_server(milking_soon, () => {
+    move_a_heifer(ago => if ago == 1 { last_hour } else if ago <= 12 { 15 } else { 20 })
+    if last_hour == 16 { return expect_list("0 of 12", []) }
+    expect_list("1 of 12", [
+      "sort 1 (milkers): May be ill. Chewed 420 min (expected 624) and grazed 480 min (expected 480) in 24 h of the day to Mon 01 Mar 22:00.",
+    ])
+  })
+}
+
 type SignAgo = Int where 4 <= it <= 24
 type CycleDays = Int where 18 <= it <= 24
 type SickChewing = u8 where it <= 14

@@ -327,8 +327,8 @@ fn Herd.walked_at_first(days: Int) -> Herd {
   herd
 }
 
-test "a slow walk on three of the five days that she's learned from doesn't get her sorted" {
-  expect Herd.walked_at_first(each(2, 3)).sign_lines() == []
+test "a slow walk on most or all of the five days that she's learned from doesn't get her sorted" {
+  expect Herd.walked_at_first(each(2, 3, 4, 5)).sign_lines() == []
 }
 
 test "a slow walk on just half of the days that she's learned from, and today, sorts nobody" {
@@ -843,27 +843,6 @@ test "being unchecked neither sorts a cow nor hides a sign" (events: Events) {
 
 // ## Open questions
 // These record what happens today in the cases that NOTES.md asks about.
-
-// After five walks, her hours are just those of a cow who fell ill as the walks stopped.
-test "with under two days free of a walk, her habit in its hours is taken for illness" {
-  expect Herd.walked_at_first(each(4, 5)).picked() == ["0"]
-}
-
-test "a cow who joins a group of keener chewers is sorted for doing her usual" {
-  var herd = Herd.chewing([20, 20, 20, 20, 20, 26, 26, 26, 26, 26])
-  for cow in 0..5 {
-    herd.diaries[cow].groups.change("heifers", hours.start_of(now - diary_hours))
-  }
-
-  herd.diaries[0].groups.change("milkers", hours.start_of(now - 48))
-  expect herd.picked() == ["0"]
-}
-
-test "a keen chewer is sorted if she only keeps up when her whole group rests and chews more" {
-  var herd = Herd.chewing([35, 20, 20, 20, 20, 20])
-  herd.change_all(12, 12, (_, _) => plain_cow.reading(20, 45))
-  expect herd.picked() == ["0"]
-}
 
 test "a walk of under 150 extra steps an hour can get a keen chewer sorted" {
   (steps, expected) = each((299, 1), (300, 0))
