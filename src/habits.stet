@@ -46,6 +46,13 @@ pub spec fn trailed_by_at_most(past: [Paired?], minutes: Int) -> Bool {
   }
 }
 
+// She never chewed for more than this many minutes at this hour of the day.
+pub spec fn chewed_at_most(past: [Paired?], hour_of_day: Int, minutes: Int) -> Bool {
+  every i, hour in past {
+    i % 24 != hour_of_day or hour is not some(it) or it.own.chewing <= minutes
+  }
+}
+
 pub spec fn Habits.trails_by_at_most(self, minutes: Int) -> Bool {
   every hour in @day { hour is not some(usual) or usual.trails_by_at_most(minutes) }
 }

@@ -108,6 +108,16 @@ fn assess(diary: Diary, group: Group, herd_hours: [HerdHour]) -> Findings {
     is_in_doubt and result.low_chewing is none
   }
 
+  // A cow who chewed as much as she usually does is never called ill, whatever her group did. So,
+  // whatever was learned, nor is one who chewed as much in each hour as she ever had at that hour.
+  claim under_usual > 0 or result.low_chewing is none
+  claim if every i in day_start..day_start + 24 {
+    with_group[i] is not some(hour)
+      or habits.chewed_at_most(with_group[..day_start], i % 24, hour.own.chewing)
+  } {
+    result.low_chewing is none
+  }
+
   // Whatever was learned, the farmer hears of a cow who trailed her group in each hour of her
   // latest day, and by ten minutes more than she ever had before.
   claim every minutes: Size {

@@ -641,6 +641,20 @@ test "however her group leaves its routine, a cow who chews two hours less is ca
   }
 }
 
+test "whatever her group does, a cow who chews her usual or more isn't called ill" (
+  cows: [Character; 8],
+  size: GroupSize,
+  steps: UsualSteps,
+  odd_day: OddDay,
+) {
+  var herd = Herd.of(cows[..size], steps)
+  herd.spend(odd_day)
+  day = herd.last_day()
+  for cow, findings in assess_herd(herd.diaries) {
+    expect minutes_under_usual(day, cow) > 0 or findings.low_chewing is none
+  }
+}
+
 test "a cow in doubt is named last, unless she's called ill or named already, and may be restless" {
   var herd = Herd.chewing(List.filled(10, Minutes(20)))
   herd.change_all(48, 48, (cow, _) => plain_cow.reading(300, if cow == 0 { 2 } else { 10 }))
