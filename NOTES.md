@@ -2,10 +2,6 @@
 
 ## Open questions
 The end of src/sorting.tests has a case of each.
-- **Should a cow ever be sorted for chewing as much as she always does?** Today she can be, since she's expected to keep her lead over her group. Refusing to would stop the false alarms below, but would miss one who fails to keep up when her group chews more. The first two fall short of rule 1.
-  - Her group had a slow walk at the same hours on all of the days that she's learned from, or all but one. When it stops, a cow who chews little at those hours looks just like one who fell ill.
-  - Her whole group chews far more than usual, as when it rests after a walk, and a keen chewer only keeps up.
-  - She joins a group that chews more than her last, as a heifer who joins the older cows may. That can last for two or three weeks.
 - **Is 150 extra steps an hour the right mark of a slow walk?** A slower walk can still list a keen chewer, against rule 1. But in a slow walk's hours a keen chewer has to be sicker to be sorted, and a quiet cow more restless. After a move to a steeper paddock, that can last for two or three weeks.
 - **Should a heat be mentioned if it's over a day old when it's uploaded?** Today it isn't, and she needn't have been silent for long enough to be named as unchecked. It's probably too late to breed her. The alternative is a `watch` line for a day or two more.
 - **Should a cow be named if only a few of her newest hours were heard, and those can't be compared?** With fewer than 12 heard, she's treated like a cow whose hours are still on her collar. So one who is on her own with a patchy collar can go unnamed until her last compared hour is over 30 hours old.
@@ -21,6 +17,7 @@ The end of src/sorting.tests has a case of each.
 8. Being unchecked never gets a cow sorted, and never hides a sign that was found.
 9. Nothing that I enter wipes out a later placing or fitting unless I say `replace`, and a refused line changes nothing.
 10. If my cow chewed two hours less than usual, and her group was off its routine for half of her day, she's called ill or named as unchecked.
+11. A cow who chewed as much as she usually does is never called ill.
 
 ## Other rules
 - An hour that's uploaded as zeros is real stillness. A collar has to leave out an hour that it didn't measure.

@@ -73,7 +73,7 @@ A collar sends its hours again until it gets a receipt. A datagram that's malfor
    - If her group took 150 more steps than it usually does at that hour, as on a slow walk, or chewed less than half as much, she isn't expected to chew more than it did.
    - If her group's two calmest days at that hour had 150 fewer steps than usual, its usual may be a walk, which hides her habits. So she may outwalk it by as much as she did on both. When it takes 150 fewer again, she may also trail it in chewing by as much as she did on both.
    - Her gait is how many times her group's steps she takes over a usual day. If that's over one, any steps that her group takes beyond its usual are multiplied by it. On a slow walk she's expected to take at least its steps, multiplied likewise, even at an hour when she usually lies down.
-4. **She may be ill** if at least 12 hours of that day can be compared, and in those she chewed 120 minutes less than expected.
+4. **She may be ill** if at least 12 hours of that day can be compared, and in those she chewed at least 120 minutes less than expected, and at least 60 less than her own usual.
 5. **An hour is restless** if she took twice the expected steps, and 150 more than both those and her group's. Four within eight hours make an episode, which goes on until there's a lull of two days.
 6. **She may be ready to breed** if an episode reaches her latest day, and began 18 to 24 days after her last one began. Any other episode that reaches that day gets a `watch` line.
 7. **She's named as unchecked,** with the reason, if fewer than 12 hours of her latest day can be compared. Failing that, take her newest day, which is the 24 hours up to the last that was heard from her. If at least 12 of those were heard, but fewer than 12 in an hour that her group has too, she's named under `too few hours from her group to compare with`. She's on one such line at most, and can still be sorted or watched for a sign that was found.
@@ -88,7 +88,7 @@ The proofs take it that the store and the checks of tokens and signatures work a
 
 **Her hours and her group's**
 - *Proved:* A cow's hour holds what the collar that she wore then uploaded, and is otherwise missing. A group's hour comes from just the cows in it that were heard, and is left out exactly when step 1 says. She's set beside the group that she was in at the time. A missing hour is never compared.
-- *Only tested:* Working out the group's counts, her habits and her gait, all of which use a proved median. In drawn groups of any mix of cows, her own sickness doesn't move her group's hour, and nor do a few cows going silent or leaving.
+- *Only tested:* Working out the group's counts, her habits, her own usual and her gait, all of which use a proved median. In drawn groups of any mix of cows, her own sickness doesn't move her group's hour, and nor do a few cows going silent or leaving.
 
 **Walks and gaps**
 - *Proved, given her habits and her gait:* She isn't called ill if, in each compared hour of her latest day, she kept her usual lead in chewing, or chewed as much as her group on a slow walk. She isn't called restless if, in every compared hour, she took no more than her usual lead in steps and what her gait adds, or no more than her gait needed for a slow walk. Steps that she and her group both add never make an hour restless.
@@ -96,8 +96,9 @@ The proofs take it that the store and the checks of tokens and signatures work a
 - *Not true of every herd:* A very slow walk, a daily one, the rest after one or a move to another group can still get a healthy cow sorted. See NOTES.md.
 
 **Signs**
-- *Proved, given her habits and her gait:* She's called ill exactly when step 4 says. She's called restless if four restless hours within eight reach her latest day, and never without four hours in which she outwalked both her group and what was expected.
-- *Proved, whatever her habits:* She's called ill or found to be unchecked if, in each hour of her latest day that her group has too, she chewed at least ten minutes less than it did, and trailed it by ten more than in any earlier hour.
+- *Proved, given her habits, her own usual and her gait:* She's called ill exactly when step 4 says, and so never if she chewed as much as her own usual. She's called restless if four restless hours within eight reach her latest day, and never without four hours in which she outwalked both her group and what was expected.
+- *Proved, whatever her habits:* She's called ill or found to be unchecked if, in each hour of her latest day that her group has too, she chewed at least ten minutes less than it did, and trailed it by ten more than in any earlier hour. The one exception is a cow who was under 60 minutes short of her own usual, on a day when her group chewed more than its usual in some hour.
+- *Proved, whatever her habits:* She isn't called ill if, in each of those hours, she chewed at least as much as she had at that hour on every earlier day that her group has too.
 - *Proved of the list:* Given their hours, every cow on the farm is assessed. One who's called ill, or restless 18 to 24 days after her last episode, has a `sort` line. Any other restless cow has a `watch` line.
 - *Only tested:* Where episodes begin and so the days between them, fetching every cow's hours for the list, the lines' words and order, and sending it before a milking. The lines are compared with a plain model on drawn herds, and drawn signs are followed from upload to list.
 

@@ -58,13 +58,24 @@ pub spec fn Habits.trails_by_at_most(self, minutes: Int) -> Bool {
 }
 
 spec fn Usual.trails_by_at_most(self, minutes: Int) -> Bool {
-  @lead.chewing + minutes >= 0 and (@calm_lead is not some(calm) or calm.chewing + minutes >= 0)
+  @lead.chewing + minutes >= 0
+    and @own_chewing + minutes >= @group_chewing
+    and (@calm_lead is not some(calm) or calm.chewing + minutes >= 0)
 }
 
 pub fn learn(past: [Paired?]) -> Habits {
   // A gap never teaches it that she chews less than she really did.
   claim every minutes: Size {
     if trailed_by_at_most(past, minutes) { result.trails_by_at_most(minutes) }
+  }
+
+  // Nor is her own usual ever more than she has really chewed at that hour of the day.
+  claim every hour_of_day, hour in result.day {
+    every minutes: Int {
+      if hour is some(usual) and chewed_at_most(past, hour_of_day, minutes) {
+        usual.own_chewing <= minutes
+      }
+    }
   }
 
   day = List.filled_by(24, hour_of_day => usual_at(past, hour_of_day))
@@ -86,10 +97,23 @@ fn usual_at(past: [Paired?], hour_of_day: Int) -> Usual? {
     }
   }
 
+  claim every minutes: Int {
+    if result is some(usual)
+        and 0 <= hour_of_day < 24
+        and chewed_at_most(past, hour_of_day, minutes) {
+      usual.own_chewing <= minutes
+    }
+  }
+
   var seen = List<Paired>()
   seen.reserve(past.size.ceil_div(24))
   for index in hour_of_day..past.size by 24 {
     invariant every paired in seen { past.has(paired) }
+    invariant every minutes: Int {
+      if 0 <= hour_of_day < 24 and chewed_at_most(past, hour_of_day, minutes) {
+        every paired in seen { paired.own.chewing <= minutes }
+      }
+    }
 
     if past[index] is some(paired) { seen.push(paired) }
   }
@@ -97,6 +121,19 @@ fn usual_at(past: [Paired?], hour_of_day: Int) -> Usual? {
   if seen.size < min_days { return none }
   days = break_tie(seen[..max(seen.size - days_held_back, min_days)])
   group_steps = median(days.map(paired => paired.group.steps))
+  prove every minutes: Size {
+    if trailed_by_at_most(past, minutes) {
+      median(days.map(paired => Int(paired.own.chewing))) + minutes
+        >= median(days.map(paired => paired.group.chewing))
+    }
+  } by {
+    medians.stays_within(
+      days.map(paired => Int(paired.own.chewing)),
+      days.map(paired => paired.group.chewing),
+      minutes,
+    )
+  }
+
   Usual {
     group_steps,
     group_chewing: median(days.map(paired => paired.group.chewing)),
@@ -179,6 +216,10 @@ pub spec fn Habits.chewed_as_she_could(self, index: Int, hour: Paired) -> Bool {
     or (hour.group.steps >= usual.group_steps + 150 and hour.own.chewing >= hour.group.chewing)
 }
 
+pub spec fn Habits.group_chewed_more(self, index: Int, hour: Paired) -> Bool {
+  @day[index % 24] is some(usual) and hour.group.chewing > usual.group_chewing
+}
+
 // In this hour she took no more than her usual lead, and what her gait needed for any extra steps
 // that her group took. Or it was a slow walk, and she took no more than her gait needed for it.
 pub spec fn Habits.only_kept_up(self, index: Int, hour: Paired) -> Bool {
@@ -207,6 +248,10 @@ pub fn Habits.compare(self, hours: [Paired?]) -> List<Comparison?> {
     if hour is some(compared) and hours[i] is some(paired) and @only_kept_up(i, paired) {
       compared.own.steps <= compared.expected.steps
     }
+  }
+
+  claim every i, hour in result {
+    if hour is some(compared) { @day[i % 24]?.own_chewing == compared.usual_chewing }
   }
 
   claim every minutes: Size {

@@ -1,4 +1,5 @@
-// The sign of illness: a cow chews much less than her habits and her group's day would suggest.
+// The sign of illness: a cow chews much less than her habits and her group's day would suggest, and
+// less than she usually does.
 import ./habits { Comparison }
 
 // Cows chew in bouts, so a few hours say little.
@@ -6,6 +7,9 @@ pub const min_hours = 12
 
 // A cow chews for about eight hours a day, so this is a quarter of it.
 const min_shortfall_minutes = 120
+
+// Without this, she'd be called ill just for not keeping up with a group that chews more.
+const min_minutes_under_usual = 60
 
 // Totals, in minutes, over the hours that could be compared. Grazing is there to help the farmer.
 pub data LowChewing {
@@ -21,11 +25,13 @@ pub fn LowChewing.shortfall(self) -> Int { @expected_chewing - @chewed }
 // Takes the hours of her latest day that could be compared, and so no missing ones.
 pub fn low_chewing(day: [Comparison]) -> LowChewing? {
   spec shortfall = day.sum(hour => hour.expected.chewing) - day.sum(hour => Int(hour.own.chewing))
+  spec under_usual = day.sum(hour => hour.usual_chewing) - day.sum(hour => Int(hour.own.chewing))
 
-  claim (result is not none) == (day.size >= 12 and shortfall >= 120)
+  claim (result is not none) == (day.size >= 12 and shortfall >= 120 and under_usual >= 60)
 
   // However few of her hours were heard, a cow who chewed as usual in them isn't called ill.
   claim if day.all(hour => hour.own.chewing >= hour.expected.chewing) { result is none }
+  claim if day.all(hour => hour.own.chewing >= hour.usual_chewing) { result is none }
 
   totals = LowChewing {
     hours: day.size,
@@ -36,6 +42,7 @@ pub fn low_chewing(day: [Comparison]) -> LowChewing? {
   }
 
   is_low = totals.shortfall() >= min_shortfall_minutes
+    and minutes_under_usual(day) >= min_minutes_under_usual
   if totals.hours >= min_hours and is_low { totals } else { none }
 }
 

@@ -30,6 +30,18 @@ pub proof fn moves_with(values: [Int], moved: [Int], amount: Int) {
   reaches(values, median(moved) - amount)
 }
 
+// If no value trails its counterpart by more than some amount, then nor does the median.
+pub proof fn stays_within(values: [Int], others: [Int], amount: Int) {
+  require not values.is_empty() and others.size == values.size
+
+  claim if every i, value in values { value + amount >= others[i] } {
+    median(values) + amount >= median(others)
+  }
+
+  reaches(others, median(others))
+  reaches(values, median(others) - amount)
+}
+
 proof fn counts_around(values: [Int], middle: Int, limit: Int) {
   claim if middle >= limit {
     values.count(value => value >= limit) + values.count(value => value < middle) >= values.size

@@ -177,7 +177,9 @@ fn episodes_in(month: [Checked]) -> List<List<Checked>> {
 
 // Step 4
 fn is_ill(day: [Checked]) -> Bool {
-  day.size >= 12 and day.sum(it => it.expected.chewing - it.own.chewing) >= 120
+  day.size >= 12
+    and day.sum(it => it.expected.chewing - it.own.chewing) >= 120
+    and day.sum(it => it.own_usual - it.own.chewing) >= 60
 }
 
 data Line { is_sorted: Bool = false, shortfall: Int = 0, text: Text }

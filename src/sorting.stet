@@ -92,13 +92,14 @@ fn assess(diary: Diary, group: Group, herd_hours: [HerdHour]) -> Findings {
   spec her_day = her_habits.compare(with_group)[day_start..day_start + 24].filter_map(hour => hour)
   spec shortfall =
     her_day.sum(hour => hour.expected.chewing) - her_day.sum(hour => Int(hour.own.chewing))
-  claim (result.low_chewing is not none) == (her_day.size >= 12 and shortfall >= 120)
+  spec under_usual =
+    her_day.sum(hour => hour.usual_chewing) - her_day.sum(hour => Int(hour.own.chewing))
+  claim (result.low_chewing is not none)
+    == (her_day.size >= 12 and shortfall >= 120 and under_usual >= 60)
   claim her_day.size >= 12 or result.blind_spot is not none
 
   // A cow who chewed two hours less than usual is never given an all-clear if her group was off its
   // routine for half of her day. Nobody else is named for that, and nor is one who's called ill.
-  spec under_usual =
-    her_day.sum(hour => hour.usual_chewing) - her_day.sum(hour => Int(hour.own.chewing))
   spec is_in_doubt = her_day.count(hour => hour.group.is_off_routine) >= 12 and under_usual >= 120
   claim if is_in_doubt {
     result.low_chewing is not none or result.blind_spot is not none
@@ -119,14 +120,18 @@ fn assess(diary: Diary, group: Group, herd_hours: [HerdHour]) -> Findings {
   }
 
   // Whatever was learned, the farmer hears of a cow who trailed her group in each hour of her
-  // latest day, and by ten minutes more than she ever had before.
+  // latest day, and by ten minutes more than she ever had before. The one exception is a cow who
+  // only failed to keep up when her group chewed more, and was within an hour of her own usual.
+  spec group_chewed_more = any i in day_start..day_start + 24 {
+    with_group[i] is some(hour) and her_habits.group_chewed_more(i, hour)
+  }
+
   claim every minutes: Size {
     if habits.trailed_by_at_most(with_group[..day_start], minutes)
-        and every i in day_start..day_start + 24 {
-          with_group[i] is not some(hour)
-            or hour.own.chewing + minutes + 10 <= min(hour.group.chewing, 60)
-        } {
-      result.low_chewing is not none or result.blind_spot is not none
+        and trailed_all_day(with_group, day_start, minutes + 10) {
+      result.low_chewing is not none
+        or result.blind_spot is not none
+        or (group_chewed_more and under_usual < 60)
     }
   }
 
@@ -140,6 +145,21 @@ fn assess(diary: Diary, group: Group, herd_hours: [HerdHour]) -> Findings {
   start = end - 24
   compared = habits_before_latest_day(paired).compare(paired)
   day = compared[start..end].filter_map(hour => hour)
+  prove every minutes: Size {
+    if habits.trailed_by_at_most(paired[..start], minutes)
+        and trailed_all_day(paired, start, minutes + 10) {
+      every hour in day { hour.own.chewing + 10 <= hour.expected.chewing }
+    }
+  }
+
+  prove every minutes: Size {
+    if habits.trailed_by_at_most(paired[..start], minutes)
+        and trailed_all_day(paired, start, minutes + 10)
+        and not group_chewed_more {
+      every hour in day { hour.own.chewing + 10 <= hour.usual_chewing }
+    }
+  }
+
   Findings {
     tag: diary.tag,
     group,
@@ -153,6 +173,14 @@ fn assess(diary: Diary, group: Group, herd_hours: [HerdHour]) -> Findings {
     )
       else newest_day_blind_spot(diary.readings, paired)
       else off_routine_blind_spot(day),
+  }
+}
+
+// In each hour of this day that her group has too, she chewed at least this many minutes less.
+spec fn trailed_all_day(month: [Paired?], day_start: Size, minutes: Int) -> Bool {
+  every i in day_start..day_start + 24 {
+    month.get(i) is not some(some(hour))
+      or hour.own.chewing + minutes <= min(hour.group.chewing, 60)
   }
 }
 

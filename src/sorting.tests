@@ -343,9 +343,14 @@ test "a slow walk on just half of the days that she's learned from, and today, s
   expect herd.sign_lines() == []
 }
 
-test "a cow who chews little in the hours of a walk that has stopped is still sorted" {
-  var herd = Herd.walked_at_first(each(2, 3, 4, 5))
+test "a cow who chews little in the hours of a walk that has stopped is sorted if it's under her usual" {
+  days = each(2, 3, 4, 5)
+  var herd = Herd.walked_at_first(days)
   herd.change(1, 24, 8, reading => Reading { ..reading, chewing: 5 })
+  expect herd.picked().has("1") == (days == 2)
+
+  // After three walks her usual in those hours is none, so she's 40 minutes over it so far.
+  herd.change(1, 10, 10, reading => Reading { ..reading, chewing: 10 })
   expect herd.picked().has("1")
 }
 
