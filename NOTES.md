@@ -1,10 +1,7 @@
 # Notes
 
 ## Open questions
-The end of src/sorting.tests has a case of each.
-- **Is 150 extra steps an hour the right mark of a slow walk?** A slower walk can still list a keen chewer, against rule 1. But in a slow walk's hours a keen chewer has to be sicker to be sorted, and a quiet cow more restless. After a move to a steeper paddock, that can last for two or three weeks.
-- **Should a heat be mentioned if it's over a day old when it's uploaded?** Today it isn't, and she needn't have been silent for long enough to be named as unchecked. It's probably too late to breed her. The alternative is a `watch` line for a day or two more.
-- **Should a cow be named if only a few of her newest hours were heard, and those can't be compared?** With fewer than 12 heard, she's treated like a cow whose hours are still on her collar. So one who is on her own with a patchy collar can go unnamed until her last compared hour is over 30 hours old.
+- **Should a brisk walk's hours count toward rule 10's half a day?** Today they don't, since the rule was given over the compared hours. So after six hours of brisk walk and eleven of slow, a cow who chewed two hours less can go unnamed. Counting them would name most of a group after any such day. The end of src/sorting.tests has this case.
 
 ## Rules that must always hold
 1. A long walk that her whole group shared never puts a cow on the list. Naming her as unchecked doesn't count as that.
@@ -29,6 +26,7 @@ The end of src/sorting.tests has a case of each.
 - Tags and groups ignore case. A tag that's used again is the same cow, so leave a month between its wearers.
 - The herd has room for 10,000 tags, counting cows that have left.
 - A brisk walk's hours can't be compared, so a group that walked briskly for over 12 hours of a day is named as unchecked. A slow walk's are compared, so a cow can still be sorted for a sign of her own during one.
+- In a slow walk's hours a keen chewer has to be sicker to be sorted, and a quiet cow more restless. After a move to a steeper paddock that can last for two or three weeks, and so can being named for chewing less there.
 - A cow stays on the list for as long as her sign is in her latest day, so one heat is usually on two or three lists. A sign that lasts for weeks becomes her habit, and she drops off.
 - A collar can be fitted to a cow who has left, which doesn't bring her back.
 - A follower can leave a line half typed for any time, and still gets the lists. An empty line isn't a command, so it closes the connection.

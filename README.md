@@ -81,7 +81,23 @@ A collar sends its hours again until it gets a receipt. A datagram that's malfor
 
 The list has no cap.
 
-**A sickness that most of a group has can be hidden,** because whatever most of them share is subtracted. So a quiet list doesn't clear a hospital mob, or a mob that all ate the same bad feed. Likewise a heat is hidden if half of the group are restless in the same hours, as they may be after synchronizing.
+## What the list gets wrong
+**It can miss a sick cow.**
+- Whatever most of a group share is subtracted. Step 8 catches a shared sickness only if the group is off its routine, as when half of them chew under half as much. So a quiet list doesn't clear a hospital mob, or a mob that all ate the same bad feed.
+- Step 8 doesn't name her if her group was off its routine in 11 compared hours or fewer, or if she's under 120 minutes short of her own usual. In a small group her own drop can then still hide itself, by moving the median.
+- A brisk walk's hours aren't compared, so they count toward neither step 8's 12 hours nor its 120 minutes. And a group isn't found to be off its routine while most of its collars are too new to have habits.
+- A cow who only fails to keep up when her group chews more is missed, until she's 60 minutes under her own usual. If she was walked at the same hours on most of the days that she's learned from, her usual then is what she chewed on the walk.
+- A cow who's on her own with a patchy collar is named only once her last compared hour is over 30 hours old.
+
+**It can miss a heat.**
+- A heat that's over a day old when it's uploaded gets no line.
+- A heat is hidden if half of the group are restless in the same hours, as they may be after synchronizing.
+
+**It can list a healthy cow.**
+- A walk of under 150 extra steps an hour isn't taken for one, so it can get a keen chewer sorted.
+- A cow who's 60 minutes under her own usual can be sorted though the rest of her shortfall is only that her group chewed more, as it may after a walk or a move.
+- In a small group that's off its routine, or whose collars are mostly new or were heard at different times of the month, it still matters which cow is in the middle.
+- Step 8 can't tell illness from a hard day, which is why it only names her.
 
 ## What's proved, and what's only tested
 The proofs take it that the store and the checks of tokens and signatures work as documented. They say nothing of a request that panics.
@@ -93,7 +109,7 @@ The proofs take it that the store and the checks of tokens and signatures work a
 **Walks and gaps**
 - *Proved, given her habits and her gait:* She isn't called ill if, in each compared hour of her latest day, she kept her usual lead in chewing, or chewed as much as her group on a slow walk. She isn't called restless if, in every compared hour, she took no more than her usual lead in steps and what her gait adds, or no more than her gait needed for a slow walk. Steps that she and her group both add never make an hour restless.
 - *Only tested:* That shared walks and gaps then list nobody, on drawn herds. The walks last up to 30 hours or come daily, at 150 or more extra steps an hour, and a cow naps for up to six hours while her group is up. Scattered gaps are drawn in herds where most cows are alike.
-- *Not true of every herd:* A very slow walk, a daily one, the rest after one or a move to another group can still get a healthy cow sorted. See NOTES.md.
+- *Not true of every herd:* See "What the list gets wrong".
 
 **Signs**
 - *Proved, given her habits, her own usual and her gait:* She's called ill exactly when step 4 says, and so never if she chewed as much as her own usual. She's called restless if four restless hours within eight reach her latest day, and never without four hours in which she outwalked both her group and what was expected.
@@ -105,7 +121,7 @@ The proofs take it that the store and the checks of tokens and signatures work a
 **Unchecked cows**
 - *Proved:* She's found to be unchecked if fewer than 12 hours of her latest day were compared. So she is if at least 12 hours of her newest day were heard, but fewer than 12 in an hour that her group has too.
 - *Proved, given her own usual and how each cow's hour differs from her usual:* In step 8's case she's called ill or found to be unchecked. Step 8's reason is given in no other case, and never to a cow who's called ill.
-- *Only tested:* Her name on the list, which reason she gets, that nobody is named without cause, and that being unchecked changes no other line.
+- *Only tested:* Her name on the list, which reason she gets, that nobody is named without cause in step 7, and that being unchecked changes no other line.
 
 **Collars**
 - *Proved:* No command changes who wore what in an hour that ended before the command's time. After a move, the collar counts for the new cow alone, and only in whole hours. Starting from an empty data folder, no hour ever counts for two cows.

@@ -860,8 +860,8 @@ test "being unchecked neither sorts a cow nor hides a sign" (events: Events) {
     == list_lines(signs, unchecked: false)
 }
 
-// ## Open questions
-// These record what happens today in the cases that NOTES.md asks about.
+// ## What the list gets wrong
+// These record some of the limits that README.md gives.
 
 test "a walk of under 150 extra steps an hour can get a keen chewer sorted" {
   (steps, expected) = each((299, 1), (300, 0))
@@ -887,5 +887,22 @@ test "a cow on her own isn't named if only every third hour of hers is heard" {
     })
   }
 
+  expect herd.picked() == [] and herd.findings(0).blind_spot is none
+}
+
+test "a sickness that most of a group has is hidden while they chew at least half as much" {
+  (chewing, named) = each((10, 0), (9, 6))
+  var herd = Herd.chewing(List.filled(10, Minutes(20)))
+  for cow in 0..6 {
+    herd.change(cow, 24, 24, _ => plain_cow.reading(150, u8(chewing)))
+  }
+
+  expect herd.picked() == [] and named_for_routine(assess_herd(herd.diaries)).size == named
+}
+
+test "a brisk walk's hours don't count toward half a day off her group's routine" {
+  var herd = Herd.chewing([26, 20, 20, 20, 20, 20])
+  herd.change_all(17, 6, (_, _) => plain_cow.reading(2000, 0))
+  herd.change_all(11, 11, (cow, _) => plain_cow.reading(300, if cow == 0 { 14 } else { 20 }))
   expect herd.picked() == [] and herd.findings(0).blind_spot is none
 }
