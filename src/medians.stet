@@ -39,7 +39,6 @@ pub proof fn stays_within(values: [Int], others: [Int], amount: Int) {
   }
 
   reaches(others, median(others))
-  reaches(values, median(others) - amount)
 }
 
 proof fn counts_around(values: [Int], middle: Int, limit: Int) {
