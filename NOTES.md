@@ -1,20 +1,23 @@
 # Notes
 
 ## Open questions
-- **Should a brisk walk's hours count toward rule 10's half a day?** Today they don't, since the rule was given over the compared hours. So after six hours of brisk walk and eleven of slow, a cow who chewed two hours less can go unnamed. Counting them would name most of a group after any such day. The end of src/sorting.tests has this case.
+- **Should `strike` take a time that `remove` refuses?** Today it doesn't, as the ticket says. So a record that's entered with no TIME, in the hour that the clocks repeat each April, can never be struck. Nor can one that was entered while the server's clock was ahead, until its time comes.
 
 ## Rules that must always hold
 1. A long walk that her whole group shared never puts a cow on the list. Naming her as unchecked doesn't count as that.
 2. An hour that I never heard about is never taken for an hour in which she stood still.
 3. When I move a collar, what it counted before the move stays with the first cow, however late it's uploaded. No hour counts for two cows.
 4. Once a collar is told that an hour is saved, that hour is never lost, changed or counted twice.
-5. A cow who is chewing much less than usual, or is restless three weeks after the last time, is on the list before milking, with the reason. If a cow couldn't be checked, I'm told.
+5. A cow who is chewing much less than usual, or is restless three weeks after the last time, is on the list before milking, with the reason. But if a mating has answered her restlessness, it gives her no line, and she's named as already mated unless she has another sign of heat. If she's recorded in calf, it gets her watched and not sorted. If a cow couldn't be checked, I'm told.
 6. Only my own collars can add readings, and only my own people can see or change the herd.
 7. When my cow's collar is being heard but her newest day can't be compared with her group, the list tells me so.
 8. Being unchecked never gets a cow sorted, and never hides a sign that was found.
 9. Nothing that I enter wipes out a later placing or fitting unless I say `replace`, and a refused line changes nothing.
-10. If my cow chewed two hours less than usual, and her group was off its routine for half of her day, she's called ill or named as unchecked.
+10. If my cow chewed two hours less than usual in the compared hours of her day, and her group was off its routine in at least 12 of those hours, she's called ill or named as unchecked.
 11. A cow who chewed as much as she usually does is never called ill.
+12. A record that got its `ok` stays with that cow until I strike it, and the order in which I enter records never matters.
+13. A cow who's recorded in calf is never called ready to breed.
+14. No record hides an illness, an unchecked cow, or a heat that began after her last mating.
 
 ## Other rules
 - An hour that's uploaded as zeros is real stillness. A collar has to leave out an hour that it didn't measure.
@@ -29,5 +32,8 @@
 - In a slow walk's hours a keen chewer has to be sicker to be sorted, and a quiet cow more restless. After a move to a steeper paddock that can last for two or three weeks, and so can being named for chewing less there.
 - A cow stays on the list for as long as her sign is in her latest day, so one heat is usually on two or three lists. A sign that lasts for weeks becomes her habit, and she drops off.
 - A collar can be fitted to a cow who has left, which doesn't bring her back.
+- A cow who has left is on no list, whatever her records say.
+- Records are kept for good, so a tag's next wearer has them too until they're struck. Until then, or until she's mated, she may count as in calf.
+- A record's KIND is in lower case. `record` or `strike` with no KIND isn't a command, so it closes the connection.
 - A follower can leave a line half typed for any time, and still gets the lists. An empty line isn't a command, so it closes the connection.
 - Lists aren't saved. Someone who wasn't following before a milking asks for a fresh one.
