@@ -38,13 +38,16 @@ Send lines of text, as with `nc`. A reply is one line that begins with `ok` or `
 | `fit COLLAR COW [TIME]` | Puts a collar on her in place of any other, and takes it off whoever had it |
 | `unfit COLLAR [TIME]` | Takes a collar off |
 | `remove COW [TIME]` | Says that she has left the farm |
-| `show COW` | Reports her group, her collar and her last seven days |
+| `record COW KIND [TIME]` | Records a `heat`, a mating (`mated`) or a scan (`in-calf` or `not-in-calf`) |
+| `show COW` | Reports her group, her collar, her last seven days and all of her records |
 | `list` | Reports the sorting list now, with the worst chewers first |
 | `follow` | From now on, also sends `milking at …` and the list, 30 minutes before each milking, or at once if it's later than that |
 
 A TIME, such as `2027-03-01T05:30`, is New Zealand time, and says when the change really happened. An hour in which a collar moved counts for neither cow.
 
-A change takes the place of what was recorded after its time for that cow or collar. If that would wipe out a later `place` or `fit`, nothing changes, and the reply is `error that would undo a later place or fit, so end the line with replace if you mean it`. So to correct a mistake, put `replace` after the TIME, as in `fit 1 1 2027-03-01T05:30 replace`. To tell which is later, both times are rounded up to a whole hour.
+Records are the cow's, whatever her collar or group, even if she has left. Their times are cut to the minute and take no `replace`, and the same record twice is one. They're kept oldest first, and within a minute in the order `heat`, `mated`, `not-in-calf`, `in-calf`. Her *latest* record goes by that order.
+
+Any other change takes the place of what was recorded after its time for that cow or collar. If that would wipe out a later `place` or `fit`, nothing changes, and the reply is `error that would undo a later place or fit, so end the line with replace if you mean it`. So to correct a mistake, put `replace` after the TIME, as in `fit 1 1 2027-03-01T05:30 replace`. To tell which is later, both times are rounded up to a whole hour.
 
 **A wrong time still gets an `ok` if it wipes out no later `place` or `fit`.** So it can undo a later `unfit` or `remove`, replace an entry that rounds up to the same hour, or take a collar's hours from a cow who was fitted earlier still. A `place` or a `fit` that was ended before it had a whole hour isn't kept, so it isn't protected either.
 

@@ -1,11 +1,17 @@
 // Parses a line from the farmer. README.md lists the commands.
 import ./cows { Collar, Group, Tag }
 import ./hours
+import ./records { Kind }
 import ./refusal { Refusal }
 
 pub type Command = change(Change, When) | show(Tag) | list | follow
 
-pub type Change = place(Tag, Group) | remove(Tag) | fit(Collar, Tag) | unfit(Collar)
+pub type Change =
+  | place(Tag, Group)
+  | remove(Tag)
+  | fit(Collar, Tag)
+  | unfit(Collar)
+  | record(Tag, Kind)
 
 // When a change really happened, and whether it may wipe out a later placing or fitting.
 pub data When { moment: Moment, may_replace: Bool = false }
@@ -20,6 +26,8 @@ pub fn parse(line: [u8], now: Moment) -> Command {
     ["fit", collar, tag, ..] =>
       :change(:fit(parse_collar(collar), parse_tag(tag)), parse_when(words[3..], now))
     ["unfit", collar, ..] => :change(:unfit(parse_collar(collar)), parse_when(words[2..], now))
+    ["record", tag, kind, ..] =>
+      :change(:record(parse_tag(tag), parse_kind(kind)), parse_minute(words[3..], now))
     ["show", tag] => :show(parse_tag(tag))
     ["list"] => :list
     ["follow"] => :follow
@@ -37,6 +45,13 @@ fn parse_when(words: [Str], now: Moment) -> When {
   }
 }
 
+// A record wipes nothing out, so it takes no `replace`.
+fn parse_minute(words: [Str], now: Moment) -> When {
+  when = parse_when(words, now)
+  if when.may_replace { fail Refusal.bad_time }
+  When { moment: hours.start_of_minute(when.moment) }
+}
+
 fn parse_time(word: Str, now: Moment) -> Moment {
   moment = hours.parse_local(word) else fail Refusal.bad_time
   if moment > now { fail Refusal.future_time }
@@ -46,6 +61,10 @@ fn parse_time(word: Str, now: Moment) -> Moment {
 fn parse_tag(word: Str) -> Tag { Tag.of(word.lower_ascii()) else fail Refusal.bad_name }
 
 fn parse_group(word: Str) -> Group { Group.of(word.lower_ascii()) else fail Refusal.bad_name }
+
+fn parse_kind(word: Str) -> Kind {
+  Kind.all.first_where(kind => kind.word == word) else fail Refusal.bad_kind
+}
 
 fn parse_collar(word: Str) -> Collar {
   number = word.parse_digits(10) else fail Refusal.bad_collar

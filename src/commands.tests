@@ -1,6 +1,6 @@
 import time
 
-type Word = place | remove | fit | unfit | show | list | follow
+type Word = place | remove | fit | unfit | record | show | list | follow
 
 test "any line is a command or is refused, and no change is dated in the future" (
   first: Word,
@@ -9,7 +9,7 @@ test "any line is a command or is refused, and no change is dated in the future"
 ) {
   now = Moment.epoch()
   ending: Text = each("", "{date}T12:00", "{date}T12:00 replace")
-  line = "{first.name} {each(rest.join(" "), "7", "7 12")} {ending}"
+  line = "{first.name} {each(rest.join(" "), "7", "7 12", "7 heat")} {ending}"
   command = parse(line, now) catch _ { return }
   if command is :change(_, when) { expect when.moment <= now }
 }
@@ -29,3 +29,16 @@ test "`replace` only counts as the last word, after a time" {
 
 expect parse("place 7 replace", Moment.epoch())
   == :change(:place("7", "replace"), When { moment: Moment.epoch() })
+
+test "a record's time is cut to the minute, and is written back as it was typed" {
+  date: Str = each("1969-07-20", "1027-03-01", "0000-01-01")
+  line = "record 7 mated {date}T05:30{each("", ":00", ":59.999")}"
+  :change(_, when) = parse(line, Moment.epoch()) else panic("that's a change")
+  expect when.moment == hours.parse_local("{date}T05:30")
+  expect hours.write_local(when.moment) == "{date}T05:30"
+}
+
+test "a record takes no `replace`" {
+  ending: Str = each("replace", "1970-01-01T12:00 replace", "1970-01-01T12:00 please")
+  expect parse("record 7 heat {ending}", Moment.epoch()) fails :bad_time
+}

@@ -30,6 +30,18 @@ pub fn midnight_before(moment: Moment, days: Size) -> Hour {
 
 pub fn describe_moment(moment: Moment) -> Text { farm_zone.format("%a %d %b %H:%M", moment) }
 
+// This goes by the farm's clock, which wasn't always a whole number of minutes from UTC.
+pub fn start_of_minute(moment: Moment) -> Moment {
+  (moment + farm_offset(moment)).round_down(1m) - farm_offset(moment)
+}
+
+// Writes a time as the farmer types it, to the minute.
+pub fn write_local(moment: Moment) -> Text {
+  "{time.format(moment + farm_offset(moment)).cut_last(':').0}"
+}
+
+fn farm_offset(moment: Moment) -> Duration { 1s * farm_zone.offset_at(moment).seconds }
+
 // Reads a time on the farm's clock, such as 2027-03-01T05:30. Returns none for one that the clock
 // skips or shows twice when daylight saving changes, as a guess could be an hour out.
 pub fn parse_local(text: Str) -> Moment? {

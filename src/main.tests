@@ -653,6 +653,84 @@ test "from their uploads, a sick cow and one in heat get their lines before milk
   })
 }
 
+const bad_time =
+  "error write a time as 2027-03-01T05:30, and not in the hour when the clocks change"
+
+// Returns the lines that come after her seven days.
+fn shown_records(tag: Str) -> List<Text> {
+  lines = send("farmer", "show {tag}").lines().map(line => "{line}")
+  expect lines.last() == "end"
+  lines[8..lines.size - 1]
+}
+
+fn cut_power() {
+  power_loss()
+  start([])
+  close("farmer")
+  sign_in("farmer")
+}
+
+test "a cow's records are shown oldest first, and stay hers through a collar's move and a restart" {
+  with_server(() => {
+    keep_milkers(10, (_, hour) => hour)
+    expect send("farmer", "record 1 in-calf 2026-12-20T10:00")
+      == "ok recorded 1 in-calf 2026-12-20T10:00"
+    for kind in ["mated", "mated", "heat"] { change(["record 1 {kind} 2026-11-01T08:00"]) }
+
+    expect send("farmer", "record 1 lame")
+      == "error a record is heat, mated, in-calf or not-in-calf"
+    expect send("farmer", "record 99 heat")
+      == "error there's no such cow, so place her in a group first"
+    expect send("farmer", "record 1 heat 2099-01-01T00:00") == "error that time hasn't come yet"
+    expect send("farmer", "record 1 heat 2026-11-01T08:00 replace") == bad_time
+
+    change(["fit 1 2"])
+    cut_power()
+    expect shown_records("1")
+      == ["heat 2026-11-01T08:00", "mated 2026-11-01T08:00", "in-calf 2026-12-20T10:00"]
+    expect shown_records("2") == []
+  })
+}
+
+test "a record is made now unless it has a time, and a cow who has left keeps and gets records" {
+  with_server(() => {
+    change(["place daisy milkers"])
+    for _ in 0..2 {
+      expect send("farmer", "record Daisy not-in-calf")
+        == "ok recorded daisy not-in-calf 2027-03-01T22:00"
+      wait(10s)
+    }
+
+    change(["remove daisy 2027-01-01T00:00 replace", "record daisy heat"])
+    expect shown_records("daisy") == ["heat 2027-03-01T22:00", "not-in-calf 2027-03-01T22:00"]
+  })
+}
+
+test "when four people enter a cow's records at once, all are kept and in order" {
+  with_server(() => {
+    change(["place 1 milkers"])
+    kinds: List<Str> = ["heat", "mated", "not-in-calf", "in-calf"]
+    for kind in kinds { sign_in(kind) }
+    replies = simulate(only: [], () => tasks.map(kinds, kind => send(kind, "record 1 {kind}")))
+    expect replies.all(reply => reply.starts_with("ok "))
+    expect shown_records("1") == kinds.map(kind => "{kind} 2027-03-01T22:00")
+  })
+}
+
+test "whatever fails, a record that got its ok is kept" {
+  with_server(() => {
+    change(["place 1 milkers"])
+    line = "record 1 mated 2027-03-01T05:30"
+    if not simulate(() => send("farmer", line)).starts_with("ok ") {
+      sign_in("second try")
+      expect send("second try", line).starts_with("ok ")
+    }
+
+    cut_power()
+    expect shown_records("1") == ["mated 2027-03-01T05:30"]
+  })
+}
+
 fn receive(connection: Str) -> Text { write_bytes(connection, "", 1s).bytes().utf8_lossy() }
 
 test "a follower gets one list half an hour before each milking, and can still give commands" {

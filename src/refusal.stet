@@ -5,6 +5,7 @@ pub table Refusal | message: Str {
   bad_time        | "write a time as 2027-03-01T05:30, and not in the hour when the clocks change"
   future_time     | "that time hasn't come yet"
   bad_collar      | "a collar is a number from 0 to 4294967295"
+  bad_kind        | "a record is heat, mated, in-calf or not-in-calf"
   unknown_cow     | "there's no such cow, so place her in a group first"
   unknown_collar  | "no cow has worn that collar"
   would_undo      | "that would undo a later place or fit, so end the line with replace if you mean it"

@@ -5,6 +5,7 @@ import ./heat { Restlessness }
 import ./hours { Hour }
 import ./illness { LowChewing }
 import ./readings { Reading }
+import ./records { Record }
 import ./sorting { BlindSpot, Findings }
 
 // ## The sorting list
@@ -86,7 +87,8 @@ table explanation(spot: BlindSpot) -> Str {
 
 // ## One cow
 
-// Says where a cow is, and what she did on each of the farm's days that the diary reaches.
+// Says where a cow is and what she did on each of the farm's days that the diary reaches, and gives
+// her records.
 pub fn describe_cow(cow: Cow, diary: Diary) -> Text {
   place: Text = if cow.groups.current() is some(group) { "is in {group}" } else { "has left" }
   collar: Text = if cow.collars.current() is some(number) { "collar {number}" } else { "no collar" }
@@ -99,7 +101,12 @@ pub fn describe_cow(cow: Cow, diary: Diary) -> Text {
   }
 
   for date, heard in days { report.add("{date}: {describe_totals(heard)}\n") }
+  for record in diary.records.oldest_first { report.add("{describe_record(record)}\n") }
   report + "end\n"
+}
+
+pub fn describe_record(record: Record) -> Text {
+  "{record.kind.word} {hours.write_local(record.moment)}"
 }
 
 fn describe_totals(heard: [Reading]) -> Text {

@@ -7,6 +7,7 @@ import ./diaries { Diary }
 import ./history
 import ./hours { Hour }
 import ./readings { CollarDay, Day, Outcome, Reading }
+import ./records { Record, Records }
 import ./refusal { Refusal }
 
 // This counts the cows that have left too.
@@ -18,6 +19,9 @@ pub type State {
   // Readings are filed by collar and not by cow. Whose they are is worked out when they're read,
   // so it doesn't matter whether an upload or the news of a move comes first.
   collar_days: store.Table<(Collar, Day), CollarDay, store.OnDisk> = store.Table(),
+
+  // A cow has no row here until her first record.
+  records: store.Table<Tag, Records> = store.Table(),
 }
 
 pub State is store.Tables
@@ -207,6 +211,17 @@ fn State.wearers(self, collar: Collar) -> List<Tag> {
   @cows.all().keys().filter(tag => @cows.get(tag) is some(cow) and cow.collars.ever_had(collar))
 }
 
+// ## Heats, matings and scans
+
+pub fn State.records_of(self, tag: Tag) -> Records { @records.get(tag) else Records() }
+
+pub fn State.add_record(edit self, tag: Tag, record: Record) {
+  if not @cows.has(tag) { fail Refusal.unknown_cow }
+  var hers = @records_of(tag)
+  hers.add(record)
+  @records.put(tag, hers)
+}
+
 // ## Readings
 
 spec fn State.saved(self, collar: Collar, hour: Hour) -> Reading? {
@@ -320,7 +335,13 @@ pub fn State.diary(self, tag: Tag, first_hour: Hour, end: Hour) -> Diary {
     found.push(if day is some(row) { row.hours[readings.hour_of_day(hour)] } else { none })
   }
 
-  Diary { tag, groups: cow.groups.since(first_hour), first_hour, readings: found }
+  Diary {
+    tag,
+    groups: cow.groups.since(first_hour),
+    first_hour,
+    readings: found,
+    records: @records_of(tag),
+  }
 }
 
 spec fn State.reading_for(self, tag: Tag, hour: Hour) -> Reading? {

@@ -13,6 +13,7 @@ import ./cows { Tag }
 import ./history
 import ./hours { Hour }
 import ./milkings { Schedule }
+import ./records { Record }
 import ./refusal { Refusal }
 import ./reports
 import ./sorting
@@ -181,6 +182,11 @@ fn apply(edit state: State, change: Change, when: When) -> Text {
     :unfit(collar) => {
       state.unfit(collar, moment, may_replace)
       "ok collar {collar} is off from {since}\n"
+    }
+    :record(tag, kind) => {
+      record = Record { kind, moment }
+      state.add_record(tag, record)
+      "ok recorded {tag} {reports.describe_record(record)}\n"
     }
   }
 }
