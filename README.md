@@ -39,6 +39,7 @@ Send lines of text, as with `nc`. A reply is one line that begins with `ok` or `
 | `unfit COLLAR [TIME]` | Takes a collar off |
 | `remove COW [TIME]` | Says that she has left the farm |
 | `record COW KIND [TIME]` | Records a `heat`, a mating (`mated`) or a scan (`in-calf` or `not-in-calf`) |
+| `strike COW KIND TIME` | Removes a record |
 | `show COW` | Reports her group, her collar, her last seven days and all of her records |
 | `list` | Reports the sorting list now, with the worst chewers first |
 | `follow` | From now on, also sends `milking at …` and the list, 30 minutes before each milking, or at once if it's later than that |

@@ -12,6 +12,7 @@ pub type Change =
   | fit(Collar, Tag)
   | unfit(Collar)
   | record(Tag, Kind)
+  | strike(Tag, Kind)
 
 // When a change really happened, and whether it may wipe out a later placing or fitting.
 pub data When { moment: Moment, may_replace: Bool = false }
@@ -28,6 +29,11 @@ pub fn parse(line: [u8], now: Moment) -> Command {
     ["unfit", collar, ..] => :change(:unfit(parse_collar(collar)), parse_when(words[2..], now))
     ["record", tag, kind, ..] =>
       :change(:record(parse_tag(tag), parse_kind(kind)), parse_minute(words[3..], now))
+    ["strike", tag, kind, ..] => {
+      change = Change.strike(parse_tag(tag), parse_kind(kind))
+      if words[3..].is_empty() { fail Refusal.bad_time }
+      :change(change, parse_minute(words[3..], now))
+    }
     ["show", tag] => :show(parse_tag(tag))
     ["list"] => :list
     ["follow"] => :follow

@@ -1,6 +1,6 @@
 import time
 
-type Word = place | remove | fit | unfit | record | show | list | follow
+type Word = place | remove | fit | unfit | record | strike | show | list | follow
 
 test "any line is a command or is refused, and no change is dated in the future" (
   first: Word,
@@ -38,7 +38,7 @@ test "a record's time is cut to the minute, and is written back as it was typed"
   expect hours.write_local(when.moment) == "{date}T05:30"
 }
 
-test "a record takes no `replace`" {
+test "neither `record` nor `strike` takes `replace`" {
   ending: Str = each("replace", "1970-01-01T12:00 replace", "1970-01-01T12:00 please")
-  expect parse("record 7 heat {ending}", Moment.epoch()) fails :bad_time
+  expect parse("{each("record", "strike")} 7 heat {ending}", Moment.epoch()) fails :bad_time
 }

@@ -683,12 +683,20 @@ test "a cow's records are shown oldest first, and stay hers through a collar's m
       == "error there's no such cow, so place her in a group first"
     expect send("farmer", "record 1 heat 2099-01-01T00:00") == "error that time hasn't come yet"
     expect send("farmer", "record 1 heat 2026-11-01T08:00 replace") == bad_time
+    expect send("farmer", "strike 1 mated") == bad_time
+    expect send("farmer", "strike 1 mated 2026-11-01T08:01") == "error there's no such record"
+    expect send("farmer", "strike 99 mated 2026-11-01T08:00")
+      .starts_with("error there's no such cow")
 
     change(["fit 1 2"])
     cut_power()
     expect shown_records("1")
       == ["heat 2026-11-01T08:00", "mated 2026-11-01T08:00", "in-calf 2026-12-20T10:00"]
     expect shown_records("2") == []
+
+    expect send("farmer", "strike 1 heat 2026-11-01T08:00") == "ok struck 1 heat 2026-11-01T08:00"
+    cut_power()
+    expect shown_records("1") == ["mated 2026-11-01T08:00", "in-calf 2026-12-20T10:00"]
   })
 }
 
@@ -703,6 +711,8 @@ test "a record is made now unless it has a time, and a cow who has left keeps an
 
     change(["remove daisy 2027-01-01T00:00 replace", "record daisy heat"])
     expect shown_records("daisy") == ["heat 2027-03-01T22:00", "not-in-calf 2027-03-01T22:00"]
+    change(["strike daisy not-in-calf 2027-03-01T22:00"])
+    expect shown_records("daisy") == ["heat 2027-03-01T22:00"]
   })
 }
 
@@ -714,6 +724,28 @@ test "when four people enter a cow's records at once, all are kept and in order"
     replies = simulate(only: [], () => tasks.map(kinds, kind => send(kind, "record 1 {kind}")))
     expect replies.all(reply => reply.starts_with("ok "))
     expect shown_records("1") == kinds.map(kind => "{kind} 2027-03-01T22:00")
+  })
+}
+
+test "when three people strike one record at once, just one is told that it's struck" {
+  with_server(() => {
+    change(["place 1 milkers", "record 1 heat", "record 1 mated"])
+    people: List<Str> = ["first", "second", "third"]
+    for person in people { sign_in(person) }
+    line = "strike 1 heat 2027-03-01T22:00"
+    replies = simulate(only: [], () => tasks.map(people, person => send(person, line)))
+    expect replies.count(reply => reply == "error there's no such record") == 2
+    expect shown_records("1") == ["mated 2027-03-01T22:00"]
+  })
+}
+
+// This is NOTES.md's open question.
+test "a record that was made in the hour that the clocks repeat can't be struck" {
+  with_server(() => {
+    change(["place 1 milkers"])
+    move_clock(24h * 33 + 4h + 30m)
+    expect send("farmer", "record 1 heat") == "ok recorded 1 heat 2027-04-04T02:30"
+    expect send("farmer", "strike 1 heat 2027-04-04T02:30") == bad_time
   })
 }
 

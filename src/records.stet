@@ -1,5 +1,6 @@
 // What the farmer has recorded of one cow's heats, matings and scans.
 import server/store
+import ./refusal { Refusal }
 
 // Records of the same minute are in this order.
 pub table Kind | word: Str {
@@ -30,4 +31,12 @@ pub fn Records.add(edit self, record: Record) {
   if @has(record) { return }
   at = @oldest_first.find_where(other => record.is_before(other)) else @oldest_first.size
   @oldest_first.insert(at, record)
+}
+
+pub fn Records.strike(edit self, record: Record) {
+  claim succeeds == (old self).has(record)
+  claim every other: Record { @has(other) == (other != record and (old self).has(other)) }
+
+  if not @has(record) { fail Refusal.unknown_record }
+  @oldest_first.retain(other => other != record)
 }

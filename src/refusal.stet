@@ -8,6 +8,7 @@ pub table Refusal | message: Str {
   bad_kind        | "a record is heat, mated, in-calf or not-in-calf"
   unknown_cow     | "there's no such cow, so place her in a group first"
   unknown_collar  | "no cow has worn that collar"
+  unknown_record  | "there's no such record"
   would_undo      | "that would undo a later place or fit, so end the line with replace if you mean it"
   herd_full       | "there's no room for another cow"
 }

@@ -222,6 +222,13 @@ pub fn State.add_record(edit self, tag: Tag, record: Record) {
   @records.put(tag, hers)
 }
 
+pub fn State.strike_record(edit self, tag: Tag, record: Record) {
+  if not @cows.has(tag) { fail Refusal.unknown_cow }
+  var hers = @records_of(tag)
+  hers.strike(record)
+  @records.put(tag, hers)
+}
+
 // ## Readings
 
 spec fn State.saved(self, collar: Collar, hour: Hour) -> Reading? {

@@ -188,6 +188,11 @@ fn apply(edit state: State, change: Change, when: When) -> Text {
       state.add_record(tag, record)
       "ok recorded {tag} {reports.describe_record(record)}\n"
     }
+    :strike(tag, kind) => {
+      record = Record { kind, moment }
+      state.strike_record(tag, record)
+      "ok struck {tag} {reports.describe_record(record)}\n"
+    }
   }
 }
 
