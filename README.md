@@ -85,6 +85,9 @@ A collar sends its hours again until it gets a receipt. A datagram that's malfor
 
 The list has no cap.
 
+## How the list uses the records
+- **Counting from them.** An episode that reaches her latest day is also counted from her latest `heat` or `mated` that's over 48 hours before it began, to the nearest day, with halves up. If that's 48 days or less, her line says `Mated 21 days before.` or `In heat 21 days before.` She may be ready to breed at 18 to 24 days, and also at 36 to 48, since one heat can pass unseen. Step 6 still counts too.
+
 ## What the list gets wrong
 **It can miss a sick cow.**
 - Whatever most of a group share is subtracted. Step 8 catches a shared sickness only if the group is off its routine, as when half of them chew under half as much. So a quiet list doesn't clear a hospital mob, or a mob that all ate the same bad feed.

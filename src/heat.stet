@@ -15,8 +15,8 @@ const burst_span = 8
 // Bursts this close are one episode, so a lull or a gap in her readings doesn't split it.
 const max_lull_hours = 48
 
-const min_cycle_days = 18
-const max_cycle_days = 24
+pub const min_cycle_days = 18
+pub const max_cycle_days = 24
 
 pub data RestlessHour { hour: Hour, steps: Int, expected_steps: Int }
 

@@ -763,6 +763,40 @@ test "whatever fails, a record that got its ok is kept" {
   })
 }
 
+fn typed_time(hours_ago: Int) -> Text { hours.write_local(hours.start_of(this_hour - hours_ago)) }
+
+fn record_ago(cow: Int, kind: Str, hours_ago: Int) {
+  change(["record {cow} {kind} {typed_time(hours_ago)}"])
+}
+
+// Keeps ten milkers. Cow 1 takes 600 steps an hour for six hours from each of these hours ago.
+fn keep_restless_cow(starts: [Int]) {
+  keep_milkers(10, (cow, hour) => {
+    is_restless = cow == 1 and starts.any(ago => ago - 6 < hour.hours_ago <= ago)
+    if is_restless { Sent { ..hour, steps: 600 } } else { hour }
+  })
+}
+
+const restless_today =
+  "Restless from Mon 01 Mar 12:00, with no earlier episode seen: 3600 steps in 6 h (expected 900)."
+
+const ready_today = "sort 1 (milkers): May be ready to breed. {restless_today}"
+
+test "a restless cow is sorted if she was mated one or two cycles before" {
+  (ago, count, line): (Int, Int, Text) = each(
+    (514, 1, "{ready_today} Mated 21 days before."),
+    (430, 1, "{ready_today} Mated 18 days before."),
+    (429, 0, "watch 1 (milkers): {restless_today} Mated 17 days before."),
+    (1173, 1, "{ready_today} Mated 48 days before."),
+    (1174, 0, "watch 1 (milkers): {restless_today}"),
+  )
+  with_server(milking_soon, () => {
+    keep_restless_cow([10])
+    record_ago(1, "mated", ago)
+    expect_list("{count} of 10", [line])
+  })
+}
+
 fn receive(connection: Str) -> Text { write_bytes(connection, "", 1s).bytes().utf8_lossy() }
 
 test "a follower gets one list half an hour before each milking, and can still give commands" {

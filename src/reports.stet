@@ -1,4 +1,5 @@
 // Words the replies that run to several lines. Each ends with a line that says `end`.
+import ./breeding { LastTime }
 import ./cows { Cow }
 import ./diaries { Diary }
 import ./heat { Restlessness }
@@ -55,9 +56,12 @@ fn chewing_shortfall(cow: Findings) -> Int {
 }
 
 fn reasons(cow: Findings) -> Text {
+  signs = cow.signs_of_heat()
   var sentences = List<Text>()
   if cow.low_chewing is some(totals) { sentences.push(describe_chewing(totals, cow.day_end)) }
-  if cow.restlessness is some(episode) { sentences.push(describe_restlessness(episode)) }
+  if signs.may_be_ready() { sentences.push("May be ready to breed.") }
+  if signs.episode is some(episode) { sentences.push(describe_restlessness(episode)) }
+  if signs.last_time is some(last) { sentences.push(describe_last_time(last)) }
   sentences.join(" ")
 }
 
@@ -68,14 +72,17 @@ fn describe_chewing(totals: LowChewing, day_end: Hour) -> Text {
 }
 
 fn describe_restlessness(episode: Restlessness) -> Text {
-  verdict = if episode.is_on_cycle() { "May be ready to breed. " } else { "" }
   timing: Text = match episode.days_since_last {
     some(days) => "{days} days after the last time"
     none => "with no earlier episode seen"
   }
 
-  "{verdict}Restless from {hours.describe(episode.since)}, {timing}:"
+  "Restless from {hours.describe(episode.since)}, {timing}:"
     + " {episode.steps} steps in {episode.hours} h (expected {episode.expected_steps})."
+}
+
+fn describe_last_time(last: LastTime) -> Text {
+  "{if last.kind is :mated { "Mated" } else { "In heat" }} {last.days_before} days before."
 }
 
 table explanation(spot: BlindSpot) -> Str {

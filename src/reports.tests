@@ -1,4 +1,5 @@
 import ./cows { Tag }
+import ./records { Records }
 
 fn cow(tag: Tag, chewed: Int?, days_since_last: Int? = none) -> Findings {
   Findings {
@@ -20,6 +21,7 @@ fn cow(tag: Tag, chewed: Int?, days_since_last: Int? = none) -> Findings {
       days_since_last: days,
     }),
     blind_spot: none,
+    records: Records(),
   }
 }
 

@@ -1,4 +1,5 @@
 // Decides who needs a look.
+import ./breeding { Signs }
 import ./cows { Group, Tag }
 import ./diaries { Diary }
 import ./groups { HerdHour, Paired }
@@ -7,6 +8,7 @@ import ./heat { Restlessness }
 import ./hours { Hour }
 import ./illness { LowChewing }
 import ./readings { Reading }
+import ./records { Records }
 
 // This reaches back past the longest cycle, from the oldest episode that can still be recent.
 pub const diary_hours = 30 * 24
@@ -24,10 +26,13 @@ pub data Findings {
   low_chewing: LowChewing?,
   restlessness: Restlessness?,
   blind_spot: BlindSpot?,
+  records: Records,
 }
 
+pub fn Findings.signs_of_heat(self) -> Signs { breeding.signs(@restlessness, @records) }
+
 pub fn Findings.needs_sorting(self) -> Bool {
-  @low_chewing is not none or (@restlessness is some(episode) and episode.is_on_cycle())
+  @low_chewing is not none or @signs_of_heat().may_be_ready()
 }
 
 // The diaries have to cover the same `diary_hours`, which end now. Cows that have left the farm
@@ -173,6 +178,7 @@ fn assess(diary: Diary, group: Group, herd_hours: [HerdHour]) -> Findings {
     )
       else newest_day_blind_spot(diary.readings, paired)
       else off_routine_blind_spot(day),
+    records: diary.records,
   }
 }
 

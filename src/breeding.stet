@@ -1,0 +1,46 @@
+// What a cow's signs of heat mean, given the farmer's records of her.
+import ./heat { Restlessness }
+import ./hours
+import ./records { Kind, Records }
+
+// A record that's this close to an episode's start is of the same heat.
+const same_heat = 48h
+
+// One heat can pass unseen, so the days are counted for this many cycles.
+const max_cycles = 2
+
+// The heat or mating that an episode is counted from.
+pub data LastTime { kind: Kind, days_before: Int }
+
+pub data Signs { episode: Restlessness?, last_time: LastTime? }
+
+// Takes the episode that reaches her latest day, if there's one.
+pub fn signs(episode: Restlessness?, records: Records) -> Signs {
+  Signs {
+    episode,
+    last_time: if episode is some(it) {
+      last_time(hours.start_of(it.since), records)
+    } else {
+      none
+    },
+  }
+}
+
+pub fn Signs.may_be_ready(self) -> Bool {
+  (@episode is some(it) and it.is_on_cycle()) or (@last_time is some(last) and last.is_on_cycle())
+}
+
+fn last_time(began: Moment, records: Records) -> LastTime? {
+  record = try records.oldest_first.last_where(
+    it => it.kind is :heat | :mated and began - it.moment > same_heat
+  )
+  days = (began - record.moment + 12h) / 24h
+  if days > max_cycles * heat.max_cycle_days { return none }
+  LastTime { kind: record.kind, days_before: days }
+}
+
+fn LastTime.is_on_cycle(self) -> Bool {
+  any cycles in 1..=max_cycles {
+    cycles * heat.min_cycle_days <= @days_before <= cycles * heat.max_cycle_days
+  }
+}

@@ -1,0 +1,54 @@
+import ./records { Record }
+
+// It begins at the epoch, which the records' times count from.
+const restless = Restlessness {
+  since: 0,
+  hours: 6,
+  steps: 3600,
+  expected_steps: 900,
+  days_since_last: none,
+}
+
+fn records_of(entries: [(Kind, Duration)]) -> Records {
+  var records = Records()
+  for (kind, time) in entries { records.add(Record { kind, moment: Moment.epoch() + time }) }
+  records
+}
+
+fn restless_with(entries: [(Kind, Duration)]) -> Signs { signs(restless, records_of(entries)) }
+
+test "she may be ready 18 to 24 or 36 to 48 days after a record, to the nearest day" {
+  kind: Kind = each(:heat, :mated)
+  for (days, is_ready) in [
+    (17, false),
+    (18, true),
+    (24, true),
+    (25, false),
+    (35, false),
+    (36, true),
+    (48, true),
+  ] {
+    for gap in [24h * days - 12h, 24h * days + 12h - 1m] {
+      found = restless_with([(kind, -gap)])
+      expect found.last_time == LastTime { kind, days_before: days }
+      expect found.may_be_ready() == is_ready
+    }
+  }
+
+  expect restless_with([(kind, -24h * 48 - 12h)]) == restless_with([])
+}
+
+test "the days count from her latest heat or mating that's over 48 hours before the episode" {
+  earlier = (Kind.mated, -24h * 21)
+  expect restless_with([earlier, (:heat, -48h)]).last_time?.days_before == 21
+  expect restless_with([earlier, (:heat, -48h - 1m)]).last_time?.days_before == 2
+  expect restless_with([earlier, (:not_in_calf, -100h)]).last_time?.days_before == 21
+  expect restless_with([earlier, (:heat, -24h * 21)]).last_time?.kind == :mated
+}
+
+test "her last episode still counts, whatever the days since a record" {
+  again = Restlessness { ..restless, days_since_last: 21 }
+  expect signs(again, records_of([(:heat, -24h * 10)])).may_be_ready()
+}
+
+expect not signs(none, records_of([(:mated, -24h * 21)])).may_be_ready()
