@@ -86,7 +86,9 @@ A collar sends its hours again until it gets a receipt. A datagram that's malfor
 The list has no cap.
 
 ## How the list uses the records
-- **Counting from them.** An episode that reaches her latest day is also counted from her latest `heat` or `mated` that's over 48 hours before it began, to the nearest day, with halves up. If that's 48 days or less, her line says `Mated 21 days before.` or `In heat 21 days before.` She may be ready to breed at 18 to 24 days, and also at 36 to 48, since one heat can pass unseen. Step 6 still counts too.
+A *sign of heat* is an episode that reaches her latest day, or her latest `heat` if it's under 24 hours old.
+- **Counting from them.** Such an episode is also counted from her latest `heat` or `mated` that's over 48 hours before it began, to the nearest day, with halves up. If that's 48 days or less, her line says `Mated 21 days before.` or `In heat 21 days before.` She may be ready to breed at 18 to 24 days, and also at 36 to 48, since one heat can pass unseen. Step 6 still counts too.
+- **A heat that was seen.** With that sign she may be ready to breed, even without a collar, and her line says `Seen in heat Fri 08 Jan 09:00.`
 
 ## What the list gets wrong
 **It can miss a sick cow.**

@@ -6,16 +6,19 @@ import ./records { Kind, Records }
 // A record that's this close to an episode's start is of the same heat.
 const same_heat = 48h
 
+// A heat that the farmer saw is a sign for this long.
+const seen_heat_lasts = 24h
+
 // One heat can pass unseen, so the days are counted for this many cycles.
 const max_cycles = 2
 
 // The heat or mating that an episode is counted from.
 pub data LastTime { kind: Kind, days_before: Int }
 
-pub data Signs { episode: Restlessness?, last_time: LastTime? }
+pub data Signs { episode: Restlessness?, last_time: LastTime?, seen: Moment? }
 
 // Takes the episode that reaches her latest day, if there's one.
-pub fn signs(episode: Restlessness?, records: Records) -> Signs {
+pub fn signs(episode: Restlessness?, records: Records, now: Moment) -> Signs {
   Signs {
     episode,
     last_time: if episode is some(it) {
@@ -23,11 +26,21 @@ pub fn signs(episode: Restlessness?, records: Records) -> Signs {
     } else {
       none
     },
+    seen: seen_heat(records, now),
   }
 }
 
+pub fn Signs.has_any(self) -> Bool { @episode is not none or @seen is not none }
+
 pub fn Signs.may_be_ready(self) -> Bool {
-  (@episode is some(it) and it.is_on_cycle()) or (@last_time is some(last) and last.is_on_cycle())
+  @seen is not none
+    or (@episode is some(it) and it.is_on_cycle())
+    or (@last_time is some(last) and last.is_on_cycle())
+}
+
+fn seen_heat(records: Records, now: Moment) -> Moment? {
+  latest = try records.oldest_first.last_where(it => it.kind is :heat)
+  if now - latest.moment < seen_heat_lasts { latest.moment } else { none }
 }
 
 fn last_time(began: Moment, records: Records) -> LastTime? {

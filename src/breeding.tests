@@ -1,5 +1,7 @@
 import ./records { Record }
 
+const now = Moment.epoch() + 10h
+
 // It begins at the epoch, which the records' times count from.
 const restless = Restlessness {
   since: 0,
@@ -15,7 +17,7 @@ fn records_of(entries: [(Kind, Duration)]) -> Records {
   records
 }
 
-fn restless_with(entries: [(Kind, Duration)]) -> Signs { signs(restless, records_of(entries)) }
+fn restless_with(entries: [(Kind, Duration)]) -> Signs { signs(restless, records_of(entries), now) }
 
 test "she may be ready 18 to 24 or 36 to 48 days after a record, to the nearest day" {
   kind: Kind = each(:heat, :mated)
@@ -48,7 +50,18 @@ test "the days count from her latest heat or mating that's over 48 hours before 
 
 test "her last episode still counts, whatever the days since a record" {
   again = Restlessness { ..restless, days_since_last: 21 }
-  expect signs(again, records_of([(:heat, -24h * 10)])).may_be_ready()
+  expect signs(again, records_of([(:heat, -24h * 10)]), now).may_be_ready()
 }
 
-expect not signs(none, records_of([(:mated, -24h * 21)])).may_be_ready()
+expect not signs(none, records_of([(:mated, -24h * 21)]), now).may_be_ready()
+
+test "her latest heat is a sign until it's 24 hours old" {
+  records = records_of([(:heat, -1h), (:heat, 30m)])
+  found = signs(none, records, Moment.epoch() + 24h + 30m - 1ms)
+  expect found.seen == Moment.epoch() + 30m and found.may_be_ready()
+  expect not signs(none, records, Moment.epoch() + 24h + 30m).has_any()
+}
+
+test "a heat isn't lost when the clock is set back" {
+  expect signs(none, records_of([(:heat, 11h)]), now).may_be_ready()
+}

@@ -797,6 +797,39 @@ test "a restless cow is sorted if she was mated one or two cycles before" {
   })
 }
 
+test "a cow with no collar is sorted for a heat that was seen in the last 24 hours" {
+  ago = each(23, 24)
+  with_server(milking_soon, () => {
+    keep_milkers(10, (_, hour) => hour)
+    change(["place 11 milkers"])
+    record_ago(11, "heat", ago)
+    unchecked = "unchecked, too few hours from her collar: 11"
+    if ago == 24 { return expect_list("0 of 11", [unchecked]) }
+    expect_list("1 of 11", [
+      "sort 11 (milkers): May be ready to breed. Seen in heat Sun 28 Feb 23:00.",
+      unchecked,
+    ])
+  })
+}
+
+test "a seen heat goes by the minute, and doesn't list a cow who has left" {
+  with_server(() => {
+    for cow in 1..=2 {
+      change(["place {cow} milkers", "record {cow} heat 2027-02-28T22:05"])
+    }
+
+    change(["remove 2"])
+    expect send("farmer", "list").lines()[1..] == [
+      "sort 1 (milkers): May be ready to breed. Seen in heat Sun 28 Feb 22:05.",
+      "unchecked, too few hours from her collar: 1",
+      "end",
+    ]
+
+    wait(5m)
+    expect send("farmer", "list").starts_with("list at Mon 01 Mar 22:05: 0 of 1 cows to sort")
+  })
+}
+
 fn receive(connection: Str) -> Text { write_bytes(connection, "", 1s).bytes().utf8_lossy() }
 
 test "a follower gets one list half an hour before each milking, and can still give commands" {

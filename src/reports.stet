@@ -22,28 +22,28 @@ fn list_lines(findings: [Findings], now: Moment) -> List<Text> {
   claim every cow in findings {
     if cow.low_chewing is not none
         or (cow.restlessness?.days_since_last is some(days) and 18 <= days <= 24) {
-      result.has(line_about("sort", cow))
+      result.has(line_about("sort", cow, now))
     } else {
-      cow.restlessness is none or result.has(line_about("watch", cow))
+      cow.restlessness is none or result.has(line_about("watch", cow, now))
     }
   }
 
   herd = findings.sorted_by(cow => (cow.tag.size, cow.tag[..]))  // This puts 9 before 10.
-  to_sort = herd.filter(cow => cow.needs_sorting()).sorted_by(cow => -chewing_shortfall(cow))
-  to_watch = herd.filter(cow => cow.restlessness is not none and not cow.needs_sorting())
+  to_sort = herd.filter(cow => cow.needs_sorting(now)).sorted_by(cow => -chewing_shortfall(cow))
+  to_watch = herd.filter(cow => cow.signs_of_heat(now).has_any() and not cow.needs_sorting(now))
 
   var lines: List<Text> = [
     "list at {hours.describe_moment(now)}: {to_sort.size} of {herd.size} cows to sort",
   ]
-  lines.append(to_sort.map(cow => line_about("sort", cow)))
-  lines.append(to_watch.map(cow => line_about("watch", cow)))
+  lines.append(to_sort.map(cow => line_about("sort", cow, now)))
+  lines.append(to_watch.map(cow => line_about("watch", cow, now)))
   lines.append(BlindSpot.all.filter_map(spot => unchecked_line(spot, herd)))
   lines.push("end")
   lines
 }
 
-fn line_about(action: Str, cow: Findings) -> Text {
-  "{action} {cow.tag} ({cow.group}): {reasons(cow)}"
+fn line_about(action: Str, cow: Findings, now: Moment) -> Text {
+  "{action} {cow.tag} ({cow.group}): {reasons(cow, now)}"
 }
 
 fn unchecked_line(spot: BlindSpot, herd: [Findings]) -> Text? {
@@ -55,13 +55,17 @@ fn chewing_shortfall(cow: Findings) -> Int {
   if cow.low_chewing is some(totals) { totals.shortfall() } else { 0 }
 }
 
-fn reasons(cow: Findings) -> Text {
-  signs = cow.signs_of_heat()
+fn reasons(cow: Findings, now: Moment) -> Text {
+  signs = cow.signs_of_heat(now)
   var sentences = List<Text>()
   if cow.low_chewing is some(totals) { sentences.push(describe_chewing(totals, cow.day_end)) }
   if signs.may_be_ready() { sentences.push("May be ready to breed.") }
   if signs.episode is some(episode) { sentences.push(describe_restlessness(episode)) }
   if signs.last_time is some(last) { sentences.push(describe_last_time(last)) }
+  if signs.seen is some(seen) {
+    sentences.push("Seen in heat {hours.describe_moment(seen)}.")
+  }
+
   sentences.join(" ")
 }
 

@@ -29,10 +29,12 @@ pub data Findings {
   records: Records,
 }
 
-pub fn Findings.signs_of_heat(self) -> Signs { breeding.signs(@restlessness, @records) }
+pub fn Findings.signs_of_heat(self, now: Moment) -> Signs {
+  breeding.signs(@restlessness, @records, now)
+}
 
-pub fn Findings.needs_sorting(self) -> Bool {
-  @low_chewing is not none or @signs_of_heat().may_be_ready()
+pub fn Findings.needs_sorting(self, now: Moment) -> Bool {
+  @low_chewing is not none or @signs_of_heat(now).may_be_ready()
 }
 
 // The diaries have to cover the same `diary_hours`, which end now. Cows that have left the farm

@@ -44,15 +44,16 @@ fn Herd.make_restless(edit self, cow: Int, ago: Int, length: Int = 10) {
   @change(cow, ago, length, reading => pretend_cows.restless(reading))
 }
 
+fn Findings.is_picked(self) -> Bool { @needs_sorting(hours.start_of(now)) }
+
 fn Herd.picked(self) -> List<Text> {
-  assess_herd(@diaries).filter(cow => cow.needs_sorting()).map(cow => "{cow.tag}")
+  assess_herd(@diaries).filter(cow => cow.is_picked()).map(cow => "{cow.tag}")
 }
 
 fn Herd.findings(self, cow: Int) -> Findings { assess_herd(@diaries)[cow] }
 
 test "in an ordinary month, everyone is checked and nobody is picked" {
-  expect assess_herd(Herd(200).diaries)
-    .all(cow => cow.blind_spot is none and not cow.needs_sorting())
+  expect assess_herd(Herd(200).diaries).all(cow => cow.blind_spot is none and not cow.is_picked())
 }
 
 test "a cow who chews half as much is picked, even after ten days of it" {
@@ -177,7 +178,7 @@ test "a shared walk picks nobody, even three weeks after another or after a heat
   herd.walk(ago, length, minutes)
   herd.walk(ago + 21 * 24, length, minutes)
   herd.make_restless(1, ago + 20 * 24)
-  expect assess_herd(herd.diaries).all(cow => cow.restlessness is none and not cow.needs_sorting())
+  expect assess_herd(herd.diaries).all(cow => cow.restlessness is none and not cow.is_picked())
 }
 
 test "a shared walk doesn't hide a sick cow, or one who's ready to breed" {
@@ -206,7 +207,7 @@ test "a cow who joins a group that always walks further isn't restless" {
 
   herd.diaries[15].groups.change("hill", hours.start_of(now - 24))
   herd.change(15, 24, 24, reading => pretend_cows.walking(15, reading, 10))
-  expect assess_herd(herd.diaries).all(cow => cow.restlessness is none and not cow.needs_sorting())
+  expect assess_herd(herd.diaries).all(cow => cow.restlessness is none and not cow.is_picked())
 }
 
 // ## Cows with strong habits
