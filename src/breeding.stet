@@ -9,28 +9,44 @@ const same_heat = 48h
 // A heat that the farmer saw is a sign for this long.
 const seen_heat_lasts = 24h
 
+// A cow who's still restless this long after a mating may have been mated too early.
+const mating_covers = 24h
+
 // One heat can pass unseen, so the days are counted for this many cycles.
 const max_cycles = 2
 
 // The heat or mating that an episode is counted from.
 pub data LastTime { kind: Kind, days_before: Int }
 
-pub data Signs { episode: Restlessness?, last_time: LastTime?, seen: Moment? }
+// Her signs of heat that no mating has answered.
+pub data Signs {
+  episode: Restlessness?,
+  last_time: LastTime?,
+  seen: Moment?,
+  is_already_mated: Bool,  // She has signs of heat, and all of them are answered.
+}
 
 // Takes the episode that reaches her latest day, if there's one.
-pub fn signs(episode: Restlessness?, records: Records, now: Moment) -> Signs {
+pub fn signs(restlessness: Restlessness?, records: Records, now: Moment) -> Signs {
+  recent_heat = seen_heat(records, now)
+  var episode = restlessness, seen = recent_heat
+
+  // Her latest mating answers whatever an earlier one does.
+  if records.oldest_first.last_where(it => it.kind is :mated) is some(mating) {
+    if episode is some(it) and answers_episode(mating.moment, it) { episode = none }
+    if seen is some(began) and began <= mating.moment { seen = none }
+  }
+
+  had_signs = restlessness is not none or recent_heat is not none
   Signs {
     episode,
-    last_time: if episode is some(it) {
-      last_time(hours.start_of(it.since), records)
-    } else {
-      none
-    },
-    seen: seen_heat(records, now),
+    last_time: if episode is some(it) { last_time(it, records) } else { none },
+    seen,
+    is_already_mated: had_signs and episode is none and seen is none,
   }
 }
 
-pub fn Signs.has_any(self) -> Bool { @episode is not none or @seen is not none }
+pub fn Signs.has_unanswered(self) -> Bool { @episode is not none or @seen is not none }
 
 pub fn Signs.may_be_ready(self) -> Bool {
   @seen is not none
@@ -43,7 +59,13 @@ fn seen_heat(records: Records, now: Moment) -> Moment? {
   if now - latest.moment < seen_heat_lasts { latest.moment } else { none }
 }
 
-fn last_time(began: Moment, records: Records) -> LastTime? {
+fn answers_episode(mating: Moment, episode: Restlessness) -> Bool {
+  hours.start_of(episode.since) <= mating
+    and hours.start_of(episode.last_hour) - mating < mating_covers
+}
+
+fn last_time(episode: Restlessness, records: Records) -> LastTime? {
+  began = hours.start_of(episode.since)
   record = try records.oldest_first.last_where(
     it => it.kind is :heat | :mated and began - it.moment > same_heat
   )

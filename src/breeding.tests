@@ -5,6 +5,7 @@ const now = Moment.epoch() + 10h
 // It begins at the epoch, which the records' times count from.
 const restless = Restlessness {
   since: 0,
+  last_hour: 5,
   hours: 6,
   steps: 3600,
   expected_steps: 900,
@@ -59,9 +60,30 @@ test "her latest heat is a sign until it's 24 hours old" {
   records = records_of([(:heat, -1h), (:heat, 30m)])
   found = signs(none, records, Moment.epoch() + 24h + 30m - 1ms)
   expect found.seen == Moment.epoch() + 30m and found.may_be_ready()
-  expect not signs(none, records, Moment.epoch() + 24h + 30m).has_any()
+  expect not signs(none, records, Moment.epoch() + 24h + 30m).has_unanswered()
 }
 
 test "a heat isn't lost when the clock is set back" {
   expect signs(none, records_of([(:heat, 11h)]), now).may_be_ready()
 }
+
+test "a mating answers an episode that had begun, unless she's restless 24 hours after it" {
+  (mated, is_answered) = each((-1m, false), (0m, true), (6h, true), (9h, true))
+  found = restless_with([(:mated, -24h * 21), (:mated, mated)])
+  expect found.is_already_mated == is_answered
+  expect found.has_unanswered() != is_answered and found.may_be_ready() != is_answered
+
+  long = Restlessness { ..restless, last_hour: 30 }
+  expect signs(long, records_of([(:mated, 6h + 1m)]), now + 24h).is_already_mated
+  expect signs(long, records_of([(:mated, 6h)]), now + 24h).episode == long
+}
+
+test "a mating answers a heat of the same minute, but not a later one" {
+  expect signs(none, records_of([(:mated, 1h), (:heat, 1h)]), now).is_already_mated
+
+  found = restless_with([(:mated, -24h * 21), (:mated, 1h), (:heat, 1h + 1m)])
+  expect found.episode is none and found.last_time is none
+  expect found.may_be_ready() and not found.is_already_mated
+}
+
+expect not signs(none, records_of([(:mated, 1h)]), now).is_already_mated

@@ -25,6 +25,7 @@ data Episode { hours: List<RestlessHour> } where not hours.is_empty()
 
 pub data Restlessness {
   since: Hour,
+  last_hour: Hour,
   hours: Int,  // How many were restless. The totals are over these.
   steps: Int,
   expected_steps: Int,
@@ -108,6 +109,7 @@ pub fn restlessness(compared: [Comparison?], first_hour: Hour, recent: Hour) -> 
   if latest.last_hour() < recent { return none }
   Restlessness {
     since: latest.first_hour(),
+    last_hour: latest.last_hour(),
     hours: latest.hours.size,
     steps: latest.hours.sum(hour => hour.steps),
     expected_steps: latest.hours.sum(hour => hour.expected_steps),

@@ -29,6 +29,7 @@ test "an episode takes four restless hours within eight" {
   expect found([10, 11, 12, 18]) is none
   expect found([1, 10, 11, 12, 17, 18]) == Restlessness {
     since: 10,
+    last_hour: 18,
     hours: 5,
     steps: 4500,
     expected_steps: 1500,

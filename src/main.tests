@@ -830,6 +830,72 @@ test "a seen heat goes by the minute, and doesn't list a cow who has left" {
   })
 }
 
+test "a mating takes away the sentences of each sign that it answers, until it's struck" {
+  with_server(() => {
+    keep_restless_cow([10])
+    for ago in [1018, 12] { record_ago(1, "heat", ago) }
+    heading = "list at Mon 01 Mar 22:00: 1 of 10 cows to sort"
+    line = "{ready_today} In heat 42 days before."
+    expect send("farmer", "list") == "{heading}\n{line} Seen in heat Mon 01 Mar 10:00.\nend"
+
+    record_ago(1, "mated", 11)
+    expect send("farmer", "list") == "{heading}\n{line}\nend"
+
+    record_ago(1, "mated", 10)
+    expect send("farmer", "list")
+      == "list at Mon 01 Mar 22:00: 0 of 10 cows to sort\nalready mated: 1\nend"
+
+    change(["strike 1 mated {typed_time(10)}"])
+    expect send("farmer", "list") == "{heading}\n{line}\nend"
+  })
+}
+
+test "a cow who's restless 24 hours after her mating is listed again" {
+  (ago, line): (Int, Str) = each(
+    (28, "already mated: 1"),
+    (
+      29,
+      "watch 1 (milkers): Restless from Sun 28 Feb 06:00, with no earlier episode seen: 7200 steps in 12 h (expected 1800).",
+    ),
+  )
+  with_server(milking_soon, () => {
+    keep_restless_cow([10, 40])
+    record_ago(1, "mated", ago)
+    expect_list("0 of 10", [line])
+  })
+}
+
+test "cows who are already mated are named by number, just before the unchecked ones" {
+  with_server(milking_soon, () => {
+    keep_restless_cow([10])
+    change(["place 11 milkers"])
+    for cow in [11, 10, 9] { change(["record {cow} mated", "record {cow} heat"]) }
+    expect_list("0 of 11", [
+      "watch 1 (milkers): {restless_today}",
+      "already mated: 9 10 11",
+      "unchecked, too few hours from her collar: 11",
+    ])
+  })
+}
+
+fn keep_sick_restless_cow() {
+  keep_milkers(10, (cow, hour) => if cow == 1 and hour.hours_ago <= 24 {
+    Sent { ..hour, steps: if hour.hours_ago is 5..=10 { 600 } else { 150 }, chewing: 10 }
+  } else {
+    hour
+  })
+}
+
+const ill_today = "sort 1 (milkers): May be ill. Chewed 240 min (expected 480) and grazed 480 min (expected 480) in 24 h of the day to Mon 01 Mar 22:00."
+
+test "a sick cow is still sorted when she's already mated" {
+  with_server(milking_soon, () => {
+    keep_sick_restless_cow()
+    record_ago(1, "mated", 2)
+    expect_list("1 of 10", [ill_today, "already mated: 1"])
+  })
+}
+
 fn receive(connection: Str) -> Text { write_bytes(connection, "", 1s).bytes().utf8_lossy() }
 
 test "a follower gets one list half an hour before each milking, and can still give commands" {

@@ -30,13 +30,16 @@ fn list_lines(findings: [Findings], now: Moment) -> List<Text> {
 
   herd = findings.sorted_by(cow => (cow.tag.size, cow.tag[..]))  // This puts 9 before 10.
   to_sort = herd.filter(cow => cow.needs_sorting(now)).sorted_by(cow => -chewing_shortfall(cow))
-  to_watch = herd.filter(cow => cow.signs_of_heat(now).has_any() and not cow.needs_sorting(now))
+  to_watch =
+    herd.filter(cow => cow.signs_of_heat(now).has_unanswered() and not cow.needs_sorting(now))
 
   var lines: List<Text> = [
     "list at {hours.describe_moment(now)}: {to_sort.size} of {herd.size} cows to sort",
   ]
   lines.append(to_sort.map(cow => line_about("sort", cow, now)))
   lines.append(to_watch.map(cow => line_about("watch", cow, now)))
+  mated = herd.filter(cow => cow.signs_of_heat(now).is_already_mated)
+  if naming_line("already mated", mated) is some(line) { lines.push(line) }
   lines.append(BlindSpot.all.filter_map(spot => unchecked_line(spot, herd)))
   lines.push("end")
   lines
@@ -47,8 +50,12 @@ fn line_about(action: Str, cow: Findings, now: Moment) -> Text {
 }
 
 fn unchecked_line(spot: BlindSpot, herd: [Findings]) -> Text? {
-  tags = herd.filter(cow => cow.blind_spot == spot).map(cow => "{cow.tag}")
-  if tags.is_empty() { none } else { "unchecked, {explanation(spot)}: {tags.join(" ")}" }
+  naming_line("unchecked, {explanation(spot)}", herd.filter(cow => cow.blind_spot == spot))
+}
+
+fn naming_line(heading: Str, named: [Findings]) -> Text? {
+  tags = named.map(cow => "{cow.tag}")
+  if tags.is_empty() { none } else { "{heading}: {tags.join(" ")}" }
 }
 
 fn chewing_shortfall(cow: Findings) -> Int {

@@ -15,6 +15,7 @@ fn cow(tag: Tag, chewed: Int?, days_since_last: Int? = none) -> Findings {
     }),
     restlessness: days_since_last.map(days => Restlessness {
       since: 0,
+      last_hour: 4,
       hours: 5,
       steps: 5000,
       expected_steps: 1000,
