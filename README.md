@@ -90,6 +90,7 @@ A *sign of heat* is an episode that reaches her latest day, or her latest `heat`
 - **Counting from them.** Such an episode is also counted from her latest `heat` or `mated` that's over 48 hours before it began, to the nearest day, with halves up. If that's 48 days or less, her line says `Mated 21 days before.` or `In heat 21 days before.` She may be ready to breed at 18 to 24 days, and also at 36 to 48, since one heat can pass unseen. Step 6 still counts too.
 - **A heat that was seen.** With that sign she may be ready to breed, even without a collar, and her line says `Seen in heat Fri 08 Jan 09:00.`
 - **Already mated.** A mating answers a sign that began no later than it, except an episode with a restless hour that begins 24 hours or more after the mating. An answered sign neither sorts her nor gets a `watch` line, and its sentences go. If she has signs and all are answered, she's named on `already mated: 3 7`, just before the unchecked lines.
+- **In calf.** She's in calf if her latest record, leaving out `heat`, is `in-calf`. Then she's never ready to breed. An unanswered sign gets a `watch` line, or goes on her `sort` line if she may be ill, and the line ends `Recorded in calf, so have her checked.`
 
 ## What the list gets wrong
 **It can miss a sick cow.**

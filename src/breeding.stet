@@ -24,6 +24,7 @@ pub data Signs {
   last_time: LastTime?,
   seen: Moment?,
   is_already_mated: Bool,  // She has signs of heat, and all of them are answered.
+  is_in_calf: Bool,
 }
 
 // Takes the episode that reaches her latest day, if there's one.
@@ -43,15 +44,21 @@ pub fn signs(restlessness: Restlessness?, records: Records, now: Moment) -> Sign
     last_time: if episode is some(it) { last_time(it, records) } else { none },
     seen,
     is_already_mated: had_signs and episode is none and seen is none,
+    is_in_calf: is_in_calf(records),
   }
 }
 
 pub fn Signs.has_unanswered(self) -> Bool { @episode is not none or @seen is not none }
 
 pub fn Signs.may_be_ready(self) -> Bool {
+  if @is_in_calf { return false }
   @seen is not none
     or (@episode is some(it) and it.is_on_cycle())
     or (@last_time is some(last) and last.is_on_cycle())
+}
+
+fn is_in_calf(records: Records) -> Bool {
+  records.oldest_first.last_where(it => it.kind is not :heat)?.kind is some(:in_calf)
 }
 
 fn seen_heat(records: Records, now: Moment) -> Moment? {

@@ -87,3 +87,18 @@ test "a mating answers a heat of the same minute, but not a later one" {
 }
 
 expect not signs(none, records_of([(:mated, 1h)]), now).is_already_mated
+
+test "she's in calf until a later mating or scan says otherwise, and a heat doesn't" {
+  scan = (Kind.in_calf, -100h)
+  for kind in Kind.all {
+    for time in [-101h, -100h] { expect restless_with([scan, (kind, time)]).is_in_calf }
+    expect restless_with([scan, (kind, -99h)]).is_in_calf == (kind is :heat | :in_calf)
+  }
+}
+
+test "no sign makes a cow in calf ready to breed, and none is dropped for that" {
+  again = Restlessness { ..restless, days_since_last: 21 }
+  found = signs(again, records_of([(:mated, -24h * 42), (:in_calf, -100h), (:heat, 1h)]), now)
+  expect not found.may_be_ready()
+  expect found.episode == again and found.last_time?.days_before == 42 and found.seen is not none
+}

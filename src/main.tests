@@ -896,6 +896,48 @@ test "a sick cow is still sorted when she's already mated" {
   })
 }
 
+const in_calf = "Recorded in calf, so have her checked."
+
+test "a cow in calf is watched and not sorted, until a later scan says that she isn't" {
+  empty_ago: Int? = each(none, 100, 99)
+  with_server(milking_soon, () => {
+    keep_restless_cow([10, 514])
+    record_ago(1, "in-calf", 100)
+    if empty_ago is some(ago) { record_ago(1, "not-in-calf", ago) }
+    again = "Restless from Mon 01 Mar 12:00, 21 days after the last time: 3600 steps in 6 h (expected 900)."
+    if empty_ago == 99 {
+      expect_list("1 of 10", ["sort 1 (milkers): May be ready to breed. {again}"])
+    } else {
+      expect_list("0 of 10", ["watch 1 (milkers): {again} {in_calf}"])
+    }
+  })
+}
+
+test "a sick cow in calf has her signs of heat on her sort line" {
+  with_server(milking_soon, () => {
+    keep_sick_restless_cow()
+    record_ago(1, "in-calf", 100)
+    record_ago(1, "heat", 2)
+    expect_list("1 of 10", [
+      "{ill_today} {restless_today} Seen in heat Mon 01 Mar 20:00. {in_calf}",
+    ])
+  })
+}
+
+test "being in calf is only mentioned with a sign of heat that's unanswered" {
+  with_server(milking_soon, () => {
+    keep_sick_restless_cow()
+    record_ago(1, "mated", 2)
+    for cow in 1..=3 { record_ago(cow, "in-calf", 1) }
+    record_ago(2, "heat", 0)
+    expect_list("1 of 10", [
+      ill_today,
+      "watch 2 (milkers): Seen in heat Mon 01 Mar 22:00. {in_calf}",
+      "already mated: 1",
+    ])
+  })
+}
+
 fn receive(connection: Str) -> Text { write_bytes(connection, "", 1s).bytes().utf8_lossy() }
 
 test "a follower gets one list half an hour before each milking, and can still give commands" {

@@ -16,7 +16,8 @@ pub fn sorting_list(findings: [Findings], now: Moment) -> Text {
 }
 
 // The cows who chewed least come first, and the rest are in the order of their tags. One who is
-// restless out of her cycle is mentioned, but not sorted.
+// restless out of her cycle, or has a sign of heat while she's in calf, is mentioned but not
+// sorted.
 fn list_lines(findings: [Findings], now: Moment) -> List<Text> {
   // Every cow with a sign has her line, whether or not she's also unchecked.
   claim every cow in findings {
@@ -71,6 +72,10 @@ fn reasons(cow: Findings, now: Moment) -> Text {
   if signs.last_time is some(last) { sentences.push(describe_last_time(last)) }
   if signs.seen is some(seen) {
     sentences.push("Seen in heat {hours.describe_moment(seen)}.")
+  }
+
+  if signs.is_in_calf and signs.has_unanswered() {
+    sentences.push("Recorded in calf, so have her checked.")
   }
 
   sentences.join(" ")
