@@ -1,5 +1,6 @@
-// A slow, plain model of steps 1 to 6 and 8 in README.md, and of the lines that they put on the
-// list. It mustn't call the code that it checks, so it has its own medians, numbers and words.
+// A slow, plain model of steps 1 to 6 and 8 in README.md, of how the list uses the records, and of
+// the lines that they put on it. It mustn't call the code that it checks, so it has its own
+// medians, numbers and words.
 import ./diaries { Diary }
 import ./hours
 import ./readings { Reading }
@@ -182,44 +183,112 @@ fn is_ill(day: [Checked]) -> Bool {
     and day.sum(it => it.own_usual - it.own.chewing) >= 60
 }
 
-data Line { is_sorted: Bool = false, shortfall: Int = 0, text: Text }
+// A record. `at` counts minutes from the diary's start.
+data Noted { at: Int, word: Text }
+
+fn latest(notes: [Noted], words: [Str]) -> Noted? {
+  order: List<Str> = ["heat", "mated", "not-in-calf", "in-calf"]
+  notes.filter(it => words.has(it.word)).max_by(it => (it.at, order.find(it.word) else -1))
+}
+
+// What her signs of heat add to her line.
+data Heat { is_ready: Bool = false, is_already_mated: Bool = false, text: Text = "" }
+
+// Step 6, and the records. The diary ends at the present minute.
+fn heat_of(cow: Diary, month: [Checked], end: Int) -> Heat {
+  notes = cow.records.oldest_first.map(it => Noted {
+    at: it.moment.seconds() / 60 - 60 * cow.first_hour,
+    word: it.kind.word,
+  })
+
+  matings = notes.filter(it => it.word == "mated")
+  var heat = Heat {}, signs = 0, answered = 0
+
+  var episodes = episodes_in(month)
+  if episodes.pop() is some(episode) and episode.any(it => it.at >= end - 24) {
+    signs += 1
+    began = 60 * episode[0].at
+    if matings.any(mating => {
+      began <= mating.at and not episode.any(it => 60 * it.at >= mating.at + 24 * 60)
+    }) {
+      answered += 1
+    } else {
+      var timing = "with no earlier episode seen"
+      if episodes.last() is some(earlier) {
+        days = (episode[0].at - earlier[0].at + 12) / 24
+        timing = "{days} days after the last time"
+        if 18 <= days <= 24 { heat.is_ready = true }
+      }
+
+      heat.text += " Restless from {hours.describe(cow.first_hour + episode[0].at)}, {timing}:"
+        + " {episode.sum(it => it.own.steps)} steps in {episode.size} h"
+        + " (expected {episode.sum(it => it.expected.steps)})."
+
+      if latest(notes.filter(it => it.at < began - 48 * 60), ["heat", "mated"]) is some(last) {
+        days = (began - last.at + 720) / 1440
+        what: Str = if last.word == "heat" { "In heat" } else { "Mated" }
+        if days <= 48 { heat.text += " {what} {days} days before." }
+        if days is 18..=24 | 36..=48 { heat.is_ready = true }
+      }
+    }
+  }
+
+  if latest(notes, ["heat"]) is some(seen) and seen.at > (720 - 24) * 60 {
+    signs += 1
+    if matings.any(mating => seen.at <= mating.at) {
+      answered += 1
+    } else {
+      heat.is_ready = true
+      moment = hours.start_of(cow.first_hour) + 1m * seen.at
+      heat.text += " Seen in heat {hours.describe_moment(moment)}."
+    }
+  }
+
+  if latest(notes, ["mated", "not-in-calf", "in-calf"]) is some(last) and last.word == "in-calf" {
+    heat.is_ready = false
+    if answered < signs { heat.text += " Recorded in calf, so have her checked." }
+  }
+
+  heat.is_already_mated = signs > 0 and answered == signs
+  heat
+}
+
+// A cow with no reasons has no line of her own.
+data Line {
+  tag: Text,
+  group: Text,
+  is_sorted: Bool = false,
+  is_already_mated: Bool = false,
+  shortfall: Int = 0,
+  reasons: Text = "",
+}
 
 fn line_for(cow: Diary, shared: [Shared]) -> Line? {
   group = try cow.groups.current()
   end = day_end(shared)
   habits = habits_from(shared)
   month = shared.filter_map(it => check(it, habits))
-  var line = Line { text: "{cow.tag} ({group}):" }
+  var line = Line { tag: cow.tag, group }
 
   day = month.filter(it => it.at >= end - 24)
   (chewed, expected) = (day.sum(it => it.own.chewing), day.sum(it => it.expected.chewing))
   if is_ill(day) {
     line.is_sorted = true
     line.shortfall = expected - chewed
-    line.text += " May be ill. Chewed {chewed} min (expected {expected}) and grazed"
+    line.reasons += " May be ill. Chewed {chewed} min (expected {expected}) and grazed"
       + " {day.sum(it => it.own.grazing)} min (expected {day.sum(it => it.expected.grazing)})"
       + " in {day.size} h of the day to {hours.describe(cow.first_hour + end)}."
   }
 
-  // Step 6
-  var episodes = episodes_in(month)
-  if episodes.pop() is some(latest) and latest.any(it => it.at >= end - 24) {
-    var timing = "with no earlier episode seen"
-    if episodes.last() is some(earlier) {
-      days = (latest[0].at - earlier[0].at + 12) / 24
-      timing = "{days} days after the last time"
-      if 18 <= days <= 24 {
-        line.is_sorted = true
-        line.text += " May be ready to breed."
-      }
-    }
-
-    line.text += " Restless from {hours.describe(cow.first_hour + latest[0].at)}, {timing}:"
-      + " {latest.sum(it => it.own.steps)} steps in {latest.size} h"
-      + " (expected {latest.sum(it => it.expected.steps)})."
+  heat = heat_of(cow, month, end)
+  if heat.is_ready {
+    line.is_sorted = true
+    line.reasons += " May be ready to breed."
   }
 
-  if line.text.ends_with(":") { none } else { line }
+  line.reasons += heat.text
+  line.is_already_mated = heat.is_already_mated
+  line
 }
 
 fn rough_habits(herd: [Diary]) -> List<List<Habit?>> {
@@ -243,12 +312,15 @@ pub fn in_doubt(herd: [Diary]) -> List<Text> {
   cows.map(cow => "{cow.tag}")
 }
 
-// Returns the `sort` and `watch` lines. The diaries have to be in the order of their tags.
+// Returns the `sort`, `watch` and `already mated` lines. The diaries have to be in the order of
+// their tags.
 pub fn sign_lines(herd: [Diary]) -> List<Text> {
   known = rough_habits(herd)
-  lines = herd
-    .filter_map(cow => line_for(cow, shared_hours(herd, known, cow)))
-    .sorted_by(line => -line.shortfall)
-  lines.filter(line => line.is_sorted).map(line => "sort {line.text}")
-    + lines.filter(line => not line.is_sorted).map(line => "watch {line.text}")
+  cows = herd.filter_map(cow => line_for(cow, shared_hours(herd, known, cow)))
+  lines = cows.filter(it => not it.reasons.is_empty()).sorted_by(it => -it.shortfall)
+  mated = cows.filter(it => it.is_already_mated).map(it => it.tag)
+  var all = lines.filter(it => it.is_sorted).map(it => "sort {it.tag} ({it.group}):{it.reasons}")
+    + lines.filter(it => not it.is_sorted).map(it => "watch {it.tag} ({it.group}):{it.reasons}")
+  if not mated.is_empty() { all.push("already mated: {mated.join(" ")}") }
+  all
 }

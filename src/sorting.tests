@@ -4,6 +4,7 @@ import /demo/pretend_cows
 import ./history { History }
 import ./plain_list
 import ./readings { Minutes, Reading }
+import ./records { Kind, Record }
 import ./reports
 
 const now: Hour = 501_087  // 04:00 on the farm, just before the morning milking.
@@ -735,6 +736,83 @@ test "whatever happens, the sort and watch lines and the cows in doubt are a pla
   expect herd.sign_lines() == plain_list.sign_lines(herd.diaries)
   expect named_for_routine(assess_herd(herd.diaries)) == plain_list.in_doubt(herd.diaries)
     .filter(tag => herd.model_reason(tag.to_int() else panic("tags are numbers")) is none)
+}
+
+// ## With the farmer's records
+// Every cow gets the same records, which fall on an hour or a minute to either side of one.
+
+type Nudge = Int where -1 <= it <= 1
+type Recently = Int where 1 <= it <= 80
+type DaysAgo = Int where 2 <= it <= 51
+type Age = hours(Recently) | days(DaysAgo, HourOfDay)
+type Entry = (Kind, Age, Nudge)
+type Entries = List<Entry> where it.size <= 6
+
+fn Herd.record(edit self, entries: [Entry]) {
+  for (kind, age, nudge) in entries {
+    ago = match age {
+      :hours(count) => count
+      :days(count, extra) => 24 * count + extra
+    }
+
+    record = Record { kind, moment: hours.start_of(now - ago) + 1m * nudge }
+    for edit diary in @diaries { diary.records.add(record) }
+  }
+}
+
+// Cows 0 to 4 are restless in different ways, 1 and 5 are ill, and 6 isn't heard.
+fn Herd.with_signs(ago: Ago) -> Herd {
+  var herd = Herd.chewing(List.filled(14, Minutes(20)))
+  for cow in 0..3 { herd.stir(cow, ago, 6) }
+  herd.stir(2, ago + 21 * 24, 6)
+  herd.stir(3, ago + 24, 30)
+  for start in [ago, ago + 40] { herd.stir(4, start, 4) }
+  for cow in [1, 5] { herd.make_unwell(cow, ago: 24) }
+  herd.change(6, 48, 48, _ => none)
+  herd
+}
+
+test "whatever is recorded, the sort, watch and already mated lines are a plain model's" (
+  ago: Ago,
+  entries: Entries,
+) {
+  var herd = Herd.with_signs(ago)
+  herd.record(entries)
+  expect herd.sign_lines() == plain_list.sign_lines(herd.diaries)
+}
+
+fn Herd.illness_sentences(self) -> List<Text> {
+  @sign_lines().filter_map(line => "{line[..try line.find_bytes(" h of the day")]}")
+}
+
+test "no record hides an illness, an unchecked cow, or an episode that began after every mating" (
+  ago: Ago,
+  entries: Entries,
+) {
+  unrecorded = Herd.with_signs(ago)
+  var herd = copy unrecorded
+  herd.record(entries)
+  expect herd.illness_sentences() == unrecorded.illness_sentences()
+  expect list_lines(assess_herd(herd.diaries), unchecked: true)
+    == list_lines(assess_herd(unrecorded.diaries), unchecked: true)
+
+  began = hours.start_of(now - ago)
+  is_mated =
+    herd.diaries[0].records.oldest_first.any(it => it.kind is :mated and it.moment >= began)
+  if not is_mated and unrecorded.findings(0).restlessness is not none {
+    expect herd.sign_lines()
+      .any(line => line.contains(" 0 (milkers)") and line.contains("Restless"))
+  }
+}
+
+test "whatever was recorded before her scan, no line calls a cow in calf ready to breed" (
+  ago: Ago,
+  entries: Entries,
+) {
+  var herd = Herd.with_signs(ago)
+  herd.record(entries + [(:in_calf, :hours(1), 1)])
+  expect herd.sign_lines().all(line => not line.contains("ready to breed"))
+  expect herd.picked() == ["1", "5"]
 }
 
 // ## Who is named as unchecked
