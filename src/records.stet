@@ -40,3 +40,12 @@ pub fn Records.strike(edit self, record: Record) {
   if not @has(record) { fail Refusal.unknown_record }
   @oldest_first.retain(other => other != record)
 }
+
+// The order in which records were entered and struck leaves no trace.
+pub proof fn order_never_matters(one: Records, other: Records) {
+  require every record: Record { one.has(record) == other.has(record) }
+
+  claim identical(one, other)
+
+  same_members_sorted(one.oldest_first, other.oldest_first, (a, b) => a.is_before(b))
+}

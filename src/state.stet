@@ -272,6 +272,8 @@ pub fn State.take_upload(edit self, upload: Upload, now: Moment) -> List<Outcome
     }
   }
 
+  claim every tag: Tag { @records_of(tag) == (old self).records_of(tag) }
+
   var outcomes = List<Outcome>()
   for item in upload.hours {
     outcomes.push(readings.timing_fault(item.hour, now) else match item.reading {
@@ -321,6 +323,7 @@ pub fn State.diary(self, tag: Tag, first_hour: Hour, end: Hour) -> Diary {
   }
 
   claim if succeeds { result.groups.has_nothing_before(first_hour) }
+  claim if succeeds { result.records == @records_of(tag) }
 
   cow = @cow(tag)
   collars = cow.collars.since(first_hour)

@@ -164,6 +164,22 @@ fn apply(edit state: State, change: Change, when: When) -> Text {
   claim when.may_replace or state.keeps_later(old state, when.moment)
   claim if fails { identical(state, old state) }
 
+  // A record stays with its cow until that very one is struck, and she gets no others.
+  claim if succeeds {
+    every tag: Tag, record: Record {
+      is_entered = change == :record(tag, record.kind) and when.moment == record.moment
+      is_struck = change == :strike(tag, record.kind) and when.moment == record.moment
+      had = (old state).records_of(tag).has(record)
+      state.records_of(tag).has(record) == (is_entered or (had and not is_struck))
+    }
+  }
+
+  // Any cow can be given a record, and any that she has can be struck.
+  claim if change is :record(tag, _) { succeeds == (old state.cows.row(tag) is not none) }
+  claim if change is :strike(tag, kind) and old state.cows.row(tag) is not none {
+    succeeds == (old state).records_of(tag).has(Record { kind, moment: when.moment })
+  }
+
   When { moment, may_replace } = when
   since = hours.describe_moment(moment)
   match change {
