@@ -1,7 +1,7 @@
 // What a cow's signs of heat mean, given the farmer's records of her.
 import ./heat { Restlessness }
 import ./hours
-import ./records { Kind, Records }
+import ./records { Kind, Record, Records }
 
 // A record that's this close to an episode's start is of the same heat.
 const same_heat = 48h
@@ -29,6 +29,15 @@ pub data Signs {
 
 // Takes the episode that reaches her latest day, if there's one.
 pub fn signs(restlessness: Restlessness?, records: Records, now: Moment) -> Signs {
+  claim result.episode == if has_open_episode(restlessness, records) { restlessness } else { none }
+  claim (result.seen is not none) == has_open_heat(records, now)
+  claim result.is_in_calf == is_recorded_in_calf(records)
+  claim result.is_already_mated
+    == ((restlessness is not none or records.oldest_first.any(it => is_recent_heat(it, now)))
+      and not result.has_unanswered())
+
+  claim result.may_be_ready() == is_due(restlessness, records, now)
+
   recent_heat = seen_heat(records, now)
   var episode = restlessness, seen = recent_heat
 
@@ -85,4 +94,59 @@ fn LastTime.is_on_cycle(self) -> Bool {
   any cycles in 1..=max_cycles {
     cycles * heat.min_cycle_days <= @days_before <= cycles * heat.max_cycle_days
   }
+}
+
+// ## The same rules, in README.md's terms
+
+// No mating, and no scan that found her empty, is from a later minute than her last `in-calf`.
+pub spec fn is_recorded_in_calf(records: Records) -> Bool {
+  any scan in records.oldest_first {
+    scan.kind is :in_calf and every it in records.oldest_first {
+      it.kind is :heat | :in_calf or it.moment <= scan.moment
+    }
+  }
+}
+
+pub spec fn is_recent_heat(record: Record, now: Moment) -> Bool {
+  record.kind is :heat and now - record.moment < 24h
+}
+
+pub spec fn is_after_every_mating(began: Moment, records: Records) -> Bool {
+  every it in records.oldest_first { it.kind is not :mated or it.moment < began }
+}
+
+// A sign is open if no mating has answered it.
+pub spec fn has_open_heat(records: Records, now: Moment) -> Bool {
+  any seen in records.oldest_first {
+    is_recent_heat(seen, now) and is_after_every_mating(seen.moment, records)
+  }
+}
+
+pub spec fn has_open_episode(restlessness: Restlessness?, records: Records) -> Bool {
+  restlessness is some(episode) and every it in records.oldest_first {
+    it.kind is not :mated
+      or it.moment < hours.start_of(episode.since)
+      or hours.start_of(episode.last_hour) - it.moment >= 24h
+  }
+}
+
+// Her latest heat or mating from over 48 hours before was 18 to 24 or 36 to 48 days before. Each
+// range has half a day more at either end, for the rounding.
+spec fn is_due_by_records(began: Moment, records: Records) -> Bool {
+  any last in records.oldest_first {
+    gap = began - last.moment
+    last.kind is :heat | :mated
+      and (420h <= gap < 588h or 852h <= gap < 1164h)
+      and every it in records.oldest_first {
+        it.kind is not :heat | :mated or it.moment <= last.moment or began - it.moment <= 48h
+      }
+  }
+}
+
+pub spec fn is_due(restlessness: Restlessness?, records: Records, now: Moment) -> Bool {
+  is_on_cycle = restlessness is some(episode)
+    and ((episode.days_since_last is some(days) and 18 <= days <= 24)
+      or is_due_by_records(hours.start_of(episode.since), records))
+  not is_recorded_in_calf(records)
+    and (has_open_heat(records, now) or (has_open_episode(restlessness, records) and is_on_cycle))
 }

@@ -19,13 +19,22 @@ pub fn sorting_list(findings: [Findings], now: Moment) -> Text {
 // restless out of her cycle, or has a sign of heat while she's in calf, is mentioned but not
 // sorted.
 fn list_lines(findings: [Findings], now: Moment) -> List<Text> {
-  // Every cow with a sign has her line, whether or not she's also unchecked.
+  // Every cow with a sign that no mating has answered has her line, whether or not she's also
+  // unchecked.
   claim every cow in findings {
-    if cow.low_chewing is not none
-        or (cow.restlessness?.days_since_last is some(days) and 18 <= days <= 24) {
+    if cow.low_chewing is not none or breeding.is_due(cow.restlessness, cow.records, now) {
       result.has(line_about("sort", cow, now))
-    } else {
-      cow.restlessness is none or result.has(line_about("watch", cow, now))
+    } else if breeding.has_open_episode(cow.restlessness, cow.records)
+        or breeding.has_open_heat(cow.records, now) {
+      result.has(line_about("watch", cow, now))
+    }
+  }
+
+  // No record hides an episode that began after her last mating.
+  claim every cow in findings {
+    if cow.restlessness is some(episode)
+        and breeding.is_after_every_mating(hours.start_of(episode.since), cow.records) {
+      result.has(line_about("sort", cow, now)) or result.has(line_about("watch", cow, now))
     }
   }
 
@@ -47,7 +56,7 @@ fn list_lines(findings: [Findings], now: Moment) -> List<Text> {
 }
 
 fn line_about(action: Str, cow: Findings, now: Moment) -> Text {
-  "{action} {cow.tag} ({cow.group}): {reasons(cow, now)}"
+  "{action} {cow.tag} ({cow.group}): {reasons(cow, now).join(" ")}"
 }
 
 fn unchecked_line(spot: BlindSpot, herd: [Findings]) -> Text? {
@@ -63,7 +72,14 @@ fn chewing_shortfall(cow: Findings) -> Int {
   if cow.low_chewing is some(totals) { totals.shortfall() } else { 0 }
 }
 
-fn reasons(cow: Findings, now: Moment) -> Text {
+fn reasons(cow: Findings, now: Moment) -> List<Text> {
+  claim if breeding.is_recorded_in_calf(cow.records) { not result.has("May be ready to breed.") }
+  claim if breeding.is_due(cow.restlessness, cow.records, now) {
+    result.has("May be ready to breed.")
+  }
+
+  claim if cow.low_chewing is some(totals) { result.has(describe_chewing(totals, cow.day_end)) }
+
   signs = cow.signs_of_heat(now)
   var sentences = List<Text>()
   if cow.low_chewing is some(totals) { sentences.push(describe_chewing(totals, cow.day_end)) }
@@ -78,7 +94,7 @@ fn reasons(cow: Findings, now: Moment) -> Text {
     sentences.push("Recorded in calf, so have her checked.")
   }
 
-  sentences.join(" ")
+  sentences
 }
 
 fn describe_chewing(totals: LowChewing, day_end: Hour) -> Text {

@@ -67,7 +67,7 @@ fn month_given(diaries: [Diary], known: [Habits]) -> List<HerdHour> {
 }
 
 fn assess(diary: Diary, group: Group, herd_hours: [HerdHour]) -> Findings {
-  claim result.tag == diary.tag and result.group == group
+  claim result.tag == diary.tag and result.group == group and result.records == diary.records
 
   // A cow is never passed over in silence if her collar was heard for half of her newest day, but
   // less than half of that day can be compared with her group.
