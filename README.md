@@ -1,10 +1,12 @@
 # The Cow Who Acts Differently
 A server for a New Zealand dairy farm. Collars upload hourly counts of walking, grazing and chewing over UDP. It compares each cow with her own habits and her group's day, and sends the farmer a sorting list before each milking:
 
-    list at Fri 08 Jan 20:36: 2 of 400 cows to sort
+    list at Fri 08 Jan 20:36: 3 of 400 cows to sort
     sort 3 (milkers): May be ill. Chewed 203 min (expected 386) and grazed 264 min (expected 385) in 18 h of the day to Fri 08 Jan 20:00.
-    sort 7 (milkers): May be ready to breed. Restless from Fri 08 Jan 09:00, 21 days after the last time: 8252 steps in 11 h (expected 1772).
-    watch 11 (milkers): Restless from Fri 08 Jan 09:00, with no earlier episode seen: 10390 steps in 11 h (expected 2617).
+    sort 5 (milkers): May be ready to breed. Seen in heat Fri 08 Jan 20:36.
+    sort 7 (milkers): May be ready to breed. Restless from Fri 08 Jan 09:00, 21 days after the last time: 8252 steps in 11 h (expected 1774).
+    watch 11 (milkers): Restless from Fri 08 Jan 09:00, with no earlier episode seen: 10390 steps in 11 h (expected 2619).
+    already mated: 9
     unchecked, too few hours from her collar: 15
     end
 

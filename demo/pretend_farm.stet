@@ -15,19 +15,22 @@ const max_attempts = 10
 // The cows always live through the same month, moved to end now, so every run picks the same ones.
 const story_end: Hour = 501_087
 
+// Every cow's records, and how many days old they are. The last is from when she calved.
+const last_season: List<(Text, Int)> = [("mated", 340), ("in-calf", 280), ("not-in-calf", 60)]
+
 pub data Farm { cows: Size, host: net.Host, port: net.Port, token: Text, collar_key: Text }
 
 pub data Unexpected { reply: Text }
 
 // The herd took a long walk three weeks ago and another today. Cow 3 is unwell, cow 7 is in heat
-// again, cow 11 is restless for the first time, and cow 15's collar has gone quiet.
+// again, cows 9 and 11 are restless for the first time, and cow 15's collar has gone quiet.
 fn story(cow: Int, ago: Int) -> Reading? {
   usual = pretend_cows.ordinary(cow, story_end - ago)
   if cow == 15 and ago <= 48 { return none }
   if ago is 20..=22 | 524..=526 { return pretend_cows.walking(cow, usual, 60) }
   match (cow, ago) {
     (3, ..=36) => pretend_cows.unwell(usual)
-    (7, 1..=12 | 505..=516) | (11, 1..=12) => pretend_cows.restless(usual)
+    (7, 1..=12 | 505..=516) | (9 | 11, 1..=12) => pretend_cows.restless(usual)
     else => usual
   }
 }
@@ -39,11 +42,17 @@ pub fn Farm.play(self) -> Text {
   var farmer = listener.wrap_outgoing(socket.id(), 2m)
   tell(edit farmer, "token {@token}")
 
-  since = hours.farm_zone.format("%Y-%m-%dT12:00", hours.start_of(now - 24 * (days + 1)))
+  since = noon(now, days + 1)
   for cow in 1..=@cows {
     tell(edit farmer, "place {cow} milkers {since}")
     tell(edit farmer, "fit {cow} {cow} {since}")
+    for (kind, days_ago) in last_season {
+      tell(edit farmer, "record {cow} {kind} {noon(now, days_ago)}")
+    }
   }
+
+  tell(edit farmer, "record 5 heat")
+  tell(edit farmer, "record 9 mated")
 
   _ = tasks.map_index(@cows, max_tasks: 32, index => @upload_month(index + 1, now))
 
@@ -56,6 +65,10 @@ pub fn Farm.play(self) -> Text {
   }
 
   list
+}
+
+fn noon(now: Hour, days_ago: Int) -> Text {
+  hours.farm_zone.format("%Y-%m-%dT12:00", hours.start_of(now - 24 * days_ago))
 }
 
 fn tell(edit farmer: listener.Connection, line: Str) {
