@@ -2,6 +2,7 @@
 
 ## Open questions
 - **Should `strike` take a time that `remove` refuses?** Today it doesn't, as the ticket says. So a record that's entered with no TIME, in the hour that the clocks repeat each April, can never be struck. Nor can one that was entered while the server's clock was ahead, until its time comes.
+- **Should there be a record for a calving?** Today a cow counts as in calf after she calves, until she's recorded `not-in-calf` or `mated`. If that's forgotten, her first heats of the season are only watched, with `Recorded in calf, so have her checked.`
 
 ## Rules that must always hold
 1. A long walk that her whole group shared never puts a cow on the list. Naming her as unchecked doesn't count as that.
@@ -33,7 +34,7 @@
 - A cow stays on the list for as long as her sign is in her latest day, so one heat is usually on two or three lists. A sign that lasts for weeks becomes her habit, and she drops off.
 - A collar can be fitted to a cow who has left, which doesn't bring her back.
 - A cow who has left is on no list, whatever her records say.
-- Records are kept for good, so a tag's next wearer has them too until they're struck. Until then, or until she's mated, she may count as in calf.
+- Records are kept for good, so a tag's next wearer has them too until they're struck.
 - A record's KIND is in lower case. `record` or `strike` with no KIND isn't a command, so it closes the connection.
 - A follower can leave a line half typed for any time, and still gets the lists. An empty line isn't a command, so it closes the connection.
 - Lists aren't saved. Someone who wasn't following before a milking asks for a fresh one.

@@ -81,7 +81,7 @@ A collar sends its hours again until it gets a receipt. A datagram that's malfor
    - Her gait is how many times her group's steps she takes over a usual day. If that's over one, any steps that her group takes beyond its usual are multiplied by it. On a slow walk she's expected to take at least its steps, multiplied likewise, even at an hour when she usually lies down.
 4. **She may be ill** if at least 12 hours of that day can be compared, and in those she chewed at least 120 minutes less than expected, and at least 60 less than her own usual.
 5. **An hour is restless** if she took twice the expected steps, and 150 more than both those and her group's. Four within eight hours make an episode, which goes on until there's a lull of two days.
-6. **She may be ready to breed** if an episode reaches her latest day, and began 18 to 24 days after her last one began. Any other episode that reaches that day gets a `watch` line.
+6. **She may be ready to breed** if an episode reaches her latest day, and began 18 to 24 days after her last one began. Any other episode that reaches that day gets a `watch` line. Her records can change both, as the next section says.
 7. **She's named as unchecked,** with the reason, if fewer than 12 hours of her latest day can be compared. Failing that, take her newest day, which is the 24 hours up to the last that was heard from her. If at least 12 of those were heard, but fewer than 12 in an hour that her group has too, she's named under `too few hours from her group to compare with`. She's on one such line at most, and can still be sorted or watched for a sign that was found.
 8. **She's also named as unchecked** if her group was off its routine in at least 12 of the compared hours of her latest day, and over all of the compared hours she chewed at least 120 minutes less than her own usual. That line comes last, and is `unchecked, chewed less while her group was off its routine`. It leaves out a cow who's called ill or is named in step 7, but not one who's only restless. After a long slow walk it may name the whole group.
 
@@ -94,6 +94,8 @@ A *sign of heat* is an episode that reaches her latest day, or her latest `heat`
 - **Already mated.** A mating answers a sign that began no later than it, except an episode with a restless hour that begins 24 hours or more after the mating. An answered sign neither sorts her nor gets a `watch` line, and its sentences go. If she has signs and all are answered, she's named on `already mated: 3 7`, just before the unchecked lines.
 - **In calf.** She's in calf if her latest record, leaving out `heat`, is `in-calf`. Then she's never ready to breed. An unanswered sign gets a `watch` line, or goes on her `sort` line if she may be ill, and the line ends `Recorded in calf, so have her checked.`
 
+A line gives her illness first, then `May be ready to breed.`, her restlessness, and the sentences above in their order.
+
 ## What the list gets wrong
 **It can miss a sick cow.**
 - Whatever most of a group share is subtracted. Step 8 catches a shared sickness only if the group is off its routine, as when half of them chew under half as much. So a quiet list doesn't clear a hospital mob, or a mob that all ate the same bad feed.
@@ -105,6 +107,8 @@ A *sign of heat* is an episode that reaches her latest day, or her latest `heat`
 **It can miss a heat.**
 - A heat that's over a day old when it's uploaded gets no line.
 - A heat is hidden if half of the group are restless in the same hours, as they may be after synchronizing.
+- There's no record for a calving. She counts as in calf until she's recorded `not-in-calf` or `mated`, so her heats only get a `watch` line. **Record `not-in-calf` when she calves.**
+- If she grows restless again after a mating, but within two days of the episode that it answered, that's the same episode. It's listed again only once it has a restless hour that begins 24 hours or more after the mating.
 
 **It can list a healthy cow.**
 - A walk of under 150 extra steps an hour isn't taken for one, so it can get a keen chewer sorted.
@@ -128,8 +132,14 @@ The proofs take it that the store and the checks of tokens and signatures work a
 - *Proved, given her habits, her own usual and her gait:* She's called ill exactly when step 4 says, and so never if she chewed as much as her own usual. She's called restless if four restless hours within eight reach her latest day, and never without four hours in which she outwalked both her group and what was expected.
 - *Proved, whatever her habits:* She's called ill or found to be unchecked if, in each hour of her latest day that her group has too, she chewed at least ten minutes less than it did, and trailed it by ten more than in any earlier hour. The one exception is a cow who was under 60 minutes short of her own usual, on a day when her group chewed more than its usual in some hour.
 - *Proved, whatever her habits:* She isn't called ill if, in each of those hours, she chewed at least as much as she had at that hour on every earlier day that her group has too.
-- *Proved of the list:* Given their hours, every cow on the farm is assessed. One who's called ill, or restless 18 to 24 days after her last episode, has a `sort` line. Any other restless cow has a `watch` line.
-- *Only tested:* Where episodes begin and so the days between them, fetching every cow's hours for the list, the lines' words and order, and sending it before a milking. The lines are compared with a plain model on drawn herds, and drawn signs are followed from upload to list.
+- *Proved of the list:* Given their hours, every cow on the farm is assessed. One who's called ill, or may be ready to breed, has a `sort` line. Any other cow with a sign of heat that no mating has answered has a `watch` line.
+- *Only tested:* Where episodes begin and end and so the days between them, fetching every cow's hours for the list, the lines' words and order, and sending it before a milking. The lines are compared with a plain model on drawn herds, and drawn signs are followed from upload to list.
+
+**Records**
+- *Proved:* A record that's accepted stays with that cow until that very one is struck. No other command or upload adds or removes any. Any cow that's been placed can be given one. Two cows with the same records have them in the same order, however they were entered.
+- *Proved, given her episode:* Whether she's in calf, which of her signs are answered, and whether she may be ready to breed are just as "How the list uses the records" says. A cow in calf never has `May be ready to breed.` among her reasons.
+- *Proved, whatever her records:* The rules above on illness and unchecked cows hold, and a cow who's called ill has that among her reasons. A sign of heat that began after her last mating gets her a line.
+- *Only tested:* Reading `record` and `strike`, cutting times to the minute, what `show` prints, and that a record survives a crash or a power cut. So are the other sentences on a line, the days that they give, the names on `already mated`, and that a cow whose signs are all answered gets no line for them.
 
 **Unchecked cows**
 - *Proved:* She's found to be unchecked if fewer than 12 hours of her latest day were compared. So she is if at least 12 hours of her newest day were heard, but fewer than 12 in an hour that her group has too.
