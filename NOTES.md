@@ -1,8 +1,9 @@
 # Notes
 
 ## Open questions
-- **Should `strike` take a time that `remove` refuses?** Today it doesn't, as the ticket says. So a record that's entered with no TIME, in the hour that the clocks repeat each April, can never be struck. Nor can one that was entered while the server's clock was ahead, until its time comes.
-- **Should there be a record for a calving?** Today a cow counts as in calf after she calves, until she's recorded `not-in-calf` or `mated`. If that's forgotten, her first heats of the season are only watched, with `Recorded in calf, so have her checked.`
+- **Should a cow whose hours are missing be on `no heat:`?** The ticket's words put her there, even with no collar, but rule 2 outranks them. So if her unheard hours could have held a heat, which four in a row can, she's on an `unchecked` line of the vet's list instead. By rule 5, so is a cow with a day that couldn't be compared.
+- **Should that go for the hours since her last upload too?** Today it does, as the 25 days run until now. So four hours after the cows last passed a receiver, those on `no heat:` move to `unchecked, waiting for her latest hours`, until they pass one again.
+- **Should a `not-in-calf` clear a mating that was too recent for a scan to show?** Today it does, even in the same minute, since it's her latest record. She can then be named for the vet 25 days after that mating. That would happen if a calving's `not-in-calf` were entered late, with no TIME, after she was mated again.
 
 ## Rules that must always hold
 1. A long walk that her whole group shared never puts a cow on the list. Naming her as unchecked doesn't count as that.
@@ -19,6 +20,8 @@
 12. A record that got its `ok` stays with that cow until I strike it, and the order in which I enter records never matters.
 13. A cow who's recorded in calf is never called ready to breed.
 14. No record hides an illness, an unchecked cow, or a heat that began after her last mating.
+15. A cow who may be carrying a calf by my records is never named for the vet.
+16. Asking for the vet's list changes nothing, and has no effect on the sorting list.
 
 ## Other rules
 - An hour that's uploaded as zeros is real stillness. A collar has to leave out an hour that it didn't measure.
@@ -35,6 +38,8 @@
 - A collar can be fitted to a cow who has left, which doesn't bring her back.
 - A cow who has left is on no list, whatever her records say.
 - Records are kept for good, so a tag's next wearer has them too until they're struck.
+- A `heat` that's dated later than now, because the clock was set back, doesn't count for the vet's list until its time comes.
+- The vet's list uses the same hours as the sorting list, so an hour that's uploaded a few minutes early counts once it has ended.
 - A record's KIND is in lower case. `record` or `strike` with no KIND isn't a command, so it closes the connection.
 - A follower can leave a line half typed for any time, and still gets the lists. An empty line isn't a command, so it closes the connection.
 - Lists aren't saved. Someone who wasn't following before a milking asks for a fresh one.

@@ -50,6 +50,8 @@ A TIME, such as `2027-03-01T05:30`, is New Zealand time, and says when the chang
 
 Records are the cow's, whatever her collar or group, even if she has left. Their times are cut to the minute and take no `replace`, and the same record twice is one. They're kept oldest first, and within a minute in the order `heat`, `mated`, `not-in-calf`, `in-calf`. Her *latest* record goes by that order.
 
+`strike` refuses the same times as `remove` does. So a record that's entered with no TIME, in the hour that the clocks repeat each April, can never be struck. Nor can one that was entered while the server's clock was ahead, until its time comes.
+
 Any other change takes the place of what was recorded after its time for that cow or collar. If that would wipe out a later `place` or `fit`, nothing changes, and the reply is `error that would undo a later place or fit, so end the line with replace if you mean it`. So to correct a mistake, put `replace` after the TIME, as in `fit 1 1 2027-03-01T05:30 replace`. To tell which is later, both times are rounded up to a whole hour.
 
 **A wrong time still gets an `ok` if it wipes out no later `place` or `fit`.** So it can undo a later `unfit` or `remove`, replace an entry that rounds up to the same hour, or take a collar's hours from a cow who was fitted earlier still. A `place` or a `fit` that was ended before it had a whole hour isn't kept, so it isn't protected either.
