@@ -44,7 +44,8 @@ Send lines of text, as with `nc`. A reply is one line that begins with `ok` or `
 | `strike COW KIND TIME` | Removes a record |
 | `show COW` | Reports her group, her collar, her last seven days and all of her records |
 | `list` | Reports the sorting list now, with the worst chewers first |
-| `follow` | From now on, also sends `milking at …` and the list, 30 minutes before each milking, or at once if it's later than that |
+| `vet` | Reports the cows who have gone 25 days without a heat |
+| `follow` | From now on, also sends `milking at …` and the sorting list, 30 minutes before each milking, or at once if it's later than that |
 
 A TIME, such as `2027-03-01T05:30`, is New Zealand time, and says when the change really happened. An hour in which a collar moved counts for neither cow.
 
@@ -97,6 +98,18 @@ A *sign of heat* is an episode that reaches her latest day, or her latest `heat`
 - **In calf.** She's in calf if her latest record, leaving out `heat`, is `in-calf`. Then she's never ready to breed. An unanswered sign gets a `watch` line, or goes on her `sort` line if she may be ill, and the line ends `Recorded in calf, so have her checked.`
 
 A line gives her illness first, then `May be ready to breed.`, her restlessness, and the sentences above in their order.
+
+## The vet's list
+`vet` names the cows who aren't coming into heat, in the order of their tags:
+
+    vet list at Fri 08 Jan 20:36: 2 of 10 cows with no heat in 25 days
+    no heat: 3 7
+    end
+
+- The 25 days run from 600 hours before the start of the present hour until now.
+- She had a heat in them if a restless hour of any episode began in them, on cycle or not, or if she has a `heat` or `mated` record in them.
+- She's never named if her latest record, leaving out `heat`, is `mated` or `in-calf`, however old it is.
+- The first number counts the cows on `no heat:`, and the second is the herd. A cow who has left is in neither, and an empty line is left out.
 
 ## What the list gets wrong
 **It can miss a sick cow.**

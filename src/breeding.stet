@@ -70,6 +70,16 @@ fn is_in_calf(records: Records) -> Bool {
   records.oldest_first.last_where(it => it.kind is not :heat)?.kind is some(:in_calf)
 }
 
+// A mating counts until a scan finds her empty, however long ago it was.
+pub fn may_be_carrying(records: Records) -> Bool {
+  records.oldest_first.last_where(it => it.kind is not :heat)?.kind is some(:mated | :in_calf)
+}
+
+// She's only mated when she's in heat, so a mating counts as one.
+pub fn has_heat_between(records: Records, first: Moment, last: Moment) -> Bool {
+  records.oldest_first.any(it => it.kind is :heat | :mated and first <= it.moment <= last)
+}
+
 fn seen_heat(records: Records, now: Moment) -> Moment? {
   latest = try records.oldest_first.last_where(it => it.kind is :heat)
   if now - latest.moment < seen_heat_lasts { latest.moment } else { none }

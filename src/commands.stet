@@ -4,7 +4,7 @@ import ./hours
 import ./records { Kind }
 import ./refusal { Refusal }
 
-pub type Command = change(Change, When) | show(Tag) | list | follow
+pub type Command = change(Change, When) | show(Tag) | list | vet | follow
 
 pub type Change =
   | place(Tag, Group)
@@ -36,6 +36,7 @@ pub fn parse(line: [u8], now: Moment) -> Command {
     }
     ["show", tag] => :show(parse_tag(tag))
     ["list"] => :list
+    ["vet"] => :vet
     ["follow"] => :follow
     else => fail Refusal.not_a_command
   }

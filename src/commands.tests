@@ -1,6 +1,6 @@
 import time
 
-type Word = place | remove | fit | unfit | record | strike | show | list | follow
+type Word = place | remove | fit | unfit | record | strike | show | list | vet | follow
 
 test "any line is a command or is refused, and no change is dated in the future" (
   first: Word,
@@ -42,3 +42,5 @@ test "neither `record` nor `strike` takes `replace`" {
   ending: Str = each("replace", "1970-01-01T12:00 replace", "1970-01-01T12:00 please")
   expect parse("{each("record", "strike")} 7 heat {ending}", Moment.epoch()) fails :bad_time
 }
+
+expect parse("vet 7", Moment.epoch()) fails :not_a_command

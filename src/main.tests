@@ -938,6 +938,92 @@ test "being in calf is only mentioned with a sign of heat that's unanswered" {
   })
 }
 
+fn expect_vet(count: Str, lines: [Str]) {
+  heading = "vet list at Mon 01 Mar 22:00: {count} cows with no heat in 25 days\n"
+  expect send("farmer", "vet") == heading + (lines + ["end"]).join("\n")
+}
+
+test "cows with no heat are named for the vet, which changes no list and isn't sent to a follower" {
+  with_server(milking_soon, () => {
+    expect_vet("0 of 0", [])
+    keep_milkers(10, (_, hour) => hour)
+    expect send("farmer", "list") == "list at Mon 01 Mar 22:00: 0 of 10 cows to sort\nend"
+    expect_vet("10 of 10", ["no heat: 1 2 3 4 5 6 7 8 9 10"])
+    expect_list("0 of 10", [])
+  })
+}
+
+test "an episode keeps a cow from the vet if one of its hours began in the last 600" {
+  with_server(() => {
+    keep_milkers(10, (cow, hour) => match (cow, hour.hours_ago) {
+      (1, 5..=10) | (2, 600..=605) | (3, 601..=606) | (4, 98..=100) => Sent { ..hour, steps: 600 }
+      else => hour
+    })
+
+    expect_vet("8 of 10", ["no heat: 3 4 5 6 7 8 9 10"])
+  })
+}
+
+test "a heat that was recorded in the last 600 hours keeps a cow from the vet, until it's struck" {
+  with_server(() => {
+    keep_milkers(10, (_, hour) => hour)
+    record_ago(1, "heat", 600)
+    record_ago(2, "heat", 601)
+    change(["record 3 heat"])
+    expect_vet("8 of 10", ["no heat: 2 4 5 6 7 8 9 10"])
+    change(["strike 1 heat {typed_time(600)}"])
+    expect_vet("9 of 10", ["no heat: 1 2 4 5 6 7 8 9 10"])
+  })
+}
+
+test "a cow who was mated or scanned in calf isn't named for the vet, until she's found empty" {
+  with_server(() => {
+    keep_milkers(10, (_, hour) => hour)
+    for cow in [1, 3] { record_ago(cow, "mated", 1000) }
+    record_ago(2, "in-calf", 1000)
+    record_ago(2, "heat", 900)
+    record_ago(4, "mated", 500)
+    for cow in [3, 4] { record_ago(cow, "not-in-calf", 100) }
+    expect_vet("7 of 10", ["no heat: 3 5 6 7 8 9 10"])
+  })
+}
+
+test "a cow who has left isn't counted for the vet, and an empty line is left out" {
+  with_server(() => {
+    keep_milkers(10, (_, hour) => hour)
+    for cow in 1..=9 { record_ago(cow, "heat", 100) }
+    change(["remove 10"])
+    expect_vet("0 of 9", [])
+  })
+}
+
+test "the vet's 25 days run from the start of an hour until now" {
+  with_server(() => {
+    keep_milkers(5, (_, hour) => hour)
+    record_ago(1, "heat", 600)
+    move_clock(59m)
+    change(["record 2 heat"])
+    expect send("farmer", "vet").lines()[1] == "no heat: 3 4 5"
+    move_clock(1m)
+    expect send("farmer", "vet").lines()[1] == "no heat: 1 3 4 5"
+    move_clock(-2m)
+    expect send("farmer", "vet").lines()[1] == "no heat: 2 3 4 5"
+  })
+}
+
+test "when people ask for the vet's list as a cow is mated, each list is from before or after" {
+  with_server(() => {
+    keep_milkers(5, (_, hour) => hour)
+    before = send("farmer", "vet")
+    lines: List<Str> = ["vet", "record 1 mated", "vet"]
+    for person in 0..3 { sign_in("person {person}") }
+    replies = simulate(only: [], () => tasks.map_index(3, i => send("person {i}", lines[i])))
+    expect_vet("4 of 5", ["no heat: 2 3 4 5"])
+    after = send("farmer", "vet")
+    for reply in [replies[0], replies[2]] { expect reply == before or reply == after }
+  })
+}
+
 fn receive(connection: Str) -> Text { write_bytes(connection, "", 1s).bytes().utf8_lossy() }
 
 test "a follower gets one list half an hour before each milking, and can still give commands" {
@@ -1034,7 +1120,8 @@ fn told_to_stranger(connection: Str, first_line: Str) -> Text {
 test "a stranger is told the same whatever the herd, and changes nothing" {
   with_server(() => {
     guesses = ["token {token[1..]}", "token {token}x", "token {farm_key}", "token aroha", "token"]
-    lines = ["list", "follow", "show 1", "remove 1", "fit 1 2"].map(line => "{line}") + guesses
+    lines =
+      ["list", "vet", "follow", "show 1", "remove 1", "fit 1 2"].map(line => "{line}") + guesses
     before = lines.map(line => told_to_stranger("early {line}", line))
     place_six_cows()
     upload_days(1, 2, hour => hour)

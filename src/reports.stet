@@ -1,6 +1,6 @@
 // Words the replies that run to several lines. Each ends with a line that says `end`.
 import ./breeding { LastTime }
-import ./cows { Cow }
+import ./cows { Cow, Tag }
 import ./diaries { Diary }
 import ./heat { Restlessness }
 import ./hours { Hour }
@@ -8,6 +8,7 @@ import ./illness { LowChewing }
 import ./readings { Reading }
 import ./records { Record }
 import ./sorting { BlindSpot, Findings }
+import ./vet { Assessment, Verdict }
 
 // ## The sorting list
 
@@ -38,7 +39,7 @@ fn list_lines(findings: [Findings], now: Moment) -> List<Text> {
     }
   }
 
-  herd = findings.sorted_by(cow => (cow.tag.size, cow.tag[..]))  // This puts 9 before 10.
+  herd = findings.sorted_by(cow => tag_order(cow.tag))
   to_sort = herd.filter(cow => cow.needs_sorting(now)).sorted_by(cow => -chewing_shortfall(cow))
   to_watch =
     herd.filter(cow => cow.signs_of_heat(now).has_unanswered() and not cow.needs_sorting(now))
@@ -48,23 +49,26 @@ fn list_lines(findings: [Findings], now: Moment) -> List<Text> {
   ]
   lines.append(to_sort.map(cow => line_about("sort", cow, now)))
   lines.append(to_watch.map(cow => line_about("watch", cow, now)))
-  mated = herd.filter(cow => cow.signs_of_heat(now).is_already_mated)
+  mated = herd.filter(cow => cow.signs_of_heat(now).is_already_mated).map(cow => cow.tag)
   if naming_line("already mated", mated) is some(line) { lines.push(line) }
   lines.append(BlindSpot.all.filter_map(spot => unchecked_line(spot, herd)))
   lines.push("end")
   lines
 }
 
+// This puts 9 before 10.
+fn tag_order(tag: Str) -> (Int, Str) { (tag.size, tag) }
+
 fn line_about(action: Str, cow: Findings, now: Moment) -> Text {
   "{action} {cow.tag} ({cow.group}): {reasons(cow, now).join(" ")}"
 }
 
 fn unchecked_line(spot: BlindSpot, herd: [Findings]) -> Text? {
-  naming_line("unchecked, {explanation(spot)}", herd.filter(cow => cow.blind_spot == spot))
+  tags = herd.filter(cow => cow.blind_spot == spot).map(cow => cow.tag)
+  naming_line("unchecked, {explanation(spot)}", tags)
 }
 
-fn naming_line(heading: Str, named: [Findings]) -> Text? {
-  tags = named.map(cow => "{cow.tag}")
+fn naming_line(heading: Str, tags: [Tag]) -> Text? {
   if tags.is_empty() { none } else { "{heading}: {tags.join(" ")}" }
 }
 
@@ -122,6 +126,22 @@ table explanation(spot: BlindSpot) -> Str {
   :no_group_to_compare     => "too few hours from her group to compare with"
   :still_learning          => "still learning her habits"
   :chewed_less_off_routine => "chewed less while her group was off its routine"
+}
+
+// ## The vet's list
+
+pub fn vet_list(herd: [Assessment], now: Moment) -> Text {
+  to_treat = tags_with(:no_heat, herd)
+  var lines: List<Text> = [
+    "vet list at {hours.describe_moment(now)}:"
+      + " {to_treat.size} of {herd.size} cows with no heat in {vet.days} days",
+  ]
+  if naming_line("no heat", to_treat) is some(line) { lines.push(line) }
+  lines.join("\n") + "\nend\n"
+}
+
+fn tags_with(verdict: Verdict, herd: [Assessment]) -> List<Tag> {
+  herd.filter(cow => cow.verdict == verdict).map(cow => cow.tag).sorted_by(tag => tag_order(tag))
 }
 
 // ## One cow

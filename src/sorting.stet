@@ -53,12 +53,12 @@ pub fn assess_herd(diaries: [Diary]) -> List<Findings> {
 
 // A group's hours allow for its cows' habits, and those are leads over its hours. So they're first
 // learned roughly, from the hours as they are with no habits known.
-fn herd_month(diaries: [Diary]) -> List<HerdHour> {
+pub fn herd_month(diaries: [Diary]) -> List<HerdHour> {
   rough = month_given(diaries, List.filled(diaries.size, habits.learn([])))
   month_given(diaries, diaries.map(diary => habits_before_latest_day(groups.pair(diary, rough))))
 }
 
-fn habits_before_latest_day(paired: [Paired?]) -> Habits {
+pub fn habits_before_latest_day(paired: [Paired?]) -> Habits {
   habits.learn(paired[..latest_day_end(paired) - 24])
 }
 

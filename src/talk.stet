@@ -10,6 +10,7 @@ import server/saved_state
 import server/store
 import ./commands { Change, When }
 import ./cows { Tag }
+import ./diaries { Diary }
 import ./history
 import ./hours { Hour }
 import ./milkings { Schedule }
@@ -18,6 +19,7 @@ import ./refusal { Refusal }
 import ./reports
 import ./sorting
 import ./state { database, State }
+import ./vet
 
 const max_line_size = 512
 const days_shown = 7
@@ -104,6 +106,7 @@ fn Session.respond(edit self, line: [u8]) -> Text {
       database.change(rules.no_caller(), (state, _) => apply(edit state, change, when))
     :show(tag) => store.read_state(database.state(), state => show(state, tag, now))
     :list => store.read_state(database.state(), state => sorting_list(state, now))
+    :vet => store.read_state(database.state(), state => vet_list(state, now))
     :follow => {
       @is_following = true
       "ok the next milking is {hours.describe_moment(milkings.next_after(@schedule, now))}\n"
@@ -141,9 +144,16 @@ fn Session.list_for(edit self, milking: Moment, now: Moment) -> Text {
 }
 
 fn sorting_list(state: State, now: Moment) -> Text {
+  reports.sorting_list(sorting.assess_herd(herd_diaries(state, now)), now)
+}
+
+fn vet_list(state: State, now: Moment) -> Text {
+  reports.vet_list(vet.assess_herd(herd_diaries(state, now), now), now)
+}
+
+fn herd_diaries(state: State, now: Moment) -> List<Diary> {
   end = hours.containing(now)
-  diaries = state.cows.all().keys().map(tag => state.diary(tag, end - sorting.diary_hours, end))
-  reports.sorting_list(sorting.assess_herd(diaries), now)
+  state.cows.all().keys().map(tag => state.diary(tag, end - sorting.diary_hours, end))
 }
 
 fn show(state: State, tag: Tag, now: Moment) -> Text {
