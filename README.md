@@ -111,6 +111,14 @@ A line gives her illness first, then `May be ready to breed.`, her restlessness,
 - She's never named if her latest record, leaving out `heat`, is `mated` or `in-calf`, however old it is.
 - The first number counts the cows on `no heat:`, and the second is the herd. A cow who has left is in neither, and an empty line is left out.
 
+A cow who would be on `no heat:` goes on one of these lines instead, if a heat could have been missed. **So ask just after milking,** when the collars have uploaded.
+
+| Line | Why |
+|-|-|
+| `unchecked, waiting for her latest hours` | She had no heat up to her last uploaded hour, which ended within 30 hours, but she could have had one since. Four hours are enough |
+| `unchecked, too few hours from her collar` | She'd have had a heat if she was restless in the hours that weren't heard. That covers a cow with no collar, or a new one |
+| `unchecked, too few hours from her group to compare with` | In some 24 hours of the 25 days, fewer than 12 can be compared, as when she was on her own |
+
 ## What the list gets wrong
 **It can miss a sick cow.**
 - Whatever most of a group share is subtracted. Step 8 catches a shared sickness only if the group is off its routine, as when half of them chew under half as much. So a quiet list doesn't clear a hospital mob, or a mob that all ate the same bad feed.

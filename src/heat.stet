@@ -4,6 +4,7 @@ part heat_lemmas
 import ./groups { Paired }
 import ./habits { Comparison, Gait, Usual }
 import ./hours { Hour }
+import ./readings { Reading }
 
 const min_extra_steps = 150
 
@@ -115,6 +116,21 @@ pub fn restlessness(compared: [Comparison?], first_hour: Hour, recent: Hour) -> 
     expected_steps: latest.hours.sum(hour => hour.expected_steps),
     days_since_last: episodes.last()
       .map(earlier => nearest_days(latest.first_hour() - earlier.first_hour())),
+  }
+}
+
+// Returns whether an episode would reach `start` or later, if she was restless in every hour that
+// wasn't heard.
+pub fn could_be_unheard(readings: [Reading?], compared: [Comparison?], start: Size) -> Bool {
+  require readings.size == compared.size
+
+  may_be_restless = List.filled_by(
+    readings.size,
+    i => readings[i] is none or (compared[i] is some(hour) and is_restless(hour)),
+  )
+  any last in start..readings.size {
+    may_be_restless[last]
+      and may_be_restless[max(last + 1 - burst_span, 0)..last + 1].count(it => it) >= burst_size
   }
 }
 

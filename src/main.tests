@@ -1024,6 +1024,79 @@ test "when people ask for the vet's list as a cow is mated, each list is from be
   })
 }
 
+const collar_line = "unchecked, too few hours from her collar"
+
+test "a cow with no collar is unchecked for the vet, unless her records settle it" {
+  with_server(() => {
+    for cow in 1..=3 { change(["place {cow} milkers"]) }
+    record_ago(2, "heat", 100)
+    record_ago(3, "in-calf", 1000)
+    expect_vet("0 of 3", ["{collar_line}: 1"])
+  })
+}
+
+test "a cow is unchecked for the vet just if her unheard hours could have held a heat" {
+  with_server(() => {
+    keep_milkers(10, (cow, hour) => match (cow, hour.hours_ago) {
+      (1, 100..=103) | (2, 200..=202) | (3, 300) | (4, 600..) | (5, 601..) | (6, 400..=450) => none
+      (7, 500 | 502 | 504 | 507) | (8, 500 | 502 | 504 | 508) => none
+      (3, 301..=303) | (6, 5..=10) => Sent { ..hour, steps: 600 }
+      else => hour
+    })
+
+    expect_vet("5 of 10", ["no heat: 2 5 8 9 10", "{collar_line}: 1 3 4 7"])
+  })
+}
+
+test "the vet's list waits for the hours that are still on a cow's collar" {
+  with_server(() => {
+    keep_milkers(10, (cow, hour) => match (cow, hour.hours_ago) {
+      (1, ..=3) | (2 | 3, ..=4) | (4, ..=30) | (5, ..=31) => none
+      else => hour
+    })
+
+    waiting = "unchecked, waiting for her latest hours"
+    expect_vet("6 of 10", ["no heat: 1 6 7 8 9 10", "{waiting}: 2 3 4", "{collar_line}: 5"])
+
+    for (collar, steps) in [(2, 150), (3, 600)] {
+      latest = List.filled_by(4, i => Sent { hours_ago: i + 1, steps: u16(steps) })
+      expect upload(u32(collar), latest) == [0, 0, 0, 0]
+    }
+
+    expect_vet("7 of 10", ["no heat: 1 2 6 7 8 9 10", "{waiting}: 4", "{collar_line}: 5"])
+  })
+}
+
+test "a cow is unchecked for the vet after 13 hours on her own, and not after 12" {
+  with_server(() => {
+    keep_milkers(7, (_, hour) => hour)
+    change(["place 1 lame {typed_time(313)}", "place 2 lame {typed_time(312)}"])
+    for cow in 1..=2 { change(["place {cow} milkers {typed_time(300)}"]) }
+    expect_vet("6 of 7", ["no heat: 2 3 4 5 6 7", "{group_line}: 1"])
+  })
+}
+
+test "a walk that her group shared is no heat, and leaves her checked for the vet" {
+  steps: u16 = each(600, 2000)
+  with_server(() => {
+    keep_milkers(5, (_, hour) => if hour.hours_ago is 101..=112 {
+      Sent { ..hour, steps }
+    } else {
+      hour
+    })
+
+    expect_vet("5 of 5", ["no heat: 1 2 3 4 5"])
+  })
+}
+
+test "a heat stays with the cow who had it when her collar moves" {
+  with_server(() => {
+    keep_restless_cow([100])
+    change(["fit 1 2 {typed_time(50)}", "fit 2 1 {typed_time(50)}"])
+    expect_vet("9 of 10", ["no heat: 2 3 4 5 6 7 8 9 10"])
+  })
+}
+
 fn receive(connection: Str) -> Text { write_bytes(connection, "", 1s).bytes().utf8_lossy() }
 
 test "a follower gets one list half an hour before each milking, and can still give commands" {

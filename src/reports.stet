@@ -51,7 +51,7 @@ fn list_lines(findings: [Findings], now: Moment) -> List<Text> {
   lines.append(to_watch.map(cow => line_about("watch", cow, now)))
   mated = herd.filter(cow => cow.signs_of_heat(now).is_already_mated).map(cow => cow.tag)
   if naming_line("already mated", mated) is some(line) { lines.push(line) }
-  lines.append(BlindSpot.all.filter_map(spot => unchecked_line(spot, herd)))
+  lines.append(BlindSpot.all.filter_map(spot => unchecked_line(spot, tags_in(spot, herd))))
   lines.push("end")
   lines
 }
@@ -63,8 +63,11 @@ fn line_about(action: Str, cow: Findings, now: Moment) -> Text {
   "{action} {cow.tag} ({cow.group}): {reasons(cow, now).join(" ")}"
 }
 
-fn unchecked_line(spot: BlindSpot, herd: [Findings]) -> Text? {
-  tags = herd.filter(cow => cow.blind_spot == spot).map(cow => cow.tag)
+fn tags_in(spot: BlindSpot, herd: [Findings]) -> List<Tag> {
+  herd.filter(cow => cow.blind_spot == spot).map(cow => cow.tag)
+}
+
+fn unchecked_line(spot: BlindSpot, tags: [Tag]) -> Text? {
   naming_line("unchecked, {explanation(spot)}", tags)
 }
 
@@ -137,6 +140,14 @@ pub fn vet_list(herd: [Assessment], now: Moment) -> Text {
       + " {to_treat.size} of {herd.size} cows with no heat in {vet.days} days",
   ]
   if naming_line("no heat", to_treat) is some(line) { lines.push(line) }
+  awaited = tags_with(:awaited, herd)
+  if naming_line("unchecked, waiting for her latest hours", awaited) is some(line) {
+    lines.push(line)
+  }
+
+  lines.append(
+    BlindSpot.all.filter_map(spot => unchecked_line(spot, tags_with(:unchecked(spot), herd)))
+  )
   lines.join("\n") + "\nend\n"
 }
 

@@ -198,7 +198,7 @@ spec fn is_last_heard(diary: Diary, index: Size) -> Bool {
 
 // The latest hours are usually still on the collars, since the list is due before the cows come in.
 // So her day ends where her hours do, unless that's too long ago to say anything about today.
-fn latest_day_end<T>(month: [T?]) -> Int {
+pub fn latest_day_end<T>(month: [T?]) -> Int {
   // It's just after her last hour if that ended within 30 hours, and otherwise it's now.
   claim month.size - 30 <= result <= month.size
   claim every i in result..month.size { month[i] is none }
