@@ -102,3 +102,12 @@ test "no sign makes a cow in calf ready to breed, and none is dropped for that" 
   expect not found.may_be_ready()
   expect found.episode == again and found.last_time?.days_before == 42 and found.seen is not none
 }
+
+test "she may be carrying until a scan that's later in the order finds her empty, heat or not" {
+  kind: Kind = each(:mated, :in_calf)
+  entries = [(kind, -24h * 900), (Kind.heat, -24h * 800)]
+  expect may_be_carrying(records_of(entries))
+  for (gap, is_carrying) in [(-1m, true), (0m, kind is :in_calf), (1m, false)] {
+    expect may_be_carrying(records_of(entries + [(:not_in_calf, -24h * 900 + gap)])) == is_carrying
+  }
+}

@@ -1,6 +1,6 @@
-// A slow, plain model of steps 1 to 6 and 8 in README.md, of how the list uses the records, and of
-// the lines that they put on it. It mustn't call the code that it checks, so it has its own
-// medians, numbers and words.
+// A slow, plain model of steps 1 to 6 and 8 in README.md, of how the list uses the records, of
+// the lines that they put on it, and of the vet's list. It mustn't call the code that it checks, so
+// it has its own medians, numbers and words.
 import ./diaries { Diary }
 import ./hours
 import ./readings { Reading }
@@ -186,6 +186,13 @@ fn is_ill(day: [Checked]) -> Bool {
 // A record. `at` counts minutes from the diary's start.
 data Noted { at: Int, word: Text }
 
+fn notes_of(cow: Diary) -> List<Noted> {
+  cow.records.oldest_first.map(it => Noted {
+    at: it.moment.seconds() / 60 - 60 * cow.first_hour,
+    word: it.kind.word,
+  })
+}
+
 fn latest(notes: [Noted], words: [Str]) -> Noted? {
   order: List<Str> = ["heat", "mated", "not-in-calf", "in-calf"]
   notes.filter(it => words.has(it.word)).max_by(it => (it.at, order.find(it.word) else -1))
@@ -196,11 +203,7 @@ data Heat { is_ready: Bool = false, is_already_mated: Bool = false, text: Text =
 
 // Step 6, and the records. The diary ends at the present minute.
 fn heat_of(cow: Diary, month: [Checked], end: Int) -> Heat {
-  notes = cow.records.oldest_first.map(it => Noted {
-    at: it.moment.seconds() / 60 - 60 * cow.first_hour,
-    word: it.kind.word,
-  })
-
+  notes = notes_of(cow)
   matings = notes.filter(it => it.word == "mated")
   var heat = Heat {}, signs = 0, answered = 0
 
@@ -323,4 +326,81 @@ pub fn sign_lines(herd: [Diary]) -> List<Text> {
     + lines.filter(it => not it.is_sorted).map(it => "watch {it.tag} ({it.group}):{it.reasons}")
   if not mated.is_empty() { all.push("already mated: {mated.join(" ")}") }
   all
+}
+
+// ## The vet's list
+// Its 25 days begin with hour 120 of the diary.
+
+// Whether she'd have had a heat by `end`, if she had galloped through each hour that wasn't heard.
+fn may_be_unheard(cow: Diary, month: [Checked], end: Int) -> Bool {
+  still = Numbers { steps: 0, grazing: 0, chewing: 0 }
+  gallop = Numbers { ..still, steps: 9999 }
+  made_up = List.filled_by(end, at => at).filter(at => cow.readings[at] is none).map(at => Checked {
+    at,
+    own: gallop,
+    group: still,
+    is_off_routine: false,
+    expected: still,
+    own_usual: 0,
+  })
+
+  has_episode((month.filter(it => it.at < end) + made_up).sorted_by(it => it.at))
+}
+
+fn has_episode(month: [Checked]) -> Bool {
+  episodes_in(month).any(episode => episode.any(it => it.at >= 120))
+}
+
+fn has_thin_day(month: [Checked], end: Int) -> Bool {
+  any first in 120..=end - 24 { month.count(it => first <= it.at < first + 24) < 12 }
+}
+
+const vet_headings: List<Text> = [
+  "no heat",
+  "unchecked, waiting for her latest hours",
+  "unchecked, too few hours from her collar",
+  "unchecked, too few hours from her group to compare with",
+]
+
+// Returns which of those lines she's on.
+fn vet_line(cow: Diary, shared: [Shared]) -> Int? {
+  notes = notes_of(cow)
+  if latest(notes, ["mated", "not-in-calf", "in-calf"]) is some(last)
+      and last.word != "not-in-calf" {
+    return none
+  }
+
+  if notes.any(it => it.word is "heat" | "mated" and 120 * 60 <= it.at <= 720 * 60) { return none }
+  habits = habits_from(shared)
+  month = shared.filter_map(it => check(it, habits))
+  if has_episode(month) { return none }
+
+  var uploaded = 720
+  for at in 720 - 31..720 {
+    if cow.readings[at] is not none { uploaded = at + 1 }
+  }
+
+  if may_be_unheard(cow, month, uploaded) { return 2 }
+  if has_thin_day(month, uploaded) { return 3 }
+  if may_be_unheard(cow, month, 720) or has_thin_day(month, 720) { 1 } else { 0 }
+}
+
+// The diaries have to be in the order of their tags.
+pub fn vet_lines(herd: [Diary]) -> List<Text> {
+  known = rough_habits(herd)
+  on_farm = herd.filter(cow => cow.groups.current() is not none)
+  var named = List.filled(4, List<Text>())
+  for cow in on_farm {
+    if vet_line(cow, shared_hours(herd, known, cow)) is some(line) { named[line].push(cow.tag) }
+  }
+
+  now = hours.describe(herd[0].first_hour + 720)
+  var lines: List<Text> = [
+    "vet list at {now}: {named[0].size} of {on_farm.size} cows with no heat in 25 days",
+  ]
+  for line, tags in named {
+    if not tags.is_empty() { lines.push("{vet_headings[line]}: {tags.join(" ")}") }
+  }
+
+  lines + ["end"]
 }

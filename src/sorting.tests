@@ -6,6 +6,7 @@ import ./plain_list
 import ./readings { Minutes, Reading }
 import ./records { Kind, Record }
 import ./reports
+import ./vet
 
 const now: Hour = 501_087  // 04:00 on the farm, just before the morning milking.
 
@@ -813,6 +814,62 @@ test "whatever was recorded before her scan, no line calls a cow in calf ready t
   herd.record(entries + [(:in_calf, :hours(1), 1)])
   expect herd.sign_lines().all(line => not line.contains("ready to breed"))
   expect herd.picked() == ["1", "5"]
+}
+
+// ## The vet's list
+
+fn Herd.vet_lines(self) -> List<Text> {
+  moment = hours.start_of(now)
+  reports.vet_list(vet.assess_herd(@diaries, moment), moment).lines().map(line => "{line}")
+}
+
+fn Herd.to_treat(self) -> List<Text> {
+  tags = @vet_lines()[1].strip_prefix("no heat:").map(it => "{it}") else ""
+  tags.words().map(tag => "{tag}")
+}
+
+test "whatever happens, the vet's list is a plain model's" (
+  cows: [Character; 8],
+  steps: UsualSteps,
+  happenings: Happenings,
+  gaps: Gaps,
+) {
+  var herd = if each(true, false) { Herd(8) } else { Herd.of(cows, steps) }
+  for happening in happenings { herd.live_through(happening) }
+  expect herd.vet_lines() == plain_list.vet_lines(herd.diaries)
+  herd.lose(gaps)
+  expect herd.vet_lines() == plain_list.vet_lines(herd.diaries)
+}
+
+test "whatever is recorded, the vet's list is a plain model's" (entries: Entries) {
+  var herd = Herd.with_signs(10)
+  herd.record(entries)
+  expect herd.vet_lines() == plain_list.vet_lines(herd.diaries)
+}
+
+test "whatever was recorded before, no line names a cow for the vet once she's mated or in calf" (
+  entries: Entries,
+) {
+  var herd = Herd.with_signs(10)
+  herd.record(entries + [(each(Kind.mated, Kind.in_calf), :hours(1), 1)])
+  expect herd.vet_lines()[1..] == ["end"]
+}
+
+type VetAgo = Int where 4 <= it <= 603
+
+test "whichever of her own hours are lost, a cow who had a heat isn't treated" (
+  ago: VetAgo,
+  lost: [Bool; 4],
+  missed: Missed?,
+) {
+  var herd = Herd.chewing(List.filled(8, Minutes(20)))
+  herd.stir(0, ago, 4)
+  for i, is_lost in lost {
+    if is_lost { herd.change(0, ago - i, 1, _ => none) }
+  }
+
+  if missed is some(it) { herd.lose([Gap { first_cow: 0, other_cows: 0, missed: it }]) }
+  expect herd.to_treat() == ["1", "2", "3", "4", "5", "6", "7"]
 }
 
 // ## Who is named as unchecked
