@@ -72,6 +72,8 @@ fn is_in_calf(records: Records) -> Bool {
 
 // A mating counts until a scan finds her empty, however long ago it was.
 pub fn may_be_carrying(records: Records) -> Bool {
+  claim result == is_recorded_mated_or_in_calf(records)
+
   records.oldest_first.last_where(it => it.kind is not :heat)?.kind is some(:mated | :in_calf)
 }
 
@@ -113,6 +115,18 @@ pub spec fn is_recorded_in_calf(records: Records) -> Bool {
   any scan in records.oldest_first {
     scan.kind is :in_calf and every it in records.oldest_first {
       it.kind is :heat | :in_calf or it.moment <= scan.moment
+    }
+  }
+}
+
+// She has a mating or an `in-calf` that no `not-in-calf` follows. Within a minute, one follows a
+// mating but not an `in-calf`.
+pub spec fn is_recorded_mated_or_in_calf(records: Records) -> Bool {
+  any sign in records.oldest_first {
+    sign.kind is :mated | :in_calf and every it in records.oldest_first {
+      it.kind is not :not_in_calf
+        or it.moment < sign.moment
+        or (it.moment == sign.moment and sign.kind is :in_calf)
     }
   }
 }

@@ -96,6 +96,11 @@ pub fn restlessness(compared: [Comparison?], first_hour: Hour, recent: Hour) -> 
     if ends_burst(compared, index) and first_hour + index >= recent { result is not none }
   }
 
+  // And nothing less is reported.
+  claim if result is not none {
+    any index in 0..compared.size { ends_burst(compared, index) and first_hour + index >= recent }
+  }
+
   restless = restless_hours(compared, first_hour)
   var episodes = find_episodes(restless)
   prove every index in 0..compared.size {
@@ -107,6 +112,7 @@ pub fn restlessness(compared: [Comparison?], first_hour: Hour, recent: Hour) -> 
   }
 
   latest = try episodes.pop()
+  proof listed_is_burst(restless, compared, first_hour, latest.last_hour())
   if latest.last_hour() < recent { return none }
   Restlessness {
     since: latest.first_hour(),
@@ -119,15 +125,52 @@ pub fn restlessness(compared: [Comparison?], first_hour: Hour, recent: Hour) -> 
   }
 }
 
+// `truth` has her hours as they were heard, and anything at all in the others.
+pub spec fn fills_in(truth: [Comparison?], readings: [Reading?], compared: [Comparison?]) -> Bool {
+  truth.size == readings.size == compared.size
+    and every i in 0..truth.size { readings[i] is none or truth[i] == compared[i] }
+}
+
+spec fn unheard_or_restless(readings: [Reading?], compared: [Comparison?]) -> [Bool] {
+  range_list(0, min(readings.size, compared.size))
+    .map(i => readings[i] is none or was_restless(compared[i]))
+}
+
+// Four hours within eight were restless or weren't heard, and the last was at `start` or later.
+pub spec fn could_have_burst(readings: [Reading?], compared: [Comparison?], start: Int) -> Bool {
+  marks = unheard_or_restless(readings, compared)
+  any last in max(start, 0)..marks.size {
+    marks[last] and marks[max(last - 7, 0)..last + 1].count(it => it) >= 4
+  }
+}
+
 // Returns whether an episode would reach `start` or later, if she was restless in every hour that
 // wasn't heard.
 pub fn could_be_unheard(readings: [Reading?], compared: [Comparison?], start: Size) -> Bool {
   require readings.size == compared.size
 
+  claim result == could_have_burst(readings, compared, start)
+
+  // So if it says no, there was no episode, whatever she really did in those hours.
+  claim every truth: List<Comparison?>, index: Int {
+    if fills_in(truth, readings, compared) and index >= start and ends_burst(truth, index) {
+      result
+    }
+  }
+
   may_be_restless = List.filled_by(
     readings.size,
     i => readings[i] is none or (compared[i] is some(hour) and is_restless(hour)),
   )
+  prove may_be_restless == unheard_or_restless(readings, compared)
+  prove every truth: List<Comparison?>, index: Int {
+    if fills_in(truth, readings, compared) and ends_burst(truth, index) {
+      may_be_restless[index] and may_be_restless[max(index - 7, 0)..index + 1].count(it => it) >= 4
+    }
+  } by {
+    restless_are_marked(truth, may_be_restless, max(index - 7, 0), index + 1)
+  }
+
   any last in start..readings.size {
     may_be_restless[last]
       and may_be_restless[max(last + 1 - burst_span, 0)..last + 1].count(it => it) >= burst_size
@@ -162,6 +205,10 @@ fn find_episodes(restless: [RestlessHour]) -> List<Episode> {
     }
   }
 
+  claim if is_rising(restless) and result.last() is some(latest) {
+    ends_listed_burst(restless, latest.last_hour())
+  }
+
   var episodes = List<Episode>()
   for end in burst_size..=restless.size {
     burst = Episode { hours: restless[end - burst_size..end] }
@@ -183,6 +230,7 @@ fn Episode.last_hour(self) -> Hour { @hours[@hours.size - 1].hour }
 
 fn Episode.absorb(edit self, burst: Episode) {
   claim @last_hour() >= burst.last_hour() and @last_hour() >= (old self).last_hour()
+  claim @last_hour() == (old self).last_hour() or burst.hours.any(item => item.hour == @last_hour())
 
   for item in burst.hours {
     if item.hour > @last_hour() { @hours.push(item) }

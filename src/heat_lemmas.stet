@@ -1,4 +1,4 @@
-// The steps that show that no burst of restless hours is missed.
+// The steps that show that no burst of restless hours is missed, and that none is made up.
 part of heat
 
 spec fn is_rising(restless: [RestlessHour]) -> Bool {
@@ -28,4 +28,30 @@ proof fn burst_is_listed(
   spec k = restless_count(compared[..index])
   claim 3 <= k < found.size
   claim found[k].hour == first_hour + index and found[k - 3].hour > first_hour + index - 8
+}
+
+spec fn ends_listed_burst(found: [RestlessHour], hour: Int) -> Bool {
+  any k in 3..found.size { found[k].hour == hour and hour - found[k - 3].hour < 8 }
+}
+
+// Four neighbors in that list are a burst in her hours, if they're within eight.
+proof fn listed_is_burst(
+  found: [RestlessHour],
+  compared: [Comparison?],
+  first_hour: Hour,
+  hour: Hour,
+) {
+  require lists_restless(found, compared, first_hour) and ends_listed_burst(found, hour)
+
+  claim ends_burst(compared, hour - first_hour)
+}
+
+proof fn restless_are_marked(truth: [Comparison?], marks: [Bool], from: Int, to: Int) {
+  require 0 <= from <= to <= truth.size and marks.size == truth.size
+  require every i in from..to { marks[i] or not was_restless(truth[i]) }
+
+  claim restless_count(truth[..to]) - restless_count(truth[..from])
+    <= marks[from..to].count(it => it)
+
+  if from < to { restless_are_marked(truth, marks, from, to - 1) }
 }

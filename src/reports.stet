@@ -134,6 +134,13 @@ table explanation(spot: BlindSpot) -> Str {
 // ## The vet's list
 
 pub fn vet_list(herd: [Assessment], now: Moment) -> Text {
+  // No line names a cow who may be carrying a calf.
+  claim before naming_line(_, tags) {
+    every tag in tags {
+      herd.any(cow => cow.tag == tag and cow.verdict is not :may_be_carrying)
+    }
+  }
+
   to_treat = tags_with(:no_heat, herd)
   var lines: List<Text> = [
     "vet list at {hours.describe_moment(now)}:"
@@ -152,6 +159,8 @@ pub fn vet_list(herd: [Assessment], now: Moment) -> Text {
 }
 
 fn tags_with(verdict: Verdict, herd: [Assessment]) -> List<Tag> {
+  claim every tag: Tag { result.has(tag) == herd.has(Assessment { tag, verdict }) }
+
   herd.filter(cow => cow.verdict == verdict).map(cow => cow.tag).sorted_by(tag => tag_order(tag))
 }
 

@@ -8,6 +8,7 @@ import server/listener
 import server/rules
 import server/saved_state
 import server/store
+import ./breeding
 import ./commands { Change, When }
 import ./cows { Tag }
 import ./diaries { Diary }
@@ -100,6 +101,9 @@ fn sign_in(edit connection: listener.Connection, tokens: config.Tokens) -> Bool 
 fn refusal_line(reason: Refusal) -> Text { "error {reason.message}\n" }
 
 fn Session.respond(edit self, line: [u8]) -> Text {
+  // Asking for a report never changes the store.
+  claim before saved_state.Database.change(_, _, _) { commands.parse returned :change(_, _) }
+
   now = Clock.now()
   match commands.parse(line, now) {
     :change(change, when) =>
@@ -148,10 +152,22 @@ fn sorting_list(state: State, now: Moment) -> Text {
 }
 
 fn vet_list(state: State, now: Moment) -> Text {
+  // It's her stored records that say whether a cow may be carrying a calf.
+  claim before reports.vet_list(herd, _) {
+    every cow in herd {
+      (cow.verdict is :may_be_carrying)
+        == breeding.is_recorded_mated_or_in_calf(state.records_of(cow.tag))
+    }
+  }
+
   reports.vet_list(vet.assess_herd(herd_diaries(state, now), now), now)
 }
 
 fn herd_diaries(state: State, now: Moment) -> List<Diary> {
+  claim if succeeds {
+    every diary in result { diary.records == state.records_of(diary.tag) }
+  }
+
   end = hours.containing(now)
   state.cows.all().keys().map(tag => state.diary(tag, end - sorting.diary_hours, end))
 }

@@ -23,6 +23,23 @@ pub data Assessment { tag: Tag, verdict: Verdict }
 
 // Takes the same diaries as the sorting list does, and leaves out the cows that have left the farm.
 pub fn assess_herd(diaries: [Diary], now: Moment) -> List<Assessment> {
+  // Just the cows who are still on the farm are assessed, beside what the whole herd did.
+  spec month = sorting.herd_month(diaries)
+  claim result.size == diaries.count(diary => diary.groups.current() is not none)
+  claim every diary in diaries {
+    if diary.groups.current() is not none {
+      result.has(Assessment { tag: diary.tag, verdict: assess(diary, month, now) })
+    }
+  }
+
+  claim every cow in result {
+    any diary in diaries {
+      diary.tag == cow.tag
+        and (cow.verdict is :may_be_carrying)
+          == breeding.is_recorded_mated_or_in_calf(diary.records)
+    }
+  }
+
   herd_hours = sorting.herd_month(diaries)
   diaries.filter_map(diary => {
     if diary.groups.current() is none { return none }
@@ -31,6 +48,38 @@ pub fn assess_herd(diaries: [Diary], now: Moment) -> List<Assessment> {
 }
 
 fn assess(diary: Diary, herd_hours: [HerdHour], now: Moment) -> Verdict {
+  spec is_carrying = breeding.is_recorded_mated_or_in_calf(diary.records)
+  claim (result is :may_be_carrying) == is_carrying
+
+  // Otherwise she had a heat just when README.md says.
+  spec first_hour = now.ms().floor_div(3_600_000) - 600
+  spec first = first_hour - diary.first_hour
+  spec with_group = groups.pair(diary, herd_hours)
+  spec month = sorting.habits_before_latest_day(with_group).compare(with_group)
+  spec has_record = any it in diary.records.oldest_first {
+    it.kind is :heat | :mated and first_hour * 3_600_000 <= it.moment.ms() and it.moment <= now
+  }
+
+  spec has_episode = any i in 0..month.size { i >= first and heat.ends_burst(month, i) }
+  claim (result is :had_heat) == (not is_carrying and (has_record or has_episode))
+
+  // No cow is treated who could have had an episode in the hours that weren't heard.
+  claim if result is :no_heat {
+    every truth: List<Comparison?>, i: Int {
+      if heat.fills_in(truth, diary.readings, month) and i >= first {
+        not heat.ends_burst(truth, i)
+      }
+    }
+  }
+
+  // A cow with no heat is treated unless that's so, or one of her days couldn't be compared.
+  spec has_thin_day = any day in first..=month.size - 24 {
+    0 <= day and month[day..day + 24].count(hour => hour is not none) < 12
+  }
+
+  spec is_in_doubt = has_thin_day or heat.could_have_burst(diary.readings, month, first)
+  claim (result is :no_heat) == not (is_carrying or has_record or has_episode or is_in_doubt)
+
   if breeding.may_be_carrying(diary.records) { return :may_be_carrying }
 
   since = hours.containing(now) - 24 * days
