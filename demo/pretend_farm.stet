@@ -56,7 +56,19 @@ pub fn Farm.play(self) -> Text {
 
   _ = tasks.map_index(@cows, max_tasks: 32, index => @upload_month(index + 1, now))
 
-  farmer.send("list\n")
+  ask(edit farmer, "list")
+}
+
+// The farm has to have been played first.
+pub fn Farm.vet_list(self) -> Text {
+  socket = net.connect(@host, @port)
+  var farmer = listener.wrap_outgoing(socket.id(), 2m)
+  tell(edit farmer, "token {@token}")
+  ask(edit farmer, "vet")
+}
+
+fn ask(edit farmer: listener.Connection, command: Str) -> Text {
+  farmer.send("{command}\n")
   var list = ""
   while not list.ends_with("\nend\n") {
     line = farmer.read_line(1 << 20).utf8_lossy()
