@@ -112,7 +112,6 @@ pub fn restlessness(compared: [Comparison?], first_hour: Hour, recent: Hour) -> 
   }
 
   latest = try episodes.pop()
-  proof listed_is_burst(restless, compared, first_hour, latest.last_hour())
   if latest.last_hour() < recent { return none }
   Restlessness {
     since: latest.first_hour(),

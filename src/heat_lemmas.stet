@@ -34,18 +34,6 @@ spec fn ends_listed_burst(found: [RestlessHour], hour: Int) -> Bool {
   any k in 3..found.size { found[k].hour == hour and hour - found[k - 3].hour < 8 }
 }
 
-// Four neighbors in that list are a burst in her hours, if they're within eight.
-proof fn listed_is_burst(
-  found: [RestlessHour],
-  compared: [Comparison?],
-  first_hour: Hour,
-  hour: Hour,
-) {
-  require lists_restless(found, compared, first_hour) and ends_listed_burst(found, hour)
-
-  claim ends_burst(compared, hour - first_hour)
-}
-
 proof fn restless_are_marked(truth: [Comparison?], marks: [Bool], from: Int, to: Int) {
   require 0 <= from <= to <= truth.size and marks.size == truth.size
   require every i in from..to { marks[i] or not was_restless(truth[i]) }
