@@ -28,7 +28,7 @@ Remove tmp/demo-data before you run it again.
 | `COLLAR_KEY` | The text, of 16 bytes or more, that all of the farm's collars sign with |
 | `DATA` | The data folder, which is ./data by default |
 
-Nothing is encrypted, so keep it on the farm's own network. A list takes under 0.1 s for 400 cows, and about 3 s and 150 MB for 10,000.
+Nothing is encrypted, so keep it on the farm's own network. Either list takes under 0.1 s for 400 cows, and about 3 s and 150 MB for 10,000.
 
 ## The farmer's commands
 Send lines of text, as with `nc`. A reply is one line that begins with `ok` or `error`, or a report whose last line is `end`. A wrong token, or a line that isn't a command, closes the connection.
@@ -139,6 +139,11 @@ A cow who would be on `no heat:` goes on one of these lines instead, if a heat c
 - In a small group that's off its routine, or whose collars are mostly new or were heard at different times of the month, it still matters which cow is in the middle.
 - Step 8 can't tell illness from a hard day, which is why it only names her.
 
+**The vet's list can be wrong too.**
+- It names a cow whose heats neither showed as an episode nor were recorded. A heat can be hidden by half of her group being restless too, as above, or by up to 12 hours of a day that were heard but can't be compared, as on a brisk walk.
+- It knows nothing of a calf that isn't in the records. A `not-in-calf` clears every mating up to its minute, so **give a calving's `not-in-calf` its TIME** if you enter it after she has been mated again.
+- A cow who has calved stays off it until she's recorded `not-in-calf`.
+
 ## What's proved, and what's only tested
 The proofs take it that the store and the checks of tokens and signatures work as documented. They say nothing of a request that panics.
 
@@ -163,6 +168,11 @@ The proofs take it that the store and the checks of tokens and signatures work a
 - *Proved, given her episode:* Whether she's in calf, which of her signs are answered, and whether she may be ready to breed are just as "How the list uses the records" says. A cow in calf never has `May be ready to breed.` among her reasons.
 - *Proved, whatever her records:* The rules above on illness and unchecked cows hold, and a cow who's called ill has that among her reasons. A sign of heat that began after her last mating gets her a line.
 - *Only tested:* Reading `record` and `strike`, cutting times to the minute, what `show` prints, and that a record survives a crash or a power cut. So are the other sentences on a line, the days that they give, the names on `already mated`, and that a cow whose signs are all answered gets no line for them.
+
+**The vet's list**
+- *Proved:* A cow whose latest stored record, leaving out `heat`, is `mated` or `in-calf` isn't among the tags for any line. Asking for a report makes no change to the store.
+- *Proved, given the herd's hours and her habits:* Every cow on the farm is assessed. She's found to have had no heat exactly when "The vet's list" says, and never if any steps in her own unheard hours would have made an episode.
+- *Only tested:* Reading `vet`, fetching every cow's hours for it, the heading's numbers, the lines' words and order, and which unchecked line she's on. Those lines are compared with a plain model on drawn herds. It's also only tested that the sorting list is the same afterward, and that `follow` doesn't send it.
 
 **Unchecked cows**
 - *Proved:* She's found to be unchecked if fewer than 12 hours of her latest day were compared. So she is if at least 12 hours of her newest day were heard, but fewer than 12 in an hour that her group has too.

@@ -72,7 +72,7 @@ fn assess(diary: Diary, herd_hours: [HerdHour], now: Moment) -> Verdict {
     }
   }
 
-  // A cow with no heat is treated unless that's so, or one of her days couldn't be compared.
+  // Any other cow with no heat is treated, unless one of her days couldn't be compared.
   spec has_thin_day = any day in first..=month.size - 24 {
     0 <= day and month[day..day + 24].count(hour => hour is not none) < 12
   }
