@@ -1013,12 +1013,12 @@ test "the vet's 25 days run from the start of an hour until now" {
 
 test "when people ask for the vet's list as a cow is mated, each list is from before or after" {
   with_server(() => {
-    keep_milkers(5, (_, hour) => hour)
+    for cow in 1..=2 { change(["place {cow} milkers"]) }
     before = send("farmer", "vet")
     lines: List<Str> = ["vet", "record 1 mated", "vet"]
     for person in 0..3 { sign_in("person {person}") }
     replies = simulate(only: [], () => tasks.map_index(3, i => send("person {i}", lines[i])))
-    expect_vet("4 of 5", ["no heat: 2 3 4 5"])
+    expect_vet("0 of 2", ["{collar_line}: 2"])
     after = send("farmer", "vet")
     for reply in [replies[0], replies[2]] { expect reply == before or reply == after }
   })
