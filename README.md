@@ -147,18 +147,23 @@ A cow who would be on `no heat:` goes on one of these lines instead, if a heat c
 ## What's proved, and what's only tested
 The proofs take it that the store and the checks of tokens and signatures work as documented. They say nothing of a request that panics.
 
+Two gaps apply throughout:
+- **The yardstick is only tested.** That's her habits, her own usual and her gait, which hours can be compared, and what's expected of her in them (steps 2 and 3). "Given the yardstick" means that a rule is proved for whatever those come to, right or wrong. They're worked out afresh for each list, so nothing proves that a heat on one list still counts on a later one.
+- **Finding isn't printing.** "Called ill" and "found to be" are about what the server decides. That she's then printed on the right line is only tested, except where a rule below names the line.
+
 **Her hours and her group's**
 - *Proved:* A cow's hour holds what the collar that she wore then uploaded, and is otherwise missing. A group's hour comes from just the cows in it that were heard, and is left out exactly when step 1 says. She's set beside the group that she was in at the time. A missing hour is never compared.
-- *Only tested:* Working out the group's counts, her habits, her own usual and her gait, all of which use a proved median. In drawn groups of any mix of cows, her own sickness doesn't move her group's hour, and nor do a few cows going silent or leaving.
+- *Only tested:* Working out the group's counts, which use a proved median. In drawn groups of any mix of cows, her own sickness doesn't move her group's hour, and nor do a few cows going silent or leaving.
 
 **Walks and gaps**
-- *Proved, given her habits and her gait:* She isn't called ill if, in each compared hour of her latest day, she kept her usual lead in chewing, or chewed as much as her group on a slow walk. She isn't called restless if, in every compared hour, she took no more than her usual lead in steps and what her gait adds, or no more than her gait needed for a slow walk. Steps that she and her group both add never make an hour restless.
+- *Proved, given her habits and her gait:* She isn't called ill if, in each compared hour of her latest day, she kept her usual lead in chewing, or chewed as much as her group on a slow walk.
+- *Proved, given her habits and her gait:* She isn't called restless if she only kept up in every compared hour. That means no more than her usual lead in steps plus what her gait adds, or on a slow walk, no more than her gait needed. Steps that she and her group both add never make an hour restless.
 - *Only tested:* That shared walks and gaps then list nobody, on drawn herds. The walks last up to 30 hours or come daily, at 150 or more extra steps an hour, and a cow naps for up to six hours while her group is up. Scattered gaps are drawn in herds where most cows are alike.
 - *Not true of every herd:* See "What the list gets wrong".
 
 **Signs**
-- *Proved, given her habits, her own usual and her gait:* She's called ill exactly when step 4 says, and so never if she chewed as much as her own usual. She's called restless if four restless hours within eight reach her latest day, and never without four hours in which she outwalked both her group and what was expected.
-- *Proved, whatever her habits:* She's called ill or found to be unchecked if, in each hour of her latest day that her group has too, she chewed at least ten minutes less than it did, and trailed it by ten more than in any earlier hour. The one exception is a cow who was under 60 minutes short of her own usual, on a day when her group chewed more than its usual in some hour.
+- *Proved, given the yardstick:* She's called ill exactly when step 4 says, and so never if she chewed as much as her own usual. She's called restless if four restless hours within eight reach her latest day, and never without four hours in which she outwalked both her group and what was expected.
+- *Proved, whatever her habits:* A cow who chews far less than her group all day is called ill or found to be unchecked. That means that in each hour of her latest day that her group has too, she trailed it by at least ten minutes, and by ten more than in any earlier hour. The one exception is a cow who was under 60 minutes short of her own usual, on a day when her group chewed more than its usual in some hour.
 - *Proved, whatever her habits:* She isn't called ill if, in each of those hours, she chewed at least as much as she had at that hour on every earlier day that her group has too.
 - *Proved of the list:* Given their hours, every cow on the farm is assessed. One who's called ill, or may be ready to breed, has a `sort` line. Any other cow with a sign of heat that no mating has answered has a `watch` line.
 - *Only tested:* Where episodes begin and end and so the days between them, fetching every cow's hours for the list, the lines' words and order, and sending it before a milking. The lines are compared with a plain model on drawn herds, and drawn signs are followed from upload to list.
@@ -166,23 +171,23 @@ The proofs take it that the store and the checks of tokens and signatures work a
 **Records**
 - *Proved:* A record that's accepted stays with that cow until that very one is struck. No other command or upload adds or removes any. Any cow that's been placed can be given one. Two cows with the same records have them in the same order, however they were entered.
 - *Proved, given her episode:* Whether she's in calf, which of her signs are answered, and whether she may be ready to breed are just as "How the list uses the records" says. A cow in calf never has `May be ready to breed.` among her reasons.
-- *Proved, whatever her records:* The rules above on illness and unchecked cows hold, and a cow who's called ill has that among her reasons. A sign of heat that began after her last mating gets her a line.
+- *Proved, whatever her records:* The proved rules on illness and unchecked cows still hold, and a cow who's called ill has that among her reasons. A sign of heat that began after her last mating gets her a line.
 - *Only tested:* Reading `record` and `strike`, cutting times to the minute, what `show` prints, and that a record survives a crash or a power cut. So are the other sentences on a line, the days that they give, the names on `already mated`, and that a cow whose signs are all answered gets no line for them.
 
 **The vet's list**
-- *Proved:* A cow whose latest stored record, leaving out `heat`, is `mated` or `in-calf` isn't among the tags for any line. Asking for a report makes no change to the store.
-- *Proved, given the herd's hours and her habits:* Every cow on the farm is assessed. She's found to have had no heat exactly when "The vet's list" says, and never if any steps in her own unheard hours would have made an episode.
-- *Only tested:* Reading `vet`, fetching every cow's hours for it, the heading's numbers, the lines' words and order, and which unchecked line she's on. Those lines are compared with a plain model on drawn herds. It's also only tested that the sorting list is the same afterward, and that `follow` doesn't send it.
+- *Proved:* A cow whose latest stored record, leaving out `heat`, is `mated` or `in-calf` is named on no line. Asking for a report makes no change to the store.
+- *Proved, given the herd's hours and the yardstick:* Every cow on the farm is assessed. She's found to have had no heat exactly when "The vet's list" says, and never if her own unheard hours could have held an episode. A restless hour only counts here if it's one of four within eight.
+- *Only tested:* That `no heat:` names just the cows who were found to have had none, and which unchecked line a cow is on. So are reading `vet`, fetching every cow's hours for it, the heading's numbers, and the lines' words and order. The lines are compared with a plain model on drawn herds. It's also only tested that the sorting list is the same afterward, and that `follow` doesn't send it.
 
 **Unchecked cows**
-- *Proved:* She's found to be unchecked if fewer than 12 hours of her latest day were compared. So she is if at least 12 hours of her newest day were heard, but fewer than 12 in an hour that her group has too.
-- *Proved, given her own usual and how each cow's hour differs from her usual:* In step 8's case she's called ill or found to be unchecked. Step 8's reason is given in no other case, and never to a cow who's called ill.
+- *Proved:* She's found to be unchecked if fewer than 12 hours of her latest day were compared. She's also found to be unchecked if at least 12 hours of her newest day were heard, but her group has fewer than 12 of them.
+- *Proved, given the yardstick and which hours were off her group's routine:* In step 8's case she's called ill or found to be unchecked. Step 8's reason is given in no other case, and never to a cow who's called ill.
 - *Only tested:* Her name on the list, which reason she gets, that nobody is named without cause in step 7, and that being unchecked changes no other line.
 
 **Collars**
 - *Proved:* No command changes who wore what in an hour that ended before the command's time. After a move, the collar counts for the new cow alone, and only in whole hours. Starting from an empty data folder, no hour ever counts for two cows.
 - *Proved:* Without `replace`, no command removes or alters a later placing or fitting that's on record. A refused change leaves everything as it was.
-- *Only tested:* Reading the command, its time and `replace`, that no other line is refused as undoing one, and that `unfit` and `remove` stop the later hours from counting.
+- *Only tested:* Reading the command, its time and `replace`, and passing them on. It's also only tested that `place` puts her in the group, that `unfit` and `remove` stop the later hours from counting, and that a line which undoes nothing isn't refused as if it did.
 
 **Uploads**
 - *Proved:* No change to the store alters or removes a saved hour, which is also checked as the server runs. An hour gets code 0 only if just that reading is stored. A possible reading that isn't early or too old is stored unless that hour has one already, and no other hour is touched. No receipt is sent until the store has confirmed. Parsing a datagram can't crash.
