@@ -1097,6 +1097,53 @@ test "a heat stays with the cow who had it when her collar moves" {
   })
 }
 
+// Puts these cows in another group for the whole month, in place of milkers.
+fn regroup(first: Int, last: Int, group: Str) {
+  for cow in first..=last { change(["place {cow} {group} 2027-01-30T22:00"]) }
+}
+
+fn move_ago(cow: Int, group: Str, hours_ago: Int) {
+  change(["place {cow} {group} {typed_time(hours_ago)}"])
+}
+
+test "a cow who has left keener chewers is sorted if her chewing halves, and not otherwise" {
+  (moved, chewing) = each((48, 10), (336, 10), (48, 20))
+  with_server(milking_soon, () => {
+    keep_milkers(20, (cow, hour) => match cow {
+      1 if hour.hours_ago <= 24 => Sent { ..hour, chewing: u8(chewing) }
+      2 if hour.hours_ago <= moved => hour
+      2..=10 => Sent { ..hour, chewing: 26 }
+      else => hour
+    })
+
+    regroup(11, 20, "heifers")
+    for cow in 1..=2 { move_ago(cow, "heifers", moved) }
+    if chewing == 20 { return expect_list("0 of 20", []) }
+    expect_list("1 of 20", [ill_today.replace("milkers", "heifers")])
+  })
+}
+
+test "a move between groups that are alike makes no difference to either list" {
+  with_server(milking_soon, () => {
+    keep_milkers(20, (cow, hour) => match (cow, hour.hours_ago) {
+      (1, ..=24) => Sent { ..hour, chewing: 10 }
+      (2, 1..=6 | 505..=510) => Sent { ..hour, steps: 600 }
+      else => hour
+    })
+
+    regroup(11, 20, "heifers")
+    for cow in 1..=3 { move_ago(cow, "heifers", 12) }
+    expect_vet("19 of 20", ["no heat: 1 3 4 5 6 7 8 9 10 11 12 13 14 15 16 17 18 19 20"])
+    expect_list("2 of 20", [
+      ill_today.replace("milkers", "heifers"),
+      "sort 2 (heifers): {ready_again}: 3600 steps in 6 h (expected 900).",
+    ])
+  })
+}
+
+const ready_again =
+  "May be ready to breed. Restless from Mon 01 Mar 16:00, 21 days after the last time"
+
 fn receive(connection: Str) -> Text { write_bytes(connection, "", 1s).bytes().utf8_lossy() }
 
 test "a follower gets one list half an hour before each milking, and can still give commands" {
