@@ -565,6 +565,77 @@ test "whoever goes silent, is sold or is left behind, cows who do their usual ar
   expect herd.sign_lines() == []
 }
 
+// ## A move between groups that differ
+
+// A day in two parts, which is the same every day.
+data Pattern { start: HourOfDay, hours: HourOfDay, steps: [UsualSteps; 2], chewing: [Minutes; 2] }
+
+fn Pattern.reading(self, index: Int) -> Reading {
+  stretch = Int((index - @start).floor_mod(24) < @hours)
+  plain_cow.reading(@steps[stretch], @chewing[stretch])
+}
+
+// Cow 0 leaves five milkers for five heifers, and goes on as she always has. If the group is new,
+// the other heifers were in another one until then.
+data Move { her: Pattern, milkers: Pattern, heifers: Pattern, ago: MonthAgo, is_new_group: Bool }
+
+fn Herd.with_move(move: Move) -> Herd {
+  var herd = Herd(11)
+  for cow, edit diary in herd.diaries {
+    pattern = if cow == 0 { move.her } else if cow <= 5 { move.milkers } else { move.heifers }
+    diary.readings = List.filled_by(diary_hours, i => some(pattern.reading(i)))
+    if cow > 5 {
+      diary.groups.change(
+        if move.is_new_group { "dry" } else { "heifers" },
+        hours.start_of(diary.first_hour),
+      )
+    }
+
+    if cow == 0 or cow > 5 {
+      diary.groups.change("heifers", hours.start_of(now - move.ago))
+    }
+  }
+
+  herd
+}
+
+// Returns how long a cow chewed in the day that began this many hours ago.
+fn Herd.chewed(self, cow: Int, ago: Int) -> Int {
+  @diaries[cow].readings[diary_hours - ago..][..24].sum(hour => Int(hour?.chewing else 0))
+}
+
+type IllHours = Int where 24 <= it <= 240
+
+test "a moved cow who chews two hours less than her usual and her new group is ill or unchecked" (
+  move: Move,
+  length: IllHours,
+  lost: MinutesLost,
+) {
+  var herd = Herd.with_move(Move { ..move, ago: max(move.ago, 24) })
+  herd.change(0, length, length, reading => Reading {
+    ..reading,
+    chewing: reading.chewing.saturating_sub(lost),
+  })
+
+  if herd.chewed(0, 24) + 120 <= min(herd.chewed(0, diary_hours), herd.chewed(6, 24)) {
+    her = herd.findings(0)
+    expect her.low_chewing is not none or (move.is_new_group and her.blind_spot is not none)
+  }
+}
+
+test "a moved cow isn't ill for her own usual, or for her new group's if she had no lead before" (
+  move: Move,
+) {
+  expect Herd.with_move(move).findings(0).low_chewing is none
+
+  var herd = Herd.with_move(Move { ..move, her: move.milkers })
+  for i in diary_hours - move.ago..diary_hours {
+    herd.diaries[0].readings[i] = move.heifers.reading(i)
+  }
+
+  expect herd.findings(0).low_chewing is none
+}
+
 // ## A day that's out of the ordinary
 
 type UpsetHours = Int where 10 <= it <= 24
@@ -737,6 +808,37 @@ test "whatever happens, the sort and watch lines and the cows in doubt are a pla
   expect herd.sign_lines() == plain_list.sign_lines(herd.diaries)
   expect named_for_routine(assess_herd(herd.diaries)) == plain_list.in_doubt(herd.diaries)
     .filter(tag => herd.model_reason(tag.to_int() else panic("tags are numbers")) is none)
+}
+
+// Each cow has a twin among the heifers. Some swap with theirs, so the groups stay just alike.
+test "whatever happens, a move between groups that are alike makes no difference to either list" (
+  cows: [Character; 8],
+  steps: UsualSteps,
+  happenings: Happenings,
+  gaps: Gaps,
+  swaps: [MonthAgo?; 8],
+) {
+  var herd = if each(true, false) { Herd(8) } else { Herd.of(cows, steps) }
+  for happening in happenings {
+    if happening is not :moved_out(_, _) | :left(_, _) { herd.live_through(happening) }
+  }
+
+  herd.lose(gaps)
+  herd.diaries.append(herd.diaries.map(diary => Diary { ..diary, tag: "1{diary.tag}" }))
+  for edit twin in herd.diaries[8..] {
+    twin.groups.change("heifers", hours.start_of(twin.first_hour))
+  }
+
+  var moved = copy herd
+  for cow, swap in swaps {
+    moment = hours.start_of(now - (swap else continue))
+    moved.diaries[cow].groups.change("heifers", moment)
+    moved.diaries[cow + 8].groups.change("milkers", moment)
+  }
+
+  expect assess_herd(moved.diaries).map(cow => Findings { ..cow, group: "any" })
+    == assess_herd(herd.diaries).map(cow => Findings { ..cow, group: "any" })
+  expect moved.vet_lines() == herd.vet_lines()
 }
 
 // ## With the farmer's records
