@@ -22,6 +22,8 @@
 14. No record hides an illness, an unchecked cow, or a heat that began after her last mating.
 15. A cow who may be carrying a calf by my records is never named for the vet.
 16. Asking for the vet's list changes nothing, and has no effect on the sorting list.
+17. If a moved cow chews two hours less than both her own usual and her new group, on an ordinary day for that group, she's called ill or named as unchecked.
+18. A move between groups that are alike makes no difference to either list.
 
 ## Other rules
 - An hour that's uploaded as zeros is real stillness. A collar has to leave out an hour that it didn't measure.

@@ -2,10 +2,11 @@
 //
 // The pattern is kept as her usual lead over her group at each hour of the day. So whatever the
 // whole group does differently is subtracted, both from today and from the days that she's learned
-// from, and the pattern still fits after she joins a group that walks further.
+// from. After a move her lead may no longer fit, which src/moves.stet allows for.
 import ./groups { Counts, GroupHour, Heard, Paired, Shift }
 import ./medians { median }
 import ./readings { Reading }
+import ./routines { Routine, RoutineHour }
 
 const min_days = 5
 
@@ -37,7 +38,13 @@ pub type Gait = Int where it >= 100
 pub type Habits { day: List<Usual?>, gait: Gait } where day.size == 24
 
 // What's expected of her follows her group. Her usual chewing is her own, and doesn't.
-pub data Comparison { own: Reading, group: GroupHour, expected: Counts, usual_chewing: Int }
+pub data Comparison {
+  own: Reading,
+  group: GroupHour,
+  expected: Counts,
+  usual_chewing: Int,
+  kept_chewing: Int? = none,  // After a move, it's what she'd chew if she had kept her own level.
+}
 
 // In every hour that was compared, she chewed at most this many minutes less than her group.
 pub spec fn trailed_by_at_most(past: [Paired?], minutes: Int) -> Bool {
@@ -78,8 +85,31 @@ pub fn learn(past: [Paired?]) -> Habits {
     }
   }
 
-  day = List.filled_by(24, hour_of_day => usual_at(past, hour_of_day))
-  Habits { day, gait: gait_over(day.filter_map(usual => usual)) }
+  Habits.of(List.filled_by(24, hour_of_day => usual_at(past, hour_of_day)))
+}
+
+fn Habits.of(take day: List<Usual?>) -> Habits {
+  Habits { gait: gait_over(day.filter_map(usual => usual)), day }
+}
+
+// Returns the habits that she'd have if she had done her own usual in a group with this routine.
+pub fn Habits.keeping_her_level(self, routine: Routine) -> Habits {
+  Habits.of(List.filled_by(24, hour => (try @day[hour]).keeping_her_level(try routine[hour])))
+}
+
+fn Usual.keeping_her_level(self, group: RoutineHour) -> Usual {
+  Usual {
+    ..self,
+    group_steps: group.steps,
+    group_chewing: group.chewing,
+    lead: Counts { ..@lead, chewing: @own_chewing - group.chewing },
+    calm_lead: none,
+  }
+}
+
+// Takes the days on which an hour of the day was seen, oldest first.
+pub fn days_to_learn_from<T>(seen: [T]) -> [T]? {
+  if seen.size < min_days { none } else { seen[..max(seen.size - days_held_back, min_days)] }
 }
 
 // It's taken over her whole day, since an hour of lying down has too few steps to tell.
@@ -118,8 +148,7 @@ fn usual_at(past: [Paired?], hour_of_day: Int) -> Usual? {
     if past[index] is some(paired) { seen.push(paired) }
   }
 
-  if seen.size < min_days { return none }
-  days = break_tie(seen[..max(seen.size - days_held_back, min_days)])
+  days = break_tie(try days_to_learn_from(seen))
   group_steps = median(days.map(paired => paired.group.steps))
   prove every minutes: Size {
     if trailed_by_at_most(past, minutes) {
@@ -262,7 +291,11 @@ pub fn Habits.compare(self, hours: [Paired?]) -> List<Comparison?> {
     }
   }
 
-  List.filled_by(hours.size, index => compare_hour(try hours[index], try @day[index % 24], @gait))
+  List.filled_by(hours.size, index => @compare_at(index, try hours[index]))
+}
+
+pub fn Habits.compare_at(self, index: Size, hour: Paired) -> Comparison? {
+  compare_hour(hour, try @day[index % 24], @gait)
 }
 
 // Her lead can't take her past what fits in an hour, or below nothing.

@@ -22,21 +22,42 @@ pub data LowChewing {
 
 pub fn LowChewing.shortfall(self) -> Int { @expected_chewing - @chewed }
 
+// How far she was under what she'd have chewed if she had kept her own level through a move.
+pub spec fn under_kept_level(day: [Comparison]) -> Int {
+  day.sum(hour => hour.kept_chewing else hour.expected.chewing)
+    - day.sum(hour => Int(hour.own.chewing))
+}
+
+// Her shortfall, as README.md gives it.
+pub spec fn shortfall_in(day: [Comparison]) -> Int {
+  chewed = day.sum(hour => Int(hour.own.chewing))
+  under_usual = day.sum(hour => hour.usual_chewing) - chewed
+  under_group = day.sum(hour => hour.group.chewing) - chewed
+  max(
+    day.sum(hour => hour.expected.chewing) - chewed,
+    min(under_kept_level(day), min(under_usual, under_group)),
+  )
+}
+
 // Takes the hours of her latest day that could be compared, and so no missing ones.
 pub fn low_chewing(day: [Comparison]) -> LowChewing? {
-  spec shortfall = day.sum(hour => hour.expected.chewing) - day.sum(hour => Int(hour.own.chewing))
   spec under_usual = day.sum(hour => hour.usual_chewing) - day.sum(hour => Int(hour.own.chewing))
 
-  claim (result is not none) == (day.size >= 12 and shortfall >= 120 and under_usual >= 60)
+  claim (result is not none) == (day.size >= 12 and shortfall_in(day) >= 120 and under_usual >= 60)
 
   // However few of her hours were heard, a cow who chewed as usual in them isn't called ill.
-  claim if day.all(hour => hour.own.chewing >= hour.expected.chewing) { result is none }
+  claim if day.all(
+    hour => hour.own.chewing >= hour.expected.chewing and hour.kept_chewing is none
+  ) {
+    result is none
+  }
+
   claim if day.all(hour => hour.own.chewing >= hour.usual_chewing) { result is none }
 
   totals = LowChewing {
     hours: day.size,
     chewed: day.sum(hour => Int(hour.own.chewing)),
-    expected_chewing: day.sum(hour => hour.expected.chewing),
+    expected_chewing: expected_chewing(day),
     grazed: day.sum(hour => Int(hour.own.grazing)),
     expected_grazing: day.sum(hour => hour.expected.grazing),
   }
@@ -44,6 +65,15 @@ pub fn low_chewing(day: [Comparison]) -> LowChewing? {
   is_low = totals.shortfall() >= min_shortfall_minutes
     and minutes_under_usual(day) >= min_minutes_under_usual
   if totals.hours >= min_hours and is_low { totals } else { none }
+}
+
+// A moved cow may chew like her new group or as she used to, but not less than both. That goes by
+// the whole day, since they may chew at different hours.
+fn expected_chewing(day: [Comparison]) -> Int {
+  kept_level = day.sum(hour => hour.kept_chewing else hour.expected.chewing)
+  usual = day.sum(hour => hour.usual_chewing)
+  group = day.sum(hour => hour.group.chewing)
+  max(day.sum(hour => hour.expected.chewing), min(kept_level, min(usual, group)))
 }
 
 // While her group is off its routine, it says little about what she should have chewed. So a drop

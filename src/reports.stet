@@ -128,6 +128,7 @@ table explanation(spot: BlindSpot) -> Str {
   :unheard                 => "too few hours from her collar"
   :no_group_to_compare     => "too few hours from her group to compare with"
   :still_learning          => "still learning her habits"
+  :unclear_after_move      => "can't tell a sign from her change of group"
   :chewed_less_off_routine => "chewed less while her group was off its routine"
 }
 

@@ -7,8 +7,10 @@ import ./habits { Comparison, Habits }
 import ./heat { Restlessness }
 import ./hours { Hour }
 import ./illness { LowChewing }
+import ./moves { Month }
 import ./readings { Reading }
 import ./records { Records }
+import ./routines { Routines }
 
 // This reaches back past the longest cycle, from the oldest episode that can still be recent.
 pub const diary_hours = 30 * 24
@@ -17,7 +19,12 @@ pub const diary_hours = 30 * 24
 const max_silent_hours = 30
 
 // Why a cow couldn't be checked in full.
-pub type BlindSpot = unheard | no_group_to_compare | still_learning | chewed_less_off_routine
+pub type BlindSpot =
+  | unheard
+  | no_group_to_compare
+  | still_learning
+  | unclear_after_move
+  | chewed_less_off_routine
 
 pub data Findings {
   tag: Tag,
@@ -43,12 +50,13 @@ pub fn assess_herd(diaries: [Diary]) -> List<Findings> {
   // Every cow who is still on the farm is assessed, beside what the whole herd did.
   claim every diary in diaries {
     if diary.groups.current() is some(group) {
-      result.has(assess(diary, group, herd_month(diaries)))
+      result.has(assess(diary, group, herd_month(diaries), routines.learn(herd_month(diaries))))
     }
   }
 
   herd_hours = herd_month(diaries)
-  diaries.filter_map(diary => assess(diary, try diary.groups.current(), herd_hours))
+  usual = routines.learn(herd_hours)
+  diaries.filter_map(diary => assess(diary, try diary.groups.current(), herd_hours, usual))
 }
 
 // A group's hours allow for its cows' habits, and those are leads over its hours. So they're first
@@ -58,15 +66,20 @@ pub fn herd_month(diaries: [Diary]) -> List<HerdHour> {
   month_given(diaries, diaries.map(diary => habits_before_latest_day(groups.pair(diary, rough))))
 }
 
-pub fn habits_before_latest_day(paired: [Paired?]) -> Habits {
+fn habits_before_latest_day(paired: [Paired?]) -> Habits {
   habits.learn(paired[..latest_day_end(paired) - 24])
+}
+
+// Says what to expect of her in each hour of her diary.
+pub fn compare_month(diary: Diary, paired: [Paired?], usual: Routines) -> Month {
+  moves.compare(diary, paired, habits_before_latest_day(paired), usual)
 }
 
 fn month_given(diaries: [Diary], known: [Habits]) -> List<HerdHour> {
   List.filled_by(diary_hours, index => groups.herd_hour(diaries, known, index))
 }
 
-fn assess(diary: Diary, group: Group, herd_hours: [HerdHour]) -> Findings {
+fn assess(diary: Diary, group: Group, herd_hours: [HerdHour], usual: Routines) -> Findings {
   claim result.tag == diary.tag and result.group == group and result.records == diary.records
 
   // A cow is never passed over in silence if her collar was heard for half of her newest day, but
@@ -96,13 +109,12 @@ fn assess(diary: Diary, group: Group, herd_hours: [HerdHour]) -> Findings {
   }
 
   // She's called ill just when README.md says, and is unchecked if there's too little to tell.
-  spec her_day = her_habits.compare(with_group)[day_start..day_start + 24].filter_map(hour => hour)
-  spec shortfall =
-    her_day.sum(hour => hour.expected.chewing) - her_day.sum(hour => Int(hour.own.chewing))
+  spec her_month = compare_month(diary, with_group, usual).compared
+  spec her_day = her_month[day_start..day_start + 24].filter_map(hour => hour)
   spec under_usual =
     her_day.sum(hour => hour.usual_chewing) - her_day.sum(hour => Int(hour.own.chewing))
   claim (result.low_chewing is not none)
-    == (her_day.size >= 12 and shortfall >= 120 and under_usual >= 60)
+    == (her_day.size >= 12 and illness.shortfall_in(her_day) >= 120 and under_usual >= 60)
   claim her_day.size >= 12 or result.blind_spot is not none
 
   // A cow who chewed two hours less than usual is never given an all-clear if her group was off its
@@ -144,13 +156,13 @@ fn assess(diary: Diary, group: Group, herd_hours: [HerdHour]) -> Findings {
 
   // Four restless hours within eight are always found, if they reach her latest day.
   claim every i in day_start..day_start + 24 {
-    if heat.ends_burst(her_habits.compare(with_group), i) { result.restlessness is not none }
+    if heat.ends_burst(her_month, i) { result.restlessness is not none }
   }
 
   paired = groups.pair(diary, herd_hours)
   end = latest_day_end(paired)
   start = end - 24
-  compared = habits_before_latest_day(paired).compare(paired)
+  Month { compared, strictest } = compare_month(diary, paired, usual)
   day = compared[start..end].filter_map(hour => hour)
   prove every minutes: Size {
     if habits.trailed_by_at_most(paired[..start], minutes)
@@ -167,11 +179,16 @@ fn assess(diary: Diary, group: Group, herd_hours: [HerdHour]) -> Findings {
     }
   }
 
+  low_chewing = illness.low_chewing(day)
+  is_unclear = strictest is some(month)
+    and low_chewing is none
+    and illness.low_chewing(month[start..end].filter_map(hour => hour)) is not none
+
   Findings {
     tag: diary.tag,
     group,
     day_end: diary.first_hour + end,
-    low_chewing: illness.low_chewing(day),
+    low_chewing,
     restlessness: heat.restlessness(compared, diary.first_hour, recent: diary.first_hour + start),
     blind_spot: blind_spot(
       heard: diary.readings[start..end].count(hour => hour is not none),
@@ -179,7 +196,7 @@ fn assess(diary: Diary, group: Group, herd_hours: [HerdHour]) -> Findings {
       compared: day.size,
     )
       else newest_day_blind_spot(diary.readings, paired)
-      else off_routine_blind_spot(day),
+      else doubt(day, is_unclear),
     records: diary.records,
   }
 }
@@ -227,6 +244,8 @@ fn newest_day_blind_spot(readings: [Reading?], paired: [Paired?]) -> BlindSpot? 
   if is_heard and not is_paired { :no_group_to_compare } else { none }
 }
 
-fn off_routine_blind_spot(day: [Comparison]) -> BlindSpot? {
-  if illness.is_in_doubt(day) { :chewed_less_off_routine } else { none }
+// Her day was compared, but that didn't settle it.
+fn doubt(day: [Comparison], is_unclear_after_move: Bool) -> BlindSpot? {
+  if illness.is_in_doubt(day) { return :chewed_less_off_routine }
+  if is_unclear_after_move { :unclear_after_move } else { none }
 }

@@ -8,6 +8,7 @@ import ./heat
 import ./hours
 import ./illness
 import ./readings { Reading }
+import ./routines { Routines }
 import ./sorting { BlindSpot }
 
 pub const days = 25
@@ -28,7 +29,10 @@ pub fn assess_herd(diaries: [Diary], now: Moment) -> List<Assessment> {
   claim result.size == diaries.count(diary => diary.groups.current() is not none)
   claim every diary in diaries {
     if diary.groups.current() is not none {
-      result.has(Assessment { tag: diary.tag, verdict: assess(diary, month, now) })
+      result.has(Assessment {
+        tag: diary.tag,
+        verdict: assess(diary, month, routines.learn(month), now),
+      })
     }
   }
 
@@ -41,13 +45,14 @@ pub fn assess_herd(diaries: [Diary], now: Moment) -> List<Assessment> {
   }
 
   herd_hours = sorting.herd_month(diaries)
+  usual = routines.learn(herd_hours)
   diaries.filter_map(diary => {
     if diary.groups.current() is none { return none }
-    Assessment { tag: diary.tag, verdict: assess(diary, herd_hours, now) }
+    Assessment { tag: diary.tag, verdict: assess(diary, herd_hours, usual, now) }
   })
 }
 
-fn assess(diary: Diary, herd_hours: [HerdHour], now: Moment) -> Verdict {
+fn assess(diary: Diary, herd_hours: [HerdHour], usual: Routines, now: Moment) -> Verdict {
   spec is_carrying = breeding.is_recorded_mated_or_in_calf(diary.records)
   claim (result is :may_be_carrying) == is_carrying
 
@@ -55,7 +60,7 @@ fn assess(diary: Diary, herd_hours: [HerdHour], now: Moment) -> Verdict {
   spec first_hour = now.ms().floor_div(3_600_000) - 600
   spec first = first_hour - diary.first_hour
   spec with_group = groups.pair(diary, herd_hours)
-  spec month = sorting.habits_before_latest_day(with_group).compare(with_group)
+  spec month = sorting.compare_month(diary, with_group, usual).compared
   spec has_record = any it in diary.records.oldest_first {
     it.kind is :heat | :mated and first_hour * 3_600_000 <= it.moment.ms() and it.moment <= now
   }
@@ -86,7 +91,7 @@ fn assess(diary: Diary, herd_hours: [HerdHour], now: Moment) -> Verdict {
   if breeding.has_heat_between(diary.records, hours.start_of(since), now) { return :had_heat }
 
   paired = groups.pair(diary, herd_hours)
-  compared = sorting.habits_before_latest_day(paired).compare(paired)
+  compared = sorting.compare_month(diary, paired, usual).compared
   if heat.restlessness(compared, diary.first_hour, recent: since) is not none { return :had_heat }
 
   start = since - diary.first_hour
