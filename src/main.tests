@@ -1123,6 +1123,45 @@ test "a cow who has left keener chewers is sorted if her chewing halves, and not
   })
 }
 
+// Cows 1 to 10 take 300 steps, and cows 11 to 15 are lame and take 100. Cow 1 joins those, and
+// takes 1,200 for six hours from each of these hours ago.
+fn move_to_lame(moved: Int, heats: [Int]) {
+  keep_milkers(15, (cow, hour) => {
+    is_in_heat = cow == 1 and heats.any(ago => ago - 6 < hour.hours_ago <= ago)
+    Sent { ..hour, steps: if is_in_heat { 1200 } else if cow <= 10 { 300 } else { 100 } }
+  })
+
+  regroup(11, 15, "lame")
+  move_ago(1, "lame", moved)
+}
+
+const move_line = "unchecked, can't tell a sign from her change of group"
+
+test "a cow's usual steps aren't a heat in a quieter mob, though she's unchecked at first" {
+  (moved, unchecked): (Int, List<Str>) =
+    each((12, ["{move_line}: 1"]), (71, ["{move_line}: 1"]), (72, []))
+  with_server(milking_soon, () => {
+    move_to_lame(moved, [])
+    others = "2 3 4 5 6 7 8 9 10 11 12 13 14 15"
+    if unchecked.is_empty() {
+      expect_vet("15 of 15", ["no heat: 1 {others}"])
+    } else {
+      expect_vet("14 of 15", ["no heat: {others}", unchecked[0]])
+    }
+
+    if each(false, true) { record_ago(1, "mated", 516) }
+    expect_list("0 of 15", unchecked)
+  })
+}
+
+test "a cow who kept her own pace in a quieter mob is sorted when she really is in heat" {
+  moved = each(12, 120, 336, 480)
+  with_server(milking_soon, () => {
+    move_to_lame(moved, [6, 510])
+    expect_list("1 of 15", ["sort 1 (lame): {ready_again}: 7200 steps in 6 h (expected 1800)."])
+  })
+}
+
 test "a move between groups that are alike makes no difference to either list" {
   with_server(milking_soon, () => {
     keep_milkers(20, (cow, hour) => match (cow, hour.hours_ago) {
