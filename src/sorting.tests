@@ -628,12 +628,72 @@ test "a moved cow isn't ill for her own usual, or for her new group's if she had
 ) {
   expect Herd.with_move(move).findings(0).low_chewing is none
 
+  expect Herd.fitting_in(move, after: 0).findings(0).low_chewing is none
+}
+
+// Cow 0 does just what the milkers do, until she has been with the heifers for this many hours.
+// From then on she does just what they do.
+fn Herd.fitting_in(move: Move, after: Int) -> Herd {
   var herd = Herd.with_move(Move { ..move, her: move.milkers })
-  for i in diary_hours - move.ago..diary_hours {
+  for i in diary_hours - move.ago + after..diary_hours {
     herd.diaries[0].readings[i] = move.heifers.reading(i)
   }
 
-  expect herd.findings(0).low_chewing is none
+  herd
+}
+
+fn Herd.vet_verdict(self, cow: Int) -> vet.Verdict {
+  vet.assess_herd(@diaries, hours.start_of(now))[cow].verdict
+}
+
+type SettlingHours = Int where 0 <= it <= 120
+
+test "her usual steps are no heat in any group, whether or not she takes up its pace" (
+  move: Move,
+  settling: SettlingHours,
+) {
+  // Three weeks after a move, her usual is what she has done since.
+  herd = if each(true, false) {
+    Herd.with_move(move)
+  } else {
+    Herd.fitting_in(move, after: if move.ago <= 17 * 24 { settling } else { 0 })
+  }
+
+  expect herd.findings(0).restlessness is none and herd.vet_verdict(0) is not :had_heat
+}
+
+// In each of six hours, she takes three times the most that she or her group otherwise would.
+fn Herd.come_into_heat(edit self, move: Move, ago: Int) {
+  for i in diary_hours - ago..diary_hours - ago + 6 {
+    group = if diary_hours - i <= move.ago { move.heifers } else { move.milkers }
+    usual = @diaries[0].readings[i] else panic("no hour has been lost")
+    steps = max(3 * max(usual.steps, group.reading(i).steps), 300)
+    @diaries[0].readings[i] = Reading { ..usual, steps }
+  }
+}
+
+test "whichever pace a moved cow keeps, her heat gets her a line or has her named as unchecked" (
+  move: Move,
+) {
+  var herd = if each(true, false) { Herd.with_move(move) } else { Herd.fitting_in(move, after: 0) }
+  herd.come_into_heat(move, 6)
+  her = herd.findings(0)
+  expect her.restlessness is not none or her.blind_spot == :unclear_after_move
+  expect herd.vet_verdict(0) is not :no_heat
+}
+
+test "a cow who keeps her own pace in a quieter group is sorted for a heat on her cycle" (
+  drawn: Move,
+) {
+  var quieter = copy drawn.milkers
+  for i in 0..2 {
+    quieter.steps[i] = min(quieter.steps[i], drawn.heifers.steps[i])
+  }
+
+  move = Move { ..drawn, her: drawn.milkers, heifers: quieter }
+  var herd = Herd.with_move(move)
+  for ago in [6, 6 + 21 * 24] { herd.come_into_heat(move, ago) }
+  expect herd.picked() == ["0"]
 }
 
 // ## A day that's out of the ordinary
