@@ -21,6 +21,7 @@ const slow_walk_extra_steps = 150
 pub data Usual {
   group_steps: Int,
   group_chewing: Int,
+  own_steps: Int,
   own_chewing: Int,
   lead: Counts,
   calm_lead: CalmLead? = none,
@@ -94,7 +95,11 @@ fn Habits.of(take day: List<Usual?>) -> Habits {
 
 // Returns the habits that she'd have if she had done her own usual in a group with this routine.
 pub fn Habits.keeping_her_level(self, routine: Routine) -> Habits {
-  Habits.of(List.filled_by(24, hour => (try @day[hour]).keeping_her_level(try routine[hour])))
+  kept =
+    Habits.of(List.filled_by(24, hour => (try @day[hour]).keeping_her_level(try routine[hour])))
+
+  // Her legs are no longer for being among cows who walk further than she does.
+  Habits { ..kept, gait: max(kept.gait, @gait) }
 }
 
 fn Usual.keeping_her_level(self, group: RoutineHour) -> Usual {
@@ -102,7 +107,11 @@ fn Usual.keeping_her_level(self, group: RoutineHour) -> Usual {
     ..self,
     group_steps: group.steps,
     group_chewing: group.chewing,
-    lead: Counts { ..@lead, chewing: @own_chewing - group.chewing },
+    lead: Counts {
+      ..@lead,
+      steps: @own_steps - group.steps,
+      chewing: @own_chewing - group.chewing,
+    },
     calm_lead: none,
   }
 }
@@ -166,6 +175,7 @@ fn usual_at(past: [Paired?], hour_of_day: Int) -> Usual? {
   Usual {
     group_steps,
     group_chewing: median(days.map(paired => paired.group.chewing)),
+    own_steps: median(days.map(paired => Int(paired.own.steps))),
     own_chewing: median(days.map(paired => Int(paired.own.chewing))),
     lead: groups.middle_of(days.map(lead)),
     calm_lead: calm_lead(days, group_steps),
@@ -310,8 +320,8 @@ pub fn compare_hour(paired: Paired, usual: Usual, gait: Gait) -> Comparison {
   Comparison { own, group, expected, usual_chewing: usual.own_chewing }
 }
 
-fn is_on_slow_walk(group: GroupHour, usual: Usual) -> Bool {
-  group.steps >= usual.group_steps + slow_walk_extra_steps
+pub fn is_on_slow_walk(group: GroupHour, usual_steps: Int) -> Bool {
+  group.steps >= usual_steps + slow_walk_extra_steps
 }
 
 // When her group goes further than usual, a cow with short legs takes more steps to keep up. On a
@@ -320,7 +330,7 @@ fn steps_lead(group: GroupHour, usual: Usual, gait: Gait) -> Int {
   extra_steps = max(group.steps - usual.group_steps, 0)
   her_lead = max(usual.lead.steps, usual.calm_lead?.steps else usual.lead.steps)
   by_habit = her_lead + extra_steps * (gait - 100) / 100
-  if is_on_slow_walk(group, usual) {
+  if is_on_slow_walk(group, usual.group_steps) {
     max(by_habit, group.steps * (gait - 100) / 100)
   } else {
     by_habit
@@ -338,5 +348,9 @@ fn chewing_lead(group: GroupHour, usual: Usual) -> Int {
   }
 
   is_kept_from_chewing = 2 * group.chewing < usual.group_chewing
-  if is_on_slow_walk(group, usual) or is_kept_from_chewing { min(by_habit, 0) } else { by_habit }
+  if is_on_slow_walk(group, usual.group_steps) or is_kept_from_chewing {
+    min(by_habit, 0)
+  } else {
+    by_habit
+  }
 }

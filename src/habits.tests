@@ -73,6 +73,7 @@ test "nobody is expected to chew for more than the whole hour" {
   usual = Usual {
     group_steps: 0,
     group_chewing: 50,
+    own_steps: 0,
     own_chewing: 60,
     lead: Counts { steps: 0, grazing: -5, chewing: 40 },
   }
@@ -85,6 +86,7 @@ fn expected_chewing(lead: Int, group_steps: Int, group_chewing: Int) -> Int {
   usual = Usual {
     group_steps: 150,
     group_chewing: 20,
+    own_steps: 150,
     own_chewing: 20 + lead,
     lead: Counts { steps: 0, grazing: 0, chewing: lead },
   }

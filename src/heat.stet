@@ -6,7 +6,7 @@ import ./habits { Comparison, Gait, Usual }
 import ./hours { Hour }
 import ./readings { Reading }
 
-const min_extra_steps = 150
+pub const min_extra_steps = 150
 
 // A burst is four restless hours within eight. Leading the herd home, or trailing it, only accounts
 // for one or two.

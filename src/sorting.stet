@@ -72,7 +72,7 @@ fn habits_before_latest_day(paired: [Paired?]) -> Habits {
 
 // Says what to expect of her in each hour of her diary.
 pub fn compare_month(diary: Diary, paired: [Paired?], usual: Routines) -> Month {
-  moves.compare(diary, paired, habits_before_latest_day(paired), usual)
+  moves.compare(diary, paired, habits_before_latest_day(paired), usual, latest_day_end(paired) - 24)
 }
 
 fn month_given(diaries: [Diary], known: [Habits]) -> List<HerdHour> {
@@ -180,16 +180,19 @@ fn assess(diary: Diary, group: Group, herd_hours: [HerdHour], usual: Routines) -
   }
 
   low_chewing = illness.low_chewing(day)
+  recent = diary.first_hour + start
+  restlessness = heat.restlessness(compared, diary.first_hour, recent)
   is_unclear = strictest is some(month)
-    and low_chewing is none
-    and illness.low_chewing(month[start..end].filter_map(hour => hour)) is not none
+    and ((low_chewing is none
+        and illness.low_chewing(month[start..end].filter_map(hour => hour)) is not none)
+      or (restlessness is none and heat.restlessness(month, diary.first_hour, recent) is not none))
 
   Findings {
     tag: diary.tag,
     group,
     day_end: diary.first_hour + end,
     low_chewing,
-    restlessness: heat.restlessness(compared, diary.first_hour, recent: diary.first_hour + start),
+    restlessness,
     blind_spot: blind_spot(
       heard: diary.readings[start..end].count(hour => hour is not none),
       paired: paired[start..end].count(hour => hour is not none),

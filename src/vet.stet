@@ -7,6 +7,7 @@ import ./habits { Comparison }
 import ./heat
 import ./hours
 import ./illness
+import ./moves { Month }
 import ./readings { Reading }
 import ./routines { Routines }
 import ./sorting { BlindSpot }
@@ -60,7 +61,8 @@ fn assess(diary: Diary, herd_hours: [HerdHour], usual: Routines, now: Moment) ->
   spec first_hour = now.ms().floor_div(3_600_000) - 600
   spec first = first_hour - diary.first_hour
   spec with_group = groups.pair(diary, herd_hours)
-  spec month = sorting.compare_month(diary, with_group, usual).compared
+  spec both = sorting.compare_month(diary, with_group, usual)
+  spec month = both.compared
   spec has_record = any it in diary.records.oldest_first {
     it.kind is :heat | :mated and first_hour * 3_600_000 <= it.moment.ms() and it.moment <= now
   }
@@ -77,12 +79,17 @@ fn assess(diary: Diary, herd_hours: [HerdHour], usual: Routines, now: Moment) ->
     }
   }
 
-  // Any other cow with no heat is treated, unless one of her days couldn't be compared.
+  // Any other cow with no heat is treated, unless one of her days couldn't be compared, or she may
+  // have had a heat that can't be told from a move.
   spec has_thin_day = any day in first..=month.size - 24 {
     0 <= day and month[day..day + 24].count(hour => hour is not none) < 12
   }
 
-  spec is_in_doubt = has_thin_day or heat.could_have_burst(diary.readings, month, first)
+  spec may_be_move = both.strictest is some(strict)
+    and any i in 0..strict.size { i >= first and heat.ends_burst(strict, i) }
+
+  spec is_in_doubt =
+    has_thin_day or may_be_move or heat.could_have_burst(diary.readings, month, first)
   claim (result is :no_heat) == not (is_carrying or has_record or has_episode or is_in_doubt)
 
   if breeding.may_be_carrying(diary.records) { return :may_be_carrying }
@@ -91,11 +98,16 @@ fn assess(diary: Diary, herd_hours: [HerdHour], usual: Routines, now: Moment) ->
   if breeding.has_heat_between(diary.records, hours.start_of(since), now) { return :had_heat }
 
   paired = groups.pair(diary, herd_hours)
-  compared = sorting.compare_month(diary, paired, usual).compared
+  Month { compared, strictest } = sorting.compare_month(diary, paired, usual)
   if heat.restlessness(compared, diary.first_hour, recent: since) is not none { return :had_heat }
 
   start = since - diary.first_hour
-  if blind_spot(diary.readings, compared, start) is none { return :no_heat }
+  if blind_spot(diary.readings, compared, start) is none {
+    is_unclear = strictest is some(strict)
+      and heat.restlessness(strict, diary.first_hour, recent: since) is not none
+    return if is_unclear { :unchecked(:unclear_after_move) } else { :no_heat }
+  }
+
   end = sorting.latest_day_end(diary.readings)
   match blind_spot(diary.readings[..end], compared[..end], start) {
     some(spot) => :unchecked(spot)
