@@ -1162,6 +1162,55 @@ test "a cow who kept her own pace in a quieter mob is sorted when she really is 
   })
 }
 
+// Cows 1 and 11 to 20 are on the hill, where they take 400 steps, until cow 1 joins the milkers.
+// Those have just been walked for some hours. `her` takes the hour that her group had.
+fn move_off_hill(moved: Int, walk_hours: Int, her: fn(Sent) -> Sent) {
+  keep_milkers(20, (cow, hour) => {
+    group = if cow > 10 or (cow == 1 and hour.hours_ago > moved) {
+      Sent { ..hour, steps: 400 }
+    } else if hour.hours_ago <= walk_hours {
+      Sent { ..hour, steps: 500, grazing: 10, chewing: 10 }
+    } else {
+      hour
+    }
+
+    if cow == 1 { her(group) } else { group }
+  })
+
+  regroup(1, 1, "hill")
+  regroup(11, 20, "hill")
+  move_ago(1, "milkers", moved)
+}
+
+test "a shared walk doesn't make a cow ill who came from a group that walks further" {
+  moved = each(12, 72, 336)
+  with_server(milking_soon, () => {
+    move_off_hill(moved, 8, hour => if hour.hours_ago > 8 and (hour.hours_ago - 1) % 24 < 8 {
+      Sent { ..hour, chewing: 35 }
+    } else {
+      hour
+    })
+
+    expect_list("0 of 20", [])
+  })
+}
+
+test "a shared walk gives no line to a short-legged cow who came from a group that walks further" {
+  moved = each(12, 72, 336)
+  with_server(milking_soon, () => {
+    move_off_hill(moved, 4, hour => Sent {
+      ..hour,
+      steps: match hour.hours_ago {
+        ..=4 => 650
+        else => if (hour.hours_ago - 1) % 24 < 4 { 50 } else { hour.steps * 16 / 10 }
+      },
+    })
+
+    record_ago(1, "mated", 508)
+    expect_list("0 of 20", [])
+  })
+}
+
 test "a move between groups that are alike makes no difference to either list" {
   with_server(milking_soon, () => {
     keep_milkers(20, (cow, hour) => match (cow, hour.hours_ago) {
