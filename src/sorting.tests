@@ -696,6 +696,37 @@ test "a cow who keeps her own pace in a quieter group is sorted for a heat on he
   expect herd.picked() == ["0"]
 }
 
+// Her group's walk is further than it ever goes, but may be no further than her old one's usual.
+test "a shared walk lists nobody, whichever group she came from and whichever pace she keeps" (
+  her: Character,
+  steps: [UsualSteps; 2],
+  moved: MonthAgo,
+  ago: Ago,
+  length: WalkHours,
+  walk: Walk,
+) {
+  var herd = Herd.of([her] + List.filled(10, plain_cow), steps[0])
+
+  // If she had trailed her new group for three weeks, outwalking it would be a change of her own.
+  keeps_her_pace = each(true, false) and (moved <= 17 * 24 or steps[1] <= steps[0])
+  for cow, edit diary in herd.diaries {
+    if 1 <= cow <= 5 { continue }
+    since = if cow == 0 { moved } else { diary_hours }
+    diary.groups.change("heifers", hours.start_of(now - since))
+    character = if cow == 0 { her } else { plain_cow }
+    for i in diary_hours - since..diary_hours {
+      if ago - length < diary_hours - i <= ago {
+        diary.readings[i] = character.reading(steps[1] + walk.extra_steps, walk.chewing)
+      } else if cow > 0 or not keeps_her_pace {
+        diary.readings[i] = character.usual(i, steps[1])
+      }
+    }
+  }
+
+  expect herd.sign_lines() == []
+  expect herd.vet_verdict(0) is not :had_heat
+}
+
 // ## A day that's out of the ordinary
 
 type UpsetHours = Int where 10 <= it <= 24
