@@ -1139,7 +1139,7 @@ const move_line = "unchecked, can't tell a sign from her change of group"
 
 test "a cow's usual steps aren't a heat in a quieter mob, though she's unchecked at first" {
   (moved, unchecked): (Int, List<Str>) =
-    each((12, ["{move_line}: 1"]), (71, ["{move_line}: 1"]), (72, []))
+    each((12, ["{move_line}: 1"]), (68, ["{move_line}: 1"]), (69, []))
   with_server(milking_soon, () => {
     move_to_lame(moved, [])
     others = "2 3 4 5 6 7 8 9 10 11 12 13 14 15"

@@ -8,21 +8,26 @@ import ./habits { Comparison, Habits }
 import ./heat
 import ./routines { Routine, Routines }
 
-// A heat can last for most of a day, so fewer hours can't show what pace she keeps.
-const min_settling_hours = 48
+// She may have been in heat on any one day.
+const min_settling_days = 2
 
 // A sign has to show in `compared`. One that only shows in `strictest` can't be told from her move.
 // That's none unless she has been in groups that differ.
 pub data Month { compared: List<Comparison?>, strictest: List<Comparison?>? = none }
 
 // The hours of her diary, from `from` up to `until`, that she spent in one group.
-data Stay { from: Size, until: Size, routine: read Routine }
+data Stay { from: Size, until: Size, routine: read Routine, is_after_move: Bool }
 
-// The steps that she took in one hour, and what's expected of her at either level.
-data BothWays { steps: Int, kept: Counts, taken_up: Counts, is_on_walk: Bool, is_group_new: Bool }
+// The least and the most that her steps, or her lead in them, can be taken to be.
+data Steps { low: Int, high: Int }
 
-// `percent_kept` is none until she has been in that group for long enough to tell.
-data Allowance { ways: BothWays, percent_kept: Int?, is_after_move: Bool }
+// What else can be expected of her in one hour.
+data Allowance {
+  kept: Counts,  // It's what she'd do if she had kept her own level.
+  steps: Steps,
+  is_group_new: Bool,
+  is_after_move: Bool,
+}
 
 // Her latest day begins at `day_start`, and nothing is learned from it.
 pub fn compare(
@@ -37,12 +42,14 @@ pub fn compare(
   if stays.all(stay => stay.routine == stays[0].routine) { return Month { compared: by_habit } }
 
   var allowances = List<Allowance?>.filled(paired.size, none)
-  for moves, stay in stays {
-    hours = ways_in(stay, paired, her_habits)
-    percent = percent_kept(hours.first_items(max(day_start - stay.from, 0)))
-    for offset, hour in hours {
-      allowances[stay.from + offset] =
-        hour.map(ways => Allowance { ways, percent_kept: percent, is_after_move: moves > 0 })
+  for stay in stays {
+    kept = her_habits.keeping_her_level(stay.routine)
+    for first in stay.from..min(stay.from + 24, stay.until) {
+      lead = stay.lead_at(first, paired[..day_start])
+      for index in first..stay.until by 24 {
+        hour = paired[index] else continue
+        allowances[index] = stay.allowance(index, hour, kept, her_habits, lead)
+      }
     }
   }
 
@@ -54,89 +61,79 @@ pub fn compare(
 
 // Leaves out any group that has no hours to compare with.
 fn stays_in(diary: Diary, usual: Routines) -> List<Stay> {
+  size = diary.readings.size
   var stays = List<Stay>()
   for stay in diary.groups.stays {
     routine = usual.get(stay.value) else continue
     from = max(stay.from - diary.first_hour, 0)
-    until = min(
-      stay.until.map(end => end - diary.first_hour) else diary.readings.size,
-      diary.readings.size,
-    )
-    if from < until { stays.push(Stay { from, until, routine }) }
+    until = if stay.until is some(end) { min(end - diary.first_hour, size) } else { size }
+    if from < until {
+      stays.push(Stay { from, until, routine, is_after_move: not stays.is_empty() })
+    }
   }
 
   stays
 }
 
-fn ways_in(stay: Stay, paired: [Paired?], her_habits: Habits) -> List<BothWays?> {
-  kept = her_habits.keeping_her_level(stay.routine)
-  List.filled_by(stay.until - stay.from, offset => {
-    index = stay.from + offset
-    hour = try paired[index]
-    routine = try stay.routine[index % 24]
-    BothWays {
-      steps: hour.own.steps,
-      kept: (try kept.compare_at(index, hour)).expected,
-      taken_up: (try her_habits.compare_at(index, hour)).expected,
-      is_on_walk: habits.is_on_slow_walk(hour.group, routine.steps),
-      is_group_new: routine.is_guess,
+// Returns the middle two of her leads in this stay, at the hour of the day that `first` is the
+// first of. A walk hides her own pace, so its hours are left out.
+fn Stay.lead_at(self, first: Size, past: [Paired?]) -> Steps? {
+  routine = try @routine[first % 24]
+  var leads = List<Int>()
+  for index in first..min(@until, past.size) by 24 {
+    if past[index] is some(hour) and not habits.is_on_slow_walk(hour.group, routine.steps) {
+      leads.push(Int(hour.own.steps) - hour.group.steps)
     }
-  })
-}
-
-// Returns how far her steps were from the new group's level toward her own, in percent. An hour
-// can't count for more than one of the two, so a heat moves it little. A walk hides her pace.
-fn percent_kept(stay: [BothWays?]) -> Int? {
-  var hours = 0, shown = 0, between = 0
-  for hour in stay {
-    ways = hour else continue
-    if ways.is_on_walk { continue }
-    hours += 1
-    shown += (ways.steps.clamp(ways.fewer_steps(), ways.more_steps()) - ways.taken_up.steps).abs()
-    between += ways.more_steps() - ways.fewer_steps()
   }
 
-  if hours < min_settling_hours { return none }
-  if between == 0 { 0 } else { 100 * shown / between }
+  if leads.size < min_settling_days { return none }
+  leads.sort()
+  Steps { low: leads[(leads.size - 1) / 2], high: leads[leads.size / 2] }
 }
 
-fn BothWays.fewer_steps(self) -> Int { min(@kept.steps, @taken_up.steps) }
+// Her steps are expected to lie between the two levels, and her lead in this stay may say where.
+fn Stay.allowance(
+  self,
+  index: Size,
+  hour: Paired,
+  keeping: Habits,
+  taking_up: Habits,
+  lead: Steps?,
+) -> Allowance? {
+  routine = try @routine[index % 24]
+  kept = (try keeping.compare_at(index, hour)).expected
+  taken_up = (try taking_up.compare_at(index, hour)).expected
+  (low, high) = (min(kept.steps, taken_up.steps), max(kept.steps, taken_up.steps))
+  steps = if lead is some(shown) and not habits.is_on_slow_walk(hour.group, routine.steps) {
+    Steps {
+      low: (hour.group.steps + shown.low).clamp(low, high),
+      high: (hour.group.steps + shown.high).clamp(low, high),
+    }
+  } else {
+    Steps { low, high }
+  }
 
-fn BothWays.more_steps(self) -> Int { max(@kept.steps, @taken_up.steps) }
-
-fn Allowance.settled_steps(self) -> Int? {
-  @ways.taken_up.steps + (@ways.kept.steps - @ways.taken_up.steps) * (try @percent_kept) / 100
+  Allowance { kept, steps, is_group_new: routine.is_guess, is_after_move: @is_after_move }
 }
 
 fn fairly(hour: Comparison, allowance: Allowance?) -> Comparison {
   moved = allowance else return hour
-  settled = moved.settled_steps() else moved.ways.more_steps()
 
   // However she has settled, she may yet go back to her own pace, or take up her group's.
-  explained = max(moved.ways.kept.steps, hour.expected.steps)
+  explained = max(moved.kept.steps, hour.expected.steps)
   is_explained = moved.is_after_move and hour.own.steps < explained + heat.min_extra_steps
-  Comparison {
-    ..hour,
-    expected: Counts { ..hour.expected, steps: if is_explained { explained } else { settled } },
+  steps = if is_explained { explained } else { moved.steps.high }
 
-    // Nothing says yet whether a new group's day is an ordinary one, or a hard one for all its
-    // cows.
-    kept_chewing: if moved.ways.is_group_new { none } else { moved.ways.kept.chewing },
-  }
+  // Nothing says yet whether a new group's day is an ordinary one, or a hard one for all its cows.
+  kept_chewing = if moved.is_group_new { none } else { some(moved.kept.chewing) }
+  Comparison { ..hour, expected: Counts { ..hour.expected, steps }, kept_chewing }
 }
 
 fn strictly(hour: Comparison, allowance: Allowance?) -> Comparison {
   moved = allowance else return hour
   Comparison {
     ..hour,
-    expected: Counts {
-      ..hour.expected,
-      steps: moved.settled_steps() else moved.ways.fewer_steps(),
-    },
-    kept_chewing: if moved.ways.is_group_new {
-      hour.usual_chewing
-    } else {
-      moved.ways.kept.chewing
-    },
+    expected: Counts { ..hour.expected, steps: moved.steps.low },
+    kept_chewing: if moved.is_group_new { hour.usual_chewing } else { moved.kept.chewing },
   }
 }
