@@ -24,6 +24,7 @@
 16. Asking for the vet's list changes nothing, and has no effect on the sorting list.
 17. If a moved cow chews two hours less than both her own usual and her new group, on an ordinary day for that group, she's called ill or named as unchecked.
 18. A move between groups that are alike makes no difference to either list.
+19. Neither her usual steps nor a long walk that her whole group shared puts a cow on the list, whichever group she came from.
 
 ## Other rules
 - An hour that's uploaded as zeros is real stillness. A collar has to leave out an hour that it didn't measure.

@@ -116,6 +116,23 @@ fn Usual.keeping_her_level(self, group: RoutineHour) -> Usual {
   }
 }
 
+// Returns her habits in a group with this routine, if she has taken up its level. Whether it's on a
+// walk then goes by what it usually does, and not by how far her old group went.
+pub fn Habits.taking_up(self, routine: Routine) -> Habits {
+  Habits { ..self, day: List.filled_by(24, hour => (try @day[hour]).taking_up(try routine[hour])) }
+}
+
+fn Usual.taking_up(self, group: RoutineHour) -> Usual {
+  group_steps = min(group.steps, @group_steps)
+  Usual { ..self, group_steps, lead: Counts { ..@lead, steps: @lead_at_pace(group_steps) } }
+}
+
+// A cow who outwalks her group does so by less when it takes fewer steps than usual.
+fn Usual.lead_at_pace(self, group_steps: Int) -> Int {
+  if @lead.steps <= 0 or not (0 <= group_steps < @group_steps) { return @lead.steps }
+  @lead.steps * group_steps / @group_steps
+}
+
 // Takes the days on which an hour of the day was seen, oldest first.
 pub fn days_to_learn_from<T>(seen: [T]) -> [T]? {
   if seen.size < min_days { none } else { seen[..max(seen.size - days_held_back, min_days)] }
@@ -347,10 +364,10 @@ fn chewing_lead(group: GroupHour, usual: Usual) -> Int {
     usual.lead.chewing
   }
 
-  is_kept_from_chewing = 2 * group.chewing < usual.group_chewing
-  if is_on_slow_walk(group, usual.group_steps) or is_kept_from_chewing {
-    min(by_habit, 0)
-  } else {
-    by_habit
-  }
+  is_held_back = is_kept_from_chewing(group, usual.group_steps, usual.group_chewing)
+  if is_held_back { min(by_habit, 0) } else { by_habit }
+}
+
+pub fn is_kept_from_chewing(group: GroupHour, usual_steps: Int, usual_chewing: Int) -> Bool {
+  is_on_slow_walk(group, usual_steps) or 2 * group.chewing < usual_chewing
 }

@@ -25,6 +25,7 @@ data Steps { low: Int, high: Int }
 data Allowance {
   kept: Counts,  // It's what she'd do if she had kept her own level.
   steps: Steps,
+  is_kept_from_chewing: Bool,  // This goes by the routine of the group that she's in.
   is_group_new: Bool,
   is_after_move: Bool,
 }
@@ -43,12 +44,13 @@ pub fn compare(
 
   var allowances = List<Allowance?>.filled(paired.size, none)
   for stay in stays {
-    kept = her_habits.keeping_her_level(stay.routine)
+    keeping = her_habits.keeping_her_level(stay.routine)
+    taking_up = her_habits.taking_up(stay.routine)
     for first in stay.from..min(stay.from + 24, stay.until) {
       lead = stay.lead_at(first, paired[..day_start])
       for index in first..stay.until by 24 {
         hour = paired[index] else continue
-        allowances[index] = stay.allowance(index, hour, kept, her_habits, lead)
+        allowances[index] = stay.allowance(index, hour, keeping, taking_up, lead)
       }
     }
   }
@@ -113,7 +115,13 @@ fn Stay.allowance(
     Steps { low, high }
   }
 
-  Allowance { kept, steps, is_group_new: routine.is_guess, is_after_move: @is_after_move }
+  Allowance {
+    kept,
+    steps,
+    is_kept_from_chewing: habits.is_kept_from_chewing(hour.group, routine.steps, routine.chewing),
+    is_group_new: routine.is_guess,
+    is_after_move: @is_after_move,
+  }
 }
 
 fn fairly(hour: Comparison, allowance: Allowance?) -> Comparison {
@@ -126,14 +134,20 @@ fn fairly(hour: Comparison, allowance: Allowance?) -> Comparison {
 
   // Nothing says yet whether a new group's day is an ordinary one, or a hard one for all its cows.
   kept_chewing = if moved.is_group_new { none } else { some(moved.kept.chewing) }
-  Comparison { ..hour, expected: Counts { ..hour.expected, steps }, kept_chewing }
+  Comparison { ..hour, expected: moved.expected(hour, steps), kept_chewing }
 }
 
 fn strictly(hour: Comparison, allowance: Allowance?) -> Comparison {
   moved = allowance else return hour
   Comparison {
     ..hour,
-    expected: Counts { ..hour.expected, steps: moved.steps.low },
+    expected: moved.expected(hour, moved.steps.low),
     kept_chewing: if moved.is_group_new { hour.usual_chewing } else { moved.kept.chewing },
   }
+}
+
+fn Allowance.expected(self, hour: Comparison, steps: Int) -> Counts {
+  by_habit = hour.expected.chewing
+  chewing = if @is_kept_from_chewing { min(by_habit, hour.group.chewing) } else { by_habit }
+  Counts { ..hour.expected, steps, chewing }
 }
