@@ -1211,6 +1211,16 @@ test "a shared walk gives no line to a short-legged cow who came from a group th
   })
 }
 
+test "cows aren't restless for their usual steps when more of a quieter mob join them" {
+  with_server(milking_soon, () => {
+    keep_milkers(11, (cow, hour) => Sent { ..hour, steps: if cow <= 5 { 300 } else { 100 } })
+    regroup(6, 11, "lame")
+    for cow in 6..=11 { move_ago(cow, "milkers", 12) }
+    record_ago(1, "mated", 516)
+    expect_list("0 of 11", [])
+  })
+}
+
 test "a move between groups that are alike makes no difference to either list" {
   with_server(milking_soon, () => {
     keep_milkers(20, (cow, hour) => match (cow, hour.hours_ago) {

@@ -696,6 +696,22 @@ test "a cow who keeps her own pace in a quieter group is sorted for a heat on he
   expect herd.picked() == ["0"]
 }
 
+type Newcomers = Int where 1 <= it <= 8
+
+test "however many cows join a group and keep their own level, only a sick one is listed" (
+  drawn: Move,
+  newcomers: Newcomers,
+) {
+  var herd = Herd.with_move(Move { ..drawn, her: drawn.milkers, is_new_group: false })
+  for cow in 11..10 + newcomers { herd.diaries.push(Diary { ..herd.diaries[0], tag: "{cow}" }) }
+  expect herd.sign_lines() == []
+
+  if drawn.heifers.chewing.all(minutes => minutes >= 10) {
+    herd.change(6, 24, 24, reading => Reading { ..reading, chewing: reading.chewing - 10 })
+    expect herd.picked() == ["6"]
+  }
+}
+
 // Her group's walk is further than it ever goes, but may be no further than her old one's usual.
 test "a shared walk lists nobody, whichever group she came from and whichever pace she keeps" (
   her: Character,
