@@ -38,6 +38,14 @@ pub data Heard {
   without_lead: Counts,  // It's the same for every cow who keeps her usual lead over the group.
   walking: Shift = :about_usual,
   chewing: Shift = :about_usual,
+  is_newcomer: Bool = false,  // Her lead is over a group that differs from this one.
+}
+
+// What's known of a cow before her group's hours are worked out. `as_newcomer` may be empty.
+pub data Known { habits: Habits, as_newcomer: List<Bool> = [] }
+
+fn Known.hear(self, index: Size, reading: Reading) -> Heard {
+  Heard { ..@habits.hear(index, reading), is_newcomer: @as_newcomer.get(index) == true }
 }
 
 // What a group did in one hour.
@@ -52,16 +60,25 @@ pub fn typical(heard: [Heard]) -> GroupHour? {
   claim (result is none)
     == (heard.size < 5 or 2 * heard.count(cow => cow.own.steps >= 1000) >= heard.size)
 
+  spec others = heard.filter(cow => not cow.is_newcomer)
+  spec counted = if others.size >= 5 { others } else { heard }
   claim if result is some(hour) {
     hour.is_off_routine
-      == (2 * heard.count(cow => cow.walking is :much_less) >= heard.size
-        or 2 * heard.count(cow => cow.walking is :much_more) >= heard.size
-        or 2 * heard.count(cow => cow.chewing is :much_less) >= heard.size
-        or 2 * heard.count(cow => cow.chewing is :much_more) >= heard.size)
+      == (2 * counted.count(cow => cow.walking is :much_less) >= counted.size
+        or 2 * counted.count(cow => cow.walking is :much_more) >= counted.size
+        or 2 * counted.count(cow => cow.chewing is :much_less) >= counted.size
+        or 2 * counted.count(cow => cow.chewing is :much_more) >= counted.size)
   }
 
   if heard.size < min_cows or is_half(heard, cow => cow.own.steps >= walking_steps) { return none }
 
+  // Newcomers may have kept their own level, which would pass for a change in their new group's.
+  newcomers = heard.count(cow => cow.is_newcomer)
+  if newcomers == 0 or heard.size - newcomers < min_cows { return hour_of(heard) }
+  hour_of(heard.filter(cow => not cow.is_newcomer))
+}
+
+fn hour_of(heard: [Heard]) -> GroupHour {
   // On a walk, or in the rest after one, the cows don't keep their leads.
   is_off_routine = has_left_routine(heard)
   Counts { steps, grazing, chewing } =
@@ -81,20 +98,20 @@ fn is_half(heard: [Heard], test: fn(Heard) -> Bool) -> Bool { 2 * heard.count(te
 // What each group did in one hour. A group is absent if that hour is left out for it.
 pub type HerdHour = Map<Group, GroupHour>
 
-spec fn heard_in(group: Group, diaries: [Diary], known: [Habits], index: Size) -> [Heard] {
+spec fn heard_in(group: Group, diaries: [Diary], known: [Known], index: Size) -> [Heard] {
   diary = diaries.last() else return []
   earlier = heard_in(group, diaries[..diaries.size - 1], known, index)
   if diary.readings.get(index) is some(some(reading))
       and diary.group_at(index) == group
-      and known.get(diaries.size - 1) is some(her_habits) {
-    earlier + [her_habits.hear(index, reading)]
+      and known.get(diaries.size - 1) is some(her) {
+    earlier + [her.hear(index, reading)]
   } else {
     earlier
   }
 }
 
-// The diaries all have to cover the same hours. `known` has what's known of each cow's habits.
-pub fn herd_hour(diaries: [Diary], known: [Habits], index: Size) -> HerdHour {
+// The diaries all have to cover the same hours. `known` has an item for each.
+pub fn herd_hour(diaries: [Diary], known: [Known], index: Size) -> HerdHour {
   require known.size == diaries.size
 
   // A group's hour comes from all of the cows in it that were heard, and from no others.

@@ -12,7 +12,7 @@ fn diary(group: Group, steps: [u16?]) -> Diary {
 
 fn group_steps(cow: Diary, others: [Diary]) -> List<Int?> {
   herd = others + [cow]
-  known = List.filled(herd.size, habits.learn([]))
+  known = List.filled(herd.size, Known { habits: habits.learn([]) })
   pair(cow, List.filled_by(2, index => herd_hour(herd, known, index)))
     .map(hour => hour?.group.steps)
 }

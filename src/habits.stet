@@ -17,6 +17,10 @@ const days_held_back = 7
 // A group that takes this many more steps than it usually does at that hour is on a slow walk.
 const slow_walk_extra_steps = 150
 
+// Two groups' usual hours may differ by less than this just by chance.
+const min_steps_apart = 50
+const min_chewing_apart = 3
+
 // What she and her group usually do at one hour of the day, and her usual lead over it.
 pub data Usual {
   group_steps: Int,
@@ -131,6 +135,14 @@ fn Usual.taking_up(self, group: RoutineHour) -> Usual {
 fn Usual.lead_at_pace(self, group_steps: Int) -> Int {
   if @lead.steps <= 0 or not (0 <= group_steps < @group_steps) { return @lead.steps }
   @lead.steps * group_steps / @group_steps
+}
+
+// Returns whether her habit at this hour was learned beside a group that differs from this one.
+pub fn Habits.is_from_elsewhere(self, index: Size, routine: Routine) -> Bool {
+  usual = @day[index % 24] else return false
+  group = routine[index % 24] else return false
+  (usual.group_steps - group.steps).abs() >= min_steps_apart
+    or (usual.group_chewing - group.chewing).abs() >= min_chewing_apart
 }
 
 // Takes the days on which an hour of the day was seen, oldest first.

@@ -40,7 +40,7 @@ pub fn compare(
 ) -> Month {
   by_habit = her_habits.compare(paired)
   stays = stays_in(diary, usual)
-  if stays.all(stay => stay.routine == stays[0].routine) { return Month { compared: by_habit } }
+  if are_alike(stays) { return Month { compared: by_habit } }
 
   var allowances = List<Allowance?>.filled(paired.size, none)
   for stay in stays {
@@ -60,6 +60,23 @@ pub fn compare(
     strictest: List.filled_by(paired.size, i => strictly(try by_habit[i], allowances[i])),
   }
 }
+
+// Marks the hours that she spent in a group unlike the ones that her habits are from. It's empty
+// unless she has been in groups that differ.
+pub fn hours_as_newcomer(diary: Diary, her_habits: Habits, usual: Routines) -> List<Bool> {
+  stays = stays_in(diary, usual)
+  if are_alike(stays) { return [] }
+  var marks = List.filled(diary.readings.size, false)
+  for stay in stays {
+    for index in stay.from..stay.until {
+      marks[index] = her_habits.is_from_elsewhere(index, stay.routine)
+    }
+  }
+
+  marks
+}
+
+fn are_alike(stays: [Stay]) -> Bool { stays.all(stay => stay.routine == stays[0].routine) }
 
 // Leaves out any group that has no hours to compare with.
 fn stays_in(diary: Diary, usual: Routines) -> List<Stay> {

@@ -2,7 +2,7 @@
 import ./breeding { Signs }
 import ./cows { Group, Tag }
 import ./diaries { Diary }
-import ./groups { HerdHour, Paired }
+import ./groups { HerdHour, Known, Paired }
 import ./habits { Comparison, Habits }
 import ./heat { Restlessness }
 import ./hours { Hour }
@@ -62,8 +62,12 @@ pub fn assess_herd(diaries: [Diary]) -> List<Findings> {
 // A group's hours allow for its cows' habits, and those are leads over its hours. So they're first
 // learned roughly, from the hours as they are with no habits known.
 pub fn herd_month(diaries: [Diary]) -> List<HerdHour> {
-  rough = month_given(diaries, List.filled(diaries.size, habits.learn([])))
-  month_given(diaries, diaries.map(diary => habits_before_latest_day(groups.pair(diary, rough))))
+  rough = month_given(diaries, List.filled(diaries.size, Known { habits: habits.learn([]) }))
+  usual = routines.learn(rough)
+  month_given(diaries, diaries.map(diary => {
+    her_habits = habits_before_latest_day(groups.pair(diary, rough))
+    Known { as_newcomer: moves.hours_as_newcomer(diary, her_habits, usual), habits: her_habits }
+  }))
 }
 
 fn habits_before_latest_day(paired: [Paired?]) -> Habits {
@@ -75,7 +79,7 @@ pub fn compare_month(diary: Diary, paired: [Paired?], usual: Routines) -> Month 
   moves.compare(diary, paired, habits_before_latest_day(paired), usual, latest_day_end(paired) - 24)
 }
 
-fn month_given(diaries: [Diary], known: [Habits]) -> List<HerdHour> {
+fn month_given(diaries: [Diary], known: [Known]) -> List<HerdHour> {
   List.filled_by(diary_hours, index => groups.herd_hour(diaries, known, index))
 }
 
