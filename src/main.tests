@@ -1242,6 +1242,49 @@ test "a move between groups that are alike makes no difference to either list" {
 const ready_again =
   "May be ready to breed. Restless from Mon 01 Mar 16:00, 21 days after the last time"
 
+// Cow 1 takes 1.3 times the others' steps. They were walked for six hours of each of these days
+// ago, and she takes `heat_steps` in the same hours of today and of the day three weeks ago.
+fn keep_walked_herd(first_day: Int, last_day: Int, walk_steps: u16, heat_steps: u16) {
+  keep_milkers(10, (cow, hour) => {
+    day = (hour.hours_ago - 1) / 24
+    is_walked = last_day <= day <= first_day and (hour.hours_ago - 1) % 24 < 6
+    steps = if is_walked { walk_steps } else { hour.steps }
+    is_in_heat = not is_walked and hour.hours_ago is 1..=6 | 505..=510
+    Sent {
+      ..hour,
+      steps: if cow > 1 { steps } else if is_in_heat { heat_steps } else { steps * 13 / 10 },
+    }
+  })
+}
+
+test "a heat is found on both lists after her group's daily walks have stopped" {
+  is_in_heat = each(true, false)
+  with_server(milking_soon, () => {
+    keep_walked_herd(19, 2, 700, heat_steps: if is_in_heat { 600 } else { 195 })
+    if is_in_heat {
+      expect_vet("9 of 10", ["no heat: 2 3 4 5 6 7 8 9 10"])
+      expect_list("1 of 10", [
+        "sort 1 (milkers): {ready_again}: 3600 steps in 6 h (expected 1170).",
+      ])
+    } else {
+      expect_vet("10 of 10", ["no heat: 1 2 3 4 5 6 7 8 9 10"])
+      expect_list("0 of 10", [])
+    }
+  })
+}
+
+test "a heat is found on the first day without a walk in a month" {
+  walk_steps: u16 = each(700, 2000)
+  with_server(milking_soon, () => {
+    keep_walked_herd(29, 1, walk_steps, heat_steps: 600)
+    expect_vet("9 of 10", ["no heat: 2 3 4 5 6 7 8 9 10"])
+    record_ago(1, "mated", 510)
+    expect_list("1 of 10", [
+      "sort 1 (milkers): May be ready to breed. Restless from Mon 01 Mar 16:00, with no earlier episode seen: 3600 steps in 6 h (expected 1170). Mated 21 days before.",
+    ])
+  })
+}
+
 fn receive(connection: Str) -> Text { write_bytes(connection, "", 1s).bytes().utf8_lossy() }
 
 test "a follower gets one list half an hour before each milking, and can still give commands" {
