@@ -317,6 +317,40 @@ test "walks at the same hours, on any number of days, list nobody" (
   expect herd.sign_lines() == []
 }
 
+type DailyHours = Int where 4 <= it <= 12
+type DaysWalked = Int where 1 <= it <= 29
+type Lead = Int where 0 <= it <= 400
+
+// Cow 0 takes more steps than the rest, either in proportion or by a fixed number. Until today or a
+// few days ago, they were walked daily in the hours that she may now be in heat in.
+test "once daily walks of any pace have stopped, she's ready to breed just if she's restless" (
+  gait: Percent,
+  lead: Lead?,
+  steps: UsualSteps,
+  length: DailyHours,
+  walk: Walk,
+  first_day: DaysWalked,
+  last_day: DaysWalked,
+) {
+  var herd = Herd(6)
+  is_in_heat = each(true, false)
+  for cow, edit diary in herd.diaries {
+    for i, edit reading in diary.readings {
+      (day, hour) = ((diary_hours - 1 - i) / 24, (diary_hours - 1 - i) % 24)
+      is_walked = last_day % 8 < day <= first_day and hour < length
+      group = if is_walked { steps + walk.extra_steps } else { steps }
+      usual = if cow > 0 { group } else { lead.map(it => group + it) else group * gait / 100 }
+      is_restless = is_in_heat and cow == 0 and day == 0 and hour < 4
+      reading = plain_cow.reading(if is_restless { 2 * usual + 150 } else { usual }, 20)
+    }
+  }
+
+  expect herd.to_treat().has("0") == not is_in_heat
+  herd.record([(:mated, :days(21, 4), 0)])
+  expect herd.sign_lines().map(line => "{line.cut('.').0}")
+    == if is_in_heat { ["sort 0 (milkers): May be ready to breed"] } else { [] }
+}
+
 // Cow 0 chews little for eight hours a day. The collars are six days old, and the herd spent those
 // hours on a slow walk on each of the first few.
 fn Herd.walked_at_first(days: Int) -> Herd {
