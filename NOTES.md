@@ -25,6 +25,7 @@
 17. If a moved cow chews two hours less than both her own usual and her new group, on an ordinary day for that group, she's called ill or named as unchecked.
 18. A move between groups that are alike makes no difference to either list.
 19. Neither her usual steps nor a long walk that her whole group shared puts a cow on the list, whichever group she came from.
+20. A cow who's restless three weeks after the last time is on the list, also when her group's daily walks have just stopped.
 
 ## Other rules
 - An hour that's uploaded as zeros is real stillness. A collar has to leave out an hour that it didn't measure.

@@ -29,6 +29,7 @@ pub data Usual {
   own_chewing: Int,
   lead: Counts,
   calm_lead: CalmLead? = none,
+  off_walk_lead: Int? = none,  // In steps, over the hours of the day that are calm beside this one.
 }
 
 // Her lead on the days without a walk, at an hour when her group usually has one.
@@ -93,8 +94,27 @@ pub fn learn(past: [Paired?]) -> Habits {
   Habits.of(List.filled_by(24, hour_of_day => usual_at(past, hour_of_day)))
 }
 
-fn Habits.of(take day: List<Usual?>) -> Habits {
-  Habits { gait: gait_over(day.filter_map(usual => usual)), day }
+fn Habits.of(day: [Usual?]) -> Habits {
+  known = day.filter_map(usual => usual)
+  Habits {
+    day: day.map(hour => hour.map(usual => Usual {
+      ..usual,
+      off_walk_lead: off_walk_lead(known, usual.group_steps),
+    })),
+    gait: gait_over(known),
+  }
+}
+
+fn off_walk_lead(day: [Usual], walk_steps: Int) -> Int? {
+  var hours = 0, total = 0
+  for usual in day {
+    if usual.group_steps + slow_walk_extra_steps <= walk_steps {
+      hours += 1
+      total += usual.lead.steps
+    }
+  }
+
+  if hours == 0 { none } else { total / hours }
 }
 
 // Returns the habits that she'd have if she had done her own usual in a group with this routine.
@@ -289,9 +309,14 @@ pub spec fn Habits.group_chewed_more(self, index: Int, hour: Paired) -> Bool {
 }
 
 // In this hour she took no more than her usual lead, and what her gait needed for any extra steps
-// that her group took. Or it was a slow walk, and she took no more than her gait needed for it.
+// that her group took. Or it was a slow walk, and she took no more than her gait needed for it. If
+// a daily walk has stopped, her lead has to have shrunk in proportion.
 pub spec fn Habits.only_kept_up(self, index: Int, hour: Paired) -> Bool {
   usual = @day[index % 24] else return true
+  if usual.has_lost_its_walk(hour.group) {
+    return hour.own.steps - hour.group.steps <= usual.lead_at_pace(hour.group.steps)
+  }
+
   further = max(hour.group.steps - usual.group_steps, 0)
   100 * (hour.own.steps - hour.group.steps - usual.lead.steps) <= further * (@gait - 100)
     or (further >= 150 and 100 * hour.own.steps <= hour.group.steps * @gait)
@@ -357,13 +382,32 @@ pub fn is_on_slow_walk(group: GroupHour, usual_steps: Int) -> Bool {
 // walk she has to go the whole way, even if she likes to lie down at this hour.
 fn steps_lead(group: GroupHour, usual: Usual, gait: Gait) -> Int {
   extra_steps = max(group.steps - usual.group_steps, 0)
-  her_lead = max(usual.lead.steps, usual.calm_lead?.steps else usual.lead.steps)
+  lead = if usual.has_lost_its_walk(group) {
+    usual.lead_without_walk(group)
+  } else {
+    usual.lead.steps
+  }
+
+  her_lead = max(lead, usual.calm_lead?.steps else lead)
   by_habit = her_lead + extra_steps * (gait - 100) / 100
   if is_on_slow_walk(group, usual.group_steps) {
     max(by_habit, group.steps * (gait - 100) / 100)
   } else {
     by_habit
   }
+}
+
+// Her group's usual at this hour is a walk, going by its other days or its other hours, and today
+// it had none.
+fn Usual.has_lost_its_walk(self, group: GroupHour) -> Bool {
+  is_calm(group, @group_steps) and (@calm_lead is not none or @off_walk_lead is not none)
+}
+
+// The steps that she needed to keep up with the walk go with it, but not those that she takes
+// anyway.
+fn Usual.lead_without_walk(self, group: GroupHour) -> Int {
+  by_pace = @lead_at_pace(group.steps)
+  min(max(by_pace, @off_walk_lead else by_pace), @lead.steps)
 }
 
 // A cow who likes to chew at this hour can't while her group is being walked or kept from its cud,

@@ -124,6 +124,16 @@ fn check(hour: Shared, habits: [Habit?]) -> Checked? {
   had_days_off = usual.calmest.all(it => usual.group_steps - it.group.steps >= 150)
 
   var steps = group.steps + usual.lead.steps
+  calm_hours = habits.filter_map(it => it).filter(it => usual.group_steps - it.group_steps >= 150)
+  if extra_steps <= -150 and usual.lead.steps > 0 and (had_days_off or not calm_hours.is_empty()) {
+    var shrunk = usual.lead.steps * group.steps / usual.group_steps
+    if not calm_hours.is_empty() {
+      shrunk = max(shrunk, calm_hours.sum(it => it.lead.steps) / calm_hours.size)
+    }
+
+    steps = min(steps, group.steps + shrunk)
+  }
+
   if had_days_off {
     least = usual.calmest.map(it => it.own.steps - it.group.steps).sorted()[0]
     steps = max(steps, group.steps + least)
