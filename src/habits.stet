@@ -8,7 +8,7 @@ import ./medians { median }
 import ./readings { Reading }
 import ./routines { Routine, RoutineHour }
 
-const min_days = 5
+pub const min_days = 5
 
 // The latest days are left out where there are enough others, or a lingering illness would soon
 // pass for a habit.
@@ -254,7 +254,7 @@ fn calm_lead(days: [Paired], usual_steps: Int) -> CalmLead? {
 }
 
 // Beside this hour, her group's usual one is a slow walk.
-fn is_calm(group: GroupHour, usual_steps: Int) -> Bool {
+pub fn is_calm(group: GroupHour, usual_steps: Int) -> Bool {
   group.steps + slow_walk_extra_steps <= usual_steps
 }
 

@@ -164,6 +164,28 @@ fn check(hour: Shared, habits: [Habit?]) -> Checked? {
   Checked { at, own, group, is_off_routine, expected, own_usual: usual.own_usual }
 }
 
+// Adds the hours that she has no habit for, as a brisk daily walk used to take them.
+fn with_lost_walks(cow: Diary, shared: [Shared], month: [Checked]) -> List<Checked> {
+  added = shared.filter(hour => not month.any(it => it.at == hour.at)).filter_map(hour => {
+    Shared { at, own, group, is_off_routine } = hour
+    earlier = List
+      .filled_by(at / 24, day => cow.readings[at - 24 * (day + 1)])
+      .filter_map(it => it.map(reading => Int(reading.steps)))
+    day_before = month.filter(it => at - 24 <= it.at < at)
+    if earlier.size < 5 or middle(earlier) < group.steps + 150 or day_before.size < 12 {
+      return none
+    }
+
+    most = try day_before.max_by(it => it.expected.steps - it.group.steps)
+    lead = max(most.expected.steps - most.group.steps, 0)
+    pace = max(most.group.steps, 1)
+    expected = Numbers { ..own, steps: group.steps + lead * max(group.steps, pace) / pace }
+    Checked { at, own, group, is_off_routine, expected, own_usual: 0 }
+  })
+
+  (month + added).sorted_by(it => it.at)
+}
+
 // Step 5. Returns the restless hours of each episode.
 fn episodes_in(month: [Checked]) -> List<List<Checked>> {
   restless = month.filter(it => {
@@ -293,7 +315,7 @@ fn line_for(cow: Diary, shared: [Shared]) -> Line? {
       + " in {day.size} h of the day to {hours.describe(cow.first_hour + end)}."
   }
 
-  heat = heat_of(cow, month, end)
+  heat = heat_of(cow, with_lost_walks(cow, shared, month), end)
   if heat.is_ready {
     line.is_sorted = true
     line.reasons += " May be ready to breed."
@@ -382,7 +404,7 @@ fn vet_line(cow: Diary, shared: [Shared]) -> Int? {
 
   if notes.any(it => it.word is "heat" | "mated" and 120 * 60 <= it.at <= 720 * 60) { return none }
   habits = habits_from(shared)
-  month = shared.filter_map(it => check(it, habits))
+  month = with_lost_walks(cow, shared, shared.filter_map(it => check(it, habits)))
   if has_episode(month) { return none }
 
   var uploaded = 720

@@ -7,6 +7,7 @@ import ./habits { Comparison, Habits }
 import ./heat { Restlessness }
 import ./hours { Hour }
 import ./illness { LowChewing }
+import ./lost_walks
 import ./moves { Month }
 import ./readings { Reading }
 import ./records { Records }
@@ -159,8 +160,9 @@ fn assess(diary: Diary, group: Group, herd_hours: [HerdHour], usual: Routines) -
   }
 
   // Four restless hours within eight are always found, if they reach her latest day.
+  spec her_steps = lost_walks.fill_in(her_month, with_group, diary.readings)
   claim every i in day_start..day_start + 24 {
-    if heat.ends_burst(her_month, i) { result.restlessness is not none }
+    if heat.ends_burst(her_steps, i) { result.restlessness is not none }
   }
 
   paired = groups.pair(diary, herd_hours)
@@ -185,7 +187,8 @@ fn assess(diary: Diary, group: Group, herd_hours: [HerdHour], usual: Routines) -
 
   low_chewing = illness.low_chewing(day)
   recent = diary.first_hour + start
-  restlessness = heat.restlessness(compared, diary.first_hour, recent)
+  paced = lost_walks.fill_in(compared, paired, diary.readings)
+  restlessness = heat.restlessness(paced, diary.first_hour, recent)
   is_unclear = strictest is some(month)
     and ((low_chewing is none
         and illness.low_chewing(month[start..end].filter_map(hour => hour)) is not none)

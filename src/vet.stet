@@ -7,7 +7,7 @@ import ./habits { Comparison }
 import ./heat
 import ./hours
 import ./illness
-import ./moves { Month }
+import ./lost_walks
 import ./readings { Reading }
 import ./routines { Routines }
 import ./sorting { BlindSpot }
@@ -62,7 +62,7 @@ fn assess(diary: Diary, herd_hours: [HerdHour], usual: Routines, now: Moment) ->
   spec first = first_hour - diary.first_hour
   spec with_group = groups.pair(diary, herd_hours)
   spec both = sorting.compare_month(diary, with_group, usual)
-  spec month = both.compared
+  spec month = lost_walks.fill_in(both.compared, with_group, diary.readings)
   spec has_record = any it in diary.records.oldest_first {
     it.kind is :heat | :mated and first_hour * 3_600_000 <= it.moment.ms() and it.moment <= now
   }
@@ -98,12 +98,13 @@ fn assess(diary: Diary, herd_hours: [HerdHour], usual: Routines, now: Moment) ->
   if breeding.has_heat_between(diary.records, hours.start_of(since), now) { return :had_heat }
 
   paired = groups.pair(diary, herd_hours)
-  Month { compared, strictest } = sorting.compare_month(diary, paired, usual)
+  hers = sorting.compare_month(diary, paired, usual)
+  compared = lost_walks.fill_in(hers.compared, paired, diary.readings)
   if heat.restlessness(compared, diary.first_hour, recent: since) is not none { return :had_heat }
 
   start = since - diary.first_hour
   if blind_spot(diary.readings, compared, start) is none {
-    is_unclear = strictest is some(strict)
+    is_unclear = hers.strictest is some(strict)
       and heat.restlessness(strict, diary.first_hour, recent: since) is not none
     return if is_unclear { :unchecked(:unclear_after_move) } else { :no_heat }
   }
