@@ -1285,6 +1285,29 @@ test "a heat is found on the first day without a walk in a month" {
   })
 }
 
+test "a collar's move can't be corrected to a later time until both cows are fitted as they were" {
+  with_server(() => {
+    keep_milkers(10, (cow, hour) => match (cow, hour.hours_ago) {
+      (1, 11..=48) => Sent { ..hour, chewing: 5 }
+      else => hour
+    })
+
+    change(["fit 1 2 {typed_time(48)}"])
+    before = send("farmer", "list")
+    expect send("farmer", "fit 1 2 {typed_time(10)} replace")
+      == "error she has had that collar since earlier, so first fit both cows as they were, at the mistaken time"
+    expect send("farmer", "list") == before
+
+    for cow in 1..=2 { change(["fit {cow} {cow} {typed_time(48)} replace"]) }
+    change(["fit 1 2 {typed_time(10)}"])
+    lines = send("farmer", "list").lines().map(line => "{line}")
+    expect lines.size == 3 and lines[0].ends_with("1 of 10 cows to sort")
+    expect lines[1].starts_with("sort 1 (milkers): May be ill. Chewed 120 min (expected 480)")
+
+    for ago in [10, 12] { change(["fit 1 2 {typed_time(ago)} replace"]) }
+  })
+}
+
 fn receive(connection: Str) -> Text { write_bytes(connection, "", 1s).bytes().utf8_lossy() }
 
 test "a follower gets one list half an hour before each milking, and can still give commands" {
