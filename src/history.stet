@@ -35,6 +35,10 @@ pub fn History.current<T: Copy>(self) -> T? {
   @stays.first_where(stay => stay.until is none)?.value
 }
 
+pub spec fn History.current_stay<T: Copy>(self) -> Stay<T>? {
+  @stays.first_where(stay => stay.until is none)
+}
+
 pub spec fn History.is_same_from<T: Copy + Equal>(self, other: History<T>, first: Hour) -> Bool {
   @current() == other.current() and every hour: Hour {
     if hour >= first { @at(hour) == other.at(hour) }

@@ -120,6 +120,14 @@ pub fn State.fit(edit self, collar: Collar, tag: Tag, moment: Moment, may_replac
       and (may_replace
         or not (cow.collars.has_later(moment) or (old self).is_fitted_later(collar, moment))))
 
+  // A correction is never accepted while the fitting that she has now would keep hours from before
+  // the corrected one.
+  claim if succeeds and may_replace and old @cows.row(tag) is some(cow) {
+    cow.collars.current_stay() is not some(stay)
+      or stay.value != collar
+      or not history.began_by(stay.from, moment)
+  }
+
   // Every hour before the move stays with the cow who had it.
   claim every anyone: Tag, hour: Hour {
     if history.ended_by(hour, moment) {

@@ -94,6 +94,49 @@ test "an entry is refused just if it would lose a later one, and otherwise `repl
   }
 }
 
+type Minute = Int where 0 <= it <= 300
+
+// Daisy had collar 7, and Bella had collar 8 or none, until 7 was moved to Bella at this minute.
+fn collar_moved_at(minute: Int, had_collar: Bool) -> State {
+  var state = State {}
+  for cow in TestCow.all { state.place(tag_of(cow), "milkers", at(0)) }
+  state.fit(7, "daisy", at(-8))
+  if had_collar { state.fit(8, "bella", at(-8)) }
+  state.fit(7, "bella", at(0) + 1m * minute)
+  state
+}
+
+fn State.wearers_of_7(self) -> List<List<Bool>> {
+  @test_cows().map(cow => List.filled_by(8, hour => cow.collars.at(hour) == 7))
+}
+
+test "a correction that gets its ok leaves the new cow just the hours from the right time" (
+  mistaken: Minute,
+  right: Minute,
+  had_collar: Bool,
+) {
+  var state = collar_moved_at(mistaken, had_collar)
+  state.fit(7, "bella", at(0) + 1m * right, may_replace: true) catch _ {
+    expect right.ceil_div(60) > mistaken.ceil_div(60)
+    expect state.test_cows() == collar_moved_at(mistaken, had_collar).test_cows()
+
+    // This is what README.md says to do then.
+    state.fit(7, "daisy", at(0) + 1m * mistaken, may_replace: true)
+    if had_collar {
+      state.fit(8, "bella", at(0) + 1m * mistaken, may_replace: true)
+    }
+
+    state.fit(7, "bella", at(0) + 1m * right)
+  }
+
+  expect state.wearers_of_7()[1] == collar_moved_at(right, had_collar).wearers_of_7()[1]
+
+  // The hour of the mistaken time still counts for neither.
+  for hour in 0..right / 60 {
+    if hour != mistaken / 60 { expect state.cow("daisy").collars.at(hour) == 7 }
+  }
+}
+
 test "which entry is later goes by their times rounded up to a whole hour" {
   var state = State {}
   state.place("daisy", "milkers", at(each(3, 4)))
