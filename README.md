@@ -55,6 +55,14 @@ Records are the cow's, whatever her collar or group, even if she has left. Their
 
 Any other change takes the place of what was recorded after its time for that cow or collar. If that would wipe out a later `place` or `fit`, nothing changes, and the reply is `error that would undo a later place or fit, so end the line with replace if you mean it`. So to correct a mistake, put `replace` after the TIME, as in `fit 1 1 2027-03-01T05:30 replace`. To tell which is later, both times are rounded up to a whole hour.
 
+**To correct a collar's move to a later time,** first put both cows back as they were. A `fit` with `replace` is refused if her present fitting is of that very collar and began in an earlier hour, as it would leave the hours between with her. The reply is `error she has had that collar since earlier, so first fit both cows as they were, at the mistaken time`. If collar 1 went from cow 1 to cow 2 on the 3rd, and you had entered the 1st, send:
+
+    fit 1 1 2027-03-01T06:00 replace
+    fit 2 2 2027-03-01T06:00 replace
+    fit 1 2 2027-03-03T06:00
+
+Leave out the second line if cow 2 had no collar. If collar 1 was on no cow, the first is `unfit 1 2027-03-01T06:00 replace`. A `place` has no such refusal, but needs the same care: first place her in her old group, at the mistaken time.
+
 **A wrong time still gets an `ok` if it wipes out no later `place` or `fit`.** So it can undo a later `unfit` or `remove`, replace an entry that rounds up to the same hour, or take a collar's hours from a cow who was fitted earlier still. A `place` or a `fit` that was ended before it had a whole hour isn't kept, so it isn't protected either.
 
 ## The collars' datagrams

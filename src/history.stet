@@ -127,6 +127,12 @@ pub fn History.has_later_value<T: Equal>(self, value: T, moment: Moment) -> Bool
   @stays.any(stay => stay.value == value and stay.is_later_than(moment))
 }
 
+// Returns whether this is its current value, from an earlier hour than `change` would begin at.
+pub fn History.has_had_since_before<T: Copy + Equal>(self, value: T, moment: Moment) -> Bool {
+  stay = @stays.first_where(stay => stay.until is none) else return false
+  stay.value == value and stay.from < hours.first_after(moment)
+}
+
 pub fn History.ever_had<T: Equal>(self, value: T) -> Bool {
   @stays.any(stay => stay.value == value)
 }

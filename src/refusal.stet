@@ -10,5 +10,6 @@ pub table Refusal | message: Str {
   unknown_collar  | "no cow has worn that collar"
   unknown_record  | "there's no such record"
   would_undo      | "that would undo a later place or fit, so end the line with replace if you mean it"
+  fitted_earlier  | "she has had that collar since earlier, so first fit both cows as they were, at the mistaken time"
   herd_full       | "there's no room for another cow"
 }

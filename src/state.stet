@@ -115,18 +115,18 @@ pub proof fn no_hour_counts_for_two_cows(state: State, one: Tag, other: Tag, hou
 
 // Puts a collar on a cow, in place of any that she had, and takes it off whoever had it.
 pub fn State.fit(edit self, collar: Collar, tag: Tag, moment: Moment, may_replace: Bool = false) {
+  // A correction is refused if the fitting that she has now would keep hours from before it.
+  spec has_it_since_earlier = old @cows.row(tag) is some(her)
+    and her.collars.current_stay() is some(stay)
+    and stay.value == collar
+    and history.began_by(stay.from, moment)
   claim succeeds
     == (old @cows.row(tag) is some(cow)
-      and (may_replace
-        or not (cow.collars.has_later(moment) or (old self).is_fitted_later(collar, moment))))
-
-  // A correction is never accepted while the fitting that she has now would keep hours from before
-  // the corrected one.
-  claim if succeeds and may_replace and old @cows.row(tag) is some(cow) {
-    cow.collars.current_stay() is not some(stay)
-      or stay.value != collar
-      or not history.began_by(stay.from, moment)
-  }
+      and if may_replace {
+        not has_it_since_earlier
+      } else {
+        not (cow.collars.has_later(moment) or (old self).is_fitted_later(collar, moment))
+      })
 
   // Every hour before the move stays with the cow who had it.
   claim every anyone: Tag, hour: Hour {
@@ -145,8 +145,9 @@ pub fn State.fit(edit self, collar: Collar, tag: Tag, moment: Moment, may_replac
 
   claim if (old self).shares_no_collar() { @shares_no_collar() }
 
-  has_later_collar = @cow(tag).collars.has_later(moment)
-  if not may_replace and has_later_collar { fail Refusal.would_undo }
+  collars = @cow(tag).collars
+  if may_replace and collars.has_had_since_before(collar, moment) { fail Refusal.fitted_earlier }
+  if not may_replace and collars.has_later(moment) { fail Refusal.would_undo }
   @take_off(collar, moment, may_replace)
   var cow = @cow(tag)
   cow.collars.change(collar, moment)

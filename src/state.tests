@@ -21,7 +21,11 @@ test "collars are on the cows that a plain grid says, and never on two at once" 
   for step in steps {
     match step {
       :fit(collar, cow, time) => {
-        state.fit(collar, tag_of(cow), at(time), may_replace: true)
+        // Such a fitting undoes nothing later, so it's accepted without `replace`.
+        state.fit(collar, tag_of(cow), at(time), may_replace: true) catch :fitted_earlier {
+          state.fit(collar, tag_of(cow), at(time))
+        }
+
         for hour in time / 2..8 {
           grid[hour].retain((wearer, worn) => wearer != cow and worn != collar)
           if 2 * hour >= time { grid[hour][cow] = collar }
@@ -72,7 +76,7 @@ fn State.entries_after(self, hour: Hour) -> Int {
   })
 }
 
-test "an entry is refused just if it would lose a later one, and otherwise `replace` is no matter" (
+test "an entry is refused just if it would lose a later one, or is a correction to a later time" (
   entries: List<(Entry, Bool)>,
 ) {
   var state = State {}
@@ -80,8 +84,20 @@ test "an entry is refused just if it would lose a later one, and otherwise `repl
 
   for (entry, is_meant) in entries {
     var replaced = copy state, careful = copy state
-    replaced.enter(entry, may_replace: true)
     hour = entry.time().ceil_div(2)
+    if entry is :step(:fit(collar, cow, _))
+        and state.cow(tag_of(cow)).collars.stays.last() is some(stay)
+        and stay.until is none
+        and stay.value == collar
+        and stay.from < hour {
+      expect replaced.enter(entry, may_replace: true) fails :fitted_earlier
+      expect replaced.test_cows() == state.test_cows()
+      careful.enter(entry, may_replace: false)
+      state = if is_meant { replaced } else { careful }
+      continue
+    }
+
+    replaced.enter(entry, may_replace: true)
     if replaced.entries_after(hour) < state.entries_after(hour) {
       expect careful.enter(entry, may_replace: false) fails :would_undo
       expect careful.test_cows() == state.test_cows()
@@ -116,7 +132,7 @@ test "a correction that gets its ok leaves the new cow just the hours from the r
   had_collar: Bool,
 ) {
   var state = collar_moved_at(mistaken, had_collar)
-  state.fit(7, "bella", at(0) + 1m * right, may_replace: true) catch _ {
+  state.fit(7, "bella", at(0) + 1m * right, may_replace: true) catch :fitted_earlier {
     expect right.ceil_div(60) > mistaken.ceil_div(60)
     expect state.test_cows() == collar_moved_at(mistaken, had_collar).test_cows()
 
