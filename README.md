@@ -84,11 +84,14 @@ A collar sends its hours again until it gets a receipt. A datagram that's malfor
 ## How cows are chosen
 1. **Her group's hour** is the median of the cows in it that were heard. It's left out if they're fewer than five, or if the group was on a brisk walk, meaning that at least half took 1,000 steps.
    - Each cow's usual lead is taken off first, so that it doesn't matter which cow is in the middle. Those leads are learned as in step 2, from plain medians.
+   - Newcomers from a group that differs are left out if five other cows were heard, as "After a move" says.
    - The plain median is used if the group is off its routine. That's when at least half took 150 more steps than they usually do, or 150 fewer, or chewed under half as much, or over twice as much.
-2. **Her habit** is her median lead over her group at each hour of the day, in the last 30 days. It takes five days to learn, and leaves out the latest week once it can, and a day more if just half of the rest had a slow walk. What her group usually does is its median on the same days, and *her own usual* is the median of her own chewing on them.
+2. **Her habit** is her median lead over her group at each hour of the day, in the last 30 days. It takes five days to learn, and leaves out the latest week once it can, and a day more if just half of the rest had a slow walk. What her group usually does is its median on the same days, and *her own usual* is the median of her own counts on them.
 3. **What's expected of her** is her group's hour plus her habit. Her latest day is the 24 hours up to the last that she shares with her group, if that was within 30 hours.
    - If her group took 150 more steps than it usually does at that hour, as on a slow walk, or chewed less than half as much, she isn't expected to chew more than it did.
    - If her group's two calmest days at that hour had 150 fewer steps than usual, its usual may be a walk, which hides her habits. So she may outwalk it by as much as she did on both. When it takes 150 fewer again, she may also trail it in chewing by as much as she did on both.
+   - If her group took 150 fewer steps than usual, a daily walk may have stopped. That's if its two calmest days were like that too, or it usually takes 150 fewer at some other hours of the day. Then her lead in steps shrinks in proportion, but not below her mean lead in those other hours, or her lead on both of those days.
+   - A brisk daily walk leaves her with no habit at its hours. Once her group takes 150 fewer steps than her own median then, over five days or more, just her steps are checked. She may outwalk it by as much as was expected in any hour of the day before, and by more in proportion if it goes further. That takes 12 compared hours of that day.
    - Her gait is how many times her group's steps she takes over a usual day. If that's over one, any steps that her group takes beyond its usual are multiplied by it. On a slow walk she's expected to take at least its steps, multiplied likewise, even at an hour when she usually lies down.
 4. **She may be ill** if at least 12 hours of that day can be compared, and in those she chewed at least 120 minutes less than expected, and at least 60 less than her own usual.
 5. **An hour is restless** if she took twice the expected steps, and 150 more than both those and her group's. Four within eight hours make an episode, which goes on until there's a lull of two days.
@@ -97,6 +100,17 @@ A collar sends its hours again until it gets a receipt. A datagram that's malfor
 8. **She's also named as unchecked** if her group was off its routine in at least 12 of the compared hours of her latest day, and over all of the compared hours she chewed at least 120 minutes less than her own usual. That line comes last, and is `unchecked, chewed less while her group was off its routine`. It leaves out a cow who's called ill or is named in step 7, but not one who's only restless. After a long slow walk it may name the whole group.
 
 The list has no cap.
+
+## After a move
+A moved cow may keep her own level or take up her new group's. So both are allowed for, in all of her hours, if she has been in groups that differ in the last 30 days. Groups differ unless they have just the same *routine*, which is a group's median at each hour of the day, leaving out the last eight days once it can. Until it has six days it's *new*, and its calmest day stands in.
+
+- **Her two levels.** At *her own level*, her habit is her own usual less the routine of the group that she's in, and her gait is the larger of what that gives and step 3's. At *her group's level*, it's her habit from step 2, and her lead in steps shrinks in proportion if this group usually takes fewer. Either way, a walk is told by this group's routine.
+- **Chewing.** Over her latest day, she's expected to chew at least the least of three totals: her own usual, her group's, and what her own level gives. She isn't expected to outchew her group when it's walked or kept from its cud.
+- **Steps.** She's expected to be between her two levels. Once she has had two days of a stay before her latest day, her median lead at that hour says where, and of two middle days the higher counts. Until then, and on a slow walk, it's the higher level. After her move, an hour is never restless unless she also took 150 more steps than both her own level and step 3 give.
+- **Where that can't settle it,** she's named on `unchecked, can't tell a sign from her change of group`, unless step 7 or 8 names her. That's if she has no episode, but would have one by the lower of those levels or days alone. It's also if she isn't called ill, but would be if a new group's day were taken for an ordinary one. Until it has a routine, her own level doesn't count for her chewing in any other way.
+- **Newcomers.** She's a newcomer in an hour if the group that her habit was learned beside usually differs from this one's routine by 50 steps or 3 minutes of chewing.
+
+So a cow who keeps her pace in a much quieter mob is named as unchecked for about three days.
 
 ## How the list uses the records
 A *sign of heat* is an episode that reaches her latest day, or her latest `heat` if it's under 24 hours old.
@@ -126,6 +140,7 @@ A cow who would be on `no heat:` goes on one of these lines instead, if a heat c
 | `unchecked, waiting for her latest hours` | She had no heat up to her last uploaded hour, which ended within 30 hours, but she could have had one since. Four hours are enough |
 | `unchecked, too few hours from her collar` | She'd have had a heat if she was restless in the hours that weren't heard. That covers a cow with no collar, or a new one |
 | `unchecked, too few hours from her group to compare with` | In some 24 hours of the 25 days, fewer than 12 can be compared, as when she was on her own |
+| `unchecked, can't tell a sign from her change of group` | She'd have had a heat by the lower of her levels, as "After a move" says |
 
 ## What the list gets wrong
 **It can miss a sick cow.**

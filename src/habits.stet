@@ -143,7 +143,8 @@ fn Usual.keeping_her_level(self, group: RoutineHour) -> Usual {
 // Returns her habits in a group with this routine, if she has taken up its level. Whether it's on a
 // walk then goes by what it usually does, and not by how far her old group went.
 pub fn Habits.taking_up(self, routine: Routine) -> Habits {
-  Habits { ..self, day: List.filled_by(24, hour => (try @day[hour]).taking_up(try routine[hour])) }
+  taken_up = Habits.of(List.filled_by(24, hour => (try @day[hour]).taking_up(try routine[hour])))
+  Habits { ..taken_up, gait: @gait }
 }
 
 fn Usual.taking_up(self, group: RoutineHour) -> Usual {

@@ -1,6 +1,6 @@
-// A slow, plain model of steps 1 to 6 and 8 in README.md, of how the list uses the records, of
-// the lines that they put on it, and of the vet's list. It mustn't call the code that it checks, so
-// it has its own medians, numbers and words.
+// A slow, plain model of steps 1 to 6 and 8 in README.md, of moves, of how the list uses the
+// records, of the lines that they put on it, and of the vet's list. It mustn't call the code that
+// it checks, so it has its own medians, numbers and words.
 import ./diaries { Diary }
 import ./hours
 import ./readings { Reading }
@@ -17,6 +17,7 @@ data Checked {
   is_off_routine: Bool,
   expected: Numbers,
   own_usual: Int,
+  own_level: Int? = none,  // Her chewing, if she had kept her own level through a move.
 }
 
 fn middle(values: [Int]) -> Int { values.sorted()[values.size / 2] }
@@ -25,15 +26,26 @@ fn numbers(reading: Reading) -> Numbers {
   Numbers { steps: reading.steps, grazing: reading.grazing, chewing: reading.chewing }
 }
 
-// Step 1. `known` has each cow's rough habit at each hour of the day. Also returns whether the
-// group was off its routine.
-fn group_hour(herd: [Diary], known: [List<Habit?>], group: Str, at: Int) -> (Numbers, Bool)? {
-  var heard = List<Numbers>(), without_leads = List<Numbers>(), tallies = [0; 4]
+// A cow's rough habit at each hour of the day, and whether she was a newcomer in each of the month.
+data Rough { habits: List<Habit?>, is_newcomer: List<Bool> }
+
+// Step 1. Also returns whether the group was off its routine.
+fn group_hour(herd: [Diary], known: [Rough], group: Str, at: Int) -> (Numbers, Bool)? {
+  var all = List<(Int, Numbers)>()
   for number, mate in herd {
     if mate.groups.at(mate.first_hour + at) != group { continue }
-    own = numbers(mate.readings[at] else continue)
+    all.push((number, numbers(mate.readings[at] else continue)))
+  }
+
+  if all.size < 5 or 2 * all.count(it => it.1.steps >= 1000) >= all.size { return none }
+  if all.count(it => not known[it.0].is_newcomer[at]) >= 5 {
+    all.retain(it => not known[it.0].is_newcomer[at])
+  }
+
+  var heard = List<Numbers>(), without_leads = List<Numbers>(), tallies = [0; 4]
+  for (number, own) in all {
     heard.push(own)
-    usual = known[number][at % 24] else {
+    usual = known[number].habits[at % 24] else {
       without_leads.push(own)
       continue
     }
@@ -52,7 +64,6 @@ fn group_hour(herd: [Diary], known: [List<Habit?>], group: Str, at: Int) -> (Num
     tallies[3] += Int(own.chewing > 2 * her_chewing)
   }
 
-  if heard.size < 5 or 2 * heard.count(it => it.steps >= 1000) >= heard.size { return none }
   is_off_routine = tallies.any(cows => 2 * cows >= heard.size)
   counted = if is_off_routine { heard } else { without_leads }
   medians = Numbers {
@@ -64,7 +75,7 @@ fn group_hour(herd: [Diary], known: [List<Habit?>], group: Str, at: Int) -> (Num
   (medians, is_off_routine)
 }
 
-fn shared_hours(herd: [Diary], known: [List<Habit?>], cow: Diary) -> List<Shared> {
+fn shared_hours(herd: [Diary], known: [Rough], cow: Diary) -> List<Shared> {
   List.filled_by(720, at => at).filter_map(at => {
     own = numbers(try cow.readings[at])
     name = try cow.groups.at(cow.first_hour + at)
@@ -86,8 +97,9 @@ data Habit {
   lead: Numbers,
   group_steps: Int,
   group_chewing: Int,
+  own_steps: Int,
   own_usual: Int,
-  calmest: List<Shared>,
+  calmest: List<Shared>,  // It's empty unless both had 150 fewer steps than usual.
 }
 
 // Step 2
@@ -103,25 +115,34 @@ fn habit(past: [Shared], hour_of_day: Int) -> Habit? {
     _ = days.pop()
   }
 
+  group_steps = middle(days.map(it => it.group.steps))
+  calmest = days.sorted_by(it => it.group.steps)
   Habit {
     lead: Numbers {
       steps: middle(days.map(it => it.own.steps - it.group.steps)),
       grazing: middle(days.map(it => it.own.grazing - it.group.grazing)),
       chewing: middle(days.map(it => it.own.chewing - it.group.chewing)),
     },
-    group_steps: middle(days.map(it => it.group.steps)),
+    group_steps,
     group_chewing: middle(days.map(it => it.group.chewing)),
+    own_steps: middle(days.map(it => it.own.steps)),
     own_usual: middle(days.map(it => it.own.chewing)),
-    calmest: days.sorted_by(it => it.group.steps)[..2],
+    calmest: calmest[..if group_steps - calmest[1].group.steps >= 150 { 2 } else { 0 }],
   }
 }
 
+fn gait_of(habits: [Habit?]) -> Int {
+  group_day = habits.sum(it => it?.group_steps else 0)
+  her_day = group_day + habits.sum(it => it?.lead.steps else 0)
+  if 0 < group_day < her_day { 100 * her_day / group_day } else { 100 }
+}
+
 // Step 3
-fn check(hour: Shared, habits: [Habit?]) -> Checked? {
+fn check(hour: Shared, habits: [Habit?], gait: Int) -> Checked? {
   Shared { at, own, group, is_off_routine } = hour
   usual = try habits[at % 24]
   extra_steps = group.steps - usual.group_steps
-  had_days_off = usual.calmest.all(it => usual.group_steps - it.group.steps >= 150)
+  had_days_off = not usual.calmest.is_empty()
 
   var steps = group.steps + usual.lead.steps
   calm_hours = habits.filter_map(it => it).filter(it => usual.group_steps - it.group_steps >= 150)
@@ -139,9 +160,6 @@ fn check(hour: Shared, habits: [Habit?]) -> Checked? {
     steps = max(steps, group.steps + least)
   }
 
-  group_day = habits.sum(it => it?.group_steps else 0)
-  her_day = group_day + habits.sum(it => it?.lead.steps else 0)
-  gait = if 0 < group_day < her_day { 100 * her_day / group_day } else { 100 }
   if extra_steps > 0 { steps += extra_steps * gait / 100 - extra_steps }
   if extra_steps >= 150 { steps = max(steps, group.steps * gait / 100) }
 
@@ -163,6 +181,135 @@ fn check(hour: Shared, habits: [Habit?]) -> Checked? {
 
   Checked { at, own, group, is_off_routine, expected, own_usual: usual.own_usual }
 }
+
+// ## After a move
+
+data Usually { steps: Int, chewing: Int, is_new: Bool }
+
+type Routines = Map<Text, List<Usually?>>
+
+fn routines_of(herd: [Diary], known: [Rough]) -> Routines {
+  var routines = Routines()
+  for name in Set.of(herd.flat_map(cow => cow.groups.stays.map(it => "{it.value}"))) {
+    routine = List.filled_by(24, hour_of_day => {
+      var days = List
+        .filled_by(30, day => group_hour(herd, known, name, 24 * day + hour_of_day))
+        .filter_map(it => it.map(hour => hour.0))
+      calmest = days.min_by(it => it.steps) else return none
+      if days.size < 6 {
+        return Usually { steps: calmest.steps, chewing: calmest.chewing, is_new: true }
+      }
+
+      days.truncate(max(days.size - 8, 5))
+      steps = middle(days.map(it => it.steps))
+      Usually { steps, chewing: middle(days.map(it => it.chewing)), is_new: false }
+    })
+
+    if routine.any(it => it is not none) { routines[name] = routine }
+  }
+
+  routines
+}
+
+fn routine_at(cow: Diary, routines: Routines, at: Int) -> read List<Usually?>? {
+  routines.get(try cow.groups.at(cow.first_hour + at))
+}
+
+fn has_been_in_groups_that_differ(cow: Diary, routines: Routines) -> Bool {
+  first = List.filled_by(720, at => at).find_where(at => routine_at(cow, routines, at) is not none)
+  any at in 0..720 {
+    routine_at(cow, routines, at) is some(it) and routine_at(cow, routines, first else 0) != it
+  }
+}
+
+// Returns her habits at her own level and at her group's.
+fn two_levels(habits: [Habit?], routine: [Usually?]) -> (List<Habit?>, List<Habit?>) {
+  var own = List<Habit?>.filled(24, none), groups = List<Habit?>.filled(24, none)
+  for i in 0..24 {
+    her = habits[i] else continue
+    it = routine[i] else continue
+    lead = Numbers {
+      ..her.lead,
+      steps: her.own_steps - it.steps,
+      chewing: her.own_usual - it.chewing,
+    }
+
+    own[i] = Habit { ..her, lead, group_steps: it.steps, group_chewing: it.chewing, calmest: [] }
+    groups[i] = her
+    if it.steps < her.group_steps {
+      steps = min(her.lead.steps * it.steps / her.group_steps, her.lead.steps)
+      groups[i] = Habit { ..her, group_steps: it.steps, lead: Numbers { ..her.lead, steps } }
+    }
+  }
+
+  (own, groups)
+}
+
+// Returns her month as it's judged, and as it would be by the lower of her levels.
+fn checked_months(
+  cow: Diary,
+  shared: [Shared],
+  routines: Routines,
+) -> (List<Checked>, List<Checked>) {
+  habits = habits_from(shared)
+  gait = gait_of(habits)
+  plain = shared.filter_map(it => check(it, habits, gait))
+  if not has_been_in_groups_that_differ(cow, routines) { return (plain, plain) }
+
+  var fair = List<Checked>(), strict = List<Checked>(), is_after_move = false
+  for stay in cow.groups.stays {
+    routine = routines.get(stay.value) else continue
+    if not (any at in 0..720 { stay.covers(cow.first_hour + at) }) { continue }
+    (own_habits, group_habits) = two_levels(habits, routine)
+    own_gait = max(gait_of(own_habits), gait)
+    there = plain.filter(it => stay.covers(cow.first_hour + it.at))
+    for hour in there {
+      Checked { at, own, group, is_off_routine, .. } = hour
+      usual = routine[at % 24] else panic("her group has this hour")
+      both = Shared { at, own, group, is_off_routine }
+      kept = check(both, own_habits, own_gait)?.expected else panic("she has a habit")
+      taken = check(both, group_habits, gait)?.expected else panic("she has a habit")
+      (least, most) = (min(kept.steps, taken.steps), max(kept.steps, taken.steps))
+      is_walk = group.steps - usual.steps >= 150
+      leads = there
+        .filter(it => it.at % 24 == at % 24 and it.at < day_end(shared) - 24)
+        .filter(it => it.group.steps - usual.steps < 150)
+        .map(it => it.own.steps - it.group.steps)
+
+      var low = least, high = most
+      if leads.size >= 2 and not is_walk {
+        low = (group.steps - middle(leads.map(it => -it))).clamp(least, most)
+        high = (group.steps + middle(leads)).clamp(least, most)
+      }
+
+      explained = max(kept.steps, hour.expected.steps)
+      if is_after_move and own.steps - explained < 150 { high = explained }
+
+      var expected = copy hour.expected
+      if is_walk or 2 * group.chewing < usual.chewing {
+        expected.chewing = min(expected.chewing, group.chewing)
+      }
+
+      fair.push(Checked {
+        ..hour,
+        expected: Numbers { ..expected, steps: high },
+        own_level: if usual.is_new { none } else { kept.chewing },
+      })
+
+      strict.push(Checked {
+        ..hour,
+        expected: Numbers { ..expected, steps: low },
+        own_level: if usual.is_new { hour.own_usual } else { kept.chewing },
+      })
+    }
+
+    is_after_move = true
+  }
+
+  (fair, strict)
+}
+
+// ## Signs
 
 // Adds the hours that she has no habit for, as a brisk daily walk used to take them.
 fn with_lost_walks(cow: Diary, shared: [Shared], month: [Checked]) -> List<Checked> {
@@ -208,10 +355,19 @@ fn episodes_in(month: [Checked]) -> List<List<Checked>> {
   episodes
 }
 
+fn chewing_expected(day: [Checked]) -> Int {
+  totals = [
+    day.sum(it => it.own_usual),
+    day.sum(it => it.group.chewing),
+    day.sum(it => it.own_level else it.expected.chewing),
+  ]
+  max(day.sum(it => it.expected.chewing), totals.sorted()[0])
+}
+
 // Step 4
 fn is_ill(day: [Checked]) -> Bool {
   day.size >= 12
-    and day.sum(it => it.expected.chewing - it.own.chewing) >= 120
+    and chewing_expected(day) - day.sum(it => it.own.chewing) >= 120
     and day.sum(it => it.own_usual - it.own.chewing) >= 60
 }
 
@@ -298,15 +454,14 @@ data Line {
   reasons: Text = "",
 }
 
-fn line_for(cow: Diary, shared: [Shared]) -> Line? {
+fn line_for(cow: Diary, shared: [Shared], routines: Routines) -> Line? {
   group = try cow.groups.current()
   end = day_end(shared)
-  habits = habits_from(shared)
-  month = shared.filter_map(it => check(it, habits))
+  (month, _) = checked_months(cow, shared, routines)
   var line = Line { tag: cow.tag, group }
 
   day = month.filter(it => it.at >= end - 24)
-  (chewed, expected) = (day.sum(it => it.own.chewing), day.sum(it => it.expected.chewing))
+  (chewed, expected) = (day.sum(it => it.own.chewing), chewing_expected(day))
   if is_ill(day) {
     line.is_sorted = true
     line.shortfall = expected - chewed
@@ -326,18 +481,36 @@ fn line_for(cow: Diary, shared: [Shared]) -> Line? {
   line
 }
 
-fn rough_habits(herd: [Diary]) -> List<List<Habit?>> {
-  unknown = List.filled(herd.size, List<Habit?>.filled(24, none))
-  herd.map(cow => habits_from(shared_hours(herd, unknown, cow)))
+fn rough_habits(herd: [Diary]) -> List<Rough> {
+  unknown = List.filled(herd.size, Rough {
+    habits: List.filled(24, none),
+    is_newcomer: List.filled(720, false),
+  })
+
+  routines = routines_of(herd, unknown)
+  herd.map(cow => {
+    habits = habits_from(shared_hours(herd, unknown, cow))
+    has_moved = has_been_in_groups_that_differ(cow, routines)
+    is_newcomer = List.filled_by(720, at => {
+      has_moved
+        and habits[at % 24] is some(her)
+        and routine_at(cow, routines, at) is some(routine)
+        and routine[at % 24] is some(it)
+        and ((her.group_steps - it.steps).abs() >= 50
+          or (her.group_chewing - it.chewing).abs() >= 3)
+    })
+
+    Rough { habits, is_newcomer }
+  })
 }
 
 // Step 8. Returns the cows who are named for it, unless step 7 has named them.
 pub fn in_doubt(herd: [Diary]) -> List<Text> {
   known = rough_habits(herd)
+  routines = routines_of(herd, known)
   cows = herd.filter(cow => {
     shared = shared_hours(herd, known, cow)
-    habits = habits_from(shared)
-    day = shared.filter(it => it.at >= day_end(shared) - 24).filter_map(it => check(it, habits))
+    day = checked_months(cow, shared, routines).0.filter(it => it.at >= day_end(shared) - 24)
     cow.groups.current() is not none
       and not is_ill(day)
       and day.count(it => it.is_off_routine) >= 12
@@ -347,11 +520,30 @@ pub fn in_doubt(herd: [Diary]) -> List<Text> {
   cows.map(cow => "{cow.tag}")
 }
 
+// Returns the cows who are named for a move, unless step 7 or 8 has named them.
+pub fn unclear_after_move(herd: [Diary]) -> List<Text> {
+  known = rough_habits(herd)
+  routines = routines_of(herd, known)
+  cows = herd.filter(cow => {
+    shared = shared_hours(herd, known, cow)
+    start = day_end(shared) - 24
+    (fair, strict) = checked_months(cow, shared, routines)
+    may_be_ill =
+      is_ill(strict.filter(it => it.at >= start)) and not is_ill(fair.filter(it => it.at >= start))
+    may_be_restless =
+      has_episode(strict, start) and not has_episode(with_lost_walks(cow, shared, fair), start)
+    cow.groups.current() is not none and (may_be_ill or may_be_restless)
+  })
+
+  cows.map(cow => "{cow.tag}")
+}
+
 // Returns the `sort`, `watch` and `already mated` lines. The diaries have to be in the order of
 // their tags.
 pub fn sign_lines(herd: [Diary]) -> List<Text> {
   known = rough_habits(herd)
-  cows = herd.filter_map(cow => line_for(cow, shared_hours(herd, known, cow)))
+  routines = routines_of(herd, known)
+  cows = herd.filter_map(cow => line_for(cow, shared_hours(herd, known, cow), routines))
   lines = cows.filter(it => not it.reasons.is_empty()).sorted_by(it => -it.shortfall)
   mated = cows.filter(it => it.is_already_mated).map(it => it.tag)
   var all = lines.filter(it => it.is_sorted).map(it => "sort {it.tag} ({it.group}):{it.reasons}")
@@ -379,8 +571,8 @@ fn may_be_unheard(cow: Diary, month: [Checked], end: Int) -> Bool {
   has_episode((month.filter(it => it.at < end) + made_up).sorted_by(it => it.at))
 }
 
-fn has_episode(month: [Checked]) -> Bool {
-  episodes_in(month).any(episode => episode.any(it => it.at >= 120))
+fn has_episode(month: [Checked], since: Int = 120) -> Bool {
+  episodes_in(month).any(episode => episode.any(it => it.at >= since))
 }
 
 fn has_thin_day(month: [Checked], end: Int) -> Bool {
@@ -392,10 +584,11 @@ const vet_headings: List<Text> = [
   "unchecked, waiting for her latest hours",
   "unchecked, too few hours from her collar",
   "unchecked, too few hours from her group to compare with",
+  "unchecked, can't tell a sign from her change of group",
 ]
 
 // Returns which of those lines she's on.
-fn vet_line(cow: Diary, shared: [Shared]) -> Int? {
+fn vet_line(cow: Diary, shared: [Shared], routines: Routines) -> Int? {
   notes = notes_of(cow)
   if latest(notes, ["mated", "not-in-calf", "in-calf"]) is some(last)
       and last.word != "not-in-calf" {
@@ -403,8 +596,8 @@ fn vet_line(cow: Diary, shared: [Shared]) -> Int? {
   }
 
   if notes.any(it => it.word is "heat" | "mated" and 120 * 60 <= it.at <= 720 * 60) { return none }
-  habits = habits_from(shared)
-  month = with_lost_walks(cow, shared, shared.filter_map(it => check(it, habits)))
+  (fair, strict) = checked_months(cow, shared, routines)
+  month = with_lost_walks(cow, shared, fair)
   if has_episode(month) { return none }
 
   var uploaded = 720
@@ -414,16 +607,20 @@ fn vet_line(cow: Diary, shared: [Shared]) -> Int? {
 
   if may_be_unheard(cow, month, uploaded) { return 2 }
   if has_thin_day(month, uploaded) { return 3 }
-  if may_be_unheard(cow, month, 720) or has_thin_day(month, 720) { 1 } else { 0 }
+  if may_be_unheard(cow, month, 720) or has_thin_day(month, 720) { return 1 }
+  if has_episode(strict) { 4 } else { 0 }
 }
 
 // The diaries have to be in the order of their tags.
 pub fn vet_lines(herd: [Diary]) -> List<Text> {
   known = rough_habits(herd)
+  routines = routines_of(herd, known)
   on_farm = herd.filter(cow => cow.groups.current() is not none)
-  var named = List.filled(4, List<Text>())
+  var named = List.filled(vet_headings.size, List<Text>())
   for cow in on_farm {
-    if vet_line(cow, shared_hours(herd, known, cow)) is some(line) { named[line].push(cow.tag) }
+    if vet_line(cow, shared_hours(herd, known, cow), routines) is some(line) {
+      named[line].push(cow.tag)
+    }
   }
 
   now = hours.describe(herd[0].first_hour + 720)

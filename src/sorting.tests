@@ -951,6 +951,42 @@ test "whatever happens, the sort and watch lines and the cows in doubt are a pla
     .filter(tag => herd.model_reason(tag.to_int() else panic("tags are numbers")) is none)
 }
 
+test "whatever happens to moved cows, both lists are a plain model's" (
+  move: Move,
+  settling: SettlingHours?,
+  moves_back: MonthAgo?,
+  joins_too: MonthAgo?,
+  happenings: Happenings,
+  missed: Missed?,
+) {
+  var herd = if settling is some(after) {
+    Herd.fitting_in(move, after)
+  } else {
+    Herd.with_move(move)
+  }
+
+  if moves_back is some(ago) {
+    herd.diaries[0].groups.change("milkers", hours.start_of(now - ago))
+  }
+
+  // One pretend cow, whose days all differ, may be moved too.
+  herd.diaries.push(Diary { ..Herd().diaries[11], groups: herd.diaries[1].groups })
+  if joins_too is some(ago) {
+    herd.diaries[11].groups.change("heifers", hours.start_of(now - ago))
+  }
+
+  for happening in happenings { herd.live_through(happening) }
+  if missed is some(it) { herd.lose([Gap { first_cow: 0, other_cows: 0, missed: it }]) }
+
+  expect herd.sign_lines() == plain_list.sign_lines(herd.diaries)
+  expect herd.vet_lines() == plain_list.vet_lines(herd.diaries)
+  unclear = plain_list.unclear_after_move(herd.diaries)
+  for cow in assess_herd(herd.diaries)
+      .filter(it => it.blind_spot is none | some(:unclear_after_move)) {
+    expect (cow.blind_spot is not none) == unclear.has(cow.tag)
+  }
+}
+
 // Each cow has a twin among the heifers. Some swap with theirs, so the groups stay just alike.
 test "whatever happens, a move between groups that are alike makes no difference to either list" (
   cows: [Character; 8],
