@@ -32,9 +32,10 @@ fn was_walked(readings: [Reading?], index: Size, hour: Paired) -> Bool {
 }
 
 // She may outwalk her group by as much as in her liveliest hour of the day before, and by more in
-// proportion if it now goes further.
+// proportion if it now goes further. Hours that she spent lying down say nothing about that.
 fn stand_in(hour: Paired, day_before: [Comparison]) -> Comparison? {
-  if day_before.size < illness.min_hours { return none }
+  was_up = day_before.any(it => 2 * it.expected.steps >= hour.group.steps)
+  if day_before.size < illness.min_hours or not was_up { return none }
   liveliest = try day_before.max_by(it => it.expected.steps - it.group.steps)
   lead = max(liveliest.expected.steps - liveliest.group.steps, 0)
   scaled = lead * hour.group.steps / max(liveliest.group.steps, 1)

@@ -323,6 +323,7 @@ fn with_lost_walks(cow: Diary, shared: [Shared], month: [Checked]) -> List<Check
       return none
     }
 
+    if day_before.all(it => 2 * it.expected.steps < group.steps) { return none }
     most = try day_before.max_by(it => it.expected.steps - it.group.steps)
     lead = max(most.expected.steps - most.group.steps, 0)
     pace = max(most.group.steps, 1)

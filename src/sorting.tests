@@ -576,6 +576,14 @@ test "whoever her herdmates are, she's sorted just if she chewed two hours less 
     == if day.size >= 12 and shortfall >= 120 { ["sort 0 (milkers): May be ill"] } else { [] }
 }
 
+test "a cow isn't restless for her usual steps when her group's hours stop counting as brisk" {
+  short_legged = Character { ..plain_cow, gait: 200 }
+  napper = Character { ..short_legged, nap_hours: 6 }
+  var herd = Herd.of(List.filled(3, short_legged) + [napper] + List.filled(4, plain_cow), 500)
+  herd.change(0, 24, 24, _ => none)
+  expect herd.sign_lines() == []
+}
+
 type Parting = fell_silent | were_sold | the_rest_were_moved
 
 test "whoever goes silent, is sold or is left behind, cows who do their usual aren't listed" (
