@@ -14,3 +14,8 @@ pub data Diary {
 }
 
 pub fn Diary.group_at(self, index: Size) -> Group? { @groups.at(@first_hour + index) }
+
+// Returns the index of her first hour after a move, or 0 if she hasn't been moved.
+pub fn Diary.first_move(self) -> Int {
+  if @groups.stays.get(1) is some(second) { second.from - @first_hour } else { 0 }
+}

@@ -61,13 +61,8 @@ pub fn typical(heard: [Heard]) -> GroupHour? {
     == (heard.size < 5 or 2 * heard.count(cow => cow.own.steps >= 1000) >= heard.size)
 
   spec others = heard.filter(cow => not cow.is_newcomer)
-  spec counted = if others.size >= 5 { others } else { heard }
   claim if result is some(hour) {
-    hour.is_off_routine
-      == (2 * counted.count(cow => cow.walking is :much_less) >= counted.size
-        or 2 * counted.count(cow => cow.walking is :much_more) >= counted.size
-        or 2 * counted.count(cow => cow.chewing is :much_less) >= counted.size
-        or 2 * counted.count(cow => cow.chewing is :much_more) >= counted.size)
+    hour.is_off_routine == half_were_off_routine(if others.size >= 5 { others } else { heard })
   }
 
   if heard.size < min_cows or is_half(heard, cow => cow.own.steps >= walking_steps) { return none }
@@ -78,7 +73,16 @@ pub fn typical(heard: [Heard]) -> GroupHour? {
   hour_of(heard.filter(cow => not cow.is_newcomer))
 }
 
+spec fn half_were_off_routine(heard: [Heard]) -> Bool {
+  2 * heard.count(cow => cow.walking is :much_less) >= heard.size
+    or 2 * heard.count(cow => cow.walking is :much_more) >= heard.size
+    or 2 * heard.count(cow => cow.chewing is :much_less) >= heard.size
+    or 2 * heard.count(cow => cow.chewing is :much_more) >= heard.size
+}
+
 fn hour_of(heard: [Heard]) -> GroupHour {
+  claim result.is_off_routine == half_were_off_routine(heard)
+
   // On a walk, or in the rest after one, the cows don't keep their leads.
   is_off_routine = has_left_routine(heard)
   Counts { steps, grazing, chewing } =

@@ -126,6 +126,15 @@ pub fn Habits.keeping_her_level(self, routine: Routine) -> Habits {
   Habits { ..kept, gait: max(kept.gait, @gait) }
 }
 
+// In an hour that's just its group's routine, a cow who kept her level is expected to do her usual.
+pub proof fn own_level_is_her_usual(usual: Usual, routine: RoutineHour, hour: Paired, gait: Gait) {
+  require hour.group.steps == routine.steps and hour.group.chewing == routine.chewing >= 0
+  require usual.own_steps >= 0 and 0 <= usual.own_chewing <= 60
+
+  spec expected = compare_hour(hour, usual.keeping_her_level(routine), gait).expected
+  claim expected.steps == usual.own_steps and expected.chewing == usual.own_chewing
+}
+
 fn Usual.keeping_her_level(self, group: RoutineHour) -> Usual {
   Usual {
     ..self,
@@ -345,7 +354,9 @@ pub fn Habits.compare(self, hours: [Paired?]) -> List<Comparison?> {
   }
 
   claim every i, hour in result {
-    if hour is some(compared) { @day[i % 24]?.own_chewing == compared.usual_chewing }
+    if hour is some(compared) {
+      @day[i % 24]?.own_chewing == compared.usual_chewing and compared.kept_chewing is none
+    }
   }
 
   claim every minutes: Size {

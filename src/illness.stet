@@ -52,6 +52,11 @@ pub fn low_chewing(day: [Comparison]) -> LowChewing? {
     result is none
   }
 
+  claim if day.all(hour => hour.own.chewing >= hour.expected.chewing) and result is not none {
+    under_usual >= 120
+      and day.sum(hour => hour.group.chewing) - day.sum(hour => Int(hour.own.chewing)) >= 120
+  }
+
   claim if day.all(hour => hour.own.chewing >= hour.usual_chewing) { result is none }
 
   totals = LowChewing {

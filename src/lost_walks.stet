@@ -12,6 +12,12 @@ pub fn fill_in(
   paired: [Paired?],
   readings: [Reading?],
 ) -> List<Comparison?> {
+  claim result.size == compared.size
+  claim every i, hour in compared { hour is none or result[i] == hour }
+  claim every i, hour in result {
+    compared[i] is not none or hour is none or paired[i] is not none
+  }
+
   List.filled_by(compared.size, i => {
     compared[i] else {
       hour = try paired[i]

@@ -6,6 +6,7 @@ import ./diaries { Diary }
 import ./groups { Counts, Paired }
 import ./habits { Comparison, Habits }
 import ./heat
+import ./illness
 import ./routines { Routine, Routines }
 
 // She may have been in heat on any one day.
@@ -15,8 +16,22 @@ const min_settling_days = 2
 // That's none unless she has been in groups that differ.
 pub data Month { compared: List<Comparison?>, strictest: List<Comparison?>? = none }
 
+pub fn Month.may_be_ill(self, day_start: Size) -> Bool {
+  @strictest is some(month)
+    and illness.low_chewing(month[day_start..day_start + 24].filter_map(hour => hour)) is not none
+}
+
+// Returns whether an episode may have reached this hour of her diary, or a later one.
+pub fn Month.may_be_restless(self, since: Int) -> Bool {
+  claim result
+    == (@strictest is some(month)
+      and any i in 0..month.size { i >= since and heat.ends_burst(month, i) })
+
+  @strictest is some(month) and heat.restlessness(month, 0, recent: since) is not none
+}
+
 // The hours of her diary, from `from` up to `until`, that she spent in one group.
-data Stay { from: Size, until: Size, routine: read Routine, is_after_move: Bool }
+data Stay { from: Size, until: Size, routine: read Routine }
 
 // The least and the most that her steps, or her lead in them, can be taken to be.
 data Steps { low: Int, high: Int }
@@ -27,7 +42,6 @@ data Allowance {
   steps: Steps,
   is_kept_from_chewing: Bool,  // This goes by the routine of the group that she's in.
   is_group_new: Bool,
-  is_after_move: Bool,
 }
 
 // Her latest day begins at `day_start`, and nothing is learned from it.
@@ -38,11 +52,50 @@ pub fn compare(
   usual: Routines,
   day_start: Size,
 ) -> Month {
+  // A move only changes what's expected of her, and a cow who hasn't moved goes by her habits
+  // alone.
+  spec as_learned = her_habits.compare(paired)
+  claim result.compared.size == paired.size
+  claim every i, hour in result.compared { is_allowed_for(as_learned[i], hour) }
+  claim if diary.groups.stays.size <= 1 { result.compared == as_learned }
+
+  // Once she has moved, steps that her habits explain are still explained.
+  claim every i, hour in result.compared {
+    if i >= diary.first_move() and hour is some(it) and as_learned[i] is some(learned) {
+      it.own.steps > learned.expected.steps or it.own.steps <= it.expected.steps
+    }
+  }
+
   by_habit = her_habits.compare(paired)
   stays = stays_in(diary, usual)
   if are_alike(stays) { return Month { compared: by_habit } }
 
-  var allowances = List<Allowance?>.filled(paired.size, none)
+  allowed = allowances(stays, paired, her_habits, day_start)
+  moved_at = diary.first_move()
+  Month {
+    compared: List.filled_by(paired.size, i => fairly(try by_habit[i], allowed[i], i >= moved_at)),
+    strictest: List.filled_by(paired.size, i => strictly(try by_habit[i], allowed[i])),
+  }
+}
+
+// It's the same hour, and her expected chewing has at most come down to her group's.
+pub spec fn is_allowed_for(by_habit: Comparison?, hour: Comparison?) -> Bool {
+  learned = by_habit else return hour is none
+  hour is some(it)
+    and (it.own, it.group, it.usual_chewing) == (learned.own, learned.group, learned.usual_chewing)
+    and min(learned.expected.chewing, it.group.chewing) <= it.expected.chewing
+    and it.expected.chewing <= learned.expected.chewing
+}
+
+fn allowances(
+  stays: [Stay],
+  paired: [Paired?],
+  her_habits: Habits,
+  day_start: Size,
+) -> List<Allowance?> {
+  claim result.size == paired.size
+
+  var allowed = List<Allowance?>.filled(paired.size, none)
   for stay in stays {
     keeping = her_habits.keeping_her_level(stay.routine)
     taking_up = her_habits.taking_up(stay.routine)
@@ -50,15 +103,12 @@ pub fn compare(
       lead = stay.lead_at(first, paired[..day_start])
       for index in first..stay.until by 24 {
         hour = paired[index] else continue
-        allowances[index] = stay.allowance(index, hour, keeping, taking_up, lead)
+        allowed[index] = stay.allowance(index, hour, keeping, taking_up, lead)
       }
     }
   }
 
-  Month {
-    compared: List.filled_by(paired.size, i => fairly(try by_habit[i], allowances[i])),
-    strictest: List.filled_by(paired.size, i => strictly(try by_habit[i], allowances[i])),
-  }
+  allowed
 }
 
 // Marks the hours that she spent in a group unlike the ones that her habits are from. It's empty
@@ -80,15 +130,15 @@ fn are_alike(stays: [Stay]) -> Bool { stays.all(stay => stay.routine == stays[0]
 
 // Leaves out any group that has no hours to compare with.
 fn stays_in(diary: Diary, usual: Routines) -> List<Stay> {
+  claim result.size <= diary.groups.stays.size
+
   size = diary.readings.size
   var stays = List<Stay>()
   for stay in diary.groups.stays {
     routine = usual.get(stay.value) else continue
     from = max(stay.from - diary.first_hour, 0)
     until = if stay.until is some(end) { min(end - diary.first_hour, size) } else { size }
-    if from < until {
-      stays.push(Stay { from, until, routine, is_after_move: not stays.is_empty() })
-    }
+    if from < until { stays.push(Stay { from, until, routine }) }
   }
 
   stays
@@ -137,16 +187,20 @@ fn Stay.allowance(
     steps,
     is_kept_from_chewing: habits.is_kept_from_chewing(hour.group, routine.steps, routine.chewing),
     is_group_new: routine.is_guess,
-    is_after_move: @is_after_move,
   }
 }
 
-fn fairly(hour: Comparison, allowance: Allowance?) -> Comparison {
+fn fairly(hour: Comparison, allowance: Allowance?, is_after_move: Bool) -> Comparison {
+  // After a move, the steps that her own level gives are never more than expected.
+  claim if is_after_move and allowance is some(it) and hour.own.steps <= it.kept.steps {
+    result.own.steps <= result.expected.steps
+  }
+
   moved = allowance else return hour
 
   // However she has settled, she may yet go back to her own pace, or take up her group's.
   explained = max(moved.kept.steps, hour.expected.steps)
-  is_explained = moved.is_after_move and hour.own.steps < explained + heat.min_extra_steps
+  is_explained = is_after_move and hour.own.steps < explained + heat.min_extra_steps
   steps = if is_explained { explained } else { moved.steps.high }
 
   // Nothing says yet whether a new group's day is an ordinary one, or a hard one for all its cows.

@@ -256,10 +256,9 @@ fn checked_months(
   plain = shared.filter_map(it => check(it, habits, gait))
   if not has_been_in_groups_that_differ(cow, routines) { return (plain, plain) }
 
-  var fair = List<Checked>(), strict = List<Checked>(), is_after_move = false
-  for stay in cow.groups.stays {
+  var fair = List<Checked>(), strict = List<Checked>()
+  for moves, stay in cow.groups.stays {
     routine = routines.get(stay.value) else continue
-    if not (any at in 0..720 { stay.covers(cow.first_hour + at) }) { continue }
     (own_habits, group_habits) = two_levels(habits, routine)
     own_gait = max(gait_of(own_habits), gait)
     there = plain.filter(it => stay.covers(cow.first_hour + it.at))
@@ -283,7 +282,7 @@ fn checked_months(
       }
 
       explained = max(kept.steps, hour.expected.steps)
-      if is_after_move and own.steps - explained < 150 { high = explained }
+      if moves > 0 and own.steps - explained < 150 { high = explained }
 
       var expected = copy hour.expected
       if is_walk or 2 * group.chewing < usual.chewing {
@@ -302,8 +301,6 @@ fn checked_months(
         own_level: if usual.is_new { hour.own_usual } else { kept.chewing },
       })
     }
-
-    is_after_move = true
   }
 
   (fair, strict)

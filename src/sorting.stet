@@ -98,26 +98,36 @@ fn assess(diary: Diary, group: Group, herd_hours: [HerdHour], usual: Routines) -
     }
   }
 
-  // Neither a shared walk nor a gap gives her a sign, if she's herself in her other hours.
   spec day_start = latest_day_end(with_group) - 24
   spec her_habits = habits.learn(with_group[..day_start])
-  claim if every i in day_start..day_start + 24 {
-    with_group[i] is not some(hour) or her_habits.chewed_as_she_could(i, hour)
-  } {
+  spec her_month = moves.compare(diary, with_group, her_habits, usual, day_start).compared
+  spec her_steps = lost_walks.fill_in(her_month, with_group, diary.readings)
+  spec her_day = her_month[day_start..day_start + 24].filter_map(hour => hour)
+  spec chewed = her_day.sum(hour => Int(hour.own.chewing))
+  spec under_usual = her_day.sum(hour => hour.usual_chewing) - chewed
+  spec under_group = her_day.sum(hour => hour.group.chewing) - chewed
+
+  // Neither a shared walk nor a gap gives her a sign, if she's herself in her other hours. But her
+  // lead doesn't clear a moved cow who's two hours under both her own usual and her group.
+  claim if (diary.groups.stays.size <= 1 or under_usual < 120 or under_group < 120)
+      and every i in day_start..day_start + 24 {
+        with_group[i] is not some(hour) or her_habits.chewed_as_she_could(i, hour)
+      } {
     result.low_chewing is none
   }
 
+  // An hour from before her first move, or one that she has no habit for, has its own yardstick.
   claim if every i in 0..with_group.size {
-    with_group[i] is not some(hour) or her_habits.only_kept_up(i, hour)
+    not heat.outwalked(her_steps[i])
+      or (i >= diary.first_move()
+        and her_month[i] is not none
+        and with_group[i] is some(hour)
+        and her_habits.only_kept_up(i, hour))
   } {
     result.restlessness is none
   }
 
   // She's called ill just when README.md says, and is unchecked if there's too little to tell.
-  spec her_month = compare_month(diary, with_group, usual).compared
-  spec her_day = her_month[day_start..day_start + 24].filter_map(hour => hour)
-  spec under_usual =
-    her_day.sum(hour => hour.usual_chewing) - her_day.sum(hour => Int(hour.own.chewing))
   claim (result.low_chewing is not none)
     == (her_day.size >= 12 and illness.shortfall_in(her_day) >= 120 and under_usual >= 60)
   claim her_day.size >= 12 or result.blind_spot is not none
@@ -160,7 +170,6 @@ fn assess(diary: Diary, group: Group, herd_hours: [HerdHour], usual: Routines) -
   }
 
   // Four restless hours within eight are always found, if they reach her latest day.
-  spec her_steps = lost_walks.fill_in(her_month, with_group, diary.readings)
   claim every i in day_start..day_start + 24 {
     if heat.ends_burst(her_steps, i) { result.restlessness is not none }
   }
@@ -168,8 +177,24 @@ fn assess(diary: Diary, group: Group, herd_hours: [HerdHour], usual: Routines) -
   paired = groups.pair(diary, herd_hours)
   end = latest_day_end(paired)
   start = end - 24
-  Month { compared, strictest } = compare_month(diary, paired, usual)
-  day = compared[start..end].filter_map(hour => hour)
+  month = compare_month(diary, paired, usual)
+  day = month.compared[start..end].filter_map(hour => hour)
+  prove if every i in start..end {
+    paired[i] is not some(hour) or her_habits.chewed_as_she_could(i, hour)
+  } {
+    every hour in day { hour.own.chewing >= hour.expected.chewing }
+  }
+
+  prove if diary.groups.stays.size <= 1 {
+    every hour in day { hour.kept_chewing is none }
+  }
+
+  prove if every i in start..end {
+    paired[i] is not some(hour) or habits.chewed_at_most(paired[..start], i % 24, hour.own.chewing)
+  } {
+    every hour in day { hour.own.chewing >= hour.usual_chewing }
+  }
+
   prove every minutes: Size {
     if habits.trailed_by_at_most(paired[..start], minutes)
         and trailed_all_day(paired, start, minutes + 10) {
@@ -185,14 +210,19 @@ fn assess(diary: Diary, group: Group, herd_hours: [HerdHour], usual: Routines) -
     }
   }
 
+  prove every last in 23..diary.readings.size {
+    if is_last_heard(diary, last) and latest_day_end(diary.readings) != last + 1 {
+      every i in start..end { paired[i] is none }
+    }
+  }
+
+  prove if every i in start..end { paired[i] is none } { day.is_empty() }
+
   low_chewing = illness.low_chewing(day)
-  recent = diary.first_hour + start
-  paced = lost_walks.fill_in(compared, paired, diary.readings)
-  restlessness = heat.restlessness(paced, diary.first_hour, recent)
-  is_unclear = strictest is some(month)
-    and ((low_chewing is none
-        and illness.low_chewing(month[start..end].filter_map(hour => hour)) is not none)
-      or (restlessness is none and heat.restlessness(month, diary.first_hour, recent) is not none))
+  paced = lost_walks.fill_in(month.compared, paired, diary.readings)
+  restlessness = heat.restlessness(paced, diary.first_hour, recent: diary.first_hour + start)
+  is_unclear = (low_chewing is none and month.may_be_ill(start))
+    or (restlessness is none and month.may_be_restless(start))
 
   Findings {
     tag: diary.tag,

@@ -85,11 +85,9 @@ fn assess(diary: Diary, herd_hours: [HerdHour], usual: Routines, now: Moment) ->
     0 <= day and month[day..day + 24].count(hour => hour is not none) < 12
   }
 
-  spec may_be_move = both.strictest is some(strict)
-    and any i in 0..strict.size { i >= first and heat.ends_burst(strict, i) }
-
-  spec is_in_doubt =
-    has_thin_day or may_be_move or heat.could_have_burst(diary.readings, month, first)
+  spec is_in_doubt = has_thin_day
+    or both.may_be_restless(first)
+    or heat.could_have_burst(diary.readings, month, first)
   claim (result is :no_heat) == not (is_carrying or has_record or has_episode or is_in_doubt)
 
   if breeding.may_be_carrying(diary.records) { return :may_be_carrying }
@@ -104,9 +102,7 @@ fn assess(diary: Diary, herd_hours: [HerdHour], usual: Routines, now: Moment) ->
 
   start = since - diary.first_hour
   if blind_spot(diary.readings, compared, start) is none {
-    is_unclear = hers.strictest is some(strict)
-      and heat.restlessness(strict, diary.first_hour, recent: since) is not none
-    return if is_unclear { :unchecked(:unclear_after_move) } else { :no_heat }
+    return if hers.may_be_restless(start) { :unchecked(:unclear_after_move) } else { :no_heat }
   }
 
   end = sorting.latest_day_end(diary.readings)
