@@ -1,9 +1,7 @@
 # Notes
 
 ## Open questions
-- **Should a cow whose hours are missing be on `no heat:`?** The ticket's words put her there, even with no collar, but rule 2 outranks them. So if her unheard hours could have held a heat, which four in a row can, she's on an `unchecked` line of the vet's list instead. By rule 5, so is a cow with a day that couldn't be compared.
-- **Should that go for the hours since her last upload too?** Today it does, as the 25 days run until now. So four hours after the cows last passed a receiver, those on `no heat:` move to `unchecked, waiting for her latest hours`, until they pass one again.
-- **Should a `not-in-calf` clear a mating that was too recent for a scan to show?** Today it does, even in the same minute, since it's her latest record. She can then be named for the vet 25 days after that mating. That would happen if a calving's `not-in-calf` were entered late, with no TIME, after she was mated again.
+- **Should a cow's usual steps be a heat when most of her group go quiet?** Today they can be, whether or not she was moved, though rule 19 read strictly says never. The ticket that gave that rule also keeps this finding as it is. It looks just like a heat on the first day after a daily walk has stopped, which rule 20 puts on the list.
 
 ## Rules that must always hold
 1. A long walk that her whole group shared never puts a cow on the list. Naming her as unchecked doesn't count as that.
@@ -26,6 +24,7 @@
 18. A move between groups that are alike makes no difference to either list.
 19. Neither her usual steps nor a long walk that her whole group shared puts a cow on the list, whichever group she came from.
 20. A cow who's restless three weeks after the last time is on the list, also when her group's daily walks have just stopped.
+21. A correction to a collar's move never gets `ok` while her present fitting would keep hours from before it.
 
 ## Other rules
 - An hour that's uploaded as zeros is real stillness. A collar has to leave out an hour that it didn't measure.
@@ -42,6 +41,7 @@
 - A collar can be fitted to a cow who has left, which doesn't bring her back.
 - A cow who has left is on no list, whatever her records say.
 - Records are kept for good, so a tag's next wearer has them too until they're struck.
+- A `not-in-calf` clears a mating even in the same minute, or one that's too recent for a scan to show.
 - A `heat` that's dated later than now, because the clock was set back, doesn't count for the vet's list until its time comes.
 - The vet's list uses the same hours as the sorting list, so an hour that's uploaded a few minutes early counts once it has ended.
 - A record's KIND is in lower case. `record` or `strike` with no KIND isn't a command, so it closes the connection.

@@ -28,7 +28,7 @@ Remove tmp/demo-data before you run it again.
 | `COLLAR_KEY` | The text, of 16 bytes or more, that all of the farm's collars sign with |
 | `DATA` | The data folder, which is ./data by default |
 
-Nothing is encrypted, so keep it on the farm's own network. Either list takes under 0.1 s for 400 cows, and about 3 s and 150 MB for 10,000.
+Nothing is encrypted, so keep it on the farm's own network. Either list takes under 0.1 s for 400 cows, and about 3 s and 200 MB for 10,000.
 
 ## The farmer's commands
 Send lines of text, as with `nc`. A reply is one line that begins with `ok` or `error`, or a report whose last line is `end`. A wrong token, or a line that isn't a command, closes the connection.
@@ -94,7 +94,7 @@ A collar sends its hours again until it gets a receipt. A datagram that's malfor
    - A brisk daily walk leaves her with no habit at its hours. Once her group takes 150 fewer steps than her own median then, over five days or more, just her steps are checked. She may outwalk it by as much as was expected in any hour of the day before, and by more in proportion if it goes further. That takes 12 compared hours of that day, and one in which she was expected to take half of what her group takes now.
    - Her gait is how many times her group's steps she takes over a usual day. If that's over one, any steps that her group takes beyond its usual are multiplied by it. On a slow walk she's expected to take at least its steps, multiplied likewise, even at an hour when she usually lies down.
 4. **She may be ill** if at least 12 hours of that day can be compared, and in those she chewed at least 120 minutes less than expected, and at least 60 less than her own usual.
-5. **An hour is restless** if she took twice the expected steps, and 150 more than both those and her group's. Four within eight hours make an episode, which goes on until there's a lull of two days.
+5. **An hour is restless** if she took twice the expected steps, and 150 more than both those and her group's. Four within eight hours make an episode, which goes on until there are two days without another such four.
 6. **She may be ready to breed** if an episode reaches her latest day, and began 18 to 24 days after her last one began. Any other episode that reaches that day gets a `watch` line. Her records can change both, as the next section says.
 7. **She's named as unchecked,** with the reason, if fewer than 12 hours of her latest day can be compared. Failing that, take her newest day, which is the 24 hours up to the last that was heard from her. If at least 12 of those were heard, but fewer than 12 in an hour that her group has too, she's named under `too few hours from her group to compare with`. She's on one such line at most, and can still be sorted or watched for a sign that was found.
 8. **She's also named as unchecked** if her group was off its routine in at least 12 of the compared hours of her latest day, and over all of the compared hours she chewed at least 120 minutes less than her own usual. That line comes last, and is `unchecked, chewed less while her group was off its routine`. It leaves out a cow who's called ill or is named in step 7, but not one who's only restless. After a long slow walk it may name the whole group.
@@ -143,15 +143,24 @@ A cow who would be on `no heat:` goes on one of these lines instead, if a heat c
 | `unchecked, can't tell a sign from her change of group` | She'd have had a heat by the lower of her levels, as "After a move" says |
 
 ## What the list gets wrong
+**After a move, the readings can't always show which level she's at.** These last until her habits come from her new group, which takes about 18 days.
+- A light chewer who goes on trailing her new group as she did her old one is sorted as ill, if that puts her two hours under both it and her own usual.
+- A heat that's under 150 steps an hour above the higher of her levels only has her named as unchecked. So does one of under twice that level, in her first three days or on a slow walk. If that was her last heat, her next is only watched.
+- If fewer than five of a group's own cows are heard, its newcomers count toward its hour. Those who keep their own level then look like a change in the whole group, which can hide a sign or invent one.
+
 **It can miss a sick cow.**
 - Whatever most of a group share is subtracted. Step 8 catches a shared sickness only if the group is off its routine, as when half of them chew under half as much. So a quiet list doesn't clear a hospital mob, or a mob that all ate the same bad feed.
 - Step 8 doesn't name her if her group was off its routine in 11 compared hours or fewer, or if she's under 120 minutes short of her own usual. In a small group her own drop can then still hide itself, by moving the median.
 - A brisk walk's hours aren't compared, so they count toward neither step 8's 12 hours nor its 120 minutes. And a group isn't found to be off its routine while most of its collars are too new to have habits.
 - A cow who only fails to keep up when her group chews more is missed, until she's 60 minutes under her own usual. If she was walked at the same hours on most of the days that she's learned from, her usual then is what she chewed on the walk.
 - A cow who's on her own with a patchy collar is named only once her last compared hour is over 30 hours old.
+- An illness that lasts about 18 days becomes her habit, and she drops off the list. In a collar's first days that takes only three, so a cow who falls ill then is cleared.
+- A cow whose collar is off is named only after 30 hours. **Undoing a mistaken `remove` with `place` leaves her collar off,** so `fit` it again too.
 
 **It can miss a heat.**
 - A heat that's over a day old when it's uploaded gets no line.
+- So does one that's left with under four restless hours, because the rest weren't heard or were on a brisk walk. She isn't named as unchecked while 12 hours of her day can be compared.
+- Once a daily walk stops, a cow who only outwalked her group on the walk needs a stronger heat in those hours, for two or three weeks. If the walk took the whole of every day, so does any cow who outwalks her group.
 - A heat is hidden if half of the group are restless in the same hours, as they may be after synchronizing.
 - There's no record for a calving. She counts as in calf until she's recorded `not-in-calf` or `mated`, so her heats only get a `watch` line. **Record `not-in-calf` when she calves.**
 - If she grows restless again after a mating, but within two days of the episode that it answered, that's the same episode. It's listed again only once it has a restless hour that begins 24 hours or more after the mating.
@@ -161,34 +170,46 @@ A cow who would be on `no heat:` goes on one of these lines instead, if a heat c
 - A cow who's 60 minutes under her own usual can be sorted though the rest of her shortfall is only that her group chewed more, as it may after a walk or a move.
 - In a small group that's off its routine, or whose collars are mostly new or were heard at different times of the month, it still matters which cow is in the middle.
 - Step 8 can't tell illness from a hard day, which is why it only names her.
+- When most of a group go quiet, a cow who goes on taking her usual steps is called restless. She's sorted if that's three weeks after a heat or a mating.
+- After a brisk walk her latest day ends where the walk began, which can bring back a heat that's over.
 
 **The vet's list can be wrong too.**
-- It names a cow whose heats neither showed as an episode nor were recorded. A heat can be hidden by half of her group being restless too, as above, or by up to 12 hours of a day that were heard but can't be compared, as on a brisk walk.
+- It names a cow whose heats neither showed as an episode nor were recorded. A heat can be hidden by half of her group being restless too, as above, or by up to 12 hours of a day that were heard but can't be compared, as on a brisk walk, in a pen of her own, or when she uploads before the rest of her group.
+- Her whole month is judged by the habits that she has now. So if she changes her own pace for weeks, a heat from before can be lost, or her old pace be taken for one. That goes for the days between episodes on the sorting list too.
+- Restless hours that aren't among four within eight don't prolong an episode, so they don't bring one into the 25 days.
+- It names a cow whose collar sends zeros, which count as real stillness.
+- One gap of four hours keeps a cow off `no heat:`, as unchecked, until it's 25 days old.
 - It knows nothing of a calf that isn't in the records. A `not-in-calf` clears every mating up to its minute, so **give a calving's `not-in-calf` its TIME** if you enter it after she has been mated again.
-- A cow who has calved stays off it until she's recorded `not-in-calf`.
+- A cow who has calved stays off it until she's recorded `not-in-calf`. So does a tag's next wearer, who has its records until they're struck.
 
 ## What's proved, and what's only tested
 The proofs take it that the store and the checks of tokens and signatures work as documented. They say nothing of a request that panics.
 
 Two gaps apply throughout:
-- **The yardstick is only tested.** That's her habits, her own usual and her gait, which hours can be compared, and what's expected of her in them (steps 2 and 3). "Given the yardstick" means that a rule is proved for whatever those come to, right or wrong. They're worked out afresh for each list, so nothing proves that a heat on one list still counts on a later one.
+- **The yardstick is only tested.** That's her habits, her own usual and her gait, each group's routine, which hours can be compared, and what's expected of her in them (steps 2 and 3, and "After a move"). "Given the yardstick" means that a rule is proved for whatever those come to, right or wrong. They're worked out afresh for each list, so nothing proves that a heat on one list still counts on a later one.
 - **Finding isn't printing.** "Called ill" and "found to be" are about what the server decides. That she's then printed on the right line is only tested, except where a rule below names the line.
 
 **Her hours and her group's**
 - *Proved:* A cow's hour holds what the collar that she wore then uploaded, and is otherwise missing. A group's hour comes from just the cows in it that were heard, and is left out exactly when step 1 says. She's set beside the group that she was in at the time. A missing hour is never compared.
-- *Only tested:* Working out the group's counts, which use a proved median. In drawn groups of any mix of cows, her own sickness doesn't move her group's hour, and nor do a few cows going silent or leaving.
+- *Only tested:* Working out the group's counts, which use a proved median, and who is a newcomer. In drawn groups of any mix of cows, her own sickness doesn't move her group's hour, and nor do a few cows going silent or leaving.
 
 **Walks and gaps**
-- *Proved, given her habits and her gait:* She isn't called ill if, in each compared hour of her latest day, she kept her usual lead in chewing, or chewed as much as her group on a slow walk.
-- *Proved, given her habits and her gait:* She isn't called restless if she only kept up in every compared hour. That means no more than her usual lead in steps plus what her gait adds, or on a slow walk, no more than her gait needed. Steps that she and her group both add never make an hour restless.
+- *Proved, given her habits and her gait:* She isn't called ill if, in each compared hour of her latest day, she kept her usual lead in chewing, or chewed as much as her group on a slow walk. The exception is a moved cow who's two hours under both her own usual and her group.
+- *Proved, given her habits and her gait:* She isn't called restless if she only kept up in every compared hour. That means no more than her usual lead in steps plus what her gait adds, or on a slow walk, no more than her gait needed. Once a daily walk has stopped, it means a lead that has shrunk in proportion. In an hour from before her first move, or of a brisk walk that has stopped, it means no more than was expected. Steps that she and her group both add never make an hour restless by step 3.
 - *Only tested:* That shared walks and gaps then list nobody, on drawn herds. The walks last up to 30 hours or come daily, at 150 or more extra steps an hour, and a cow naps for up to six hours while her group is up. Scattered gaps are drawn in herds where most cows are alike.
 - *Not true of every herd:* See "What the list gets wrong".
 
+**Moves**
+- *Proved:* A cow who has had one placing in the month is compared by her habits alone. A move changes neither her counts nor which of her hours are compared.
+- *Proved, given her habits and the routine:* In an hour that's just her group's routine, her own level comes to her own usual. After a move, the steps that her own level gives are never more than is expected of her.
+- *Only tested, on drawn herds:* That a moved cow who's two hours under both her own usual and her new group is called ill or named as unchecked. So is that neither her usual steps nor a shared walk gives her a line, that her heat gets her a line or has her named, and that a move between groups that are just alike changes neither list.
+
 **Signs**
-- *Proved, given the yardstick:* She's called ill exactly when step 4 says, and so never if she chewed as much as her own usual. She's called restless if four restless hours within eight reach her latest day, and never without four hours in which she outwalked both her group and what was expected.
+- *Proved, given the yardstick:* She's called ill exactly when step 4 and "After a move" say, and so never if she chewed as much as her own usual. She's called restless if four restless hours within eight reach her latest day, and never without four hours in which she outwalked both her group and what was expected.
 - *Proved, whatever her habits:* A cow who chews far less than her group all day is called ill or found to be unchecked. That means that in each hour of her latest day that her group has too, she trailed it by at least ten minutes, and by ten more than in any earlier hour. The one exception is a cow who was under 60 minutes short of her own usual, on a day when her group chewed more than its usual in some hour.
 - *Proved, whatever her habits:* She isn't called ill if, in each of those hours, she chewed at least as much as she had at that hour on every earlier day that her group has too.
 - *Proved of the list:* Given their hours, every cow on the farm is assessed. One who's called ill, or may be ready to breed, has a `sort` line. Any other cow with a sign of heat that no mating has answered has a `watch` line.
+- *Only tested, on drawn herds:* That a heat is found once daily walks of any pace have stopped.
 - *Only tested:* Where episodes begin and end and so the days between them, fetching every cow's hours for the list, the lines' words and order, and sending it before a milking. The lines are compared with a plain model on drawn herds, and drawn signs are followed from upload to list.
 
 **Records**
@@ -205,12 +226,12 @@ Two gaps apply throughout:
 **Unchecked cows**
 - *Proved:* She's found to be unchecked if fewer than 12 hours of her latest day were compared. She's also found to be unchecked if at least 12 hours of her newest day were heard, but her group has fewer than 12 of them.
 - *Proved, given the yardstick and which hours were off her group's routine:* In step 8's case she's called ill or found to be unchecked. Step 8's reason is given in no other case, and never to a cow who's called ill.
-- *Only tested:* Her name on the list, which reason she gets, that nobody is named without cause in step 7, and that being unchecked changes no other line.
+- *Only tested:* Her name on the list, which reason she gets, who is named for a move on the sorting list, that nobody is named without cause in step 7, and that being unchecked changes no other line.
 
 **Collars**
 - *Proved:* No command changes who wore what in an hour that ended before the command's time. After a move, the collar counts for the new cow alone, and only in whole hours. Starting from an empty data folder, no hour ever counts for two cows.
-- *Proved:* Without `replace`, no command removes or alters a later placing or fitting that's on record. A refused change leaves everything as it was.
-- *Only tested:* Reading the command, its time and `replace`, and passing them on. It's also only tested that `place` puts her in the group, that `unfit` and `remove` stop the later hours from counting, and that a line which undoes nothing isn't refused as if it did.
+- *Proved:* Without `replace`, no command removes or alters a later placing or fitting that's on record. A refused change leaves everything as it was. A `fit` of a known cow with `replace` is refused exactly when her present fitting is of that collar, and began in an earlier hour.
+- *Only tested:* Reading the command, its time and `replace`, and passing them on. It's also only tested that `place` puts her in the group, that `unfit` and `remove` stop the later hours from counting, that a line which undoes nothing isn't refused as if it did, and that the steps for correcting a collar's move give each cow her hours.
 
 **Uploads**
 - *Proved:* No change to the store alters or removes a saved hour, which is also checked as the server runs. An hour gets code 0 only if just that reading is stored. A possible reading that isn't early or too old is stored unless that hour has one already, and no other hour is touched. No receipt is sent until the store has confirmed. Parsing a datagram can't crash.

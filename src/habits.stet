@@ -122,7 +122,8 @@ pub fn Habits.keeping_her_level(self, routine: Routine) -> Habits {
   kept =
     Habits.of(List.filled_by(24, hour => (try @day[hour]).keeping_her_level(try routine[hour])))
 
-  // Her legs are no longer for being among cows who walk further than she does.
+  // A cow with short legs still needs more steps on a walk, even if she trails this group
+  // otherwise.
   Habits { ..kept, gait: max(kept.gait, @gait) }
 }
 

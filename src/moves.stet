@@ -16,6 +16,7 @@ const min_settling_days = 2
 // That's none unless she has been in groups that differ.
 pub data Month { compared: List<Comparison?>, strictest: List<Comparison?>? = none }
 
+// Returns whether she may have been ill in the day that begins at this hour of her diary.
 pub fn Month.may_be_ill(self, day_start: Size) -> Bool {
   @strictest is some(month)
     and illness.low_chewing(month[day_start..day_start + 24].filter_map(hour => hour)) is not none
@@ -144,8 +145,8 @@ fn stays_in(diary: Diary, usual: Routines) -> List<Stay> {
   stays
 }
 
-// Returns the middle two of her leads in this stay, at the hour of the day that `first` is the
-// first of. A walk hides her own pace, so its hours are left out.
+// Returns the middle two of her leads in the hour at `first`, and in the same hour of each later
+// day of this stay. A walk hides her own pace, so its hours are left out.
 fn Stay.lead_at(self, first: Size, past: [Paired?]) -> Steps? {
   routine = try @routine[first % 24]
   var leads = List<Int>()
@@ -190,6 +191,7 @@ fn Stay.allowance(
   }
 }
 
+// Gives her the benefit of any doubt.
 fn fairly(hour: Comparison, allowance: Allowance?, is_after_move: Bool) -> Comparison {
   // After a move, the steps that her own level gives are never more than expected.
   claim if is_after_move and allowance is some(it) and hour.own.steps <= it.kept.steps {
@@ -208,6 +210,7 @@ fn fairly(hour: Comparison, allowance: Allowance?, is_after_move: Bool) -> Compa
   Comparison { ..hour, expected: moved.expected(hour, steps), kept_chewing }
 }
 
+// Gives her none.
 fn strictly(hour: Comparison, allowance: Allowance?) -> Comparison {
   moved = allowance else return hour
   Comparison {

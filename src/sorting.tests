@@ -1329,3 +1329,34 @@ test "a brisk walk's hours don't count toward half a day off her group's routine
   herd.change_all(11, 11, (cow, _) => plain_cow.reading(300, if cow == 0 { 14 } else { 20 }))
   expect herd.picked() == [] and herd.findings(0).blind_spot is none
 }
+
+fn all_day(steps: UsualSteps, chewing: Minutes) -> Pattern {
+  Pattern { start: 0, hours: 0, steps: [steps; 2], chewing: [chewing; 2] }
+}
+
+test "a light chewer who goes on trailing her new group is sorted once that's two hours a day" {
+  (chewing, expected) = each((16, 0), (15, 1))
+  her = all_day(150, 20)
+  var herd = Herd.with_move(Move {
+    her,
+    milkers: all_day(150, 26),
+    heifers: her,
+    ago: 48,
+    is_new_group: false,
+  })
+
+  herd.change(0, 48, 48, reading => Reading { ..reading, chewing: u8(chewing) })
+  expect herd.picked().size == expected
+}
+
+test "a heat that's under 150 steps above her old pace only has a moved cow named" {
+  (steps, is_found) = each((549, false), (550, true))
+  hill = all_day(400, 20)
+  var herd = Herd.fitting_in(
+    Move { her: hill, milkers: hill, heifers: all_day(150, 20), ago: 120, is_new_group: false },
+    after: 0,
+  )
+  herd.change(0, 6, 6, reading => Reading { ..reading, steps: u16(steps) })
+  expect (herd.findings(0).restlessness is not none) == is_found
+  expect (herd.findings(0).blind_spot == :unclear_after_move) == not is_found
+}
