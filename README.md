@@ -91,7 +91,7 @@ A collar sends its hours again until it gets a receipt. A datagram that's malfor
    - If her group took 150 more steps than it usually does at that hour, as on a slow walk, or chewed less than half as much, she isn't expected to chew more than it did.
    - If her group's two calmest days at that hour had 150 fewer steps than usual, its usual may be a walk, which hides her habits. So she may outwalk it by as much as she did on both. When it takes 150 fewer again, she may also trail it in chewing by as much as she did on both.
    - If her group took 150 fewer steps than usual, a daily walk may have stopped. That's if its two calmest days were like that too, or it usually takes 150 fewer at some other hours of the day. Then her lead in steps shrinks in proportion, but not below her mean lead in those other hours, or her lead on both of those days.
-   - A brisk daily walk leaves her with no habit at its hours. Once her group takes 150 fewer steps than her own median then, over five days or more, just her steps are checked. She may outwalk it by as much as was expected in any hour of the day before, and by more in proportion if it goes further. That takes 12 compared hours of that day, and one in which she was expected to take half of what her group takes now.
+   - A brisk daily walk leaves her with no habit at its hours. Once her group takes 150 fewer steps than her own median on five or more such days, just her steps are checked. She may outwalk it by as much as she has on two other days at that hour. Or it may be by as much as was expected in any hour of the day before, and by more in proportion if it goes further. That takes 12 compared hours of that day, and one in which she was expected to take half of what her group takes now.
    - Her gait is how many times her group's steps she takes over a usual day. If that's over one, any steps that her group takes beyond its usual are multiplied by it. On a slow walk she's expected to take at least its steps, multiplied likewise, even at an hour when she usually lies down.
 4. **She may be ill** if at least 12 hours of that day can be compared, and in those she chewed at least 120 minutes less than expected, and at least 60 less than her own usual.
 5. **An hour is restless** if she took twice the expected steps, and 150 more than both those and her group's. Four within eight hours make an episode, which goes on until there are two days without another such four.

@@ -21,34 +21,50 @@ pub fn fill_in(
   List.filled_by(compared.size, i => {
     compared[i] else {
       hour = try paired[i]
-      if not was_walked(readings, i, hour) { return none }
-      stand_in(hour, compared[max(i - 24, 0)..i].filter_map(earlier => earlier))
+      least_lead = try lead_if_walk_stopped(paired, readings, i, hour)
+      stand_in(hour, compared[max(i - 24, 0)..i].filter_map(earlier => earlier), least_lead)
     }
   })
 }
 
-// Her group's earlier days at this hour were left out, so it goes by her own.
-fn was_walked(readings: [Reading?], index: Size, hour: Paired) -> Bool {
-  var steps = List<Int>()
+// Her group's days on the walk were left out, so her own steps have to show that there was one.
+// Returns the lead that she has reached on two other days at this hour, as one may have been a
+// heat.
+fn lead_if_walk_stopped(
+  paired: [Paired?],
+  readings: [Reading?],
+  index: Size,
+  hour: Paired,
+) -> Int? {
+  var walked = List<Int>(), leads = List<Int>()
   for earlier in index % 24..index by 24 {
-    if readings[earlier] is some(reading) { steps.push(reading.steps) }
+    steps = Int(readings[earlier]?.steps else continue)
+    if paired[earlier] is some(it) {
+      leads.push(steps - it.group.steps)
+    } else {
+      walked.push(steps)
+    }
   }
 
-  steps.size >= habits.min_days and habits.is_calm(hour.group, median(steps))
+  if walked.size < habits.min_days or not habits.is_calm(hour.group, median(walked)) { return none }
+  if leads.size < 2 { 0 } else { max(leads.sorted()[leads.size - 2], 0) }
 }
 
 // She may outwalk her group by as much as in her liveliest hour of the day before, and by more in
 // proportion if it now goes further. Hours that she spent lying down say nothing about that.
-fn stand_in(hour: Paired, day_before: [Comparison]) -> Comparison? {
+fn stand_in(hour: Paired, day_before: [Comparison], least_lead: Int) -> Comparison? {
   was_up = day_before.any(it => 2 * it.expected.steps >= hour.group.steps)
   if day_before.size < illness.min_hours or not was_up { return none }
   liveliest = try day_before.max_by(it => it.expected.steps - it.group.steps)
-  lead = max(liveliest.expected.steps - liveliest.group.steps, 0)
+  lead = liveliest.expected.steps - liveliest.group.steps
   scaled = lead * hour.group.steps / max(liveliest.group.steps, 1)
   Comparison {
     own: hour.own,
     group: hour.group,
-    expected: Counts { ..groups.counts_of(hour.own), steps: hour.group.steps + max(lead, scaled) },
+    expected: Counts {
+      ..groups.counts_of(hour.own),
+      steps: hour.group.steps + max(least_lead, max(lead, scaled)),
+    },
     usual_chewing: hour.own.chewing,
   }
 }

@@ -312,9 +312,11 @@ fn checked_months(
 fn with_lost_walks(cow: Diary, shared: [Shared], month: [Checked]) -> List<Checked> {
   added = shared.filter(hour => not month.any(it => it.at == hour.at)).filter_map(hour => {
     Shared { at, own, group, is_off_routine } = hour
+    calm = shared.filter(it => it.at < at and it.at % 24 == at % 24)
     earlier = List
-      .filled_by(at / 24, day => cow.readings[at - 24 * (day + 1)])
-      .filter_map(it => it.map(reading => Int(reading.steps)))
+      .filled_by(at / 24, day => at - 24 * (day + 1))
+      .filter(then => not calm.any(it => it.at == then))
+      .filter_map(then => cow.readings[then].map(reading => Int(reading.steps)))
     day_before = month.filter(it => at - 24 <= it.at < at)
     if earlier.size < 5 or middle(earlier) < group.steps + 150 or day_before.size < 12 {
       return none
@@ -324,7 +326,9 @@ fn with_lost_walks(cow: Diary, shared: [Shared], month: [Checked]) -> List<Check
     most = try day_before.max_by(it => it.expected.steps - it.group.steps)
     lead = max(most.expected.steps - most.group.steps, 0)
     pace = max(most.group.steps, 1)
-    expected = Numbers { ..own, steps: group.steps + lead * max(group.steps, pace) / pace }
+    on_two_days = calm.map(it => it.own.steps - it.group.steps).sorted().reversed().get(1) else 0
+    steps = group.steps + max(lead * max(group.steps, pace) / pace, on_two_days)
+    expected = Numbers { ..own, steps }
     Checked { at, own, group, is_off_routine, expected, own_usual: 0 }
   })
 

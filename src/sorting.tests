@@ -317,6 +317,21 @@ test "walks at the same hours, on any number of days, list nobody" (
   expect herd.sign_lines() == []
 }
 
+test "a cow isn't restless for her usual steps at an hour when her group has had brisk walks" {
+  short_legged = Character { ..plain_cow, gait: 255 }
+  napper = Character { ..short_legged, nap_hours: 4 }
+  cows = [short_legged, plain_cow, napper, short_legged, plain_cow]
+  var herd = Herd.of(cows, 243)
+  (days_heard, walked): (Int, List<Int>) = each((6, [0]), (9, [0, 3, 4, 5, 6, 7]))
+  herd.change_all(diary_hours, diary_hours - 24 * days_heard, (_, _) => none)
+  for day in walked {
+    herd.change_all(24 * (days_heard - day), 4, (cow, _) => cows[cow].reading(393, 0))
+  }
+
+  expect herd.sign_lines() == []
+  expect plain_list.sign_lines(herd.diaries) == []
+}
+
 type DailyHours = Int where 4 <= it <= 12
 type DaysWalked = Int where 1 <= it <= 29
 type Lead = Int where 0 <= it <= 400
@@ -347,6 +362,7 @@ test "once daily walks of any pace have stopped, she's ready to breed just if sh
 
   expect herd.to_treat().has("0") == not is_in_heat
   herd.record([(:mated, :days(21, 4), 0)])
+  expect herd.sign_lines() == plain_list.sign_lines(herd.diaries)
   expect herd.sign_lines().map(line => "{line.cut('.').0}")
     == if is_in_heat { ["sort 0 (milkers): May be ready to breed"] } else { [] }
 }
