@@ -200,8 +200,8 @@ Two gaps apply throughout:
 - *Not true of every herd:* See "What the list gets wrong".
 
 **Moves**
-- *Proved:* A cow who has had one placing in the month is compared by her habits alone. A move changes neither her counts nor which of her hours are compared.
-- *Proved, given her habits and the routine:* In an hour that's just her group's routine, her own level comes to her own usual. After a move, the steps that her own level gives are never more than is expected of her.
+- *Proved:* Nothing in "After a move" changes the comparison of a cow who has had just one placing in the month, given her group's hours. A move changes neither her counts nor which of her hours are compared.
+- *Proved, given her habits and the routine:* In an hour that's just her group's routine, her own level comes to her own usual. After a move, the steps that her own level gives are never more than is expected of her. Matching each of her hours to the right routine is only tested.
 - *Only tested, on drawn herds:* That a moved cow who's two hours under both her own usual and her new group is called ill or named as unchecked. So is that neither her usual steps nor a shared walk gives her a line, that her heat gets her a line or has her named, and that a move between groups that are just alike changes neither list.
 
 **Signs**
