@@ -28,7 +28,7 @@ Remove tmp/demo-data before you run it again.
 | `COLLAR_KEY` | The text, of 16 bytes or more, that all of the farm's collars sign with |
 | `DATA` | The data folder, which is ./data by default |
 
-Nothing is encrypted, so keep it on the farm's own network. Either list takes under 0.1 s for 400 cows, and about 3 s and 200 MB for 10,000.
+Nothing is encrypted, so keep it on the farm's own network. Either list takes about 0.1 s for 400 cows, and about 3 s and 200 MB for 10,000. It takes a quarter longer if all of them have been moved.
 
 ## The farmer's commands
 Send lines of text, as with `nc`. A reply is one line that begins with `ok` or `error`, or a report whose last line is `end`. A wrong token, or a line that isn't a command, closes the connection.
