@@ -243,10 +243,7 @@ test "a cow keeps her hours up to the one in which her collar came off, even aft
   with_server(() => {
     for cow in ["daisy", "bella"] { change(["place {cow} milkers 2027-02-01T00:00"]) }
     change(["fit 7 daisy 2027-02-01T00:00", "{ending} 2027-03-01T21:00"])
-    power_loss()
-    start([])
-    close("farmer")
-    sign_in("farmer")
+    cut_power()
     expect upload(7, [Sent { hours_ago: 2, steps: 1 }, Sent { hours_ago: 1, steps: 10 }]) == [0, 0]
     expect shown_today("daisy").starts_with("Mon 01 Mar: 1 steps")
   })
@@ -268,29 +265,13 @@ test "when three people fit one collar at once, its hours count for just one cow
   })
 }
 
-// Sets up cows 1 to 6, each with the collar of the same number.
-fn place_six_cows() {
-  for cow in 1..=6 {
-    change(["place {cow} milkers 2027-01-01T00:00", "fit {cow} {cow} 2027-01-01T00:00"])
-  }
-}
-
-// Uploads this many days for a collar, in which every hour is the same unless `adjust` changes it.
-fn upload_days(collar: u32, days: Size, adjust: fn(Sent) -> Sent) {
-  for part in List.filled_by(24 * days, i => adjust(Sent { hours_ago: i + 1 })).chunks(144) {
-    expect upload(collar, part) == List.filled(part.size, u8(0))
-  }
-}
-
 test "the list gives the reason for each cow, and names those who weren't checked" {
   with_server(() => {
     expect send("farmer", "list") == "list at Mon 01 Mar 22:00: 0 of 0 cows to sort\nend"
-    place_six_cows()
-    for collar in 2..=5 { upload_days(u32(collar), 6, hour => hour) }
-    upload_days(1, 6, hour => if hour.hours_ago <= 24 {
-      Sent { ..hour, grazing: 15, chewing: 10 }
-    } else {
-      hour
+    keep_milkers(6, (cow, hour) => match (cow, hour.hours_ago) {
+      (6, _) | (_, 145..) => none
+      (1, ..=24) => Sent { ..hour, grazing: 15, chewing: 10 }
+      else => hour
     })
 
     expect send("farmer", "list").lines() == [
@@ -307,29 +288,21 @@ test "the list gives the reason for each cow, and names those who weren't checke
   })
 }
 
-fn restless_at(hour: Sent, starts: [Int]) -> Sent {
-  is_restless = starts.any(ago => ago - 6 < hour.hours_ago <= ago)
-  if is_restless { Sent { ..hour, steps: 900 } } else { hour }
-}
-
 test "a cow in heat is sorted after the sick ones, and one out of her cycle is only mentioned" {
   with_server(() => {
-    place_six_cows()
-    upload_days(1, 24, hour => restless_at(hour, [8, 8 + 21 * 24]))
-    upload_days(2, 24, hour => restless_at(hour, [8]))
-    upload_days(3, 24, hour => if hour.hours_ago <= 24 {
-      Sent { ..hour, chewing: 10 }
-    } else {
-      hour
+    keep_milkers(6, (cow, hour) => match cow {
+      _ if hour.hours_ago > 24 * 24 => none
+      1 => in_heat(hour, [8, 8 + 21 * 24], steps: 900)
+      2 => in_heat(hour, [8], steps: 900)
+      3 if hour.hours_ago <= 24 => Sent { ..hour, chewing: 10 }
+      else => hour
     })
-
-    for collar in 4..=6 { upload_days(u32(collar), 24, hour => hour) }
 
     lines = send("farmer", "list").lines().map(line => "{line}")
     expect lines[0].ends_with("2 of 6 cows to sort") and lines[1].starts_with("sort 3 ")
     expect lines[2..] == [
-      "sort 1 (milkers): May be ready to breed. Restless from Mon 01 Mar 14:00, 21 days after the last time: 5400 steps in 6 h (expected 1800).",
-      "watch 2 (milkers): Restless from Mon 01 Mar 14:00, with no earlier episode seen: 5400 steps in 6 h (expected 1800).",
+      "sort 1 (milkers): May be ready to breed. Restless from Mon 01 Mar 14:00, 21 days after the last time: 5400 steps in 6 h (expected 900).",
+      "watch 2 (milkers): Restless from Mon 01 Mar 14:00, with no earlier episode seen: 5400 steps in 6 h (expected 900).",
       "end",
     ]
   })
@@ -347,6 +320,11 @@ fn keep_milkers(cows: Size, adjust: fn(Int, Sent) -> Sent?) {
       expect upload(u32(cow), part) == List.filled(part.size, u8(0))
     }
   }
+}
+
+// She takes these steps for six hours, from each of these hours ago.
+fn in_heat(hour: Sent, starts: [Int], steps: u16 = 600) -> Sent {
+  if starts.any(ago => ago - 6 < hour.hours_ago <= ago) { Sent { ..hour, steps } } else { hour }
 }
 
 const undo_refusal =
@@ -377,7 +355,7 @@ test "a late entry doesn't wipe out a later place or fit, unless it ends with re
 
 test "when an old fitting and a newer one are entered at once, the newer one stands" {
   with_server(() => {
-    place_six_cows()
+    keep_milkers(6, (_, _) => none)
     lines: List<Str> = ["fit 7 1 2027-02-01T00:00", "fit 7 2 2027-02-27T00:00"]
     for line in lines { sign_in(line) }
     replies = simulate(only: [], () => tasks.map(lines, line => send(line, line)))
@@ -460,7 +438,7 @@ test "a cow on her own whose collar has gone silent is named once, for her colla
   with_server(milking_soon, () => {
     keep_milkers(10, (cow, hour) => if cow == 1 and hour.hours_ago <= 31 { none } else { hour })
     change(["place 1 lame 2027-02-27T10:00"])
-    expect_list("0 of 10", ["unchecked, too few hours from her collar: 1"])
+    expect_list("0 of 10", ["{collar_line}: 1"])
   })
 }
 
@@ -583,8 +561,8 @@ fn move_a_heifer(her_chewing: fn(Int) -> u8) {
     chewing: if cow == 1 { her_chewing(hour.hours_ago) } else if cow <= 6 { 20 } else { 26 },
   })
 
-  for cow in 1..=6 { change(["place {cow} heifers 2027-01-30T22:00"]) }
-  change(["place 1 milkers 2027-02-27T22:00"])
+  regroup(1, 6, "heifers")
+  move_ago(1, "milkers", 48)
 }
 
 test "a cow who joins keener chewers isn't sorted for doing her usual" {
@@ -769,12 +747,9 @@ fn record_ago(cow: Int, kind: Str, hours_ago: Int) {
   change(["record {cow} {kind} {typed_time(hours_ago)}"])
 }
 
-// Keeps ten milkers. Cow 1 takes 600 steps an hour for six hours from each of these hours ago.
+// Keeps ten milkers, of whom cow 1 comes into heat at each of these hours ago.
 fn keep_restless_cow(starts: [Int]) {
-  keep_milkers(10, (cow, hour) => {
-    is_restless = cow == 1 and starts.any(ago => ago - 6 < hour.hours_ago <= ago)
-    if is_restless { Sent { ..hour, steps: 600 } } else { hour }
-  })
+  keep_milkers(10, (cow, hour) => if cow == 1 { in_heat(hour, starts) } else { hour })
 }
 
 const restless_today =
@@ -803,7 +778,7 @@ test "a cow with no collar is sorted for a heat that was seen in the last 24 hou
     keep_milkers(10, (_, hour) => hour)
     change(["place 11 milkers"])
     record_ago(11, "heat", ago)
-    unchecked = "unchecked, too few hours from her collar: 11"
+    unchecked = "{collar_line}: 11"
     if ago == 24 { return expect_list("0 of 11", [unchecked]) }
     expect_list("1 of 11", [
       "sort 11 (milkers): May be ready to breed. Seen in heat Sun 28 Feb 23:00.",
@@ -873,14 +848,14 @@ test "cows who are already mated are named by number, just before the unchecked 
     expect_list("0 of 11", [
       "watch 1 (milkers): {restless_today}",
       "already mated: 9 10 11",
-      "unchecked, too few hours from her collar: 11",
+      "{collar_line}: 11",
     ])
   })
 }
 
 fn keep_sick_restless_cow() {
   keep_milkers(10, (cow, hour) => if cow == 1 and hour.hours_ago <= 24 {
-    Sent { ..hour, steps: if hour.hours_ago is 5..=10 { 600 } else { 150 }, chewing: 10 }
+    Sent { ..in_heat(hour, [10]), chewing: 10 }
   } else {
     hour
   })
@@ -1124,11 +1099,11 @@ test "a cow who has left keener chewers is sorted if her chewing halves, and not
 }
 
 // Cows 1 to 10 take 300 steps, and cows 11 to 15 are lame and take 100. Cow 1 joins those, and
-// takes 1,200 for six hours from each of these hours ago.
+// takes 1,200 in a heat from each of these hours ago.
 fn move_to_lame(moved: Int, heats: [Int]) {
   keep_milkers(15, (cow, hour) => {
-    is_in_heat = cow == 1 and heats.any(ago => ago - 6 < hour.hours_ago <= ago)
-    Sent { ..hour, steps: if is_in_heat { 1200 } else if cow <= 10 { 300 } else { 100 } }
+    usual = Sent { ..hour, steps: if cow <= 10 { 300 } else { 100 } }
+    if cow == 1 { in_heat(usual, heats, steps: 1200) } else { usual }
   })
 
   regroup(11, 15, "lame")
@@ -1225,7 +1200,7 @@ test "a move between groups that are alike makes no difference to either list" {
   with_server(milking_soon, () => {
     keep_milkers(20, (cow, hour) => match (cow, hour.hours_ago) {
       (1, ..=24) => Sent { ..hour, chewing: 10 }
-      (2, 1..=6 | 505..=510) => Sent { ..hour, steps: 600 }
+      (2, _) => in_heat(hour, [6, 510])
       else => hour
     })
 
@@ -1249,11 +1224,8 @@ fn keep_walked_herd(first_day: Int, last_day: Int, walk_steps: u16, heat_steps: 
     day = (hour.hours_ago - 1) / 24
     is_walked = last_day <= day <= first_day and (hour.hours_ago - 1) % 24 < 6
     steps = if is_walked { walk_steps } else { hour.steps }
-    is_in_heat = not is_walked and hour.hours_ago is 1..=6 | 505..=510
-    Sent {
-      ..hour,
-      steps: if cow > 1 { steps } else if is_in_heat { heat_steps } else { steps * 13 / 10 },
-    }
+    usual = Sent { ..hour, steps: if cow == 1 { steps * 13 / 10 } else { steps } }
+    if cow == 1 and not is_walked { in_heat(usual, [6, 510], heat_steps) } else { usual }
   })
 }
 
@@ -1407,8 +1379,7 @@ test "a stranger is told the same whatever the herd, and changes nothing" {
     lines =
       ["list", "vet", "follow", "show 1", "remove 1", "fit 1 2"].map(line => "{line}") + guesses
     before = lines.map(line => told_to_stranger("early {line}", line))
-    place_six_cows()
-    upload_days(1, 2, hour => hour)
+    keep_milkers(6, (cow, hour) => if cow == 1 and hour.hours_ago <= 48 { hour } else { none })
     shown = send("farmer", "show 1")
 
     expect lines.map(line => told_to_stranger("late {line}", line)) == before
