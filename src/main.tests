@@ -1,20 +1,20 @@
-// These tests run the real main on a simulated network, disk and clock. Each begins just after
-// 22:00 on Monday 1 March 2027, by the farm's clock.
-import sha256
+// These tests, and those in scenes/, run the real main on a simulated network, disk and clock. Each
+// begins just after 22:00 on Monday 1 March 2027, by the farm's clock.
 import tasks
 import server/scenarios {
-  checkpoint, close, move_clock, power_loss, send_sigterm, set_disk_fault, start, udp_connect_to,
-  wait, write_bytes,
+  checkpoint, move_clock, send_sigterm, set_disk_fault, start, wait, write_bytes,
 }
 import ./hours
+import ./scenes/farm {
+  change, collar_line, cut_power, expect_list, expect_vet, farm_key, group_line, ill_today, in_heat,
+  keep_milkers, keep_restless_cow, milking_soon, move_ago, move_line, ready_again, record_ago,
+  regroup, routine_line, send, Sent, sign_in, this_hour, token, typed_time, upload, whereabouts,
+}
 
 with scenarios
 
-const token = "aroha-has-a-long-token"
-const farm_key = "the-key-in-every-collar"
-const this_hour = 501_081  // The hour in which each test begins.
-
-fn with_server(flags: [Str] = [], scenario: fn()) {
+// Starts the server, and signs in on the connection that's named "farmer".
+pub fn with_server(flags: [Str] = [], scenario: fn()) {
   settings: List<Str> = [
     "--listen=127.0.0.1:8090",
     "--collars=127.0.0.1:8091",
@@ -24,135 +24,6 @@ fn with_server(flags: [Str] = [], scenario: fn()) {
   scenarios.run(main, settings: settings + flags, () => {
     sign_in("farmer")
     scenario()
-  })
-}
-
-// Sends a line on the named connection, which stays open, and returns the reply.
-fn send(connection: Str, line: Str) -> Text {
-  write_bytes(connection, "{line}\n", 10s).bytes().utf8_lossy().trim_end()
-}
-
-fn sign_in(connection: Str) { expect send(connection, "token {token}") == "ok hello aroha" }
-
-// One hour as a collar sends it.
-data Sent { hours_ago: Int, steps: u16 = 300, grazing: u8 = 20, chewing: u8 = 20 }
-
-fn upload_bytes(collar: u32, sent: [Sent], key: Str = farm_key) -> List<u8> {
-  var bytes: List<u8> = ['U']
-  bytes.put_be32(collar)
-  for item in sent {
-    bytes.put_be32(u32(this_hour - item.hours_ago))
-    bytes.put_be16(item.steps)
-    bytes.extend([item.grazing, item.chewing])
-  }
-
-  concat([bytes, sha256.hmac_bytes(key, bytes)])
-}
-
-fn send_datagram(receiver: Str, bytes: [u8]) -> List<u8> {
-  udp_connect_to(receiver, 8091)
-  write_bytes(receiver, bytes, 10s).bytes()
-}
-
-// Returns the receipt's code for each hour, or nothing if no receipt came.
-fn upload(collar: u32, sent: [Sent], receiver: Str = "receiver") -> List<u8> {
-  bytes = upload_bytes(collar, sent)
-  receipt = send_datagram(receiver, bytes)
-  if receipt.is_empty() { return [] }
-
-  body = receipt[..receipt.size - 32]
-  expect sha256.verify(farm_key, body, receipt.last_items(32))
-  expect body[0] == 'R' and body[1..9] == bytes.last_items(32)[..8]
-  expect receipt.size < bytes.size
-  copy body[9..]
-}
-
-test "each uploaded hour gets its own answer" {
-  with_server(() => {
-    expect upload(7, [Sent { hours_ago: 1 }]) == [0]
-    expect upload(7, [
-      Sent { hours_ago: 1 },
-      Sent { hours_ago: 1, steps: 301 },
-      Sent { hours_ago: 2, grazing: 200, chewing: 100 },
-      Sent { hours_ago: 2, grazing: 31, chewing: 30 },
-      Sent { hours_ago: 2, grazing: 30, chewing: 30 },
-      Sent { hours_ago: 0 },
-      Sent { hours_ago: 365 * 24 + 1 },
-      Sent { hours_ago: 365 * 24 },
-    ]) == [0, 1, 2, 2, 0, 3, 4, 0]
-  })
-}
-
-test "a datagram that's forged, damaged, empty or too long gets no answer, and saves nothing" {
-  with_server(() => {
-    hour = Sent { hours_ago: 1 }
-    var damaged = upload_bytes(7, [hour])
-    damaged[10] ^= 1
-    for bytes in [
-      upload_bytes(7, [hour], key: "another-farm's-collar-key"),
-      damaged,
-      copy damaged[..20],
-      upload_bytes(7, []),
-      upload_bytes(7, List.filled(145, hour)),
-    ] {
-      expect send_datagram("stranger", bytes).is_empty()
-    }
-
-    expect upload(7, List.filled(144, Sent { ..hour, steps: 5 })) == List.filled(144, u8(0))
-  })
-}
-
-test "a receipt that's sent back to the server isn't answered" {
-  with_server(() => {
-    receipt = send_datagram("receiver", upload_bytes(7, List.filled(4, Sent { hours_ago: 1 })))
-    expect send_datagram("receiver", receipt).is_empty()
-  })
-}
-
-test "when receivers pass on different readings for an hour at once, just one is saved" {
-  with_server(() => {
-    answers = simulate(
-      only: [],
-      () => tasks.map_index(
-        3,
-        i => upload(7, [Sent { hours_ago: 1, steps: u16(i) }], "receiver-{i}"),
-      ),
-    )
-    expect answers.sorted() == [[0], [1], [1]]
-  })
-}
-
-test "whatever fails, an hour that a receipt calls saved is kept" {
-  with_server(() => {
-    first = simulate(() => upload(7, [Sent { hours_ago: 1 }]))
-
-    // If that got no receipt, the collar tries again, and then the power fails.
-    if first != [0] { expect upload(7, [Sent { hours_ago: 1 }], "gate") == [0] }
-    power_loss()
-    start([])
-    expect upload(7, [Sent { hours_ago: 1, steps: 5 }], "shed") == [1]
-  })
-}
-
-test "an hour that several receivers pass on at once is kept, whichever of them got a receipt" {
-  with_server(() => {
-    answers =
-      simulate(() => tasks.map_index(3, i => upload(7, [Sent { hours_ago: 1 }], "receiver-{i}")))
-    if not answers.has([0]) { expect upload(7, [Sent { hours_ago: 1 }], "gate") == [0] }
-    power_loss()
-    start([])
-    expect upload(7, [Sent { hours_ago: 1, steps: 5 }], "shed") == [1]
-  })
-}
-
-test "on a full disk there are lists but no receipts, and receipts start again once there's room" {
-  with_server(() => {
-    set_disk_fault(:full)
-    for _ in 0..2 { expect upload(7, [Sent { hours_ago: 1 }]) == [] }
-    expect send("farmer", "list").starts_with("list at")
-    set_disk_fault(:ok)
-    wait(1m)
-    expect upload(7, [Sent { hours_ago: 1 }]) == [0]
   })
 }
 
@@ -178,10 +49,6 @@ test "collars go on and come off, and cows leave" {
     expect send("farmer", "unfit 7") == "ok collar 7 is off from Mon 01 Mar 22:00"
     expect send("farmer", "remove 12") == "ok 12 is off the farm from Mon 01 Mar 22:00"
   })
-}
-
-fn change(lines: [Str]) {
-  for line in lines { expect send("farmer", line).starts_with("ok ") }
 }
 
 fn shown_today(tag: Str) -> Text { send("farmer", "show {tag}").lines()[7] }
@@ -308,29 +175,8 @@ test "a cow in heat is sorted after the sick ones, and one out of her cycle is o
   })
 }
 
-const group_line = "unchecked, too few hours from her group to compare with"
-
-// Keeps cows 1 and up in milkers for 30 days, each with the collar of the same number. Every hour
-// is the same, unless `adjust` changes it for that cow, or returns none to leave it unsent.
-fn keep_milkers(cows: Size, adjust: fn(Int, Sent) -> Sent?) {
-  for cow in 1..=cows {
-    change(["place {cow} milkers 2027-01-30T22:00", "fit {cow} {cow} 2027-01-30T22:00"])
-    month = List.filled_by(30 * 24, i => Sent { hours_ago: i + 1, steps: 150 })
-    for part in month.filter_map(hour => adjust(cow, hour)).chunks(144) {
-      expect upload(u32(cow), part) == List.filled(part.size, u8(0))
-    }
-  }
-}
-
-// She takes these steps for six hours, from each of these hours ago.
-fn in_heat(hour: Sent, starts: [Int], steps: u16 = 600) -> Sent {
-  if starts.any(ago => ago - 6 < hour.hours_ago <= ago) { Sent { ..hour, steps } } else { hour }
-}
-
 const undo_refusal =
   "error that would undo a later place or fit, so end the line with replace if you mean it"
-
-fn whereabouts(tag: Str) -> Text { "{send("farmer", "show {tag}").lines()[0]}" }
 
 test "a late entry doesn't wipe out a later place or fit, unless it ends with replace" {
   with_server(() => {
@@ -369,16 +215,6 @@ test "when an old fitting and a newer one are entered at once, the newer one sta
 fn barely_chewing(hour: Sent, last_hours: Int) -> Sent {
   if hour.hours_ago <= last_hours { Sent { ..hour, chewing: 2 } } else { hour }
 }
-
-// Checks the whole list, both when it's asked for and when it's sent before a milking.
-fn expect_list(count: Str, lines: [Str]) {
-  expected = "list at Mon 01 Mar 22:00: {count} cows to sort\n" + (lines + ["end"]).join("\n")
-  expect send("farmer", "list") == expected
-  expect send("farmer", "follow")
-    == "ok the next milking is Mon 01 Mar 22:15\nmilking at Mon 01 Mar 22:15\n{expected}"
-}
-
-const milking_soon: List<Str> = ["--milking=22:15"]
 
 test "a sick cow who was put in a group of her own 20 hours ago is named as unchecked" {
   with_server(milking_soon, () => {
@@ -492,8 +328,6 @@ test "two slow walks through the hours in which a cow lies down don't make her r
     expect_list("0 of 10", [])
   })
 }
-
-const routine_line = "unchecked, chewed less while her group was off its routine"
 
 test "a cow who chewed two hours less is named if her group was on a steep paddock for 12 hours" {
   (chewing, steep_hours) = each((16, 24), (21, 12), (21, 11))
@@ -641,13 +475,6 @@ fn shown_records(tag: Str) -> List<Text> {
   lines[8..lines.size - 1]
 }
 
-fn cut_power() {
-  power_loss()
-  start([])
-  close("farmer")
-  sign_in("farmer")
-}
-
 test "a cow's records are shown oldest first, and stay hers through a collar's move and a restart" {
   with_server(() => {
     keep_milkers(10, (_, hour) => hour)
@@ -739,17 +566,6 @@ test "whatever fails, a record that got its ok is kept" {
     cut_power()
     expect shown_records("1") == ["mated 2027-03-01T05:30"]
   })
-}
-
-fn typed_time(hours_ago: Int) -> Text { hours.write_local(hours.start_of(this_hour - hours_ago)) }
-
-fn record_ago(cow: Int, kind: Str, hours_ago: Int) {
-  change(["record {cow} {kind} {typed_time(hours_ago)}"])
-}
-
-// Keeps ten milkers, of whom cow 1 comes into heat at each of these hours ago.
-fn keep_restless_cow(starts: [Int]) {
-  keep_milkers(10, (cow, hour) => if cow == 1 { in_heat(hour, starts) } else { hour })
 }
 
 const restless_today =
@@ -861,8 +677,6 @@ fn keep_sick_restless_cow() {
   })
 }
 
-const ill_today = "sort 1 (milkers): May be ill. Chewed 240 min (expected 480) and grazed 480 min (expected 480) in 24 h of the day to Mon 01 Mar 22:00."
-
 test "a sick cow is still sorted when she's already mated" {
   with_server(milking_soon, () => {
     keep_sick_restless_cow()
@@ -911,11 +725,6 @@ test "being in calf is only mentioned with a sign of heat that's unanswered" {
       "already mated: 1",
     ])
   })
-}
-
-fn expect_vet(count: Str, lines: [Str]) {
-  heading = "vet list at Mon 01 Mar 22:00: {count} cows with no heat in 25 days\n"
-  expect send("farmer", "vet") == heading + (lines + ["end"]).join("\n")
 }
 
 test "cows with no heat are named for the vet, which changes no list and isn't sent to a follower" {
@@ -999,8 +808,6 @@ test "when people ask for the vet's list as a cow is mated, each list is from be
   })
 }
 
-const collar_line = "unchecked, too few hours from her collar"
-
 test "a cow with no collar is unchecked for the vet, unless her records settle it" {
   with_server(() => {
     for cow in 1..=3 { change(["place {cow} milkers"]) }
@@ -1072,15 +879,6 @@ test "a heat stays with the cow who had it when her collar moves" {
   })
 }
 
-// Puts these cows in another group for the whole month, in place of milkers.
-fn regroup(first: Int, last: Int, group: Str) {
-  for cow in first..=last { change(["place {cow} {group} 2027-01-30T22:00"]) }
-}
-
-fn move_ago(cow: Int, group: Str, hours_ago: Int) {
-  change(["place {cow} {group} {typed_time(hours_ago)}"])
-}
-
 test "a cow who has left keener chewers is sorted if her chewing halves, and not otherwise" {
   (moved, chewing) = each((48, 10), (336, 10), (48, 20))
   with_server(milking_soon, () => {
@@ -1109,8 +907,6 @@ fn move_to_lame(moved: Int, heats: [Int]) {
   regroup(11, 15, "lame")
   move_ago(1, "lame", moved)
 }
-
-const move_line = "unchecked, can't tell a sign from her change of group"
 
 test "a cow's usual steps aren't a heat in a quieter mob, though she's unchecked at first" {
   (moved, unchecked): (Int, List<Str>) =
@@ -1213,9 +1009,6 @@ test "a move between groups that are alike makes no difference to either list" {
     ])
   })
 }
-
-const ready_again =
-  "May be ready to breed. Restless from Mon 01 Mar 16:00, 21 days after the last time"
 
 // Cow 1 takes 1.3 times the others' steps. They were walked for six hours of each of these days
 // ago, and she takes `heat_steps` in the same hours of today and of the day three weeks ago.
