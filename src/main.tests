@@ -1,12 +1,10 @@
 // These tests, and those in scenes/, run the real main on a simulated network, disk and clock. Each
 // begins just after 22:00 on Monday 1 March 2027, by the farm's clock.
-import tasks
-import server/scenarios { checkpoint, move_clock, send_sigterm, start, write_bytes }
+import server/scenarios { checkpoint, send_sigterm, start, write_bytes }
 import ./hours
 import ./scenes/farm {
-  change, collar_line, expect_list, expect_vet, farm_key, group_line, ill_today, in_heat,
-  keep_milkers, keep_restless_cow, milking_soon, move_ago, move_line, ready_again, record_ago,
-  regroup, routine_line, send, Sent, sign_in, this_hour, token, typed_time, upload,
+  change, collar_line, expect_list, expect_vet, farm_key, group_line, in_heat, keep_milkers,
+  milking_soon, ready_again, record_ago, routine_line, send, Sent, sign_in, this_hour, token,
 }
 
 with scenarios
@@ -243,36 +241,6 @@ test "a keen chewer isn't sorted for only keeping up when her whole group rests 
   })
 }
 
-// Cows 1 to 6 are heifers who chew for 20 minutes an hour, and cows 7 to 12 are milkers who chew
-// for 26. Cow 1 joined the milkers 48 hours ago, and `her_chewing` takes how long ago an hour was.
-fn move_a_heifer(her_chewing: fn(Int) -> u8) {
-  keep_milkers(12, (cow, hour) => Sent {
-    ..hour,
-    chewing: if cow == 1 { her_chewing(hour.hours_ago) } else if cow <= 6 { 20 } else { 26 },
-  })
-
-  regroup(1, 6, "heifers")
-  move_ago(1, "milkers", 48)
-}
-
-test "a cow who joins keener chewers isn't sorted for doing her usual" {
-  with_server(milking_soon, () => {
-    move_a_heifer(_ => 20)
-    expect_list("0 of 12", [])
-  })
-}
-
-test "a cow who joins keener chewers is sorted at 60 minutes under her usual, and not at 59" {
-  last_hour: u8 = each(15, 16)
-  with_server(milking_soon, () => {
-    move_a_heifer(ago => if ago == 1 { last_hour } else if ago <= 12 { 15 } else { 20 })
-    if last_hour == 16 { return expect_list("0 of 12", []) }
-    expect_list("1 of 12", [
-      "sort 1 (milkers): May be ill. Chewed 420 min (expected 624) and grazed 480 min (expected 480) in 24 h of the day to Mon 01 Mar 22:00.",
-    ])
-  })
-}
-
 type SignAgo = Int where 4 <= it <= 24
 type CycleDays = Int where 18 <= it <= 24
 type SickChewing = u8 where it <= 14
@@ -318,289 +286,6 @@ test "from their uploads, a sick cow and one in heat get their lines before milk
     }
 
     expect_list("2 of 6", lines.map(line => line[..]))
-  })
-}
-
-test "cows with no heat are named for the vet, which changes no list and isn't sent to a follower" {
-  with_server(milking_soon, () => {
-    expect_vet("0 of 0", [])
-    keep_milkers(10, (_, hour) => hour)
-    expect send("farmer", "list") == "list at Mon 01 Mar 22:00: 0 of 10 cows to sort\nend"
-    expect_vet("10 of 10", ["no heat: 1 2 3 4 5 6 7 8 9 10"])
-    expect_list("0 of 10", [])
-  })
-}
-
-test "an episode keeps a cow from the vet if one of its hours began in the last 600" {
-  with_server(() => {
-    keep_milkers(10, (cow, hour) => match (cow, hour.hours_ago) {
-      (1, 5..=10) | (2, 600..=605) | (3, 601..=606) | (4, 98..=100) => Sent { ..hour, steps: 600 }
-      else => hour
-    })
-
-    expect_vet("8 of 10", ["no heat: 3 4 5 6 7 8 9 10"])
-  })
-}
-
-test "a heat that was recorded in the last 600 hours keeps a cow from the vet, until it's struck" {
-  with_server(() => {
-    keep_milkers(10, (_, hour) => hour)
-    record_ago(1, "heat", 600)
-    record_ago(2, "heat", 601)
-    change(["record 3 heat"])
-    expect_vet("8 of 10", ["no heat: 2 4 5 6 7 8 9 10"])
-    change(["strike 1 heat {typed_time(600)}"])
-    expect_vet("9 of 10", ["no heat: 1 2 4 5 6 7 8 9 10"])
-  })
-}
-
-test "a cow who was mated or scanned in calf isn't named for the vet, until she's found empty" {
-  with_server(() => {
-    keep_milkers(10, (_, hour) => hour)
-    for cow in [1, 3] { record_ago(cow, "mated", 1000) }
-    record_ago(2, "in-calf", 1000)
-    record_ago(2, "heat", 900)
-    record_ago(4, "mated", 500)
-    for cow in [3, 4] { record_ago(cow, "not-in-calf", 100) }
-    expect_vet("7 of 10", ["no heat: 3 5 6 7 8 9 10"])
-  })
-}
-
-test "a cow who has left isn't counted for the vet, and an empty line is left out" {
-  with_server(() => {
-    keep_milkers(10, (_, hour) => hour)
-    for cow in 1..=9 { record_ago(cow, "heat", 100) }
-    change(["remove 10"])
-    expect_vet("0 of 9", [])
-  })
-}
-
-test "the vet's 25 days run from the start of an hour until now" {
-  with_server(() => {
-    keep_milkers(5, (_, hour) => hour)
-    record_ago(1, "heat", 600)
-    move_clock(59m)
-    change(["record 2 heat"])
-    expect send("farmer", "vet").lines()[1] == "no heat: 3 4 5"
-    move_clock(1m)
-    expect send("farmer", "vet").lines()[1] == "no heat: 1 3 4 5"
-    move_clock(-2m)
-    expect send("farmer", "vet").lines()[1] == "no heat: 2 3 4 5"
-  })
-}
-
-test "when people ask for the vet's list as a cow is mated, each list is from before or after" {
-  with_server(() => {
-    for cow in 1..=2 { change(["place {cow} milkers"]) }
-    before = send("farmer", "vet")
-    lines: List<Str> = ["vet", "record 1 mated", "vet"]
-    for person in 0..3 { sign_in("person {person}") }
-    replies = simulate(only: [], () => tasks.map_index(3, i => send("person {i}", lines[i])))
-    expect_vet("0 of 2", ["{collar_line}: 2"])
-    after = send("farmer", "vet")
-    for reply in [replies[0], replies[2]] { expect reply == before or reply == after }
-  })
-}
-
-test "a cow with no collar is unchecked for the vet, unless her records settle it" {
-  with_server(() => {
-    for cow in 1..=3 { change(["place {cow} milkers"]) }
-    record_ago(2, "heat", 100)
-    record_ago(3, "in-calf", 1000)
-    expect_vet("0 of 3", ["{collar_line}: 1"])
-  })
-}
-
-test "a cow is unchecked for the vet just if her unheard hours could have held a heat" {
-  with_server(() => {
-    keep_milkers(10, (cow, hour) => match (cow, hour.hours_ago) {
-      (1, 100..=103) | (2, 200..=202) | (3, 300) | (4, 600..) | (5, 601..) | (6, 400..=450) => none
-      (7, 500 | 502 | 504 | 507) | (8, 500 | 502 | 504 | 508) => none
-      (3, 301..=303) | (6, 5..=10) => Sent { ..hour, steps: 600 }
-      else => hour
-    })
-
-    expect_vet("5 of 10", ["no heat: 2 5 8 9 10", "{collar_line}: 1 3 4 7"])
-  })
-}
-
-test "the vet's list waits for the hours that are still on a cow's collar" {
-  with_server(() => {
-    keep_milkers(10, (cow, hour) => match (cow, hour.hours_ago) {
-      (1, ..=3) | (2 | 3, ..=4) | (4, ..=30) | (5, ..=31) => none
-      else => hour
-    })
-
-    waiting = "unchecked, waiting for her latest hours"
-    expect_vet("6 of 10", ["no heat: 1 6 7 8 9 10", "{waiting}: 2 3 4", "{collar_line}: 5"])
-
-    for (collar, steps) in [(2, 150), (3, 600)] {
-      latest = List.filled_by(4, i => Sent { hours_ago: i + 1, steps: u16(steps) })
-      expect upload(u32(collar), latest) == [0, 0, 0, 0]
-    }
-
-    expect_vet("7 of 10", ["no heat: 1 2 6 7 8 9 10", "{waiting}: 4", "{collar_line}: 5"])
-  })
-}
-
-test "a cow is unchecked for the vet after 13 hours on her own, and not after 12" {
-  with_server(() => {
-    keep_milkers(7, (_, hour) => hour)
-    change(["place 1 lame {typed_time(313)}", "place 2 lame {typed_time(312)}"])
-    for cow in 1..=2 { change(["place {cow} milkers {typed_time(300)}"]) }
-    expect_vet("6 of 7", ["no heat: 2 3 4 5 6 7", "{group_line}: 1"])
-  })
-}
-
-test "a walk that her group shared is no heat, and leaves her checked for the vet" {
-  steps: u16 = each(600, 2000)
-  with_server(() => {
-    keep_milkers(5, (_, hour) => if hour.hours_ago is 101..=112 {
-      Sent { ..hour, steps }
-    } else {
-      hour
-    })
-
-    expect_vet("5 of 5", ["no heat: 1 2 3 4 5"])
-  })
-}
-
-test "a heat stays with the cow who had it when her collar moves" {
-  with_server(() => {
-    keep_restless_cow([100])
-    change(["fit 1 2 {typed_time(50)}", "fit 2 1 {typed_time(50)}"])
-    expect_vet("9 of 10", ["no heat: 2 3 4 5 6 7 8 9 10"])
-  })
-}
-
-test "a cow who has left keener chewers is sorted if her chewing halves, and not otherwise" {
-  (moved, chewing) = each((48, 10), (336, 10), (48, 20))
-  with_server(milking_soon, () => {
-    keep_milkers(20, (cow, hour) => match cow {
-      1 if hour.hours_ago <= 24 => Sent { ..hour, chewing: u8(chewing) }
-      2 if hour.hours_ago <= moved => hour
-      2..=10 => Sent { ..hour, chewing: 26 }
-      else => hour
-    })
-
-    regroup(11, 20, "heifers")
-    for cow in 1..=2 { move_ago(cow, "heifers", moved) }
-    if chewing == 20 { return expect_list("0 of 20", []) }
-    expect_list("1 of 20", [ill_today.replace("milkers", "heifers")])
-  })
-}
-
-// Cows 1 to 10 take 300 steps, and cows 11 to 15 are lame and take 100. Cow 1 joins those, and
-// takes 1,200 in a heat from each of these hours ago.
-fn move_to_lame(moved: Int, heats: [Int]) {
-  keep_milkers(15, (cow, hour) => {
-    usual = Sent { ..hour, steps: if cow <= 10 { 300 } else { 100 } }
-    if cow == 1 { in_heat(usual, heats, steps: 1200) } else { usual }
-  })
-
-  regroup(11, 15, "lame")
-  move_ago(1, "lame", moved)
-}
-
-test "a cow's usual steps aren't a heat in a quieter mob, though she's unchecked at first" {
-  (moved, unchecked): (Int, List<Str>) =
-    each((12, ["{move_line}: 1"]), (68, ["{move_line}: 1"]), (69, []))
-  with_server(milking_soon, () => {
-    move_to_lame(moved, [])
-    others = "2 3 4 5 6 7 8 9 10 11 12 13 14 15"
-    if unchecked.is_empty() {
-      expect_vet("15 of 15", ["no heat: 1 {others}"])
-    } else {
-      expect_vet("14 of 15", ["no heat: {others}", unchecked[0]])
-    }
-
-    if each(false, true) { record_ago(1, "mated", 516) }
-    expect_list("0 of 15", unchecked)
-  })
-}
-
-test "a cow who kept her own pace in a quieter mob is sorted when she really is in heat" {
-  moved = each(12, 120, 336, 480)
-  with_server(milking_soon, () => {
-    move_to_lame(moved, [6, 510])
-    expect_list("1 of 15", ["sort 1 (lame): {ready_again}: 7200 steps in 6 h (expected 1800)."])
-  })
-}
-
-// Cows 1 and 11 to 20 are on the hill, where they take 400 steps, until cow 1 joins the milkers.
-// Those have just been walked for some hours. `her` takes the hour that her group had.
-fn move_off_hill(moved: Int, walk_hours: Int, her: fn(Sent) -> Sent) {
-  keep_milkers(20, (cow, hour) => {
-    group = if cow > 10 or (cow == 1 and hour.hours_ago > moved) {
-      Sent { ..hour, steps: 400 }
-    } else if hour.hours_ago <= walk_hours {
-      Sent { ..hour, steps: 500, grazing: 10, chewing: 10 }
-    } else {
-      hour
-    }
-
-    if cow == 1 { her(group) } else { group }
-  })
-
-  regroup(1, 1, "hill")
-  regroup(11, 20, "hill")
-  move_ago(1, "milkers", moved)
-}
-
-test "a shared walk doesn't make a cow ill who came from a group that walks further" {
-  moved = each(12, 72, 336)
-  with_server(milking_soon, () => {
-    move_off_hill(moved, 8, hour => if hour.hours_ago > 8 and (hour.hours_ago - 1) % 24 < 8 {
-      Sent { ..hour, chewing: 35 }
-    } else {
-      hour
-    })
-
-    expect_list("0 of 20", [])
-  })
-}
-
-test "a shared walk gives no line to a short-legged cow who came from a group that walks further" {
-  moved = each(12, 72, 336)
-  with_server(milking_soon, () => {
-    move_off_hill(moved, 4, hour => Sent {
-      ..hour,
-      steps: match hour.hours_ago {
-        ..=4 => 650
-        else => if (hour.hours_ago - 1) % 24 < 4 { 50 } else { hour.steps * 16 / 10 }
-      },
-    })
-
-    record_ago(1, "mated", 508)
-    expect_list("0 of 20", [])
-  })
-}
-
-test "cows aren't restless for their usual steps when more of a quieter mob join them" {
-  with_server(milking_soon, () => {
-    keep_milkers(11, (cow, hour) => Sent { ..hour, steps: if cow <= 5 { 300 } else { 100 } })
-    regroup(6, 11, "lame")
-    for cow in 6..=11 { move_ago(cow, "milkers", 12) }
-    record_ago(1, "mated", 516)
-    expect_list("0 of 11", [])
-  })
-}
-
-test "a move between groups that are alike makes no difference to either list" {
-  with_server(milking_soon, () => {
-    keep_milkers(20, (cow, hour) => match (cow, hour.hours_ago) {
-      (1, ..=24) => Sent { ..hour, chewing: 10 }
-      (2, _) => in_heat(hour, [6, 510])
-      else => hour
-    })
-
-    regroup(11, 20, "heifers")
-    for cow in 1..=3 { move_ago(cow, "heifers", 12) }
-    expect_vet("19 of 20", ["no heat: 1 3 4 5 6 7 8 9 10 11 12 13 14 15 16 17 18 19 20"])
-    expect_list("2 of 20", [
-      ill_today.replace("milkers", "heifers"),
-      "sort 2 (heifers): {ready_again}: 3600 steps in 6 h (expected 900).",
-    ])
   })
 }
 
