@@ -3,7 +3,8 @@ import tasks
 import server/scenarios { set_disk_fault, wait }
 import /src/main { with_server }
 import ./farm {
-  change, cut_power, keep_milkers, send, Sent, sign_in, typed_time, upload, whereabouts,
+  change, cut_power, group_line, keep_milkers, move_ago, send, Sent, sign_in, typed_time, upload,
+  whereabouts,
 }
 
 with scenarios
@@ -127,6 +128,13 @@ test "when three people fit one collar at once, its hours count for just one cow
 const undo_refusal =
   "error that would undo a later place or fit, so end the line with replace if you mean it"
 
+// Returns what's between the list's heading and its `end`.
+fn list_lines() -> List<Text> {
+  lines = send("farmer", "list").lines().map(line => "{line}")
+  expect lines[0].starts_with("list at ") and lines.last() == "end"
+  lines[1..lines.size - 1]
+}
+
 test "a late entry doesn't wipe out a later place or fit, unless it ends with replace" {
   with_server(() => {
     keep_milkers(10, (_, hour) => hour)
@@ -181,5 +189,37 @@ test "a collar's move can't be corrected to a later time until both cows are fit
     expect lines[1].starts_with("sort 1 (milkers): May be ill. Chewed 120 min (expected 480)")
 
     for ago in [10, 12] { change(["fit 1 2 {typed_time(ago)} replace"]) }
+  })
+}
+
+test "correcting a place to a later time takes no effect until she's put back as she was" {
+  with_server(() => {
+    keep_milkers(10, (_, hour) => hour)
+    move_ago(1, "pen", 48)
+    expect list_lines() == ["{group_line}: 1"]
+
+    change(["place 1 pen {typed_time(10)} replace"])
+    expect list_lines() == ["{group_line}: 1"]
+
+    change(["place 1 milkers {typed_time(48)} replace", "place 1 pen {typed_time(10)}"])
+    expect list_lines() == []
+  })
+}
+
+test "undoing a remove with place leaves her collar off until it's fitted again" {
+  with_server(() => {
+    keep_milkers(10, (cow, hour) => match (cow, hour.hours_ago) {
+      (1, ..=20) => Sent { ..hour, chewing: 5 }
+      else => hour
+    })
+
+    change(["remove 1 {typed_time(24)}", "place 1 milkers {typed_time(24)} replace"])
+    expect whereabouts("1") == "cow 1 is in milkers, with no collar"
+    expect list_lines() == []
+
+    change(["fit 1 1 {typed_time(24)}"])
+    expect list_lines() == [
+      "sort 1 (milkers): May be ill. Chewed 180 min (expected 480) and grazed 480 min (expected 480) in 24 h of the day to Mon 01 Mar 22:00.",
+    ]
   })
 }

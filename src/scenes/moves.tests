@@ -75,6 +75,37 @@ test "a cow who has left keener chewers is sorted if her chewing halves, and not
   })
 }
 
+test "a cow who joins lighter chewers gets no line until she's two hours under them too" {
+  chewing: u8 = each(11, 10)
+  with_server(milking_soon, () => {
+    keep_milkers(20, (cow, hour) => match (cow, hour.hours_ago) {
+      (1, ..=24) => Sent { ..hour, chewing }
+      (11.., _) => Sent { ..hour, chewing: 15 }
+      else => hour
+    })
+
+    regroup(11, 20, "heifers")
+    move_ago(1, "heifers", 120)
+    if chewing == 11 { return expect_list("0 of 20", []) }
+    expect_list("1 of 20", [
+      "sort 1 (heifers): May be ill. Chewed 240 min (expected 360) and grazed 480 min (expected 480) in 24 h of the day to Mon 01 Mar 22:00.",
+    ])
+  })
+}
+
+test "a light chewer whose chewing halves in a new group is named as unchecked" {
+  with_server(milking_soon, () => {
+    keep_milkers(10, (cow, hour) => match (cow, hour.hours_ago) {
+      (1, ..=24) => Sent { ..hour, chewing: 10 }
+      (1, _) | (2..=5, ..=48) => hour
+      else => Sent { ..hour, chewing: 26 }
+    })
+
+    for cow in 1..=5 { move_ago(cow, "older", 48) }
+    expect_list("0 of 10", ["{move_line}: 1"])
+  })
+}
+
 // ## Steps
 
 // Cows 1 to 10 take 300 steps, and cows 11 to 15 are lame and take 100. Cow 1 joins those, and

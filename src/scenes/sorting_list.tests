@@ -170,6 +170,28 @@ test "a cow on her own whose collar has gone silent is named once, for her colla
   })
 }
 
+test "a cow who falls ill in a collar's first days is named while it learns, and is then cleared" {
+  hours_heard = each(120, 144)
+  with_server(milking_soon, () => {
+    keep_milkers(10, (cow, hour) => match (cow, hour.hours_ago) {
+      (1, ago) if ago > hours_heard => none
+      (1, ..=96) => Sent { ..hour, chewing: 5 }
+      else => hour
+    })
+
+    if hours_heard == 144 { return expect_list("0 of 10", []) }
+    expect_list("0 of 10", ["unchecked, still learning her habits: 1"])
+  })
+}
+
+test "cows with no collars are named in lower case, with the shorter tags first" {
+  with_server(milking_soon, () => {
+    keep_milkers(10, (_, hour) => hour)
+    for tag in ["B2", "007", "a1", "11"] { change(["place {tag} milkers 2027-01-29T22:00"]) }
+    expect_list("0 of 14", ["{collar_line}: 11 a1 b2 007"])
+  })
+}
+
 // ## A group that's off its routine
 
 test "a cow who chewed two hours less is named if her group was on a steep paddock for 12 hours" {
@@ -214,5 +236,18 @@ test "a keen chewer isn't sorted for only keeping up when her whole group rests 
     })
 
     expect_list("0 of 10", [])
+  })
+}
+
+test "when most of a group go quiet, those who take their usual steps are called restless" {
+  with_server(milking_soon, () => {
+    keep_milkers(10, (cow, hour) => Sent {
+      ..hour,
+      steps: if cow <= 6 and hour.hours_ago <= 24 { 100 } else { 300 },
+    })
+
+    reason = "Restless from Sun 28 Feb 22:00, with no earlier episode seen: 7200 steps in 24 h (expected 2400)."
+    lines = [7, 8, 9, 10].map(cow => "watch {cow} (milkers): {reason}")
+    expect_list("0 of 10", lines.map(line => line[..]))
   })
 }

@@ -58,6 +58,22 @@ test "two slow walks through the hours in which a cow lies down don't make her r
   })
 }
 
+test "a brisk walk brings back a heat that's over" {
+  has_walked = each(false, true)
+  with_server(milking_soon, () => {
+    keep_milkers(10, (cow, hour) => match (cow, hour.hours_ago) {
+      (_, ..=8) if has_walked => Sent { ..hour, steps: 2000 }
+      (1, _) => in_heat(hour, [36, 540])
+      else => hour
+    })
+
+    if not has_walked { return expect_list("0 of 10", []) }
+    expect_list("1 of 10", [
+      "sort 1 (milkers): May be ready to breed. Restless from Sun 28 Feb 10:00, 21 days after the last time: 3600 steps in 6 h (expected 900).",
+    ])
+  })
+}
+
 // ## A daily walk that has stopped
 
 test "a cow who chews more than her usual isn't sorted when a daily walk stops" {
