@@ -1,6 +1,6 @@
-// A slow, plain model of steps 1 to 6 and 8 in README.md, of moves, of how the list uses the
-// records, of the lines that they put on it, and of the vet's list. It mustn't call the code that
-// it checks, so it has its own medians, numbers and words.
+// A slow, plain model of both lists, as README.md gives them. It mustn't call the code that it
+// checks, so it has its own medians, numbers and words. A herd's diaries have to be in the order of
+// their tags.
 import ./diaries { Diary }
 import ./hours
 import ./readings { Reading }
@@ -42,7 +42,8 @@ fn group_hour(herd: [Diary], known: [Rough], group: Str, at: Int) -> (Numbers, B
     all.retain(it => not known[it.0].is_newcomer[at])
   }
 
-  var heard = List<Numbers>(), without_leads = List<Numbers>(), tallies = [0; 4]
+  var heard = List<Numbers>(), without_leads = List<Numbers>()
+  var walked_more = 0, walked_less = 0, chewed_less = 0, chewed_more = 0
   for (number, own) in all {
     heard.push(own)
     usual = known[number].habits[at % 24] else {
@@ -58,13 +59,14 @@ fn group_hour(herd: [Diary], known: [Rough], group: Str, at: Int) -> (Numbers, B
 
     extra_steps = own.steps - usual.lead.steps - usual.group_steps
     her_chewing = usual.lead.chewing + usual.group_chewing
-    tallies[0] += Int(extra_steps >= 150)
-    tallies[1] += Int(extra_steps <= -150)
-    tallies[2] += Int(2 * own.chewing < her_chewing)
-    tallies[3] += Int(own.chewing > 2 * her_chewing)
+    walked_more += Int(extra_steps >= 150)
+    walked_less += Int(extra_steps <= -150)
+    chewed_less += Int(2 * own.chewing < her_chewing)
+    chewed_more += Int(own.chewing > 2 * her_chewing)
   }
 
-  is_off_routine = tallies.any(cows => 2 * cows >= heard.size)
+  is_off_routine =
+    [walked_more, walked_less, chewed_less, chewed_more].any(cows => 2 * cows >= heard.size)
   counted = if is_off_routine { heard } else { without_leads }
   medians = Numbers {
     steps: middle(counted.map(it => it.steps)),
@@ -306,7 +308,7 @@ fn checked_months(
   (fair, strict)
 }
 
-// ## Signs
+// ## A cow's month
 
 // Adds the hours that she has no habit for, as a brisk daily walk used to take them.
 fn with_lost_walks(cow: Diary, shared: [Shared], month: [Checked]) -> List<Checked> {
@@ -335,6 +337,65 @@ fn with_lost_walks(cow: Diary, shared: [Shared], month: [Checked]) -> List<Check
   (month + added).sorted_by(it => it.at)
 }
 
+fn nothing_known(herd: [Diary]) -> List<Rough> {
+  rough = Rough { habits: List.filled(24, none), is_newcomer: List.filled(720, false) }
+  List.filled(herd.size, rough)
+}
+
+fn rough_habits(herd: [Diary]) -> List<Rough> {
+  unknown = nothing_known(herd)
+  routines = routines_of(herd, unknown)
+  herd.map(cow => {
+    habits = habits_from(shared_hours(herd, unknown, cow))
+    has_moved = has_been_in_groups_that_differ(cow, routines)
+    is_newcomer = List.filled_by(720, at => {
+      has_moved
+        and habits[at % 24] is some(her)
+        and routine_at(cow, routines, at) is some(routine)
+        and routine[at % 24] is some(it)
+        and ((her.group_steps - it.steps).abs() >= 50
+          or (her.group_chewing - it.chewing).abs() >= 3)
+    })
+
+    Rough { habits, is_newcomer }
+  })
+}
+
+// All that the lists go by. The strict hours are by the lower of her levels after a move.
+data Cow {
+  diary: Diary,
+  group: Text,
+  shared: List<Shared>,
+  day_start: Int,
+  day: List<Checked>,
+  month: List<Checked>,
+  strict_day: List<Checked>,
+  strict_month: List<Checked>,
+}
+
+fn cows_on_farm(herd: [Diary]) -> List<Cow> {
+  known = rough_habits(herd)
+  routines = routines_of(herd, known)
+  herd.filter_map(diary => {
+    group = try diary.groups.current()
+    shared = shared_hours(herd, known, diary)
+    day_start = day_end(shared) - 24
+    (fair, strict) = checked_months(diary, shared, routines)
+    Cow {
+      diary,
+      group,
+      shared,
+      day_start,
+      day: fair.filter(it => it.at >= day_start),
+      month: with_lost_walks(diary, shared, fair),
+      strict_day: strict.filter(it => it.at >= day_start),
+      strict_month: strict,
+    }
+  })
+}
+
+// ## Signs
+
 // Step 5. Returns the restless hours of each episode.
 fn episodes_in(month: [Checked]) -> List<List<Checked>> {
   restless = month.filter(it => {
@@ -355,6 +416,10 @@ fn episodes_in(month: [Checked]) -> List<List<Checked>> {
   }
 
   episodes
+}
+
+fn has_episode(month: [Checked], since: Int) -> Bool {
+  episodes_in(month).any(episode => episode.any(it => it.at >= since))
 }
 
 fn chewing_expected(day: [Checked]) -> Int {
@@ -456,23 +521,21 @@ data Line {
   reasons: Text = "",
 }
 
-fn line_for(cow: Diary, shared: [Shared], routines: Routines) -> Line? {
-  group = try cow.groups.current()
-  end = day_end(shared)
-  (month, _) = checked_months(cow, shared, routines)
-  var line = Line { tag: cow.tag, group }
+fn line_for(cow: Cow) -> Line {
+  Cow { diary, group, day, .. } = cow
+  end = cow.day_start + 24
+  var line = Line { tag: diary.tag, group }
 
-  day = month.filter(it => it.at >= end - 24)
   (chewed, expected) = (day.sum(it => it.own.chewing), chewing_expected(day))
   if is_ill(day) {
     line.is_sorted = true
     line.shortfall = expected - chewed
     line.reasons += " May be ill. Chewed {chewed} min (expected {expected}) and grazed"
       + " {day.sum(it => it.own.grazing)} min (expected {day.sum(it => it.expected.grazing)})"
-      + " in {day.size} h of the day to {hours.describe(cow.first_hour + end)}."
+      + " in {day.size} h of the day to {hours.describe(diary.first_hour + end)}."
   }
 
-  heat = heat_of(cow, with_lost_walks(cow, shared, month), end)
+  heat = heat_of(diary, cow.month, end)
   if heat.is_ready {
     line.is_sorted = true
     line.reasons += " May be ready to breed."
@@ -483,69 +546,9 @@ fn line_for(cow: Diary, shared: [Shared], routines: Routines) -> Line? {
   line
 }
 
-fn rough_habits(herd: [Diary]) -> List<Rough> {
-  unknown = List.filled(herd.size, Rough {
-    habits: List.filled(24, none),
-    is_newcomer: List.filled(720, false),
-  })
-
-  routines = routines_of(herd, unknown)
-  herd.map(cow => {
-    habits = habits_from(shared_hours(herd, unknown, cow))
-    has_moved = has_been_in_groups_that_differ(cow, routines)
-    is_newcomer = List.filled_by(720, at => {
-      has_moved
-        and habits[at % 24] is some(her)
-        and routine_at(cow, routines, at) is some(routine)
-        and routine[at % 24] is some(it)
-        and ((her.group_steps - it.steps).abs() >= 50
-          or (her.group_chewing - it.chewing).abs() >= 3)
-    })
-
-    Rough { habits, is_newcomer }
-  })
-}
-
-// Step 8. Returns the cows who are named for it, unless step 7 has named them.
-pub fn in_doubt(herd: [Diary]) -> List<Text> {
-  known = rough_habits(herd)
-  routines = routines_of(herd, known)
-  cows = herd.filter(cow => {
-    shared = shared_hours(herd, known, cow)
-    day = checked_months(cow, shared, routines).0.filter(it => it.at >= day_end(shared) - 24)
-    cow.groups.current() is not none
-      and not is_ill(day)
-      and day.count(it => it.is_off_routine) >= 12
-      and day.sum(it => it.own_usual - it.own.chewing) >= 120
-  })
-
-  cows.map(cow => "{cow.tag}")
-}
-
-// Returns the cows who are named for a move, unless step 7 or 8 has named them.
-pub fn unclear_after_move(herd: [Diary]) -> List<Text> {
-  known = rough_habits(herd)
-  routines = routines_of(herd, known)
-  cows = herd.filter(cow => {
-    shared = shared_hours(herd, known, cow)
-    start = day_end(shared) - 24
-    (fair, strict) = checked_months(cow, shared, routines)
-    may_be_ill =
-      is_ill(strict.filter(it => it.at >= start)) and not is_ill(fair.filter(it => it.at >= start))
-    may_be_restless =
-      has_episode(strict, start) and not has_episode(with_lost_walks(cow, shared, fair), start)
-    cow.groups.current() is not none and (may_be_ill or may_be_restless)
-  })
-
-  cows.map(cow => "{cow.tag}")
-}
-
-// Returns the `sort`, `watch` and `already mated` lines. The diaries have to be in the order of
-// their tags.
+// Returns the `sort`, `watch` and `already mated` lines.
 pub fn sign_lines(herd: [Diary]) -> List<Text> {
-  known = rough_habits(herd)
-  routines = routines_of(herd, known)
-  cows = herd.filter_map(cow => line_for(cow, shared_hours(herd, known, cow), routines))
+  cows = cows_on_farm(herd).map(cow => line_for(cow))
   lines = cows.filter(it => not it.reasons.is_empty()).sorted_by(it => -it.shortfall)
   mated = cows.filter(it => it.is_already_mated).map(it => it.tag)
   var all = lines.filter(it => it.is_sorted).map(it => "sort {it.tag} ({it.group}):{it.reasons}")
@@ -554,8 +557,74 @@ pub fn sign_lines(herd: [Diary]) -> List<Text> {
   all
 }
 
+// ## Who is named as unchecked
+
+table Reason  | words: Str {
+  unheard     | "too few hours from her collar"
+  alone       | "too few hours from her group to compare with"
+  learning    | "still learning her habits"
+  moved       | "can't tell a sign from her change of group"
+  off_routine | "chewed less while her group was off its routine"
+}
+
+fn heard_in_day(cow: Cow, start: Int) -> Int {
+  cow.diary.readings[start..start + 24].count(it => it is not none)
+}
+
+fn shared_in_day(cow: Cow, start: Int) -> Int {
+  cow.shared.count(it => start <= it.at < start + 24)
+}
+
+fn reason_for(cow: Cow) -> Reason? {
+  // Step 7, for her latest day and then for her newest
+  if heard_in_day(cow, cow.day_start) < 12 { return :unheard }
+  if shared_in_day(cow, cow.day_start) < 12 { return :alone }
+  if cow.day.size < 12 { return :learning }
+
+  last_heard = cow.diary.readings.find_last_where(it => it is not none) else panic("she was heard")
+  newest = last_heard - 23
+  if heard_in_day(cow, newest) >= 12 and shared_in_day(cow, newest) < 12 { return :alone }
+
+  // Step 8
+  if not is_ill(cow.day)
+      and cow.day.count(it => it.is_off_routine) >= 12
+      and cow.day.sum(it => it.own_usual - it.own.chewing) >= 120 {
+    return :off_routine
+  }
+
+  // After a move
+  may_be_ill = is_ill(cow.strict_day) and not is_ill(cow.day)
+  may_be_restless =
+    has_episode(cow.strict_month, cow.day_start) and not has_episode(cow.month, cow.day_start)
+  if may_be_ill or may_be_restless { :moved } else { none }
+}
+
+pub fn unchecked_lines(herd: [Diary]) -> List<Text> {
+  cows = cows_on_farm(herd).map(cow => ("{cow.diary.tag}", reason_for(cow)))
+  Reason.all.filter_map(reason => {
+    naming("unchecked, {reason.words}", cows.filter(it => it.1 == reason).map(it => it.0))
+  })
+}
+
+fn naming(heading: Str, tags: [Text]) -> Text? {
+  if tags.is_empty() { none } else { "{heading}: {tags.join(" ")}" }
+}
+
+// Returns the same herd, without the readings from hours that a cow's group doesn't have.
+pub fn with_shared_hours_only(herd: [Diary]) -> List<Diary> {
+  herd.map(cow => {
+    var readings = List<Reading?>.filled(720, none)
+    for hour in shared_hours(herd, nothing_known(herd), cow) {
+      readings[hour.at] = cow.readings[hour.at]
+    }
+
+    Diary { ..cow, readings }
+  })
+}
+
 // ## The vet's list
-// Its 25 days begin with hour 120 of the diary.
+
+const first_vet_hour = 720 - 25 * 24
 
 // Whether she'd have had a heat by `end`, if she had galloped through each hour that wasn't heard.
 fn may_be_unheard(cow: Diary, month: [Checked], end: Int) -> Bool {
@@ -570,68 +639,52 @@ fn may_be_unheard(cow: Diary, month: [Checked], end: Int) -> Bool {
     own_usual: 0,
   })
 
-  has_episode((month.filter(it => it.at < end) + made_up).sorted_by(it => it.at))
-}
-
-fn has_episode(month: [Checked], since: Int = 120) -> Bool {
-  episodes_in(month).any(episode => episode.any(it => it.at >= since))
+  has_episode((month.filter(it => it.at < end) + made_up).sorted_by(it => it.at), first_vet_hour)
 }
 
 fn has_thin_day(month: [Checked], end: Int) -> Bool {
-  any first in 120..=end - 24 { month.count(it => first <= it.at < first + 24) < 12 }
+  any first in first_vet_hour..=end - 24 { month.count(it => first <= it.at < first + 24) < 12 }
 }
 
-const vet_headings: List<Text> = [
-  "no heat",
-  "unchecked, waiting for her latest hours",
-  "unchecked, too few hours from her collar",
-  "unchecked, too few hours from her group to compare with",
-  "unchecked, can't tell a sign from her change of group",
-]
+table VetLine | heading: Str {
+  no_heat     | "no heat"
+  waiting     | "unchecked, waiting for her latest hours"
+  unheard     | "unchecked, too few hours from her collar"
+  alone       | "unchecked, too few hours from her group to compare with"
+  moved       | "unchecked, can't tell a sign from her change of group"
+}
 
-// Returns which of those lines she's on.
-fn vet_line(cow: Diary, shared: [Shared], routines: Routines) -> Int? {
-  notes = notes_of(cow)
+fn vet_line(cow: Cow) -> VetLine? {
+  Cow { diary, month, .. } = cow
+  notes = notes_of(diary)
   if latest(notes, ["mated", "not-in-calf", "in-calf"]) is some(last)
       and last.word != "not-in-calf" {
     return none
   }
 
-  if notes.any(it => it.word is "heat" | "mated" and 120 * 60 <= it.at <= 720 * 60) { return none }
-  (fair, strict) = checked_months(cow, shared, routines)
-  month = with_lost_walks(cow, shared, fair)
-  if has_episode(month) { return none }
+  has_record =
+    notes.any(it => it.word is "heat" | "mated" and first_vet_hour * 60 <= it.at <= 720 * 60)
+  if has_record or has_episode(month, first_vet_hour) { return none }
 
   var uploaded = 720
   for at in 720 - 31..720 {
-    if cow.readings[at] is not none { uploaded = at + 1 }
+    if diary.readings[at] is not none { uploaded = at + 1 }
   }
 
-  if may_be_unheard(cow, month, uploaded) { return 2 }
-  if has_thin_day(month, uploaded) { return 3 }
-  if may_be_unheard(cow, month, 720) or has_thin_day(month, 720) { return 1 }
-  if has_episode(strict) { 4 } else { 0 }
+  if may_be_unheard(diary, month, uploaded) { return :unheard }
+  if has_thin_day(month, uploaded) { return :alone }
+  if may_be_unheard(diary, month, 720) or has_thin_day(month, 720) { return :waiting }
+  if has_episode(cow.strict_month, first_vet_hour) { :moved } else { :no_heat }
 }
 
-// The diaries have to be in the order of their tags.
 pub fn vet_lines(herd: [Diary]) -> List<Text> {
-  known = rough_habits(herd)
-  routines = routines_of(herd, known)
-  on_farm = herd.filter(cow => cow.groups.current() is not none)
-  var named = List.filled(vet_headings.size, List<Text>())
-  for cow in on_farm {
-    if vet_line(cow, shared_hours(herd, known, cow), routines) is some(line) {
-      named[line].push(cow.tag)
-    }
-  }
-
+  cows = cows_on_farm(herd).map(cow => ("{cow.diary.tag}", vet_line(cow)))
   now = hours.describe(herd[0].first_hour + 720)
-  var lines: List<Text> = [
-    "vet list at {now}: {named[0].size} of {on_farm.size} cows with no heat in 25 days",
-  ]
-  for line, tags in named {
-    if not tags.is_empty() { lines.push("{vet_headings[line]}: {tags.join(" ")}") }
-  }
+  to_treat = cows.count(it => it.1 is some(:no_heat))
+  lines = VetLine.all.filter_map(line => {
+    naming(line.heading, cows.filter(it => it.1 == line).map(it => it.0))
+  })
 
-  lines + ["end"]
+  heading = "vet list at {now}: {to_treat} of {cows.size} cows with no heat in 25 days"
+  [heading] + lines + ["end"]
 }

@@ -258,6 +258,8 @@ fn Herd.sign_lines(self) -> List<Text> {
   copy lines[1..lines.size - 1]
 }
 
+fn Herd.unchecked_lines(self) -> List<Text> { list_lines(assess_herd(@diaries), unchecked: true) }
+
 type ExtraSteps = Int where 150 <= it <= 1200
 type WalkChewing = u8 where it <= 20
 
@@ -908,7 +910,7 @@ test "a cow in doubt is named last, unless she's called ill or named already, an
   herd.stir(4, 10, 6)
 
   expect herd.sign_lines().map(line => "{line.cut('(').0}") == ["sort 0 ", "sort 3 ", "watch 4 "]
-  expect list_lines(assess_herd(herd.diaries), unchecked: true) == [
+  expect herd.unchecked_lines() == [
     "unchecked, too few hours from her group to compare with: 1",
     "unchecked, still learning her habits: 2",
     "unchecked, chewed less while her group was off its routine: 3 4 5 6 7 8 9",
@@ -959,7 +961,7 @@ fn Herd.live_through(edit self, happening: Happening) {
   }
 }
 
-test "whatever happens, the sort and watch lines and the cows in doubt are a plain model's" (
+test "whatever happens, the sort, watch and unchecked lines are a plain model's" (
   cows: [Character; 8],
   steps: UsualSteps,
   happenings: Happenings,
@@ -971,8 +973,7 @@ test "whatever happens, the sort and watch lines and the cows in doubt are a pla
   if odd_day is some(day) { herd.spend(day) }
   herd.lose(gaps)
   expect herd.sign_lines() == plain_list.sign_lines(herd.diaries)
-  expect named_for_routine(assess_herd(herd.diaries)) == plain_list.in_doubt(herd.diaries)
-    .filter(tag => herd.model_reason(tag.to_int() else panic("tags are numbers")) is none)
+  expect herd.unchecked_lines() == plain_list.unchecked_lines(herd.diaries)
 }
 
 test "whatever happens to moved cows, both lists are a plain model's" (
@@ -1004,11 +1005,7 @@ test "whatever happens to moved cows, both lists are a plain model's" (
 
   expect herd.sign_lines() == plain_list.sign_lines(herd.diaries)
   expect herd.vet_lines() == plain_list.vet_lines(herd.diaries)
-  unclear = plain_list.unclear_after_move(herd.diaries)
-  for cow in assess_herd(herd.diaries)
-      .filter(it => it.blind_spot is none | some(:unclear_after_move)) {
-    expect (cow.blind_spot is not none) == unclear.has(cow.tag)
-  }
+  expect herd.unchecked_lines() == plain_list.unchecked_lines(herd.diaries)
 }
 
 // Each cow has a twin among the heifers. Some swap with theirs, so the groups stay just alike.
@@ -1097,8 +1094,7 @@ test "no record hides an illness, an unchecked cow, or an episode that began aft
   var herd = copy unrecorded
   herd.record(entries)
   expect herd.illness_sentences() == unrecorded.illness_sentences()
-  expect list_lines(assess_herd(herd.diaries), unchecked: true)
-    == list_lines(assess_herd(unrecorded.diaries), unchecked: true)
+  expect herd.unchecked_lines() == unrecorded.unchecked_lines()
 
   began = hours.start_of(now - ago)
   is_mated =
@@ -1216,44 +1212,6 @@ fn Herd.after(events: [Event]) -> Herd {
   herd
 }
 
-// A plain model of README.md: for each hour, whether she was heard and her group has it too.
-fn Herd.shared_hours(self, cow: Int) -> List<Bool> {
-  List.filled_by(diary_hours, i => {
-    group = @diaries[cow].group_at(i) else return false
-    heard =
-      @diaries.filter_map(mate => if mate.group_at(i) == group { mate.readings[i] } else { none })
-    @diaries[cow].readings[i] is not none
-      and heard.size >= 5
-      and 2 * heard.count(reading => reading.steps >= 1000) < heard.size
-  })
-}
-
-fn Herd.model_reason(self, cow: Int) -> Text? {
-  heard = @diaries[cow].readings.map(reading => reading is not none)
-  shared = @shared_hours(cow)
-  group_reason = "too few hours from her group to compare with"
-
-  // Her latest day
-  end = shared.find_last(true).map(last => last + 1) else 0
-  start = if diary_hours - end <= 30 { end - 24 } else { diary_hours - 24 }
-  if in_day(heard, start) < 12 { return "too few hours from her collar" }
-  if in_day(shared, start) < 12 { return group_reason }
-  var compared = 0
-  for i in start..start + 24 {
-    var days_seen = 0
-    for earlier in i % 24..start by 24 { days_seen += Int(shared[earlier]) }
-    compared += Int(shared[i] and days_seen >= 5)
-  }
-
-  if compared < 12 { return "still learning her habits" }
-
-  // Her newest day
-  newest = (try heard.find_last(true)) - 23
-  if in_day(heard, newest) >= 12 and in_day(shared, newest) < 12 { group_reason } else { none }
-}
-
-fn in_day(marks: [Bool], start: Int) -> Int { marks[start..start + 24].count(mark => mark) }
-
 fn list_lines(findings: [Findings], unchecked: Bool) -> List<Text> {
   reports.sorting_list(findings, hours.start_of(now))
     .lines()
@@ -1265,36 +1223,15 @@ test "whatever happens, the list names just the cows who couldn't be checked, an
   events: Events,
 ) {
   herd = Herd.after(events)
-  var named = List<Text>(), expected = List<Text>()
-  for line in list_lines(assess_herd(herd.diaries), unchecked: true) {
-    (reason, tags) = line.cut(':')
-    for tag in (tags else "").words() { named.push("{tag} {reason}") }
-  }
-
-  in_doubt = plain_list.in_doubt(herd.diaries)
-  for cow in 0..6 {
-    if herd.model_reason(cow) is some(reason) {
-      expected.push("{cow} unchecked, {reason}")
-    } else if in_doubt.has("{cow}") {
-      expected.push("{cow} unchecked, chewed less while her group was off its routine")
-    }
-  }
-
-  expect named.sorted() == expected
+  expect herd.unchecked_lines() == plain_list.unchecked_lines(herd.diaries)
 }
 
 test "being unchecked neither sorts a cow nor hides a sign" (events: Events) {
   herd = Herd.after(events)
 
   // The other lines have to be what the shared hours alone give, with nobody named as unchecked.
-  var shared_only = copy herd
-  for cow in 0..6 {
-    for i, is_shared in herd.shared_hours(cow) {
-      if not is_shared { shared_only.diaries[cow].readings[i] = none }
-    }
-  }
-
-  signs = assess_herd(shared_only.diaries).map(cow => Findings { ..cow, blind_spot: none })
+  shared_only = plain_list.with_shared_hours_only(herd.diaries)
+  signs = assess_herd(shared_only).map(cow => Findings { ..cow, blind_spot: none })
   expect list_lines(assess_herd(herd.diaries), unchecked: false)
     == list_lines(signs, unchecked: false)
 }
