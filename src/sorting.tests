@@ -46,6 +46,14 @@ fn Herd.make_restless(edit self, cow: Int, ago: Int, length: Int = 10) {
   @change(cow, ago, length, reading => pretend_cows.restless(reading))
 }
 
+fn Herd.place(edit self, cow: Int, group: Group, ago: Int) {
+  @diaries[cow].groups.change(group, hours.start_of(now - ago))
+}
+
+fn Herd.remove(edit self, cow: Int, ago: Int) {
+  @diaries[cow].groups.end(hours.start_of(now - ago))
+}
+
 fn Findings.is_picked(self) -> Bool { @needs_sorting(hours.start_of(now)) }
 
 fn Herd.picked(self) -> List<Text> {
@@ -105,7 +113,7 @@ test "a cow who can't be checked has the reason" {
   var herd = Herd()
   herd.change(0, 48, 48, _ => none)
   herd.change(1, diary_hours, diary_hours - 4 * 24, _ => none)
-  herd.diaries[2].groups.change("lame", hours.start_of(now - 48))
+  herd.place(2, "lame", 48)
   expect assess_herd(herd.diaries)[..4].map(cow => cow.blind_spot)
     == [:unheard, :still_learning, :no_group_to_compare, none]
 }
@@ -162,10 +170,10 @@ type Ago = Int where 8 <= it <= 30
 type WalkMinutes = Int where 1 <= it <= 60
 type WalkHours = Int where 1 <= it <= 30
 
-// Each cow takes her own number of steps, and stops chewing. Some set off an hour after the rest.
-fn Herd.walk(edit self, ago: Int, length: Int, minutes: Int) {
+// Each cow takes her own number of steps, and stops chewing. Stragglers set off an hour late.
+fn Herd.walk(edit self, ago: Int, length: Int, minutes: Int, has_stragglers: Bool = true) {
   for cow in 0..@diaries.size {
-    delay = Int(cow % 4 == 0)
+    delay = Int(has_stragglers and cow % 4 == 0)
     start = ago - delay
     @change(cow, start, min(length, start), reading => pretend_cows.walking(cow, reading, minutes))
   }
@@ -203,11 +211,11 @@ test "signs are still found in a group that has been on the move for three days"
 test "a cow who joins a group that always walks further isn't restless" {
   var herd = Herd()
   for cow in 0..10 {
-    herd.diaries[cow].groups.change("hill", hours.start_of(now - diary_hours))
+    herd.place(cow, "hill", diary_hours)
     herd.change(cow, diary_hours, diary_hours, reading => pretend_cows.walking(cow, reading, 10))
   }
 
-  herd.diaries[15].groups.change("hill", hours.start_of(now - 24))
+  herd.place(15, "hill", 24)
   herd.change(15, 24, 24, reading => pretend_cows.walking(15, reading, 10))
   expect assess_herd(herd.diaries).all(cow => cow.restlessness is none and not cow.is_picked())
 }
@@ -423,13 +431,16 @@ test "a heat on her group's one calm day isn't taken for her habit" {
 // These herds have eight cows, so a group's hour is left out when any four are missing.
 
 type OneOfEight = Int where 0 <= it < 8
+type HoursAgo = Int where 1 <= it <= 50
 type MonthAgo = Int where 1 <= it <= diary_hours
 
 type Missed =
+  | since(HoursAgo)
   | lately(HoursAgo, WalkHours)
   | earlier(MonthAgo, MonthAgo)
   | each_day(HourOfDay, HourOfDay)
   | at_random(u8)
+  | before_new_collar
 
 // It's in the hours of this many cows, counting on from the first.
 data Gap { first_cow: OneOfEight, other_cows: OneOfEight, missed: Missed }
@@ -439,7 +450,7 @@ type Gaps = List<Gap> where it.size <= 5
 fn Herd.lose(edit self, gaps: [Gap]) {
   for gap in gaps {
     for next in 0..=gap.other_cows {
-      cow = (gap.first_cow + next) % 8
+      cow = (gap.first_cow + next) % @diaries.size
       for index, edit reading in @diaries[cow].readings {
         if gap.missed.covers(cow, diary_hours - index) { reading = none }
       }
@@ -449,6 +460,7 @@ fn Herd.lose(edit self, gaps: [Gap]) {
 
 fn Missed.covers(self, cow: Int, ago: Int) -> Bool {
   match self {
+    :since(start) => ago <= start
     :lately(start, length) => start - length < ago <= start
     :earlier(start, length) => start - length < ago <= start
     :each_day(start, length) => (ago - start).floor_mod(24) < length
@@ -456,6 +468,7 @@ fn Missed.covers(self, cow: Int, ago: Int) -> Bool {
       var rng = random.stream(seed, cow * diary_hours + ago)
       rng.below(3) == 0
     }
+    :before_new_collar => ago > 4 * 24
   }
 }
 
@@ -545,7 +558,7 @@ test "nobody is sorted when two of a group's lighter chewers go silent, or are s
   are_sold = each(false, true)
   for cow in 0..2 {
     herd.change(cow, 24, 24, _ => none)
-    if are_sold { herd.diaries[cow].groups.end(hours.start_of(now - 24)) }
+    if are_sold { herd.remove(cow, 24) }
   }
 
   expect herd.sign_lines() == []
@@ -904,7 +917,7 @@ test "whatever her group does, a cow who chews her usual or more isn't called il
 test "a cow in doubt is named last, unless she's called ill or named already, and may be restless" {
   var herd = Herd.chewing(List.filled(10, Minutes(20)))
   herd.change_all(48, 48, (cow, _) => plain_cow.reading(300, if cow == 0 { 2 } else { 10 }))
-  herd.diaries[1].groups.change("lame", hours.start_of(now - 20))
+  herd.place(1, "lame", 20)
   herd.change(2, diary_hours, diary_hours - 4 * 24, _ => none)
   for ago in [10, 10 + 21 * 24] { herd.stir(3, ago, 6) }
   herd.stir(4, 10, 6)
@@ -929,47 +942,56 @@ test "a cow in doubt is named at 120 minutes under her own usual, and not at 119
 
 type SinceLastHeat = Int where 40 <= it <= 26 * 24
 type HeatHours = Int where 3 <= it <= 14
+type HeatSteps = u16 where 900 <= it <= 3000
 
-type Happening =
+// What the cows did, or where they were put. A `Gap` says which of their hours weren't heard.
+type Event =
   | was_ill(OneOfEight, MonthAgo)
-  | was_restless(OneOfEight, MonthAgo, HeatHours)
+  | was_restless(OneOfEight, MonthAgo, HeatHours, HeatSteps)
   | is_restless_again(OneOfEight, HoursAgo, SinceLastHeat, HeatHours)
-  | all_walked(HoursAgo, WalkHours, WalkMinutes)
+  | all_walked(HoursAgo, WalkHours, WalkMinutes, has_stragglers: Bool)
   | walked_daily(DayOfMonth, DayOfMonth, HourOfDay, WalkMinutes)
   | moved_out(OneOfEight, HoursAgo)
+  | moved_back(OneOfEight, HoursAgo)
   | left(OneOfEight, HoursAgo)
 
-type Happenings = List<Happening> where it.size <= 6
+type Events = List<Event> where it.size <= 6
 
-fn Herd.stir(edit self, cow: Int, ago: Int, length: Int) {
-  @change(cow, ago, min(length, ago), reading => Reading { ..reading, steps: 900 })
+fn Herd.stir(edit self, cow: Int, ago: Int, length: Int, steps: u16 = 900) {
+  @change(cow, ago, min(length, ago), reading => Reading { ..reading, steps })
 }
 
-fn Herd.live_through(edit self, happening: Happening) {
-  match happening {
-    :was_ill(cow, ago) => @make_unwell(cow, ago)
-    :was_restless(cow, ago, length) => @stir(cow, ago, length)
-    :is_restless_again(cow, ago, since, length) => {
-      for start in [ago, ago + since] { @stir(cow, start, length) }
+// In a herd of fewer than eight, the cows' numbers wrap around.
+fn Herd.live_through(edit self, events: [Event]) {
+  size = @diaries.size
+  for event in events {
+    match event {
+      :was_ill(cow, ago) => @make_unwell(cow % size, ago)
+      :was_restless(cow, ago, length, steps) => @stir(cow % size, ago, length, steps)
+      :is_restless_again(cow, ago, since, length) => {
+        for start in [ago, ago + since] { @stir(cow % size, start, length) }
+      }
+      :all_walked(ago, length, minutes, has_stragglers) =>
+        @walk(ago, length, minutes, has_stragglers)
+      :walked_daily(days_before, days_since, length, minutes) => {
+        for day in days_since + 1..=30 - days_before { @walk(24 * day, length, minutes) }
+      }
+      :moved_out(cow, ago) => @place(cow % size, "lame", ago)
+      :moved_back(cow, ago) => @place(cow % size, "milkers", ago)
+      :left(cow, ago) => @remove(cow % size, ago)
     }
-    :all_walked(ago, length, minutes) => @walk(ago, length, minutes)
-    :walked_daily(days_before, days_since, length, minutes) => {
-      for day in days_since + 1..=30 - days_before { @walk(24 * day, length, minutes) }
-    }
-    :moved_out(cow, ago) => @diaries[cow].groups.change("lame", hours.start_of(now - ago))
-    :left(cow, ago) => @diaries[cow].groups.end(hours.start_of(now - ago))
   }
 }
 
 test "whatever happens, the sort, watch and unchecked lines are a plain model's" (
   cows: [Character; 8],
   steps: UsualSteps,
-  happenings: Happenings,
+  events: Events,
   odd_day: OddDay?,
   gaps: Gaps,
 ) {
   var herd = if each(true, false) { Herd(8) } else { Herd.of(cows, steps) }
-  for happening in happenings { herd.live_through(happening) }
+  herd.live_through(events)
   if odd_day is some(day) { herd.spend(day) }
   herd.lose(gaps)
   expect herd.sign_lines() == plain_list.sign_lines(herd.diaries)
@@ -981,7 +1003,7 @@ test "whatever happens to moved cows, both lists are a plain model's" (
   settling: SettlingHours?,
   moves_back: MonthAgo?,
   joins_too: MonthAgo?,
-  happenings: Happenings,
+  events: Events,
   missed: Missed?,
 ) {
   var herd = if settling is some(after) {
@@ -990,17 +1012,13 @@ test "whatever happens to moved cows, both lists are a plain model's" (
     Herd.with_move(move)
   }
 
-  if moves_back is some(ago) {
-    herd.diaries[0].groups.change("milkers", hours.start_of(now - ago))
-  }
+  if moves_back is some(ago) { herd.place(0, "milkers", ago) }
 
   // One pretend cow, whose days all differ, may be moved too.
   herd.diaries.push(Diary { ..Herd().diaries[11], groups: herd.diaries[1].groups })
-  if joins_too is some(ago) {
-    herd.diaries[11].groups.change("heifers", hours.start_of(now - ago))
-  }
+  if joins_too is some(ago) { herd.place(11, "heifers", ago) }
 
-  for happening in happenings { herd.live_through(happening) }
+  herd.live_through(events)
   if missed is some(it) { herd.lose([Gap { first_cow: 0, other_cows: 0, missed: it }]) }
 
   expect herd.sign_lines() == plain_list.sign_lines(herd.diaries)
@@ -1012,15 +1030,14 @@ test "whatever happens to moved cows, both lists are a plain model's" (
 test "whatever happens, a move between groups that are alike makes no difference to either list" (
   cows: [Character; 8],
   steps: UsualSteps,
-  happenings: Happenings,
+  events: Events,
   gaps: Gaps,
   swaps: [MonthAgo?; 8],
 ) {
   var herd = if each(true, false) { Herd(8) } else { Herd.of(cows, steps) }
-  for happening in happenings {
-    if happening is not :moved_out(_, _) | :left(_, _) { herd.live_through(happening) }
-  }
-
+  herd.live_through(
+    events.filter(it => it is not :moved_out(_, _) | :moved_back(_, _) | :left(_, _))
+  )
   herd.lose(gaps)
   herd.diaries.append(herd.diaries.map(diary => Diary { ..diary, tag: "1{diary.tag}" }))
   for edit twin in herd.diaries[8..] {
@@ -1130,11 +1147,11 @@ fn Herd.to_treat(self) -> List<Text> {
 test "whatever happens, the vet's list is a plain model's" (
   cows: [Character; 8],
   steps: UsualSteps,
-  happenings: Happenings,
+  events: Events,
   gaps: Gaps,
 ) {
   var herd = if each(true, false) { Herd(8) } else { Herd.of(cows, steps) }
-  for happening in happenings { herd.live_through(happening) }
+  herd.live_through(events)
   expect herd.vet_lines() == plain_list.vet_lines(herd.diaries)
   herd.lose(gaps)
   expect herd.vet_lines() == plain_list.vet_lines(herd.diaries)
@@ -1172,45 +1189,7 @@ test "whichever of her own hours are lost, a cow who had a heat isn't treated" (
 }
 
 // ## Who is named as unchecked
-// These draw a few events for a herd of six, in which any two missing cows leave too few to
-// compare.
-
-type CowNumber = Int where 0 <= it < 6
-type HoursAgo = Int where 1 <= it <= 50
-
-type Event =
-  | moved_out(CowNumber, HoursAgo)
-  | moved_back(CowNumber, HoursAgo)
-  | fell_silent(CowNumber, HoursAgo)
-  | missed_half_a_day(CowNumber, HoursAgo)
-  | newly_collared(CowNumber)
-  | fell_ill(CowNumber, HoursAgo)
-  | grew_restless(CowNumber, HoursAgo)
-  | all_fell_silent(HoursAgo)
-  | all_walked(HoursAgo)
-
-type Events = List<Event> where it.size <= 6
-
-fn Herd.after(events: [Event]) -> Herd {
-  var herd = Herd(6)
-  for event in events {
-    match event {
-      :moved_out(cow, ago) => herd.diaries[cow].groups.change("lame", hours.start_of(now - ago))
-      :moved_back(cow, ago) => herd.diaries[cow].groups.change("milkers", hours.start_of(now - ago))
-      :fell_silent(cow, ago) => herd.change(cow, ago, ago, _ => none)
-      :missed_half_a_day(cow, ago) => herd.change(cow, ago, min(ago, 12), _ => none)
-      :newly_collared(cow) => herd.change(cow, diary_hours, diary_hours - 4 * 24, _ => none)
-      :fell_ill(cow, ago) => herd.make_unwell(cow, ago)
-      :grew_restless(cow, ago) =>
-        herd.change(cow, ago + 10, 10, reading => Reading { ..reading, steps: 3000 })
-      :all_fell_silent(ago) => herd.change_all(ago, ago, (_, _) => none)
-      :all_walked(ago) =>
-        herd.change_all(ago, min(ago, 10), (cow, reading) => pretend_cows.walking(cow, reading, 60))
-    }
-  }
-
-  herd
-}
+// In a herd of six, any two missing cows leave too few to compare.
 
 fn list_lines(findings: [Findings], unchecked: Bool) -> List<Text> {
   reports.sorting_list(findings, hours.start_of(now))
@@ -1221,13 +1200,20 @@ fn list_lines(findings: [Findings], unchecked: Bool) -> List<Text> {
 
 test "whatever happens, the list names just the cows who couldn't be checked, and each once" (
   events: Events,
+  gaps: Gaps,
 ) {
-  herd = Herd.after(events)
+  var herd = Herd(6)
+  herd.live_through(events)
+  herd.lose(gaps)
   expect herd.unchecked_lines() == plain_list.unchecked_lines(herd.diaries)
 }
 
-test "being unchecked neither sorts a cow nor hides a sign" (events: Events) {
-  herd = Herd.after(events)
+test "being unchecked neither sorts a cow nor hides a sign" (events: Events, gaps: Gaps) {
+  var herd = Herd(6)
+
+  // Once a brisk daily walk stops, her own hours on it count too, though they weren't shared.
+  herd.live_through(events.filter(it => it is not :walked_daily(_, _, _, _)))
+  herd.lose(gaps)
 
   // The other lines have to be what the shared hours alone give, with nobody named as unchecked.
   shared_only = plain_list.with_shared_hours_only(herd.diaries)
@@ -1254,7 +1240,7 @@ test "a heat that's over a day old when it's uploaded gets no line" {
 
 test "a cow on her own isn't named if only every third hour of hers is heard" {
   var herd = Herd.chewing([20, 20, 20, 20, 20, 20])
-  herd.diaries[0].groups.change("lame", hours.start_of(now - 30))
+  herd.place(0, "lame", 30)
   for ago in 1..=30 {
     herd.change(0, ago, 1, reading => if ago % 3 == 0 {
       Reading { ..reading, chewing: 2 }
