@@ -1,69 +1,15 @@
 // These tests change a few hours of a pretend herd's month, and see who is picked.
-import random
 import /demo/pretend_cows
-import ./history { History }
 import ./plain_list
+import ./pretend_herd {
+  Ago, Character, DayOfMonth, Entries, Events, ExtraSteps, Gap, Gaps, Herd, HourOfDay, is_picked,
+  list_lines, Missed, MonthAgo, now, Percent, plain_cow, UsualSteps, Walk, WalkChewing, WalkHours,
+  WalkMinutes,
+}
 import ./readings { Minutes, Reading }
-import ./records { Kind, Record }
-import ./reports
-import ./vet
-
-const now: Hour = 501_087  // 04:00 on the farm, just before the morning milking.
-
-type Herd { diaries: List<Diary> }
-
-// The cows' tags count from 0.
-fn Herd.new(size: Size = 20) -> Herd {
-  first_hour = now - diary_hours
-  var groups = History<Group>()
-  groups.change("milkers", hours.start_of(first_hour))
-  Herd {
-    diaries: List.filled_by(size, cow => Diary {
-      tag: "{cow}",
-      groups,
-      first_hour,
-      readings: List.filled_by(diary_hours, i => some(pretend_cows.ordinary(cow, first_hour + i))),
-    }),
-  }
-}
-
-// Changes a run of a cow's hours, which begins `ago` hours before now.
-fn Herd.change(edit self, cow: Int, ago: Int, length: Int, f: fn(Reading) -> Reading?) {
-  for edit hour in @diaries[cow].readings[diary_hours - ago..diary_hours - ago + length] {
-    if hour is some(reading) { hour = f(reading) }
-  }
-}
-
-fn Herd.change_all(edit self, ago: Int, length: Int, f: fn(Int, Reading) -> Reading?) {
-  for cow in 0..@diaries.size { @change(cow, ago, length, reading => f(cow, reading)) }
-}
-
-fn Herd.make_unwell(edit self, cow: Int, ago: Int) {
-  @change(cow, ago, ago, reading => pretend_cows.unwell(reading))
-}
-
-fn Herd.make_restless(edit self, cow: Int, ago: Int, length: Int = 10) {
-  @change(cow, ago, length, reading => pretend_cows.restless(reading))
-}
-
-fn Herd.place(edit self, cow: Int, group: Group, ago: Int) {
-  @diaries[cow].groups.change(group, hours.start_of(now - ago))
-}
-
-fn Herd.remove(edit self, cow: Int, ago: Int) {
-  @diaries[cow].groups.end(hours.start_of(now - ago))
-}
-
-fn Findings.is_picked(self) -> Bool { @needs_sorting(hours.start_of(now)) }
-
-fn Herd.picked(self) -> List<Text> {
-  assess_herd(@diaries).filter(cow => cow.is_picked()).map(cow => "{cow.tag}")
-}
-
-fn Herd.findings(self, cow: Int) -> Findings { assess_herd(@diaries)[cow] }
 
 test "in an ordinary month, everyone is checked and nobody is picked" {
-  expect assess_herd(Herd(200).diaries).all(cow => cow.blind_spot is none and not cow.is_picked())
+  expect Herd(200).assess().all(cow => cow.blind_spot is none and not is_picked(cow))
 }
 
 test "a cow who chews half as much is picked, even after ten days of it" {
@@ -114,21 +60,21 @@ test "a cow who can't be checked has the reason" {
   herd.change(0, 48, 48, _ => none)
   herd.change(1, diary_hours, diary_hours - 4 * 24, _ => none)
   herd.place(2, "lame", 48)
-  expect assess_herd(herd.diaries)[..4].map(cow => cow.blind_spot)
+  expect herd.assess()[..4].map(cow => cow.blind_spot)
     == [:unheard, :still_learning, :no_group_to_compare, none]
 }
 
 test "the rest of a group of six are named when two of its collars go silent" {
   var herd = Herd(6)
   for cow in 0..2 { herd.change(cow, 9, 9, _ => none) }  // Four more hours of the day were walks.
-  expect assess_herd(herd.diaries).map(cow => cow.blind_spot == :no_group_to_compare)
+  expect herd.assess().map(cow => cow.blind_spot == :no_group_to_compare)
     == [false, false, true, true, true, true]
 }
 
 test "a group that has walked for 13 hours is named as unchecked, and nobody is picked" {
   var herd = Herd()
   herd.change_all(13, 13, (cow, reading) => pretend_cows.walking(cow, reading, 60))
-  expect assess_herd(herd.diaries).all(cow => cow.blind_spot == :no_group_to_compare)
+  expect herd.assess().all(cow => cow.blind_spot == :no_group_to_compare)
   expect herd.picked() == []
 }
 
@@ -154,8 +100,7 @@ test "a restless cow is picked only if she was restless about three weeks before
   herd.make_restless(1, ago: 12 + 10 * 24)
   herd.make_restless(3, ago: 12 + 21 * 24)  // She's in calf now.
   expect herd.picked() == ["0"]
-  expect assess_herd(herd.diaries)[..4].map(cow => cow.restlessness is not none)
-    == [true, true, true, false]
+  expect herd.assess()[..4].map(cow => cow.restlessness is not none) == [true, true, true, false]
 }
 
 test "a gap in the middle of an episode doesn't make it two" {
@@ -164,19 +109,6 @@ test "a gap in the middle of an episode doesn't make it two" {
   for ago in [34, 22, 10] { herd.make_restless(0, ago) }
   herd.change(0, 24, 14, _ => none)
   expect herd.picked() == ["0"]
-}
-
-type Ago = Int where 8 <= it <= 30
-type WalkMinutes = Int where 1 <= it <= 60
-type WalkHours = Int where 1 <= it <= 30
-
-// Each cow takes her own number of steps, and stops chewing. Stragglers set off an hour late.
-fn Herd.walk(edit self, ago: Int, length: Int, minutes: Int, has_stragglers: Bool = true) {
-  for cow in 0..@diaries.size {
-    delay = Int(has_stragglers and cow % 4 == 0)
-    start = ago - delay
-    @change(cow, start, min(length, start), reading => pretend_cows.walking(cow, reading, minutes))
-  }
 }
 
 test "a shared walk picks nobody, even three weeks after another or after a heat" (
@@ -188,7 +120,7 @@ test "a shared walk picks nobody, even three weeks after another or after a heat
   herd.walk(ago, length, minutes)
   herd.walk(ago + 21 * 24, length, minutes)
   herd.make_restless(1, ago + 20 * 24)
-  expect assess_herd(herd.diaries).all(cow => cow.restlessness is none and not cow.is_picked())
+  expect herd.assess().all(cow => cow.restlessness is none and not is_picked(cow))
 }
 
 test "a shared walk doesn't hide a sick cow, or one who's ready to breed" {
@@ -205,7 +137,7 @@ test "signs are still found in a group that has been on the move for three days"
   herd.make_unwell(1, ago: 24)
   for ago in [10, 10 + 21 * 24] { herd.make_restless(2, ago) }
   expect herd.picked() == ["1", "2"]
-  expect assess_herd(herd.diaries).all(cow => cow.blind_spot is none)
+  expect herd.assess().all(cow => cow.blind_spot is none)
 }
 
 test "a cow who joins a group that always walks further isn't restless" {
@@ -217,59 +149,10 @@ test "a cow who joins a group that always walks further isn't restless" {
 
   herd.place(15, "hill", 24)
   herd.change(15, 24, 24, reading => pretend_cows.walking(15, reading, 10))
-  expect assess_herd(herd.diaries).all(cow => cow.restlessness is none and not cow.is_picked())
+  expect herd.assess().all(cow => cow.restlessness is none and not is_picked(cow))
 }
 
 // ## Cows with strong habits
-// These differ far more than pretend cows do, but each does just the same every day.
-
-type Percent = Int where 100 <= it <= 400
-type HourOfDay = Int where 0 <= it < 24
-type UsualSteps = Int where 10 <= it <= 500
-type NapHours = Int where 0 <= it <= 6
-
-// She has a gait of her own, a time of day at which she chews more or less than the rest, and
-// another at which she lies down.
-data Character {
-  gait: Percent,
-  bout_start: HourOfDay,
-  bout_hours: HourOfDay,
-  bout_chewing: Minutes,
-  nap_start: HourOfDay = 0,
-  nap_hours: NapHours = 0,
-}
-
-const plain_cow = Character { gait: 100, bout_start: 0, bout_hours: 0, bout_chewing: 0 }
-
-fn Character.reading(self, steps: Int, chewing: Minutes) -> Reading {
-  Reading { steps: u16(steps * @gait / 100), grazing: min(60 - chewing, 20), chewing }
-}
-
-// They all lie still for six hours of each day.
-fn Character.usual(self, index: Int, steps: UsualSteps) -> Reading {
-  is_in_bout = (index - @bout_start).floor_mod(24) < @bout_hours
-  is_lying = index % 24 >= 18 or (index - @nap_start).floor_mod(24) < @nap_hours
-  @reading(if is_lying { 0 } else { steps }, if is_in_bout { @bout_chewing } else { 20 })
-}
-
-fn Herd.of(cows: [Character], steps: UsualSteps) -> Herd {
-  var herd = Herd(cows.size)
-  for number, cow in cows {
-    herd.diaries[number].readings = List.filled_by(diary_hours, i => some(cow.usual(i, steps)))
-  }
-
-  herd
-}
-
-fn Herd.sign_lines(self) -> List<Text> {
-  lines = list_lines(assess_herd(@diaries), unchecked: false)
-  copy lines[1..lines.size - 1]
-}
-
-fn Herd.unchecked_lines(self) -> List<Text> { list_lines(assess_herd(@diaries), unchecked: true) }
-
-type ExtraSteps = Int where 150 <= it <= 1200
-type WalkChewing = u8 where it <= 20
 
 test "a shared walk of any pace and length lists nobody, however the cows differ" (
   odd_cows: [Character; 4],
@@ -293,9 +176,6 @@ test "a shared walk of any pace and length lists nobody, however the cows differ
 }
 
 type DaysHeard = Int where 6 <= it <= 30
-type DayOfMonth = Int where 0 <= it < 30
-
-data Walk { extra_steps: ExtraSteps, chewing: WalkChewing }
 
 // Each day has one of two walks, or none. The first five days are always learned from, and at least
 // two of those have none. That's so that her habit can be seen at all.
@@ -430,48 +310,6 @@ test "a heat on her group's one calm day isn't taken for her habit" {
 // ## Missing hours
 // These herds have eight cows, so a group's hour is left out when any four are missing.
 
-type OneOfEight = Int where 0 <= it < 8
-type HoursAgo = Int where 1 <= it <= 50
-type MonthAgo = Int where 1 <= it <= diary_hours
-
-type Missed =
-  | since(HoursAgo)
-  | lately(HoursAgo, WalkHours)
-  | earlier(MonthAgo, MonthAgo)
-  | each_day(HourOfDay, HourOfDay)
-  | at_random(u8)
-  | before_new_collar
-
-// It's in the hours of this many cows, counting on from the first.
-data Gap { first_cow: OneOfEight, other_cows: OneOfEight, missed: Missed }
-
-type Gaps = List<Gap> where it.size <= 5
-
-fn Herd.lose(edit self, gaps: [Gap]) {
-  for gap in gaps {
-    for next in 0..=gap.other_cows {
-      cow = (gap.first_cow + next) % @diaries.size
-      for index, edit reading in @diaries[cow].readings {
-        if gap.missed.covers(cow, diary_hours - index) { reading = none }
-      }
-    }
-  }
-}
-
-fn Missed.covers(self, cow: Int, ago: Int) -> Bool {
-  match self {
-    :since(start) => ago <= start
-    :lately(start, length) => start - length < ago <= start
-    :earlier(start, length) => start - length < ago <= start
-    :each_day(start, length) => (ago - start).floor_mod(24) < length
-    :at_random(seed) => {
-      var rng = random.stream(seed, cow * diary_hours + ago)
-      rng.below(3) == 0
-    }
-    :before_new_collar => ago > 4 * 24
-  }
-}
-
 // Any five of these cows have a plain one in the middle, so however long the gaps, they leave the
 // group's hours as they were or else leave them out.
 fn mostly_plain(odd_cows: [Character; 2]) -> List<Character> {
@@ -539,13 +377,6 @@ test "a cow in heat again is sorted if four hours of each day were heard, whatev
 }
 
 // ## Who is in the middle of her group
-
-// Each cow chews for this many minutes in every hour.
-fn Herd.chewing(minutes: [Minutes]) -> Herd {
-  var herd = Herd(minutes.size)
-  herd.change_all(diary_hours, diary_hours, (cow, _) => plain_cow.reading(150, minutes[cow]))
-  herd
-}
 
 test "a sick cow isn't hidden by pulling her own group's middle down" {
   var herd = Herd.chewing([20, 14, 16, 24, 26])
@@ -713,10 +544,6 @@ fn Herd.fitting_in(move: Move, after: Int) -> Herd {
   }
 
   herd
-}
-
-fn Herd.vet_verdict(self, cow: Int) -> vet.Verdict {
-  vet.assess_herd(@diaries, hours.start_of(now))[cow].verdict
 }
 
 type SettlingHours = Int where 0 <= it <= 120
@@ -891,7 +718,7 @@ test "however her group leaves its routine, a cow who chews two hours less is ca
   var herd = Herd.of(cows[..size], steps)
   herd.spend(odd_day)
   day = herd.last_day()
-  findings = assess_herd(herd.diaries)
+  findings = herd.assess()
   named = named_for_routine(findings)
   for cow in 0..size {
     is_in_doubt =
@@ -909,7 +736,7 @@ test "whatever her group does, a cow who chews her usual or more isn't called il
   var herd = Herd.of(cows[..size], steps)
   herd.spend(odd_day)
   day = herd.last_day()
-  for cow, findings in assess_herd(herd.diaries) {
+  for cow, findings in herd.assess() {
     expect minutes_under_usual(day, cow) > 0 or findings.low_chewing is none
   }
 }
@@ -935,53 +762,10 @@ test "a cow in doubt is named at 120 minutes under her own usual, and not at 119
   var herd = Herd.chewing(List.filled(6, Minutes(20)))
   herd.change_all(24, 24, (_, _) => plain_cow.reading(300, 15))
   herd.change(0, 1, 1, _ => plain_cow.reading(300, u8(last_hour)))
-  expect named_for_routine(assess_herd(herd.diaries)).has("0") == is_named
+  expect named_for_routine(herd.assess()).has("0") == is_named
 }
 
 // ## Every line and its reason
-
-type SinceLastHeat = Int where 40 <= it <= 26 * 24
-type HeatHours = Int where 3 <= it <= 14
-type HeatSteps = u16 where 900 <= it <= 3000
-
-// What the cows did, or where they were put. A `Gap` says which of their hours weren't heard.
-type Event =
-  | was_ill(OneOfEight, MonthAgo)
-  | was_restless(OneOfEight, MonthAgo, HeatHours, HeatSteps)
-  | is_restless_again(OneOfEight, HoursAgo, SinceLastHeat, HeatHours)
-  | all_walked(HoursAgo, WalkHours, WalkMinutes, has_stragglers: Bool)
-  | walked_daily(DayOfMonth, DayOfMonth, HourOfDay, WalkMinutes)
-  | moved_out(OneOfEight, HoursAgo)
-  | moved_back(OneOfEight, HoursAgo)
-  | left(OneOfEight, HoursAgo)
-
-type Events = List<Event> where it.size <= 6
-
-fn Herd.stir(edit self, cow: Int, ago: Int, length: Int, steps: u16 = 900) {
-  @change(cow, ago, min(length, ago), reading => Reading { ..reading, steps })
-}
-
-// In a herd of fewer than eight, the cows' numbers wrap around.
-fn Herd.live_through(edit self, events: [Event]) {
-  size = @diaries.size
-  for event in events {
-    match event {
-      :was_ill(cow, ago) => @make_unwell(cow % size, ago)
-      :was_restless(cow, ago, length, steps) => @stir(cow % size, ago, length, steps)
-      :is_restless_again(cow, ago, since, length) => {
-        for start in [ago, ago + since] { @stir(cow % size, start, length) }
-      }
-      :all_walked(ago, length, minutes, has_stragglers) =>
-        @walk(ago, length, minutes, has_stragglers)
-      :walked_daily(days_before, days_since, length, minutes) => {
-        for day in days_since + 1..=30 - days_before { @walk(24 * day, length, minutes) }
-      }
-      :moved_out(cow, ago) => @place(cow % size, "lame", ago)
-      :moved_back(cow, ago) => @place(cow % size, "milkers", ago)
-      :left(cow, ago) => @remove(cow % size, ago)
-    }
-  }
-}
 
 test "whatever happens, the sort, watch and unchecked lines are a plain model's" (
   cows: [Character; 8],
@@ -1051,44 +835,12 @@ test "whatever happens, a move between groups that are alike makes no difference
     moved.diaries[cow + 8].groups.change("milkers", moment)
   }
 
-  expect assess_herd(moved.diaries).map(cow => Findings { ..cow, group: "any" })
-    == assess_herd(herd.diaries).map(cow => Findings { ..cow, group: "any" })
+  expect moved.assess().map(cow => Findings { ..cow, group: "any" })
+    == herd.assess().map(cow => Findings { ..cow, group: "any" })
   expect moved.vet_lines() == herd.vet_lines()
 }
 
 // ## With the farmer's records
-// Every cow gets the same records, which fall on an hour or a minute to either side of one.
-
-type Nudge = Int where -1 <= it <= 1
-type Recently = Int where 1 <= it <= 80
-type DaysAgo = Int where 2 <= it <= 51
-type Age = hours(Recently) | days(DaysAgo, HourOfDay)
-type Entry = (Kind, Age, Nudge)
-type Entries = List<Entry> where it.size <= 6
-
-fn Herd.record(edit self, entries: [Entry]) {
-  for (kind, age, nudge) in entries {
-    ago = match age {
-      :hours(count) => count
-      :days(count, extra) => 24 * count + extra
-    }
-
-    record = Record { kind, moment: hours.start_of(now - ago) + 1m * nudge }
-    for edit diary in @diaries { diary.records.add(record) }
-  }
-}
-
-// Cows 0 to 4 are restless in different ways, 1 and 5 are ill, and 6 isn't heard.
-fn Herd.with_signs(ago: Ago) -> Herd {
-  var herd = Herd.chewing(List.filled(14, Minutes(20)))
-  for cow in 0..3 { herd.stir(cow, ago, 6) }
-  herd.stir(2, ago + 21 * 24, 6)
-  herd.stir(3, ago + 24, 30)
-  for start in [ago, ago + 40] { herd.stir(4, start, 4) }
-  for cow in [1, 5] { herd.make_unwell(cow, ago: 24) }
-  herd.change(6, 48, 48, _ => none)
-  herd
-}
 
 test "whatever is recorded, the sort, watch and already mated lines are a plain model's" (
   ago: Ago,
@@ -1134,16 +886,6 @@ test "whatever was recorded before her scan, no line calls a cow in calf ready t
 
 // ## The vet's list
 
-fn Herd.vet_lines(self) -> List<Text> {
-  moment = hours.start_of(now)
-  reports.vet_list(vet.assess_herd(@diaries, moment), moment).lines().map(line => "{line}")
-}
-
-fn Herd.to_treat(self) -> List<Text> {
-  tags = @vet_lines()[1].strip_prefix("no heat:").map(it => "{it}") else ""
-  tags.words().map(tag => "{tag}")
-}
-
 test "whatever happens, the vet's list is a plain model's" (
   cows: [Character; 8],
   steps: UsualSteps,
@@ -1167,7 +909,7 @@ test "whatever was recorded before, no line names a cow for the vet once she's m
   entries: Entries,
 ) {
   var herd = Herd.with_signs(10)
-  herd.record(entries + [(each(Kind.mated, Kind.in_calf), :hours(1), 1)])
+  herd.record(entries + [(each(records.Kind.mated, records.Kind.in_calf), :hours(1), 1)])
   expect herd.vet_lines()[1..] == ["end"]
 }
 
@@ -1191,13 +933,6 @@ test "whichever of her own hours are lost, a cow who had a heat isn't treated" (
 // ## Who is named as unchecked
 // In a herd of six, any two missing cows leave too few to compare.
 
-fn list_lines(findings: [Findings], unchecked: Bool) -> List<Text> {
-  reports.sorting_list(findings, hours.start_of(now))
-    .lines()
-    .filter(line => line.starts_with("unchecked") == unchecked)
-    .map(line => "{line}")
-}
-
 test "whatever happens, the list names just the cows who couldn't be checked, and each once" (
   events: Events,
   gaps: Gaps,
@@ -1218,8 +953,7 @@ test "being unchecked neither sorts a cow nor hides a sign" (events: Events, gap
   // The other lines have to be what the shared hours alone give, with nobody named as unchecked.
   shared_only = plain_list.with_shared_hours_only(herd.diaries)
   signs = assess_herd(shared_only).map(cow => Findings { ..cow, blind_spot: none })
-  expect list_lines(assess_herd(herd.diaries), unchecked: false)
-    == list_lines(signs, unchecked: false)
+  expect list_lines(herd.assess(), unchecked: false) == list_lines(signs, unchecked: false)
 }
 
 // ## What the list gets wrong
@@ -1259,7 +993,7 @@ test "a sickness that most of a group has is hidden while they chew at least hal
     herd.change(cow, 24, 24, _ => plain_cow.reading(150, u8(chewing)))
   }
 
-  expect herd.picked() == [] and named_for_routine(assess_herd(herd.diaries)).size == named
+  expect herd.picked() == [] and named_for_routine(herd.assess()).size == named
 }
 
 test "a brisk walk's hours don't count toward half a day off her group's routine" {
