@@ -20,6 +20,7 @@ pub type HoursAgo = Int where 1 <= it <= 50
 pub type MonthAgo = Int where 1 <= it <= diary_hours
 pub type Ago = Int where 8 <= it <= 30
 pub type UsualSteps = Int where 10 <= it <= 500
+pub type MinutesLost = u8 where 1 <= it <= 30
 pub type OneOfEight = Int where 0 <= it < 8
 
 pub data Herd { diaries: List<Diary> }

@@ -2,9 +2,9 @@
 import /demo/pretend_cows
 import ./plain_list
 import ./pretend_herd {
-  Ago, Character, DayOfMonth, Entries, Events, ExtraSteps, Gap, Gaps, Herd, HourOfDay, is_picked,
-  list_lines, Missed, MonthAgo, now, Percent, plain_cow, UsualSteps, Walk, WalkChewing, WalkHours,
-  WalkMinutes,
+  Ago, Character, DayOfMonth, Entries, Events, ExtraSteps, Gaps, Herd, HourOfDay, is_picked,
+  list_lines, MinutesLost, MonthAgo, now, Percent, plain_cow, UsualSteps, Walk, WalkChewing,
+  WalkHours, WalkMinutes,
 }
 import ./readings { Minutes, Reading }
 
@@ -111,6 +111,8 @@ test "a gap in the middle of an episode doesn't make it two" {
   expect herd.picked() == ["0"]
 }
 
+// ## Shared walks
+
 test "a shared walk picks nobody, even three weeks after another or after a heat" (
   ago: Ago,
   length: WalkHours,
@@ -140,19 +142,7 @@ test "signs are still found in a group that has been on the move for three days"
   expect herd.assess().all(cow => cow.blind_spot is none)
 }
 
-test "a cow who joins a group that always walks further isn't restless" {
-  var herd = Herd()
-  for cow in 0..10 {
-    herd.place(cow, "hill", diary_hours)
-    herd.change(cow, diary_hours, diary_hours, reading => pretend_cows.walking(cow, reading, 10))
-  }
-
-  herd.place(15, "hill", 24)
-  herd.change(15, 24, 24, reading => pretend_cows.walking(15, reading, 10))
-  expect herd.assess().all(cow => cow.restlessness is none and not is_picked(cow))
-}
-
-// ## Cows with strong habits
+// ## Walks, for cows with strong habits
 
 test "a shared walk of any pace and length lists nobody, however the cows differ" (
   odd_cows: [Character; 4],
@@ -415,7 +405,6 @@ test "keen chewers who were split off aren't sorted as their habits catch up" {
 }
 
 type GroupSize = Int where 5 <= it <= 8
-type MinutesLost = u8 where 1 <= it <= 30
 
 test "whoever her herdmates are, she's sorted just if she chewed two hours less than usual" (
   cows: [Character; 8],
@@ -467,180 +456,6 @@ test "whoever goes silent, is sold or is left behind, cows who do their usual ar
   }
 
   expect herd.sign_lines() == []
-}
-
-// ## A move between groups that differ
-
-// A day in two parts, which is the same every day.
-data Pattern { start: HourOfDay, hours: HourOfDay, steps: [UsualSteps; 2], chewing: [Minutes; 2] }
-
-fn Pattern.reading(self, index: Int) -> Reading {
-  stretch = Int((index - @start).floor_mod(24) < @hours)
-  plain_cow.reading(@steps[stretch], @chewing[stretch])
-}
-
-// Cow 0 leaves five milkers for five heifers, and goes on as she always has. If the group is new,
-// the other heifers were in another one until then.
-data Move { her: Pattern, milkers: Pattern, heifers: Pattern, ago: MonthAgo, is_new_group: Bool }
-
-fn Herd.with_move(move: Move) -> Herd {
-  var herd = Herd(11)
-  for cow, edit diary in herd.diaries {
-    pattern = if cow == 0 { move.her } else if cow <= 5 { move.milkers } else { move.heifers }
-    diary.readings = List.filled_by(diary_hours, i => some(pattern.reading(i)))
-    if cow > 5 {
-      diary.groups.change(
-        if move.is_new_group { "dry" } else { "heifers" },
-        hours.start_of(diary.first_hour),
-      )
-    }
-
-    if cow == 0 or cow > 5 {
-      diary.groups.change("heifers", hours.start_of(now - move.ago))
-    }
-  }
-
-  herd
-}
-
-// Returns how long a cow chewed in the day that began this many hours ago.
-fn Herd.chewed(self, cow: Int, ago: Int) -> Int {
-  @diaries[cow].readings[diary_hours - ago..][..24].sum(hour => Int(hour?.chewing else 0))
-}
-
-type IllHours = Int where 24 <= it <= 240
-
-test "a moved cow who chews two hours less than her usual and her new group is ill or unchecked" (
-  move: Move,
-  length: IllHours,
-  lost: MinutesLost,
-) {
-  var herd = Herd.with_move(Move { ..move, ago: max(move.ago, 24) })
-  herd.change(0, length, length, reading => Reading {
-    ..reading,
-    chewing: reading.chewing.saturating_sub(lost),
-  })
-
-  if herd.chewed(0, 24) + 120 <= min(herd.chewed(0, diary_hours), herd.chewed(6, 24)) {
-    her = herd.findings(0)
-    expect her.low_chewing is not none or (move.is_new_group and her.blind_spot is not none)
-  }
-}
-
-test "a moved cow isn't ill for her own usual, or for her new group's if she had no lead before" (
-  move: Move,
-) {
-  expect Herd.with_move(move).findings(0).low_chewing is none
-
-  expect Herd.fitting_in(move, after: 0).findings(0).low_chewing is none
-}
-
-// Cow 0 does just what the milkers do, until she has been with the heifers for this many hours.
-// From then on she does just what they do.
-fn Herd.fitting_in(move: Move, after: Int) -> Herd {
-  var herd = Herd.with_move(Move { ..move, her: move.milkers })
-  for i in diary_hours - move.ago + after..diary_hours {
-    herd.diaries[0].readings[i] = move.heifers.reading(i)
-  }
-
-  herd
-}
-
-type SettlingHours = Int where 0 <= it <= 120
-
-test "her usual steps are no heat in any group, whether or not she takes up its pace" (
-  move: Move,
-  settling: SettlingHours,
-) {
-  // Three weeks after a move, her usual is what she has done since.
-  herd = if each(true, false) {
-    Herd.with_move(move)
-  } else {
-    Herd.fitting_in(move, after: if move.ago <= 17 * 24 { settling } else { 0 })
-  }
-
-  expect herd.findings(0).restlessness is none and herd.vet_verdict(0) is not :had_heat
-}
-
-// In each of six hours, she takes three times the most that she or her group otherwise would.
-fn Herd.come_into_heat(edit self, move: Move, ago: Int) {
-  for i in diary_hours - ago..diary_hours - ago + 6 {
-    group = if diary_hours - i <= move.ago { move.heifers } else { move.milkers }
-    usual = @diaries[0].readings[i] else panic("no hour has been lost")
-    steps = max(3 * max(usual.steps, group.reading(i).steps), 300)
-    @diaries[0].readings[i] = Reading { ..usual, steps }
-  }
-}
-
-test "whichever pace a moved cow keeps, her heat gets her a line or has her named as unchecked" (
-  move: Move,
-) {
-  var herd = if each(true, false) { Herd.with_move(move) } else { Herd.fitting_in(move, after: 0) }
-  herd.come_into_heat(move, 6)
-  her = herd.findings(0)
-  expect her.restlessness is not none or her.blind_spot == :unclear_after_move
-  expect herd.vet_verdict(0) is not :no_heat
-}
-
-test "a cow who keeps her own pace in a quieter group is sorted for a heat on her cycle" (
-  drawn: Move,
-) {
-  var quieter = copy drawn.milkers
-  for i in 0..2 {
-    quieter.steps[i] = min(quieter.steps[i], drawn.heifers.steps[i])
-  }
-
-  move = Move { ..drawn, her: drawn.milkers, heifers: quieter }
-  var herd = Herd.with_move(move)
-  for ago in [6, 6 + 21 * 24] { herd.come_into_heat(move, ago) }
-  expect herd.picked() == ["0"]
-}
-
-type Newcomers = Int where 1 <= it <= 8
-
-test "however many cows join a group and keep their own level, only a sick one is listed" (
-  drawn: Move,
-  newcomers: Newcomers,
-) {
-  var herd = Herd.with_move(Move { ..drawn, her: drawn.milkers, is_new_group: false })
-  for cow in 11..10 + newcomers { herd.diaries.push(Diary { ..herd.diaries[0], tag: "{cow}" }) }
-  expect herd.sign_lines() == []
-
-  if drawn.heifers.chewing.all(minutes => minutes >= 10) {
-    herd.change(6, 24, 24, reading => Reading { ..reading, chewing: reading.chewing - 10 })
-    expect herd.picked() == ["6"]
-  }
-}
-
-// Her group's walk is further than it ever goes, but may be no further than her old one's usual.
-test "a shared walk lists nobody, whichever group she came from and whichever pace she keeps" (
-  her: Character,
-  steps: [UsualSteps; 2],
-  moved: MonthAgo,
-  ago: Ago,
-  length: WalkHours,
-  walk: Walk,
-) {
-  var herd = Herd.of([her] + List.filled(10, plain_cow), steps[0])
-
-  // If she had trailed her new group for three weeks, outwalking it would be a change of her own.
-  keeps_her_pace = each(true, false) and (moved <= 17 * 24 or steps[1] <= steps[0])
-  for cow, edit diary in herd.diaries {
-    if 1 <= cow <= 5 { continue }
-    since = if cow == 0 { moved } else { diary_hours }
-    diary.groups.change("heifers", hours.start_of(now - since))
-    character = if cow == 0 { her } else { plain_cow }
-    for i in diary_hours - since..diary_hours {
-      if ago - length < diary_hours - i <= ago {
-        diary.readings[i] = character.reading(steps[1] + walk.extra_steps, walk.chewing)
-      } else if cow > 0 or not keeps_her_pace {
-        diary.readings[i] = character.usual(i, steps[1])
-      }
-    }
-  }
-
-  expect herd.sign_lines() == []
-  expect herd.vet_verdict(0) is not :had_heat
 }
 
 // ## A day that's out of the ordinary
@@ -782,64 +597,6 @@ test "whatever happens, the sort, watch and unchecked lines are a plain model's"
   expect herd.unchecked_lines() == plain_list.unchecked_lines(herd.diaries)
 }
 
-test "whatever happens to moved cows, both lists are a plain model's" (
-  move: Move,
-  settling: SettlingHours?,
-  moves_back: MonthAgo?,
-  joins_too: MonthAgo?,
-  events: Events,
-  missed: Missed?,
-) {
-  var herd = if settling is some(after) {
-    Herd.fitting_in(move, after)
-  } else {
-    Herd.with_move(move)
-  }
-
-  if moves_back is some(ago) { herd.place(0, "milkers", ago) }
-
-  // One pretend cow, whose days all differ, may be moved too.
-  herd.diaries.push(Diary { ..Herd().diaries[11], groups: herd.diaries[1].groups })
-  if joins_too is some(ago) { herd.place(11, "heifers", ago) }
-
-  herd.live_through(events)
-  if missed is some(it) { herd.lose([Gap { first_cow: 0, other_cows: 0, missed: it }]) }
-
-  expect herd.sign_lines() == plain_list.sign_lines(herd.diaries)
-  expect herd.vet_lines() == plain_list.vet_lines(herd.diaries)
-  expect herd.unchecked_lines() == plain_list.unchecked_lines(herd.diaries)
-}
-
-// Each cow has a twin among the heifers. Some swap with theirs, so the groups stay just alike.
-test "whatever happens, a move between groups that are alike makes no difference to either list" (
-  cows: [Character; 8],
-  steps: UsualSteps,
-  events: Events,
-  gaps: Gaps,
-  swaps: [MonthAgo?; 8],
-) {
-  var herd = if each(true, false) { Herd(8) } else { Herd.of(cows, steps) }
-  herd.live_through(
-    events.filter(it => it is not :moved_out(_, _) | :moved_back(_, _) | :left(_, _))
-  )
-  herd.lose(gaps)
-  herd.diaries.append(herd.diaries.map(diary => Diary { ..diary, tag: "1{diary.tag}" }))
-  for edit twin in herd.diaries[8..] {
-    twin.groups.change("heifers", hours.start_of(twin.first_hour))
-  }
-
-  var moved = copy herd
-  for cow, swap in swaps {
-    moment = hours.start_of(now - (swap else continue))
-    moved.diaries[cow].groups.change("heifers", moment)
-    moved.diaries[cow + 8].groups.change("milkers", moment)
-  }
-
-  expect moved.assess().map(cow => Findings { ..cow, group: "any" })
-    == herd.assess().map(cow => Findings { ..cow, group: "any" })
-  expect moved.vet_lines() == herd.vet_lines()
-}
-
 // ## With the farmer's records
 
 test "whatever is recorded, the sort, watch and already mated lines are a plain model's" (
@@ -882,52 +639,6 @@ test "whatever was recorded before her scan, no line calls a cow in calf ready t
   herd.record(entries + [(:in_calf, :hours(1), 1)])
   expect herd.sign_lines().all(line => not line.contains("ready to breed"))
   expect herd.picked() == ["1", "5"]
-}
-
-// ## The vet's list
-
-test "whatever happens, the vet's list is a plain model's" (
-  cows: [Character; 8],
-  steps: UsualSteps,
-  events: Events,
-  gaps: Gaps,
-) {
-  var herd = if each(true, false) { Herd(8) } else { Herd.of(cows, steps) }
-  herd.live_through(events)
-  expect herd.vet_lines() == plain_list.vet_lines(herd.diaries)
-  herd.lose(gaps)
-  expect herd.vet_lines() == plain_list.vet_lines(herd.diaries)
-}
-
-test "whatever is recorded, the vet's list is a plain model's" (entries: Entries) {
-  var herd = Herd.with_signs(10)
-  herd.record(entries)
-  expect herd.vet_lines() == plain_list.vet_lines(herd.diaries)
-}
-
-test "whatever was recorded before, no line names a cow for the vet once she's mated or in calf" (
-  entries: Entries,
-) {
-  var herd = Herd.with_signs(10)
-  herd.record(entries + [(each(records.Kind.mated, records.Kind.in_calf), :hours(1), 1)])
-  expect herd.vet_lines()[1..] == ["end"]
-}
-
-type VetAgo = Int where 4 <= it <= 603
-
-test "whichever of her own hours are lost, a cow who had a heat isn't treated" (
-  ago: VetAgo,
-  lost: [Bool; 4],
-  missed: Missed?,
-) {
-  var herd = Herd.chewing(List.filled(8, Minutes(20)))
-  herd.stir(0, ago, 4)
-  for i, is_lost in lost {
-    if is_lost { herd.change(0, ago - i, 1, _ => none) }
-  }
-
-  if missed is some(it) { herd.lose([Gap { first_cow: 0, other_cows: 0, missed: it }]) }
-  expect herd.to_treat() == ["1", "2", "3", "4", "5", "6", "7"]
 }
 
 // ## Who is named as unchecked
@@ -1001,35 +712,4 @@ test "a brisk walk's hours don't count toward half a day off her group's routine
   herd.change_all(17, 6, (_, _) => plain_cow.reading(2000, 0))
   herd.change_all(11, 11, (cow, _) => plain_cow.reading(300, if cow == 0 { 14 } else { 20 }))
   expect herd.picked() == [] and herd.findings(0).blind_spot is none
-}
-
-fn all_day(steps: UsualSteps, chewing: Minutes) -> Pattern {
-  Pattern { start: 0, hours: 0, steps: [steps; 2], chewing: [chewing; 2] }
-}
-
-test "a light chewer who goes on trailing her new group is sorted once that's two hours a day" {
-  (chewing, expected) = each((16, 0), (15, 1))
-  her = all_day(150, 20)
-  var herd = Herd.with_move(Move {
-    her,
-    milkers: all_day(150, 26),
-    heifers: her,
-    ago: 48,
-    is_new_group: false,
-  })
-
-  herd.change(0, 48, 48, reading => Reading { ..reading, chewing: u8(chewing) })
-  expect herd.picked().size == expected
-}
-
-test "a heat that's under 150 steps above her old pace only has a moved cow named" {
-  (steps, is_found) = each((549, false), (550, true))
-  hill = all_day(400, 20)
-  var herd = Herd.fitting_in(
-    Move { her: hill, milkers: hill, heifers: all_day(150, 20), ago: 120, is_new_group: false },
-    after: 0,
-  )
-  herd.change(0, 6, 6, reading => Reading { ..reading, steps: u16(steps) })
-  expect (herd.findings(0).restlessness is not none) == is_found
-  expect (herd.findings(0).blind_spot == :unclear_after_move) == not is_found
 }
