@@ -5,6 +5,9 @@ import ./hours { Hour }
 import ./readings { Reading }
 import ./records { Records }
 
+// Cows chew and walk in bouts, so nothing is concluded from a day with fewer hours than this.
+pub const min_hours_in_day = 12
+
 pub data Diary {
   tag: Tag,
   groups: History<Group>,

@@ -22,7 +22,7 @@ const min_steps_apart = 50
 const min_chewing_apart = 3
 
 // What she and her group usually do at one hour of the day, and her usual lead over it.
-pub data Usual {
+pub data Habit {
   group_steps: Int,
   group_chewing: Int,
   own_steps: Int,
@@ -41,7 +41,7 @@ pub type Gait = Int where it >= 100
 
 // An hour of the day is none until it has been seen on enough days. Every list of hours, and every
 // index into one, has to begin at the same time of day.
-pub type Habits { day: List<Usual?>, gait: Gait } where day.size == 24
+pub type Habits { day: List<Habit?>, gait: Gait } where day.size == 24
 
 // What's expected of her follows her group. Her usual chewing is her own, and doesn't.
 pub data Comparison {
@@ -67,10 +67,10 @@ pub spec fn chewed_at_most(past: [Paired?], hour_of_day: Int, minutes: Int) -> B
 }
 
 pub spec fn Habits.trails_by_at_most(self, minutes: Int) -> Bool {
-  every hour in @day { hour is not some(usual) or usual.trails_by_at_most(minutes) }
+  every hour in @day { hour is not some(habit) or habit.trails_by_at_most(minutes) }
 }
 
-spec fn Usual.trails_by_at_most(self, minutes: Int) -> Bool {
+spec fn Habit.trails_by_at_most(self, minutes: Int) -> Bool {
   @lead.chewing + minutes >= 0
     and @own_chewing + minutes >= @group_chewing
     and (@calm_lead is not some(calm) or calm.chewing + minutes >= 0)
@@ -85,32 +85,32 @@ pub fn learn(past: [Paired?]) -> Habits {
   // Nor is her own usual ever more than she has really chewed at that hour of the day.
   claim every hour_of_day, hour in result.day {
     every minutes: Int {
-      if hour is some(usual) and chewed_at_most(past, hour_of_day, minutes) {
-        usual.own_chewing <= minutes
+      if hour is some(habit) and chewed_at_most(past, hour_of_day, minutes) {
+        habit.own_chewing <= minutes
       }
     }
   }
 
-  Habits.of(List.filled_by(24, hour_of_day => usual_at(past, hour_of_day)))
+  Habits.of(List.filled_by(24, hour_of_day => habit_at(past, hour_of_day)))
 }
 
-fn Habits.of(day: [Usual?]) -> Habits {
-  known = day.filter_map(usual => usual)
+fn Habits.of(day: [Habit?]) -> Habits {
+  known = day.filter_map(habit => habit)
   Habits {
-    day: day.map(hour => hour.map(usual => Usual {
-      ..usual,
-      off_walk_lead: off_walk_lead(known, usual.group_steps),
+    day: day.map(hour => hour.map(habit => Habit {
+      ..habit,
+      off_walk_lead: off_walk_lead(known, habit.group_steps),
     })),
     gait: gait_over(known),
   }
 }
 
-fn off_walk_lead(day: [Usual], walk_steps: Int) -> Int? {
+fn off_walk_lead(day: [Habit], walk_steps: Int) -> Int? {
   var hours = 0, total = 0
-  for usual in day {
-    if usual.group_steps + slow_walk_extra_steps <= walk_steps {
+  for habit in day {
+    if habit.group_steps + slow_walk_extra_steps <= walk_steps {
       hours += 1
-      total += usual.lead.steps
+      total += habit.lead.steps
     }
   }
 
@@ -128,16 +128,16 @@ pub fn Habits.keeping_her_level(self, routine: Routine) -> Habits {
 }
 
 // In an hour that's just its group's routine, a cow who kept her level is expected to do her usual.
-pub proof fn own_level_is_her_usual(usual: Usual, routine: RoutineHour, hour: Paired, gait: Gait) {
+pub proof fn own_level_is_her_usual(habit: Habit, routine: RoutineHour, hour: Paired, gait: Gait) {
   require hour.group.steps == routine.steps and hour.group.chewing == routine.chewing >= 0
-  require usual.own_steps >= 0 and 0 <= usual.own_chewing <= 60
+  require habit.own_steps >= 0 and 0 <= habit.own_chewing <= 60
 
-  spec expected = compare_hour(hour, usual.keeping_her_level(routine), gait).expected
-  claim expected.steps == usual.own_steps and expected.chewing == usual.own_chewing
+  spec expected = compare_hour(hour, habit.keeping_her_level(routine), gait).expected
+  claim expected.steps == habit.own_steps and expected.chewing == habit.own_chewing
 }
 
-fn Usual.keeping_her_level(self, group: RoutineHour) -> Usual {
-  Usual {
+fn Habit.keeping_her_level(self, group: RoutineHour) -> Habit {
+  Habit {
     ..self,
     group_steps: group.steps,
     group_chewing: group.chewing,
@@ -157,23 +157,23 @@ pub fn Habits.taking_up(self, routine: Routine) -> Habits {
   Habits { ..taken_up, gait: @gait }
 }
 
-fn Usual.taking_up(self, group: RoutineHour) -> Usual {
+fn Habit.taking_up(self, group: RoutineHour) -> Habit {
   group_steps = min(group.steps, @group_steps)
-  Usual { ..self, group_steps, lead: Counts { ..@lead, steps: @lead_at_pace(group_steps) } }
+  Habit { ..self, group_steps, lead: Counts { ..@lead, steps: @lead_at_pace(group_steps) } }
 }
 
 // A cow who outwalks her group does so by less when it takes fewer steps than usual.
-fn Usual.lead_at_pace(self, group_steps: Int) -> Int {
+fn Habit.lead_at_pace(self, group_steps: Int) -> Int {
   if @lead.steps <= 0 or not (0 <= group_steps < @group_steps) { return @lead.steps }
   @lead.steps * group_steps / @group_steps
 }
 
 // Returns whether her habit at this hour was learned beside a group that differs from this one.
 pub fn Habits.is_from_elsewhere(self, index: Size, routine: Routine) -> Bool {
-  usual = @day[index % 24] else return false
+  habit = @day[index % 24] else return false
   group = routine[index % 24] else return false
-  (usual.group_steps - group.steps).abs() >= min_steps_apart
-    or (usual.group_chewing - group.chewing).abs() >= min_chewing_apart
+  (habit.group_steps - group.steps).abs() >= min_steps_apart
+    or (habit.group_chewing - group.chewing).abs() >= min_chewing_apart
 }
 
 // Takes the days on which an hour of the day was seen, oldest first.
@@ -182,25 +182,25 @@ pub fn days_to_learn_from<T>(seen: [T]) -> [T]? {
 }
 
 // It's taken over her whole day, since an hour of lying down has too few steps to tell.
-fn gait_over(day: [Usual]) -> Gait {
-  group_steps = day.sum(usual => usual.group_steps)
-  lead_steps = day.sum(usual => usual.lead.steps)
+fn gait_over(day: [Habit]) -> Gait {
+  group_steps = day.sum(habit => habit.group_steps)
+  lead_steps = day.sum(habit => habit.lead.steps)
   if group_steps <= 0 or lead_steps <= 0 { return 100 }
   100 + 100 * lead_steps / group_steps
 }
 
-fn usual_at(past: [Paired?], hour_of_day: Int) -> Usual? {
+fn habit_at(past: [Paired?], hour_of_day: Int) -> Habit? {
   claim every minutes: Size {
-    if result is some(usual) and trailed_by_at_most(past, minutes) {
-      usual.trails_by_at_most(minutes)
+    if result is some(habit) and trailed_by_at_most(past, minutes) {
+      habit.trails_by_at_most(minutes)
     }
   }
 
   claim every minutes: Int {
-    if result is some(usual)
+    if result is some(habit)
         and 0 <= hour_of_day < 24
         and chewed_at_most(past, hour_of_day, minutes) {
-      usual.own_chewing <= minutes
+      habit.own_chewing <= minutes
     }
   }
 
@@ -232,7 +232,7 @@ fn usual_at(past: [Paired?], hour_of_day: Int) -> Usual? {
     )
   }
 
-  Usual {
+  Habit {
     group_steps,
     group_chewing: median(days.map(paired => paired.group.chewing)),
     own_steps: median(days.map(paired => Int(paired.own.steps))),
@@ -264,7 +264,7 @@ fn calm_lead(days: [Paired], usual_steps: Int) -> CalmLead? {
   CalmLead { steps: min(one.steps, other.steps), chewing: max(one.chewing, other.chewing) }
 }
 
-// Beside this hour, her group's usual one is a slow walk.
+// Returns whether her group took a slow walk's worth of steps fewer than it usually does.
 pub fn is_calm(group: GroupHour, usual_steps: Int) -> Bool {
   group.steps + slow_walk_extra_steps <= usual_steps
 }
@@ -283,18 +283,18 @@ pub fn Habits.hear(self, index: Size, reading: Reading) -> Heard {
     == Counts { steps: reading.steps, grazing: reading.grazing, chewing: reading.chewing }
 
   own = groups.counts_of(reading)
-  usual = @day[index % 24] else return Heard { own, without_lead: own }
+  habit = @day[index % 24] else return Heard { own, without_lead: own }
   without_lead = Counts {
-    steps: max(own.steps - usual.lead.steps, 0),
-    grazing: (own.grazing - usual.lead.grazing).clamp(0, 60),
-    chewing: (own.chewing - usual.lead.chewing).clamp(0, 60),
+    steps: max(own.steps - habit.lead.steps, 0),
+    grazing: (own.grazing - habit.lead.grazing).clamp(0, 60),
+    chewing: (own.chewing - habit.lead.chewing).clamp(0, 60),
   }
 
   Heard {
     own,
     without_lead,
-    walking: walking_shift(own.steps, usual.group_steps + usual.lead.steps),
-    chewing: chewing_shift(own.chewing, usual.group_chewing + usual.lead.chewing),
+    walking: walking_shift(own.steps, habit.group_steps + habit.lead.steps),
+    chewing: chewing_shift(own.chewing, habit.group_chewing + habit.lead.chewing),
   }
 }
 
@@ -310,26 +310,26 @@ fn chewing_shift(minutes: Int, usual: Int) -> Shift {
 
 // In this hour she chewed as much as her habit says, or else kept up with her group on a slow walk.
 pub spec fn Habits.chewed_as_she_could(self, index: Int, hour: Paired) -> Bool {
-  usual = @day[index % 24] else return true
-  hour.own.chewing >= hour.group.chewing + usual.lead.chewing
-    or (hour.group.steps >= usual.group_steps + 150 and hour.own.chewing >= hour.group.chewing)
+  habit = @day[index % 24] else return true
+  hour.own.chewing >= hour.group.chewing + habit.lead.chewing
+    or (hour.group.steps >= habit.group_steps + 150 and hour.own.chewing >= hour.group.chewing)
 }
 
 pub spec fn Habits.group_chewed_more(self, index: Int, hour: Paired) -> Bool {
-  @day[index % 24] is some(usual) and hour.group.chewing > usual.group_chewing
+  @day[index % 24] is some(habit) and hour.group.chewing > habit.group_chewing
 }
 
 // In this hour she took no more than her usual lead, and what her gait needed for any extra steps
 // that her group took. Or it was a slow walk, and she took no more than her gait needed for it. If
 // a daily walk has stopped, her lead has to have shrunk in proportion.
 pub spec fn Habits.only_kept_up(self, index: Int, hour: Paired) -> Bool {
-  usual = @day[index % 24] else return true
-  if usual.has_lost_its_walk(hour.group) {
-    return hour.own.steps - hour.group.steps <= usual.lead_at_pace(hour.group.steps)
+  habit = @day[index % 24] else return true
+  if habit.has_lost_its_walk(hour.group) {
+    return hour.own.steps - hour.group.steps <= habit.lead_at_pace(hour.group.steps)
   }
 
-  further = max(hour.group.steps - usual.group_steps, 0)
-  100 * (hour.own.steps - hour.group.steps - usual.lead.steps) <= further * (@gait - 100)
+  further = max(hour.group.steps - habit.group_steps, 0)
+  100 * (hour.own.steps - hour.group.steps - habit.lead.steps) <= further * (@gait - 100)
     or (further >= 150 and 100 * hour.own.steps <= hour.group.steps * @gait)
 }
 
@@ -376,15 +376,15 @@ pub fn Habits.compare_at(self, index: Size, hour: Paired) -> Comparison? {
 }
 
 // Her lead can't take her past what fits in an hour, or below nothing.
-pub fn compare_hour(paired: Paired, usual: Usual, gait: Gait) -> Comparison {
+pub fn compare_hour(paired: Paired, habit: Habit, gait: Gait) -> Comparison {
   Paired { own, group } = paired
   expected = Counts {
-    steps: max(group.steps + steps_lead(group, usual, gait), 0),
-    grazing: (group.grazing + usual.lead.grazing).clamp(0, 60),
-    chewing: (group.chewing + chewing_lead(group, usual)).clamp(0, 60),
+    steps: max(group.steps + steps_lead(group, habit, gait), 0),
+    grazing: (group.grazing + habit.lead.grazing).clamp(0, 60),
+    chewing: (group.chewing + chewing_lead(group, habit)).clamp(0, 60),
   }
 
-  Comparison { own, group, expected, usual_chewing: usual.own_chewing }
+  Comparison { own, group, expected, usual_chewing: habit.own_chewing }
 }
 
 pub fn is_on_slow_walk(group: GroupHour, usual_steps: Int) -> Bool {
@@ -393,17 +393,17 @@ pub fn is_on_slow_walk(group: GroupHour, usual_steps: Int) -> Bool {
 
 // When her group goes further than usual, a cow with short legs takes more steps to keep up. On a
 // walk she has to go the whole way, even if she likes to lie down at this hour.
-fn steps_lead(group: GroupHour, usual: Usual, gait: Gait) -> Int {
-  extra_steps = max(group.steps - usual.group_steps, 0)
-  lead = if usual.has_lost_its_walk(group) {
-    usual.lead_without_walk(group)
+fn steps_lead(group: GroupHour, habit: Habit, gait: Gait) -> Int {
+  extra_steps = max(group.steps - habit.group_steps, 0)
+  lead = if habit.has_lost_its_walk(group) {
+    habit.lead_without_walk(group)
   } else {
-    usual.lead.steps
+    habit.lead.steps
   }
 
-  her_lead = max(lead, usual.calm_lead?.steps else lead)
+  her_lead = max(lead, habit.calm_lead?.steps else lead)
   by_habit = her_lead + extra_steps * (gait - 100) / 100
-  if is_on_slow_walk(group, usual.group_steps) {
+  if is_on_slow_walk(group, habit.group_steps) {
     max(by_habit, group.steps * (gait - 100) / 100)
   } else {
     by_habit
@@ -412,13 +412,13 @@ fn steps_lead(group: GroupHour, usual: Usual, gait: Gait) -> Int {
 
 // Her group's usual at this hour is a walk, going by its other days or its other hours, and today
 // it had none.
-fn Usual.has_lost_its_walk(self, group: GroupHour) -> Bool {
+fn Habit.has_lost_its_walk(self, group: GroupHour) -> Bool {
   is_calm(group, @group_steps) and (@calm_lead is not none or @off_walk_lead is not none)
 }
 
 // The steps that she needed to keep up with the walk go with it, but not those that she takes
 // anyway.
-fn Usual.lead_without_walk(self, group: GroupHour) -> Int {
+fn Habit.lead_without_walk(self, group: GroupHour) -> Int {
   by_pace = @lead_at_pace(group.steps)
   min(max(by_pace, @off_walk_lead else by_pace), @lead.steps)
 }
@@ -426,14 +426,14 @@ fn Usual.lead_without_walk(self, group: GroupHour) -> Int {
 // A cow who likes to chew at this hour can't while her group is being walked or kept from its cud,
 // so then she only has to keep up with the rest. The hour is still compared, unlike one of a brisk
 // walk, or a few days in a steep paddock would leave every cow unchecked.
-fn chewing_lead(group: GroupHour, usual: Usual) -> Int {
-  by_habit = if usual.calm_lead is some(calm) and is_calm(group, usual.group_steps) {
-    min(usual.lead.chewing, calm.chewing)
+fn chewing_lead(group: GroupHour, habit: Habit) -> Int {
+  by_habit = if habit.calm_lead is some(calm) and is_calm(group, habit.group_steps) {
+    min(habit.lead.chewing, calm.chewing)
   } else {
-    usual.lead.chewing
+    habit.lead.chewing
   }
 
-  is_held_back = is_kept_from_chewing(group, usual.group_steps, usual.group_chewing)
+  is_held_back = is_kept_from_chewing(group, habit.group_steps, habit.group_chewing)
   if is_held_back { min(by_habit, 0) } else { by_habit }
 }
 

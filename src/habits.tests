@@ -63,14 +63,14 @@ fn own_usual(days: [(u8, Int)]) -> Int? {
 
 test "her own usual is the median of her own chewing, on the days that she's learned from" {
   days: List<(u8, Int)> = [(10, 10), (10, 10), (10, 30), (30, 30), (30, 30)]
-  expect own_usual(days) == 10  // Her group's usual and her lead add up to 30.
+  expect own_usual(days) == 10  // Her group's habit and her lead add up to 30.
   expect own_usual(days + List.filled(7, (u8(40), 40))) == 10
   expect own_usual(days + List.filled(8, (u8(40), 40))) == 30
 }
 
 test "nobody is expected to chew for more than the whole hour" {
   paired = Paired { ..hour(0, 0), group: GroupHour { steps: 0, grazing: 0, chewing: 50 } }
-  usual = Usual {
+  habit = Habit {
     group_steps: 0,
     group_chewing: 50,
     own_steps: 0,
@@ -78,12 +78,12 @@ test "nobody is expected to chew for more than the whole hour" {
     lead: Counts { steps: 0, grazing: -5, chewing: 40 },
   }
 
-  expect compare_hour(paired, usual, 100).expected == Counts { steps: 0, grazing: 0, chewing: 60 }
+  expect compare_hour(paired, habit, 100).expected == Counts { steps: 0, grazing: 0, chewing: 60 }
 }
 
 // Her group usually takes 150 steps at this hour, and chews for 20 minutes.
 fn expected_chewing(lead: Int, group_steps: Int, group_chewing: Int) -> Int {
-  usual = Usual {
+  habit = Habit {
     group_steps: 150,
     group_chewing: 20,
     own_steps: 150,
@@ -92,7 +92,7 @@ fn expected_chewing(lead: Int, group_steps: Int, group_chewing: Int) -> Int {
   }
 
   group = GroupHour { steps: group_steps, grazing: 20, chewing: group_chewing }
-  compare_hour(Paired { ..hour(0, 0), group }, usual, 100).expected.chewing
+  compare_hour(Paired { ..hour(0, 0), group }, habit, 100).expected.chewing
 }
 
 test "she needn't outchew a group that takes 150 more steps than usual, or chews under half" {

@@ -2,7 +2,7 @@
 part heat_lemmas
 
 import ./groups { Paired }
-import ./habits { Comparison, Gait, Usual }
+import ./habits { Comparison, Gait, Habit }
 import ./hours { Hour }
 import ./readings { Reading }
 
@@ -51,7 +51,7 @@ pub fn is_restless(hour: Comparison) -> Bool {
 pub proof fn shared_steps_change_nothing(
   calm: Paired,
   walked: Paired,
-  usual: Usual,
+  habit: Habit,
   gait: Gait,
   steps: Size,
 ) {
@@ -59,8 +59,8 @@ pub proof fn shared_steps_change_nothing(
   require walked.own.steps == calm.own.steps + steps
     and walked.group.steps == calm.group.steps + steps
 
-  claim if is_restless(habits.compare_hour(walked, usual, gait)) {
-    is_restless(habits.compare_hour(calm, usual, gait))
+  claim if is_restless(habits.compare_hour(walked, habit, gait)) {
+    is_restless(habits.compare_hour(calm, habit, gait))
   }
 }
 

@@ -1,9 +1,7 @@
 // The sign of illness: a cow chews much less than her habits and her group's day would suggest, and
 // less than she usually does.
+import ./diaries { min_hours_in_day }
 import ./habits { Comparison }
-
-// Cows chew in bouts, so a few hours say little.
-pub const min_hours = 12
 
 // A cow chews for about eight hours a day, so this is a quarter of it.
 const min_shortfall_minutes = 120
@@ -69,7 +67,7 @@ pub fn low_chewing(day: [Comparison]) -> LowChewing? {
 
   is_low = totals.shortfall() >= min_shortfall_minutes
     and minutes_under_usual(day) >= min_minutes_under_usual
-  if totals.hours >= min_hours and is_low { totals } else { none }
+  if totals.hours >= min_hours_in_day and is_low { totals } else { none }
 }
 
 // A moved cow may chew like her new group or as she used to, but not less than both. That goes by
@@ -91,7 +89,7 @@ pub fn is_in_doubt(day: [Comparison]) -> Bool {
       and under_usual >= 120
       and low_chewing(day) is none)
 
-  day.count(hour => hour.group.is_off_routine) >= min_hours
+  day.count(hour => hour.group.is_off_routine) >= min_hours_in_day
     and minutes_under_usual(day) >= min_shortfall_minutes
     and low_chewing(day) is none
 }

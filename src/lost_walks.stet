@@ -1,8 +1,8 @@
 // A brisk walk's hours are never compared, so a daily one leaves her with no habit at that time of
 // day. Once it stops, this stands in for that habit, or a heat in those hours would go unseen.
+import ./diaries { min_hours_in_day }
 import ./groups { Counts, Paired }
 import ./habits { Comparison }
-import ./illness
 import ./medians { median }
 import ./readings { Reading }
 
@@ -54,7 +54,7 @@ fn lead_if_walk_stopped(
 // proportion if it now goes further. Hours that she spent lying down say nothing about that.
 fn stand_in(hour: Paired, day_before: [Comparison], least_lead: Int) -> Comparison? {
   was_up = day_before.any(it => 2 * it.expected.steps >= hour.group.steps)
-  if day_before.size < illness.min_hours or not was_up { return none }
+  if day_before.size < min_hours_in_day or not was_up { return none }
   liveliest = try day_before.max_by(it => it.expected.steps - it.group.steps)
   lead = liveliest.expected.steps - liveliest.group.steps
   scaled = lead * hour.group.steps / max(liveliest.group.steps, 1)

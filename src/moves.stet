@@ -31,8 +31,8 @@ pub fn Month.may_be_restless(self, since: Int) -> Bool {
   @strictest is some(month) and heat.restlessness(month, 0, recent: since) is not none
 }
 
-// The hours of her diary, from `from` up to `until`, that she spent in one group.
-data Stay { from: Size, until: Size, routine: read Routine }
+// The part of a stay in one group that's in her diary, as indexes from `from` up to `until`.
+data Stint { from: Size, until: Size, routine: read Routine }
 
 // The least and the most that her steps, or her lead in them, can be taken to be.
 data Steps { low: Int, high: Int }
@@ -50,7 +50,7 @@ pub fn compare(
   diary: Diary,
   paired: [Paired?],
   her_habits: Habits,
-  usual: Routines,
+  routines: Routines,
   day_start: Size,
 ) -> Month {
   // A move only changes what's expected of her, and a cow who hasn't moved goes by her habits
@@ -68,10 +68,10 @@ pub fn compare(
   }
 
   by_habit = her_habits.compare(paired)
-  stays = stays_in(diary, usual)
-  if are_alike(stays) { return Month { compared: by_habit } }
+  stints = stints_in(diary, routines)
+  if are_alike(stints) { return Month { compared: by_habit } }
 
-  allowed = allowances(stays, paired, her_habits, day_start)
+  allowed = allowances(stints, paired, her_habits, day_start)
   moved_at = diary.first_move()
   Month {
     compared: List.filled_by(paired.size, i => fairly(try by_habit[i], allowed[i], i >= moved_at)),
@@ -89,7 +89,7 @@ pub spec fn is_allowed_for(by_habit: Comparison?, hour: Comparison?) -> Bool {
 }
 
 fn allowances(
-  stays: [Stay],
+  stints: [Stint],
   paired: [Paired?],
   her_habits: Habits,
   day_start: Size,
@@ -97,14 +97,14 @@ fn allowances(
   claim result.size == paired.size
 
   var allowed = List<Allowance?>.filled(paired.size, none)
-  for stay in stays {
-    keeping = her_habits.keeping_her_level(stay.routine)
-    taking_up = her_habits.taking_up(stay.routine)
-    for first in stay.from..min(stay.from + 24, stay.until) {
-      lead = stay.lead_at(first, paired[..day_start])
-      for index in first..stay.until by 24 {
+  for stint in stints {
+    keeping = her_habits.keeping_her_level(stint.routine)
+    taking_up = her_habits.taking_up(stint.routine)
+    for first in stint.from..min(stint.from + 24, stint.until) {
+      lead = stint.lead_at(first, paired[..day_start])
+      for index in first..stint.until by 24 {
         hour = paired[index] else continue
-        allowed[index] = stay.allowance(index, hour, keeping, taking_up, lead)
+        allowed[index] = stint.allowance(index, hour, keeping, taking_up, lead)
       }
     }
   }
@@ -114,40 +114,40 @@ fn allowances(
 
 // Marks the hours that she spent in a group unlike the ones that her habits are from. It's empty
 // unless she has been in groups that differ.
-pub fn hours_as_newcomer(diary: Diary, her_habits: Habits, usual: Routines) -> List<Bool> {
-  stays = stays_in(diary, usual)
-  if are_alike(stays) { return [] }
+pub fn hours_as_newcomer(diary: Diary, her_habits: Habits, routines: Routines) -> List<Bool> {
+  stints = stints_in(diary, routines)
+  if are_alike(stints) { return [] }
   var marks = List.filled(diary.readings.size, false)
-  for stay in stays {
-    for index in stay.from..stay.until {
-      marks[index] = her_habits.is_from_elsewhere(index, stay.routine)
+  for stint in stints {
+    for index in stint.from..stint.until {
+      marks[index] = her_habits.is_from_elsewhere(index, stint.routine)
     }
   }
 
   marks
 }
 
-fn are_alike(stays: [Stay]) -> Bool { stays.all(stay => stay.routine == stays[0].routine) }
+fn are_alike(stints: [Stint]) -> Bool { stints.all(stint => stint.routine == stints[0].routine) }
 
 // Leaves out any group that has no hours to compare with.
-fn stays_in(diary: Diary, usual: Routines) -> List<Stay> {
+fn stints_in(diary: Diary, routines: Routines) -> List<Stint> {
   claim result.size <= diary.groups.stays.size
 
   size = diary.readings.size
-  var stays = List<Stay>()
+  var stints = List<Stint>()
   for stay in diary.groups.stays {
-    routine = usual.get(stay.value) else continue
+    routine = routines.get(stay.value) else continue
     from = max(stay.from - diary.first_hour, 0)
     until = if stay.until is some(end) { min(end - diary.first_hour, size) } else { size }
-    if from < until { stays.push(Stay { from, until, routine }) }
+    if from < until { stints.push(Stint { from, until, routine }) }
   }
 
-  stays
+  stints
 }
 
 // Returns the middle two of her leads in the hour at `first`, and in the same hour of each later
-// day of this stay. A walk hides her own pace, so its hours are left out.
-fn Stay.lead_at(self, first: Size, past: [Paired?]) -> Steps? {
+// day of this stint. A walk hides her own pace, so its hours are left out.
+fn Stint.lead_at(self, first: Size, past: [Paired?]) -> Steps? {
   routine = try @routine[first % 24]
   var leads = List<Int>()
   for index in first..min(@until, past.size) by 24 {
@@ -161,8 +161,8 @@ fn Stay.lead_at(self, first: Size, past: [Paired?]) -> Steps? {
   Steps { low: leads[(leads.size - 1) / 2], high: leads[leads.size / 2] }
 }
 
-// Her steps are expected to lie between the two levels, and her lead in this stay may say where.
-fn Stay.allowance(
+// Her steps are expected to lie between the two levels, and her lead in this stint may say where.
+fn Stint.allowance(
   self,
   index: Size,
   hour: Paired,

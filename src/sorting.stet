@@ -1,7 +1,7 @@
 // Decides who needs a look.
 import ./breeding { Signs }
 import ./cows { Group, Tag }
-import ./diaries { Diary }
+import ./diaries { Diary, min_hours_in_day }
 import ./groups { HerdHour, Known, Paired }
 import ./habits { Comparison, Habits }
 import ./heat { Restlessness }
@@ -56,18 +56,21 @@ pub fn assess_herd(diaries: [Diary]) -> List<Findings> {
   }
 
   herd_hours = herd_month(diaries)
-  usual = routines.learn(herd_hours)
-  diaries.filter_map(diary => assess(diary, try diary.groups.current(), herd_hours, usual))
+  group_routines = routines.learn(herd_hours)
+  diaries.filter_map(diary => assess(diary, try diary.groups.current(), herd_hours, group_routines))
 }
 
 // A group's hours allow for its cows' habits, and those are leads over its hours. So they're first
 // learned roughly, from the hours as they are with no habits known.
 pub fn herd_month(diaries: [Diary]) -> List<HerdHour> {
   rough = month_given(diaries, List.filled(diaries.size, Known { habits: habits.learn([]) }))
-  usual = routines.learn(rough)
+  group_routines = routines.learn(rough)
   month_given(diaries, diaries.map(diary => {
     her_habits = habits_before_latest_day(groups.pair(diary, rough))
-    Known { as_newcomer: moves.hours_as_newcomer(diary, her_habits, usual), habits: her_habits }
+    Known {
+      as_newcomer: moves.hours_as_newcomer(diary, her_habits, group_routines),
+      habits: her_habits,
+    }
   }))
 }
 
@@ -76,15 +79,26 @@ fn habits_before_latest_day(paired: [Paired?]) -> Habits {
 }
 
 // Says what to expect of her in each hour of her diary.
-pub fn compare_month(diary: Diary, paired: [Paired?], usual: Routines) -> Month {
-  moves.compare(diary, paired, habits_before_latest_day(paired), usual, latest_day_end(paired) - 24)
+pub fn compare_month(diary: Diary, paired: [Paired?], group_routines: Routines) -> Month {
+  moves.compare(
+    diary,
+    paired,
+    habits_before_latest_day(paired),
+    group_routines,
+    latest_day_end(paired) - 24,
+  )
 }
 
 fn month_given(diaries: [Diary], known: [Known]) -> List<HerdHour> {
   List.filled_by(diary_hours, index => groups.herd_hour(diaries, known, index))
 }
 
-fn assess(diary: Diary, group: Group, herd_hours: [HerdHour], usual: Routines) -> Findings {
+fn assess(
+  diary: Diary,
+  group: Group,
+  herd_hours: [HerdHour],
+  group_routines: Routines,
+) -> Findings {
   claim result.tag == diary.tag and result.group == group and result.records == diary.records
 
   // A cow is never passed over in silence if her collar was heard for half of her newest day, but
@@ -100,7 +114,7 @@ fn assess(diary: Diary, group: Group, herd_hours: [HerdHour], usual: Routines) -
 
   spec day_start = latest_day_end(with_group) - 24
   spec her_habits = habits.learn(with_group[..day_start])
-  spec her_month = moves.compare(diary, with_group, her_habits, usual, day_start).compared
+  spec her_month = moves.compare(diary, with_group, her_habits, group_routines, day_start).compared
   spec her_steps = lost_walks.fill_in(her_month, with_group, diary.readings)
   spec her_day = her_month[day_start..day_start + 24].filter_map(hour => hour)
   spec chewed = her_day.sum(hour => Int(hour.own.chewing))
@@ -177,7 +191,7 @@ fn assess(diary: Diary, group: Group, herd_hours: [HerdHour], usual: Routines) -
   paired = groups.pair(diary, herd_hours)
   end = latest_day_end(paired)
   start = end - 24
-  month = compare_month(diary, paired, usual)
+  month = compare_month(diary, paired, group_routines)
   day = month.compared[start..end].filter_map(hour => hour)
   prove if every i in start..end {
     paired[i] is not some(hour) or her_habits.chewed_as_she_could(i, hour)
@@ -270,17 +284,17 @@ pub fn latest_day_end<T>(month: [T?]) -> Int {
 
 // Takes how many hours of her latest day got through each stage.
 fn blind_spot(heard: Int, paired: Int, compared: Int) -> BlindSpot? {
-  if compared >= illness.min_hours { return none }
-  if paired >= illness.min_hours { return :still_learning }
-  if heard >= illness.min_hours { :no_group_to_compare } else { :unheard }
+  if compared >= min_hours_in_day { return none }
+  if paired >= min_hours_in_day { return :still_learning }
+  if heard >= min_hours_in_day { :no_group_to_compare } else { :unheard }
 }
 
 // Her latest day stops with the last hour that she shares with her group, so it can look complete
 // while her collar goes on sending hours that nothing checks. Her newest day ends with those.
 fn newest_day_blind_spot(readings: [Reading?], paired: [Paired?]) -> BlindSpot? {
   end = latest_day_end(readings)
-  is_heard = readings[end - 24..end].count(hour => hour is not none) >= illness.min_hours
-  is_paired = paired[end - 24..end].count(hour => hour is not none) >= illness.min_hours
+  is_heard = readings[end - 24..end].count(hour => hour is not none) >= min_hours_in_day
+  is_paired = paired[end - 24..end].count(hour => hour is not none) >= min_hours_in_day
   if is_heard and not is_paired { :no_group_to_compare } else { none }
 }
 

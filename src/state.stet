@@ -286,7 +286,7 @@ pub fn State.take_upload(edit self, upload: Upload, now: Moment) -> List<Outcome
   var outcomes = List<Outcome>()
   for item in upload.hours {
     outcomes.push(readings.timing_fault(item.hour, now) else match item.reading {
-      some(reading) => @record(upload.collar, item.hour, reading)
+      some(reading) => @save_reading(upload.collar, item.hour, reading)
       none => :impossible
     })
   }
@@ -294,7 +294,7 @@ pub fn State.take_upload(edit self, upload: Upload, now: Moment) -> List<Outcome
   outcomes
 }
 
-fn State.record(edit self, collar: Collar, hour: Hour, reading: Reading) -> Outcome {
+fn State.save_reading(edit self, collar: Collar, hour: Hour, reading: Reading) -> Outcome {
   claim @saved(collar, hour) == ((old self).saved(collar, hour) else reading)
   claim result is :saved | :conflict
   claim (result is :saved) == (@saved(collar, hour) == reading)

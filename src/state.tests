@@ -207,7 +207,7 @@ test "a month's diary doesn't carry years of earlier moves, which each hour woul
 // Returns whether the store's rules allow this edit, once hour 0 has been saved for collar 7.
 fn is_allowed(make_edit: fn(edit State)) -> Bool {
   var before = State {}
-  _ = before.record(7, 0, Reading { steps: 1, grazing: 1, chewing: 1 })
+  _ = before.save_reading(7, 0, Reading { steps: 1, grazing: 1, chewing: 1 })
   var after = copy before, tx = saved_state.fake_tx("", Moment.epoch())
   make_edit(edit after)
   saved_state.run_rules(before, after, edit tx)
@@ -216,7 +216,7 @@ fn is_allowed(make_edit: fn(edit State)) -> Bool {
 
 test "the store refuses a change that would alter or remove a saved hour" {
   other = Reading { steps: 2, grazing: 2, chewing: 2 }
-  expect is_allowed(state => { _ = state.record(7, 1, other) })
+  expect is_allowed(state => { _ = state.save_reading(7, 1, other) })
   expect not is_allowed(state => state.collar_days.put((7, 0), CollarDay { hours: [other; 24] }))
   expect not is_allowed(state => state.collar_days.put((7, 0), CollarDay {}))
   expect not is_allowed(state => state.collar_days.remove((7, 0)))

@@ -1,12 +1,11 @@
 // Decides which cows aren't coming into heat, so that the vet can treat them.
 import ./breeding
 import ./cows { Tag }
-import ./diaries { Diary }
+import ./diaries { Diary, min_hours_in_day }
 import ./groups { HerdHour }
 import ./habits { Comparison }
 import ./heat
 import ./hours
-import ./illness
 import ./lost_walks
 import ./readings { Reading }
 import ./routines { Routines }
@@ -46,14 +45,14 @@ pub fn assess_herd(diaries: [Diary], now: Moment) -> List<Assessment> {
   }
 
   herd_hours = sorting.herd_month(diaries)
-  usual = routines.learn(herd_hours)
+  group_routines = routines.learn(herd_hours)
   diaries.filter_map(diary => {
     if diary.groups.current() is none { return none }
-    Assessment { tag: diary.tag, verdict: assess(diary, herd_hours, usual, now) }
+    Assessment { tag: diary.tag, verdict: assess(diary, herd_hours, group_routines, now) }
   })
 }
 
-fn assess(diary: Diary, herd_hours: [HerdHour], usual: Routines, now: Moment) -> Verdict {
+fn assess(diary: Diary, herd_hours: [HerdHour], group_routines: Routines, now: Moment) -> Verdict {
   spec is_carrying = breeding.is_recorded_mated_or_in_calf(diary.records)
   claim (result is :may_be_carrying) == is_carrying
 
@@ -61,7 +60,7 @@ fn assess(diary: Diary, herd_hours: [HerdHour], usual: Routines, now: Moment) ->
   spec first_hour = now.ms().floor_div(3_600_000) - 600
   spec first = first_hour - diary.first_hour
   spec with_group = groups.pair(diary, herd_hours)
-  spec both = sorting.compare_month(diary, with_group, usual)
+  spec both = sorting.compare_month(diary, with_group, group_routines)
   spec month = lost_walks.fill_in(both.compared, with_group, diary.readings)
   spec has_record = any it in diary.records.oldest_first {
     it.kind is :heat | :mated and first_hour * 3_600_000 <= it.moment.ms() and it.moment <= now
@@ -96,7 +95,7 @@ fn assess(diary: Diary, herd_hours: [HerdHour], usual: Routines, now: Moment) ->
   if breeding.has_heat_between(diary.records, hours.start_of(since), now) { return :had_heat }
 
   paired = groups.pair(diary, herd_hours)
-  hers = sorting.compare_month(diary, paired, usual)
+  hers = sorting.compare_month(diary, paired, group_routines)
   compared = lost_walks.fill_in(hers.compared, paired, diary.readings)
   if heat.restlessness(compared, diary.first_hour, recent: since) is not none { return :had_heat }
 
@@ -117,7 +116,7 @@ fn assess(diary: Diary, herd_hours: [HerdHour], usual: Routines, now: Moment) ->
 fn blind_spot(readings: [Reading?], compared: [Comparison?], start: Size) -> BlindSpot? {
   if heat.could_be_unheard(readings, compared, start) { return :unheard }
   has_thin_day = any end in start + 24..=compared.size {
-    compared[end - 24..end].count(hour => hour is not none) < illness.min_hours
+    compared[end - 24..end].count(hour => hour is not none) < min_hours_in_day
   }
 
   if has_thin_day { :no_group_to_compare } else { none }
