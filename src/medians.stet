@@ -19,17 +19,6 @@ pub proof fn reaches(values: [Int], limit: Int) {
   counts_around(values, median(values), limit)
 }
 
-// Adding the same amount to every value moves the median by just that much.
-pub proof fn moves_with(values: [Int], moved: [Int], amount: Int) {
-  require not values.is_empty() and moved.size == values.size
-  require every i, value in values { moved[i] == value + amount }
-
-  claim median(moved) == median(values) + amount
-
-  reaches(values, median(values))
-  reaches(values, median(moved) - amount)
-}
-
 // If no value trails its counterpart by more than some amount, then nor does the median.
 pub proof fn stays_within(values: [Int], others: [Int], amount: Int) {
   require not values.is_empty() and others.size == values.size
