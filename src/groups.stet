@@ -1,7 +1,7 @@
 // Works out what each group did in each hour, and sets each cow's hours beside her group's.
 import ./cows { Group }
 import ./diaries { Diary }
-import ./habits { Habits }
+import ./habits { Habits, slow_walk_extra_steps }
 import ./medians { median }
 import ./readings { Reading }
 
@@ -44,8 +44,37 @@ pub data Heard {
 // What's known of a cow before her group's hours are worked out. `as_newcomer` may be empty.
 pub data Known { habits: Habits, as_newcomer: List<Bool> = [] }
 
+// Returns her part in her group's hour.
 fn Known.hear(self, index: Size, reading: Reading) -> Heard {
-  Heard { ..@habits.hear(index, reading), is_newcomer: @as_newcomer.get(index) == true }
+  claim result.own
+    == Counts { steps: reading.steps, grazing: reading.grazing, chewing: reading.chewing }
+
+  own = counts_of(reading)
+  is_newcomer = @as_newcomer.get(index) == true
+  habit = @habits.day[index % 24] else return Heard { own, without_lead: own, is_newcomer }
+  without_lead = Counts {
+    steps: max(own.steps - habit.lead.steps, 0),
+    grazing: (own.grazing - habit.lead.grazing).clamp(0, 60),
+    chewing: (own.chewing - habit.lead.chewing).clamp(0, 60),
+  }
+
+  Heard {
+    own,
+    without_lead,
+    walking: walking_shift(own.steps, habit.group_steps + habit.lead.steps),
+    chewing: chewing_shift(own.chewing, habit.group_chewing + habit.lead.chewing),
+    is_newcomer,
+  }
+}
+
+fn walking_shift(steps: Int, usual: Int) -> Shift {
+  if steps + slow_walk_extra_steps <= usual { return :much_less }
+  if steps >= usual + slow_walk_extra_steps { :much_more } else { :about_usual }
+}
+
+fn chewing_shift(minutes: Int, usual: Int) -> Shift {
+  if 2 * minutes < usual { return :much_less }
+  if minutes > 2 * usual { :much_more } else { :about_usual }
 }
 
 // What a group did in one hour.

@@ -3,10 +3,9 @@
 // The pattern is kept as her usual lead over her group at each hour of the day. So whatever the
 // whole group does differently is subtracted, both from today and from the days that she's learned
 // from. After a move her lead may no longer fit, which src/moves.stet allows for.
-import ./groups { Counts, GroupHour, Heard, Paired, Shift }
+import ./groups { Counts, GroupHour, Paired }
 import ./medians { median }
 import ./readings { Reading }
-import ./routines { Routine, RoutineHour }
 
 pub const min_days = 5
 
@@ -15,11 +14,7 @@ pub const min_days = 5
 const days_held_back = 7
 
 // A group that takes this many more steps than it usually does at that hour is on a slow walk.
-const slow_walk_extra_steps = 150
-
-// Two groups' usual hours may differ by less than this just by chance.
-const min_steps_apart = 50
-const min_chewing_apart = 3
+pub const slow_walk_extra_steps = 150
 
 // What she and her group usually do at one hour of the day, and her usual lead over it.
 pub data Habit {
@@ -41,7 +36,7 @@ pub type Gait = Int where it >= 100
 
 // An hour of the day is none until it has been seen on enough days. Every list of hours, and every
 // index into one, has to begin at the same time of day.
-pub type Habits { day: List<Habit?>, gait: Gait } where day.size == 24
+pub data Habits { day: List<Habit?>, gait: Gait } where day.size == 24
 
 // What's expected of her follows her group. Her usual chewing is her own, and doesn't.
 pub data Comparison {
@@ -94,7 +89,7 @@ pub fn learn(past: [Paired?]) -> Habits {
   Habits.of(List.filled_by(24, hour_of_day => habit_at(past, hour_of_day)))
 }
 
-fn Habits.of(day: [Habit?]) -> Habits {
+pub fn Habits.of(day: [Habit?]) -> Habits {
   known = day.filter_map(habit => habit)
   Habits {
     day: day.map(hour => hour.map(habit => Habit {
@@ -117,63 +112,10 @@ fn off_walk_lead(day: [Habit], walk_steps: Int) -> Int? {
   if hours == 0 { none } else { total / hours }
 }
 
-// Returns the habits that she'd have if she had done her own usual in a group with this routine.
-pub fn Habits.keeping_her_level(self, routine: Routine) -> Habits {
-  kept =
-    Habits.of(List.filled_by(24, hour => (try @day[hour]).keeping_her_level(try routine[hour])))
-
-  // A cow with short legs still needs more steps on a walk, even if she trails this group
-  // otherwise.
-  Habits { ..kept, gait: max(kept.gait, @gait) }
-}
-
-// In an hour that's just its group's routine, a cow who kept her level is expected to do her usual.
-pub proof fn own_level_is_her_usual(habit: Habit, routine: RoutineHour, hour: Paired, gait: Gait) {
-  require hour.group.steps == routine.steps and hour.group.chewing == routine.chewing >= 0
-  require habit.own_steps >= 0 and 0 <= habit.own_chewing <= 60
-
-  spec expected = compare_hour(hour, habit.keeping_her_level(routine), gait).expected
-  claim expected.steps == habit.own_steps and expected.chewing == habit.own_chewing
-}
-
-fn Habit.keeping_her_level(self, group: RoutineHour) -> Habit {
-  Habit {
-    ..self,
-    group_steps: group.steps,
-    group_chewing: group.chewing,
-    lead: Counts {
-      ..@lead,
-      steps: @own_steps - group.steps,
-      chewing: @own_chewing - group.chewing,
-    },
-    calm_lead: none,
-  }
-}
-
-// Returns her habits in a group with this routine, if she has taken up its level. Whether it's on a
-// walk then goes by what it usually does, and not by how far her old group went.
-pub fn Habits.taking_up(self, routine: Routine) -> Habits {
-  taken_up = Habits.of(List.filled_by(24, hour => (try @day[hour]).taking_up(try routine[hour])))
-  Habits { ..taken_up, gait: @gait }
-}
-
-fn Habit.taking_up(self, group: RoutineHour) -> Habit {
-  group_steps = min(group.steps, @group_steps)
-  Habit { ..self, group_steps, lead: Counts { ..@lead, steps: @lead_at_pace(group_steps) } }
-}
-
 // A cow who outwalks her group does so by less when it takes fewer steps than usual.
-fn Habit.lead_at_pace(self, group_steps: Int) -> Int {
+pub fn Habit.lead_at_pace(self, group_steps: Int) -> Int {
   if @lead.steps <= 0 or not (0 <= group_steps < @group_steps) { return @lead.steps }
   @lead.steps * group_steps / @group_steps
-}
-
-// Returns whether her habit at this hour was learned beside a group that differs from this one.
-pub fn Habits.is_from_elsewhere(self, index: Size, routine: Routine) -> Bool {
-  habit = @day[index % 24] else return false
-  group = routine[index % 24] else return false
-  (habit.group_steps - group.steps).abs() >= min_steps_apart
-    or (habit.group_chewing - group.chewing).abs() >= min_chewing_apart
 }
 
 // Takes the days on which an hour of the day was seen, oldest first.
@@ -275,37 +217,6 @@ fn lead(paired: Paired) -> Counts {
     grazing: Int(paired.own.grazing) - paired.group.grazing,
     chewing: Int(paired.own.chewing) - paired.group.chewing,
   }
-}
-
-// Returns her part in her group's hour.
-pub fn Habits.hear(self, index: Size, reading: Reading) -> Heard {
-  claim result.own
-    == Counts { steps: reading.steps, grazing: reading.grazing, chewing: reading.chewing }
-
-  own = groups.counts_of(reading)
-  habit = @day[index % 24] else return Heard { own, without_lead: own }
-  without_lead = Counts {
-    steps: max(own.steps - habit.lead.steps, 0),
-    grazing: (own.grazing - habit.lead.grazing).clamp(0, 60),
-    chewing: (own.chewing - habit.lead.chewing).clamp(0, 60),
-  }
-
-  Heard {
-    own,
-    without_lead,
-    walking: walking_shift(own.steps, habit.group_steps + habit.lead.steps),
-    chewing: chewing_shift(own.chewing, habit.group_chewing + habit.lead.chewing),
-  }
-}
-
-fn walking_shift(steps: Int, usual: Int) -> Shift {
-  if steps + slow_walk_extra_steps <= usual { return :much_less }
-  if steps >= usual + slow_walk_extra_steps { :much_more } else { :about_usual }
-}
-
-fn chewing_shift(minutes: Int, usual: Int) -> Shift {
-  if 2 * minutes < usual { return :much_less }
-  if minutes > 2 * usual { :much_more } else { :about_usual }
 }
 
 // In this hour she chewed as much as her habit says, or else kept up with her group on a slow walk.

@@ -4,13 +4,17 @@
 // But she may have kept her own, and then her lead is her own usual less the new group's routine.
 import ./diaries { Diary }
 import ./groups { Counts, Paired }
-import ./habits { Comparison, Habits }
+import ./habits { Comparison, Gait, Habit, Habits }
 import ./heat
 import ./illness
-import ./routines { Routine, Routines }
+import ./routines { Routine, RoutineHour, Routines }
 
 // She may have been in heat on any one day.
 const min_settling_days = 2
+
+// Two groups' usual hours may differ by less than this just by chance.
+const min_steps_apart = 50
+const min_chewing_apart = 3
 
 // A sign has to show in `compared`. One that only shows in `strictest` can't be told from her move.
 // That's none unless she has been in groups that differ.
@@ -88,47 +92,6 @@ pub spec fn is_allowed_for(by_habit: Comparison?, hour: Comparison?) -> Bool {
     and it.expected.chewing <= learned.expected.chewing
 }
 
-fn allowances(
-  stints: [Stint],
-  paired: [Paired?],
-  her_habits: Habits,
-  day_start: Size,
-) -> List<Allowance?> {
-  claim result.size == paired.size
-
-  var allowed = List<Allowance?>.filled(paired.size, none)
-  for stint in stints {
-    keeping = her_habits.keeping_her_level(stint.routine)
-    taking_up = her_habits.taking_up(stint.routine)
-    for first in stint.from..min(stint.from + 24, stint.until) {
-      lead = stint.lead_at(first, paired[..day_start])
-      for index in first..stint.until by 24 {
-        hour = paired[index] else continue
-        allowed[index] = stint.allowance(index, hour, keeping, taking_up, lead)
-      }
-    }
-  }
-
-  allowed
-}
-
-// Marks the hours that she spent in a group unlike the ones that her habits are from. It's empty
-// unless she has been in groups that differ.
-pub fn hours_as_newcomer(diary: Diary, her_habits: Habits, routines: Routines) -> List<Bool> {
-  stints = stints_in(diary, routines)
-  if are_alike(stints) { return [] }
-  var marks = List.filled(diary.readings.size, false)
-  for stint in stints {
-    for index in stint.from..stint.until {
-      marks[index] = her_habits.is_from_elsewhere(index, stint.routine)
-    }
-  }
-
-  marks
-}
-
-fn are_alike(stints: [Stint]) -> Bool { stints.all(stint => stint.routine == stints[0].routine) }
-
 // Leaves out any group that has no hours to compare with.
 fn stints_in(diary: Diary, routines: Routines) -> List<Stint> {
   claim result.size <= diary.groups.stays.size
@@ -143,6 +106,87 @@ fn stints_in(diary: Diary, routines: Routines) -> List<Stint> {
   }
 
   stints
+}
+
+fn are_alike(stints: [Stint]) -> Bool { stints.all(stint => stint.routine == stints[0].routine) }
+
+// ## Her two levels
+
+// Returns the habits that she'd have if she had done her own usual in a group with this routine.
+fn at_own_level(her_habits: Habits, routine: Routine) -> Habits {
+  day: List<Habit?> =
+    List.filled_by(24, hour => keeping_own_level(try her_habits.day[hour], try routine[hour]))
+  kept = Habits.of(day)
+
+  // A cow with short legs still needs more steps on a walk, even if she trails this group
+  // otherwise.
+  Habits { ..kept, gait: max(kept.gait, her_habits.gait) }
+}
+
+fn keeping_own_level(habit: Habit, group: RoutineHour) -> Habit {
+  Habit {
+    ..habit,
+    group_steps: group.steps,
+    group_chewing: group.chewing,
+    lead: Counts {
+      ..habit.lead,
+      steps: habit.own_steps - group.steps,
+      chewing: habit.own_chewing - group.chewing,
+    },
+    calm_lead: none,
+  }
+}
+
+// In an hour that's just its group's routine, a cow who kept her level is expected to do her usual.
+pub proof fn own_level_is_her_usual(habit: Habit, routine: RoutineHour, hour: Paired, gait: Gait) {
+  require hour.group.steps == routine.steps and hour.group.chewing == routine.chewing >= 0
+  require habit.own_steps >= 0 and 0 <= habit.own_chewing <= 60
+
+  spec expected = habits.compare_hour(hour, keeping_own_level(habit, routine), gait).expected
+  claim expected.steps == habit.own_steps and expected.chewing == habit.own_chewing
+}
+
+// Returns her habits in a group with this routine, if she has taken up its level. Whether it's on a
+// walk then goes by what it usually does, and not by how far her old group went.
+fn at_group_level(her_habits: Habits, routine: Routine) -> Habits {
+  day: List<Habit?> =
+    List.filled_by(24, hour => taking_up_level(try her_habits.day[hour], try routine[hour]))
+  Habits { ..Habits.of(day), gait: her_habits.gait }
+}
+
+fn taking_up_level(habit: Habit, group: RoutineHour) -> Habit {
+  group_steps = min(group.steps, habit.group_steps)
+  Habit {
+    ..habit,
+    group_steps,
+    lead: Counts { ..habit.lead, steps: habit.lead_at_pace(group_steps) },
+  }
+}
+
+// ## What they allow her
+
+fn allowances(
+  stints: [Stint],
+  paired: [Paired?],
+  her_habits: Habits,
+  day_start: Size,
+) -> List<Allowance?> {
+  claim result.size == paired.size
+
+  var allowed = List<Allowance?>.filled(paired.size, none)
+  for stint in stints {
+    keeping = at_own_level(her_habits, stint.routine)
+    taking_up = at_group_level(her_habits, stint.routine)
+    for first in stint.from..min(stint.from + 24, stint.until) {
+      lead = stint.lead_at(first, paired[..day_start])
+      for index in first..stint.until by 24 {
+        hour = paired[index] else continue
+        allowed[index] = stint.allowance(index, hour, keeping, taking_up, lead)
+      }
+    }
+  }
+
+  allowed
 }
 
 // Returns the middle two of her leads in the hour at `first`, and in the same hour of each later
@@ -224,4 +268,29 @@ fn Allowance.expected(self, hour: Comparison, steps: Int) -> Counts {
   by_habit = hour.expected.chewing
   chewing = if @is_kept_from_chewing { min(by_habit, hour.group.chewing) } else { by_habit }
   Counts { ..hour.expected, steps, chewing }
+}
+
+// ## Newcomers
+
+// Marks the hours that she spent in a group unlike the ones that her habits are from. It's empty
+// unless she has been in groups that differ.
+pub fn hours_as_newcomer(diary: Diary, her_habits: Habits, routines: Routines) -> List<Bool> {
+  stints = stints_in(diary, routines)
+  if are_alike(stints) { return [] }
+  var marks = List.filled(diary.readings.size, false)
+  for stint in stints {
+    for index in stint.from..stint.until {
+      marks[index] = is_from_elsewhere(her_habits, index, stint.routine)
+    }
+  }
+
+  marks
+}
+
+// Returns whether her habit at this hour was learned beside a group that differs from this one.
+fn is_from_elsewhere(her_habits: Habits, index: Size, routine: Routine) -> Bool {
+  habit = her_habits.day[index % 24] else return false
+  group = routine[index % 24] else return false
+  (habit.group_steps - group.steps).abs() >= min_steps_apart
+    or (habit.group_chewing - group.chewing).abs() >= min_chewing_apart
 }
