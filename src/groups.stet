@@ -1,9 +1,10 @@
 // Works out what each group did in each hour, and sets each cow's hours beside her group's.
 import ./cows { Group }
 import ./diaries { Diary }
-import ./habits { Habits, slow_walk_extra_steps }
+import ./habits { Habits }
 import ./medians { median }
 import ./readings { Reading }
+import ./slow_walks { slow_walk_extra_steps }
 
 const min_cows = 5
 

@@ -1,11 +1,11 @@
-// Learns a cow's daily pattern, and uses it to say what to expect of her in each hour.
+// Learns a cow's daily pattern.
 //
 // The pattern is kept as her usual lead over her group at each hour of the day. So whatever the
-// whole group does differently is subtracted, both from today and from the days that she's learned
-// from. After a move her lead may no longer fit, which src/moves.stet allows for.
-import ./groups { Counts, GroupHour, Paired }
+// whole group did differently is subtracted from the days that she's learned from. After a move her
+// lead may no longer fit, which src/moves.stet allows for.
+import ./groups { Counts, Paired }
 import ./medians { median }
-import ./readings { Reading }
+import ./slow_walks { is_calm, slow_walk_extra_steps }
 
 pub const min_days = 5
 
@@ -13,10 +13,8 @@ pub const min_days = 5
 // pass for a habit.
 const days_held_back = 7
 
-// A group that takes this many more steps than it usually does at that hour is on a slow walk.
-pub const slow_walk_extra_steps = 150
-
-// What she and her group usually do at one hour of the day, and her usual lead over it.
+// What she and her group usually do at one hour of the day, and her usual lead over it. The last
+// two fields are for when its usual is a slow walk, and src/stopped_walks.stet uses them.
 pub data Habit {
   group_steps: Int,
   group_chewing: Int,
@@ -25,6 +23,12 @@ pub data Habit {
   lead: Counts,
   calm_lead: CalmLead? = none,
   off_walk_lead: Int? = none,  // In steps, over the hours of the day that are calm beside this one.
+}
+
+// A cow who outwalks her group does so by less when it takes fewer steps than usual.
+pub fn Habit.lead_at_pace(self, group_steps: Int) -> Int {
+  if @lead.steps <= 0 or not (0 <= group_steps < @group_steps) { return @lead.steps }
+  @lead.steps * group_steps / @group_steps
 }
 
 // Her lead on the days without a walk, at an hour when her group usually has one.
@@ -37,15 +41,6 @@ pub type Gait = Int where it >= 100
 // An hour of the day is none until it has been seen on enough days. Every list of hours, and every
 // index into one, has to begin at the same time of day.
 pub data Habits { day: List<Habit?>, gait: Gait } where day.size == 24
-
-// What's expected of her follows her group. Her usual chewing is her own, and doesn't.
-pub data Comparison {
-  own: Reading,
-  group: GroupHour,
-  expected: Counts,
-  usual_chewing: Int,
-  kept_chewing: Int? = none,  // After a move, it's what she'd chew if she had kept her own level.
-}
 
 // In every hour that was compared, she chewed at most this many minutes less than her group.
 pub spec fn trailed_by_at_most(past: [Paired?], minutes: Int) -> Bool {
@@ -110,12 +105,6 @@ fn off_walk_lead(day: [Habit], walk_steps: Int) -> Int? {
   }
 
   if hours == 0 { none } else { total / hours }
-}
-
-// A cow who outwalks her group does so by less when it takes fewer steps than usual.
-pub fn Habit.lead_at_pace(self, group_steps: Int) -> Int {
-  if @lead.steps <= 0 or not (0 <= group_steps < @group_steps) { return @lead.steps }
-  @lead.steps * group_steps / @group_steps
 }
 
 // Takes the days on which an hour of the day was seen, oldest first.
@@ -206,148 +195,10 @@ fn calm_lead(days: [Paired], usual_steps: Int) -> CalmLead? {
   CalmLead { steps: min(one.steps, other.steps), chewing: max(one.chewing, other.chewing) }
 }
 
-// Returns whether her group took a slow walk's worth of steps fewer than it usually does.
-pub fn is_calm(group: GroupHour, usual_steps: Int) -> Bool {
-  group.steps + slow_walk_extra_steps <= usual_steps
-}
-
 fn lead(paired: Paired) -> Counts {
   Counts {
     steps: Int(paired.own.steps) - paired.group.steps,
     grazing: Int(paired.own.grazing) - paired.group.grazing,
     chewing: Int(paired.own.chewing) - paired.group.chewing,
   }
-}
-
-// In this hour she chewed as much as her habit says, or else kept up with her group on a slow walk.
-pub spec fn Habits.chewed_as_she_could(self, index: Int, hour: Paired) -> Bool {
-  habit = @day[index % 24] else return true
-  hour.own.chewing >= hour.group.chewing + habit.lead.chewing
-    or (hour.group.steps >= habit.group_steps + 150 and hour.own.chewing >= hour.group.chewing)
-}
-
-pub spec fn Habits.group_chewed_more(self, index: Int, hour: Paired) -> Bool {
-  @day[index % 24] is some(habit) and hour.group.chewing > habit.group_chewing
-}
-
-// In this hour she took no more than her usual lead, and what her gait needed for any extra steps
-// that her group took. Or it was a slow walk, and she took no more than her gait needed for it. If
-// a daily walk has stopped, her lead has to have shrunk in proportion.
-pub spec fn Habits.only_kept_up(self, index: Int, hour: Paired) -> Bool {
-  habit = @day[index % 24] else return true
-  if habit.has_lost_its_walk(hour.group) {
-    return hour.own.steps - hour.group.steps <= habit.lead_at_pace(hour.group.steps)
-  }
-
-  further = max(hour.group.steps - habit.group_steps, 0)
-  100 * (hour.own.steps - hour.group.steps - habit.lead.steps) <= further * (@gait - 100)
-    or (further >= 150 and 100 * hour.own.steps <= hour.group.steps * @gait)
-}
-
-pub fn Habits.compare(self, hours: [Paired?]) -> List<Comparison?> {
-  // Only an hour that was heard is compared, and with the counts that were heard.
-  claim result.size == hours.size
-  claim every i, hour in result {
-    if hour is some(compared) {
-      hours[i] == Paired { own: compared.own, group: compared.group }
-    }
-  }
-
-  claim every i, hour in result {
-    if hour is some(compared) and hours[i] is some(paired) and @chewed_as_she_could(i, paired) {
-      compared.own.chewing >= compared.expected.chewing
-    }
-  }
-
-  claim every i, hour in result {
-    if hour is some(compared) and hours[i] is some(paired) and @only_kept_up(i, paired) {
-      compared.own.steps <= compared.expected.steps
-    }
-  }
-
-  claim every i, hour in result {
-    if hour is some(compared) {
-      @day[i % 24]?.own_chewing == compared.usual_chewing and compared.kept_chewing is none
-    }
-  }
-
-  claim every minutes: Size {
-    if @trails_by_at_most(minutes) {
-      every hour in result {
-        hour is not some(it) or it.expected.chewing >= min(it.group.chewing - minutes, 60)
-      }
-    }
-  }
-
-  List.filled_by(hours.size, index => @compare_at(index, try hours[index]))
-}
-
-pub fn Habits.compare_at(self, index: Size, hour: Paired) -> Comparison? {
-  compare_hour(hour, try @day[index % 24], @gait)
-}
-
-// Her lead can't take her past what fits in an hour, or below nothing.
-pub fn compare_hour(paired: Paired, habit: Habit, gait: Gait) -> Comparison {
-  Paired { own, group } = paired
-  expected = Counts {
-    steps: max(group.steps + steps_lead(group, habit, gait), 0),
-    grazing: (group.grazing + habit.lead.grazing).clamp(0, 60),
-    chewing: (group.chewing + chewing_lead(group, habit)).clamp(0, 60),
-  }
-
-  Comparison { own, group, expected, usual_chewing: habit.own_chewing }
-}
-
-pub fn is_on_slow_walk(group: GroupHour, usual_steps: Int) -> Bool {
-  group.steps >= usual_steps + slow_walk_extra_steps
-}
-
-// When her group goes further than usual, a cow with short legs takes more steps to keep up. On a
-// walk she has to go the whole way, even if she likes to lie down at this hour.
-fn steps_lead(group: GroupHour, habit: Habit, gait: Gait) -> Int {
-  extra_steps = max(group.steps - habit.group_steps, 0)
-  lead = if habit.has_lost_its_walk(group) {
-    habit.lead_without_walk(group)
-  } else {
-    habit.lead.steps
-  }
-
-  her_lead = max(lead, habit.calm_lead?.steps else lead)
-  by_habit = her_lead + extra_steps * (gait - 100) / 100
-  if is_on_slow_walk(group, habit.group_steps) {
-    max(by_habit, group.steps * (gait - 100) / 100)
-  } else {
-    by_habit
-  }
-}
-
-// Her group's usual at this hour is a walk, going by its other days or its other hours, and today
-// it had none.
-fn Habit.has_lost_its_walk(self, group: GroupHour) -> Bool {
-  is_calm(group, @group_steps) and (@calm_lead is not none or @off_walk_lead is not none)
-}
-
-// The steps that she needed to keep up with the walk go with it, but not those that she takes
-// anyway.
-fn Habit.lead_without_walk(self, group: GroupHour) -> Int {
-  by_pace = @lead_at_pace(group.steps)
-  min(max(by_pace, @off_walk_lead else by_pace), @lead.steps)
-}
-
-// A cow who likes to chew at this hour can't while her group is being walked or kept from its cud,
-// so then she only has to keep up with the rest. The hour is still compared, unlike one of a brisk
-// walk, or a few days in a steep paddock would leave every cow unchecked.
-fn chewing_lead(group: GroupHour, habit: Habit) -> Int {
-  by_habit = if habit.calm_lead is some(calm) and is_calm(group, habit.group_steps) {
-    min(habit.lead.chewing, calm.chewing)
-  } else {
-    habit.lead.chewing
-  }
-
-  is_held_back = is_kept_from_chewing(group, habit.group_steps, habit.group_chewing)
-  if is_held_back { min(by_habit, 0) } else { by_habit }
-}
-
-pub fn is_kept_from_chewing(group: GroupHour, usual_steps: Int, usual_chewing: Int) -> Bool {
-  is_on_slow_walk(group, usual_steps) or 2 * group.chewing < usual_chewing
 }

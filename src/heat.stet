@@ -1,8 +1,9 @@
 // The sign that a cow is ready to breed: she's restless, about three weeks after she last was.
 part heat_lemmas
 
+import ./expectations { Comparison }
 import ./groups { Paired }
-import ./habits { Comparison, Gait, Habit }
+import ./habits { Gait, Habit }
 import ./hours { Hour }
 import ./readings { Reading }
 
@@ -59,8 +60,8 @@ pub proof fn shared_steps_change_nothing(
   require walked.own.steps == calm.own.steps + steps
     and walked.group.steps == calm.group.steps + steps
 
-  claim if is_restless(habits.compare_hour(walked, habit, gait)) {
-    is_restless(habits.compare_hour(calm, habit, gait))
+  claim if is_restless(expectations.compare_hour(walked, habit, gait)) {
+    is_restless(expectations.compare_hour(calm, habit, gait))
   }
 }
 

@@ -1,7 +1,7 @@
 // The sign of illness: a cow chews much less than her habits and her group's day would suggest, and
 // less than she usually does.
 import ./diaries { min_hours_in_day }
-import ./habits { Comparison }
+import ./expectations { Comparison }
 
 // A cow chews for about eight hours a day, so this is a quarter of it.
 const min_shortfall_minutes = 120

@@ -3,11 +3,13 @@
 // Her habit is a lead over her group, so it takes it that she has taken up her new group's level.
 // But she may have kept her own, and then her lead is her own usual less the new group's routine.
 import ./diaries { Diary }
+import ./expectations { Comparison }
 import ./groups { Counts, Paired }
-import ./habits { Comparison, Gait, Habit, Habits }
+import ./habits { Gait, Habit, Habits }
 import ./heat
 import ./illness
 import ./routines { Routine, RoutineHour, Routines }
+import ./slow_walks { is_kept_from_chewing, is_on_slow_walk }
 
 // She may have been in heat on any one day.
 const min_settling_days = 2
@@ -59,7 +61,7 @@ pub fn compare(
 ) -> Month {
   // A move only changes what's expected of her, and a cow who hasn't moved goes by her habits
   // alone.
-  spec as_learned = her_habits.compare(paired)
+  spec as_learned = expectations.compare(her_habits, paired)
   claim result.compared.size == paired.size
   claim every i, hour in result.compared { is_allowed_for(as_learned[i], hour) }
   claim if diary.groups.stays.size <= 1 { result.compared == as_learned }
@@ -71,7 +73,7 @@ pub fn compare(
     }
   }
 
-  by_habit = her_habits.compare(paired)
+  by_habit = expectations.compare(her_habits, paired)
   stints = stints_in(diary, routines)
   if are_alike(stints) { return Month { compared: by_habit } }
 
@@ -142,7 +144,7 @@ pub proof fn own_level_is_her_usual(habit: Habit, routine: RoutineHour, hour: Pa
   require hour.group.steps == routine.steps and hour.group.chewing == routine.chewing >= 0
   require habit.own_steps >= 0 and 0 <= habit.own_chewing <= 60
 
-  spec expected = habits.compare_hour(hour, keeping_own_level(habit, routine), gait).expected
+  spec expected = expectations.compare_hour(hour, keeping_own_level(habit, routine), gait).expected
   claim expected.steps == habit.own_steps and expected.chewing == habit.own_chewing
 }
 
@@ -195,7 +197,7 @@ fn Stint.lead_at(self, first: Size, past: [Paired?]) -> Steps? {
   routine = try @routine[first % 24]
   var leads = List<Int>()
   for index in first..min(@until, past.size) by 24 {
-    if past[index] is some(hour) and not habits.is_on_slow_walk(hour.group, routine.steps) {
+    if past[index] is some(hour) and not is_on_slow_walk(hour.group, routine.steps) {
       leads.push(Int(hour.own.steps) - hour.group.steps)
     }
   }
@@ -215,10 +217,10 @@ fn Stint.allowance(
   lead: Steps?,
 ) -> Allowance? {
   routine = try @routine[index % 24]
-  kept = (try keeping.compare_at(index, hour)).expected
-  taken_up = (try taking_up.compare_at(index, hour)).expected
+  kept = (try expectations.compare_at(keeping, index, hour)).expected
+  taken_up = (try expectations.compare_at(taking_up, index, hour)).expected
   (low, high) = (min(kept.steps, taken_up.steps), max(kept.steps, taken_up.steps))
-  steps = if lead is some(shown) and not habits.is_on_slow_walk(hour.group, routine.steps) {
+  steps = if lead is some(shown) and not is_on_slow_walk(hour.group, routine.steps) {
     Steps {
       low: (hour.group.steps + shown.low).clamp(low, high),
       high: (hour.group.steps + shown.high).clamp(low, high),
@@ -230,7 +232,7 @@ fn Stint.allowance(
   Allowance {
     kept,
     steps,
-    is_kept_from_chewing: habits.is_kept_from_chewing(hour.group, routine.steps, routine.chewing),
+    is_kept_from_chewing: is_kept_from_chewing(hour.group, routine.steps, routine.chewing),
     is_group_new: routine.is_guess,
   }
 }

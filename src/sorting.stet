@@ -2,12 +2,13 @@
 import ./breeding { Signs }
 import ./cows { Group, Tag }
 import ./diaries { Diary, min_hours_in_day }
+import ./expectations { Comparison }
 import ./groups { HerdHour, Known, Paired }
-import ./habits { Comparison, Habits }
+import ./habits { Habits }
 import ./heat { Restlessness }
 import ./hours { Hour }
 import ./illness { LowChewing }
-import ./lost_walks
+import ./stopped_walks
 import ./moves { Month }
 import ./readings { Reading }
 import ./records { Records }
@@ -115,7 +116,7 @@ fn assess(
   spec day_start = latest_day_end(with_group) - 24
   spec her_habits = habits.learn(with_group[..day_start])
   spec her_month = moves.compare(diary, with_group, her_habits, group_routines, day_start).compared
-  spec her_steps = lost_walks.fill_in(her_month, with_group, diary.readings)
+  spec her_steps = stopped_walks.fill_in_after_brisk_walks(her_month, with_group, diary.readings)
   spec her_day = her_month[day_start..day_start + 24].filter_map(hour => hour)
   spec chewed = her_day.sum(hour => Int(hour.own.chewing))
   spec under_usual = her_day.sum(hour => hour.usual_chewing) - chewed
@@ -125,7 +126,7 @@ fn assess(
   // lead doesn't clear a moved cow who's two hours under both her own usual and her group.
   claim if (diary.groups.stays.size <= 1 or under_usual < 120 or under_group < 120)
       and every i in day_start..day_start + 24 {
-        with_group[i] is not some(hour) or her_habits.chewed_as_she_could(i, hour)
+        with_group[i] is not some(hour) or expectations.chewed_as_she_could(her_habits, i, hour)
       } {
     result.low_chewing is none
   }
@@ -136,7 +137,7 @@ fn assess(
       or (i >= diary.first_move()
         and her_month[i] is not none
         and with_group[i] is some(hour)
-        and her_habits.only_kept_up(i, hour))
+        and expectations.only_kept_up(her_habits, i, hour))
   } {
     result.restlessness is none
   }
@@ -171,7 +172,7 @@ fn assess(
   // latest day, and by ten minutes more than she ever had before. The one exception is a cow who
   // only failed to keep up when her group chewed more, and was within an hour of her own usual.
   spec group_chewed_more = any i in day_start..day_start + 24 {
-    with_group[i] is some(hour) and her_habits.group_chewed_more(i, hour)
+    with_group[i] is some(hour) and expectations.group_chewed_more(her_habits, i, hour)
   }
 
   claim every minutes: Size {
@@ -194,7 +195,7 @@ fn assess(
   month = compare_month(diary, paired, group_routines)
   day = month.compared[start..end].filter_map(hour => hour)
   prove if every i in start..end {
-    paired[i] is not some(hour) or her_habits.chewed_as_she_could(i, hour)
+    paired[i] is not some(hour) or expectations.chewed_as_she_could(her_habits, i, hour)
   } {
     every hour in day { hour.own.chewing >= hour.expected.chewing }
   }
@@ -233,7 +234,7 @@ fn assess(
   prove if every i in start..end { paired[i] is none } { day.is_empty() }
 
   low_chewing = illness.low_chewing(day)
-  paced = lost_walks.fill_in(month.compared, paired, diary.readings)
+  paced = stopped_walks.fill_in_after_brisk_walks(month.compared, paired, diary.readings)
   restlessness = heat.restlessness(paced, diary.first_hour, recent: diary.first_hour + start)
   is_unclear = (low_chewing is none and month.may_be_ill(start))
     or (restlessness is none and month.may_be_restless(start))

@@ -2,11 +2,11 @@
 import ./breeding
 import ./cows { Tag }
 import ./diaries { Diary, min_hours_in_day }
+import ./expectations { Comparison }
 import ./groups { HerdHour }
-import ./habits { Comparison }
 import ./heat
 import ./hours
-import ./lost_walks
+import ./stopped_walks
 import ./readings { Reading }
 import ./routines { Routines }
 import ./sorting { BlindSpot }
@@ -61,7 +61,7 @@ fn assess(diary: Diary, herd_hours: [HerdHour], group_routines: Routines, now: M
   spec first = first_hour - diary.first_hour
   spec with_group = groups.pair(diary, herd_hours)
   spec both = sorting.compare_month(diary, with_group, group_routines)
-  spec month = lost_walks.fill_in(both.compared, with_group, diary.readings)
+  spec month = stopped_walks.fill_in_after_brisk_walks(both.compared, with_group, diary.readings)
   spec has_record = any it in diary.records.oldest_first {
     it.kind is :heat | :mated and first_hour * 3_600_000 <= it.moment.ms() and it.moment <= now
   }
@@ -96,7 +96,7 @@ fn assess(diary: Diary, herd_hours: [HerdHour], group_routines: Routines, now: M
 
   paired = groups.pair(diary, herd_hours)
   hers = sorting.compare_month(diary, paired, group_routines)
-  compared = lost_walks.fill_in(hers.compared, paired, diary.readings)
+  compared = stopped_walks.fill_in_after_brisk_walks(hers.compared, paired, diary.readings)
   if heat.restlessness(compared, diary.first_hour, recent: since) is not none { return :had_heat }
 
   start = since - diary.first_hour

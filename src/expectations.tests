@@ -1,3 +1,5 @@
+// These tests learn a cow's habits from a few days, and see what's then expected of her.
+
 fn hour(steps: u16, group_steps: Int) -> Paired {
   Paired {
     own: Reading { steps, grazing: 20, chewing: 20 },
@@ -11,7 +13,8 @@ fn usual_days(days: Size) -> List<Paired?> {
 }
 
 fn expected_steps(past: [Paired?], group_steps: Int) -> List<Int?> {
-  learn(past).compare([hour(0, group_steps), hour(0, group_steps)]).map(it => it?.expected.steps)
+  compare(habits.learn(past), [hour(0, group_steps), hour(0, group_steps)])
+    .map(it => it?.expected.steps)
 }
 
 test "she's expected to keep her own pattern, plus whatever her group does differently" {
@@ -58,7 +61,7 @@ fn own_usual(days: [(u8, Int)]) -> Int? {
     group: GroupHour { steps: 0, grazing: 0, chewing: group },
   })))
 
-  learn(past).compare([hour(0, 0)])[0]?.usual_chewing
+  compare(habits.learn(past), [hour(0, 0)])[0]?.usual_chewing
 }
 
 test "her own usual is the median of her own chewing, on the days that she's learned from" {
