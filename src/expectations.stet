@@ -11,7 +11,7 @@ pub data Comparison {
   group: GroupHour,
   expected: Counts,
   usual_chewing: Int,
-  kept_chewing: Int? = none,  // After a move, it's what she'd chew if she had kept her own level.
+  own_level_chewing: Int,  // It's what is expected, unless she may have kept her level in a move.
 }
 
 pub fn compare(her_habits: Habits, hours: [Paired?]) -> List<Comparison?> {
@@ -40,7 +40,7 @@ pub fn compare(her_habits: Habits, hours: [Paired?]) -> List<Comparison?> {
   claim every i, hour in result {
     if hour is some(compared) {
       her_habits.day[i % 24]?.own_chewing == compared.usual_chewing
-        and compared.kept_chewing is none
+        and compared.own_level_chewing == compared.expected.chewing
     }
   }
 
@@ -68,7 +68,13 @@ pub fn compare_hour(paired: Paired, habit: Habit, gait: Gait) -> Comparison {
     chewing: (group.chewing + chewing_lead(group, habit)).clamp(0, 60),
   }
 
-  Comparison { own, group, expected, usual_chewing: habit.own_chewing }
+  Comparison {
+    own,
+    group,
+    expected,
+    usual_chewing: habit.own_chewing,
+    own_level_chewing: expected.chewing,
+  }
 }
 
 // When her group goes further than usual, a cow with short legs takes more steps to keep up. On a

@@ -1,4 +1,5 @@
 // Works out what each group did in each hour, and sets each cow's hours beside her group's.
+import bitset { BitSet }
 import ./cows { Group }
 import ./diaries { Diary }
 import ./habits { Habits }
@@ -42,8 +43,8 @@ pub data Heard {
   is_newcomer: Bool = false,  // Her lead is over a group that differs from this one.
 }
 
-// What's known of a cow before her group's hours are worked out. `as_newcomer` may be empty.
-pub data Known { habits: Habits, as_newcomer: List<Bool> = [] }
+// What's known of a cow before her group's hours are worked out.
+pub data Known { habits: Habits, hours_as_newcomer: BitSet = BitSet() }
 
 // Returns her part in her group's hour.
 fn Known.hear(self, index: Size, reading: Reading) -> Heard {
@@ -51,7 +52,7 @@ fn Known.hear(self, index: Size, reading: Reading) -> Heard {
     == Counts { steps: reading.steps, grazing: reading.grazing, chewing: reading.chewing }
 
   own = counts_of(reading)
-  is_newcomer = @as_newcomer.get(index) == true
+  is_newcomer = @hours_as_newcomer.has(index)
   habit = @habits.day[index % 24] else return Heard { own, without_lead: own, is_newcomer }
   without_lead = Counts {
     steps: max(own.steps - habit.lead.steps, 0),

@@ -7,6 +7,7 @@ fn hour_of(steps: u16, expected: Int, group: Int) -> Comparison {
     group: GroupHour { steps: group, grazing: 0, chewing: 0 },
     expected: Counts { steps: expected, grazing: 0, chewing: 0 },
     usual_chewing: 0,
+    own_level_chewing: 0,
   }
 }
 

@@ -21,9 +21,8 @@ pub data LowChewing {
 pub fn LowChewing.shortfall(self) -> Int { @expected_chewing - @chewed }
 
 // How far she was under what she'd have chewed if she had kept her own level through a move.
-pub spec fn under_kept_level(day: [Comparison]) -> Int {
-  day.sum(hour => hour.kept_chewing else hour.expected.chewing)
-    - day.sum(hour => Int(hour.own.chewing))
+pub spec fn under_own_level(day: [Comparison]) -> Int {
+  day.sum(hour => hour.own_level_chewing) - day.sum(hour => Int(hour.own.chewing))
 }
 
 // Her shortfall, as README.md gives it.
@@ -33,7 +32,7 @@ pub spec fn shortfall_in(day: [Comparison]) -> Int {
   under_group = day.sum(hour => hour.group.chewing) - chewed
   max(
     day.sum(hour => hour.expected.chewing) - chewed,
-    min(under_kept_level(day), min(under_usual, under_group)),
+    min(under_own_level(day), min(under_usual, under_group)),
   )
 }
 
@@ -45,7 +44,8 @@ pub fn low_chewing(day: [Comparison]) -> LowChewing? {
 
   // However few of her hours were heard, a cow who chewed as usual in them isn't called ill.
   claim if day.all(
-    hour => hour.own.chewing >= hour.expected.chewing and hour.kept_chewing is none
+    hour => hour.own.chewing >= hour.expected.chewing
+      and hour.own_level_chewing == hour.expected.chewing
   ) {
     result is none
   }
@@ -73,10 +73,10 @@ pub fn low_chewing(day: [Comparison]) -> LowChewing? {
 // A moved cow may chew like her new group or as she used to, but not less than both. That goes by
 // the whole day, since they may chew at different hours.
 fn expected_chewing(day: [Comparison]) -> Int {
-  kept_level = day.sum(hour => hour.kept_chewing else hour.expected.chewing)
+  own_level = day.sum(hour => hour.own_level_chewing)
   usual = day.sum(hour => hour.usual_chewing)
   group = day.sum(hour => hour.group.chewing)
-  max(day.sum(hour => hour.expected.chewing), min(kept_level, min(usual, group)))
+  max(day.sum(hour => hour.expected.chewing), min(own_level, min(usual, group)))
 }
 
 // While her group is off its routine, it says little about what she should have chewed. So a drop

@@ -2,6 +2,7 @@
 //
 // Her habit is a lead over her group, so it takes it that she has taken up her new group's level.
 // But she may have kept her own, and then her lead is her own usual less the new group's routine.
+import bitset { BitSet }
 import ./diaries { Diary }
 import ./expectations { Comparison }
 import ./groups { Counts, Paired }
@@ -252,17 +253,18 @@ fn fairly(hour: Comparison, allowance: Allowance?, is_after_move: Bool) -> Compa
   steps = if is_explained { explained } else { moved.steps.high }
 
   // Nothing says yet whether a new group's day is an ordinary one, or a hard one for all its cows.
-  kept_chewing = if moved.is_group_new { none } else { some(moved.kept.chewing) }
-  Comparison { ..hour, expected: moved.expected(hour, steps), kept_chewing }
+  expected = moved.expected(hour, steps)
+  own_level_chewing = if moved.is_group_new { expected.chewing } else { moved.kept.chewing }
+  Comparison { ..hour, expected, own_level_chewing }
 }
 
-// Gives her none.
+// Gives her no benefit of the doubt.
 fn strictly(hour: Comparison, allowance: Allowance?) -> Comparison {
   moved = allowance else return hour
   Comparison {
     ..hour,
     expected: moved.expected(hour, moved.steps.low),
-    kept_chewing: if moved.is_group_new { hour.usual_chewing } else { moved.kept.chewing },
+    own_level_chewing: if moved.is_group_new { hour.usual_chewing } else { moved.kept.chewing },
   }
 }
 
@@ -274,19 +276,19 @@ fn Allowance.expected(self, hour: Comparison, steps: Int) -> Counts {
 
 // ## Newcomers
 
-// Marks the hours that she spent in a group unlike the ones that her habits are from. It's empty
-// unless she has been in groups that differ.
-pub fn hours_as_newcomer(diary: Diary, her_habits: Habits, routines: Routines) -> List<Bool> {
+// Returns the hours of her diary that she spent in a group unlike the ones that her habits are
+// from.
+pub fn hours_as_newcomer(diary: Diary, her_habits: Habits, routines: Routines) -> BitSet {
   stints = stints_in(diary, routines)
-  if are_alike(stints) { return [] }
-  var marks = List.filled(diary.readings.size, false)
+  if are_alike(stints) { return BitSet() }
+  var found = BitSet()
   for stint in stints {
     for index in stint.from..stint.until {
-      marks[index] = is_from_elsewhere(her_habits, index, stint.routine)
+      if is_from_elsewhere(her_habits, index, stint.routine) { found.add(index) }
     }
   }
 
-  marks
+  found
 }
 
 // Returns whether her habit at this hour was learned beside a group that differs from this one.

@@ -69,7 +69,7 @@ pub fn herd_month(diaries: [Diary]) -> List<HerdHour> {
   month_given(diaries, diaries.map(diary => {
     her_habits = habits_before_latest_day(groups.pair(diary, rough))
     Known {
-      as_newcomer: moves.hours_as_newcomer(diary, her_habits, group_routines),
+      hours_as_newcomer: moves.hours_as_newcomer(diary, her_habits, group_routines),
       habits: her_habits,
     }
   }))
@@ -201,7 +201,7 @@ fn assess(
   }
 
   prove if diary.groups.stays.size <= 1 {
-    every hour in day { hour.kept_chewing is none }
+    every hour in day { hour.own_level_chewing == hour.expected.chewing }
   }
 
   prove if every i in start..end {

@@ -109,5 +109,6 @@ fn stand_in(hour: Paired, day_before: [Comparison], least_lead: Int) -> Comparis
       steps: hour.group.steps + max(least_lead, max(lead, scaled)),
     },
     usual_chewing: hour.own.chewing,
+    own_level_chewing: hour.own.chewing,
   }
 }
