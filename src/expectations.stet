@@ -14,6 +14,15 @@ pub data Comparison {
   own_level_chewing: Int,  // It's what is expected, unless she may have kept her level in a move.
 }
 
+// Just the steps of an hour, which are all that a sign of heat goes by.
+pub data Pace { own: u16, group: Int, expected: Int }
+
+pub fn Comparison.pace(self) -> Pace {
+  Pace { own: @own.steps, group: @group.steps, expected: @expected.steps }
+}
+
+pub fn paces_of(compared: [Comparison?]) -> List<Pace?> { compared.map(hour => hour?.pace()) }
+
 pub fn compare(her_habits: Habits, hours: [Paired?]) -> List<Comparison?> {
   // Only an hour that was heard is compared, and with the counts that were heard.
   claim result.size == hours.size

@@ -1,7 +1,7 @@
 // The sign that a cow is ready to breed: she's restless, about three weeks after she last was.
 part heat_lemmas
 
-import ./expectations { Comparison }
+import ./expectations { Pace }
 import ./groups { Paired }
 import ./habits { Gait, Habit }
 import ./hours { Hour }
@@ -42,10 +42,9 @@ pub fn Restlessness.is_on_cycle(self) -> Bool {
 
 // She has to outwalk her group as well as her own habit, or a slow cow would seem restless just by
 // keeping up.
-pub fn is_restless(hour: Comparison) -> Bool {
-  steps = Int(hour.own.steps)
-  steps >= 2 * hour.expected.steps
-    and steps - max(hour.expected.steps, hour.group.steps) >= min_extra_steps
+pub fn is_restless(hour: Pace) -> Bool {
+  steps = Int(hour.own)
+  steps >= 2 * hour.expected and steps - max(hour.expected, hour.group) >= min_extra_steps
 }
 
 // Steps that she and her group both add to an hour never make it a restless one.
@@ -60,56 +59,54 @@ pub proof fn shared_steps_change_nothing(
   require walked.own.steps == calm.own.steps + steps
     and walked.group.steps == calm.group.steps + steps
 
-  claim if is_restless(expectations.compare_hour(walked, habit, gait)) {
-    is_restless(expectations.compare_hour(calm, habit, gait))
+  claim if is_restless(expectations.compare_hour(walked, habit, gait).pace()) {
+    is_restless(expectations.compare_hour(calm, habit, gait).pace())
   }
 }
 
-pub spec fn outwalked(hour: Comparison?) -> Bool {
-  hour is some(it) and it.own.steps > it.group.steps and it.own.steps > it.expected.steps
+pub spec fn outwalked(hour: Pace?) -> Bool {
+  hour is some(it) and it.own > it.group and it.own > it.expected
 }
 
-spec fn was_restless(hour: Comparison?) -> Bool {
+spec fn was_restless(hour: Pace?) -> Bool {
   hour is some(it)
-    and it.own.steps >= 2 * it.expected.steps
-    and it.own.steps >= it.expected.steps + 150
-    and it.own.steps >= it.group.steps + 150
+    and it.own >= 2 * it.expected
+    and it.own >= it.expected + 150
+    and it.own >= it.group + 150
 }
 
-spec fn restless_count(compared: [Comparison?]) -> Int {
-  compared.count(hour => was_restless(hour))
-}
+spec fn restless_count(paces: [Pace?]) -> Int { paces.count(hour => was_restless(hour)) }
 
 // Of the eight hours up to and including this restless one, at least four were restless.
-pub spec fn ends_burst(compared: [Comparison?], index: Int) -> Bool {
-  0 <= index < compared.size
-    and was_restless(compared[index])
-    and restless_count(compared[..index + 1]) - restless_count(compared[..max(index - 7, 0)]) >= 4
+pub spec fn ends_burst(paces: [Pace?], index: Int) -> Bool {
+  0 <= index < paces.size
+    and was_restless(paces[index])
+    and restless_count(paces[..index + 1]) - restless_count(paces[..max(index - 7, 0)]) >= 4
 }
 
-// Returns her latest episode, if it reaches `recent` or later. `compared` begins at `first_hour`.
-pub fn restlessness(compared: [Comparison?], first_hour: Hour, recent: Hour) -> Restlessness? {
+// Returns her latest episode, if it reaches `recent` or later. `paces` begins at `first_hour`.
+pub fn restlessness(paces: [Pace?], first_hour: Hour, recent: Hour) -> Restlessness? {
   // It takes four hours that were really heard, in which she outwalked her group and her habit.
-  claim if result is not none { compared.count(hour => outwalked(hour)) >= 4 }
+  claim if result is not none { paces.count(hour => outwalked(hour)) >= 4 }
 
   // Four restless hours within eight are never missed, if the last of them is recent.
-  claim every index in 0..compared.size {
-    if ends_burst(compared, index) and first_hour + index >= recent { result is not none }
+  claim every index in 0..paces.size {
+    if ends_burst(paces, index) and first_hour + index >= recent { result is not none }
   }
 
   // And nothing less is reported.
   claim if result is not none {
-    any index in 0..compared.size { ends_burst(compared, index) and first_hour + index >= recent }
+    any index in 0..paces.size { ends_burst(paces, index) and first_hour + index >= recent }
   }
 
-  restless = restless_hours(compared, first_hour)
+  restless = restless_hours(paces, first_hour)
   var episodes = find_episodes(restless)
-  prove every index in 0..compared.size {
-    if ends_burst(compared, index) {
+  prove every index in 0..paces.size {
+    if ends_burst(paces, index) {
       episodes.last() is some(last) and last.last_hour() >= first_hour + index
     }
   } by {
-    burst_is_listed(restless, compared, first_hour, index)
+    burst_is_listed(restless, paces, first_hour, index)
   }
 
   latest = try episodes.pop()
@@ -126,19 +123,19 @@ pub fn restlessness(compared: [Comparison?], first_hour: Hour, recent: Hour) -> 
 }
 
 // `truth` has her hours as they were heard, and anything at all in the others.
-pub spec fn fills_in(truth: [Comparison?], readings: [Reading?], compared: [Comparison?]) -> Bool {
-  truth.size == readings.size == compared.size
-    and every i in 0..truth.size { readings[i] is none or truth[i] == compared[i] }
+pub spec fn fills_in(truth: [Pace?], readings: [Reading?], paces: [Pace?]) -> Bool {
+  truth.size == readings.size == paces.size
+    and every i in 0..truth.size { readings[i] is none or truth[i] == paces[i] }
 }
 
-spec fn unheard_or_restless(readings: [Reading?], compared: [Comparison?]) -> [Bool] {
-  range_list(0, min(readings.size, compared.size))
-    .map(i => readings[i] is none or was_restless(compared[i]))
+spec fn unheard_or_restless(readings: [Reading?], paces: [Pace?]) -> [Bool] {
+  range_list(0, min(readings.size, paces.size))
+    .map(i => readings[i] is none or was_restless(paces[i]))
 }
 
 // Four hours within eight were restless or weren't heard, and the last was at `start` or later.
-pub spec fn could_have_burst(readings: [Reading?], compared: [Comparison?], start: Int) -> Bool {
-  marks = unheard_or_restless(readings, compared)
+pub spec fn could_have_burst(readings: [Reading?], paces: [Pace?], start: Int) -> Bool {
+  marks = unheard_or_restless(readings, paces)
   any last in max(start, 0)..marks.size {
     marks[last] and marks[max(last - 7, 0)..last + 1].count(it => it) >= 4
   }
@@ -146,25 +143,23 @@ pub spec fn could_have_burst(readings: [Reading?], compared: [Comparison?], star
 
 // Returns whether an episode would reach `start` or later, if she was restless in every hour that
 // wasn't heard.
-pub fn could_be_unheard(readings: [Reading?], compared: [Comparison?], start: Size) -> Bool {
-  require readings.size == compared.size
+pub fn could_be_unheard(readings: [Reading?], paces: [Pace?], start: Size) -> Bool {
+  require readings.size == paces.size
 
-  claim result == could_have_burst(readings, compared, start)
+  claim result == could_have_burst(readings, paces, start)
 
   // So if it says no, there was no episode, whatever she really did in those hours.
-  claim every truth: List<Comparison?>, index: Int {
-    if fills_in(truth, readings, compared) and index >= start and ends_burst(truth, index) {
-      result
-    }
+  claim every truth: List<Pace?>, index: Int {
+    if fills_in(truth, readings, paces) and index >= start and ends_burst(truth, index) { result }
   }
 
   may_be_restless = List.filled_by(
     readings.size,
-    i => readings[i] is none or (compared[i] is some(hour) and is_restless(hour)),
+    i => readings[i] is none or (paces[i] is some(hour) and is_restless(hour)),
   )
-  prove may_be_restless == unheard_or_restless(readings, compared)
-  prove every truth: List<Comparison?>, index: Int {
-    if fills_in(truth, readings, compared) and ends_burst(truth, index) {
+  prove may_be_restless == unheard_or_restless(readings, paces)
+  prove every truth: List<Pace?>, index: Int {
+    if fills_in(truth, readings, paces) and ends_burst(truth, index) {
       may_be_restless[index] and may_be_restless[max(index - 7, 0)..index + 1].count(it => it) >= 4
     }
   } by {
@@ -177,17 +172,17 @@ pub fn could_be_unheard(readings: [Reading?], compared: [Comparison?], start: Si
   }
 }
 
-fn restless_hours(compared: [Comparison?], first_hour: Hour) -> List<RestlessHour> {
-  claim result.size <= compared.count(hour => outwalked(hour))
-  claim lists_restless(result, compared, first_hour) and is_rising(result)
+fn restless_hours(paces: [Pace?], first_hour: Hour) -> List<RestlessHour> {
+  claim result.size <= paces.count(hour => outwalked(hour))
+  claim lists_restless(result, paces, first_hour) and is_rising(result)
 
   var found = List<RestlessHour>()
-  for index, hour in compared {
+  for index, hour in paces {
     if hour is some(it) and is_restless(it) {
       found.push(RestlessHour {
         hour: first_hour + index,
-        steps: it.own.steps,
-        expected_steps: it.expected.steps,
+        steps: it.own,
+        expected_steps: it.expected,
       })
     }
   }

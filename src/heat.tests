@@ -1,15 +1,4 @@
-import ./groups { Counts, GroupHour }
-import ./readings { Reading }
-
-fn hour_of(steps: u16, expected: Int, group: Int) -> Comparison {
-  Comparison {
-    own: Reading { steps, grazing: 0, chewing: 0 },
-    group: GroupHour { steps: group, grazing: 0, chewing: 0 },
-    expected: Counts { steps: expected, grazing: 0, chewing: 0 },
-    usual_chewing: 0,
-    own_level_chewing: 0,
-  }
-}
+fn hour_of(own: u16, expected: Int, group: Int) -> Pace { Pace { own, group, expected } }
 
 // A month in which only these hours were restless.
 fn found(restless: [Int], recent: Hour = 0) -> Restlessness? {

@@ -8,24 +8,19 @@ spec fn is_rising(restless: [RestlessHour]) -> Bool {
 }
 
 // Each item is a restless hour, and as many came before it as its place in the list says.
-spec fn lists_restless(found: [RestlessHour], compared: [Comparison?], first_hour: Hour) -> Bool {
-  found.size == restless_count(compared) and every k in 0..found.size {
-    0 <= found[k].hour - first_hour < compared.size
-      and restless_count(compared[..found[k].hour - first_hour]) == k
-      and was_restless(compared[found[k].hour - first_hour])
+spec fn lists_restless(found: [RestlessHour], paces: [Pace?], first_hour: Hour) -> Bool {
+  found.size == restless_count(paces) and every k in 0..found.size {
+    0 <= found[k].hour - first_hour < paces.size
+      and restless_count(paces[..found[k].hour - first_hour]) == k
+      and was_restless(paces[found[k].hour - first_hour])
   }
 }
 
 // A burst in her hours is four neighbors in the list of restless ones.
-proof fn burst_is_listed(
-  found: [RestlessHour],
-  compared: [Comparison?],
-  first_hour: Hour,
-  index: Int,
-) {
-  require lists_restless(found, compared, first_hour) and ends_burst(compared, index)
+proof fn burst_is_listed(found: [RestlessHour], paces: [Pace?], first_hour: Hour, index: Int) {
+  require lists_restless(found, paces, first_hour) and ends_burst(paces, index)
 
-  spec k = restless_count(compared[..index])
+  spec k = restless_count(paces[..index])
   claim 3 <= k < found.size
   claim found[k].hour == first_hour + index and found[k - 3].hour > first_hour + index - 8
 }
@@ -34,7 +29,7 @@ spec fn ends_listed_burst(found: [RestlessHour], hour: Int) -> Bool {
   any k in 3..found.size { found[k].hour == hour and hour - found[k - 3].hour < 8 }
 }
 
-proof fn restless_are_marked(truth: [Comparison?], marks: [Bool], from: Int, to: Int) {
+proof fn restless_are_marked(truth: [Pace?], marks: [Bool], from: Int, to: Int) {
   require 0 <= from <= to <= truth.size and marks.size == truth.size
   require every i in from..to { marks[i] or not was_restless(truth[i]) }
 

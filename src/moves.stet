@@ -32,10 +32,12 @@ pub fn Month.may_be_ill(self, day_start: Size) -> Bool {
 // Returns whether an episode may have reached this hour of her diary, or a later one.
 pub fn Month.may_be_restless(self, since: Int) -> Bool {
   claim result
-    == (@strictest is some(month)
-      and any i in 0..month.size { i >= since and heat.ends_burst(month, i) })
+    == (@strictest is some(month) and any i in 0..month.size {
+      i >= since and heat.ends_burst(expectations.paces_of(month), i)
+    })
 
-  @strictest is some(month) and heat.restlessness(month, 0, recent: since) is not none
+  @strictest is some(month)
+    and heat.restlessness(expectations.paces_of(month), 0, recent: since) is not none
 }
 
 // The part of a stay in one group that's in her diary, as indexes from `from` up to `until`.

@@ -116,7 +116,11 @@ fn assess(
   spec day_start = latest_day_end(with_group) - 24
   spec her_habits = habits.learn(with_group[..day_start])
   spec her_month = moves.compare(diary, with_group, her_habits, group_routines, day_start).compared
-  spec her_steps = stopped_walks.fill_in_after_brisk_walks(her_month, with_group, diary.readings)
+  spec her_steps = stopped_walks.fill_in_after_brisk_walks(
+    expectations.paces_of(her_month),
+    with_group,
+    diary.readings,
+  )
   spec her_day = her_month[day_start..day_start + 24].filter_map(hour => hour)
   spec chewed = her_day.sum(hour => Int(hour.own.chewing))
   spec under_usual = her_day.sum(hour => hour.usual_chewing) - chewed
@@ -234,7 +238,11 @@ fn assess(
   prove if every i in start..end { paired[i] is none } { day.is_empty() }
 
   low_chewing = illness.low_chewing(day)
-  paced = stopped_walks.fill_in_after_brisk_walks(month.compared, paired, diary.readings)
+  paced = stopped_walks.fill_in_after_brisk_walks(
+    expectations.paces_of(month.compared),
+    paired,
+    diary.readings,
+  )
   restlessness = heat.restlessness(paced, diary.first_hour, recent: diary.first_hour + start)
   is_unclear = (low_chewing is none and month.may_be_ill(start))
     or (restlessness is none and month.may_be_restless(start))

@@ -1,8 +1,8 @@
 // Allows for a daily walk that has stopped. Her habit at its hours was learned on the walk if it
 // was a slow one, and couldn't be learned at all if it was brisk.
 import ./diaries { min_hours_in_day }
-import ./expectations { Comparison }
-import ./groups { Counts, GroupHour, Paired }
+import ./expectations { Pace }
+import ./groups { GroupHour, Paired }
 import ./habits { Habit }
 import ./medians { median }
 import ./readings { Reading }
@@ -49,23 +49,23 @@ pub fn chewing_lead_without_slow_walk(habit: Habit, group: GroupHour) -> Int {
 // Its hours are never compared, so a daily one leaves her with no habit at that time of day. Once
 // it stops, something has to stand in for that habit, or a heat in those hours would go unseen.
 
-// Only the steps of the hours that it adds mean anything.
+// Adds a pace for each hour that she has no habit for, if that's because of such a walk.
 pub fn fill_in_after_brisk_walks(
-  compared: [Comparison?],
+  paces: [Pace?],
   paired: [Paired?],
   readings: [Reading?],
-) -> List<Comparison?> {
-  claim result.size == compared.size
-  claim every i, hour in compared { hour is none or result[i] == hour }
+) -> List<Pace?> {
+  claim result.size == paces.size
+  claim every i, hour in paces { hour is none or result[i] == hour }
   claim every i, hour in result {
-    compared[i] is not none or hour is none or paired[i] is not none
+    paces[i] is not none or hour is none or paired[i] is not none
   }
 
-  List.filled_by(compared.size, i => {
-    compared[i] else {
+  List.filled_by(paces.size, i => {
+    paces[i] else {
       hour = try paired[i]
       least_lead = try lead_if_brisk_walk_stopped(paired, readings, i, hour)
-      stand_in(hour, compared[max(i - 24, 0)..i].filter_map(earlier => earlier), least_lead)
+      stand_in(hour, paces[max(i - 24, 0)..i].filter_map(earlier => earlier), least_lead)
     }
   })
 }
@@ -95,20 +95,12 @@ fn lead_if_brisk_walk_stopped(
 
 // She may outwalk her group by as much as in her liveliest hour of the day before, and by more in
 // proportion if it now goes further. Hours that she spent lying down say nothing about that.
-fn stand_in(hour: Paired, day_before: [Comparison], least_lead: Int) -> Comparison? {
-  was_up = day_before.any(it => 2 * it.expected.steps >= hour.group.steps)
+fn stand_in(hour: Paired, day_before: [Pace], least_lead: Int) -> Pace? {
+  group = hour.group.steps
+  was_up = day_before.any(it => 2 * it.expected >= group)
   if day_before.size < min_hours_in_day or not was_up { return none }
-  liveliest = try day_before.max_by(it => it.expected.steps - it.group.steps)
-  lead = liveliest.expected.steps - liveliest.group.steps
-  scaled = lead * hour.group.steps / max(liveliest.group.steps, 1)
-  Comparison {
-    own: hour.own,
-    group: hour.group,
-    expected: Counts {
-      ..groups.counts_of(hour.own),
-      steps: hour.group.steps + max(least_lead, max(lead, scaled)),
-    },
-    usual_chewing: hour.own.chewing,
-    own_level_chewing: hour.own.chewing,
-  }
+  liveliest = try day_before.max_by(it => it.expected - it.group)
+  lead = liveliest.expected - liveliest.group
+  scaled = lead * group / max(liveliest.group, 1)
+  Pace { own: hour.own.steps, group, expected: group + max(least_lead, max(lead, scaled)) }
 }

@@ -2,7 +2,7 @@
 import ./breeding
 import ./cows { Tag }
 import ./diaries { Diary, min_hours_in_day }
-import ./expectations { Comparison }
+import ./expectations { Pace }
 import ./groups { HerdHour }
 import ./heat
 import ./hours
@@ -61,7 +61,11 @@ fn assess(diary: Diary, herd_hours: [HerdHour], group_routines: Routines, now: M
   spec first = first_hour - diary.first_hour
   spec with_group = groups.pair(diary, herd_hours)
   spec both = sorting.compare_month(diary, with_group, group_routines)
-  spec month = stopped_walks.fill_in_after_brisk_walks(both.compared, with_group, diary.readings)
+  spec month = stopped_walks.fill_in_after_brisk_walks(
+    expectations.paces_of(both.compared),
+    with_group,
+    diary.readings,
+  )
   spec has_record = any it in diary.records.oldest_first {
     it.kind is :heat | :mated and first_hour * 3_600_000 <= it.moment.ms() and it.moment <= now
   }
@@ -71,7 +75,7 @@ fn assess(diary: Diary, herd_hours: [HerdHour], group_routines: Routines, now: M
 
   // No cow is treated who could have had an episode in the hours that weren't heard.
   claim if result is :no_heat {
-    every truth: List<Comparison?>, i: Int {
+    every truth: List<Pace?>, i: Int {
       if heat.fills_in(truth, diary.readings, month) and i >= first {
         not heat.ends_burst(truth, i)
       }
@@ -96,16 +100,20 @@ fn assess(diary: Diary, herd_hours: [HerdHour], group_routines: Routines, now: M
 
   paired = groups.pair(diary, herd_hours)
   hers = sorting.compare_month(diary, paired, group_routines)
-  compared = stopped_walks.fill_in_after_brisk_walks(hers.compared, paired, diary.readings)
-  if heat.restlessness(compared, diary.first_hour, recent: since) is not none { return :had_heat }
+  paces = stopped_walks.fill_in_after_brisk_walks(
+    expectations.paces_of(hers.compared),
+    paired,
+    diary.readings,
+  )
+  if heat.restlessness(paces, diary.first_hour, recent: since) is not none { return :had_heat }
 
   start = since - diary.first_hour
-  if blind_spot(diary.readings, compared, start) is none {
+  if blind_spot(diary.readings, paces, start) is none {
     return if hers.may_be_restless(start) { :unchecked(:unclear_after_move) } else { :no_heat }
   }
 
   end = sorting.latest_day_end(diary.readings)
-  match blind_spot(diary.readings[..end], compared[..end], start) {
+  match blind_spot(diary.readings[..end], paces[..end], start) {
     some(spot) => :unchecked(spot)
     none => :awaited
   }
@@ -113,10 +121,10 @@ fn assess(diary: Diary, herd_hours: [HerdHour], group_routines: Routines, now: M
 
 // Says why a heat could have been missed in her hours from `start` on. Hours that were heard only
 // have to meet the sorting list's standard, or one long walk would leave every cow unchecked.
-fn blind_spot(readings: [Reading?], compared: [Comparison?], start: Size) -> BlindSpot? {
-  if heat.could_be_unheard(readings, compared, start) { return :unheard }
-  has_thin_day = any end in start + 24..=compared.size {
-    compared[end - 24..end].count(hour => hour is not none) < min_hours_in_day
+fn blind_spot(readings: [Reading?], paces: [Pace?], start: Size) -> BlindSpot? {
+  if heat.could_be_unheard(readings, paces, start) { return :unheard }
+  has_thin_day = any end in start + 24..=paces.size {
+    paces[end - 24..end].count(hour => hour is not none) < min_hours_in_day
   }
 
   if has_thin_day { :no_group_to_compare } else { none }
