@@ -8,7 +8,6 @@ import ./expectations { Comparison }
 import ./groups { Counts, Paired }
 import ./habits { Gait, Habit, Habits }
 import ./heat
-import ./illness
 import ./routines { Routine, RoutineHour, Routines }
 import ./slow_walks { is_kept_from_chewing, is_on_slow_walk }
 
@@ -19,26 +18,9 @@ const min_settling_days = 2
 const min_steps_apart = 50
 const min_chewing_apart = 3
 
-// A sign has to show in `compared`. One that only shows in `strictest` can't be told from her move.
-// That's none unless she has been in groups that differ.
-pub data Month { compared: List<Comparison?>, strictest: List<Comparison?>? = none }
-
-// Returns whether she may have been ill in the day that begins at this hour of her diary.
-pub fn Month.may_be_ill(self, day_start: Size) -> Bool {
-  @strictest is some(month)
-    and illness.low_chewing(month[day_start..day_start + 24].filter_map(hour => hour)) is not none
-}
-
-// Returns whether an episode may have reached this hour of her diary, or a later one.
-pub fn Month.may_be_restless(self, since: Int) -> Bool {
-  claim result
-    == (@strictest is some(month) and any i in 0..month.size {
-      i >= since and heat.ends_burst(expectations.paces_of(month), i)
-    })
-
-  @strictest is some(month)
-    and heat.restlessness(expectations.paces_of(month), 0, recent: since) is not none
-}
+// Her hours, with and without the benefit of the doubt. There's no doubt, and so no `strict`,
+// unless she has been in groups that differ.
+pub data Month { fair: List<Comparison?>, strict: List<Comparison?>? = none }
 
 // The part of a stay in one group that's in her diary, as indexes from `from` up to `until`.
 data Stint { from: Size, until: Size, routine: read Routine }
@@ -65,12 +47,12 @@ pub fn compare(
   // A move only changes what's expected of her, and a cow who hasn't moved goes by her habits
   // alone.
   spec as_learned = expectations.compare(her_habits, paired)
-  claim result.compared.size == paired.size
-  claim every i, hour in result.compared { is_allowed_for(as_learned[i], hour) }
-  claim if diary.groups.stays.size <= 1 { result.compared == as_learned }
+  claim result.fair.size == paired.size
+  claim every i, hour in result.fair { is_allowed_for(as_learned[i], hour) }
+  claim if diary.groups.stays.size <= 1 { result.fair == as_learned }
 
   // Once she has moved, steps that her habits explain are still explained.
-  claim every i, hour in result.compared {
+  claim every i, hour in result.fair {
     if i >= diary.first_move() and hour is some(it) and as_learned[i] is some(learned) {
       it.own.steps > learned.expected.steps or it.own.steps <= it.expected.steps
     }
@@ -78,13 +60,13 @@ pub fn compare(
 
   by_habit = expectations.compare(her_habits, paired)
   stints = stints_in(diary, routines)
-  if are_alike(stints) { return Month { compared: by_habit } }
+  if are_alike(stints) { return Month { fair: by_habit } }
 
   allowed = allowances(stints, paired, her_habits, day_start)
   moved_at = diary.first_move()
   Month {
-    compared: List.filled_by(paired.size, i => fairly(try by_habit[i], allowed[i], i >= moved_at)),
-    strictest: List.filled_by(paired.size, i => strictly(try by_habit[i], allowed[i])),
+    fair: List.filled_by(paired.size, i => fairly(try by_habit[i], allowed[i], i >= moved_at)),
+    strict: List.filled_by(paired.size, i => strictly(try by_habit[i], allowed[i])),
   }
 }
 

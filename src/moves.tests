@@ -1,4 +1,6 @@
 // These tests move cows between groups that differ, and see what both lists make of them.
+import /demo/pretend_cows
+import ./diaries { diary_hours }
 import ./hours
 import ./plain_list
 import ./pretend_herd {
@@ -6,8 +8,7 @@ import ./pretend_herd {
   plain_cow, UsualSteps, Walk, WalkHours,
 }
 import ./readings { Minutes, Reading }
-import ./sorting { diary_hours, Findings }
-import /demo/pretend_cows
+import ./sorting { Findings }
 
 // A day in two parts, which is the same every day.
 data Pattern { start: HourOfDay, hours: HourOfDay, steps: [UsualSteps; 2], chewing: [Minutes; 2] }

@@ -3,13 +3,13 @@
 import random
 import /demo/pretend_cows
 import ./cows { Group }
-import ./diaries { Diary }
+import ./diaries { Diary, diary_hours }
 import ./history { History }
 import ./hours { Hour }
 import ./readings { Minutes, Reading }
 import ./records { Kind, Record }
 import ./reports
-import ./sorting { diary_hours, Findings }
+import ./sorting { Findings }
 import ./vet
 
 pub const now: Hour = 501_087  // 04:00 on the farm, just before the morning milking.

@@ -7,8 +7,9 @@ import ./hours { Hour }
 import ./illness { LowChewing }
 import ./readings { Reading }
 import ./records { Record }
-import ./sorting { BlindSpot, Findings }
+import ./sorting { Findings }
 import ./vet { Assessment, Verdict }
+import ./yardsticks { BlindSpot }
 
 // ## The sorting list
 

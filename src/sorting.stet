@@ -1,32 +1,16 @@
 // Decides who needs a look.
 import ./breeding { Signs }
 import ./cows { Group, Tag }
-import ./diaries { Diary, min_hours_in_day }
+import ./diaries { Diary, latest_day_end, min_hours_in_day }
 import ./expectations { Comparison }
-import ./groups { HerdHour, Known, Paired }
-import ./habits { Habits }
+import ./groups { Paired }
+import ./habits
 import ./heat { Restlessness }
 import ./hours { Hour }
 import ./illness { LowChewing }
-import ./stopped_walks
-import ./moves { Month }
 import ./readings { Reading }
 import ./records { Records }
-import ./routines { Routines }
-
-// This reaches back past the longest cycle, from the oldest episode that can still be recent.
-pub const diary_hours = 30 * 24
-
-// A cow who's milked once a day may only pass a receiver that often.
-const max_silent_hours = 30
-
-// Why a cow couldn't be checked in full.
-pub type BlindSpot =
-  | unheard
-  | no_group_to_compare
-  | still_learning
-  | unclear_after_move
-  | chewed_less_off_routine
+import ./yardsticks { BlindSpot, HerdMonth }
 
 pub data Findings {
   tag: Tag,
@@ -52,59 +36,20 @@ pub fn assess_herd(diaries: [Diary]) -> List<Findings> {
   // Every cow who is still on the farm is assessed, beside what the whole herd did.
   claim every diary in diaries {
     if diary.groups.current() is some(group) {
-      result.has(assess(diary, group, herd_month(diaries), routines.learn(herd_month(diaries))))
+      result.has(assess(diary, group, yardsticks.herd_month(diaries)))
     }
   }
 
-  herd_hours = herd_month(diaries)
-  group_routines = routines.learn(herd_hours)
-  diaries.filter_map(diary => assess(diary, try diary.groups.current(), herd_hours, group_routines))
+  herd = yardsticks.herd_month(diaries)
+  diaries.filter_map(diary => assess(diary, try diary.groups.current(), herd))
 }
 
-// A group's hours allow for its cows' habits, and those are leads over its hours. So they're first
-// learned roughly, from the hours as they are with no habits known.
-pub fn herd_month(diaries: [Diary]) -> List<HerdHour> {
-  rough = month_given(diaries, List.filled(diaries.size, Known { habits: habits.learn([]) }))
-  group_routines = routines.learn(rough)
-  month_given(diaries, diaries.map(diary => {
-    her_habits = habits_before_latest_day(groups.pair(diary, rough))
-    Known {
-      hours_as_newcomer: moves.hours_as_newcomer(diary, her_habits, group_routines),
-      habits: her_habits,
-    }
-  }))
-}
-
-fn habits_before_latest_day(paired: [Paired?]) -> Habits {
-  habits.learn(paired[..latest_day_end(paired) - 24])
-}
-
-// Says what to expect of her in each hour of her diary.
-pub fn compare_month(diary: Diary, paired: [Paired?], group_routines: Routines) -> Month {
-  moves.compare(
-    diary,
-    paired,
-    habits_before_latest_day(paired),
-    group_routines,
-    latest_day_end(paired) - 24,
-  )
-}
-
-fn month_given(diaries: [Diary], known: [Known]) -> List<HerdHour> {
-  List.filled_by(diary_hours, index => groups.herd_hour(diaries, known, index))
-}
-
-fn assess(
-  diary: Diary,
-  group: Group,
-  herd_hours: [HerdHour],
-  group_routines: Routines,
-) -> Findings {
+fn assess(diary: Diary, group: Group, herd: HerdMonth) -> Findings {
   claim result.tag == diary.tag and result.group == group and result.records == diary.records
 
   // A cow is never passed over in silence if her collar was heard for half of her newest day, but
   // less than half of that day can be compared with her group.
-  spec with_group = groups.pair(diary, herd_hours)
+  spec with_group = groups.pair(diary, herd.hours)
   claim every last in 23..diary.readings.size {
     if is_last_heard(diary, last)
         and diary.readings[last - 23..last + 1].count(hour => hour is not none) >= 12
@@ -115,13 +60,8 @@ fn assess(
 
   spec day_start = latest_day_end(with_group) - 24
   spec her_habits = habits.learn(with_group[..day_start])
-  spec her_month = moves.compare(diary, with_group, her_habits, group_routines, day_start).compared
-  spec her_steps = stopped_walks.fill_in_after_brisk_walks(
-    expectations.paces_of(her_month),
-    with_group,
-    diary.readings,
-  )
-  spec her_day = her_month[day_start..day_start + 24].filter_map(hour => hour)
+  spec her_steps = yardsticks.for_cow(diary, herd).fair.paces
+  spec her_day = yardsticks.for_cow(diary, herd).fair.day
   spec chewed = her_day.sum(hour => Int(hour.own.chewing))
   spec under_usual = her_day.sum(hour => hour.usual_chewing) - chewed
   spec under_group = her_day.sum(hour => hour.group.chewing) - chewed
@@ -139,7 +79,7 @@ fn assess(
   claim if every i in 0..with_group.size {
     not heat.outwalked(her_steps[i])
       or (i >= diary.first_move()
-        and her_month[i] is not none
+        and her_habits.day[i % 24] is not none
         and with_group[i] is some(hour)
         and expectations.only_kept_up(her_habits, i, hour))
   } {
@@ -193,11 +133,10 @@ fn assess(
     if heat.ends_burst(her_steps, i) { result.restlessness is not none }
   }
 
-  paired = groups.pair(diary, herd_hours)
-  end = latest_day_end(paired)
-  start = end - 24
-  month = compare_month(diary, paired, group_routines)
-  day = month.compared[start..end].filter_map(hour => hour)
+  her = yardsticks.for_cow(diary, herd)
+  paired = her.paired
+  day = her.fair.day
+  (start, end) = (her.day_start, her.day_start + 24)
   prove if every i in start..end {
     paired[i] is not some(hour) or expectations.chewed_as_she_could(her_habits, i, hour)
   } {
@@ -238,14 +177,10 @@ fn assess(
   prove if every i in start..end { paired[i] is none } { day.is_empty() }
 
   low_chewing = illness.low_chewing(day)
-  paced = stopped_walks.fill_in_after_brisk_walks(
-    expectations.paces_of(month.compared),
-    paired,
-    diary.readings,
-  )
-  restlessness = heat.restlessness(paced, diary.first_hour, recent: diary.first_hour + start)
-  is_unclear = (low_chewing is none and month.may_be_ill(start))
-    or (restlessness is none and month.may_be_restless(start))
+  restlessness =
+    heat.restlessness(her.fair.paces, diary.first_hour, recent: diary.first_hour + start)
+  is_unclear = (low_chewing is none and her.shows_illness_if_strict())
+    or (restlessness is none and her.shows_episode_if_strict(start))
 
   Findings {
     tag: diary.tag,
@@ -274,21 +209,6 @@ spec fn trailed_all_day(month: [Paired?], day_start: Size, minutes: Int) -> Bool
 
 spec fn is_last_heard(diary: Diary, index: Size) -> Bool {
   diary.readings.find_last_where(hour => hour is not none) == index
-}
-
-// The latest hours are usually still on the collars, since the list is due before the cows come in.
-// So her day ends where her hours do, unless that's too long ago to say anything about today.
-pub fn latest_day_end<T>(month: [T?]) -> Int {
-  // It's just after her last hour if that ended within 30 hours, and otherwise it's now.
-  claim month.size - 30 <= result <= month.size
-  claim every i in result..month.size { month[i] is none }
-  claim if result < month.size { result > 0 and month[result - 1] is not none }
-  claim if result == month.size and month.last() is some(none) {
-    every i in max(month.size - 31, 0)..month.size { month[i] is none }
-  }
-
-  last = month.find_last_where(hour => hour is not none) else return month.size
-  if month.size - (last + 1) > max_silent_hours { month.size } else { last + 1 }
 }
 
 // Takes how many hours of her latest day got through each stage.

@@ -1,5 +1,6 @@
 // These tests change a few hours of a pretend herd's month, and see who is picked.
 import /demo/pretend_cows
+import ./diaries { diary_hours }
 import ./plain_list
 import ./pretend_herd {
   Ago, Character, DayOfMonth, Entries, Events, ExtraSteps, Gaps, Herd, HourOfDay, is_picked,

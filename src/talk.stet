@@ -11,7 +11,7 @@ import server/store
 import ./breeding
 import ./commands { Change, When }
 import ./cows { Tag }
-import ./diaries { Diary }
+import ./diaries { Diary, diary_hours }
 import ./history
 import ./hours { Hour }
 import ./milkings { Schedule }
@@ -169,7 +169,7 @@ fn herd_diaries(state: State, now: Moment) -> List<Diary> {
   }
 
   end = hours.containing(now)
-  state.cows.all().keys().map(tag => state.diary(tag, end - sorting.diary_hours, end))
+  state.cows.all().keys().map(tag => state.diary(tag, end - diary_hours, end))
 }
 
 fn show(state: State, tag: Tag, now: Moment) -> Text {

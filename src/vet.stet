@@ -1,15 +1,12 @@
 // Decides which cows aren't coming into heat, so that the vet can treat them.
 import ./breeding
 import ./cows { Tag }
-import ./diaries { Diary, min_hours_in_day }
+import ./diaries { Diary, latest_day_end, min_hours_in_day }
 import ./expectations { Pace }
-import ./groups { HerdHour }
 import ./heat
 import ./hours
-import ./stopped_walks
 import ./readings { Reading }
-import ./routines { Routines }
-import ./sorting { BlindSpot }
+import ./yardsticks { BlindSpot, HerdMonth }
 
 pub const days = 25
 
@@ -25,14 +22,11 @@ pub data Assessment { tag: Tag, verdict: Verdict }
 // Takes the same diaries as the sorting list does, and leaves out the cows that have left the farm.
 pub fn assess_herd(diaries: [Diary], now: Moment) -> List<Assessment> {
   // Just the cows who are still on the farm are assessed, beside what the whole herd did.
-  spec month = sorting.herd_month(diaries)
+  spec month = yardsticks.herd_month(diaries)
   claim result.size == diaries.count(diary => diary.groups.current() is not none)
   claim every diary in diaries {
     if diary.groups.current() is not none {
-      result.has(Assessment {
-        tag: diary.tag,
-        verdict: assess(diary, month, routines.learn(month), now),
-      })
+      result.has(Assessment { tag: diary.tag, verdict: assess(diary, month, now) })
     }
   }
 
@@ -44,28 +38,22 @@ pub fn assess_herd(diaries: [Diary], now: Moment) -> List<Assessment> {
     }
   }
 
-  herd_hours = sorting.herd_month(diaries)
-  group_routines = routines.learn(herd_hours)
+  herd = yardsticks.herd_month(diaries)
   diaries.filter_map(diary => {
     if diary.groups.current() is none { return none }
-    Assessment { tag: diary.tag, verdict: assess(diary, herd_hours, group_routines, now) }
+    Assessment { tag: diary.tag, verdict: assess(diary, herd, now) }
   })
 }
 
-fn assess(diary: Diary, herd_hours: [HerdHour], group_routines: Routines, now: Moment) -> Verdict {
+fn assess(diary: Diary, herd: HerdMonth, now: Moment) -> Verdict {
   spec is_carrying = breeding.is_recorded_mated_or_in_calf(diary.records)
   claim (result is :may_be_carrying) == is_carrying
 
   // Otherwise she had a heat just when README.md says.
   spec first_hour = now.ms().floor_div(3_600_000) - 600
   spec first = first_hour - diary.first_hour
-  spec with_group = groups.pair(diary, herd_hours)
-  spec both = sorting.compare_month(diary, with_group, group_routines)
-  spec month = stopped_walks.fill_in_after_brisk_walks(
-    expectations.paces_of(both.compared),
-    with_group,
-    diary.readings,
-  )
+  spec yardstick = yardsticks.for_cow(diary, herd)
+  spec month = yardstick.fair.paces
   spec has_record = any it in diary.records.oldest_first {
     it.kind is :heat | :mated and first_hour * 3_600_000 <= it.moment.ms() and it.moment <= now
   }
@@ -89,7 +77,7 @@ fn assess(diary: Diary, herd_hours: [HerdHour], group_routines: Routines, now: M
   }
 
   spec is_in_doubt = has_thin_day
-    or both.may_be_restless(first)
+    or yardstick.shows_episode_if_strict(first)
     or heat.could_have_burst(diary.readings, month, first)
   claim (result is :no_heat) == not (is_carrying or has_record or has_episode or is_in_doubt)
 
@@ -98,21 +86,20 @@ fn assess(diary: Diary, herd_hours: [HerdHour], group_routines: Routines, now: M
   since = hours.containing(now) - 24 * days
   if breeding.has_heat_between(diary.records, hours.start_of(since), now) { return :had_heat }
 
-  paired = groups.pair(diary, herd_hours)
-  hers = sorting.compare_month(diary, paired, group_routines)
-  paces = stopped_walks.fill_in_after_brisk_walks(
-    expectations.paces_of(hers.compared),
-    paired,
-    diary.readings,
-  )
+  her = yardsticks.for_cow(diary, herd)
+  paces = her.fair.paces
   if heat.restlessness(paces, diary.first_hour, recent: since) is not none { return :had_heat }
 
   start = since - diary.first_hour
   if blind_spot(diary.readings, paces, start) is none {
-    return if hers.may_be_restless(start) { :unchecked(:unclear_after_move) } else { :no_heat }
+    return if her.shows_episode_if_strict(start) {
+      :unchecked(:unclear_after_move)
+    } else {
+      :no_heat
+    }
   }
 
-  end = sorting.latest_day_end(diary.readings)
+  end = latest_day_end(diary.readings)
   match blind_spot(diary.readings[..end], paces[..end], start) {
     some(spot) => :unchecked(spot)
     none => :awaited
