@@ -72,11 +72,7 @@ fn assess(diary: Diary, herd: HerdMonth, now: Moment) -> Verdict {
 
   // Any other cow with no heat is treated, unless one of her days couldn't be compared, or she may
   // have had a heat that can't be told from a move.
-  spec has_thin_day = any day in first..=month.size - 24 {
-    0 <= day and month[day..day + 24].count(hour => hour is not none) < 12
-  }
-
-  spec is_in_doubt = has_thin_day
+  spec is_in_doubt = has_thin_day_from(first, month)
     or yardstick.shows_episode_if_strict(first)
     or heat.could_have_burst(diary.readings, month, first)
   claim (result is :no_heat) == not (is_carrying or has_record or has_episode or is_in_doubt)
@@ -109,10 +105,20 @@ fn assess(diary: Diary, herd: HerdMonth, now: Moment) -> Verdict {
 // Says why a heat could have been missed in her hours from `start` on. Hours that were heard only
 // have to meet the sorting list's standard, or one long walk would leave every cow unchecked.
 fn blind_spot(readings: [Reading?], paces: [Pace?], start: Size) -> BlindSpot? {
+  claim (result is not none)
+    == (heat.could_have_burst(readings, paces, start) or has_thin_day_from(start, paces))
+
   if heat.could_be_unheard(readings, paces, start) { return :unheard }
   has_thin_day = any end in start + 24..=paces.size {
     paces[end - 24..end].count(hour => hour is not none) < min_hours_in_day
   }
 
   if has_thin_day { :no_group_to_compare } else { none }
+}
+
+// In some 24 hours from `first` on, fewer than 12 were compared.
+spec fn has_thin_day_from(first: Int, month: [Pace?]) -> Bool {
+  any day in first..=month.size - 24 {
+    0 <= day and month[day..day + 24].count(hour => hour is not none) < 12
+  }
 }
