@@ -20,42 +20,10 @@ pub data LowChewing {
 
 pub fn LowChewing.shortfall(self) -> Int { @expected_chewing - @chewed }
 
-// How far she was under what she'd have chewed if she had kept her own level through a move.
-pub spec fn under_own_level(day: [Comparison]) -> Int {
-  day.sum(hour => hour.own_level_chewing) - day.sum(hour => Int(hour.own.chewing))
-}
-
-// Her shortfall, as README.md gives it.
-pub spec fn shortfall_in(day: [Comparison]) -> Int {
-  chewed = day.sum(hour => Int(hour.own.chewing))
-  under_usual = day.sum(hour => hour.usual_chewing) - chewed
-  under_group = day.sum(hour => hour.group.chewing) - chewed
-  max(
-    day.sum(hour => hour.expected.chewing) - chewed,
-    min(under_own_level(day), min(under_usual, under_group)),
-  )
-}
-
 // Takes the hours of her latest day that could be compared, and so no missing ones.
 pub fn low_chewing(day: [Comparison]) -> LowChewing? {
-  spec under_usual = day.sum(hour => hour.usual_chewing) - day.sum(hour => Int(hour.own.chewing))
-
-  claim (result is not none) == (day.size >= 12 and shortfall_in(day) >= 120 and under_usual >= 60)
-
-  // However few of her hours were heard, a cow who chewed as usual in them isn't called ill.
-  claim if day.all(
-    hour => hour.own.chewing >= hour.expected.chewing
-      and hour.own_level_chewing == hour.expected.chewing
-  ) {
-    result is none
-  }
-
-  claim if day.all(hour => hour.own.chewing >= hour.expected.chewing) and result is not none {
-    under_usual >= 120
-      and day.sum(hour => hour.group.chewing) - day.sum(hour => Int(hour.own.chewing)) >= 120
-  }
-
-  claim if day.all(hour => hour.own.chewing >= hour.usual_chewing) { result is none }
+  claim (result is not none)
+    == (day.size >= 12 and shortfall_in(day) >= 120 and under_usual(day) >= 60)
 
   totals = LowChewing {
     hours: day.size,
@@ -82,11 +50,9 @@ fn expected_chewing(day: [Comparison]) -> Int {
 // While her group is off its routine, it says little about what she should have chewed. So a drop
 // from her own usual may be illness, or just a hard day. A cow who's called ill isn't in doubt.
 pub fn is_in_doubt(day: [Comparison]) -> Bool {
-  spec under_usual = day.sum(hour => hour.usual_chewing) - day.sum(hour => Int(hour.own.chewing))
-
   claim result
     == (day.count(hour => hour.group.is_off_routine) >= 12
-      and under_usual >= 120
+      and under_usual(day) >= 120
       and low_chewing(day) is none)
 
   day.count(hour => hour.group.is_off_routine) >= min_hours_in_day
@@ -96,4 +62,43 @@ pub fn is_in_doubt(day: [Comparison]) -> Bool {
 
 fn minutes_under_usual(day: [Comparison]) -> Int {
   day.sum(hour => hour.usual_chewing) - day.sum(hour => Int(hour.own.chewing))
+}
+
+// ## The same totals, in README.md's terms
+
+spec fn chewed(day: [Comparison]) -> Int { day.sum(hour => Int(hour.own.chewing)) }
+
+pub spec fn under_usual(day: [Comparison]) -> Int {
+  day.sum(hour => hour.usual_chewing) - chewed(day)
+}
+
+pub spec fn under_group(day: [Comparison]) -> Int {
+  day.sum(hour => hour.group.chewing) - chewed(day)
+}
+
+pub spec fn shortfall_in(day: [Comparison]) -> Int {
+  under_expected = day.sum(hour => hour.expected.chewing) - chewed(day)
+  under_own_level = day.sum(hour => hour.own_level_chewing) - chewed(day)
+  max(under_expected, min(under_own_level, min(under_usual(day), under_group(day))))
+}
+
+// ## Who is never called ill
+// The claim on `low_chewing` restates its rule, and would share a mistake in it. These say hour by
+// hour what must clear a cow, however few of her hours were heard, so the rule can't drift from
+// that.
+
+// The exception is a moved cow who's two hours under both her own usual and her group.
+pub proof fn chewing_as_expected_clears_her(day: [Comparison]) {
+  spec is_as_expected = day.all(hour => hour.own.chewing >= hour.expected.chewing)
+  claim if is_as_expected and day.all(hour => hour.own_level_chewing == hour.expected.chewing) {
+    low_chewing(day) is none
+  }
+
+  claim if is_as_expected and low_chewing(day) is not none {
+    under_usual(day) >= 120 and under_group(day) >= 120
+  }
+}
+
+pub proof fn chewing_her_usual_clears_her(day: [Comparison]) {
+  claim if day.all(hour => hour.own.chewing >= hour.usual_chewing) { low_chewing(day) is none }
 }
