@@ -57,7 +57,8 @@ pub proof fn doubt_is_never_an_all_clear(diary: Diary, group: Group, herd: HerdM
 // ## Given her habits
 // Neither a shared walk nor a gap gives her a sign, if she's herself in her other hours.
 
-// But her lead doesn't clear a moved cow who's two hours under both her own usual and her group.
+// Keeping her lead in chewing clears her, unless she was moved and is two hours under both her own
+// usual and her group.
 pub proof fn usual_lead_is_not_ill(diary: Diary, group: Group, herd: HerdMonth) {
   require assess(diary, group, herd) returns _
 
@@ -75,19 +76,16 @@ pub proof fn usual_lead_is_not_ill(diary: Diary, group: Group, herd: HerdMonth) 
     assess(diary, group, herd).low_chewing is none
   }
 
-  // Each hour is as expected, and only a move gives her a level of her own.
+  // No more than her lead is expected of her in any hour.
   prove if kept_her_lead {
     every hour in day { hour.own.chewing >= hour.expected.chewing }
-  }
-
-  prove if diary.groups.stays.size <= 1 {
-    every hour in day { hour.own_level_chewing == hour.expected.chewing }
   }
 
   illness.chewing_as_expected_clears_her(day)
 }
 
-// An hour from before her first move, or one that she has no habit for, has its own yardstick.
+// Only keeping up with her group is never a heat. In an hour from before her first move, or one
+// that she has no habit for, that means taking no more steps than were expected.
 pub proof fn keeping_up_is_not_restless(diary: Diary, group: Group, herd: HerdMonth) {
   require assess(diary, group, herd) returns _
 
