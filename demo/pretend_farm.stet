@@ -1,5 +1,5 @@
 // Plays a whole farm against a running server: the farmer, and a month of uploads from each collar.
-// It writes its own datagrams, as README.md describes them.
+// It writes its own datagrams, as RULES.md describes them.
 import net
 import sha256
 import tasks

@@ -108,7 +108,7 @@ fn LastTime.is_on_cycle(self) -> Bool {
   }
 }
 
-// ## The same rules, in README.md's terms
+// ## The same rules, in RULES.md's terms
 
 // No mating, and no scan that found her empty, is from a later minute than her last `in-calf`.
 pub spec fn is_recorded_in_calf(records: Records) -> Bool {

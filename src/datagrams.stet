@@ -1,4 +1,4 @@
-// The layout of uploads and receipts, which README.md describes. Each datagram is a body and then
+// The layout of uploads and receipts, which RULES.md describes. Each datagram is a body and then
 // a signature of that body.
 import cursor
 import ./cows { Collar }

@@ -64,7 +64,7 @@ fn minutes_under_usual(day: [Comparison]) -> Int {
   day.sum(hour => hour.usual_chewing) - day.sum(hour => Int(hour.own.chewing))
 }
 
-// ## The same totals, in README.md's terms
+// ## The same totals, in RULES.md's terms
 
 spec fn chewed(day: [Comparison]) -> Int { day.sum(hour => Int(hour.own.chewing)) }
 

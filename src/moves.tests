@@ -265,7 +265,7 @@ test "whatever happens, a move between groups that are alike makes no difference
 }
 
 // ## What the list gets wrong
-// These record some of the limits that README.md gives.
+// These record some of the limits that WARNINGS.md gives.
 
 test "a light chewer who goes on trailing her new group is sorted once that's two hours a day" {
   (chewing, expected) = each((16, 0), (15, 1))

@@ -1,4 +1,4 @@
-// A slow, plain model of both lists, as README.md gives them. It mustn't call the code that it
+// A slow, plain model of both lists, as RULES.md gives them. It mustn't call the code that it
 // checks, so it has its own medians, numbers and words. A herd's diaries have to be in the order of
 // their tags.
 import ./diaries { Diary }

@@ -669,7 +669,7 @@ test "being unchecked neither sorts a cow nor hides a sign" (events: Events, gap
 }
 
 // ## What the list gets wrong
-// These record some of the limits that README.md gives.
+// These record some of the limits that WARNINGS.md gives.
 
 test "a walk of under 150 extra steps an hour can get a keen chewer sorted" {
   (steps, expected) = each((299, 1), (300, 0))

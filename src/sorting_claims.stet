@@ -6,7 +6,7 @@ import ./illness { under_group, under_usual }
 
 // ## Given her yardstick
 
-// She's called ill just when README.md says. So a cow who chewed as much as she usually does is
+// She's called ill just when RULES.md says. So a cow who chewed as much as she usually does is
 // never called ill, whatever her group did.
 pub proof fn is_called_ill_by_the_rule(diary: Diary, group: Group, herd: HerdMonth) {
   require assess(diary, group, herd) returns _

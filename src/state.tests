@@ -136,7 +136,7 @@ test "a correction that gets its ok leaves the new cow just the hours from the r
     expect right.ceil_div(60) > mistaken.ceil_div(60)
     expect state.test_cows() == collar_moved_at(mistaken, had_collar).test_cows()
 
-    // This is what README.md says to do then.
+    // This is what RULES.md says to do then.
     state.fit(7, "daisy", at(0) + 1m * mistaken, may_replace: true)
     if had_collar {
       state.fit(8, "bella", at(0) + 1m * mistaken, may_replace: true)

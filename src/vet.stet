@@ -49,7 +49,7 @@ fn assess(diary: Diary, herd: HerdMonth, now: Moment) -> Verdict {
   spec is_carrying = breeding.is_recorded_mated_or_in_calf(diary.records)
   claim (result is :may_be_carrying) == is_carrying
 
-  // Otherwise she had a heat just when README.md says.
+  // Otherwise she had a heat just when RULES.md says.
   spec first_hour = now.ms().floor_div(3_600_000) - 600
   spec first = first_hour - diary.first_hour
   spec yardstick = yardsticks.for_cow(diary, herd)

@@ -90,7 +90,7 @@ test "when three people strike one record at once, just one is told that it's st
   })
 }
 
-// README.md gives this limit.
+// RULES.md gives this limit.
 test "a record that was made in the hour that the clocks repeat can't be struck" {
   with_server(() => {
     change(["place 1 milkers"])
