@@ -135,7 +135,7 @@ A cow who would be on `no heat:` goes on one of these lines instead, if a heat c
 | `unchecked, can't tell a sign from her change of group` | She'd have had a heat by the lower of her levels, as "After a move" says |
 
 ## Times and corrections
-A TIME, such as `2027-03-01T05:30`, is New Zealand time, and says when the change really happened. An hour in which a collar moved counts for neither cow.
+A TIME is New Zealand time, and says when the change really happened. An hour in which a collar moved counts for neither cow.
 
 Records are the cow's, whatever her collar or group, even if she has left. Their times are cut to the minute and take no `replace`, and the same record twice is one. They're kept oldest first, and within a minute in the order `heat`, `mated`, `not-in-calf`, `in-calf`. Her *latest* record goes by that order.
 
