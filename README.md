@@ -88,7 +88,7 @@ A quiet list doesn't mean that every cow is well. [WARNINGS.md](WARNINGS.md) has
 - A sickness that most of a group share can go unseen, because the server allows for what the group did.
 - A cow who's moved to lighter chewers can fall far below her own usual and get no line.
 - When most of a group go quiet, a cow who takes her usual steps is called restless.
-- There's no record for a calving, so record `not-in-calf` when she calves. Until then she's never called ready to breed.
+- There's no record for a calving, so record `not-in-calf` when she calves. While she counts as in calf, she's never called ready to breed.
 
 ## What's proved, and what's only tested
 A proved rule has been shown by the compiler to hold for every input. A tested one has been tried on made-up cows, both in chosen cases and in herds that are drawn at random. The proofs take it that the store and the checks of tokens and signatures work as documented, and they say nothing of a request that panics.
