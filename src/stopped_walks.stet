@@ -1,7 +1,7 @@
 // Allows for a daily walk that has stopped. Her habit at its hours was learned on the walk if it
 // was a slow one, and couldn't be learned at all if it was brisk.
 import ./diaries { min_hours_in_day }
-import ./expectations { Pace }
+import ./expectations { Comparison, Pace }
 import ./groups { GroupHour, Paired }
 import ./habits { Habit }
 import ./medians { median }
@@ -49,23 +49,24 @@ pub fn chewing_lead_without_slow_walk(habit: Habit, group: GroupHour) -> Int {
 // Its hours are never compared, so a daily one leaves her with no habit at that time of day. Once
 // it stops, something has to stand in for that habit, or a heat in those hours would go unseen.
 
-// Adds a pace for each hour that she has no habit for, if that's because of such a walk.
-pub fn fill_in_after_brisk_walks(
-  paces: [Pace?],
+// Returns her pace in each compared hour, and in each that she has no habit for because of such a
+// walk.
+pub fn paces_despite_brisk_walks(
+  compared: [Comparison?],
   paired: [Paired?],
   readings: [Reading?],
 ) -> List<Pace?> {
-  claim result.size == paces.size
-  claim every i, hour in paces { hour is none or result[i] == hour }
+  claim result.size == compared.size
+  claim every i, hour in compared { hour is not some(it) or result[i] == it.pace() }
   claim every i, hour in result {
-    paces[i] is not none or hour is none or paired[i] is not none
+    compared[i] is not none or hour is none or paired[i] is not none
   }
 
-  List.filled_by(paces.size, i => {
-    paces[i] else {
+  List.filled_by(compared.size, i => {
+    compared[i]?.pace() else {
       hour = try paired[i]
       least_lead = try lead_if_brisk_walk_stopped(paired, readings, i, hour)
-      stand_in(hour, paces[max(i - 24, 0)..i].filter_map(earlier => earlier), least_lead)
+      stand_in(hour, compared[max(i - 24, 0)..i].filter_map(earlier => earlier?.pace()), least_lead)
     }
   })
 }

@@ -70,13 +70,13 @@ pub fn for_cow(diary: Diary, herd: HerdMonth) -> Yardstick {
   claim result.paired == with_group and result.day_start == start
   claim result.fair.day == her.fair[start..start + 24].filter_map(hour => hour)
   claim result.fair.paces
-    == stopped_walks.fill_in_after_brisk_walks(paces_of(her.fair), with_group, diary.readings)
+    == stopped_walks.paces_despite_brisk_walks(her.fair, with_group, diary.readings)
   claim result.strict?.paces == her.strict.map(hours => paces_of(hours))
 
   paired = groups.pair(diary, herd.hours)
   day_start = latest_day_end(paired) - 24
   month = moves.compare(diary, paired, habits_before_latest_day(paired), herd.routines, day_start)
-  paces = stopped_walks.fill_in_after_brisk_walks(paces_of(month.fair), paired, diary.readings)
+  paces = stopped_walks.paces_despite_brisk_walks(month.fair, paired, diary.readings)
   Yardstick {
     paired,
     day_start,
